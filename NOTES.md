@@ -1,0 +1,37 @@
+# Notes
+
+## Open questions about the spec
+Each has the answer that the app gives today.
+
+- **Does the author's own mark matter to a full circle?** No. The spec asks only about "every other shift", so a loose end that its author worked on, and that everyone since left untouched, is raised.
+- **Does "every other shift" need the whole team to have held it?** No. It means each shift between the author's last one and their next, and one is enough.
+- **What if a worker leaves without handing over?** A supervisor can step in and offer the list as it stands. The worker stays responsible until someone accepts. What they hadn't marked is recorded as "not marked", which isn't "untouched", so that lap can't come full circle.
+- **What if the author never works another shift?** Their loose ends can't come full circle, so a supervisor can't take them off the desk. They're listed as drifting, and leave when a shift finishes them.
+- **Are "hands" shifts or people?** Shifts, counting the one that wrote it and the one that holds it. Someone who holds it twice counts twice.
+
+## Rules that must always hold
+### Who may see and do what
+- A **visitor** sees nothing of the desk. Nobody gets an account without an invitation.
+- A **worker** reads everything about the desk, and may accept a handover from someone else.
+- **The worker on the desk** is the only one who writes loose ends down and marks them.
+- A **supervisor** may do what a worker does. They also decide on what has come full circle, step in for a worker who has left, and invite and disable workers. Only supervisors and admins see email addresses.
+- An **admin** may do what a supervisor does, and gives out roles.
+
+### The desk
+1. Once the desk has been opened, exactly one worker is responsible for it.
+2. They stay responsible until they, or a supervisor, have offered the list and one other person has accepted it. Nobody accepts for someone else.
+3. Accepting fails if the list has changed since it was shown, even if it was changed back.
+4. The desk doesn't change hands until every loose end is marked finished, worked on or untouched, unless a supervisor has stepped in.
+
+### Loose ends
+5. Nothing is dropped. A handover gives the incoming worker every loose end that wasn't marked finished.
+6. Once a shift has handed a loose end on, nobody can reword it, delete it or change what that shift said.
+7. A loose end comes full circle exactly when its author accepts it back, and every other shift since they last held it marked it untouched.
+8. It then stays raised until a supervisor decides on it, or a shift finishes it.
+9. Only a supervisor takes a loose end off the desk or sends it around again, and only if it has come full circle. It's never sent around without instructions.
+
+## Other rules that a user would notice
+- There's one desk. The first person to open it starts shift 1.
+- "Worked on" needs a note that says what was done. For the other marks a note is optional.
+- Marks can be changed until the handover is accepted. A finished loose end stays on the list until then, so the incoming worker sees it.
+- A raised loose end doesn't hold up a handover. It's marked and passed along like any other.
