@@ -1,14 +1,11 @@
 // The first screen: what's on the desk.
 import ../../src/board
-import ./layout { Layout }
+import ./layout { Shell }
 
-view DeskScreen() at "/" in Layout {
+view DeskScreen() at "/" in Shell {
   live board = await Server.board.current()
 
-  <header>
-    <h1>"The desk"</h1>
-    <button on.click={Server.sign_out("/")}>"Sign out"</button>
-  </header>
+  <h1>"The desk"</h1>
   <ul class="list">
     for card in @board.cards { <li>{card.details.title}</li> }
   </ul>

@@ -1,4 +1,12 @@
 // What the screens share.
+import avatar { Avatar }
+import icons { Icon }
+import router
+import widgets/dialog
+import widgets/menus
+import widgets/toasts
+import widgets/tooltips
+import ../../src/account
 import ./sign_in { SignInAgain }
 
 // Goes around every screen.
@@ -6,13 +14,64 @@ pub view Layout(children: view()) {
   <title>"Passed Along Again"</title>
   if Server.session_ended { <SignInAgain/> }
 
-  // Put any header in here too. An invisible screen keeps its typing and its scroll position.
-  <div class.signed-out={Server.session_ended}>
-    <main class="flow narrow">children()</main>
-  </div>
+  // An invisible screen keeps its typing and its scroll position.
+  <div class.signed-out={Server.session_ended}>children()</div>
 
   // The last title wins, and the screen's may be private.
   if Server.session_ended { <title>"Sign in again"</title> }
+}
+
+// Goes around the screens that a visitor can see.
+pub view Lobby(children: view()) in Layout {
+  <main class="flow narrow lobby">
+    <hgroup>
+      <Icon name={icons.concierge_bell}/>
+      <p class="wordmark">"Passed Along Again"</p>
+      <p>"The front desk's handover board, which notices when a loose end comes back around."</p>
+    </hgroup>
+    children()
+  </main>
+}
+
+// Goes around the screens that need an account.
+pub view Shell(children: view()) in Layout {
+  live name = await Server.account.my_name()
+  live is_supervisor = await Server.account.is_supervisor()
+
+  task live { await Server.follow_changes() }
+
+  <div class="shell">
+    <header>
+      <a class="brand" href="/"><Icon name={icons.concierge_bell}/>"Passed Along Again"</a>
+      <nav>
+        <a href="/" aria-current={if is_in("") { "page" }}>
+          <Icon name={icons.clipboard_list}/>"Desk"
+        </a>
+        if @is_supervisor {
+          <a href="/people" aria-current={if is_in("people") { "page" }}>
+            <Icon name={icons.users}/>"People"
+          </a>
+        }
+      </nav>
+      <div class="row"><AccountMenu name={@name}/></div>
+    </header>
+    <main class="flow">children()</main>
+  </div>
+  <dialog.ConfirmDialog/>
+  <toasts.ToastList/>
+  <tooltips.Tooltips/>
+}
+
+fn is_in(section: Str) -> Bool { (router.segments().first() else "") == section }
+
+view AccountMenu(name: Str) {
+  <menus.Menu class="ghost" aria-label="Your menu">
+    view label() {
+      <Avatar name={name}/><span class="wide-only">{name}</span>
+    }
+    <menus.MenuLink href="/account">"Your account"</menus.MenuLink>
+    <menus.MenuItem on.click={Server.sign_out("/")}>"Sign out"</menus.MenuItem>
+  </menus.Menu>
 }
 
 // An input and its label. If what's typed is refused, Stet puts the reason after the label, inside
