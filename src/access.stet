@@ -1,10 +1,69 @@
 // Who may see and do what. Queries and mutations get their rows from these functions, and don't
 // test the user themselves. Everyone with an account is on the team, so having a `User` is what it
 // takes to read.
+import calls
 import server/backend { User }
 import server/private_rows { Private }
+import ./account { name_of }
+import ./desk { Desk, Shift }
 import ./loose_end { LooseEnd }
+import ./roles { Role }
 import ./state { State }
+
+// ## The desk
+
+pub fn is_own(shift: Shift, user: User) -> Bool { shift.worker_id == user.id }
+
+pub fn is_supervisor(user: User) -> Bool { user.role >= Role.supervisor.rank() }
+
+// Returns the desk, if it's still on the shift that the caller's screen was showing.
+fn desk_during(db: State, shift_number: Int) -> Desk {
+  desk = db.desk else fail calls.invalid("Nobody has opened the desk yet.")
+  if desk.shift.number != shift_number {
+    fail calls.invalid("That shift is over. {name_of(db, desk.shift.worker_id)} has the desk now.")
+  }
+
+  desk
+}
+
+pub fn own_desk(db: State, user: User, shift_number: Int) -> Desk {
+  desk = desk_during(db, shift_number)
+  if not is_own(desk.shift, user) { fail calls.forbidden(not_on_desk) }
+  desk
+}
+
+const not_on_desk = "Only the worker who has the desk can do that."
+
+// The board asks this too, so the page offers only what the server would allow.
+pub fn accept_refusal(desk: Desk, user: User) -> Str? {
+  if is_own(desk.shift, user) { return "Someone else has to accept your list." }
+  if desk.stage is :working { return "The list isn't on offer right now." }
+  none
+}
+
+pub fn desk_to_accept(db: State, user: User, shift_number: Int) -> Desk {
+  desk = desk_during(db, shift_number)
+  if accept_refusal(desk, user) is some(reason) { fail calls.forbidden(reason) }
+  desk
+}
+
+pub fn step_in_refusal(desk: Desk, user: User) -> Str? {
+  if not is_supervisor(user) { return "Only a supervisor can step in." }
+  if is_own(desk.shift, user) {
+    return "This is your own shift, so mark the list and offer it."
+  }
+
+  if desk.stage is :stepped_in(_) { return "A supervisor has already stepped in." }
+  none
+}
+
+pub fn desk_to_step_in_at(db: State, user: User, shift_number: Int) -> Desk {
+  desk = desk_during(db, shift_number)
+  if step_in_refusal(desk, user) is some(reason) { fail calls.forbidden(reason) }
+  desk
+}
+
+// ## Loose ends
 
 pub fn opened(_user: User, stored: Private<LooseEnd>) -> LooseEnd {
   stored.read(private_rows.read_as(stored.owner)) else panic("a row's owner can read it")

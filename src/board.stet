@@ -2,16 +2,35 @@
 import server/backend { User }
 import ./access
 import ./account
-import ./loose_end { Details }
+import ./cards { Card, ShownShift }
 import ./state { State }
 
-pub data Card { key number: Int, details: Details, author: Text }
-pub data Board { cards: List<Card> }
+pub type ShownStage = working | offered | stepped_in(supervisor: Text)
 
-export query current(user: User, db: State) -> Board {
-  cards = access.open_loose_ends(db, user).map(((number, saved)) => {
-    Card { number, details: saved.details, author: account.name_of(db, saved.author_id) }
-  })
+pub data Board {
+  revision: Int,
+  shift: ShownShift,
+  stage: ShownStage,
+  message: Text,
+  cards: List<Card>,
+  may_accept: Bool,
+  may_step_in: Bool,
+}
 
-  Board { cards }
+// There's no board until someone has opened the desk.
+export query current(user: User, db: State) -> Board? {
+  desk = try db.desk
+  Board {
+    revision: db.revision,
+    shift: cards.shown_shift(db, user, desk.shift),
+    stage: match desk.stage {
+      :working => :working
+      :offered => :offered
+      :stepped_in(id) => :stepped_in(account.name_of(db, id))
+    },
+    message: desk.message,
+    cards: access.open_loose_ends(db, user).map(((number, saved)) => cards.card(db, number, saved)),
+    may_accept: access.accept_refusal(desk, user) is none,
+    may_step_in: access.step_in_refusal(desk, user) is none,
+  }
 }

@@ -4,8 +4,10 @@ import server/members
 import server/private_rows { Private }
 import server/saved_state
 import server/store
+import ./desk { Desk, Handover }
 import ./loose_end { LooseEnd }
 import ./roles { Role }
+import ./rules
 
 // A form shows the message that follows each `where`.
 pub type UserName = Text
@@ -18,6 +20,12 @@ pub type State {
   // By number. They name guests and their rooms, so they're private to the desk's team.
   pub loose_ends: store.Table<Int, Private<LooseEnd>> = store.Table(),
   pub last_number: Int = 0,
+
+  pub desk: Desk? = none,
+  pub handovers: store.Table<Int, Handover> = store.Table(),  // by the outgoing shift's number
+
+  // This goes up whenever the desk or a loose end changes, so it names one version of the list.
+  pub revision: Int = 0,
 }
 
 // The owner of every private row.
@@ -43,16 +51,42 @@ pub State is saved_state.Stored {
   keeps_jobs = true
   staff_role = Role.supervisor.rank()  // The lowest rank for an export that takes `Staff`.
 
-  // This runs after every change, whichever mutation, job or sign-up made it. If a rule is broken,
-  // nothing is saved. To add a rule, copy one of these, and test it in state.tests.
-  fn rules(before: State, after: State, edit tx: saved_state.Tx) {
-    // A new table won't compile until it's listed here. Give it a rule, or write `name: _`.
-    State { names, loose_ends: _, last_number: _ } = after
+  // No mutation has to remember to count its change.
+  fn add_to_change(before: State, edit after: State, edit _tx: saved_state.Tx) {
+    are_same = after.loose_ends.all_changes(before.loose_ends, (_, _, _) => false)
+    if after.desk != before.desk or not are_same { after.revision = before.revision + 1 }
+  }
 
-    only_own_name = names.all_changes(before.names, (member_id, _, _) => member_id == tx.user_id)
+  // This runs after every change, and nothing is saved if a rule is broken. Each `proved require`
+  // has `stet prove` show that no mutation can break that rule.
+  fn rules(before: State, after: State, edit tx: saved_state.Tx) {
+    // A new field won't compile until it's listed here, as a reminder to give it a rule.
+    State { names: _, loose_ends: _, last_number: _, desk: _, handovers: _, revision: _ } = after
+
     tx.guard_rule(
       "only a supervisor can set someone else's name",
-      only_own_name or tx.role >= Role.supervisor.rank(),
+      rules.names_are_own(before, after, tx),
     )
+
+    by_acceptance = tx.keeps_rule(
+      "the desk only changes hands when someone else accepts an offer",
+      rules.desk_moves_by_acceptance(before, after, tx),
+    )
+    proved require by_acceptance
+
+    own_offers = tx.keeps_rule(
+      "only the worker on the desk or a supervisor offers the list",
+      rules.offers_are_own(before, after, tx),
+    )
+    proved require own_offers
+
+    counted = tx.keeps_rule(
+      "a list that has changed has a new revision",
+      rules.changes_are_counted(before, after),
+    )
+    proved require counted
+
+    fixed_log = tx.keeps_rule("the log is never rewritten", rules.log_is_fixed(before, after))
+    proved require fixed_log
   }
 }

@@ -7,6 +7,6 @@ view DeskScreen() at "/" in Shell {
 
   <h1>"The desk"</h1>
   <ul class="list">
-    for card in @board.cards { <li>{card.details.title}</li> }
+    for card in @board?.cards else [] { <li>{card.details.title}</li> }
   </ul>
 }

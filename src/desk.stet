@@ -1,0 +1,14 @@
+// The front desk, and who is responsible for it.
+import ./loose_end { Note }
+
+// One worker's time on the desk. Shifts are numbered from 1.
+pub data Shift { number: Int, worker_id: Text, started: Moment }
+
+// Whether the list is on offer. A supervisor steps in to offer it for a worker who has left.
+pub type Stage = working | offered | stepped_in(supervisor_id: Text)
+
+// `message` is what the worker has to say to the next one, apart from the loose ends.
+pub data Desk { shift: Shift, stage: Stage = :working, message: Note = "" }
+
+// A desk as it was handed over, and the shift that accepted it.
+pub data Handover { from: Desk, to: Shift }

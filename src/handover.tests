@@ -1,0 +1,104 @@
+import tasks
+import server/scenarios { kill, start, wait }
+import ./account { joined }
+import ./main { play }
+import ./people { invited }
+import ./scenes
+import ./scenes { acceptance, board_of, hand_over, on_desk, write }
+
+with scenarios
+
+test "the desk is only opened once" {
+  play(() => {
+    (ann, bo) = (on_desk("Ann"), joined("Bo"))
+    expect bo.send(Server.handover.open_desk()) fails e and e.message.contains("already opened")
+    expect board_of(ann).shift.worker == "Ann"
+  })
+}
+
+test "the outgoing worker is responsible until someone accepts, however long that takes" {
+  play(() => {
+    (ann, bo) = (on_desk("Ann"), joined("Bo"))
+    scenes.offer(ann)
+    wait(30h)
+    kill()
+    start([])
+    expect board_of(bo).shift.worker == "Ann"
+    bo.send(acceptance(bo))
+    expect board_of(ann).shift.worker == "Bo" and board_of(ann).stage is :working
+  })
+}
+
+test "a list can't be accepted before it's offered, once it's withdrawn, or by its own worker" {
+  play(() => {
+    (ann, bo) = (on_desk("Ann"), joined("Bo"))
+    expect bo.send(acceptance(bo)) fails e and e.message == "The list isn't on offer right now."
+    expect bo.send(Server.handover.offer(1, "")) fails e and e.kind is :forbidden
+    scenes.offer(ann)
+    expect ann.send(acceptance(ann)) fails e and e.message.contains("Someone else has to accept")
+    expect bo.send(Server.handover.withdraw(1)) fails e and e.kind is :forbidden
+    ann.send(Server.handover.withdraw(1))
+    expect bo.send(acceptance(bo)) fails e and e.message == "The list isn't on offer right now."
+  })
+}
+
+test "accepting fails if the message has changed since it was read, even if it was changed back" {
+  play(() => {
+    (ann, bo) = (on_desk("Ann"), joined("Bo"))
+    scenes.offer(ann, "Quiet night")
+    as_read = acceptance(bo)
+    scenes.offer(ann, "The lift is out")
+    expect bo.send(as_read) fails e and e.message == list_changed
+    scenes.offer(ann, "Quiet night")
+    expect bo.send(as_read) fails e and e.message == list_changed
+  })
+}
+
+test "a change that isn't to the list doesn't stop an acceptance" {
+  play(() => {
+    (ann, bo) = (on_desk("Ann"), joined("Bo"))
+    scenes.offer(ann)
+    as_read = acceptance(bo)
+    scenes.offer(ann)
+    _ = joined("Cy")
+    bo.send(as_read)
+  })
+}
+
+test "of four workers who accept at once, exactly one gets the desk, and the rest are told who" {
+  play(() => {
+    ann = on_desk("Ann")
+    names = ["Bo", "Cy", "Di", "Ed"]
+    workers = names.map(name => joined(name))
+    scenes.offer(ann)
+    call = acceptance(ann)
+    simulate(only: [], () => {
+      replies = tasks.map_index(workers.size, i => workers[i].post_call(call))
+      winner = names[replies.find_where(reply => reply.status() == 200) else panic("nobody won")]
+      expect replies.count(reply => reply.contains("{winner} has the desk now")) == 3
+      expect board_of(ann).shift.worker == winner and board_of(ann).shift.number == 2
+    })
+  })
+}
+
+test "a call that's left over from a worker's earlier shift is refused" {
+  play(() => {
+    (ann, bo) = (on_desk("Ann"), joined("Bo"))
+    hand_over(ann, bo)
+    hand_over(bo, ann)
+    expect ann.send(Server.handover.offer(1, "")) fails e
+      and e.message == "That shift is over. Ann has the desk now."
+  })
+}
+
+test "only a supervisor can step in, and not for themselves" {
+  play(() => {
+    (ann, bo, (sue, _)) = (on_desk("Ann"), joined("Bo"), invited("Sue", :supervisor))
+    write(ann, "Fix the safe")
+    expect bo.send(Server.handover.step_in(1)) fails e and e.kind is :forbidden
+    sue.send(Server.handover.step_in(1))
+    expect board_of(bo).shift.worker == "Ann" and board_of(bo).stage == :stepped_in("Sue")
+    sue.send(acceptance(sue))
+    expect sue.send(Server.handover.step_in(2)) fails e and e.kind is :forbidden
+  })
+}

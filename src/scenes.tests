@@ -1,0 +1,40 @@
+// What people do in scenes, each from a screen that's up to date.
+import calls { ExportCall, Seen }
+import server/scenarios { TestClient }
+import ./account { joined }
+import ./board { Board }
+import ./handover
+import ./loose_end { Details }
+import ./writing
+
+pub fn board_of(person: TestClient) -> Board {
+  person.send(Server.board.current()) else panic("the desk hasn't been opened")
+}
+
+pub fn shift_now(person: TestClient) -> Int { board_of(person).shift.number }
+
+// Returns a worker who has opened the desk.
+pub fn on_desk(name: Str) -> TestClient {
+  worker = joined(name)
+  worker.send(Server.handover.open_desk())
+  worker
+}
+
+pub fn write(worker: TestClient, title: Str) {
+  _ = worker.send(Server.writing.add(shift_now(worker), Details { title }))
+}
+
+pub fn offer(worker: TestClient, message: Str = "") {
+  worker.send(Server.handover.offer(shift_now(worker), message))
+}
+
+// The call that accepts the list as it is now, which can be sent later.
+pub fn acceptance(reader: TestClient) -> ExportCall<()> {
+  shown = board_of(reader)
+  Server.handover.accept(shown.shift.number, Seen.of(shown.revision))
+}
+
+pub fn hand_over(from: TestClient, to: TestClient) {
+  offer(from)
+  to.send(acceptance(to))
+}
