@@ -35,15 +35,19 @@ pub fn own_desk(db: State, user: User, shift_number: Int) -> Desk {
 const not_on_desk = "Only the worker who has the desk can do that."
 
 // The board asks this too, so the page offers only what the server would allow.
-pub fn accept_refusal(desk: Desk, user: User) -> Str? {
+pub fn accept_refusal(db: State, desk: Desk, user: User) -> Str? {
   if is_own(desk.shift, user) { return "Someone else has to accept your list." }
   if desk.stage is :working { return "The list isn't on offer right now." }
+  if desk.stage is :offered and not is_all_marked(db, user, desk) {
+    return "The list has changed. There's a new loose end, which has to be marked before you accept."
+  }
+
   none
 }
 
 pub fn desk_to_accept(db: State, user: User, shift_number: Int) -> Desk {
   desk = desk_during(db, shift_number)
-  if accept_refusal(desk, user) is some(reason) { fail calls.forbidden(reason) }
+  if accept_refusal(db, desk, user) is some(reason) { fail calls.forbidden(reason) }
   desk
 }
 
@@ -69,7 +73,29 @@ pub fn opened(_user: User, stored: Private<LooseEnd>) -> LooseEnd {
   stored.read(private_rows.read_as(stored.owner)) else panic("a row's owner can read it")
 }
 
-// The loose ends that are on the desk, with their numbers, oldest first.
-pub fn open_loose_ends(db: State, user: User) -> List<(Int, LooseEnd)> {
-  db.loose_ends.all().map(row => (row.key(), opened(user, row.value())))
+// The numbers of the loose ends that are on the desk, oldest first.
+pub fn numbers_on(db: State, desk: Desk) -> List<Int> {
+  db.loose_ends.all_with_key(it => it.held_by, desk.shift.number).keys()
+}
+
+pub fn loose_end(db: State, user: User, number: Int) -> LooseEnd {
+  stored = db.loose_ends.get(number)
+    else fail calls.not_found("There's no such loose end. It may have been deleted.")
+  opened(user, stored)
+}
+
+pub fn is_all_marked(db: State, user: User, desk: Desk) -> Bool {
+  numbers_on(db, desk).all(number => {
+    db.loose_ends.get(number) is some(stored) and opened(user, stored).latest.mark is not none
+  })
+}
+
+pub fn loose_end_to_mark(db: State, user: User, number: Int) -> LooseEnd {
+  saved = loose_end(db, user, number)
+  if db.desk?.shift.worker_id != user.id { fail calls.forbidden(not_on_desk) }
+  if not saved.is_open {
+    fail calls.invalid("That loose end is no longer on the desk.")
+  }
+
+  saved
 }

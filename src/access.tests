@@ -15,6 +15,7 @@ test "each route keeps users apart" with scenarios {
     :shared("/_calls/reset/*"),
     :shared("/_calls/board/*"),
     :shared("/_calls/handover/*"),
+    :shared("/_calls/marking/*"),
     :shared("/_calls/writing/*"),
   ])
 }

@@ -29,8 +29,8 @@ export query current(user: User, db: State) -> Board? {
       :stepped_in(id) => :stepped_in(account.name_of(db, id))
     },
     message: desk.message,
-    cards: access.open_loose_ends(db, user).map(((number, saved)) => cards.card(db, number, saved)),
-    may_accept: access.accept_refusal(desk, user) is none,
+    cards: access.numbers_on(db, desk).map(number => cards.card(db, user, number)),
+    may_accept: access.accept_refusal(db, desk, user) is none,
     may_step_in: access.step_in_refusal(desk, user) is none,
   }
 }

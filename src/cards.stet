@@ -3,11 +3,23 @@ import server/backend { User }
 import ./access
 import ./account { name_of }
 import ./desk { Shift }
-import ./loose_end { Details, LooseEnd }
+import ./loose_end { Details, Mark, Stop }
+import ./marking { Marking }
 import ./state { State }
 
 pub data ShownShift { number: Int, worker: Text, started: Moment, is_mine: Bool }
-pub data Card { key number: Int, details: Details, author: Text }
+pub data ShownStop { shift: ShownShift, is_author: Bool, mark: Mark?, note: Text }
+
+// `stops` is its whole journey, which ends with the shift that holds it.
+pub data Card {
+  key number: Int,
+  details: Details,
+  author: Text,
+  written: Moment,
+  hands: Int,
+  stops: List<ShownStop>,
+  marking: Marking,
+}
 
 pub fn shown_shift(db: State, user: User, shift: Shift) -> ShownShift {
   ShownShift {
@@ -18,6 +30,24 @@ pub fn shown_shift(db: State, user: User, shift: Shift) -> ShownShift {
   }
 }
 
-pub fn card(db: State, number: Int, saved: LooseEnd) -> Card {
-  Card { number, details: saved.details, author: name_of(db, saved.author_id) }
+pub fn card(db: State, user: User, number: Int) -> Card {
+  saved = access.loose_end(db, user, number)
+  Card {
+    number,
+    details: saved.details,
+    author: name_of(db, saved.author_id),
+    written: saved.written,
+    hands: saved.hands(),
+    stops: saved.stops().map(stop => shown_stop(db, user, stop, saved.author_id)),
+    marking: Marking(number, saved.latest),
+  }
+}
+
+fn shown_stop(db: State, user: User, stop: Stop, author_id: Str) -> ShownStop {
+  ShownStop {
+    shift: shown_shift(db, user, stop.shift),
+    is_author: stop.shift.worker_id == author_id,
+    mark: stop.mark,
+    note: stop.note,
+  }
 }

@@ -5,6 +5,7 @@ import server/backend { Tx, User }
 import ./access
 import ./desk { Desk, Handover, Shift }
 import ./loose_end { Note }
+import ./rules { inside }
 import ./state { State }
 
 // Starts the first shift, which has nobody to take over from.
@@ -15,6 +16,10 @@ export mutation open_desk(user: User, edit db: State, edit tx: Tx) {
 
 export mutation offer(user: User, edit db: State, shift_number: Int, message: Note) {
   desk = access.own_desk(db, user, shift_number)
+  if not access.is_all_marked(db, user, desk) {
+    fail calls.invalid("Mark every loose end before you hand over.")
+  }
+
   db.desk = Desk { ..desk, stage: :offered, message }
 }
 
@@ -43,8 +48,58 @@ export mutation accept(
   revision.check_unchanged(db.revision, message: list_changed)
 
   shift = Shift { number: shift_number + 1, worker_id: user.id, started: tx.now }
+  numbers = access.numbers_on(db, desk)
+  prove every number: Int {
+    numbers.has(number)
+      == (inside(db.loose_ends.row(number)) is some(saved)
+        and saved.is_open
+        and saved.latest.shift.number == shift_number)
+  }
+
+  pass_along(edit db, user, numbers, shift)
   db.handovers.insert(shift_number, Handover { from: desk, to: shift })
   db.desk = Desk { shift }
 }
 
 const list_changed = "The list has changed since you read it. Read it again before you accept."
+
+// Hands each loose end that's on `desk` to the next shift, once, and leaves the rest alone.
+fn pass_along(edit db: State, user: User, numbers: [Int], next: Shift) {
+  proved require every i in 0..numbers.size {
+    every j in 0..i { numbers[i] != numbers[j] }
+  }
+
+  spec before = old db
+  claim db.loose_ends.has_same_origin(before.loose_ends)
+  claim identical(db, State { ..before, loose_ends: db.loose_ends })
+  claim if succeeds {
+    every number: Int {
+      if numbers.has(number) {
+        is_handed(before, db, number, next)
+      } else {
+        identical(db.loose_ends.row(number), before.loose_ends.row(number))
+      }
+    }
+  }
+
+  for done, number in numbers {
+    invariant db.loose_ends.has_same_origin(before.loose_ends)
+    invariant every other: Int {
+      if numbers[..done].has(other) {
+        is_handed(before, db, other, next)
+      } else {
+        identical(db.loose_ends.row(other), before.loose_ends.row(other))
+      }
+    }
+
+    prove not numbers[..done].has(number)
+    db.put_loose_end(number, access.loose_end(db, user, number).handed_to(next))
+    prove is_handed(before, db, number, next)
+  }
+}
+
+spec fn is_handed(before: State, after: State, number: Int, next: Shift) -> Bool {
+  inside(before.loose_ends.row(number)) is some(was)
+    and inside(after.loose_ends.row(number)) is some(now)
+    and now.follows(was, next)
+}

@@ -3,8 +3,7 @@ import server/scenarios { kill, start, wait }
 import ./account { joined }
 import ./main { play }
 import ./people { invited }
-import ./scenes
-import ./scenes { acceptance, board_of, hand_over, on_desk, write }
+import ./scenes { acceptance, board_of, card_of, hand_over, mark, on_desk, write }
 
 with scenarios
 
@@ -100,5 +99,67 @@ test "only a supervisor can step in, and not for themselves" {
     expect board_of(bo).shift.worker == "Ann" and board_of(bo).stage == :stepped_in("Sue")
     sue.send(acceptance(sue))
     expect sue.send(Server.handover.step_in(2)) fails e and e.kind is :forbidden
+  })
+}
+
+test "a handover carries everything that isn't finished, and counts one more pair of hands" {
+  play(() => {
+    (ann, bo) = (on_desk("Ann"), joined("Bo"))
+    for title in ["Safe", "Taxi", "Refund"] { write(ann, title) }
+    mark(ann, 1, :worked_on, "Called the locksmith")
+    mark(ann, 2, :finished)
+    hand_over(ann, bo)
+    expect board_of(bo).cards.map(card => (card.number, card.hands)) == [(1, 2), (3, 2)]
+    expect card_of(bo, 1).stops.map(stop => stop.mark) == [some(:worked_on), none]
+  })
+}
+
+test "a list with an unmarked loose end only moves once a supervisor has stepped in" {
+  play(() => {
+    (ann, bo, (sue, _)) = (on_desk("Ann"), joined("Bo"), invited("Sue", :supervisor))
+    scenes.offer(ann)
+    write(ann, "Safe")
+    expect scenes.offer(ann) fails e and e.message == "Mark every loose end before you hand over."
+    expect bo.send(acceptance(bo)) fails e and e.message.contains("has to be marked")
+    sue.send(Server.handover.step_in(1))
+    bo.send(acceptance(bo))
+    expect card_of(bo, 1).stops.all(stop => stop.mark is none) and card_of(bo, 1).hands == 2
+  })
+}
+
+test "accepting fails if a loose end has changed since the list was read" {
+  play(() => {
+    (ann, bo) = (on_desk("Ann"), joined("Bo"))
+    write(ann, "Safe")
+    mark(ann, 1, :untouched)
+    scenes.offer(ann)
+    as_read = acceptance(bo)
+    match each(0..3) {
+      0 => mark(ann, 1, :finished)
+      1 => mark(ann, 1, :untouched, "The guest is angry")
+      else => {
+        write(ann, "Taxi")
+        mark(ann, 2, :untouched)
+      }
+    }
+
+    expect bo.send(as_read) fails e and e.message == list_changed
+    bo.send(acceptance(bo))
+  })
+}
+
+test "a handover happens whole and once, even if the server crashes or its disk fails" {
+  play(() => {
+    (ann, bo) = (on_desk("Ann"), joined("Bo"))
+    for number in 1..=2 {
+      write(ann, "Loose end {number}")
+      mark(ann, number, :untouched)
+    }
+
+    scenes.offer(ann)
+    (same_call, call) = (bo.with_header("idempotency-key", "k1"), acceptance(bo))
+    _ = simulate(() => same_call.post_call(call))
+    same_call.send(call)
+    expect board_of(bo).shift.number == 2 and board_of(bo).cards.map(card => card.hands) == [2, 2]
   })
 }

@@ -1,4 +1,6 @@
-// A loose end: something that one shift leaves for the next.
+// A loose end: something that one shift leaves for the next. Its journey has a stop for each shift
+// that has held it.
+import ./desk { Shift }
 
 // A form shows the message that follows each `where`.
 pub type Title = Text
@@ -19,4 +21,36 @@ pub data Details {
   is_urgent: Bool = false,
 }
 
-pub data LooseEnd { details: Details, author_id: Text, written: Moment }
+pub type Mark = finished | worked_on | untouched
+
+// One shift's time with a loose end. It only ends with no mark if a supervisor has stepped in.
+pub data Stop { shift: Shift, mark: Mark? = none, note: Note = "" }
+
+pub data LooseEnd {
+  details: Details,
+  author_id: Text,
+  written: Moment,
+  earlier: List<Stop> = [],  // the shifts that have handed it on, in order
+  latest: Stop,              // the shift that holds it, or in which it left the desk
+  is_open: Bool = true,
+}
+
+pub fn LooseEnd.stops(self) -> List<Stop> { @earlier + [@latest] }
+
+pub fn LooseEnd.hands(self) -> Int { @earlier.size + 1 }
+
+// What becomes of a loose end when the shift that holds it hands over to `next`.
+pub fn LooseEnd.handed_to(self, next: Shift) -> LooseEnd {
+  claim result.follows(self, next)
+
+  if @latest.mark == :finished { return LooseEnd { ..self, is_open: false } }
+  LooseEnd { ..self, earlier: @stops(), latest: Stop { shift: next } }
+}
+
+// Whether this is what a handover to `next` should make of `was`.
+pub spec fn LooseEnd.follows(self, was: LooseEnd, next: Shift) -> Bool {
+  if was.latest.mark == :finished { return self == LooseEnd { ..was, is_open: false } }
+
+  @earlier == was.earlier + [was.latest]
+    and self == LooseEnd { ..was, earlier: @earlier, latest: Stop { shift: next } }
+}

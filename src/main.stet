@@ -15,10 +15,11 @@ import server/saved_state
 import ./access
 import ./people
 import ./routes
+import ./rules
 import ./state { database }
 
 // A loose end can only be read for someone who is signed in. This doesn't cover a copy of its text.
-claim never uses private_rows.read_as except [access.opened]
+claim never uses private_rows.read_as except [access.opened, rules.inside]
 
 fn main() {
   system.private_file_modes()  // so that this machine's other users can't read what it saves

@@ -1,7 +1,9 @@
 // The rules in NOTES.md, as tests of a change from `before` to `after`. `State.rules` names them,
 // and has each one proved. They don't call the mutations' helpers, so that a slip in one of those
 // can't be in a rule too.
+import server/private_rows { Private }
 import server/saved_state { Tx }
+import ./loose_end { LooseEnd, Stop }
 import ./roles { Role }
 import ./state { State }
 
@@ -45,3 +47,99 @@ pub fn changes_are_counted(before: State, after: State) -> Bool {
 pub fn log_is_fixed(before: State, after: State) -> Bool {
   after.handovers.all_old_rows(before.handovers, _ => false)
 }
+
+// ## Loose ends
+
+pub fn inside(stored: Private<LooseEnd>?) -> LooseEnd? {
+  row = try stored
+  row.read(private_rows.read_as(row.owner))
+}
+
+// Tests each loose end that has changed. It's none before it's written, and after it's deleted.
+fn all_changes(before: State, after: State, rule: fn(LooseEnd?, LooseEnd?) -> Bool) -> Bool {
+  after.loose_ends.all_changes(before.loose_ends, (_, was, now) => rule(inside(was), inside(now)))
+}
+
+// The same, for those that are there both before and after.
+fn all_edits(before: State, after: State, rule: fn(LooseEnd, LooseEnd) -> Bool) -> Bool {
+  all_changes(before, after, (old_row, new_row) => {
+    (some(was), some(now)) = (old_row, new_row) else return true
+    rule(was, now)
+  })
+}
+
+fn was_passed(was: LooseEnd, now: LooseEnd) -> Bool { now.earlier.size != was.earlier.size }
+
+fn is_handover(before: State, after: State) -> Bool { after.desk?.shift != before.desk?.shift }
+
+pub fn words_are_own(before: State, after: State, tx: Tx) -> Bool {
+  has_desk = before.desk?.shift.worker_id == tx.user_id
+  all_changes(before, after, (old_row, new_row) => {
+    now = new_row else return has_desk
+    was = old_row else return has_desk and now.author_id == tx.user_id and is_fresh(now, after)
+    if was_passed(was, now) { return now.latest.mark is none and now.latest.note == "" }
+
+    has_desk
+      or (now.details == was.details
+        and now.latest.mark == was.latest.mark
+        and now.latest.note == was.latest.note)
+  })
+}
+
+fn is_fresh(written: LooseEnd, after: State) -> Bool {
+  desk = after.desk else return false
+  written.is_open and written.earlier.is_empty() and written.latest == Stop { shift: desk.shift }
+}
+
+pub fn past_is_fixed(before: State, after: State) -> Bool {
+  all_changes(before, after, (old_row, new_row) => {
+    was = old_row else return true
+    now = new_row else return was.is_open and was.earlier.is_empty()
+    if not was.is_open { return now == was }
+
+    keeps_journey = if was_passed(was, now) {
+      now.earlier == was.earlier + [was.latest]
+    } else {
+      now.earlier == was.earlier and now.latest.shift == was.latest.shift
+    }
+
+    keeps_journey
+      and now.author_id == was.author_id
+      and now.written == was.written
+      and (now.details == was.details or (now.is_open and now.earlier.is_empty()))
+  })
+}
+
+pub fn passes_are_marked(before: State, after: State) -> Bool {
+  has_stepped_in = before.desk?.stage is some(:stepped_in(_))
+  all_edits(before, after, (was, now) => {
+    if not was_passed(was, now) { return true }
+
+    is_handover(before, after)
+      and after.desk?.shift == now.latest.shift
+      and (was.latest.mark is not none or has_stepped_in)
+  })
+}
+
+pub fn closes_are_earned(before: State, after: State) -> Bool {
+  all_edits(before, after, (was, now) => {
+    now.is_open == was.is_open or (was.latest.mark == :finished and is_handover(before, after))
+  })
+}
+
+pub fn nothing_is_left_behind(before: State, after: State) -> Bool {
+  was = before.desk else return true
+  not is_handover(before, after)
+    or after.loose_ends.count_by(it => it.held_by, was.shift.number) == 0
+}
+
+// Every open loose end is with the shift that has the desk.
+pub spec fn nothing_is_dropped(db: State) -> Bool {
+  every number: Int {
+    if inside(db.loose_ends.row(number)) is some(saved) and saved.is_open {
+      db.desk?.shift == saved.latest.shift
+    }
+  }
+}
+
+pub proof fn nothing_is_dropped_at_first() { claim nothing_is_dropped(State {}) }

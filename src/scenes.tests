@@ -3,8 +3,10 @@ import calls { ExportCall, Seen }
 import server/scenarios { TestClient }
 import ./account { joined }
 import ./board { Board }
+import ./cards { Card }
 import ./handover
-import ./loose_end { Details }
+import ./loose_end { Details, Mark }
+import ./marking
 import ./writing
 
 pub fn board_of(person: TestClient) -> Board {
@@ -24,6 +26,15 @@ pub fn write(worker: TestClient, title: Str) {
   _ = worker.send(Server.writing.add(shift_now(worker), Details { title }))
 }
 
+pub fn card_of(person: TestClient, number: Int) -> Card {
+  board_of(person).cards.first_where(card => card.number == number)
+    else panic("it's not on the desk")
+}
+
+pub fn mark(worker: TestClient, number: Int, chosen: Mark, note: Str = "") {
+  worker.send(Server.marking.mark(Seen.of(card_of(worker, number).marking), chosen, note))
+}
+
 pub fn offer(worker: TestClient, message: Str = "") {
   worker.send(Server.handover.offer(shift_now(worker), message))
 }
@@ -34,7 +45,12 @@ pub fn acceptance(reader: TestClient) -> ExportCall<()> {
   Server.handover.accept(shown.shift.number, Seen.of(shown.revision))
 }
 
+// Whatever has no mark yet is marked untouched.
 pub fn hand_over(from: TestClient, to: TestClient) {
+  for card in board_of(from).cards {
+    if card.marking.mark is none { mark(from, card.number, :untouched) }
+  }
+
   offer(from)
   to.send(acceptance(to))
 }

@@ -13,12 +13,23 @@ import ./rules
 pub type UserName = Text
   where not it.is_blank() and it.char_count() <= 100, "Enter a name of up to 100 characters."
 
+// `held_by` finds the open loose ends by their shift's number, without a walk through the closed.
+pub data LooseEndIndexes { held_by: store.Index<Int> }
+
+pub LooseEndIndexes is store.Indexes<Int, Private<LooseEnd>> {
+  fn add_keys(edit self, _number: Int, stored: Private<LooseEnd>) {
+    saved = stored.read_for_index(@held_by)
+    if saved.is_open { @held_by.add(saved.latest.shift.number) }
+  }
+}
+
 pub type State {
   // By user id. Show these to others, and not email addresses.
   pub names: store.Table<Text, UserName> = store.Table(),
 
   // By number. They name guests and their rooms, so they're private to the desk's team.
-  pub loose_ends: store.Table<Int, Private<LooseEnd>> = store.Table(),
+  pub loose_ends: store.Table<Int, Private<LooseEnd>, store.InMemory, LooseEndIndexes> =
+    store.Table(),
   pub last_number: Int = 0,
 
   pub desk: Desk? = none,
@@ -28,10 +39,21 @@ pub type State {
   pub revision: Int = 0,
 }
 
-// The owner of every private row.
-pub const team = "front desk"
-
 pub State is store.Tables
+
+pub fn State.put_loose_end(edit self, number: Int, take saved: LooseEnd) {
+  @loose_ends.put(number, Private(team, saved))
+}
+
+// Returns the number that it was given.
+pub fn State.add_loose_end(edit self, take written: LooseEnd) -> Int {
+  @last_number += 1
+  @loose_ends.insert(@last_number, Private(team, written))
+  @last_number
+}
+
+// The owner of every private row.
+const team = "front desk"
 
 pub const database = saved_state.Database<State>.new()
 
@@ -88,5 +110,39 @@ pub State is saved_state.Stored {
 
     fixed_log = tx.keeps_rule("the log is never rewritten", rules.log_is_fixed(before, after))
     proved require fixed_log
+
+    own_words = tx.keeps_rule(
+      "only the worker on the desk writes and marks loose ends",
+      rules.words_are_own(before, after, tx),
+    )
+    proved require own_words
+
+    fixed_past = tx.keeps_rule(
+      "what has been handed on is never rewritten",
+      rules.past_is_fixed(before, after),
+    )
+    proved require fixed_past
+
+    marked = tx.keeps_rule(
+      "nothing is handed on unmarked, unless a supervisor has stepped in",
+      rules.passes_are_marked(before, after),
+    )
+    proved require marked
+
+    kept = tx.keeps_rule(
+      "a loose end stays on the desk until it's dealt with",
+      rules.closes_are_earned(before, after),
+    )
+    proved require kept
+
+    tx.guard_rule(
+      "a handover leaves nothing with the outgoing shift",
+      rules.nothing_is_left_behind(before, after),
+    )
+
+    // That guard is all that a change can afford to test. What's proved is about every row.
+    if not tx.skips_proof {
+      proved require if rules.nothing_is_dropped(before) { rules.nothing_is_dropped(after) }
+    }
   }
 }

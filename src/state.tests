@@ -1,14 +1,34 @@
 // These tests break each rule in `State.rules` on purpose. The mutations never do, so nothing else
 // would notice if a rule were weakened or removed.
 import ./desk { Shift, Stage }
+import ./loose_end { Details, Mark, Stop }
 
 fn shift(number: Int, worker_id: Str) -> Shift {
   Shift { number, worker_id, started: Moment.epoch() }
 }
 
-// Ann has handed the desk to Bo.
-fn sample(stage: Stage = :working) -> State {
+fn stop(number: Int, worker_id: Str, mark: Mark?) -> Stop {
+  Stop { shift: shift(number, worker_id), mark }
+}
+
+fn written_by(author_id: Str) -> LooseEnd {
+  LooseEnd {
+    details: Details { title: "Safe" },
+    author_id,
+    written: Moment.epoch(),
+    latest: stop(2, "bo", none),
+  }
+}
+
+// Ann has handed the desk to Bo, with her loose end 1. `mark` is what Bo has said of it.
+fn sample(stage: Stage = :working, mark: Mark? = :untouched) -> State {
   var db = State { desk: Desk { shift: shift(2, "bo"), stage } }
+  db.put_loose_end(1, LooseEnd {
+    ..written_by("ann"),
+    earlier: [stop(1, "ann", :untouched)],
+    latest: stop(2, "bo", mark),
+  })
+
   db.handovers.insert(1, Handover { from: Desk { shift: shift(1, "ann") }, to: shift(2, "bo") })
   db
 }
@@ -28,18 +48,28 @@ test "only a supervisor can set someone else's name" {
     == "only a supervisor can set someone else's name"
 }
 
-fn give_desk(edit db: State, worker_id: Str) { db.desk = Desk { shift: shift(3, worker_id) } }
+fn change(edit db: State, make_edit: fn(edit LooseEnd)) {
+  var saved = rules.inside(db.loose_ends.get(1)) else panic("the sample has it")
+  make_edit(edit saved)
+  db.put_loose_end(1, saved)
+}
+
+fn give_desk(edit db: State, worker_id: Str) {
+  db.desk = Desk { shift: shift(3, worker_id) }
+  change(edit db, it => { it = it.handed_to(shift(3, worker_id)) })
+}
 
 test "the desk only changes hands when someone else accepts an offer" {
   rule = "the desk only changes hands when someone else accepts an offer"
-  expect broken_rule(sample(:offered), "cy", db => give_desk(edit db, "cy")) is none
-  expect broken_rule(sample(:working), "cy", db => give_desk(edit db, "cy")) == rule
-  expect broken_rule(sample(:offered), "bo", db => give_desk(edit db, "bo")) == rule
-  expect broken_rule(sample(:offered), each("bo", "sue"), db => give_desk(edit db, "cy")) == rule
-  expect broken_rule(sample(:offered), "bo", db => { db.desk = none }) == rule
+  expect broken_rule(sample(stage: :offered), "cy", db => give_desk(edit db, "cy")) is none
+  expect broken_rule(sample(stage: :working), "cy", db => give_desk(edit db, "cy")) == rule
+  expect broken_rule(sample(stage: :offered), "bo", db => give_desk(edit db, "bo")) == rule
+  expect broken_rule(sample(stage: :offered), each("bo", "sue"), db => give_desk(edit db, "cy"))
+    == rule
+  expect broken_rule(sample(stage: :offered), "bo", db => { db.desk = none }) == rule
 }
 
-fn set_stage(edit db: State, stage: Stage) { db.desk = sample(stage).desk }
+fn set_stage(edit db: State, stage: Stage) { db.desk = sample(stage: stage).desk }
 
 test "only the worker on the desk or a supervisor offers the list" {
   rule = "only the worker on the desk or a supervisor offers the list"
@@ -51,11 +81,54 @@ test "only the worker on the desk or a supervisor offers the list" {
 
 // `add_to_change` keeps this rule for any edit, so this asks the rule itself.
 test "a list that has changed has a new revision" {
-  expect not rules.changes_are_counted(sample(:working), sample(:offered))
+  expect not rules.changes_are_counted(sample(stage: :working), sample(stage: :offered))
   expect broken_rule(sample(), "bo", db => { db.revision -= 1 })
     == "a list that has changed has a new revision"
 }
 
 test "the log is never rewritten" {
   expect broken_rule(sample(), "sue", db => db.handovers.remove(1)) == "the log is never rewritten"
+}
+
+test "only the worker on the desk writes and marks loose ends" {
+  rule = "only the worker on the desk writes and marks loose ends"
+  expect broken_rule(sample(), "bo", db => db.put_loose_end(2, written_by("bo"))) is none
+  expect broken_rule(sample(), "bo", db => db.put_loose_end(2, written_by("ann"))) == rule
+  expect broken_rule(sample(), "ann", db => db.put_loose_end(2, written_by("ann"))) == rule
+  expect broken_rule(sample(), "bo", db => change(edit db, it => { it.latest.mark = :finished }))
+    is none
+  expect broken_rule(sample(), each("ann", "sue"), db => change(edit db, it => {
+    it.latest.mark = :finished
+  })) == rule
+}
+
+test "what has been handed on is never rewritten" {
+  broken = broken_rule(sample(), "bo", db => match each(0..4) {
+    0 => db.loose_ends.remove(1)
+    1 => change(edit db, it => { it.details.title = "Something easier" })
+    2 => change(edit db, it => { it.earlier[0].mark = :worked_on })
+    else => change(edit db, it => { it.author_id = "bo" })
+  })
+
+  expect broken == "what has been handed on is never rewritten"
+}
+
+test "nothing is handed on unmarked, unless a supervisor has stepped in" {
+  (offered, stepped_in) =
+    (sample(stage: :offered, mark: none), sample(stage: :stepped_in("sue"), mark: none))
+  expect broken_rule(stepped_in, "cy", db => give_desk(edit db, "cy")) is none
+  expect broken_rule(offered, "cy", db => give_desk(edit db, "cy"))
+    == "nothing is handed on unmarked, unless a supervisor has stepped in"
+}
+
+test "a loose end stays on the desk until it's dealt with" {
+  before = sample(mark: each(Mark.untouched, Mark.finished))
+  expect broken_rule(before, each("bo", "sue"), db => change(edit db, it => { it.is_open = false }))
+    == "a loose end stays on the desk until it's dealt with"
+}
+
+test "a handover leaves nothing with the outgoing shift" {
+  expect broken_rule(sample(stage: :offered), "cy", db => {
+    db.desk = Desk { shift: shift(3, "cy") }
+  }) == "a handover leaves nothing with the outgoing shift"
 }

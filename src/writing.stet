@@ -1,8 +1,7 @@
 // Writing loose ends down.
 import server/backend { Tx, User }
-import server/private_rows { Private }
 import ./access
-import ./loose_end { Details, LooseEnd }
+import ./loose_end { Details, LooseEnd, Stop }
 import ./state { State }
 
 // Returns the new loose end's number.
@@ -13,9 +12,7 @@ export mutation add(
   shift_number: Int,
   details: Details,
 ) -> Int {
-  _ = access.own_desk(db, user, shift_number)
-  written = LooseEnd { details, author_id: user.id, written: tx.now }
-  db.last_number += 1
-  db.loose_ends.insert(db.last_number, Private(state.team, written))
-  db.last_number
+  desk = access.own_desk(db, user, shift_number)
+  latest = Stop { shift: desk.shift }
+  db.add_loose_end(LooseEnd { details, author_id: user.id, written: tx.now, latest })
 }

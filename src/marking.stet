@@ -1,0 +1,29 @@
+// Saying what a shift did about a loose end.
+import calls { Seen }
+import server/backend { User }
+import ./access
+import ./loose_end { Mark, Note, Stop }
+import ./state { State }
+
+// What a worker was looking at when they chose a mark. It has the shift, so that a screen that was
+// left open can't mark a loose end for a later one.
+pub data Marking { number: Int, shift_number: Int, mark: Mark?, note: Note }
+
+pub fn Marking.new(number: Int, stop: Stop) -> Marking {
+  Marking { number, shift_number: stop.shift.number, mark: stop.mark, note: stop.note }
+}
+
+export mutation mark(user: User, edit db: State, seen: Seen<Marking>, chosen: Mark, note: Note) {
+  number = seen.value.number
+  var saved = access.loose_end_to_mark(db, user, number)
+  seen.check_unchanged(Marking(number, saved.latest))
+
+  // This mark keeps a loose end from being raised, so it has to be backed up.
+  if chosen is :worked_on and note.is_blank() {
+    fail calls.invalid("Say what you did, so the next shift can carry on.", field: "note")
+  }
+
+  saved.latest.mark = chosen
+  saved.latest.note = note
+  db.put_loose_end(number, saved)
+}

@@ -1,0 +1,45 @@
+import server/scenarios
+import ./account { joined, signed_in }
+import ./main { play }
+import ./scenes { card_of, hand_over, on_desk, write }
+
+with scenarios
+
+test "only the worker on the desk can mark, and they can change their mind" {
+  play(() => {
+    (ann, bo) = (on_desk("Ann"), joined("Bo"))
+    write(ann, "Safe")
+    hand_over(ann, bo)
+    for other in [ann, signed_in("admin")] {
+      expect scenes.mark(other, 1, :finished) fails e
+        and e.message == "Only the worker who has the desk can do that."
+    }
+
+    scenes.mark(bo, 1, :finished)
+    scenes.mark(bo, 1, :untouched)
+    expect card_of(bo, 1).marking.mark == :untouched
+  })
+}
+
+test "a worker who has worked on something has to say what they did" {
+  play(() => {
+    ann = on_desk("Ann")
+    write(ann, "Safe")
+    expect scenes.mark(ann, 1, :worked_on, " ") fails e and e.field == "note"
+  })
+}
+
+test "a mark that was meant for an earlier shift, or for a closed loose end, is refused" {
+  play(() => {
+    (ann, bo) = (on_desk("Ann"), joined("Bo"))
+    for title in ["Safe", "Taxi"] { write(ann, title) }
+    (safe, taxi) = (Seen.of(card_of(ann, 1).marking), Seen.of(card_of(ann, 2).marking))
+    scenes.mark(ann, 2, :finished)
+    hand_over(ann, bo)
+    hand_over(bo, ann)
+    expect ann.send(Server.marking.mark(safe, :finished, "")) fails e
+      and e.code == "changed_elsewhere"
+    expect ann.send(Server.marking.mark(taxi, :untouched, "")) fails e
+      and e.message == "That loose end is no longer on the desk."
+  })
+}
