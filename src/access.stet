@@ -93,7 +93,7 @@ pub fn is_all_marked(db: State, user: User, desk: Desk) -> Bool {
 pub fn loose_end_to_mark(db: State, user: User, number: Int) -> LooseEnd {
   saved = loose_end(db, user, number)
   if db.desk?.shift.worker_id != user.id { fail calls.forbidden(not_on_desk) }
-  if not saved.is_open {
+  if not saved.is_open() {
     fail calls.invalid("That loose end is no longer on the desk.")
   }
 

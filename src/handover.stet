@@ -52,7 +52,7 @@ export mutation accept(
   prove every number: Int {
     numbers.has(number)
       == (inside(db.loose_ends.row(number)) is some(saved)
-        and saved.is_open
+        and saved.is_open()
         and saved.latest.shift.number == shift_number)
   }
 

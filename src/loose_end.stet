@@ -1,5 +1,6 @@
 // A loose end: something that one shift leaves for the next. Its journey has a stop for each shift
 // that has held it.
+import ./circle
 import ./desk { Shift }
 
 // A form shows the message that follows each `where`.
@@ -24,7 +25,10 @@ pub data Details {
 pub type Mark = finished | worked_on | untouched
 
 // One shift's time with a loose end. It only ends with no mark if a supervisor has stepped in.
-pub data Stop { shift: Shift, mark: Mark? = none, note: Note = "" }
+pub data Stop { shift: Shift, mark: Mark? = none, note: Note = "", came_full_circle: Bool = false }
+
+// A loose end is raised when it comes full circle. It's still on the desk, and is still passed on.
+pub type Status = circulating | raised | finished
 
 pub data LooseEnd {
   details: Details,
@@ -32,8 +36,10 @@ pub data LooseEnd {
   written: Moment,
   earlier: List<Stop> = [],  // the shifts that have handed it on, in order
   latest: Stop,              // the shift that holds it, or in which it left the desk
-  is_open: Bool = true,
+  status: Status = :circulating,
 }
+
+pub fn LooseEnd.is_open(self) -> Bool { @status is :circulating | :raised }
 
 pub fn LooseEnd.stops(self) -> List<Stop> { @earlier + [@latest] }
 
@@ -43,14 +49,26 @@ pub fn LooseEnd.hands(self) -> Int { @earlier.size + 1 }
 pub fn LooseEnd.handed_to(self, next: Shift) -> LooseEnd {
   claim result.follows(self, next)
 
-  if @latest.mark == :finished { return LooseEnd { ..self, is_open: false } }
-  LooseEnd { ..self, earlier: @stops(), latest: Stop { shift: next } }
+  if @latest.mark == :finished { return LooseEnd { ..self, status: :finished } }
+
+  earlier = @stops()
+  came_full_circle = next.worker_id == @author_id and circle.is_idle_lap(earlier, @author_id)
+  status: Status = if came_full_circle { :raised } else { @status }
+  LooseEnd { ..self, earlier, latest: Stop { shift: next, came_full_circle }, status }
 }
 
 // Whether this is what a handover to `next` should make of `was`.
 pub spec fn LooseEnd.follows(self, was: LooseEnd, next: Shift) -> Bool {
-  if was.latest.mark == :finished { return self == LooseEnd { ..was, is_open: false } }
+  if was.latest.mark == :finished { return self == LooseEnd { ..was, status: :finished } }
 
+  came_full_circle =
+    next.worker_id == was.author_id and circle.nothing_done_since(@earlier, was.author_id)
+  status: Status = if came_full_circle { :raised } else { was.status }
   @earlier == was.earlier + [was.latest]
-    and self == LooseEnd { ..was, earlier: @earlier, latest: Stop { shift: next } }
+    and self == LooseEnd {
+      ..was,
+      earlier: @earlier,
+      latest: Stop { shift: next, came_full_circle },
+      status,
+    }
 }

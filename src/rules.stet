@@ -3,6 +3,7 @@
 // can't be in a rule too.
 import server/private_rows { Private }
 import server/saved_state { Tx }
+import ./circle
 import ./loose_end { LooseEnd, Stop }
 import ./roles { Role }
 import ./state { State }
@@ -88,14 +89,16 @@ pub fn words_are_own(before: State, after: State, tx: Tx) -> Bool {
 
 fn is_fresh(written: LooseEnd, after: State) -> Bool {
   desk = after.desk else return false
-  written.is_open and written.earlier.is_empty() and written.latest == Stop { shift: desk.shift }
+  written.status is :circulating
+    and written.earlier.is_empty()
+    and written.latest == Stop { shift: desk.shift }
 }
 
 pub fn past_is_fixed(before: State, after: State) -> Bool {
   all_changes(before, after, (old_row, new_row) => {
     was = old_row else return true
-    now = new_row else return was.is_open and was.earlier.is_empty()
-    if not was.is_open { return now == was }
+    now = new_row else return was.is_open() and was.earlier.is_empty()
+    if not was.is_open() { return now == was }
 
     keeps_journey = if was_passed(was, now) {
       now.earlier == was.earlier + [was.latest]
@@ -106,7 +109,7 @@ pub fn past_is_fixed(before: State, after: State) -> Bool {
     keeps_journey
       and now.author_id == was.author_id
       and now.written == was.written
-      and (now.details == was.details or (now.is_open and now.earlier.is_empty()))
+      and (now.details == was.details or (now.is_open() and now.earlier.is_empty()))
   })
 }
 
@@ -121,9 +124,27 @@ pub fn passes_are_marked(before: State, after: State) -> Bool {
   })
 }
 
-pub fn closes_are_earned(before: State, after: State) -> Bool {
+pub fn circles_are_true(before: State, after: State) -> Bool {
   all_edits(before, after, (was, now) => {
-    now.is_open == was.is_open or (was.latest.mark == :finished and is_handover(before, after))
+    if not was_passed(was, now) {
+      return now.latest.came_full_circle == was.latest.came_full_circle
+    }
+
+    is_circle = now.latest.shift.worker_id == now.author_id
+      and circle.nothing_done_since(now.earlier, now.author_id)
+    now.latest.came_full_circle == is_circle and (now.status is :raised or not is_circle)
+  })
+}
+
+pub fn statuses_are_earned(before: State, after: State) -> Bool {
+  all_edits(before, after, (was, now) => {
+    if now.status == was.status { return true }
+
+    match now.status {
+      :circulating => false
+      :raised => was_passed(was, now) and now.latest.came_full_circle
+      :finished => was.latest.mark == :finished and is_handover(before, after)
+    }
   })
 }
 
@@ -136,7 +157,7 @@ pub fn nothing_is_left_behind(before: State, after: State) -> Bool {
 // Every open loose end is with the shift that has the desk.
 pub spec fn nothing_is_dropped(db: State) -> Bool {
   every number: Int {
-    if inside(db.loose_ends.row(number)) is some(saved) and saved.is_open {
+    if inside(db.loose_ends.row(number)) is some(saved) and saved.is_open() {
       db.desk?.shift == saved.latest.shift
     }
   }

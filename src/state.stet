@@ -19,7 +19,7 @@ pub data LooseEndIndexes { held_by: store.Index<Int> }
 pub LooseEndIndexes is store.Indexes<Int, Private<LooseEnd>> {
   fn add_keys(edit self, _number: Int, stored: Private<LooseEnd>) {
     saved = stored.read_for_index(@held_by)
-    if saved.is_open { @held_by.add(saved.latest.shift.number) }
+    if saved.is_open() { @held_by.add(saved.latest.shift.number) }
   }
 }
 
@@ -129,11 +129,17 @@ pub State is saved_state.Stored {
     )
     proved require marked
 
-    kept = tx.keeps_rule(
-      "a loose end stays on the desk until it's dealt with",
-      rules.closes_are_earned(before, after),
+    true_circles = tx.keeps_rule(
+      "a loose end comes full circle just when it's back with its author, untouched",
+      rules.circles_are_true(before, after),
     )
-    proved require kept
+    proved require true_circles
+
+    earned = tx.keeps_rule(
+      "a loose end isn't raised, lowered or closed without cause",
+      rules.statuses_are_earned(before, after),
+    )
+    proved require earned
 
     tx.guard_rule(
       "a handover leaves nothing with the outgoing shift",

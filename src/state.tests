@@ -1,7 +1,7 @@
 // These tests break each rule in `State.rules` on purpose. The mutations never do, so nothing else
 // would notice if a rule were weakened or removed.
 import ./desk { Shift, Stage }
-import ./loose_end { Details, Mark, Stop }
+import ./loose_end { Details, Mark, Status, Stop }
 
 fn shift(number: Int, worker_id: Str) -> Shift {
   Shift { number, worker_id, started: Moment.epoch() }
@@ -121,14 +121,28 @@ test "nothing is handed on unmarked, unless a supervisor has stepped in" {
     == "nothing is handed on unmarked, unless a supervisor has stepped in"
 }
 
-test "a loose end stays on the desk until it's dealt with" {
+test "a loose end isn't raised, lowered or closed without cause" {
   before = sample(mark: each(Mark.untouched, Mark.finished))
-  expect broken_rule(before, each("bo", "sue"), db => change(edit db, it => { it.is_open = false }))
-    == "a loose end stays on the desk until it's dealt with"
+  expect broken_rule(before, each("bo", "sue"), db => change(edit db, it => {
+    it.status = each(Status.finished, Status.raised)
+  })) == "a loose end isn't raised, lowered or closed without cause"
 }
 
 test "a handover leaves nothing with the outgoing shift" {
   expect broken_rule(sample(stage: :offered), "cy", db => {
     db.desk = Desk { shift: shift(3, "cy") }
   }) == "a handover leaves nothing with the outgoing shift"
+}
+
+test "a loose end comes full circle just when it's back with its author, untouched" {
+  before = sample(stage: :offered, mark: each(Mark.untouched, Mark.worked_on))
+  incoming = each("ann", "cy")
+  expect broken_rule(before, incoming, db => give_desk(edit db, incoming)) is none
+
+  broken = broken_rule(before, incoming, db => {
+    give_desk(edit db, incoming)
+    change(edit db, it => { it.latest.came_full_circle = not it.latest.came_full_circle })
+  })
+
+  expect broken == "a loose end comes full circle just when it's back with its author, untouched"
 }
