@@ -35,3 +35,5 @@ Each has the answer that the app gives today.
 - "Worked on" needs a note that says what was done. For the other marks a note is optional.
 - Marks can be changed until the handover is accepted. A finished loose end stays on the list until then, so the incoming worker sees it.
 - A raised loose end doesn't hold up a handover. It's marked and passed along like any other.
+- A supervisor leaves a note when they take a loose end off, too. They can't send one around while it's marked finished.
+- The latest instructions stay on a loose end until it leaves the desk. They don't start a new lap: it's raised again the next time that its author gets it back untouched.

@@ -6,7 +6,7 @@ import server/backend { User }
 import server/private_rows { Private }
 import ./account { name_of }
 import ./desk { Desk, Shift }
-import ./loose_end { LooseEnd }
+import ./loose_end { LooseEnd, Outcome }
 import ./roles { Role }
 import ./state { State }
 
@@ -97,5 +97,23 @@ pub fn loose_end_to_mark(db: State, user: User, number: Int) -> LooseEnd {
     fail calls.invalid("That loose end is no longer on the desk.")
   }
 
+  saved
+}
+
+pub fn decide_refusal(saved: LooseEnd, user: User, outcome: Outcome) -> Str? {
+  if not is_supervisor(user) { return "Only a supervisor can decide that." }
+  if saved.status is not :raised { return "That loose end isn't waiting for a decision." }
+
+  // It's about to leave the desk, so no shift would get the instructions.
+  if outcome is :sent_around and saved.latest.mark == :finished {
+    return "The desk has marked it finished, so it won't go around again."
+  }
+
+  none
+}
+
+pub fn loose_end_to_decide(db: State, user: User, number: Int, outcome: Outcome) -> LooseEnd {
+  saved = loose_end(db, user, number)
+  if decide_refusal(saved, user, outcome) is some(reason) { fail calls.forbidden(reason) }
   saved
 }

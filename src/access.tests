@@ -16,6 +16,7 @@ test "each route keeps users apart" with scenarios {
     :shared("/_calls/board/*"),
     :shared("/_calls/handover/*"),
     :shared("/_calls/marking/*"),
+    :shared("/_calls/supervising/*"),
     :shared("/_calls/writing/*"),
   ])
 }

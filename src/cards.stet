@@ -4,11 +4,13 @@ import ./access
 import ./account { name_of }
 import ./circle
 import ./desk { Shift }
-import ./loose_end { Details, Mark, Status, Stop }
+import ./loose_end { Details, Mark, Outcome, Ruling, Status, Stop }
 import ./marking { Marking }
 import ./state { State }
 
 pub data ShownShift { number: Int, worker: Text, started: Moment, is_mine: Bool }
+
+pub data ShownRuling { supervisor: Text, made: Moment, outcome: Outcome, note: Text }
 
 pub data ShownStop {
   shift: ShownShift,
@@ -16,6 +18,7 @@ pub data ShownStop {
   mark: Mark?,
   note: Text,
   came_full_circle: Bool,
+  ruling: ShownRuling?,
 }
 
 // `stops` is its whole journey, which ends with the shift that holds it.
@@ -26,9 +29,12 @@ pub data Card {
   written: Moment,
   status: Status,
   hands: Int,
+  circles: Int,
   untouched_run: Int,
   stops: List<ShownStop>,
   marking: Marking,
+  instructions: ShownRuling?,
+  may_decide: List<Outcome>,
 }
 
 pub fn shown_shift(db: State, user: User, shift: Shift) -> ShownShift {
@@ -42,6 +48,7 @@ pub fn shown_shift(db: State, user: User, shift: Shift) -> ShownShift {
 
 pub fn card(db: State, user: User, number: Int) -> Card {
   saved = access.loose_end(db, user, number)
+  stops = saved.stops().map(stop => shown_stop(db, user, stop, saved.author_id))
   Card {
     number,
     details: saved.details,
@@ -49,9 +56,12 @@ pub fn card(db: State, user: User, number: Int) -> Card {
     written: saved.written,
     status: saved.status,
     hands: saved.hands(),
+    circles: stops.count(stop => stop.came_full_circle),
     untouched_run: circle.untouched_run(saved.earlier),
-    stops: saved.stops().map(stop => shown_stop(db, user, stop, saved.author_id)),
+    stops,
     marking: Marking(number, saved.latest),
+    instructions: stops.last_where(stop => stop.ruling?.outcome == :sent_around)?.ruling,
+    may_decide: Outcome.all.filter(outcome => access.decide_refusal(saved, user, outcome) is none),
   }
 }
 
@@ -62,5 +72,11 @@ fn shown_stop(db: State, user: User, stop: Stop, author_id: Str) -> ShownStop {
     mark: stop.mark,
     note: stop.note,
     came_full_circle: stop.came_full_circle,
+    ruling: stop.ruling.map(ruling => shown_ruling(db, ruling)),
   }
+}
+
+fn shown_ruling(db: State, ruling: Ruling) -> ShownRuling {
+  Ruling { supervisor_id, made, outcome, note } = ruling
+  ShownRuling { supervisor: name_of(db, supervisor_id), made, outcome, note }
 }

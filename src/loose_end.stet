@@ -11,6 +11,9 @@ pub type Title = Text
 pub type Room = Text where it.char_count() <= 20, "Keep the room to 20 characters."
 pub type Note = Text where it.char_count() <= 1_000, "Keep it to 1,000 characters."
 
+pub type Reason = Text
+  where not it.is_blank() and it.char_count() <= 1_000, "Write a note of up to 1,000 characters."
+
 pub type Topic = guest | maintenance | housekeeping | billing | lost_property | other
 
 // What the author wrote.
@@ -24,11 +27,22 @@ pub data Details {
 
 pub type Mark = finished | worked_on | untouched
 
+pub type Outcome = sent_around | taken_off
+
+// What a supervisor decided. If they sent it around, `note` is their instructions.
+pub data Ruling { supervisor_id: Text, made: Moment, outcome: Outcome, note: Reason }
+
 // One shift's time with a loose end. It only ends with no mark if a supervisor has stepped in.
-pub data Stop { shift: Shift, mark: Mark? = none, note: Note = "", came_full_circle: Bool = false }
+pub data Stop {
+  shift: Shift,
+  mark: Mark? = none,
+  note: Note = "",
+  came_full_circle: Bool = false,
+  ruling: Ruling? = none,
+}
 
 // A loose end is raised when it comes full circle. It's still on the desk, and is still passed on.
-pub type Status = circulating | raised | finished
+pub type Status = circulating | raised | finished | taken_off
 
 pub data LooseEnd {
   details: Details,

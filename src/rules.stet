@@ -136,15 +136,28 @@ pub fn circles_are_true(before: State, after: State) -> Bool {
   })
 }
 
-pub fn statuses_are_earned(before: State, after: State) -> Bool {
+pub fn statuses_are_earned(before: State, after: State, tx: Tx) -> Bool {
   all_edits(before, after, (was, now) => {
     if now.status == was.status { return true }
 
+    may_decide = was.status is :raised and is_supervisor(tx)
     match now.status {
-      :circulating => false
+      :circulating => may_decide and now.latest.ruling?.outcome == :sent_around
+      :taken_off => may_decide and now.latest.ruling?.outcome == :taken_off
       :raised => was_passed(was, now) and now.latest.came_full_circle
       :finished => was.latest.mark == :finished and is_handover(before, after)
     }
+  })
+}
+
+pub fn rulings_are_own(before: State, after: State, tx: Tx) -> Bool {
+  all_edits(before, after, (was, now) => {
+    if was_passed(was, now) { return now.latest.ruling is none }
+
+    now.latest.ruling == was.latest.ruling
+      or (was.status is :raised
+        and is_supervisor(tx)
+        and now.latest.ruling?.supervisor_id == tx.user_id)
   })
 }
 

@@ -5,8 +5,9 @@ import ./account { joined }
 import ./board { Board }
 import ./cards { Card }
 import ./handover
-import ./loose_end { Details, Mark }
+import ./loose_end { Details, Mark, Outcome }
 import ./marking
+import ./supervising
 import ./writing
 
 pub fn board_of(person: TestClient) -> Board {
@@ -53,4 +54,9 @@ pub fn hand_over(from: TestClient, to: TestClient) {
 
   offer(from)
   to.send(acceptance(to))
+}
+
+// The call that decides on a loose end as it is now, which can be sent later.
+pub fn decision(reader: TestClient, number: Int, outcome: Outcome, note: Str) -> ExportCall<()> {
+  Server.supervising.decide(Seen.of(card_of(reader, number).marking), outcome, note)
 }

@@ -137,9 +137,15 @@ pub State is saved_state.Stored {
 
     earned = tx.keeps_rule(
       "a loose end isn't raised, lowered or closed without cause",
-      rules.statuses_are_earned(before, after),
+      rules.statuses_are_earned(before, after, tx),
     )
     proved require earned
+
+    own_rulings = tx.keeps_rule(
+      "only a supervisor decides on a full circle",
+      rules.rulings_are_own(before, after, tx),
+    )
+    proved require own_rulings
 
     tx.guard_rule(
       "a handover leaves nothing with the outgoing shift",

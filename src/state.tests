@@ -1,7 +1,7 @@
 // These tests break each rule in `State.rules` on purpose. The mutations never do, so nothing else
 // would notice if a rule were weakened or removed.
 import ./desk { Shift, Stage }
-import ./loose_end { Details, Mark, Status, Stop }
+import ./loose_end { Details, Mark, Ruling, Status, Stop }
 
 fn shift(number: Int, worker_id: Str) -> Shift {
   Shift { number, worker_id, started: Moment.epoch() }
@@ -145,4 +145,31 @@ test "a loose end comes full circle just when it's back with its author, untouch
   })
 
   expect broken == "a loose end comes full circle just when it's back with its author, untouched"
+}
+
+fn take_off(edit db: State, supervisor_id: Str) {
+  change(edit db, it => {
+    it.latest.ruling = Ruling {
+      supervisor_id,
+      made: Moment.epoch(),
+      outcome: :taken_off,
+      note: "Mine",
+    }
+
+    it.status = :taken_off
+  })
+}
+
+test "only a supervisor decides on a full circle" {
+  var raised = sample()
+  change(edit raised, it => { it.status = :raised })
+  expect broken_rule(raised, "sue", db => take_off(edit db, "sue")) is none
+  expect broken_rule(raised, "sue", db => take_off(edit db, "sam"))
+    == "only a supervisor decides on a full circle"
+
+  no_cause = "a loose end isn't raised, lowered or closed without cause"
+  expect broken_rule(raised, "bo", db => take_off(edit db, "bo")) == no_cause
+  expect broken_rule(sample(), "sue", db => take_off(edit db, "sue")) == no_cause
+  expect broken_rule(raised, "sue", db => change(edit db, it => { it.status = :circulating }))
+    == no_cause
 }

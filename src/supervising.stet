@@ -1,0 +1,25 @@
+// What a supervisor does about a loose end that has come full circle.
+import calls { Seen }
+import server/backend { Tx, User }
+import ./access
+import ./loose_end { Outcome, Reason, Ruling }
+import ./marking { Marking }
+import ./state { State }
+
+// `seen` is what the desk had last said about it when the supervisor decided.
+export mutation decide(
+  user: User,
+  edit db: State,
+  edit tx: Tx,
+  seen: Seen<Marking>,
+  outcome: Outcome,
+  note: Reason,
+) {
+  number = seen.value.number
+  var saved = access.loose_end_to_decide(db, user, number, outcome)
+  seen.check_unchanged(Marking(number, saved.latest))
+
+  saved.latest.ruling = Ruling { supervisor_id: user.id, made: tx.now, outcome, note }
+  saved.status = if outcome is :taken_off { :taken_off } else { :circulating }
+  db.put_loose_end(number, saved)
+}
