@@ -37,3 +37,4 @@ Each has the answer that the app gives today.
 - A raised loose end doesn't hold up a handover. It's marked and passed along like any other.
 - A supervisor leaves a note when they take a loose end off, too. They can't send one around while it's marked finished.
 - The latest instructions stay on a loose end until it leaves the desk. They don't start a new lap: it's raised again the next time that its author gets it back untouched.
+- An author can reword or delete a loose end until their shift ends. Its number isn't used again.

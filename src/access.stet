@@ -14,7 +14,9 @@ import ./state { State }
 
 pub fn is_own(shift: Shift, user: User) -> Bool { shift.worker_id == user.id }
 
-pub fn is_supervisor(user: User) -> Bool { user.role >= Role.supervisor.rank() }
+fn has_desk(db: State, user: User) -> Bool { db.desk is some(desk) and is_own(desk.shift, user) }
+
+fn is_supervisor(user: User) -> Bool { user.role >= Role.supervisor.rank() }
 
 // Returns the desk, if it's still on the shift that the caller's screen was showing.
 fn desk_during(db: State, shift_number: Int) -> Desk {
@@ -92,11 +94,26 @@ pub fn is_all_marked(db: State, user: User, desk: Desk) -> Bool {
 
 pub fn loose_end_to_mark(db: State, user: User, number: Int) -> LooseEnd {
   saved = loose_end(db, user, number)
-  if db.desk?.shift.worker_id != user.id { fail calls.forbidden(not_on_desk) }
+  if not has_desk(db, user) { fail calls.forbidden(not_on_desk) }
   if not saved.is_open() {
     fail calls.invalid("That loose end is no longer on the desk.")
   }
 
+  saved
+}
+
+pub fn reword_refusal(db: State, saved: LooseEnd, user: User) -> Str? {
+  if not saved.is_open() or not saved.earlier.is_empty() {
+    return "That loose end has been through a handover, so it stays as it was written."
+  }
+
+  if has_desk(db, user) { none } else { not_on_desk }
+}
+
+// Whoever may reword a loose end may also delete it.
+pub fn loose_end_to_reword(db: State, user: User, number: Int) -> LooseEnd {
+  saved = loose_end(db, user, number)
+  if reword_refusal(db, saved, user) is some(reason) { fail calls.forbidden(reason) }
   saved
 }
 

@@ -34,6 +34,7 @@ pub data Card {
   stops: List<ShownStop>,
   marking: Marking,
   instructions: ShownRuling?,
+  may_reword: Bool,
   may_decide: List<Outcome>,
 }
 
@@ -61,6 +62,7 @@ pub fn card(db: State, user: User, number: Int) -> Card {
     stops,
     marking: Marking(number, saved.latest),
     instructions: stops.last_where(stop => stop.ruling?.outcome == :sent_around)?.ruling,
+    may_reword: access.reword_refusal(db, saved, user) is none,
     may_decide: Outcome.all.filter(outcome => access.decide_refusal(saved, user, outcome) is none),
   }
 }

@@ -1,4 +1,5 @@
-// Writing loose ends down.
+// Writing loose ends down, and mending a slip before it has been handed on.
+import calls { Edit, Seen }
 import server/backend { Tx, User }
 import ./access
 import ./loose_end { Details, LooseEnd, Stop }
@@ -15,4 +16,16 @@ export mutation add(
   desk = access.own_desk(db, user, shift_number)
   latest = Stop { shift: desk.shift }
   db.add_loose_end(LooseEnd { details, author_id: user.id, written: tx.now, latest })
+}
+
+export mutation reword(user: User, edit db: State, number: Int, details: Edit<Details>) -> Details {
+  var saved = access.loose_end_to_reword(db, user, number)
+  saved.details = details.over(saved.details)
+  db.put_loose_end(number, saved)
+  saved.details
+}
+
+export mutation delete(user: User, edit db: State, number: Int, seen: Seen<Details>) {
+  seen.check_unchanged(access.loose_end_to_reword(db, user, number).details)
+  db.loose_ends.remove(number)
 }
