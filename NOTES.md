@@ -38,3 +38,5 @@ Each has the answer that the app gives today.
 - A supervisor leaves a note when they take a loose end off, too. They can't send one around while it's marked finished.
 - The latest instructions stay on a loose end until it leaves the desk. They don't start a new lap: it's raised again the next time that its author gets it back untouched.
 - An author can reword or delete a loose end until their shift ends. Its number isn't used again.
+- A shift is named by when it started on the reader's clock: morning from 04:00, evening from 12:00, and night from 20:00.
+- The list has full circles first, then what was passed along, then what's new. In each group the urgent come first, and then the oldest.

@@ -14,6 +14,18 @@ h1 { font-size: 1.75rem }
 .brand { font-family: var(--font-heading) }
 .brand svg { color: var(--brass) }
 
+.eyebrow { font-size: .75rem; font-weight: 600; letter-spacing: .06em; text-transform: uppercase }
+.side-by-side { display: grid; grid-template-columns: 1fr 1fr; gap: 1rem }
+
+/* Text that someone typed keeps its line breaks, and can't stretch the page. */
+.written { white-space: pre-line; overflow-wrap: anywhere }
+.instructions { padding: .5rem .75rem; border-radius: var(--radius); background: var(--warning-soft) }
+.instructions b { color: var(--warning) }
+
+.group, .cards { display: grid; gap: .65rem; margin: 0; padding: 0; list-style: none }
+.group > hgroup { display: flex; flex-flow: row wrap; align-items: baseline; gap: 0 .75rem }
+.group-raised h3 { color: var(--destructive) }
+
 .lobby { max-width: 28rem; padding-top: 10vh }
 .lobby > hgroup { display: grid; justify-items: center; gap: .5rem; text-align: center }
 .lobby > hgroup svg { width: 3rem; height: 3rem; color: var(--brass) }

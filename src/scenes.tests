@@ -47,12 +47,12 @@ pub fn acceptance(reader: TestClient) -> ExportCall<()> {
 }
 
 // Whatever has no mark yet is marked untouched.
-pub fn hand_over(from: TestClient, to: TestClient) {
+pub fn hand_over(from: TestClient, to: TestClient, message: Str = "") {
   for card in board_of(from).cards {
     if card.marking.mark is none { mark(from, card.number, :untouched) }
   }
 
-  offer(from)
+  offer(from, message)
   to.send(acceptance(to))
 }
 

@@ -1,0 +1,82 @@
+// The list of loose ends, as both the outgoing and the incoming worker see it.
+import icons { Icon }
+import widgets/relative_time { RelativeTime }
+import ../../src/cards { Card }
+import ./marks { MarkButtons, MarkSummary }
+import ./words
+import ./writing_dialogs { RewordButtons }
+
+table Group | heading: Str     | hint: Str {
+  raised    | "Full circle"    | "Back with their author with nothing done. Waiting for a supervisor."
+  passed    | "Passed along"   | "From earlier shifts."
+  fresh     | "New this shift" | "Not handed on yet."
+}
+
+fn group_of(card: Card) -> Group {
+  if card.status is :raised { :raised } else if card.hands > 1 { :passed } else { :fresh }
+}
+
+// A mark never moves a loose end, so the list stays still under someone who is working down it.
+pub view CardList(cards: [Card], may_mark: Bool) {
+  live urgent_first = cards.sorted_by(card => not card.details.is_urgent)
+
+  if cards.is_empty() {
+    <div class="empty"><Icon name={icons.sparkles}/><p>"The desk is clear."</p></div>
+  }
+  for group in Group.all {
+    members = @urgent_first.filter(card => group_of(card) == group)
+    if members.is_empty() { continue }
+    <div class="group group-{group.name}">
+      <hgroup><h3>{group.heading}</h3><p>{group.hint}</p></hgroup>
+      <ul class="cards">
+        for card in members {
+          <CardRow card={card}>
+            if may_mark { <MarkButtons card={card}/> } else { <MarkSummary card={card}/> }
+            if may_mark and card.may_reword { <RewordButtons card={card}/> }
+          </CardRow>
+        }
+      </ul>
+    </div>
+  }
+}
+
+// `children` goes along the bottom.
+pub view CardRow(card: Card, children: view()) {
+  <li id="loose-end-{card.number}" class="loose-end" class.raised={card.status is :raised}>
+    <p class="hands">
+      <strong>"{card.hands}"</strong>if card.hands == 1 { " hand" } else { " hands" }
+    </p>
+    <div class="story">
+      <h4><a href="/loose-ends/{card.number}">{card.details.title}</a></h4>
+      <Facts card={card}/>
+      if not card.details.background.is_blank() { <p class="written">{card.details.background}</p> }
+      <LastWord card={card}/>
+      <Instructions card={card}/>
+    </div>
+    <footer class="row">children()</footer>
+  </li>
+}
+
+pub view Facts(card: Card) {
+  <p class="facts">
+    if card.details.is_urgent { <span class="badge warning">"Urgent"</span> }
+    if not card.details.room.is_blank() { <span class="badge">"Room {card.details.room}"</span> }
+    <span>
+      "{words.topic_name(card.details.topic)} · #{card.number} · {card.author}, "
+      <RelativeTime at={card.written} is_past={true}/>
+    </span>
+  </p>
+}
+
+// The newest note from an earlier shift.
+view LastWord(card: Card) {
+  stop = card.stops[..card.stops.size - 1].last_where(it => not it.note.is_blank()) else return
+
+  <p class="last-word written"><b>"{stop.shift.worker}: "</b>{stop.note}</p>
+}
+
+view Instructions(card: Card) {
+  ruling = card.instructions else return
+
+  <p class="instructions written"><b>"Instructions from {ruling.supervisor}: "</b>{ruling.note}</p>
+}

@@ -1,0 +1,12 @@
+.duty {
+  display: flex; flex-wrap: wrap; align-items: center; gap: 1rem 2rem;
+  padding: 1.5rem 1.75rem;
+  border-radius: calc(var(--radius) * 1.5);
+  border-bottom: 3px solid var(--brass);
+  background: linear-gradient(115deg, #14303f, #1f4e6b);
+  color: #f6f2e9;
+}
+.holder { flex: 1 1 20rem; display: grid; gap: .35rem }
+.eyebrow { color: var(--brass) }
+.marked { flex: 0 1 10rem; color: inherit }
+progress { width: 100% }

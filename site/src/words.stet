@@ -1,0 +1,41 @@
+// How things are named on the screens.
+import locale
+import ../../src/cards { ShownShift }
+import ../../src/loose_end { Mark, Topic }
+
+pub table topic_name(topic: Topic) -> Str {
+  :guest         => "Guest request"
+  :maintenance   => "Maintenance"
+  :housekeeping  => "Housekeeping"
+  :billing       => "Billing"
+  :lost_property => "Lost property"
+  :other         => "Other"
+}
+
+pub table mark_name(mark: Mark?) -> Str {
+  some(:finished)  => "Finished"
+  some(:worked_on) => "Worked on"
+  some(:untouched) => "Untouched"
+  none             => "Not marked"
+}
+
+// Names a shift by when it started on the reader's clock, as in "Monday evening". One that starts
+// just after midnight belongs to the night before.
+pub fn shift_name(started: Moment) -> Text {
+  from_dawn = started - 4h
+  local = from_dawn + (locale.utc_offset(started) else 0s)
+  part = match local.ms().floor_div(1h.ms()).floor_mod(24) {
+    0..=7 => "morning"
+    8..=15 => "evening"
+    else => "night"
+  }
+
+  "{locale.moment_date(from_dawn, :weekday)} {part}"
+}
+
+pub fn when(moment: Moment) -> Text { locale.date_time(moment, :month_and_day) }
+
+// For the start of a sentence.
+pub fn who(shift: ShownShift) -> Text {
+  if shift.is_mine { "You" } else { shift.worker }
+}

@@ -1,0 +1,116 @@
+// Writing a loose end down, and rewording or deleting one that hasn't been handed on.
+import calls
+import editing { Draft }
+import icons { Icon }
+import widgets/dialog
+import ../../src/cards { Card }
+import ../../src/loose_end { Details, Topic }
+import ../../src/writing
+import ./layout { Field }
+import ./words
+
+pub view WriteDialog(shift_number: Int, on.close) {
+  var draft = Draft<Details>.blank()
+
+  <dialog.Dialog aria-label="Write a loose end" on.close={on.close()}>
+    <form
+      edits={edit @draft}
+      key={shift_number}
+      on.submit={
+        _ = await Server.writing.add(shift_number, form)
+        form.reset()
+        on.close()
+      }
+    >
+      <h2>"A new loose end"</h2>
+      <DetailFields details={edit @draft}/>
+      <footer>
+        <button type="button" on.click={on.close()}>"Cancel"</button>
+        <button class="primary">"Put it on the desk"</button>
+      </footer>
+    </form>
+  </dialog.Dialog>
+}
+
+pub view RewordButtons(card: Card) {
+  live title = card.details.title
+  live decision = calls.deciding_on(card.details)
+  var is_rewording = false
+
+  <button
+    class="ghost icon end"
+    aria-label="Edit {@title}"
+    data-tip="Edit"
+    on.click={@is_rewording = true}
+  >
+    <Icon name={icons.pencil}/>
+  </button>
+  <button
+    class="ghost icon"
+    aria-label="Delete {@title}"
+    data-tip="Delete"
+    on.click={
+      detail = "That's for one written by mistake. If it's been done, mark it finished."
+      if await dialog.confirm(
+        "Delete “{@title}”?",
+        detail: detail,
+        accept: "Delete it",
+        is_destructive: true,
+      ) {
+        await Server.writing.delete(card.number, @decision.seen)
+      }
+    }
+  >
+    <Icon name={icons.trash}/>
+  </button>
+  if @is_rewording {
+    <RewordDialog card={card} on.close={@is_rewording = false}/>
+  }
+}
+
+view RewordDialog(card: Card, on.close) {
+  var draft = Draft.of(card.details)
+
+  <dialog.Dialog aria-label="Edit a loose end" on.close={on.close()}>
+    <form
+      edits={edit @draft}
+      key={card.number}
+      on.submit={
+        await Server.writing.reword(card.number, form)
+        on.close()
+      }
+    >
+      <h2>"Edit loose end #{card.number}"</h2>
+      <DetailFields details={edit @draft}/>
+      <footer>
+        <button type="button" on.click={on.close()}>"Cancel"</button>
+        <button class="primary">"Save"</button>
+      </footer>
+    </form>
+  </dialog.Dialog>
+}
+
+view DetailFields(edit details: Draft<Details>) {
+  <Field
+    label="What's left to do?"
+    value={edit @details.title}
+    required
+    autofocus
+    autocomplete="off"
+  />
+  <div class="side-by-side">
+    <Field label="Room, if any" value={edit @details.room} autocomplete="off"/>
+    <label>
+      "Topic"
+      <select value={edit @details.topic}>
+        for topic in Topic.all {
+          <option value={topic.name}>{words.topic_name(topic)}</option>
+        }
+      </select>
+    </label>
+  </div>
+  <div>
+    <label>"Background" <textarea rows="3" value={edit @details.background}></textarea></label>
+  </div>
+  <label><input type="checkbox" checked={edit @details.is_urgent}/> "It's urgent"</label>
+}

@@ -1,0 +1,104 @@
+import test_tabs { css, open_blank_tab }
+import server/scenarios { becomes_true, wait }
+import ./account { joined, sign_in_by_form }
+import ./loose_end { Details }
+import ./main { play }
+import ./scenes { board_of, hand_over, mark, on_desk, write }
+import ./writing
+
+with scenarios, test_tabs
+
+test "a worker opens the desk, and writes, edits and deletes a loose end" {
+  play(() => {
+    tab = joined("Ann").open_tab("/")
+    tab.click("Open the desk")
+    expect tab.is_visible("You have the desk") and tab.is_visible("The desk is clear.")
+
+    tab.click("New loose end")
+    tab.type("What's left to do?", " ")
+    tab.click("Put it on the desk")
+    expect tab.is_visible("Say what's left to do, in up to 120 characters.")
+    tab.type("What's left to do?", "Safe")
+    tab.type("Room, if any", "412")
+    tab.type("Topic", "Maintenance")
+    tab.click("Put it on the desk")
+    expect tab.is_visible("Room 412") and tab.has_text(css(".facts"), "Maintenance · #1 · Ann")
+
+    tab.click("Edit Safe")
+    tab.click("It's urgent")
+    tab.click("Save")
+    expect tab.is_visible("Urgent") and tab.is_visible("1 loose end on the desk")
+    tab.click("Delete Safe")
+    tab.click("Delete it")
+    expect tab.is_visible("The desk is clear.")
+  })
+}
+
+test "a worker marks the list, and a colleague sees it without any buttons" {
+  play(() => {
+    ann = on_desk("Ann")
+    for title in ["Safe", "Taxi", "Refund"] { write(ann, title) }
+    (tab, onlooker) = (ann.open_tab("/"), joined("Bo").open_tab("/"))
+    tab.click("Finished: Taxi")
+    tab.click("Worked on: Safe")
+    tab.click("Save as worked on")
+    expect tab.is_visible("Say what you did, so the next shift can carry on.")
+    tab.type("What did you do?", "Rang the locksmith")
+    tab.click("Save as worked on")
+    expect tab.is_visible("2 of 3 marked")
+      and tab.attribute("Worked on: Safe", "aria-pressed") == "true"
+
+    expect becomes_true(15s, () => onlooker.is_visible("Rang the locksmith"))
+    expect onlooker.texts(css(".mark")) == ["Worked on", "Finished", "Not marked"]
+    expect onlooker.is_visible("Ann has the desk") and onlooker.count(css("main button")) == 0
+  })
+}
+
+test "the list is in groups, with the urgent first, and counts each one's hands" {
+  play(() => {
+    (ann, bo) = (on_desk("Ann"), joined("Bo"))
+    for title in ["Safe", "Taxi"] { write(ann, title) }
+    mark(ann, 1, :worked_on, "Asked for a quote")
+    hand_over(ann, bo)
+    mark(bo, 1, :worked_on, "Rang the locksmith")
+    _ = bo.send(Server.writing.add(2, Details { title: "Leak", is_urgent: true }))
+    hand_over(bo, ann)
+    write(ann, "Refund")
+
+    tab = ann.open_tab("/")
+    expect tab.texts(css("main h3, main h4"))
+      == ["Full circle", "Taxi", "Passed along", "Leak", "Safe", "New this shift", "Refund"]
+    expect tab.texts(css(".hands strong")) == ["3", "2", "3", "1"]
+    expect tab.texts(css(".last-word")) == ["Bo: Rang the locksmith"]
+  })
+}
+
+test "a shift is named by the reader's clock, and one after midnight by the night before" {
+  play(() => {
+    // It's 09:00 UTC on a Monday.
+    (zone, name) = each(
+      ("UTC", "Monday morning"),
+      ("Asia/Tokyo", "Monday evening"),
+      ("Australia/Sydney", "Monday night"),
+      ("America/Los_Angeles", "Sunday night"),
+    )
+    (_, tab) = (on_desk("Ann"), open_blank_tab())
+    tab.set_time_zone(zone)
+    tab.visit("/")
+    sign_in_by_form(tab, "ann", "a-password")
+    expect tab.has_text(css(".eyebrow"), name)
+  })
+}
+
+test "a loose end is written once, whatever the network does" {
+  play(() => {
+    ann = on_desk("Ann")
+    tab = ann.open_tab("/")
+    tab.click("New loose end")
+    tab.type("What's left to do?", "Safe")
+    tab.set_network(each(:lost_request(1), :lost_reply(1), :repeat(5s)))
+    tab.click("Put it on the desk")
+    wait(45s)
+    expect board_of(ann).cards.size == 1
+  })
+}
