@@ -12,7 +12,7 @@
 body, .shell { background: var(--paper) }
 h1 { font-size: 1.75rem }
 .brand { font-family: var(--font-heading) }
-.brand svg { color: var(--brass) }
+.brand svg { color: #f0d08a }
 
 .eyebrow { font-size: .75rem; font-weight: 600; letter-spacing: .06em; text-transform: uppercase }
 .side-by-side { display: grid; grid-template-columns: 1fr 1fr; gap: 1rem }
@@ -22,7 +22,8 @@ h1 { font-size: 1.75rem }
 .instructions { padding: .5rem .75rem; border-radius: var(--radius); background: var(--warning-soft) }
 .instructions b { color: var(--warning) }
 
-.group, .cards { display: grid; gap: .65rem; margin: 0; padding: 0; list-style: none }
+.group, .cards { display: grid; gap: .65rem }
+.cards { margin: 0; padding: 0; list-style: none }
 .group > hgroup { display: flex; flex-flow: row wrap; align-items: baseline; gap: 0 .75rem }
 .group-raised h3 { color: var(--destructive) }
 

@@ -102,3 +102,26 @@ test "a loose end is written once, whatever the network does" {
     expect board_of(ann).cards.size == 1
   })
 }
+
+test "a trail has a bead for each recent shift, and an arc back to where a full circle began" {
+  play(() => {
+    (ann, bo, cy) = (on_desk("Ann"), joined("Bo"), joined("Cy"))
+    write(ann, "Safe")
+    team = [ann, bo, cy]
+    for turn in 0..8 {
+      if turn == 2 { mark(cy, 1, :worked_on, "Rang the locksmith") }
+      hand_over(team[turn % 3], team[(turn + 1) % 3])
+    }
+
+    tab = ann.open_tab("/")
+    expect tab.texts(css(".trail text")) == ["+2", "Cy", "Ann", "Bo", "Cy", "Ann", "Bo", "Cy"]
+    expect tab.name_of(css(".trail"))
+      == "Its journey. Cy: worked on. Ann: untouched. Bo: untouched. "
+        + "Cy: untouched. Ann: full circle, untouched. Bo: untouched. Cy: not marked."
+    beads = ["worked_on", "untouched", "unmarked", "author", "returned"]
+    expect beads.map(kind => tab.count(css(".trail .{kind}"))) == [1, 5, 1, 2, 1]
+
+    // The beads are 50 apart and the last is at 374, so Ann's are at 124 and 274.
+    expect tab.attribute(css(".arc"), "d")?.starts_with("M 124 28 C 124 0, 274 0") == true
+  })
+}

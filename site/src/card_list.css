@@ -6,12 +6,13 @@
 }
 .loose-end.raised { border-color: color-mix(in srgb, var(--destructive) 45%, var(--border)) }
 
-/* The count is drawn as a key's tag, with a hole at the top. */
+/* The count is drawn as a luggage tag, with a hole at the top. */
 .hands {
   grid-row: span 2; align-self: start;
   display: grid; justify-items: center;
   width: 3.25rem; padding: .45rem 0 .5rem;
-  border-radius: 1.6rem 1.6rem .5rem .5rem;
+  border-radius: .35rem;
+  clip-path: polygon(28% 0, 72% 0, 100% 20%, 100% 100%, 0 100%, 0 20%);
   background: color-mix(in srgb, currentColor 12%, var(--card));
   color: var(--brass); font-size: .7rem;
 }
@@ -20,6 +21,7 @@
 .raised .hands { color: var(--destructive) }
 
 .story { display: grid; gap: .4rem; align-content: start }
+.story > * { margin: 0 }
 h4 { font: 600 1.05rem/1.3 var(--font-sans); overflow-wrap: anywhere }
 h4 a { color: inherit; text-decoration: none }
 h4 a:hover { text-decoration: underline }

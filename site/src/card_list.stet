@@ -2,7 +2,9 @@
 import icons { Icon }
 import widgets/relative_time { RelativeTime }
 import ../../src/cards { Card }
+import ./beads { Legend }
 import ./marks { MarkButtons, MarkSummary }
+import ./trail { Trail }
 import ./words
 import ./writing_dialogs { RewordButtons }
 
@@ -38,6 +40,7 @@ pub view CardList(cards: [Card], may_mark: Bool) {
       </ul>
     </div>
   }
+  if not cards.is_empty() { <Legend/> }
 }
 
 // `children` goes along the bottom.
@@ -53,6 +56,7 @@ pub view CardRow(card: Card, children: view()) {
       <LastWord card={card}/>
       <Instructions card={card}/>
     </div>
+    <Trail stops={card.stops}/>
     <footer class="row">children()</footer>
   </li>
 }

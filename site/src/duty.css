@@ -7,6 +7,7 @@
   color: #f6f2e9;
 }
 .holder { flex: 1 1 20rem; display: grid; gap: .35rem }
+.holder > * { margin: 0 }
 .eyebrow { color: var(--brass) }
 .marked { flex: 0 1 10rem; color: inherit }
 progress { width: 100% }

@@ -1,6 +1,6 @@
 // How things are named on the screens.
 import locale
-import ../../src/cards { ShownShift }
+import ../../src/cards { ShownShift, ShownStop }
 import ../../src/loose_end { Mark, Topic }
 
 pub table topic_name(topic: Topic) -> Str {
@@ -38,4 +38,18 @@ pub fn when(moment: Moment) -> Text { locale.date_time(moment, :month_and_day) }
 // For the start of a sentence.
 pub fn who(shift: ShownShift) -> Text {
   if shift.is_mine { "You" } else { shift.worker }
+}
+
+// What fits under a bead.
+pub fn short_name(name: Str) -> Text {
+  first = name.trim().cut(' ').0
+  if first.char_count() <= 8 { Text(first) } else { "{first.first_chars(6)}…" }
+}
+
+// A drawing in words, as in "Ann: worked on. Bo: untouched."
+pub fn journey(stops: [ShownStop]) -> Text {
+  stops.map(stop => {
+    circle = if stop.came_full_circle { "full circle, " } else { "" }
+    "{stop.shift.worker}: {circle}{mark_name(stop.mark).lower_ascii()}."
+  }).join(" ")
 }
