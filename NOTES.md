@@ -40,3 +40,5 @@ Each has the answer that the app gives today.
 - An author can reword or delete a loose end until their shift ends. Its number isn't used again.
 - A shift is named by when it started on the reader's clock: morning from 04:00, evening from 12:00, and night from 20:00.
 - The list has full circles first, then what was passed along, then what's new. In each group the urgent come first, and then the oldest.
+- A worker can go on writing and marking after they've offered the list. A new loose end holds the handover up until it's marked.
+- Only the worker on the desk can withdraw an offer, including one that a supervisor made for them.

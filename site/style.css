@@ -15,6 +15,7 @@ h1 { font-size: 1.75rem }
 .brand svg { color: #f0d08a }
 
 .eyebrow { font-size: .75rem; font-weight: 600; letter-spacing: .06em; text-transform: uppercase }
+.stats { grid-template-columns: repeat(auto-fit, minmax(5rem, 1fr)) }
 .side-by-side { display: grid; grid-template-columns: 1fr 1fr; gap: 1rem }
 
 /* Text that someone typed keeps its line breaks, and can't stretch the page. */

@@ -5,7 +5,7 @@ import calls
 import server/backend { User }
 import server/private_rows { Private }
 import ./account { name_of }
-import ./desk { Desk, Shift }
+import ./desk { Desk, Handover, Shift }
 import ./loose_end { LooseEnd, Outcome }
 import ./roles { Role }
 import ./state { State }
@@ -17,6 +17,13 @@ pub fn is_own(shift: Shift, user: User) -> Bool { shift.worker_id == user.id }
 fn has_desk(db: State, user: User) -> Bool { db.desk is some(desk) and is_own(desk.shift, user) }
 
 fn is_supervisor(user: User) -> Bool { user.role >= Role.supervisor.rank() }
+
+pub fn current_desk(db: State, _user: User) -> Desk? { db.desk }
+
+// The handover that ended this shift.
+pub fn handover(db: State, _user: User, shift_number: Int) -> Handover? {
+  db.handovers.get(shift_number)
+}
 
 // Returns the desk, if it's still on the shift that the caller's screen was showing.
 fn desk_during(db: State, shift_number: Int) -> Desk {

@@ -34,6 +34,7 @@ pub data Card {
   stops: List<ShownStop>,
   marking: Marking,
   instructions: ShownRuling?,
+  would_come_full_circle: Bool,  // if this user took it next
   may_reword: Bool,
   may_decide: List<Outcome>,
 }
@@ -62,6 +63,7 @@ pub fn card(db: State, user: User, number: Int) -> Card {
     stops,
     marking: Marking(number, saved.latest),
     instructions: stops.last_where(stop => stop.ruling?.outcome == :sent_around)?.ruling,
+    would_come_full_circle: saved.is_open() and saved.comes_full_circle_to(user.id),
     may_reword: access.reword_refusal(db, saved, user) is none,
     may_decide: Outcome.all.filter(outcome => access.decide_refusal(saved, user, outcome) is none),
   }

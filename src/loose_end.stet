@@ -59,16 +59,19 @@ pub fn LooseEnd.stops(self) -> List<Stop> { @earlier + [@latest] }
 
 pub fn LooseEnd.hands(self) -> Int { @earlier.size + 1 }
 
+pub fn LooseEnd.comes_full_circle_to(self, worker_id: Str) -> Bool {
+  worker_id == @author_id and circle.is_idle_lap(@stops(), @author_id)
+}
+
 // What becomes of a loose end when the shift that holds it hands over to `next`.
 pub fn LooseEnd.handed_to(self, next: Shift) -> LooseEnd {
   claim result.follows(self, next)
 
   if @latest.mark == :finished { return LooseEnd { ..self, status: :finished } }
 
-  earlier = @stops()
-  came_full_circle = next.worker_id == @author_id and circle.is_idle_lap(earlier, @author_id)
+  came_full_circle = @comes_full_circle_to(next.worker_id)
   status: Status = if came_full_circle { :raised } else { @status }
-  LooseEnd { ..self, earlier, latest: Stop { shift: next, came_full_circle }, status }
+  LooseEnd { ..self, earlier: @stops(), latest: Stop { shift: next, came_full_circle }, status }
 }
 
 // Whether this is what a handover to `next` should make of `was`.

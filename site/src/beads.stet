@@ -6,7 +6,9 @@ import ./words
 // It's centered on the origin.
 pub view Bead(stop: ShownStop) {
   <g class="stop" data-tip="{words.shift_name(stop.shift.started)}. {words.journey([stop])}">
-    if stop.is_author { <circle class="author" class.returned={stop.came_full_circle} r="14"/> }
+    if stop.is_author {
+      <circle class="author" class.returned={stop.came_full_circle} r="14"/>
+    }
     <Face mark={stop.mark}/>
   </g>
 }
@@ -14,7 +16,9 @@ pub view Bead(stop: ShownStop) {
 view Face(mark: Mark?) {
   match mark {
     some(:finished) => <g class="finished"><circle r="10"/><path d="M -4.5 0 l 3 3.5 l 6 -7"/></g>
-    some(:worked_on) => <g class="worked_on"><circle r="10"/><path d="M -5 0 h 10 m -4 -4 l 4 4 l -4 4"/></g>
+    some(:worked_on) => <g class="worked_on">
+      <circle r="10"/><path d="M -5 0 h 10 m -4 -4 l 4 4 l -4 4"/>
+    </g>
     some(:untouched) => <g class="untouched"><circle r="10"/><path d="M -4 0 h 8"/></g>
     none => <g class="unmarked"><circle r="10"/></g>
   }
@@ -22,7 +26,9 @@ view Face(mark: Mark?) {
 
 pub view Legend() {
   <ul class="legend" aria-label="What the drawings mean">
-    for mark in Mark.all { <Sample label={words.mark_name(mark)}><Face mark={mark}/></Sample> }
+    for mark in Mark.all {
+      <Sample label={words.mark_name(mark)}><Face mark={mark}/></Sample>
+    }
     <Sample label={words.mark_name(none)}><Face mark={none}/></Sample>
     <Sample label="Its author"><circle class="author" r="11"/></Sample>
     <Sample label="Came full circle"><circle class="author returned" r="11"/></Sample>

@@ -55,6 +55,11 @@ pub view CardRow(card: Card, children: view()) {
       if not card.details.background.is_blank() { <p class="written">{card.details.background}</p> }
       <LastWord card={card}/>
       <Instructions card={card}/>
+      if card.would_come_full_circle {
+        <p class="returning danger">
+          "This is yours. It comes full circle if you accept the list."
+        </p>
+      }
     </div>
     <Trail stops={card.stops}/>
     <footer class="row">children()</footer>
@@ -83,4 +88,10 @@ view Instructions(card: Card) {
   ruling = card.instructions else return
 
   <p class="instructions written"><b>"Instructions from {ruling.supervisor}: "</b>{ruling.note}</p>
+}
+
+// What one worker had to say to the next, apart from the loose ends.
+pub view Message(from: Str, text: Str) {
+  if text.is_blank() { return }
+  <div class="message"><p class="eyebrow">"From {from}"</p><p class="written">{text}</p></div>
 }

@@ -2,7 +2,7 @@
 import icons { Icon }
 import ../../src/board { Board }
 import ../../src/handover
-import ./card_list { CardList }
+import ./card_list { CardList, Message }
 import ./duty { Duty }
 import ./layout { Shell }
 import ./writing_dialogs { WriteDialog }
@@ -32,6 +32,7 @@ view OpenDesk(board: Board) {
   var is_writing = false
 
   <Duty board={board}/>
+  if board.last_handover is some(last) { <Message from={last.from} text={last.message}/> }
   <header>
     <h2>"{board.cards.size.with_noun("loose end", "loose ends")} on the desk"</h2>
     if board.shift.is_mine {

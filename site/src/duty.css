@@ -10,4 +10,9 @@
 .holder > * { margin: 0 }
 .eyebrow { color: var(--brass) }
 .marked { flex: 0 1 10rem; color: inherit }
-progress { width: 100% }
+progress { --primary: var(--brass); --ring: var(--brass); width: 100% }
+.duty > * { margin: 0 }
+button, .button { min-height: 2.6rem; padding-inline: 1.25rem }
+.ghost { border: 1px solid #fff5; color: inherit }
+.brass { background: var(--brass); color: #1c1608; font-weight: 600 }
+.brass:hover:not(:disabled) { background: #f0d08a }

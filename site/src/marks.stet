@@ -90,6 +90,21 @@ pub view MarkBadge(mark: Mark?) {
   </span>
 }
 
+pub view Tally(cards: [Card]) {
+  live unmarked = cards.count(card => card.marking.mark is none)
+
+  <dl class="stats">
+    for mark in Mark.all {
+      <div>
+        <dt>{mark_name(mark)}</dt><dd>"{cards.count(card => card.marking.mark == mark)}"</dd>
+      </div>
+    }
+    if @unmarked > 0 {
+      <div><dt>{mark_name(none)}</dt><dd>"{@unmarked}"</dd></div>
+    }
+  </dl>
+}
+
 view MarkIcon(mark: Mark) {
   match mark {
     :finished => <Icon name={icons.check}/>

@@ -48,8 +48,10 @@ pub fn short_name(name: Str) -> Text {
 
 // A drawing in words, as in "Ann: worked on. Bo: untouched."
 pub fn journey(stops: [ShownStop]) -> Text {
-  stops.map(stop => {
-    circle = if stop.came_full_circle { "full circle, " } else { "" }
-    "{stop.shift.worker}: {circle}{mark_name(stop.mark).lower_ascii()}."
-  }).join(" ")
+  stops
+    .map(stop => {
+      circle = if stop.came_full_circle { "full circle, " } else { "" }
+      "{stop.shift.worker}: {circle}{mark_name(stop.mark).lower_ascii()}."
+    })
+    .join(" ")
 }

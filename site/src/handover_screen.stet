@@ -1,0 +1,69 @@
+// Where the incoming worker reads the list and accepts it.
+import calls { Seen }
+import router
+import widgets/toasts
+import ../../src/board { Board }
+import ../../src/handover
+import ./card_list { CardList, Message }
+import ./duty
+import ./layout { Shell }
+import ./list_changes
+import ./marks { Tally }
+
+view HandoverScreen() at "/handover" in Shell {
+  live board = await Server.board.current()
+
+  <title>"The handover"</title>
+  if @board is some(board) and not board.shift.is_mine {
+    <Reading board={board} key={board.shift.number}/>
+  } else {
+    <div class="empty">
+      <h1>"There's no handover for you to read"</h1>
+      <a class="button" href="/">"Go to the desk"</a>
+    </div>
+  }
+}
+
+// The list on the screen follows the server, but `read` only moves when the person says that they
+// have caught up. It's what they accept, so a change can't slip in behind their back.
+view Reading(board: Board) {
+  var read = board
+
+  <header>
+    <hgroup><h1>"{board.shift.worker}'s handover"</h1><p>{duty.situation(board)}</p></hgroup>
+  </header>
+  <Tally cards={board.cards}/>
+  <Message from={board.shift.worker} text={board.message}/>
+  <CardList cards={board.cards} may_mark={false}/>
+  if board.revision != @read.revision {
+    <div class="card stack changed" role="alert">
+      <h2>"The list changed while you were reading"</h2>
+      <ul>
+        for i, change in list_changes.between(@read, board) key i {
+          <li class="written">{change}</li>
+        }
+      </ul>
+      <button on.click={@read = board}>"I've read the changes"</button>
+    </div>
+  }
+  <Acceptance read={@read} is_ready={board.may_accept and board.revision == @read.revision}/>
+}
+
+view Acceptance(read: Board, is_ready: Bool) {
+  live carried = read.cards.count(card => card.marking.mark != :finished)
+
+  <div class="card row acceptance">
+    <p>"You'll be responsible for the desk and {@carried.with_noun("loose end", "loose ends")}."</p>
+    <button
+      class="primary end"
+      disabled={not is_ready}
+      on.click={
+        await Server.handover.accept(read.shift.number, Seen.of(read.revision))
+        toasts.show("The desk is yours.", kind: :success)
+        router.push("/")
+      }
+    >
+      "Accept the list"
+    </button>
+  </div>
+}

@@ -1,0 +1,137 @@
+import test_tabs { css, open_tab }
+import server/scenarios { becomes_true, wait }
+import ./account { joined, sign_in_by_form }
+import ./main { play }
+import ./people { invited }
+import ./scenes { acceptance, board_of, decision, hand_over, mark, offer, on_desk, write }
+
+with scenarios, test_tabs
+
+test "two workers hand over at one computer" {
+  play(() => {
+    (ann, _, tab) = (on_desk("Ann"), joined("Bo"), open_tab("/"))
+    for title in ["Safe", "Taxi", "Refund"] { write(ann, title) }
+    sign_in_by_form(tab, "ann", "a-password")
+    tab.click("Finished: Taxi")
+    tab.click("Untouched: Safe")
+    expect tab.is_disabled("Hand over")
+    tab.click("Untouched: Refund")
+    tab.click("Hand over")
+    tab.type("Anything else that the next shift should know?", "The lift is slow")
+    tab.click("Offer the list")
+    expect tab.is_visible("The list is on offer. You're responsible until someone accepts it.")
+
+    tab.click("Switch worker")
+    sign_in_by_form(tab, "bo", "a-password")
+    expect tab.is_visible("Ann's handover") and tab.is_visible("The lift is slow")
+    expect tab.texts(css(".stats dt, .stats dd"))
+      == ["Finished", "1", "Worked on", "0", "Untouched", "2"]
+    expect tab.is_visible("You'll be responsible for the desk and 2 loose ends.")
+    tab.click("Accept the list")
+    expect tab.is_visible("You have the desk") and tab.texts(css("h4")) == ["Safe", "Refund"]
+    expect tab.texts(css(".message p")) == ["From Ann", "The lift is slow"]
+  })
+}
+
+test "an author is told which loose ends will come full circle if they accept" {
+  play(() => {
+    (ann, bo, cy) = (on_desk("Ann"), joined("Bo"), joined("Cy"))
+    for title in ["Safe", "Taxi", "Refund"] { write(ann, title) }
+    hand_over(ann, bo)
+    mark(bo, 1, :worked_on, "Rang the locksmith")
+    mark(bo, 2, :untouched)
+    mark(bo, 3, :finished)
+    tab = ann.open_tab("/handover")
+    expect tab.count(css(".returning")) == 1 and tab.count(css("#loose-end-2 .returning")) == 1
+    expect tab.is_disabled("Accept the list") and tab.is_visible("Bo hasn't offered the list yet.")
+    expect cy.open_tab("/handover").count(css(".returning")) == 0
+  })
+}
+
+test "a reader is told what changed, and can't accept until they've caught up" {
+  play(() => {
+    (ann, bo, (sue, _)) = (on_desk("Ann"), joined("Bo"), invited("Sue", :supervisor))
+    for title in ["Safe", "Taxi", "Refund"] { write(ann, title) }
+    hand_over(ann, bo)
+    hand_over(bo, ann)
+    for number in 1..=3 { mark(ann, number, :untouched) }
+    offer(ann)
+    tab = bo.open_tab("/handover")
+
+    mark(ann, 1, :worked_on, "Rang the locksmith")
+    sue.send(decision(sue, 2, :taken_off, "Mine"))
+    sue.send(decision(sue, 3, :sent_around, "Pay it today"))
+    write(ann, "Leak")
+    mark(ann, 4, :untouched)
+    offer(ann, "Busy")
+    wait(15s)
+    expect tab.texts(css(".changed li")) == [
+      "The message was changed: Busy",
+      "“Safe” is now marked worked on: Rang the locksmith",
+      "“Refund” has instructions from Sue: Pay it today",
+      "“Leak” was added.",
+      "“Taxi” is no longer on the desk.",
+    ]
+
+    expect tab.is_disabled("Accept the list")
+    tab.click("I've read the changes")
+    tab.click("Accept the list")
+    expect tab.is_visible("You have the desk")
+  })
+}
+
+test "an acceptance that's overtaken by a change is refused, and says why" {
+  play(() => {
+    ann = on_desk("Ann")
+    offer(ann)
+    tab = joined("Bo").open_tab("/handover")
+    tab.set_network(:late_request(2s))
+    tab.click("Accept the list")
+    offer(ann, "One more thing")
+    expect becomes_true(
+      15s,
+      () => tab.has_text(css("body"), "The list has changed since you read it."),
+    )
+    expect board_of(ann).shift.is_mine
+  })
+}
+
+test "a worker who is beaten to the desk is told who has it" {
+  play(() => {
+    (ann, cy) = (on_desk("Ann"), joined("Cy"))
+    offer(ann)
+    tab = joined("Bo").open_tab("/handover")
+    tab.set_network(:late_request(2s))
+    tab.click("Accept the list")
+    cy.send(acceptance(cy))
+    expect becomes_true(15s, () => tab.has_text(css("body"), "Cy has the desk now."))
+  })
+}
+
+test "an acceptance whose reply is lost starts one shift" {
+  play(() => {
+    ann = on_desk("Ann")
+    offer(ann)
+    tab = joined("Bo").open_tab("/handover")
+    tab.set_network(:lost_reply(1))
+    tab.click("Accept the list")
+    wait(45s)
+    expect tab.is_visible("You have the desk") and board_of(ann).shift.number == 2
+  })
+}
+
+test "a supervisor steps in, and the worker can withdraw that if they're still there" {
+  play(() => {
+    ann = on_desk("Ann")
+    write(ann, "Safe")
+    office = invited("Sue", :supervisor).0.open_tab("/")
+    office.click("Step in")
+    office.click("Offer it")
+    office.click("Read the handover")
+    expect office.texts(css(".stats dd")) == ["0", "0", "0", "1"]
+      and office.is_enabled("Accept the list")
+
+    ann.open_tab("/").click("Withdraw")
+    expect becomes_true(15s, () => office.is_visible("The offer was withdrawn."))
+  })
+}
