@@ -46,3 +46,6 @@ export query current(user: User, db: State) -> Board? {
     may_step_in: access.step_in_refusal(desk, user) is none,
   }
 }
+
+// This also finds one that has left the desk.
+export query loose_end(user: User, db: State, number: Int) -> Card { cards.card(db, user, number) }

@@ -6,6 +6,7 @@ import ./layout { Lobby }
 import ./account_screen
 import ./desk_screen
 import ./handover_screen
+import ./journey_screen
 import ./people_screen
 import ./reset_screens
 import ./sign_in { SignInForm }

@@ -1,7 +1,7 @@
 // How things are named on the screens.
 import locale
-import ../../src/cards { ShownShift, ShownStop }
-import ../../src/loose_end { Mark, Topic }
+import ../../src/cards { ShownStop }
+import ../../src/loose_end { Mark, Status, Topic }
 
 pub table topic_name(topic: Topic) -> Str {
   :guest         => "Guest request"
@@ -19,6 +19,13 @@ pub table mark_name(mark: Mark?) -> Str {
   none             => "Not marked"
 }
 
+pub table status_name(status: Status) -> Str {
+  :circulating => "On the desk"
+  :raised => "Full circle"
+  :finished => "Finished"
+  :taken_off => "Taken off"
+}
+
 // Names a shift by when it started on the reader's clock, as in "Monday evening". One that starts
 // just after midnight belongs to the night before.
 pub fn shift_name(started: Moment) -> Text {
@@ -34,11 +41,6 @@ pub fn shift_name(started: Moment) -> Text {
 }
 
 pub fn when(moment: Moment) -> Text { locale.date_time(moment, :month_and_day) }
-
-// For the start of a sentence.
-pub fn who(shift: ShownShift) -> Text {
-  if shift.is_mine { "You" } else { shift.worker }
-}
 
 // What fits under a bead.
 pub fn short_name(name: Str) -> Text {

@@ -1,0 +1,44 @@
+import test_tabs { css }
+import server/scenarios
+import ./busy_hotel { busy_hotel }
+import ./main { play }
+
+with scenarios, test_tabs
+
+test "a journey shows each lap, each shift and the supervisor's instructions" {
+  play(() => {
+    tab = busy_hotel().mei.open_tab("/")
+    tab.click("The room safe won't lock")
+    expect tab.texts(css(".stats dt, .stats dd"))
+      == ["Hands", "7", "Worked on", "1", "Untouched", "5", "Full circles", "1"]
+    expect tab.texts(css(".ring .caption")) == ["Full circle", "Came back", "Under way"]
+    expect tab.texts(css(".ring-came_back text")) == ["Lap 2", "Came back", "Amara", "Tomas", "Mei"]
+    expect tab.attribute(css(".ring-full_circle .run"), "stroke-dasharray") == "100.0 100"
+    expect tab.texts(css(".timeline p")) == [
+      "Amara has it now",
+      "Mei left it untouched",
+      "Tomas worked on it",
+      "Keyline are coming on Wednesday before noon.",
+      "Amara left it untouched",
+      "It came full circle as this shift began.",
+      "Ruth sent it around again: Ring Keyline on extension 41, and offer the desk safe meanwhile.",
+      "Mei left it untouched",
+      "Tomas left it untouched",
+      "Amara left it untouched",
+    ]
+  })
+}
+
+test "a finished loose end's ring stops at the shift that finished it" {
+  play(() => {
+    tab = busy_hotel().mei.open_tab("/loose-ends/3")
+    expect tab.name_of(css(".ring")) == "Lap 1, finished. Amara: untouched. Tomas: finished."
+
+    // Two beads and a gap put Tomas a third of the way around, at 58 × (sin 120°, −cos 120°).
+    expect tab.attribute(css(".run"), "stroke-dasharray") == "33.3 100"
+    expect tab.count(css(`.place[transform^="translate(50 29)"] .finished`)) == 1
+
+    tab.visit("/loose-ends/99")
+    expect tab.is_visible("There's no such loose end. It may have been deleted.")
+  })
+}
