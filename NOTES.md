@@ -42,3 +42,5 @@ Each has the answer that the app gives today.
 - The list has full circles first, then what was passed along, then what's new. In each group the urgent come first, and then the oldest.
 - A worker can go on writing and marking after they've offered the list. A new loose end holds the handover up until it's marked.
 - Only the worker on the desk can withdraw an offer, including one that a supervisor made for them.
+- A loose end is listed as drifting if the last three shifts left it untouched, the present one has done nothing yet, and it is neither raised nor under instructions.
+- A trail shows the last 7 shifts, and a journey the last 8 laps. The list under the laps has every shift.

@@ -49,3 +49,8 @@ export query current(user: User, db: State) -> Board? {
 
 // This also finds one that has left the desk.
 export query loose_end(user: User, db: State, number: Int) -> Card { cards.card(db, user, number) }
+
+export query raised_count(user: User, db: State) -> Int {
+  desk = access.current_desk(db, user) else return 0
+  access.numbers_on(db, desk).count(number => access.loose_end(db, user, number).status is :raised)
+}

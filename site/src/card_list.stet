@@ -3,6 +3,7 @@ import icons { Icon }
 import widgets/relative_time { RelativeTime }
 import ../../src/cards { Card }
 import ./beads { Legend }
+import ./decisions { DecisionButtons }
 import ./marks { MarkButtons, MarkSummary }
 import ./trail { Trail }
 import ./words
@@ -34,7 +35,8 @@ pub view CardList(cards: [Card], may_mark: Bool) {
         for card in members {
           <CardRow card={card}>
             if may_mark { <MarkButtons card={card}/> } else { <MarkSummary card={card}/> }
-            if may_mark and card.may_reword { <RewordButtons card={card}/> }
+            if card.may_reword { <RewordButtons card={card}/> }
+            <DecisionButtons card={card}/>
           </CardRow>
         }
       </ul>

@@ -3,12 +3,12 @@ import ../../src/cards { Card, ShownStop }
 import ./beads { Bead }
 import ./words
 
-table Ending | caption: Str {
+table Ending  | caption: Str {
   full_circle | "Full circle"
-  came_back | "Came back"
-  under_way | "Under way"
-  finished | "Finished"
-  taken_off | "Taken off"
+  came_back   | "Came back"
+  under_way   | "Under way"
+  finished    | "Finished"
+  taken_off   | "Taken off"
 }
 
 data Lap { key number: Int, stops: List<ShownStop>, ending: Ending }
@@ -56,20 +56,36 @@ view Ring(lap: Lap) {
   live percent_run = if @is_whole { 100.0 } else { 100.0 * F64(@count - 1) / @places }
   live bead_scale = min(1.15, 16.0 / @places)
 
-  <svg class="ring ring-{lap.ending.name}" viewBox="-125 -95 250 190" role="img" aria-label="Lap {lap.number}, {lap.ending.caption.lower_ascii()}. {words.journey(lap.stops)}">
+  <svg
+    class="ring ring-{lap.ending.name}"
+    viewBox="-125 -95 250 190"
+    role="img"
+    aria-label="Lap {lap.number}, {lap.ending.caption.lower_ascii()}. {words.journey(lap.stops)}"
+  >
     <circle class="track" r={radius}/>
-    <circle class="run" r={radius} pathLength="100" stroke-dasharray="{@percent_run.to_fixed(1)} 100" transform="rotate(-90)"/>
+    <circle
+      class="run"
+      r={radius}
+      pathLength="100"
+      stroke-dasharray="{@percent_run.to_fixed(1)} 100"
+      transform="rotate(-90)"
+    />
     <text class="number" y="-8">"Lap {lap.number}"</text>
     <text class="caption" y="11">{lap.ending.caption}</text>
     for i, stop in lap.stops key i {
       angle = full_turn * F64(i) / @places
       (x, y) = (angle.sin(), -angle.cos())
-      <g class="place" transform="translate({(x * radius).to_fixed(0)} {(y * radius).to_fixed(0)}) scale({@bead_scale})">
+      <g
+        class="place"
+        transform="translate({(x * radius).to_fixed(0)} {(y * radius).to_fixed(0)}) scale({@bead_scale})"
+      >
         // The top bead is also where the lap ends, so it shows how this one did.
         <Bead stop={ShownStop { ..stop, came_full_circle: i == 0 and lap.ending is :full_circle }}/>
       </g>
       if i == 0 or @count <= max_named_stops {
-        <text class="name" x={x * (radius + 38.0)} y={y * (radius + 25.0) + 4.0}>{words.short_name(stop.shift.worker)}</text>
+        <text class="name" x={x * (radius + 38.0)} y={y * (radius + 25.0) + 4.0}>
+          {words.short_name(stop.shift.worker)}
+        </text>
       }
     }
   </svg>

@@ -7,6 +7,7 @@ import widgets/menus
 import widgets/toasts
 import widgets/tooltips
 import ../../src/account
+import ../../src/board
 import ./sign_in { SignInAgain }
 
 // Goes around every screen.
@@ -37,6 +38,7 @@ pub view Lobby(children: view()) in Layout {
 pub view Shell(children: view()) in Layout {
   live name = await Server.account.my_name()
   live is_supervisor = await Server.account.is_supervisor()
+  live raised = await Server.board.raised_count()
 
   task live { await Server.follow_changes() }
 
@@ -44,13 +46,13 @@ pub view Shell(children: view()) in Layout {
     <header>
       <a class="brand" href="/"><Icon name={icons.concierge_bell}/>"Passed Along Again"</a>
       <nav>
-        <a href="/" aria-current={if is_in("") { "page" }}>
-          <Icon name={icons.clipboard_list}/>"Desk"
-        </a>
+        <NavLink section=""><Icon name={icons.clipboard_list}/>"Desk"</NavLink>
+        <NavLink section="full-circle">
+          <Icon name={icons.rotate_cw}/>"Full circle"
+          if @raised > 0 { <span class="badge danger">"{@raised}"</span> }
+        </NavLink>
         if @is_supervisor {
-          <a href="/people" aria-current={if is_in("people") { "page" }}>
-            <Icon name={icons.users}/>"People"
-          </a>
+          <NavLink section="people"><Icon name={icons.users}/>"People"</NavLink>
         }
       </nav>
       <div class="row"><AccountMenu name={@name}/></div>
@@ -62,7 +64,16 @@ pub view Shell(children: view()) in Layout {
   <tooltips.Tooltips/>
 }
 
-fn is_in(section: Str) -> Bool { (router.segments().first() else "") == section }
+view NavLink(section: Str, children: view()) {
+  live is_current = (router.segments().first() else "") == section
+
+  <a
+    href={if section.is_empty() { "/" } else { "/{section}" }}
+    aria-current={if @is_current { "page" }}
+  >
+    children()
+  </a>
+}
 
 view AccountMenu(name: Str) {
   <menus.Menu class="ghost" aria-label="Your menu">

@@ -21,9 +21,9 @@ pub table mark_name(mark: Mark?) -> Str {
 
 pub table status_name(status: Status) -> Str {
   :circulating => "On the desk"
-  :raised => "Full circle"
-  :finished => "Finished"
-  :taken_off => "Taken off"
+  :raised      => "Full circle"
+  :finished    => "Finished"
+  :taken_off   => "Taken off"
 }
 
 // Names a shift by when it started on the reader's clock, as in "Monday evening". One that starts

@@ -1,0 +1,69 @@
+// What a supervisor has to decide, and what they may soon have to. Workers can read it too.
+import icons { Icon }
+import ../../src/board
+import ../../src/cards { Card }
+import ./card_list { CardRow }
+import ./decisions { DecisionButtons }
+import ./layout { Shell }
+import ./marks { MarkSummary }
+
+// A day's worth of shifts.
+const drifting_after = 3
+
+view CircleScreen() at "/full-circle" in Shell {
+  live board = await Server.board.current()
+  live cards = (@board?.cards else []).sorted_by(card => -card.hands)
+  live raised = @cards.filter(card => card.status is :raised)
+  live others = @cards.filter(card => card.status is not :raised)
+
+  <title>"Full circle"</title>
+  <header>
+    <hgroup>
+      <h1>"Full circle"</h1>
+      <p>
+        "Loose ends that came back to their author after every other shift left them untouched."
+      </p>
+    </hgroup>
+  </header>
+  if @raised.is_empty() {
+    <div class="empty">
+      <Icon name={icons.circle_check}/><p>"Nothing is waiting for a supervisor."</p>
+    </div>
+  }
+  <Group
+    name="raised"
+    heading="Waiting for a supervisor"
+    hint="To take off the desk, or send around again."
+    cards={@raised}
+  />
+  <Group
+    name="sent"
+    heading="Going around again"
+    hint="With instructions."
+    cards={@others.filter(card => card.instructions is not none)}
+  />
+  <Group
+    name="drifting"
+    heading="Drifting"
+    hint="Not full circle, but untouched for the last {drifting_after} shifts or more."
+    cards={@others.filter(is_drifting)}
+  />
+}
+
+fn is_drifting(card: Card) -> Bool {
+  card.instructions is none
+    and card.untouched_run >= drifting_after
+    and card.marking.mark is none | some(:untouched)
+}
+
+view Group(name: Literal, heading: Str, hint: Str, cards: [Card]) {
+  if cards.is_empty() { return }
+  <div class="group group-{name}">
+    <hgroup><h2>{heading}</h2><p>{hint}</p></hgroup>
+    <ul class="cards">
+      for card in cards {
+        <CardRow card={card}><MarkSummary card={card}/><DecisionButtons card={card}/></CardRow>
+      }
+    </ul>
+  </div>
+}
