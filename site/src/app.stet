@@ -4,6 +4,7 @@ import calls { CallError }
 import site
 import ./layout { Lobby }
 import ./account_screen
+import ./archive_screen
 import ./circle_screen
 import ./desk_screen
 import ./handover_screen

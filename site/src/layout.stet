@@ -51,6 +51,7 @@ pub view Shell(children: view()) in Layout {
           <Icon name={icons.rotate_cw}/>"Full circle"
           if @raised > 0 { <span class="badge danger">"{@raised}"</span> }
         </NavLink>
+        <NavLink section="loose-ends"><Icon name={icons.search}/>"Loose ends"</NavLink>
         if @is_supervisor {
           <NavLink section="people"><Icon name={icons.users}/>"People"</NavLink>
         }

@@ -1,0 +1,77 @@
+// Finding any loose end, on the desk or off it.
+import fields
+import text_search
+import extra/data_table { Query, ServerPage }
+import server/backend { User }
+import ./access
+import ./account { name_of }
+import ./loose_end { LooseEnd, Status, Topic }
+import ./state { State }
+
+pub data Found {
+  number: Int,
+  title: Text,
+  room: Text,
+  topic: Topic,
+  author: Text,
+  written: Moment,
+  hands: Int,
+  status: Status,
+}
+
+pub Found is fields.Fields
+
+export query search(user: User, db: State, query: Query) -> ServerPage<Found> {
+  words = query.search_words()
+  var found = List<Found>()
+  for number in db.loose_ends.all().keys() {
+    saved = access.loose_end(db, user, number)
+    if passes(query, "status", saved.status.name)
+        and passes(query, "topic", saved.details.topic.name)
+        and has_words(db, number, saved, words) {
+      found.push(summary(db, number, saved))
+    }
+  }
+
+  order = query.order("-written")
+  match order.field {
+    "title" => found.sort_by(row => text_search.fold(row.title))
+    "author" => found.sort_by(row => text_search.fold(row.author))
+    "hands" => found.sort_by(row => row.hands)
+    else => {}  // They're already in the order in which they were written.
+  }
+
+  if order.is_descending { found.reverse() }
+  query.page_of(found)
+}
+
+fn passes(query: Query, field: Str, value: Str) -> Bool {
+  wanted = query.filter_values(field)
+  wanted.is_empty() or wanted.has(value)
+}
+
+// This looks in the notes too, which is where a booking's reference would be.
+fn has_words(db: State, number: Int, saved: LooseEnd, words: [Text]) -> Bool {
+  if words.is_empty() { return true }
+
+  details = saved.details
+  var text =
+    "#{number} {details.title} {details.room} {details.background} {name_of(db, saved.author_id)}"
+  for stop in saved.stops() { text.add(" {stop.note} {stop.ruling?.note else ""}") }
+
+  folded = text_search.fold(text)
+  words.all(word => folded.contains(word))
+}
+
+fn summary(db: State, number: Int, saved: LooseEnd) -> Found {
+  Found {
+    number,
+    title: saved.details.title,
+    room: saved.details.room,
+    topic: saved.details.topic,
+    author: name_of(db, saved.author_id),
+    written: saved.written,
+    hands: saved.hands(),
+    status: saved.status,
+  }
+}

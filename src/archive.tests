@@ -1,0 +1,38 @@
+import test_tabs { css }
+import server/scenarios { TestClient, wait }
+import ./busy_hotel { busy_hotel }
+import ./main { play }
+
+with scenarios, test_tabs
+
+fn numbers(reader: TestClient, query: Query) -> List<Int> {
+  reader.send(Server.archive.search(query)).rows.map(row => row.number)
+}
+
+test "loose ends are found by their words, notes, status and topic, in the order asked for" {
+  play(() => {
+    mei = busy_hotel().mei
+    expect numbers(mei, Query {}) == [6, 5, 4, 3, 2, 1]
+    expect numbers(mei, Query { search: "OKAFOR 412" }) == [1]
+    expect numbers(mei, Query { search: "okafor 207" }) == []
+    expect numbers(mei, Query { search: "extension" }) == [2]
+    expect numbers(mei, Query { filter: "status:finished,status:raised" }) == [3, 1]
+    expect numbers(mei, Query { filter: "topic:lost_property" }) == [4]
+    expect numbers(mei, Query { sort: "hands" }) == [6, 3, 5, 4, 1, 2]
+    expect numbers(mei, Query { sort: "title" }) == [3, 6, 5, 4, 1, 2]
+    expect numbers(mei, Query { page: 2, page_size: 4 }) == [2, 1]
+  })
+}
+
+test "a worker finds a finished loose end by a booking's reference" {
+  play(() => {
+    tab = busy_hotel().mei.open_tab("/loose-ends")
+    tab.type(css("input[type=search]"), "88213")
+    wait(2s)
+    taxi = "Book a 5:30 airport taxi for Ms. Lindqvist"
+    expect tab.texts(css("tbody td"))
+      == [taxi, "318", "Guest request", "Amara", "Mar 1, 2027, 9:00 AM", "2", "Finished"]
+    tab.click(taxi)
+    expect tab.address() == "/loose-ends/3"
+  })
+}
