@@ -17,6 +17,7 @@ test "each route keeps users apart" with scenarios {
     :shared("/_calls/board/*"),
     :shared("/_calls/handover/*"),
     :shared("/_calls/marking/*"),
+    :shared("/_calls/shift_log/*"),
     :shared("/_calls/supervising/*"),
     :shared("/_calls/writing/*"),
   ])

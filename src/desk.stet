@@ -10,5 +10,5 @@ pub type Stage = working | offered | stepped_in(supervisor_id: Text)
 // `message` is what the worker has to say to the next one, apart from the loose ends.
 pub data Desk { shift: Shift, stage: Stage = :working, message: Note = "" }
 
-// A desk as it was handed over, and the shift that accepted it.
-pub data Handover { from: Desk, to: Shift }
+// A desk as it was handed over, the numbers of its loose ends, and the shift that accepted it.
+pub data Handover { from: Desk, loose_ends: List<Int>, to: Shift }

@@ -57,7 +57,7 @@ export mutation accept(
   }
 
   pass_along(edit db, user, numbers, shift)
-  db.handovers.insert(shift_number, Handover { from: desk, to: shift })
+  db.handovers.insert(shift_number, Handover { from: desk, loose_ends: numbers, to: shift })
   db.desk = Desk { shift }
 }
 

@@ -11,6 +11,7 @@ import ./handover_screen
 import ./journey_screen
 import ./people_screen
 import ./reset_screens
+import ./shift_screens
 import ./sign_in { SignInForm }
 
 // The page's settings, which an ordinary app leaves as they are.

@@ -52,6 +52,7 @@ pub view Shell(children: view()) in Layout {
           if @raised > 0 { <span class="badge danger">"{@raised}"</span> }
         </NavLink>
         <NavLink section="loose-ends"><Icon name={icons.search}/>"Loose ends"</NavLink>
+        <NavLink section="shifts"><Icon name={icons.calendar_clock}/>"Shifts"</NavLink>
         if @is_supervisor {
           <NavLink section="people"><Icon name={icons.users}/>"People"</NavLink>
         }

@@ -1,0 +1,62 @@
+// Who had the desk when, and what each of them handed over.
+import calls
+import fields
+import extra/data_table { Query, ServerPage }
+import server/backend { User }
+import ./access
+import ./account { name_of }
+import ./loose_end { Mark }
+import ./state { State }
+
+// A loose end as one shift left it.
+pub data Line { key number: Int, title: Text, mark: Mark?, note: Text }
+
+pub data Summary {
+  number: Int,
+  worker: Text,
+  started: Moment,
+  ended: Moment,
+  accepted_by: Text,
+  stepped_in: Text?,  // the supervisor who offered the list, if the worker didn't
+  finished: Int,
+  worked_on: Int,
+  untouched: Int,
+}
+
+pub Summary is fields.Fields
+
+pub data PastShift { summary: Summary, message: Text, lines: List<Line> }
+
+// The shifts that have ended, newest first.
+export query list(user: User, db: State, query: Query) -> ServerPage<Summary> {
+  numbers = query.page_of(db.handovers.all().reversed().keys())
+  rows = numbers.rows.map(number => past_shift(db, user, number).summary)
+  ServerPage { rows, total: numbers.total, query: numbers.query }
+}
+
+export query one(user: User, db: State, number: Int) -> PastShift { past_shift(db, user, number) }
+
+fn past_shift(db: State, user: User, number: Int) -> PastShift {
+  handover = access.handover(db, user, number)
+    else fail calls.not_found("That shift hasn't been handed over.")
+  lines = handover.loose_ends.map(listed => line(db, user, listed, number))
+  summary = Summary {
+    number,
+    worker: name_of(db, handover.from.shift.worker_id),
+    started: handover.from.shift.started,
+    ended: handover.to.started,
+    accepted_by: name_of(db, handover.to.worker_id),
+    stepped_in: if handover.from.stage is :stepped_in(id) { name_of(db, id) } else { none },
+    finished: lines.count(it => it.mark == :finished),
+    worked_on: lines.count(it => it.mark == :worked_on),
+    untouched: lines.count(it => it.mark == :untouched),
+  }
+
+  PastShift { summary, message: handover.from.message, lines }
+}
+
+fn line(db: State, user: User, number: Int, shift_number: Int) -> Line {
+  saved = access.loose_end(db, user, number)
+  stop = saved.earlier.first_where(it => it.shift.number == shift_number) else saved.latest
+  Line { number, title: saved.details.title, mark: stop.mark, note: stop.note }
+}
