@@ -125,3 +125,17 @@ test "a trail has a bead for each recent shift, and an arc back to where a full 
     expect tab.attribute(css(".arc"), "d")?.starts_with("M 124 28 C 124 0, 274 0") == true
   })
 }
+
+test "a worker whose list is accepted as they type keeps their words, and is told why" {
+  play(() => {
+    (ann, bo) = (on_desk("Ann"), joined("Bo"))
+    tab = ann.open_tab("/")
+    tab.click("New loose end")
+    tab.type("What's left to do?", "Safe")
+    hand_over(ann, bo)
+    wait(15s)
+    tab.click("Put it on the desk")
+    expect tab.is_visible("Only the worker who has the desk can do that.")
+    expect tab.value("What's left to do?") == "Safe"
+  })
+}

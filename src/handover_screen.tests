@@ -21,7 +21,7 @@ test "two workers hand over at one computer" {
     tab.click("Offer the list")
     expect tab.is_visible("The list is on offer. You're responsible until someone accepts it.")
 
-    tab.click("Switch worker")
+    tab.click("Sign out for the next worker")
     sign_in_by_form(tab, "bo", "a-password")
     expect tab.is_visible("Ann's handover") and tab.is_visible("The lift is slow")
     expect tab.texts(css(".stats dt, .stats dd"))

@@ -29,7 +29,12 @@ fn sample(stage: Stage = :working, mark: Mark? = :untouched) -> State {
     latest: stop(2, "bo", mark),
   })
 
-  db.handovers.insert(1, Handover { from: Desk { shift: shift(1, "ann") }, loose_ends: [1], to: shift(2, "bo") })
+  db.handovers.insert(1, Handover {
+    from: Desk { shift: shift(1, "ann") },
+    loose_ends: [1],
+    to: shift(2, "bo"),
+  })
+
   db
 }
 

@@ -6,13 +6,46 @@ import ./journey_screen { StatusBadge }
 import ./layout { Shell }
 import ./words
 
-view ArchiveScreen(edit search: Text = "", edit filter: Text = "", edit sort: Text = "", edit page: Int = 1, edit page_size: Int = 25) at "/loose-ends" in Shell {
-  live query = Query { search: @search, filter: @filter, sort: @sort, page: @page, page_size: @page_size }
-  live found = await Server.archive.search(Query { search: @search, filter: @filter, sort: @sort, page: @page, page_size: @page_size })
-  live table = data_table.table(@found.rows, row => "{row.number}", columns(), @query, default_sort: "-written", server_total: @found.total, is_loading: @found.query != @query, on.query: (@search, @filter, @sort, @page, @page_size) = value.parts())
+view ArchiveScreen(
+  edit search: Text = "",
+  edit filter: Text = "",
+  edit sort: Text = "",
+  edit page: Int = 1,
+  edit page_size: Int = 25,
+) at "/loose-ends" in Shell {
+  live query = Query {
+    search: @search,
+    filter: @filter,
+    sort: @sort,
+    page: @page,
+    page_size: @page_size,
+  }
+
+  live found = await Server.archive.search(Query {
+    search: @search,
+    filter: @filter,
+    sort: @sort,
+    page: @page,
+    page_size: @page_size,
+  })
+
+  live table = data_table.table(
+    @found.rows,
+    row => "{row.number}",
+    columns(),
+    @query,
+    default_sort: "-written",
+    server_total: @found.total,
+    is_loading: @found.query != @query,
+    on.query: (@search, @filter, @sort, @page, @page_size) = value.parts(),
+  )
 
   <title>"All loose ends"</title>
-  <header><hgroup><h1>"All loose ends"</h1><p>"Search by guest, room or anything that a shift noted."</p></hgroup></header>
+  <header>
+    <hgroup>
+      <h1>"All loose ends"</h1><p>"Search by guest, room or anything that a shift noted."</p>
+    </hgroup>
+  </header>
   <DataTable table={@table} label="Loose ends" empty="Nothing has been written down yet.">
     view cell(row, field) {
       match field {

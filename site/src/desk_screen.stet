@@ -11,7 +11,7 @@ view DeskScreen() at "/" in Shell {
   live board = await Server.board.current()
 
   if @board is some(board) {
-    <OpenDesk board={board} key={board.shift.number}/>
+    <OpenDesk board={board}/>
   } else {
     <FirstShift/>
   }

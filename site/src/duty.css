@@ -16,3 +16,8 @@ button, .button { min-height: 2.6rem; padding-inline: 1.25rem }
 .ghost { border: 1px solid #fff5; color: inherit }
 .brass { background: var(--brass); color: #1c1608; font-weight: 600 }
 .brass:hover:not(:disabled) { background: #f0d08a }
+.brass:disabled { background: #fff2; color: #fffa; opacity: 1 }
+
+@media (max-width: 48rem) {
+  .duty { padding: 1.1rem }
+}

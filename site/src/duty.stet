@@ -64,7 +64,9 @@ view OutgoingButtons(board: Board, on.hand_over) {
     </button>
 
     // Two shifts often share one computer.
-    <button class="brass" on.click={Server.sign_out("/handover")}>"Switch worker"</button>
+    <button class="brass" on.click={Server.sign_out("/handover")}>
+      "Sign out for the next worker"
+    </button>
   }
 }
 

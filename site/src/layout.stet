@@ -23,7 +23,10 @@ pub view Layout(children: view()) {
 }
 
 // Goes around the screens that a visitor can see.
-pub view Lobby(children: view()) in Layout {
+pub view Lobby(children: view()) in Layout { <Masthead>children()</Masthead> }
+
+// The sign-in form draws this itself, since it takes a screen's place and has no say in its layout.
+pub view Masthead(children: view()) {
   <main class="flow narrow lobby">
     <hgroup>
       <Icon name={icons.concierge_bell}/>

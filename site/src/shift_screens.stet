@@ -9,17 +9,33 @@ import ./words
 view ShiftLogScreen(edit page: Int = 1, edit page_size: Int = 25) at "/shifts" in Shell {
   live query = Query { page: @page, page_size: @page_size }
   live found = await Server.shift_log.list(Query { page: @page, page_size: @page_size })
-  live table = data_table.table(@found.rows, row => "{row.number}", columns(), @query, server_total: @found.total, is_loading: @found.query != @query, on.query: (@page, @page_size) = (value.page, value.page_size))
+  live table = data_table.table(
+    @found.rows,
+    row => "{row.number}",
+    columns(),
+    @query,
+    server_total: @found.total,
+    is_loading: @found.query != @query,
+    on.query: (@page, @page_size) = (value.page, value.page_size),
+  )
 
   <title>"Past shifts"</title>
-  <header><hgroup><h1>"Past shifts"</h1><p>"Who had the desk, what they did, and who took it from them."</p></hgroup></header>
+  <header>
+    <hgroup>
+      <h1>"Past shifts"</h1><p>"Who had the desk, what they did, and who took it from them."</p>
+    </hgroup>
+  </header>
   <data_table.Table table={@table} label="Past shifts" empty="No shift has been handed over yet.">
     view cell(row, field) {
       match field {
-        "started" => <a class="row-link" href="/shifts/{row.number}">{words.shift_name(row.started)}</a>
+        "started" => <a class="row-link" href="/shifts/{row.number}">
+          {words.shift_name(row.started)}
+        </a>
         "worker" => <span class="row">
           {row.worker}
-          if row.stepped_in is some(supervisor) { <span class="badge warning">"{supervisor} stepped in"</span> }
+          if row.stepped_in is some(supervisor) {
+            <span class="badge warning">"{supervisor} stepped in"</span>
+          }
         </span>
         else => "{@table.cell_text(row, field)}"
       }
@@ -49,7 +65,9 @@ view PastShiftScreen(number: Int) at "/shifts/{number}" in Shell {
   <header>
     <hgroup>
       <h1>{@heading}</h1>
-      <p>"From {words.when(@shift.started)} until {@shift.accepted_by} accepted the list on {words.when(@shift.ended)}."</p>
+      <p>
+        "From {words.when(@shift.started)} until {@shift.accepted_by} accepted the list on {words.when(@shift.ended)}."
+      </p>
     </hgroup>
   </header>
   if @shift.stepped_in is some(supervisor) {
@@ -57,7 +75,9 @@ view PastShiftScreen(number: Int) at "/shifts/{number}" in Shell {
   }
   <Message from={@shift.worker} text={@past.message}/>
   if @past.lines.is_empty() { <p class="empty">"The desk was clear."</p> }
-  <ul class="list">for line in @past.lines { <PastLine line={line}/> }</ul>
+  <ul class="list">
+    for line in @past.lines { <PastLine line={line}/> }
+  </ul>
 }
 
 view PastLine(line: Line) {

@@ -15,7 +15,7 @@ pub view WriteDialog(shift_number: Int, on.close) {
   <dialog.Dialog aria-label="Write a loose end" on.close={on.close()}>
     <form
       edits={edit @draft}
-      key={shift_number}
+      key="new"
       on.submit={
         _ = await Server.writing.add(shift_number, form)
         form.reset()
