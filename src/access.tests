@@ -1,41 +1,66 @@
+import calls { Edit, Seen }
 import server/access_test { Customer }
-import server/scenarios { anonymous }
+import server/scenarios { TestClient, anonymous }
 import server/two_worlds
 import ./account { joined, signed_in }
+import ./board
+import ./handover
+import ./loose_end { Details }
 import ./main { play }
 import ./people { invited }
+import ./scenes { acceptance, decision, hand_over, on_desk, shift_now, write }
+import ./writing
 
-// This fails if a user can see or change what's another's, or use what's only for staff. It finds
-// each export by itself, so keep it when you replace the example. If the app is meant to share
-// something, list that here.
-test "each route keeps users apart" with scenarios {
+with scenarios
+
+// The whole team shares the desk, so this is about roles and people who have left. It finds each
+// export by itself, including any that's added later.
+test "each route refuses a role that's too low, and anyone who has left" {
   set_time_limit(5m)
-  access_test.run(play, set_up_users, [
-    :shared("/_calls/account/join"),
-    :shared("/_calls/reset/*"),
-    :shared("/_calls/archive/*"),
-    :shared("/_calls/board/*"),
-    :shared("/_calls/handover/*"),
-    :shared("/_calls/marking/*"),
-    :shared("/_calls/shift_log/*"),
-    :shared("/_calls/supervising/*"),
-    :shared("/_calls/writing/*"),
-  ])
+  access_test.run(play_with_open_desk, set_up_users, [:shared("/*")])
 }
 
-// The test above lets a `:shared` route send anything. This one plays a scene twice, changing only
-// a secret, and fails if any route then sends an outsider something different. Copy it for each
-// thing that your app hides, such as a private title or a bid.
-test "only a supervisor can tell what a member's email address is" with scenarios {
+fn play_with_open_desk(scene: fn()) {
+  play(() => {
+    signed_in("admin").send(Server.handover.open_desk())
+    scene()
+  })
+}
+
+// The next two play a scene twice, changing only a secret, and fail if any route then sends an
+// outsider something different.
+test "neither a visitor nor a former worker can tell what's on the desk" {
   set_time_limit(5m)
   two_worlds.run(play, worlds => {
-    (admin, (bo, _)) = (signed_in("admin"), invited("bo"))
+    (ann, bo, (leaver, leaver_id)) = (on_desk("ann"), joined("bo"), invited("cy"))
+    signed_in("admin").send(Server.people.set_disabled(leaver_id, true))
+    _ = worlds.secretly_either(
+      owner: ann,
+      outsiders: [leaver, anonymous()],
+      () => hand_over_news(ann, bo, "Okafor"),
+      () => hand_over_news(ann, bo, "Haddad"),
+    )
+  })
+}
+
+fn hand_over_news(from: TestClient, to: TestClient, guest: Str) -> scenarios.Reply {
+  write(from, "Refund {guest}")
+  hand_over(from, to, "{guest} is upset")
+  to.post_call(Server.writing.add(2, Details { title: "Ring {guest}" }))
+}
+
+test "only a supervisor can tell what a worker's email address is" {
+  set_time_limit(5m)
+  two_worlds.run(play, worlds => {
+    (admin, bo) = (signed_in("admin"), on_desk("bo"))
     _ = worlds.secretly_either(
       owner: admin,
       outsiders: [bo, anonymous()],
       () => admin.post_call(Server.people.invite("Ann", "ann@example.com", :worker)),
       () => admin.post_call(Server.people.invite("Ann", "amy@example.com", :worker)),
     )
+
+    use_every_route(bo, admin, "Safe")
   })
 }
 
@@ -45,18 +70,46 @@ const only_for_admins = """
   /_calls/people/set_disabled
   """
 
-// This is called for each of two users, on one server. If the test can't make an export work, it
-// prints a line to add here, and a release waits for that.
+const only_for_the_team = """
+  /_calls/* except /_calls/account/join /_calls/account/sign_in /_calls/reset/* /_calls/session
+  /_calls/sign_out
+  """
+
+// This is called for each of two users, on one server.
 fn set_up_users(name: Str) -> Customer {
-  (user, signed_out, admin) = (joined(name), joined("old-{name}"), signed_in("admin"))
+  (worker, signed_out, admin) = (joined(name), joined("old-{name}"), signed_in("admin"))
   expect signed_out.post("/_calls/sign_out", "").status() == 204
-  ((clerk, _), (leaver, leaver_id)) =
-    (invited("clerk-{name}", :supervisor), invited("left-{name}", :supervisor))
+  ((supervisor, _), (leaver, leaver_id)) =
+    (invited("boss-{name}", :supervisor), invited("left-{name}", :supervisor))
+  admin.send(Server.people.set_disabled(leaver_id, true))
+
+  supervisor.send(Server.handover.step_in(shift_now(admin)))
+  worker.send(acceptance(worker))
+  use_every_route(worker, supervisor, "Safe for {name}")
   Customer {
-    people: [user],
-    staff: [copy admin, copy clerk],  // They may see every user's data.
+    people: [worker],
+    staff: [copy admin, copy supervisor],
     staff_only: ["/_calls/people/*"],
-    refused: [(signed_out, "/_calls/account/my_name"), (clerk, only_for_admins)],
-    leavers: [(leaver, admin.new_call(Server.people.set_disabled(leaver_id, true)))],
+    refused: [
+      (signed_out, only_for_the_team),
+      (leaver, only_for_the_team),
+      (supervisor, only_for_admins),
+    ],
   }
+}
+
+// The tests above copy these calls, since they couldn't guess arguments that work. The worker has
+// the desk before and after.
+fn use_every_route(worker: TestClient, supervisor: TestClient, title: Str) {
+  details = Details { title }
+  slip = worker.send(Server.writing.add(shift_now(worker), details))
+  _ = worker.send(Server.writing.reword(slip, Edit.of(details, details)))
+  worker.send(Server.writing.delete(slip, Seen.of(details)))
+
+  number = worker.send(Server.writing.add(shift_now(worker), details))
+  supervisor.send(Server.handover.step_in(shift_now(worker)))
+  worker.send(Server.handover.withdraw(shift_now(worker)))
+  hand_over(worker, supervisor)
+  hand_over(supervisor, worker)
+  supervisor.send(decision(supervisor, number, :taken_off, title))
 }
