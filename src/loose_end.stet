@@ -53,7 +53,12 @@ pub data LooseEnd {
   status: Status = :circulating,
 }
 
-pub fn LooseEnd.is_open(self) -> Bool { @status is :circulating | :raised }
+pub fn LooseEnd.is_open(self) -> Bool {
+  // The rules and the code both call this, so only this claim would notice a mistake in it.
+  claim result == (@status != :finished and @status != :taken_off)
+
+  @status is :circulating | :raised
+}
 
 pub fn LooseEnd.stops(self) -> List<Stop> { @earlier + [@latest] }
 
