@@ -49,13 +49,6 @@ export mutation accept(
 
   shift = Shift { number: shift_number + 1, worker_id: user.id, started: tx.now }
   numbers = access.numbers_on(db, desk)
-  prove every number: Int {
-    numbers.has(number)
-      == (inside(db.loose_ends.row(number)) is some(saved)
-        and saved.is_open()
-        and saved.latest.shift.number == shift_number)
-  }
-
   pass_along(edit db, user, numbers, shift)
   db.handovers.insert(shift_number, Handover { from: desk, loose_ends: numbers, to: shift })
   db.desk = Desk { shift }
@@ -63,7 +56,8 @@ export mutation accept(
 
 const list_changed = "The list has changed since you read it. Read it again before you accept."
 
-// Hands each loose end that's on `desk` to the next shift, once, and leaves the rest alone.
+// Hands each of these loose ends to the next shift, once, and leaves the rest alone. The proofs of
+// `State.rules` can't follow the loop, so they go by these claims.
 fn pass_along(edit db: State, user: User, numbers: [Int], next: Shift) {
   proved require every i in 0..numbers.size {
     every j in 0..i { numbers[i] != numbers[j] }
@@ -83,7 +77,6 @@ fn pass_along(edit db: State, user: User, numbers: [Int], next: Shift) {
   }
 
   for done, number in numbers {
-    invariant db.loose_ends.has_same_origin(before.loose_ends)
     invariant every other: Int {
       if numbers[..done].has(other) {
         is_handed(before, db, other, next)

@@ -73,7 +73,8 @@ pub State is saved_state.Stored {
   keeps_jobs = true
   staff_role = Role.supervisor.rank()  // The lowest rank for an export that takes `Staff`.
 
-  // No mutation has to remember to count its change.
+  // No mutation has to remember to count its change. A test that every row fails is only passed if
+  // no row has changed.
   fn add_to_change(before: State, edit after: State, edit _tx: saved_state.Tx) {
     are_same = after.loose_ends.all_changes(before.loose_ends, (_, _, _) => false)
     if after.desk != before.desk or not are_same { after.revision = before.revision + 1 }
