@@ -52,3 +52,13 @@ test "a loose end whose author is away is drifting after three untouched shifts"
     expect cy.open_tab("/full-circle").texts(css(".group h2, .group h4")) == ["Drifting", "Safe"]
   })
 }
+
+test "what has been through the most hands comes first" {
+  play(() => {
+    team = busy_hotel()
+    hand_over(team.amara, team.tomas)
+    tab = team.ruth.open_tab("/full-circle")
+    expect tab.texts(css(".group-raised .hands strong")) == ["8", "7"]
+    expect tab.texts(css("nav .badge")) == ["2"]
+  })
+}

@@ -135,3 +135,19 @@ test "a supervisor steps in, and the worker can withdraw that if they're still t
     expect becomes_true(15s, () => office.is_visible("The offer was withdrawn."))
   })
 }
+
+test "a late loose end puts the handover on hold, and a reader hears of an edit to it" {
+  play(() => {
+    ann = on_desk("Ann")
+    offer(ann)
+    write(ann, "Safe")
+    (desk, tab) = (ann.open_tab("/"), joined("Bo").open_tab("/handover"))
+    expect tab.is_visible("The handover is on hold until what's new has been marked.")
+    expect tab.is_disabled("Accept the list")
+
+    desk.click("Edit Safe")
+    desk.type("Room, if any", "207")
+    desk.click("Save")
+    expect becomes_true(15s, () => tab.texts(css(".changed li")) == ["“Safe” was edited."])
+  })
+}

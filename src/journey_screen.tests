@@ -1,7 +1,9 @@
 import test_tabs { css }
 import server/scenarios
+import ./account { joined }
 import ./busy_hotel { busy_hotel }
 import ./main { play }
+import ./scenes { hand_over, on_desk, write }
 
 with scenarios, test_tabs
 
@@ -40,5 +42,23 @@ test "a finished loose end's ring stops at the shift that finished it" {
 
     tab.visit("/loose-ends/99")
     expect tab.is_visible("There's no such loose end. It may have been deleted.")
+  })
+}
+
+test "a long journey draws its latest laps, and lists every shift" {
+  play(() => {
+    (ann, bo) = (on_desk("Ann"), joined("Bo"))
+    write(ann, "Safe")
+    for lap in 1..=9 {
+      hand_over(ann, bo)
+      hand_over(bo, ann, "That was lap {lap}")
+    }
+
+    tab = ann.open_tab("/")
+    expect tab.texts(css(".message p")) == ["From Bo", "That was lap 9"]
+    expect [24, 74, 174, 274].all(x => tab.count(css(".arc[d^='M {x} ']")) == 1)
+    tab.click("Safe")
+    expect tab.texts(css(".ring .number")) == List.filled_by(8, i => "Lap {i + 3}")
+    expect tab.count(css(".timeline li")) == 19
   })
 }
