@@ -68,7 +68,13 @@ fn Model.follow(edit self, step: Step, team: [TestClient], supervisor: TestClien
     }
     :decide(outcome) => {
       at = @items.find_where(item => item.is_raised) else return
-      supervisor.send(decision(worker, @items[at].number, outcome, "A note"))
+      call = decision(worker, @items[at].number, outcome, "A note")
+      if outcome is :sent_around and @items[at].mark == :finished {
+        expect supervisor.send(call) fails e and e.message.contains("marked it finished")
+        return
+      }
+
+      supervisor.send(call)
       @items[at].is_raised = false
       if outcome is :taken_off { _ = @items.remove(at) }
     }
