@@ -3,6 +3,7 @@ import server/backend { User }
 import ./access
 import ./account
 import ./cards { Card, ShownShift }
+import ./loose_end { Note }
 import ./state { State }
 
 pub type ShownStage = working | offered | stepped_in(supervisor: Text)
@@ -13,7 +14,7 @@ pub data Board {
   revision: Int,
   shift: ShownShift,
   stage: ShownStage,
-  message: Text,
+  message: Note,
   last_handover: LastHandover?,
   cards: List<Card>,
   unmarked: Int,

@@ -1,6 +1,6 @@
 // How the desk changes hands. A mutation that takes a shift's number refuses a screen that's still
 // showing an earlier shift.
-import calls { Seen }
+import calls { Edit, Seen }
 import server/backend { Tx, User }
 import ./access
 import ./desk { Desk, Handover, Shift }
@@ -14,13 +14,15 @@ export mutation open_desk(user: User, edit db: State, edit tx: Tx) {
   db.desk = Desk { shift: Shift { number: 1, worker_id: user.id, started: tx.now } }
 }
 
-export mutation offer(user: User, edit db: State, shift_number: Int, message: Note) {
+export mutation offer(user: User, edit db: State, shift_number: Int, message: Edit<Note>) -> Note {
   desk = access.own_desk(db, user, shift_number)
   if not access.is_all_marked(db, user, desk) {
     fail calls.invalid("Mark every loose end before you hand over.")
   }
 
-  db.desk = Desk { ..desk, stage: :offered, message }
+  typed = message.over(desk.message)
+  db.desk = Desk { ..desk, stage: :offered, message: typed }
+  typed
 }
 
 export mutation withdraw(user: User, edit db: State, shift_number: Int) {

@@ -32,7 +32,7 @@ test "a list can't be accepted before it's offered, once it's withdrawn, or by i
   play(() => {
     (ann, bo) = (on_desk("Ann"), joined("Bo"))
     expect bo.send(acceptance(bo)) fails e and e.message == "The list isn't on offer right now."
-    expect bo.send(Server.handover.offer(1, "")) fails e and e.kind is :forbidden
+    expect bo.send(Server.handover.offer(1, Edit.of("", ""))) fails e and e.kind is :forbidden
     scenes.offer(ann)
     expect ann.send(acceptance(ann)) fails e and e.message.contains("Someone else has to accept")
     expect bo.send(Server.handover.withdraw(1)) fails e and e.kind is :forbidden
@@ -85,7 +85,7 @@ test "a call that's left over from a worker's earlier shift is refused" {
     (ann, bo) = (on_desk("Ann"), joined("Bo"))
     hand_over(ann, bo)
     hand_over(bo, ann)
-    expect ann.send(Server.handover.offer(1, "")) fails e
+    expect ann.send(Server.handover.offer(1, Edit.of("", ""))) fails e
       and e.message == "That shift is over. Ann has the desk now."
   })
 }

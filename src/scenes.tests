@@ -1,5 +1,5 @@
 // What people do in scenes, each from a screen that's up to date.
-import calls { ExportCall, Seen }
+import calls { Edit, ExportCall, Seen }
 import server/scenarios { TestClient }
 import ./account { joined }
 import ./board { Board }
@@ -37,7 +37,8 @@ pub fn mark(worker: TestClient, number: Int, chosen: Mark, note: Str = "") {
 }
 
 pub fn offer(worker: TestClient, message: Str = "") {
-  worker.send(Server.handover.offer(shift_now(worker), message))
+  shown = board_of(worker)
+  _ = worker.send(Server.handover.offer(shown.shift.number, Edit.of(shown.message, message)))
 }
 
 // The call that accepts the list as it is now, which can be sent later.

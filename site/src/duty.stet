@@ -1,4 +1,5 @@
 // The banner that says who is responsible for the desk, and has the next step of a handover.
+import editing { Draft }
 import widgets/dialog
 import ../../src/board { Board }
 import ../../src/handover
@@ -90,8 +91,11 @@ view IncomingButtons(board: Board) {
 }
 
 view OfferDialog(board: Board, on.close) {
+  var draft = Draft.of(board.message)
+
   <dialog.Dialog aria-label="Your handover" on.close={on.close()}>
     <form
+      edits={edit @draft}
       key={board.shift.number}
       on.submit={
         await Server.handover.offer(board.shift.number, form)
@@ -103,7 +107,7 @@ view OfferDialog(board: Board, on.close) {
       <div>
         <label>
           "Anything else that the next shift should know?"
-          <textarea name="message" rows="3" value={board.message} autofocus></textarea>
+          <textarea rows="3" value={edit @draft} autofocus></textarea>
         </label>
       </div>
       <p class="muted">"You stay responsible until someone accepts the list."</p>

@@ -58,6 +58,7 @@ view Acceptance(read: Board, is_ready: Bool) {
       class="primary end"
       disabled={not is_ready}
       on.click={
+        // allow(unchecked-edit): `read` is a copy that no refresh changes.
         await Server.handover.accept(read.shift.number, Seen.of(read.revision))
         toasts.show("The desk is yours.", kind: :success)
         router.push("/")

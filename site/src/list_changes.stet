@@ -16,8 +16,7 @@ pub fn between(was: Board, now: Board) -> List<Text> {
   }
 
   for card in now.cards {
-    earlier = was.cards.first_where(it => it.number == card.number)
-    for change in card_changes(earlier, card) { changes.push("“{card.details.title}” {change}") }
+    for change in card_changes(was.cards, card) { changes.push("“{card.details.title}” {change}") }
   }
 
   for card in was.cards {
@@ -33,8 +32,8 @@ pub fn between(was: Board, now: Board) -> List<Text> {
   changes
 }
 
-fn card_changes(earlier: Card?, now: Card) -> List<Text> {
-  was = earlier else return ["was added."]
+fn card_changes(earlier: [Card], now: Card) -> List<Text> {
+  was = earlier.first_where(it => it.number == now.number) else return ["was added."]
   var changes = List<Text>()
   if now.details != was.details { changes.push("was edited.") }
   if now.marking != was.marking {

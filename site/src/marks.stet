@@ -57,6 +57,7 @@ view NoteDialog(card: Card, mark: Mark, on.save: Note, on.close) {
   }
 
   <dialog.Dialog aria-label="Your note" on.close={on.close()}>
+    // allow(unchecked-edit): the save passes a Seen, which has the note that it replaces.
     <form key={card.marking.shift_number} on.submit={await save(form)}>
       <h2>{card.details.title}</h2>
       <div>
