@@ -16,6 +16,9 @@ type Step =
   | step_in(Offset)
   | decide(Outcome)
 
+// Each step reads the whole board, so an unbounded list takes many minutes in a thorough run.
+type Week = List<Step> where it.size <= 50
+
 // The model keeps no journey. `is_idle` says that everyone since its author has left it untouched.
 data Item {
   number: Int,
@@ -81,8 +84,7 @@ fn Model.follow(edit self, step: Step, team: [TestClient], supervisor: TestClien
   }
 }
 
-test "the board's loose ends, hands and full circles match the model" (steps: List<Step>)
-    with scenarios {
+test "the board's loose ends, hands and full circles match the model" (steps: Week) with scenarios {
   set_time_limit(5m)
   play(() => {
     (team, supervisor) = ([on_desk("Ann"), joined("Bo"), joined("Cy")], signed_in("admin"))
