@@ -18,13 +18,19 @@ pub fn names_are_own(before: State, after: State, tx: Tx) -> Bool {
 
 pub fn desk_moves_by_acceptance(before: State, after: State, tx: Tx) -> Bool {
   now = after.desk else return before.desk is none
-  was = before.desk else return now.shift.worker_id == tx.user_id
+  was = before.desk else return now.shift.worker_id == tx.user_id and now.shift.number == 1
   if now.shift == was.shift { return true }
 
   was.stage is not :working
     and was.shift.worker_id != tx.user_id
     and now.shift.worker_id == tx.user_id
     and now.shift.number - 1 == was.shift.number
+}
+
+pub fn shifts_start_afresh(before: State, after: State, tx: Tx) -> Bool {
+  now = after.desk else return true
+  before.desk?.shift == now.shift
+    or (now.shift.started == tx.now and now.stage is :working and now.message == "")
 }
 
 pub fn offers_are_own(before: State, after: State, tx: Tx) -> Bool {
@@ -36,6 +42,12 @@ pub fn offers_are_own(before: State, after: State, tx: Tx) -> Bool {
     :working | :offered => is_own_shift
     :stepped_in(id) => id == tx.user_id and is_supervisor(tx) and not is_own_shift
   }
+}
+
+// The log shows a message as the worker's words, even if a supervisor offered the list.
+pub fn messages_are_own(before: State, after: State, tx: Tx) -> Bool {
+  now = after.desk else return true
+  now.shift.worker_id == tx.user_id or before.desk?.message == now.message
 }
 
 pub fn changes_are_counted(before: State, after: State) -> Bool {

@@ -97,11 +97,23 @@ pub State is saved_state.Stored {
     )
     proved require by_acceptance
 
+    afresh = tx.keeps_rule(
+      "a shift starts when it's taken, with no offer and no message",
+      rules.shifts_start_afresh(before, after, tx),
+    )
+    proved require afresh
+
     own_offers = tx.keeps_rule(
       "only the worker on the desk or a supervisor offers the list",
       rules.offers_are_own(before, after, tx),
     )
     proved require own_offers
+
+    own_messages = tx.keeps_rule(
+      "only the worker on the desk writes its message",
+      rules.messages_are_own(before, after, tx),
+    )
+    proved require own_messages
 
     counted = tx.keeps_rule(
       "a list that has changed has a new revision",

@@ -84,6 +84,31 @@ test "only the worker on the desk or a supervisor offers the list" {
   expect broken_rule(sample(), "cy", db => set_stage(edit db, :stepped_in("cy"))) == rule
 }
 
+test "a supervisor who steps in can't put words in the worker's mouth" {
+  expect broken_rule(sample(), "sue", db => {
+    db.desk = Desk { shift: shift(2, "bo"), stage: :stepped_in("sue"), message: "All my fault" }
+  }) == "only the worker on the desk writes its message"
+}
+
+test "a shift starts when it's taken, with no offer and no message" {
+  rule = "a shift starts when it's taken, with no offer and no message"
+  (before, taken) = each((State {}, shift(1, "cy")), (sample(stage: :offered), shift(3, "cy")))
+  desk = each(
+    Desk { shift: taken, stage: :offered },
+    Desk { shift: taken, message: "Left over" },
+    Desk { shift: Shift { ..taken, started: Moment.epoch() + 1h } },
+  )
+
+  expect broken_rule(before, "cy", db => { db.desk = desk }) == rule
+}
+
+test "whoever opens the desk starts shift 1" {
+  expect broken_rule(State {}, "cy", db => { db.desk = Desk { shift: shift(1, "cy") } }) is none
+  expect broken_rule(State {}, "cy", db => {
+    db.desk = Desk { shift: each(shift(2, "cy"), shift(1, "bo")) }
+  }) == "the desk only changes hands when someone else accepts an offer"
+}
+
 // `add_to_change` keeps this rule for any edit, so this asks the rule itself.
 test "a list that has changed has a new revision" {
   expect not rules.changes_are_counted(sample(stage: :working), sample(stage: :offered))
