@@ -4,6 +4,7 @@
 import server/private_rows { Private }
 import server/saved_state { Tx }
 import ./circle
+import ./desk { Handover }
 import ./loose_end { LooseEnd, Stop }
 import ./roles { Role }
 import ./state { State }
@@ -15,6 +16,8 @@ pub fn names_are_own(before: State, after: State, tx: Tx) -> Bool {
 }
 
 // ## The desk
+
+fn is_handover(before: State, after: State) -> Bool { after.desk?.shift != before.desk?.shift }
 
 pub fn desk_moves_by_acceptance(before: State, after: State, tx: Tx) -> Bool {
   now = after.desk else return before.desk is none
@@ -57,8 +60,36 @@ pub fn changes_are_counted(before: State, after: State) -> Bool {
   after.revision > before.revision or (after.revision == before.revision and is_same_list)
 }
 
+// ## The log
+
 pub fn log_is_fixed(before: State, after: State) -> Bool {
   after.handovers.all_old_rows(before.handovers, _ => false)
+}
+
+// The entry that this change owes the log, if it's a handover.
+fn entry_owed(before: State, after: State) -> Handover? {
+  (was, now) = (try before.desk, try after.desk)
+  if now.shift == was.shift { return none }
+
+  held = before.loose_ends.all_with_key(it => it.held_by, was.shift.number).keys()
+  Handover { from: was, loose_ends: held, to: now.shift }
+}
+
+pub fn log_is_true(before: State, after: State) -> Bool {
+  owed = entry_owed(before, after)
+    else return after.handovers.all_changes(before.handovers, (_, was, now) => was == now)
+  ended = owed.from.shift.number
+  after.handovers.get(ended) == owed
+    and after.handovers.all_changes(before.handovers, (number, _, _) => number == ended)
+}
+
+// `log_is_true` finds the list by an index, as `accept` does. This goes by the rows themselves.
+pub spec fn log_misses_nothing(before: State, after: State) -> Bool {
+  was = before.desk else return true
+  if not is_handover(before, after) { return true }
+
+  entry = after.handovers.row(was.shift.number) else return false
+  every number: Int { entry.loose_ends.has(number) == is_open(before, number) }
 }
 
 // ## Loose ends
@@ -66,6 +97,10 @@ pub fn log_is_fixed(before: State, after: State) -> Bool {
 pub fn inside(stored: Private<LooseEnd>?) -> LooseEnd? {
   row = try stored
   row.read(private_rows.read_as(row.owner))
+}
+
+pub spec fn is_open(db: State, number: Int) -> Bool {
+  inside(db.loose_ends.row(number)) is some(saved) and saved.is_open()
 }
 
 // Tests each loose end that has changed. It's none before it's written, and after it's deleted.
@@ -82,8 +117,6 @@ fn all_edits(before: State, after: State, rule: fn(LooseEnd, LooseEnd) -> Bool) 
 }
 
 fn was_passed(was: LooseEnd, now: LooseEnd) -> Bool { now.earlier.size != was.earlier.size }
-
-fn is_handover(before: State, after: State) -> Bool { after.desk?.shift != before.desk?.shift }
 
 pub fn words_are_own(before: State, after: State, tx: Tx) -> Bool {
   has_desk = before.desk?.shift.worker_id == tx.user_id

@@ -124,6 +124,12 @@ pub State is saved_state.Stored {
     fixed_log = tx.keeps_rule("the log is never rewritten", rules.log_is_fixed(before, after))
     proved require fixed_log
 
+    true_log = tx.keeps_rule(
+      "the log has each handover as it happened, and nothing else",
+      rules.log_is_true(before, after),
+    )
+    proved require true_log
+
     own_words = tx.keeps_rule(
       "only the worker on the desk writes and marks loose ends",
       rules.words_are_own(before, after, tx),
@@ -168,6 +174,7 @@ pub State is saved_state.Stored {
     // That guard is all that a change can afford to test. What's proved is about every row.
     if not tx.skips_proof {
       proved require if rules.nothing_is_dropped(before) { rules.nothing_is_dropped(after) }
+      proved require if rules.nothing_is_dropped(before) { rules.log_misses_nothing(before, after) }
     }
   }
 }

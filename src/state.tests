@@ -59,8 +59,15 @@ fn change(edit db: State, make_edit: fn(edit LooseEnd)) {
   db.put_loose_end(1, saved)
 }
 
-fn give_desk(edit db: State, worker_id: Str) {
+// Starts shift 3 and logs that, but leaves the loose end where it was.
+fn move_desk(edit db: State, worker_id: Str) {
+  from = db.desk else panic("the sample has one")
+  db.handovers.insert(2, Handover { from, loose_ends: [1], to: shift(3, worker_id) })
   db.desk = Desk { shift: shift(3, worker_id) }
+}
+
+fn give_desk(edit db: State, worker_id: Str) {
+  move_desk(edit db, worker_id)
   change(edit db, it => { it = it.handed_to(shift(3, worker_id)) })
 }
 
@@ -120,6 +127,31 @@ test "the log is never rewritten" {
   expect broken_rule(sample(), "sue", db => db.handovers.remove(1)) == "the log is never rewritten"
 }
 
+const true_log_rule = "the log has each handover as it happened, and nothing else"
+
+test "a handover is logged once, and nothing else is logged" {
+  made_up = Handover { from: Desk { shift: shift(7, "ann") }, loose_ends: [], to: shift(8, "cy") }
+  expect broken_rule(sample(), "cy", db => db.handovers.insert(7, made_up)) == true_log_rule
+  expect broken_rule(sample(stage: :offered), "cy", db => {
+    give_desk(edit db, "cy")
+    if each(true, false) { db.handovers.remove(2) } else { db.handovers.insert(7, made_up) }
+  }) == true_log_rule
+}
+
+test "the log has a handover's true workers, offer, message and list" {
+  expect broken_rule(sample(stage: :offered), "cy", db => {
+    give_desk(edit db, "cy")
+    _ = db.handovers.update(2, entry => match each(0..6) {
+      0 => entry.from.shift.worker_id = "ann"
+      1 => entry.to.worker_id = "ann"
+      2 => entry.from.stage = :stepped_in("sue")
+      3 => entry.from.message = "All my fault"
+      4 => entry.loose_ends.clear()
+      else => entry.loose_ends.push(1)
+    })
+  }) == true_log_rule
+}
+
 test "only the worker on the desk writes and marks loose ends" {
   rule = "only the worker on the desk writes and marks loose ends"
   expect broken_rule(sample(), "bo", db => db.put_loose_end(2, written_by("bo"))) is none
@@ -159,9 +191,8 @@ test "a loose end isn't raised, lowered or closed without cause" {
 }
 
 test "a handover leaves nothing with the outgoing shift" {
-  expect broken_rule(sample(stage: :offered), "cy", db => {
-    db.desk = Desk { shift: shift(3, "cy") }
-  }) == "a handover leaves nothing with the outgoing shift"
+  expect broken_rule(sample(stage: :offered), "cy", db => move_desk(edit db, "cy"))
+    == "a handover leaves nothing with the outgoing shift"
 }
 
 test "a loose end comes full circle just when it's back with its author, untouched" {
