@@ -206,6 +206,34 @@ pub fn rulings_are_own(before: State, after: State, tx: Tx) -> Bool {
   })
 }
 
+// A ruling that's saved takes effect, and a status that needs a ruling gets a new one.
+pub fn rulings_are_carried_out(before: State, after: State, tx: Tx) -> Bool {
+  all_edits(before, after, (was, now) => {
+    if not was_decided(was, now) { return true }
+
+    ruling = now.latest.ruling else return false
+    is_carried_out = match ruling.outcome {
+      :taken_off => now.status is :taken_off
+      :sent_around => now.status is :circulating
+    }
+
+    is_carried_out and ruling.supervisor_id == tx.user_id and ruling.made == tx.now
+  })
+}
+
+fn was_decided(was: LooseEnd, now: LooseEnd) -> Bool {
+  (was.status is :raised and now.status is :circulating | :taken_off)
+    or (not was_passed(was, now) and now.latest.ruling != was.latest.ruling)
+}
+
+pub fn finished_goes_no_further(before: State, after: State) -> Bool {
+  all_edits(before, after, (was, now) => {
+    is_finished = was.latest.mark == :finished or now.latest.mark == :finished
+    is_sent_around = was.status is :raised and now.status is :circulating
+    not is_finished or not (was_passed(was, now) or is_sent_around)
+  })
+}
+
 pub fn nothing_is_left_behind(before: State, after: State) -> Bool {
   was = before.desk else return true
   not is_handover(before, after)

@@ -166,6 +166,18 @@ pub State is saved_state.Stored {
     )
     proved require own_rulings
 
+    carried_out = tx.keeps_rule(
+      "a decision is carried out as it's made",
+      rules.rulings_are_carried_out(before, after, tx),
+    )
+    proved require carried_out
+
+    no_further = tx.keeps_rule(
+      "what's marked finished is neither handed on nor sent around",
+      rules.finished_goes_no_further(before, after),
+    )
+    proved require no_further
+
     tx.guard_rule(
       "a handover leaves nothing with the outgoing shift",
       rules.nothing_is_left_behind(before, after),

@@ -1,7 +1,7 @@
 // These tests break each rule in `State.rules` on purpose. The mutations never do, so nothing else
 // would notice if a rule were weakened or removed.
 import ./desk { Shift, Stage }
-import ./loose_end { Details, Mark, Ruling, Status, Stop }
+import ./loose_end { Details, Mark, Outcome, Ruling, Status, Stop }
 
 fn shift(number: Int, worker_id: Str) -> Shift {
   Shift { number, worker_id, started: Moment.epoch() }
@@ -208,22 +208,25 @@ test "a loose end comes full circle just when it's back with its author, untouch
   expect broken == "a loose end comes full circle just when it's back with its author, untouched"
 }
 
-fn take_off(edit db: State, supervisor_id: Str) {
+fn decide(edit db: State, supervisor_id: Str, outcome: Outcome, status: Status) {
   change(edit db, it => {
-    it.latest.ruling = Ruling {
-      supervisor_id,
-      made: Moment.epoch(),
-      outcome: :taken_off,
-      note: "Mine",
-    }
-
-    it.status = :taken_off
+    it.latest.ruling = Ruling { supervisor_id, made: Moment.epoch(), outcome, note: "Mine" }
+    it.status = status
   })
 }
 
+fn take_off(edit db: State, supervisor_id: Str) {
+  decide(edit db, supervisor_id, :taken_off, :taken_off)
+}
+
+fn raised_sample(mark: Mark = :untouched) -> State {
+  var db = sample(stage: :offered, mark: mark)
+  change(edit db, it => { it.status = :raised })
+  db
+}
+
 test "only a supervisor decides on a full circle" {
-  var raised = sample()
-  change(edit raised, it => { it.status = :raised })
+  raised = raised_sample()
   expect broken_rule(raised, "sue", db => take_off(edit db, "sue")) is none
   expect broken_rule(raised, "sue", db => take_off(edit db, "sam"))
     == "only a supervisor decides on a full circle"
@@ -233,4 +236,38 @@ test "only a supervisor decides on a full circle" {
   expect broken_rule(sample(), "sue", db => take_off(edit db, "sue")) == no_cause
   expect broken_rule(raised, "sue", db => change(edit db, it => { it.status = :circulating }))
     == no_cause
+}
+
+test "a decision is carried out as it's made" {
+  (rule, raised) = ("a decision is carried out as it's made", raised_sample())
+  expect broken_rule(raised, "sue", db => decide(edit db, "sue", :sent_around, :circulating))
+    is none
+  outcome = each(Outcome.taken_off, Outcome.sent_around)
+  expect broken_rule(raised, "sue", db => decide(edit db, "sue", outcome, :raised)) == rule
+  expect broken_rule(raised, "sue", db => {
+    take_off(edit db, "sue")
+    change(edit db, it => if edit it.latest.ruling is some(ruling) { ruling.made += 1h })
+  }) == rule
+}
+
+test "a supervisor can't act under another's ruling" {
+  var before = raised_sample()
+  decide(edit before, "sam", :taken_off, :raised)
+  expect broken_rule(before, "sue", db => change(edit db, it => { it.status = :taken_off }))
+    == "a decision is carried out as it's made"
+}
+
+test "what's marked finished is neither handed on nor sent around" {
+  rule = "what's marked finished is neither handed on nor sent around"
+  finished = raised_sample(mark: :finished)
+  expect broken_rule(finished, "sue", db => take_off(edit db, "sue")) is none
+  expect broken_rule(finished, "cy", db => give_desk(edit db, "cy")) is none
+  expect broken_rule(finished, "sue", db => decide(edit db, "sue", :sent_around, :circulating))
+    == rule
+  expect broken_rule(finished, "cy", db => {
+    move_desk(edit db, "cy")
+    change(edit db, it => {
+      it = LooseEnd { ..it, earlier: it.stops(), latest: stop(3, "cy", none) }
+    })
+  }) == rule
 }
