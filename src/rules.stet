@@ -139,6 +139,21 @@ fn is_fresh(written: LooseEnd, after: State) -> Bool {
     and written.latest == Stop { shift: desk.shift }
 }
 
+// `last_number` never falls, and a new loose end's number is one that it has only just reached.
+pub fn numbers_are_new(before: State, after: State) -> Bool {
+  after.last_number >= before.last_number
+    and after.loose_ends.all_changes(before.loose_ends, (number, was, now) => {
+      was is not none or now is none or before.last_number < number <= after.last_number
+    })
+}
+
+pub fn work_is_explained(before: State, after: State) -> Bool {
+  all_edits(before, after, (was, now) => {
+    is_same = now.latest.mark == was.latest.mark and now.latest.note == was.latest.note
+    is_same or now.latest.mark != :worked_on or not now.latest.note.is_blank()
+  })
+}
+
 pub fn past_is_fixed(before: State, after: State) -> Bool {
   all_changes(before, after, (old_row, new_row) => {
     was = old_row else return true

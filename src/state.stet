@@ -136,6 +136,18 @@ pub State is saved_state.Stored {
     )
     proved require own_words
 
+    new_numbers = tx.keeps_rule(
+      "a loose end's number is never used again",
+      rules.numbers_are_new(before, after),
+    )
+    proved require new_numbers
+
+    explained = tx.keeps_rule(
+      "whoever worked on a loose end says what they did",
+      rules.work_is_explained(before, after),
+    )
+    proved require explained
+
     fixed_past = tx.keeps_rule(
       "what has been handed on is never rewritten",
       rules.past_is_fixed(before, after),

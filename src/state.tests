@@ -1,7 +1,7 @@
 // These tests break each rule in `State.rules` on purpose. The mutations never do, so nothing else
 // would notice if a rule were weakened or removed.
 import ./desk { Shift, Stage }
-import ./loose_end { Details, Mark, Outcome, Ruling, Status, Stop }
+import ./loose_end { Details, Mark, Note, Outcome, Ruling, Status, Stop }
 
 fn shift(number: Int, worker_id: Str) -> Shift {
   Shift { number, worker_id, started: Moment.epoch() }
@@ -22,7 +22,7 @@ fn written_by(author_id: Str) -> LooseEnd {
 
 // Ann has handed the desk to Bo, with her loose end 1. `mark` is what Bo has said of it.
 fn sample(stage: Stage = :working, mark: Mark? = :untouched) -> State {
-  var db = State { desk: Desk { shift: shift(2, "bo"), stage } }
+  var db = State { desk: Desk { shift: shift(2, "bo"), stage }, last_number: 1 }
   db.put_loose_end(1, LooseEnd {
     ..written_by("ann"),
     earlier: [stop(1, "ann", :untouched)],
@@ -154,14 +154,38 @@ test "the log has a handover's true workers, offer, message and list" {
 
 test "only the worker on the desk writes and marks loose ends" {
   rule = "only the worker on the desk writes and marks loose ends"
-  expect broken_rule(sample(), "bo", db => db.put_loose_end(2, written_by("bo"))) is none
-  expect broken_rule(sample(), "bo", db => db.put_loose_end(2, written_by("ann"))) == rule
-  expect broken_rule(sample(), "ann", db => db.put_loose_end(2, written_by("ann"))) == rule
+  expect broken_rule(sample(), "bo", db => { _ = db.add_loose_end(written_by("bo")) }) is none
+  expect broken_rule(sample(), "bo", db => { _ = db.add_loose_end(written_by("ann")) }) == rule
+  expect broken_rule(sample(), "ann", db => { _ = db.add_loose_end(written_by("ann")) }) == rule
   expect broken_rule(sample(), "bo", db => change(edit db, it => { it.latest.mark = :finished }))
     is none
   expect broken_rule(sample(), each("ann", "sue"), db => change(edit db, it => {
     it.latest.mark = :finished
   })) == rule
+}
+
+test "a loose end's number is never used again" {
+  // Loose end 2 was written and then deleted.
+  before = State { ..sample(), last_number: 2 }
+  broken = broken_rule(before, "bo", db => match each(0..3) {
+    0 => db.last_number = 1
+    1 => db.put_loose_end(2, written_by("bo"))
+    else => db.put_loose_end(3, written_by("bo"))  // The next one would be given 3 too.
+  })
+
+  expect broken == "a loose end's number is never used again"
+}
+
+fn work_on(edit db: State, note: Note) {
+  change(edit db, it => { it.latest = Stop { ..it.latest, mark: :worked_on, note } })
+}
+
+test "whoever worked on a loose end says what they did, and can't then erase that" {
+  expect broken_rule(sample(), "bo", db => work_on(edit db, "Rang them")) is none
+  var worked = sample()
+  work_on(edit worked, "Rang them")
+  expect broken_rule(each(sample(), worked), "bo", db => work_on(edit db, each("", " \n")))
+    == "whoever worked on a loose end says what they did"
 }
 
 test "what has been handed on is never rewritten" {
