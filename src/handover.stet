@@ -45,6 +45,7 @@ export mutation accept(
   revision: Seen<Int>,
 ) {
   claim if succeeds { revision.value == (old db).revision }
+  claim if revision.value != (old db).revision { identical(db, old db) }
 
   desk = access.desk_to_accept(db, user, shift_number)
   revision.check_unchanged(db.revision, message: list_changed)
@@ -52,7 +53,7 @@ export mutation accept(
   shift = Shift { number: shift_number + 1, worker_id: user.id, started: tx.now }
   numbers = access.numbers_on(db, desk)
   pass_along(edit db, user, numbers, shift)
-  db.handovers.insert(shift_number, Handover { from: desk, loose_ends: numbers, to: shift })
+  db.log_handover(Handover { from: desk, loose_ends: numbers, to: shift })
   db.desk = Desk { shift }
 }
 
@@ -67,7 +68,7 @@ fn pass_along(edit db: State, user: User, numbers: [Int], next: Shift) {
 
   spec before = old db
   claim db.loose_ends.has_same_origin(before.loose_ends)
-  claim identical(db, State { ..before, loose_ends: db.loose_ends })
+  claim db.differs_only_in_loose_ends(before)
   claim if succeeds {
     every number: Int {
       if numbers.has(number) {

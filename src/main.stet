@@ -1,6 +1,7 @@
 // Starts the server, which embeds the built page. Its settings are HOST, PORT, HOSTS, DATA,
 // STET_BEHIND_PROXY, ADMIN_EMAIL, ADMIN_PASSWORD and those in mail_settings.stet.
 
+import calls
 import cores
 import settings
 import system
@@ -13,6 +14,7 @@ import server/http
 import server/private_rows
 import server/saved_state
 import ./access
+import ./handover
 import ./people
 import ./routes
 import ./rules
@@ -20,6 +22,10 @@ import ./state { database }
 
 // A loose end can only be read for someone who is signed in. This doesn't cover a copy of its text.
 claim never uses private_rows.read_as except [access.opened, rules.inside]
+
+// Every handover goes through `accept`, and the server never makes up the revision that was read.
+claim never uses state.State.log_handover except [handover.accept]
+claim never uses calls.Seen.of
 
 fn main() {
   system.private_file_modes()  // so that this machine's other users can't read what it saves

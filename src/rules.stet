@@ -249,6 +249,14 @@ pub fn finished_goes_no_further(before: State, after: State) -> Bool {
   })
 }
 
+// The revision only goes up when a change ends, so `accept` can't notice an edit in its own change.
+pub fn list_is_accepted_as_it_stood(before: State, after: State) -> Bool {
+  not is_handover(before, after) or all_changes(before, after, (old_row, new_row) => {
+    (some(was), some(now)) = (old_row, new_row) else return false
+    now.details == was.details and not was_decided(was, now)
+  })
+}
+
 pub fn nothing_is_left_behind(before: State, after: State) -> Bool {
   was = before.desk else return true
   not is_handover(before, after)
@@ -263,5 +271,3 @@ pub spec fn nothing_is_dropped(db: State) -> Bool {
     }
   }
 }
-
-pub proof fn nothing_is_dropped_at_first() { claim nothing_is_dropped(State {}) }

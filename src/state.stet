@@ -33,7 +33,9 @@ pub type State {
   pub last_number: Int = 0,
 
   pub desk: Desk? = none,
-  pub handovers: store.Table<Int, Handover> = store.Table(),  // by the outgoing shift's number
+
+  // By the outgoing shift's number.
+  pub readonly handovers: store.Table<Int, Handover> = store.Table(),
 
   // This goes up whenever the desk or a loose end changes, so it names one version of the list.
   pub revision: Int = 0,
@@ -50,6 +52,16 @@ pub fn State.add_loose_end(edit self, take written: LooseEnd) -> Int {
   @last_number += 1
   @loose_ends.insert(@last_number, Private(team, written))
   @last_number
+}
+
+// The desk can't change hands without an entry, and main.stet says who may call this. So keep it
+// the only function that writes the log.
+pub fn State.log_handover(edit self, take entry: Handover) {
+  @handovers.insert(entry.from.shift.number, entry)
+}
+
+pub spec fn State.differs_only_in_loose_ends(self, other: State) -> Bool {
+  identical(self, State { ..other, loose_ends: @loose_ends })
 }
 
 // The owner of every private row.
@@ -190,6 +202,12 @@ pub State is saved_state.Stored {
     )
     proved require no_further
 
+    as_it_stood = tx.keeps_rule(
+      "the list is accepted as it stood",
+      rules.list_is_accepted_as_it_stood(before, after),
+    )
+    proved require as_it_stood
+
     tx.guard_rule(
       "a handover leaves nothing with the outgoing shift",
       rules.nothing_is_left_behind(before, after),
@@ -202,3 +220,5 @@ pub State is saved_state.Stored {
     }
   }
 }
+
+pub proof fn nothing_is_dropped_at_first() { claim rules.nothing_is_dropped(State {}) }

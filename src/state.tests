@@ -119,6 +119,10 @@ test "whoever opens the desk starts shift 1" {
 // `add_to_change` keeps this rule for any edit, so this asks the rule itself.
 test "a list that has changed has a new revision" {
   expect not rules.changes_are_counted(sample(stage: :working), sample(stage: :offered))
+  before = sample()
+  var marked = copy before
+  change(edit marked, it => { it.latest.mark = :finished })
+  expect not rules.changes_are_counted(before, marked)
   expect broken_rule(sample(), "bo", db => { db.revision -= 1 })
     == "a list that has changed has a new revision"
 }
@@ -294,4 +298,12 @@ test "what's marked finished is neither handed on nor sent around" {
       it = LooseEnd { ..it, earlier: it.stops(), latest: stop(3, "cy", none) }
     })
   }) == rule
+}
+
+test "the list is accepted as it stood" {
+  expect broken_rule(raised_sample(), "sue", db => give_desk(edit db, "sue")) is none
+  expect broken_rule(raised_sample(), "sue", db => {
+    take_off(edit db, "sue")
+    move_desk(edit db, "sue")
+  }) == "the list is accepted as it stood"
 }
