@@ -2,6 +2,7 @@
 import server/backend { User }
 import ./access
 import ./account { name_of }
+import ./card_rules
 import ./circle
 import ./desk { Shift }
 import ./loose_end { Details, Mark, Outcome, Ruling, Status, Stop }
@@ -49,6 +50,11 @@ pub fn shown_shift(db: State, user: User, shift: Shift) -> ShownShift {
 }
 
 pub fn card(db: State, user: User, number: Int) -> Card {
+  claim succeeds == (db.loose_ends.row(number) is not none)
+  claim if succeeds {
+    result.number == number and card_rules.is_true(result, db, user)
+  }
+
   saved = access.loose_end(db, user, number)
   stops = saved.stops().map(stop => shown_stop(db, user, stop, saved.author_id))
   Card {

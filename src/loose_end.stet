@@ -64,6 +64,18 @@ pub fn LooseEnd.stops(self) -> List<Stop> { @earlier + [@latest] }
 
 pub fn LooseEnd.hands(self) -> Int { @earlier.size + 1 }
 
+pub spec fn LooseEnd.first_shift(self) -> Shift {
+  if @earlier.is_empty() { @latest.shift } else { @earlier[0].shift }
+}
+
+// The journey begins with its author, and has one stop for each shift since.
+pub spec fn LooseEnd.is_unbroken(self) -> Bool {
+  first = @first_shift()
+  first.worker_id == @author_id
+    and @latest.shift.number == first.number + @earlier.size
+    and every at in 0..@earlier.size { @earlier[at].shift.number == first.number + at }
+}
+
 pub fn LooseEnd.comes_full_circle_to(self, worker_id: Str) -> Bool {
   worker_id == @author_id and circle.is_idle_lap(@stops(), @author_id)
 }

@@ -271,3 +271,10 @@ pub spec fn nothing_is_dropped(db: State) -> Bool {
     }
   }
 }
+
+// No journey skips a shift or has one twice, which the count of hands rests on.
+pub spec fn journeys_are_unbroken(db: State) -> Bool {
+  every number: Int {
+    if inside(db.loose_ends.row(number)) is some(saved) { saved.is_unbroken() }
+  }
+}

@@ -216,9 +216,15 @@ pub State is saved_state.Stored {
     // That guard is all that a change can afford to test. What's proved is about every row.
     if not tx.skips_proof {
       proved require if rules.nothing_is_dropped(before) { rules.nothing_is_dropped(after) }
-      proved require if rules.nothing_is_dropped(before) { rules.log_misses_nothing(before, after) }
+      proved require if before.is_valid() { rules.journeys_are_unbroken(after) }
+      proved require if before.is_valid() { rules.log_misses_nothing(before, after) }
     }
   }
 }
 
-pub proof fn nothing_is_dropped_at_first() { claim rules.nothing_is_dropped(State {}) }
+// This is true of a new store, and `rules` has every change keep it so.
+pub spec fn State.is_valid(self) -> Bool {
+  rules.nothing_is_dropped(self) and rules.journeys_are_unbroken(self)
+}
+
+pub proof fn new_state_is_valid() { claim State {}.is_valid() }
