@@ -2,8 +2,10 @@
 import server/backend { User }
 import ./access
 import ./account
+import ./card_rules
 import ./cards { Card, ShownShift }
 import ./loose_end { Note }
+import ./rules
 import ./state { State }
 
 pub type ShownStage = working | offered | stepped_in(supervisor: Text)
@@ -24,8 +26,24 @@ pub data Board {
 
 // There's no board until someone has opened the desk.
 export query current(user: User, db: State) -> Board? {
+  claim succeeds and (result is none) == (db.desk is none)
+  claim if succeeds and result is some(board) { shows_desk(board, db) }
+  claim if succeeds and result is some(board) and db.is_valid() {
+    shows_list(board.cards, db, user)
+  }
+
   desk = try access.current_desk(db, user)
-  listed = access.numbers_on(db, desk).map(number => cards.card(db, user, number))
+  numbers = access.numbers_on(db, desk)
+  prove if db.is_valid() {
+    every number: Int { numbers.has(number) == rules.is_open(db, number) }
+  }
+
+  listed = numbers.map(number => cards.card(db, user, number))
+  prove every at in 0..listed.size { listed[at].number == numbers[at] }
+  prove every number: Int {
+    listed.any(card => card.number == number) == numbers.has(number)
+  }
+
   Board {
     revision: db.revision,
     shift: cards.shown_shift(db, user, desk.shift),
@@ -46,6 +64,25 @@ export query current(user: User, db: State) -> Board? {
     may_accept: access.accept_refusal(db, desk, user) is none,
     may_step_in: access.step_in_refusal(desk, user) is none,
   }
+}
+
+spec fn shows_desk(board: Board, db: State) -> Bool {
+  desk = db.desk else return false
+  board.revision == db.revision
+    and board.shift.number == desk.shift.number
+    and board.shift.worker == account.name_of(db, desk.shift.worker_id)
+    and board.message == desk.message
+}
+
+// Each open loose end has one card, and no other has any.
+spec fn shows_list(listed: [Card], db: State, user: User) -> Bool {
+  (every number: Int {
+    listed.any(card => card.number == number) == rules.is_open(db, number)
+  })
+    and (every i in 0..listed.size {
+      every j in 0..i { listed[i].number != listed[j].number }
+    })
+    and (every card in listed { card_rules.is_true(card, db, user) })
 }
 
 // This also finds one that has left the desk.
