@@ -8,6 +8,7 @@ import ./account { name_of }
 import ./desk { Desk, Handover, Shift }
 import ./loose_end { LooseEnd, Outcome }
 import ./roles { Role }
+import ./rules { inside }
 import ./state { State }
 
 // ## The desk
@@ -82,8 +83,16 @@ pub fn opened(_user: User, stored: Private<LooseEnd>) -> LooseEnd {
   stored.read(private_rows.read_as(stored.owner)) else panic("a row's owner can read it")
 }
 
+spec fn is_on(db: State, desk: Desk, number: Int) -> Bool {
+  inside(db.loose_ends.row(number)) is some(saved)
+    and saved.is_open()
+    and saved.latest.shift.number == desk.shift.number
+}
+
 // The numbers of the loose ends that are on the desk, oldest first.
 pub fn numbers_on(db: State, desk: Desk) -> List<Int> {
+  claim every number: Int { result.has(number) == is_on(db, desk, number) }
+
   db.loose_ends.all_with_key(it => it.held_by, desk.shift.number).keys()
 }
 
@@ -94,6 +103,10 @@ pub fn loose_end(db: State, user: User, number: Int) -> LooseEnd {
 }
 
 pub fn is_all_marked(db: State, user: User, desk: Desk) -> Bool {
+  claim result == every number: Int {
+    if is_on(db, desk, number) { inside(db.loose_ends.row(number))?.latest.mark is not none }
+  }
+
   numbers_on(db, desk).all(number => {
     db.loose_ends.get(number) is some(stored) and opened(user, stored).latest.mark is not none
   })

@@ -10,6 +10,8 @@ import ./state { State }
 
 // Starts the first shift, which has nobody to take over from.
 export mutation open_desk(user: User, edit db: State, edit tx: Tx) {
+  claim succeeds == ((old db).desk is none)
+
   if db.desk is not none { fail calls.invalid("Someone has already opened the desk.") }
   db.desk = Desk { shift: Shift { number: 1, worker_id: user.id, started: tx.now } }
 }
@@ -26,6 +28,9 @@ export mutation offer(user: User, edit db: State, shift_number: Int, message: Ed
 }
 
 export mutation withdraw(user: User, edit db: State, shift_number: Int) {
+  claim succeeds == (old db).is_on_duty(user.id, shift_number)
+  claim if succeeds { db.desk?.stage == :working }
+
   desk = access.own_desk(db, user, shift_number)
   db.desk = Desk { ..desk, stage: :working }
 }
@@ -46,6 +51,12 @@ export mutation accept(
 ) {
   claim if succeeds { revision.value == (old db).revision }
   claim if revision.value != (old db).revision { identical(db, old db) }
+  claim if succeeds { db.desk?.shift.worker_id == user.id }
+
+  // `State.rules` says when it must fail, which a server that refused everyone would keep too.
+  claim if fails {
+    revision.value != (old db).revision or not is_ready_for(old db, user, shift_number)
+  }
 
   desk = access.desk_to_accept(db, user, shift_number)
   revision.check_unchanged(db.revision, message: list_changed)
@@ -58,6 +69,22 @@ export mutation accept(
 }
 
 const list_changed = "The list has changed since you read it. Read it again before you accept."
+
+// Someone else's list is on offer, and it's all marked unless a supervisor has stepped in.
+spec fn is_ready_for(db: State, user: User, shift_number: Int) -> Bool {
+  desk = db.desk else return false
+  is_on_offer = match desk.stage {
+    :working => false
+    :offered => every number: Int {
+      if inside(db.loose_ends.row(number)) is some(saved) and saved.is_open() {
+        saved.latest.mark is not none
+      }
+    }
+    :stepped_in(_) => true
+  }
+
+  is_on_offer and desk.shift.number == shift_number and desk.shift.worker_id != user.id
+}
 
 // Hands each of these loose ends to the next shift, once, and leaves the rest alone. The proofs of
 // `State.rules` can't follow the loop, so they go by these claims.
@@ -98,4 +125,5 @@ spec fn is_handed(before: State, after: State, number: Int, next: Shift) -> Bool
   inside(before.loose_ends.row(number)) is some(was)
     and inside(after.loose_ends.row(number)) is some(now)
     and now.follows(was, next)
+    and (now.is_unbroken() or not was.may_go_on_to(next))
 }

@@ -70,10 +70,16 @@ pub spec fn LooseEnd.first_shift(self) -> Shift {
 
 // The journey begins with its author, and has one stop for each shift since.
 pub spec fn LooseEnd.is_unbroken(self) -> Bool {
+  opaque
+
   first = @first_shift()
   first.worker_id == @author_id
     and @latest.shift.number == first.number + @earlier.size
     and every at in 0..@earlier.size { @earlier[at].shift.number == first.number + at }
+}
+
+pub spec fn LooseEnd.may_go_on_to(self, next: Shift) -> Bool {
+  @is_unbroken() and next.number == @latest.shift.number + 1
 }
 
 pub fn LooseEnd.comes_full_circle_to(self, worker_id: Str) -> Bool {
@@ -83,6 +89,7 @@ pub fn LooseEnd.comes_full_circle_to(self, worker_id: Str) -> Bool {
 // What becomes of a loose end when the shift that holds it hands over to `next`.
 pub fn LooseEnd.handed_to(self, next: Shift) -> LooseEnd {
   claim result.follows(self, next)
+  claim if @may_go_on_to(next) { result.is_unbroken() }
 
   if @latest.mark == :finished { return LooseEnd { ..self, status: :finished } }
 

@@ -3,6 +3,7 @@ import calls { Seen }
 import server/backend { User }
 import ./access
 import ./loose_end { Mark, Note, Stop }
+import ./rules { inside }
 import ./state { State }
 
 // What a worker was looking at when they chose a mark. It has the shift, so that a screen that was
@@ -13,7 +14,22 @@ pub fn Marking.new(number: Int, stop: Stop) -> Marking {
   Marking { number, shift_number: stop.shift.number, mark: stop.mark, note: stop.note }
 }
 
+// Whether the loose end is on the desk, and this is what its shift has said of it.
+pub spec fn Marking.is_current(self, db: State) -> Bool {
+  saved = inside(db.loose_ends.row(@number)) else return false
+  saved.is_open()
+    and saved.latest.shift.number == @shift_number
+    and saved.latest.mark == @mark
+    and saved.latest.note == @note
+}
+
 export mutation mark(user: User, edit db: State, seen: Seen<Marking>, chosen: Mark, note: Note) {
+  claim succeeds
+    == ((old db).desk?.shift.worker_id == user.id
+      and seen.value.is_current(old db)
+      and (chosen != :worked_on or not note.is_blank()))
+  claim if succeeds { Marking { ..seen.value, mark: chosen, note }.is_current(db) }
+
   number = seen.value.number
   var saved = access.loose_end_to_mark(db, user, number)
   seen.check_unchanged(Marking(number, saved.latest))

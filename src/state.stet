@@ -60,6 +60,10 @@ pub fn State.log_handover(edit self, take entry: Handover) {
   @handovers.insert(entry.from.shift.number, entry)
 }
 
+pub spec fn State.is_on_duty(self, user_id: Str, shift_number: Int) -> Bool {
+  @desk is some(desk) and desk.shift.worker_id == user_id and desk.shift.number == shift_number
+}
+
 pub spec fn State.differs_only_in_loose_ends(self, other: State) -> Bool {
   identical(self, State { ..other, loose_ends: @loose_ends })
 }

@@ -4,6 +4,8 @@ import server/backend { Tx, User }
 import ./access
 import ./loose_end { Outcome, Reason, Ruling }
 import ./marking { Marking }
+import ./roles { Role }
+import ./rules { inside }
 import ./state { State }
 
 // `seen` is what the desk had last said about it when the supervisor decided.
@@ -15,6 +17,16 @@ export mutation decide(
   outcome: Outcome,
   note: Reason,
 ) {
+  claim succeeds
+    == (user.role >= Role.supervisor.rank()
+      and seen.value.is_current(old db)
+      and inside((old db).loose_ends.row(seen.value.number))?.status == :raised
+      and (outcome == :taken_off or seen.value.mark != :finished))
+  claim if succeeds {
+    inside(db.loose_ends.row(seen.value.number))?.latest.ruling
+      == Ruling { supervisor_id: user.id, made: tx.now, outcome, note }
+  }
+
   number = seen.value.number
   var saved = access.loose_end_to_decide(db, user, number, outcome)
   seen.check_unchanged(Marking(number, saved.latest))

@@ -3,6 +3,7 @@ import calls { Edit, Seen }
 import server/backend { Tx, User }
 import ./access
 import ./loose_end { Details, LooseEnd, Stop }
+import ./rules { inside }
 import ./state { State }
 
 // Returns the new loose end's number.
@@ -13,6 +14,9 @@ export mutation add(
   shift_number: Int,
   details: Details,
 ) -> Int {
+  claim succeeds == (old db).is_on_duty(user.id, shift_number)
+  claim if succeeds { inside(db.loose_ends.row(result))?.details == details }
+
   desk = access.own_desk(db, user, shift_number)
   latest = Stop { shift: desk.shift }
   db.add_loose_end(LooseEnd { details, author_id: user.id, written: tx.now, latest })
