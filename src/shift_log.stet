@@ -5,6 +5,7 @@ import extra/data_table { Query, ServerPage }
 import server/backend { User }
 import ./access
 import ./account { name_of }
+import ./desk { Handover }
 import ./loose_end { Mark }
 import ./state { State }
 
@@ -37,6 +38,10 @@ export query list(user: User, db: State, query: Query) -> ServerPage<Summary> {
 export query one(user: User, db: State, number: Int) -> PastShift { past_shift(db, user, number) }
 
 fn past_shift(db: State, user: User, number: Int) -> PastShift {
+  claim if succeeds {
+    db.handovers.row(number) is some(entry) and shows_entry(result, entry, db)
+  }
+
   handover = access.handover(db, user, number)
     else fail calls.not_found("That shift hasn't been handed over.")
   lines = handover.loose_ends.map(listed => line(db, user, listed, number))
@@ -53,6 +58,15 @@ fn past_shift(db: State, user: User, number: Int) -> PastShift {
   }
 
   PastShift { summary, message: handover.from.message, lines }
+}
+
+spec fn shows_entry(past: PastShift, entry: Handover, db: State) -> Bool {
+  past.summary.worker == name_of(db, entry.from.shift.worker_id)
+    and past.summary.accepted_by == name_of(db, entry.to.worker_id)
+    and past.summary.started == entry.from.shift.started
+    and past.summary.ended == entry.to.started
+    and past.message == entry.from.message
+    and past.lines.map(it => it.number) == entry.loose_ends
 }
 
 fn line(db: State, user: User, number: Int, shift_number: Int) -> Line {
