@@ -108,6 +108,29 @@ test "a worker who is beaten to the desk is told who has it" {
   })
 }
 
+test "a reader whose screen missed a whole handover isn't slipped the next list" {
+  play(() => {
+    (ann, cy) = (on_desk("Ann"), joined("Cy"))
+    write(ann, "Safe")
+    mark(ann, 1, :untouched)
+    offer(ann)
+    tab = joined("Bo").open_tab("/handover")
+    tab.set_network(:offline)
+    cy.send(acceptance(cy))
+    write(cy, "Leak")
+    for number in 1..=2 { mark(cy, number, :untouched) }
+    offer(cy)
+
+    tab.set_network(:ok)
+    expect becomes_true(2m, () => tab.is_visible("Cy's handover"))
+    expect tab.is_disabled("Accept the list")
+    expect tab.texts(css(".changed li")) == ["Cy has the desk now, so this is a new list."]
+    tab.click("I've read the changes")
+    tab.click("Accept the list")
+    expect tab.is_visible("You have the desk")
+  })
+}
+
 test "an acceptance whose reply is lost starts one shift" {
   play(() => {
     ann = on_desk("Ann")

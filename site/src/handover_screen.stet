@@ -15,7 +15,8 @@ view HandoverScreen() at "/handover" in Shell {
 
   <title>"The handover"</title>
   if @board is some(board) and not board.shift.is_mine {
-    <Reading board={board} key={board.shift.number}/>
+    // It has no key, since starting over for a new shift would count that shift's list as read.
+    <Reading board={board}/>
   } else {
     <div class="empty">
       <h1>"There's no handover for you to read"</h1>

@@ -4,6 +4,10 @@ import ../../src/cards { Card }
 import ./words
 
 pub fn between(was: Board, now: Board) -> List<Text> {
+  if now.shift.number != was.shift.number {
+    return ["{now.shift.worker} has the desk now, so this is a new list."]
+  }
+
   var changes = List<Text>()
   if now.stage != was.stage {
     changes.push(
