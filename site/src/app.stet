@@ -13,6 +13,12 @@ import ./people_screen
 import ./reset_screens
 import ./shift_screens
 import ./sign_in { SignInForm }
+import ../../src/handover
+
+// No screen accepts a newer list than the one that the person has read.
+claim before Server.handover.accept(_, revision) {
+  any handover_screen.Reading.revision_read() returned read { revision.value == read }
+}
 
 // The page's settings, which an ordinary app leaves as they are.
 const config = site.Config {}

@@ -29,6 +29,10 @@ view HandoverScreen() at "/handover" in Shell {
 // have caught up. It's what they accept, so a change can't slip in behind their back.
 view Reading(board: Board) {
   var read = board
+  live carried = @read.cards.count(card => card.marking.mark != :finished)
+
+  // app.stet claims that no other revision is ever sent.
+  fn revision_read() -> Int { @read.revision }
 
   <header>
     <hgroup><h1>"{board.shift.worker}'s handover"</h1><p>{duty.situation(board)}</p></hgroup>
@@ -47,20 +51,14 @@ view Reading(board: Board) {
       <button on.click={@read = board}>"I've read the changes"</button>
     </div>
   }
-  <Acceptance read={@read} is_ready={board.may_accept and board.revision == @read.revision}/>
-}
-
-view Acceptance(read: Board, is_ready: Bool) {
-  live carried = read.cards.count(card => card.marking.mark != :finished)
-
   <div class="card row acceptance">
     <p>"You'll be responsible for the desk and {@carried.with_noun("loose end", "loose ends")}."</p>
     <button
       class="primary end"
-      disabled={not is_ready}
+      disabled={not board.may_accept or board.revision != @read.revision}
       on.click={
         // allow(unchecked-edit): `read` is a copy that no refresh changes.
-        await Server.handover.accept(read.shift.number, Seen.of(read.revision))
+        await Server.handover.accept(@read.shift.number, Seen.of(revision_read()))
         toasts.show("The desk is yours.", kind: :success)
         router.push("/")
       }
