@@ -80,6 +80,23 @@ test "a reader is told what changed, and can't accept until they've caught up" {
   })
 }
 
+test "a reader has to catch up with each change, even one that was undone" {
+  play(() => {
+    ann = on_desk("Ann")
+    tab = joined("Bo").open_tab("/handover")
+    offer(ann)
+    expect becomes_true(15s, () => tab.texts(css(".changed li")) == ["The list was offered."])
+    tab.click("I've read the changes")
+    expect tab.is_enabled("Accept the list")
+
+    offer(ann, "The lift is out")
+    offer(ann)
+    wait(1h)
+    expect tab.texts(css(".changed li")) == ["Something was changed, and then changed back."]
+    expect tab.is_disabled("Accept the list")
+  })
+}
+
 test "an acceptance that's overtaken by a change is refused, and says why" {
   play(() => {
     ann = on_desk("Ann")

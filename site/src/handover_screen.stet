@@ -44,9 +44,11 @@ view Reading(board: Board) {
     <div class="card stack changed" role="alert">
       <h2>"The list changed while you were reading"</h2>
       <ul>
-        for i, change in list_changes.between(@read, board) key i {
-          <li class="written">{change}</li>
+        changes = list_changes.between(@read, board)
+        for i, change in changes key i {
+          <li class="written">{list_changes.sentence(change, board)}</li>
         }
+        if changes.is_empty() { <li>"Something was changed, and then changed back."</li> }
       </ul>
       <button on.click={@read = board}>"I've read the changes"</button>
     </div>

@@ -1,57 +1,89 @@
-// What's different between two versions of the list, in sentences.
+// What's different between two versions of the list.
 import ../../src/board { Board }
 import ../../src/cards { Card }
 import ./words
 
-pub fn between(was: Board, now: Board) -> List<Text> {
-  if now.shift.number != was.shift.number {
-    return ["{now.shift.worker} has the desk now, so this is a new list."]
-  }
+pub type CardChange = added | edited | marked | instructed | gone
 
-  var changes = List<Text>()
-  if now.stage != was.stage {
-    changes.push(
-      if now.stage is :working { "The offer was withdrawn." } else { "The list was offered." }
-    )
-  }
+pub type Change = new_shift | stage | message | of_card(Card, CardChange)
 
-  if now.message != was.message {
-    changes.push(with_note("The message was changed", now.message))
-  }
+// Each loose end is as it was last seen. This is empty if whatever changed has been changed back.
+pub fn between(was: Board, now: Board) -> List<Change> {
+  claim every change: Change { result.has(change) == is_news(change, was, now) }
 
-  for card in now.cards {
-    for change in card_changes(was.cards, card) { changes.push("“{card.details.title}” {change}") }
-  }
+  if now.shift.number != was.shift.number { return [:new_shift] }
 
-  for card in was.cards {
-    if not now.cards.any(it => it.number == card.number) {
-      changes.push("“{card.details.title}” is no longer on the desk.")
+  var changes = List<Change>()
+  if now.stage != was.stage { changes.push(:stage) }
+  if now.message != was.message { changes.push(:message) }
+  changes.append(now.cards.flat_map(card => card_changes(was.cards, card)))
+
+  gone = was.cards.filter(card => not now.cards.any(it => it.number == card.number))
+  changes + gone.map(card => Change.of_card(card, :gone))
+}
+
+fn card_changes(earlier: [Card], now: Card) -> List<Change> {
+  was = earlier.first_where(it => it.number == now.number) else return [:of_card(now, :added)]
+  var changes = List<Change>()
+  if now.details != was.details { changes.push(:of_card(now, :edited)) }
+  if now.marking != was.marking { changes.push(:of_card(now, :marked)) }
+  if now.instructions != was.instructions { changes.push(:of_card(now, :instructed)) }
+  changes
+}
+
+// Whether a reader has to be told of this. It judges `between`, so don't merge the two.
+spec fn is_news(change: Change, was: Board, now: Board) -> Bool {
+  if now.shift.number != was.shift.number { return change is :new_shift }
+
+  match change {
+    :new_shift => false
+    :stage => now.stage != was.stage
+    :message => now.message != was.message
+    :of_card(card, :gone) => was.cards.has(card) and namesake(card, now) is none
+    :of_card(card, how) => now.cards.has(card) and differs(card, namesake(card, was), how)
+  }
+}
+
+spec fn namesake(card: Card, board: Board) -> Card? {
+  board.cards.first_where(it => it.number == card.number)
+}
+
+spec fn differs(now: Card, earlier: Card?, how: CardChange) -> Bool {
+  was = earlier else return how is :added
+  match how {
+    :edited => now.details != was.details
+    :marked => now.marking != was.marking
+    :instructed => now.instructions != was.instructions
+    :added | :gone => false
+  }
+}
+
+pub fn sentence(change: Change, now: Board) -> Text {
+  match change {
+    :new_shift => "{now.shift.worker} has the desk now, so this is a new list."
+    :stage if now.stage is :working => "The offer was withdrawn."
+    :stage => "The list was offered."
+    :message => with_note("The message was changed", now.message)
+    :of_card(card, how) => "“{card.details.title}” {what_happened(card, how)}"
+  }
+}
+
+fn what_happened(card: Card, how: CardChange) -> Text {
+  match how {
+    :added => "was added."
+    :edited => "was edited."
+    :gone => "is no longer on the desk."
+    :marked => {
+      mark = words.mark_name(card.marking.mark).lower_ascii()
+      with_note("is now marked {mark}", card.marking.note)
+    }
+    :instructed => {
+      ruling = card.instructions else return "no longer has instructions."
+      with_note("has instructions from {ruling.supervisor}", ruling.note)
     }
   }
-
-  if changes.is_empty() {
-    changes.push("Something was changed, and then changed back.")
-  }
-
-  changes
 }
 
-fn card_changes(earlier: [Card], now: Card) -> List<Text> {
-  was = earlier.first_where(it => it.number == now.number) else return ["was added."]
-  var changes = List<Text>()
-  if now.details != was.details { changes.push("was edited.") }
-  if now.marking != was.marking {
-    mark = words.mark_name(now.marking.mark).lower_ascii()
-    changes.push(with_note("is now marked {mark}", now.marking.note))
-  }
-
-  if now.instructions != was.instructions and now.instructions is some(ruling) {
-    changes.push(with_note("has instructions from {ruling.supervisor}", ruling.note))
-  }
-
-  changes
-}
-
-fn with_note(sentence: Str, note: Str) -> Text {
-  if note.is_blank() { "{sentence}." } else { "{sentence}: {note}" }
+fn with_note(opening: Str, note: Str) -> Text {
+  if note.is_blank() { "{opening}." } else { "{opening}: {note}" }
 }
