@@ -1,100 +1,233 @@
 // Generated weeks at the desk, played through the server and compared with a plain model.
-import server/scenarios { TestClient }
-import ./account { joined, signed_in }
+import calls { Edit, Seen }
+import extra/data_table { Query }
+import server/scenarios { TestClient, kill, start }
+import ./account { joined }
+import ./archive
+import ./board { Board }
+import ./cards { Card }
+import ./desk_model { Deed, Entry, Model, Person, Turn, Words, about }
 import ./handover
-import ./loose_end { Mark, Outcome }
+import ./loose_end { Details, Mark, Outcome }
 import ./main { play }
-import ./scenes { acceptance, board_of, decision, hand_over, mark, on_desk, write }
+import ./marking
+import ./people { invited }
+import ./scenes { board_of, on_desk }
+import ./shift_log
+import ./supervising
+import ./writing
 
-type Offset = Int where 1 <= it <= 2
+// ## The server beside the model
 
-// A handover goes to the worker who is that many places on, in a team of three.
+// `board` is what the server showed after the last deed.
+pub data Hotel { team: List<TestClient>, board: Board, model: Model = Model {} }
+
+// Ann has offered her list. Loose end 1 has come full circle, 2 is Bo's, and 3 is new.
+pub fn Hotel.new() -> Hotel {
+  team: List<TestClient> = [
+    on_desk("Ann"),
+    joined("Bo"),
+    joined("Cy"),
+    invited("Sue", :supervisor).0,
+  ]
+  var hotel = Hotel { board: board_of(team[0]), team }
+  for next in [Person.bo, :ann] {
+    hotel.act(hotel.model.holder, :write)
+    hotel.mark_and_offer()
+    hotel.act(next, :accept)
+  }
+
+  hotel.act(:ann, :write)
+  hotel.mark_and_offer()
+  hotel
+}
+
+// Sends a deed to the server alone, from a screen that shows `screen`. Returns false if it's
+// refused.
+pub fn Hotel.send(self, person: Person, deed: Deed, screen: Board) -> Bool {
+  (client, shift) = (@team[Int(person)], screen.shift.number)
+  reply = match deed {
+    :write => client.post_call(Server.writing.add(shift, Details { title: about(:safe) }))
+    :reword(number, words) => {
+      typed = Edit.of(card_on(screen, number).details, Details { title: about(words) })
+      client.post_call(Server.writing.reword(number, typed))
+    }
+    :delete(number) =>
+      client.post_call(Server.writing.delete(number, Seen.of(card_on(screen, number).details)))
+    :mark(number, chosen, words) => {
+      seen = Seen.of(card_on(screen, number).marking)
+      client.post_call(Server.marking.mark(seen, chosen, words.typed))
+    }
+    :offer(words) =>
+      client.post_call(Server.handover.offer(shift, Edit.of(screen.message, words.typed)))
+    :withdraw => client.post_call(Server.handover.withdraw(shift))
+    :step_in => client.post_call(Server.handover.step_in(shift))
+    :accept => client.post_call(Server.handover.accept(shift, Seen.of(screen.revision)))
+    :decide(number, outcome, words) => {
+      seen = Seen.of(card_on(screen, number).marking)
+      client.post_call(Server.supervising.decide(seen, outcome, about(words)))
+    }
+  }
+
+  expect reply.status() < 500  // A panic or a broken rule doesn't count as a refusal.
+  reply.status() == 200
+}
+
+fn card_on(screen: Board, number: Int) -> Card {
+  screen.cards.first_where(card => card.number == number) else panic("it's not on the screen")
+}
+
+fn Hotel.act(edit self, person: Person, deed: Deed) { @act_on(person, deed, copy self) }
+
+// Tries a deed on both, from a screen that hasn't been refreshed since `earlier`.
+fn Hotel.act_on(edit self, person: Person, deed: Deed, earlier: Hotel) {
+  is_allowed = @model.attempt(person, deed, earlier.model)
+  expect @send(person, deed, earlier.board) == is_allowed
+
+  // Only an author is warned, so they take turns to look.
+  items = @model.items
+  viewer = items.get(@model.version % (items.size + 1))?.author else person
+  @board = board_of(@team[Int(viewer)])
+  expect_same_board(@board, @model, viewer)
+}
+
+pub fn expect_same_board(shown: Board, model: Model, viewer: Person) {
+  expect shown.shift.worker == model.holder.called and shown.shift.number == model.log.size + 1
+  expect shown.stage == model.stage and shown.message == model.message
+  expect shown.last_handover?.message == model.log.last()?.message
+  expect shown.may_accept == model.allows(viewer, :accept, model)
+  expect shown.may_step_in == model.allows(viewer, :step_in, model)
+  expect shown.cards.map(card => card.number) == model.items.map(item => item.number)
+  for at, item in model.items {
+    card = shown.cards[at]
+    expect card.details.title == item.title and card.author == item.author.called
+    expect card.hands == item.hands and card.circles == item.circles and card.status == item.status
+    expect card.instructions?.note == item.instructions
+    expect card.would_come_full_circle == model.would_circle(item, viewer)
+    expect card.stops.map(stop => Turn {
+      worker: stop.shift.worker,
+      mark: stop.mark,
+      note: stop.note,
+    }) == item.past + [item.turn]
+  }
+}
+
+// The log, and the list of every loose end.
+pub fn expect_same_record(reader: TestClient, model: Model) {
+  expect reader.send(Server.shift_log.list(Query {})).total == model.log.size
+  for at, entry in model.log {
+    past = reader.send(Server.shift_log.one(at + 1))
+    expect entry == Entry {
+      from: past.summary.worker,
+      to: past.summary.accepted_by,
+      stepped_in: past.summary.stepped_in,
+      message: past.message,
+      lines: past.lines.map(line => (line.number, line.title, line.mark, line.note)),
+    }
+  }
+
+  found = reader.send(Server.archive.search(Query { page_size: 100 })).rows
+  newest_first = (model.items + model.closed).sorted_by(item => -item.number)
+  expect found.map(row => (row.number, row.hands, row.status))
+    == newest_first.map(item => (item.number, item.hands, item.status))
+}
+
+// ## Generated weeks
+
+type Offset = Int where 1 <= it <= 3
+
+// `rightly` has a deed done by whoever's job it is. A handover goes to the person who is that many
+// places on. `accept_as_read` accepts the list as it was at the last `read_list`.
 type Step =
-  | write
-  | mark(pick: u8, chosen: Mark)
+  | rightly(Deed)
+  | anyone(Person, Deed)
+  | mark(Int, Mark, Words)
+  | decide(Outcome, Words)
+  | mark_and_offer
   | hand_over(Offset)
   | step_in(Offset)
-  | decide(Outcome)
+  | read_list
+  | accept_as_read(Offset)
+  | restart
 
 // Each step reads the whole board, so an unbounded list takes many minutes in a thorough run.
 type Week = List<Step> where it.size <= 50
 
-// The model keeps no journey. `is_idle` says that everyone since its author has left it untouched.
-data Item {
-  number: Int,
-  author: Int,
-  hands: Int = 1,
-  mark: Mark? = none,
-  is_idle: Bool = true,
-  is_raised: Bool = false,
-}
-
-data Model { holder: Int = 0, written: Int = 0, items: List<Item> = [] }
-
-fn Model.pass(edit self, offset: Offset, if_unmarked: Mark?) {
-  next = (@holder + offset) % 3
-  @items.retain(item => item.mark != :finished)
-  for edit item in @items {
-    if item.mark is none { item.mark = if_unmarked }
-    item.is_idle = @holder == item.author or (item.is_idle and item.mark == :untouched)
-    if next == item.author and item.is_idle { item.is_raised = true }
-    item.hands += 1
-    item.mark = none
+fn Hotel.mark_and_offer(edit self) {
+  for item in copy @model.items {
+    if item.turn.mark is none {
+      @act(@model.holder, :mark(item.number, :untouched, :nothing))
+    }
   }
 
-  @holder = next
+  @act(@model.holder, :offer(:safe))
 }
 
-// Takes the step both in the model and on the server.
-fn Model.follow(edit self, step: Step, team: [TestClient], supervisor: TestClient) {
-  worker = copy team[@holder]
+fn Hotel.colleague(self, offset: Offset) -> Person {
+  Person.all[(Int(@model.holder) + offset) % Person.all.size]
+}
+
+// A generated number seldom names a loose end, so this has it pick one that's on the desk.
+fn aimed(deed: Deed, model: Model) -> Deed? {
+  match deed {
+    :reword(drawn, words) => :reword(try pick(drawn, model), words)
+    :delete(drawn) => :delete(try pick(drawn, model))
+    :mark(drawn, chosen, words) => :mark(try pick(drawn, model), chosen, words)
+    :decide(drawn, outcome, words) => :decide(try pick(drawn, model), outcome, words)
+    else => deed
+  }
+}
+
+fn pick(drawn: Int, model: Model) -> Int? {
+  if model.items.is_empty() { none } else { model.items[drawn.floor_mod(model.items.size)].number }
+}
+
+fn Hotel.try_deed(edit self, person: Person, drawn: Deed) {
+  @act(person, aimed(drawn, @model) else :write)
+}
+
+fn Hotel.follow(edit self, step: Step, edit as_read: Hotel) {
   match step {
-    :write => {
-      @written += 1
-      @items.push(Item { number: @written, author: @holder })
-      write(worker, "Something")
+    :rightly(:accept) => @act(@colleague(1), :accept)
+    :rightly(deed) if deed is :step_in | :decide(_, _, _) => @try_deed(:sue, deed)
+    :rightly(deed) => @try_deed(@model.holder, deed)
+    :anyone(person, deed) => @try_deed(person, deed)
+    :mark(drawn, chosen, words) => @try_deed(@model.holder, :mark(drawn, chosen, words))
+    :decide(outcome, words) => {
+      number = @model.items.first_where(item => item.status is :raised)?.number else return
+      @act(:sue, :decide(number, outcome, words))
     }
-    :mark(pick, chosen) => {
-      if @items.is_empty() { return }
-      at = Int(pick) % @items.size
-      @items[at].mark = chosen
-      mark(worker, @items[at].number, chosen, "A note")
-    }
+    :mark_and_offer => @mark_and_offer()
     :hand_over(offset) => {
-      @pass(offset, :untouched)
-      hand_over(worker, team[@holder])
+      @mark_and_offer()
+      @act(@colleague(offset), :accept)
     }
     :step_in(offset) => {
-      @pass(offset, none)
-      supervisor.send(Server.handover.step_in(board_of(worker).shift.number))
-      team[@holder].send(acceptance(worker))
+      @act(:sue, :step_in)
+      @act(@colleague(offset), :accept)
     }
-    :decide(outcome) => {
-      at = @items.find_where(item => item.is_raised) else return
-      call = decision(worker, @items[at].number, outcome, "A note")
-      if outcome is :sent_around and @items[at].mark == :finished {
-        expect supervisor.send(call) fails e and e.message.contains("marked it finished")
-        return
-      }
-
-      supervisor.send(call)
-      @items[at].is_raised = false
-      if outcome is :taken_off { _ = @items.remove(at) }
+    :read_list => as_read = copy self
+    :accept_as_read(offset) => @act_on(@colleague(offset), :accept, as_read)
+    :restart => {
+      kill()
+      start([])
     }
   }
 }
 
-test "the board's loose ends, hands and full circles match the model" (steps: Week) with scenarios {
+test "each answer, the board and the record match the model" (steps: Week) with scenarios {
   set_time_limit(5m)
   play(() => {
-    (team, supervisor) = ([on_desk("Ann"), joined("Bo"), joined("Cy")], signed_in("admin"))
-    var model = Model {}
-    model.follow(:write, team, supervisor)
+    var hotel = Hotel()
+    var as_read = copy hotel
     for step in steps {
-      model.follow(step, team, supervisor)
-      expect board_of(supervisor).cards
-          .map(card => (card.number, card.hands, card.status is :raised))
-        == model.items.map(item => (item.number, item.hands, item.is_raised))
+      before = copy hotel
+      hotel.follow(step, edit as_read)
+
+      // Whatever the change was, it has to stop someone who read the list just before.
+      if hotel.model != before.model { hotel.act_on(hotel.colleague(1), :accept, before) }
     }
+
+    expect_same_record(hotel.team[0], hotel.model)
   })
 }
