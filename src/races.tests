@@ -1,0 +1,78 @@
+// Two people act at once, each from a screen that shows the same list.
+import tasks
+import server/scenarios { wait }
+import ./desk_model { Deed, Model, Person }
+import ./main { play }
+import ./model { Hotel, expect_same_board, expect_same_record }
+import ./scenes { board_of }
+
+with scenarios
+
+data Move { person: Person, deed: Deed }
+
+// Expects the answers, the board and the record to be as if one had gone after the other. Returns
+// whether each was allowed. A simulation tries few orders, so each also gets a head start.
+fn race(first: Move, second: Move) -> List<Bool> {
+  (hotel, moves) = (Hotel(), [first, second])
+  late: Int? = each(none, 0, 1)
+  answers = simulate(only: [], () => tasks.map_index(2, at => {
+    if late == at { wait(1ms) }
+    hotel.send(moves[at].person, moves[at].deed, hotel.board)
+  }))
+
+  fitting = [[0, 1], [1, 0]].filter_map(order => in_turn(hotel.model, moves, order, answers))
+  expect fitting.size == 1
+  expect_same_board(board_of(hotel.team[0]), fitting[0], :ann)
+  expect_same_record(hotel.team[0], fitting[0])
+  answers
+}
+
+// The desk after the moves in this order, or none if that wouldn't give these answers.
+fn in_turn(start: Model, moves: [Move], order: [Int], answers: [Bool]) -> Model? {
+  var desk = copy start
+  for at in order {
+    if desk.attempt(moves[at].person, moves[at].deed, start) != answers[at] { return none }
+  }
+
+  desk
+}
+
+fn expect_one_winner(first: Move, second: Move) {
+  play(() => {
+    expect race(first, second).count(is_allowed => is_allowed) == 1
+  })
+}
+
+const bo_accepts = Move { person: :bo, deed: :accept }
+
+test "of an acceptance and a late change to a loose end, just one goes through" {
+  set_time_limit(5m)
+  deed: Deed = each(:mark(2, :worked_on, :taxi), :write, :reword(3, :taxi), :delete(3))
+  expect_one_winner(bo_accepts, Move { person: :ann, deed })
+}
+
+test "of an acceptance and a withdrawal or a new message, just one goes through" {
+  set_time_limit(5m)
+  expect_one_winner(bo_accepts, Move { person: :ann, deed: each(:withdraw, :offer(:taxi)) })
+}
+
+test "of an acceptance and anything that a supervisor does, just one goes through" {
+  set_time_limit(5m)
+  deed: Deed =
+    each(:decide(1, :taken_off, :safe), :decide(1, :sent_around, :safe), :step_in, :accept)
+  expect_one_winner(bo_accepts, Move { person: :sue, deed })
+}
+
+test "a loose end that's being finished is either finished or taken off" {
+  set_time_limit(5m)
+  finishing = Move { person: :ann, deed: :mark(1, :finished, :nothing) }
+  expect_one_winner(finishing, Move { person: :sue, deed: :decide(1, :taken_off, :safe) })
+}
+
+test "instructions that cross with a mark don't wipe it out" {
+  set_time_limit(5m)
+  working = Move { person: :ann, deed: :mark(1, :worked_on, :safe) }
+  play(() => {
+    expect race(working, Move { person: :sue, deed: :decide(1, :sent_around, :safe) })[0]
+  })
+}
