@@ -11,6 +11,9 @@ pub table Role.rank(self) -> Int {
   :admin      => 5
 }
 
+// The rules and the code both go by these ranks, so only this claim would notice a slip in them.
+claim Role.worker.rank() < Role.supervisor.rank() < Role.admin.rank()
+
 pub fn with_rank(rank: Int) -> Role {
   Role.all.filter(role => role.rank() <= rank).max_by(role => role.rank()) else :worker
 }

@@ -102,10 +102,11 @@ pub State is saved_state.Stored {
     // A new field won't compile until it's listed here, as a reminder to give it a rule.
     State { names: _, loose_ends: _, last_number: _, desk: _, handovers: _, revision: _ } = after
 
-    tx.guard_rule(
+    own_names = tx.keeps_rule(
       "only a supervisor can set someone else's name",
       rules.names_are_own(before, after, tx),
     )
+    proved require own_names
 
     by_acceptance = tx.keeps_rule(
       "the desk only changes hands when someone else accepts an offer",
