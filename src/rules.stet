@@ -30,6 +30,11 @@ pub fn desk_moves_by_acceptance(before: State, after: State, tx: Tx) -> Bool {
     and now.shift.number - 1 == was.shift.number
 }
 
+// A visitor's or a job's change has the id "", which the other rules would take for a worker's.
+pub fn desk_goes_to_a_person(before: State, after: State, tx: Tx) -> Bool {
+  tx.user_id != "" or not is_handover(before, after)
+}
+
 pub fn shifts_start_afresh(before: State, after: State, tx: Tx) -> Bool {
   now = after.desk else return true
   before.desk?.shift == now.shift

@@ -114,6 +114,12 @@ pub State is saved_state.Stored {
     )
     proved require by_acceptance
 
+    // This isn't proved, since a proof doesn't know that a user's id is never "".
+    tx.guard_rule(
+      "only someone who is signed in takes the desk",
+      rules.desk_goes_to_a_person(before, after, tx),
+    )
+
     afresh = tx.keeps_rule(
       "a shift starts when it's taken, with no offer and no message",
       rules.shifts_start_afresh(before, after, tx),

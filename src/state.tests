@@ -91,6 +91,12 @@ test "only the worker on the desk or a supervisor offers the list" {
   expect broken_rule(sample(), "cy", db => set_stage(edit db, :stepped_in("cy"))) == rule
 }
 
+test "neither a visitor nor a job can take the desk" {
+  rule = "only someone who is signed in takes the desk"
+  expect broken_rule(State {}, "", db => { db.desk = Desk { shift: shift(1, "") } }) == rule
+  expect broken_rule(sample(stage: :offered), "", db => give_desk(edit db, "")) == rule
+}
+
 test "a supervisor who steps in can't put words in the worker's mouth" {
   expect broken_rule(sample(), "sue", db => {
     db.desk = Desk { shift: shift(2, "bo"), stage: :stepped_in("sue"), message: "All my fault" }
@@ -198,6 +204,18 @@ test "what has been handed on is never rewritten" {
     1 => change(edit db, it => { it.details.title = "Something easier" })
     2 => change(edit db, it => { it.earlier[0].mark = :worked_on })
     else => change(edit db, it => { it.author_id = "bo" })
+  })
+
+  expect broken == "what has been handed on is never rewritten"
+}
+
+test "what has left the desk is never changed, brought back or deleted" {
+  var before = sample()
+  before.put_loose_end(1, LooseEnd { ..written_by("bo"), status: each(:finished, :taken_off) })
+  broken = broken_rule(before, "bo", db => match each(0..3) {
+    0 => db.loose_ends.remove(1)
+    1 => change(edit db, it => { it.latest.note = "An afterthought" })
+    else => change(edit db, it => { it.status = :circulating })
   })
 
   expect broken == "what has been handed on is never rewritten"
