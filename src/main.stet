@@ -22,6 +22,7 @@ import ./state { database }
 
 // A loose end can only be read for someone who is signed in. This doesn't cover a copy of its text.
 claim never uses private_rows.read_as except [access.opened, rules.inside]
+claim never uses rules.inside except [state.State.rules]
 
 // Every handover goes through `accept`, and the server never makes up the revision that was read.
 claim never uses state.State.log_handover except [handover.accept]
