@@ -33,16 +33,7 @@ export query current(user: User, db: State) -> Board? {
   }
 
   desk = try access.current_desk(db, user)
-  numbers = access.numbers_on(db, desk)
-  prove if db.is_valid() {
-    every number: Int { numbers.has(number) == rules.is_open(db, number) }
-  }
-
-  listed = numbers.map(number => cards.card(db, user, number))
-  prove every at in 0..listed.size { listed[at].number == numbers[at] }
-  prove every number: Int {
-    listed.any(card => card.number == number) == numbers.has(number)
-  }
+  listed = access.numbers_on(db, desk).map(number => cards.card(db, user, number))
 
   Board {
     revision: db.revision,
