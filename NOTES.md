@@ -22,22 +22,26 @@ Each has the answer that the app gives today.
 2. They stay responsible until they, or a supervisor, have offered the list and one other person has accepted it. Nobody accepts for someone else.
 3. Accepting fails if the list has changed since it was shown, even if it was changed back.
 4. The desk doesn't change hands until every loose end is marked finished, worked on or untouched, unless a supervisor has stepped in.
+5. A shift starts with no offer and no message. Only its worker writes the message, even if a supervisor steps in.
+6. The log has one entry for each handover, with its true workers, message and list, and nothing else. No entry ever changes.
 
 ### Loose ends
-5. Nothing is dropped. A handover gives the incoming worker every loose end that wasn't marked finished.
-6. Once a shift has handed a loose end on, nobody can reword it, delete it or change what that shift said.
-7. A loose end comes full circle exactly when its author accepts it back, and every other shift since they last held it marked it untouched.
-8. It then stays raised until a supervisor decides on it, or a shift finishes it.
-9. Only a supervisor takes a loose end off the desk or sends it around again, and only if it has come full circle. It's never sent around without instructions.
+7. Nothing is dropped. A handover gives the incoming worker every loose end that wasn't marked finished, and adds one to its count of hands.
+8. Once a shift has handed a loose end on, nobody can reword it, delete it or change what that shift said.
+9. A loose end comes full circle exactly when its author accepts it back, and every other shift since they last held it marked it untouched.
+10. It then stays raised until a supervisor decides on it, or a shift finishes it.
+11. Only a supervisor takes a loose end off the desk or sends it around again, and only if it has come full circle. Their decision takes effect at once. It's never sent around without instructions, or while it's marked finished.
+12. "Worked on" needs a note that says what was done.
+13. A loose end's number is never used again, even if it's deleted.
 
 ## Other rules that a user would notice
 - There's one desk. The first person to open it starts shift 1.
-- "Worked on" needs a note that says what was done. For the other marks a note is optional.
+- A note is optional for "finished" and "untouched".
 - Marks can be changed until the handover is accepted. A finished loose end stays on the list until then, so the incoming worker sees it.
 - A raised loose end doesn't hold up a handover. It's marked and passed along like any other.
-- A supervisor leaves a note when they take a loose end off, too. They can't send one around while it's marked finished.
+- A supervisor leaves a note when they take a loose end off, too.
 - The latest instructions stay on a loose end until it leaves the desk. They don't start a new lap: it's raised again the next time that its author gets it back untouched.
-- An author can reword or delete a loose end until their shift ends. Its number isn't used again.
+- An author can reword or delete a loose end until their shift ends.
 - A shift is named by when it started on the reader's clock: morning from 04:00, evening from 12:00, and night from 20:00.
 - The list has full circles first, then what was passed along, then what's new. In each group the urgent come first, and then the oldest.
 - A worker can go on writing and marking after they've offered the list. A new loose end holds the handover up until it's marked.

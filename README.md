@@ -18,22 +18,47 @@ Open http://127.0.0.1:8081, sign in as that admin, and invite your supervisors a
 
 ## What's proved, and what's only tested
 
-These are proved for every mutation, including any that's added later. The proofs take the store's own code on trust.
-- Once it's open, the desk only changes hands when the list is on offer, and then to the caller, who isn't the outgoing worker. Only that worker or a supervisor offers it.
-- Any change to the desk or a loose end gives the list a new revision.
-- Only the worker on the desk writes or marks, and nothing is handed on unmarked unless a supervisor has stepped in.
-- Every open loose end is with the shift that has the desk. One only leaves by being handed over as finished, by being taken off, or by being deleted before its first handover.
-- What has been handed on is never reworded or deleted, and nor are earlier shifts' marks and notes, or the log.
+### Proved for every mutation, including any that's added later
+- Once it's open, the desk only changes hands when the list is on offer, and then to the caller, who isn't the outgoing worker. Only that worker or a supervisor offers it, and only that worker writes its message. A shift starts with no offer and no message.
+- Any change to the desk or a loose end gives the list a new revision. Every handover goes through `accept`, which fails unless the caller sent the current one.
+- Each handover adds one entry to the log, with both shifts, the offer, the message and just the loose ends that were open. Nothing else adds one, and none is changed or removed.
+- Only the worker on the desk writes or marks, and "worked on" has a note. Nothing is handed on unmarked unless a supervisor has stepped in.
+- Every open loose end is with the shift that has the desk. One only leaves by being handed over as finished, by being taken off, or by being deleted before its first handover. Its number isn't used again.
+- A journey begins with its author, and has one stop for each shift until it leaves the desk. What has been handed on is never reworded or deleted, and nor are earlier shifts' marks and notes.
 - A loose end that's handed on comes full circle, and is raised, exactly when it's back with its author and every other shift since marked it untouched.
-- It stays raised until it's finished or a supervisor decides, and a supervisor only decides on what's raised.
+- It stays raised until it's finished or a supervisor decides. A supervisor only decides on what's raised, and the decision takes effect at once. What's marked finished is neither handed on nor sent around.
+- Only a supervisor or an admin sets someone else's name.
 
-It's also proved that `accept` fails unless it's given the current revision. That the page sends the revision which the worker read is only tested.
+### Proved of today's calls and page
+- A fair request to open the desk, write, mark, withdraw, accept or decide isn't refused. Writing, marking and deciding save what was typed.
+- The board that the server sends has the current worker, message and revision, and one card for each open loose end.
+- A card has its loose end's words, status, journey and latest instructions. Its count of hands is the number of shifts from the one that wrote it to the one that holds it. It warns a reader just when it would come full circle if they accepted.
+- A past shift is sent with the workers, times, message and loose ends' numbers that were logged.
+- The page only ever accepts with the revision of the list that it holds as read.
+- The changes that it finds between that list and the present one are just these: a new shift, or else the offer, the message, and each loose end that was added, edited, marked, given instructions or removed.
 
-The rest is only tested too: that a fair request succeeds and saves what was typed, that visitors and former workers learn nothing, what happens in races, crashes and lost replies, accounts and roles, and every figure, list and drawing on the page, including the count of hands.
+### Where the proofs stop
+- They take Stet's store and page runtime on trust, and say nothing of a call that panics.
+- What's said of every loose end holds for data that this code has saved from an empty store. Data that came any other way isn't checked at the start.
+- Every handover goes through `accept` as long as `State.log_handover` is the only code in src/state.stet that writes the log. No other file can.
+- The claims look a person's name up with the same function as the code.
+
+### Checked at run time
+On every change, that a visitor or a job doesn't take the desk. On every request, the lengths of what's typed, and that a title or a supervisor's note isn't blank.
+
+### Only tested
+- That the page only counts a list as read when the screen opens, or when the person says that they've read the changes.
+- All that the page draws, including the figures above: its sentences, groups, order, trails and laps, and what's listed as drifting.
+- That a fair request to offer, step in, reword or delete succeeds and does what was asked.
+- The marks, notes and totals shown for a past shift, and the search, with its own column of hands.
+- That visitors and former workers learn nothing, that workers see no email addresses, and accounts and roles.
+- What happens in races, crashes and lost replies. src/races.tests sets an acceptance against each other thing that can be done to the list, though in only a few orders of tasks.
+
+src/model.tests also plays generated weeks through the server, with wrong callers, stale acceptances and restarts. It compares what's allowed and refused, the board, the log and the list of all loose ends with a plain model, src/desk_model.tests.
 
 ## Reading the code
 
-Start with src/loose_end.stet, src/circle.stet and src/desk.stet, which are plain values. src/rules.stet has the rules that src/state.stet holds every change to, and src/access.stet says who may do what. The page starts in site/src/app.stet. src/busy_hotel.tests plays two days at a hotel, which is handy for screenshots.
+Start with src/loose_end.stet, src/circle.stet and src/desk.stet, which are plain values. src/rules.stet has the rules that src/state.stet holds every change to, src/card_rules.stet says what a card has to show, and src/access.stet says who may do what. The page starts in site/src/app.stet. src/busy_hotel.tests plays two days at a hotel, which is handy for screenshots.
 
 The page uses Stet's look, data table, dialogs, menus, toasts, tooltips, icons and relative times. The loose ends on the desk are cards and not a data table, since each has a drawing and its own buttons. It leaves out tabs, since each screen has an address, and shortcuts, since a stray key shouldn't mark a loose end. The drawings are SVG written by hand, as Stet has no part for charts.
 
