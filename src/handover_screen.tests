@@ -176,6 +176,21 @@ test "a supervisor steps in, and the worker can withdraw that if they're still t
   })
 }
 
+test "a supervisor's step-in that crosses with the worker's own offer doesn't replace it" {
+  play(() => {
+    (ann, bo) = (on_desk("Ann"), joined("Bo"))
+    office = invited("Sue", :supervisor).0.open_tab("/")
+    office.click("Step in")
+    office.set_network(:late_request(2s))
+    office.click("Offer it")
+    offer(ann)
+    wait(15s)
+    bo.send(acceptance(bo))
+    expect bo.open_tab("/shifts").texts(css("tbody .badge")) == []
+    expect office.has_text(css("body"), "The list has been offered, so there's no need to step in.")
+  })
+}
+
 test "a late loose end puts the handover on hold, and a reader hears of an edit to it" {
   play(() => {
     ann = on_desk("Ann")
