@@ -52,6 +52,15 @@ pub fn offers_are_own(before: State, after: State, tx: Tx) -> Bool {
   }
 }
 
+// The log shows a step-in as the worker's failure to hand over, so it has to be one.
+pub fn step_ins_are_needed(before: State, after: State) -> Bool {
+  was = before.desk else return true
+  if was.stage is not :offered or after.desk?.stage is not some(:stepped_in(_)) { return true }
+
+  held = before.loose_ends.all_with_key(it => it.held_by, was.shift.number).keys()
+  held.any(number => inside(before.loose_ends.get(number))?.latest.mark is none)
+}
+
 // The log shows a message as the worker's words, even if a supervisor offered the list.
 pub fn messages_are_own(before: State, after: State, tx: Tx) -> Bool {
   now = after.desk else return true

@@ -132,6 +132,12 @@ pub State is saved_state.Stored {
     )
     proved require own_offers
 
+    needed = tx.keeps_rule(
+      "nobody steps in for a worker who has marked the list and offered it",
+      rules.step_ins_are_needed(before, after),
+    )
+    proved require needed
+
     own_messages = tx.keeps_rule(
       "only the worker on the desk writes its message",
       rules.messages_are_own(before, after, tx),

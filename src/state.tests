@@ -91,6 +91,13 @@ test "only the worker on the desk or a supervisor offers the list" {
   expect broken_rule(sample(), "cy", db => set_stage(edit db, :stepped_in("cy"))) == rule
 }
 
+test "nobody steps in for a worker who has marked the list and offered it" {
+  rule = "nobody steps in for a worker who has marked the list and offered it"
+  (ready, on_hold) = (sample(stage: :offered), sample(stage: :offered, mark: none))
+  expect broken_rule(ready, "sue", db => set_stage(edit db, :stepped_in("sue"))) == rule
+  expect broken_rule(on_hold, "sue", db => set_stage(edit db, :stepped_in("sue"))) is none
+}
+
 test "neither a visitor nor a job can take the desk" {
   rule = "only someone who is signed in takes the desk"
   expect broken_rule(State {}, "", db => { db.desk = Desk { shift: shift(1, "") } }) == rule
