@@ -21,7 +21,7 @@ Each has the answer that the app gives today.
 1. Once the desk has been opened, exactly one worker is responsible for it.
 2. They stay responsible until they, or a supervisor, have offered the list and one other person has accepted it. Nobody accepts for someone else.
 3. Accepting fails if the list has changed since it was shown, even if it was changed back.
-4. The desk doesn't change hands until every loose end is marked finished, worked on or untouched, unless a supervisor has stepped in.
+4. The desk doesn't change hands until every loose end is marked finished, worked on or untouched, unless a supervisor has stepped in. Nobody steps in for a worker who has marked the list and offered it.
 5. A shift starts with no offer and no message. Only its worker writes the message, even if a supervisor steps in.
 6. The log has one entry for each handover, with its true workers, message and list, and nothing else. No entry ever changes.
 

@@ -19,7 +19,7 @@ Open http://127.0.0.1:8081, sign in as that admin, and invite your supervisors a
 ## What's proved, and what's only tested
 
 ### Proved for every mutation, including any that's added later
-- Once it's open, the desk only changes hands when the list is on offer, and then to the caller, who isn't the outgoing worker. Only that worker or a supervisor offers it, and only that worker writes its message. A shift starts with no offer and no message.
+- Once it's open, the desk only changes hands when the list is on offer, and then to the caller, who isn't the outgoing worker. Only that worker or a supervisor offers it, and only that worker writes its message. Nobody steps in for a worker who has marked the list and offered it. A shift starts with no offer and no message.
 - Any change to the desk or a loose end gives the list a new revision. Every handover goes through `accept`, which fails unless the caller sent the current one.
 - Each handover adds one entry to the log, with both shifts, the offer, the message and just the loose ends that were open. Nothing else adds one, and none is changed or removed.
 - Only the worker on the desk writes or marks, and "worked on" has a note. Nothing is handed on unmarked unless a supervisor has stepped in.

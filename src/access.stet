@@ -61,19 +61,23 @@ pub fn desk_to_accept(db: State, user: User, shift_number: Int) -> Desk {
   desk
 }
 
-pub fn step_in_refusal(desk: Desk, user: User) -> Str? {
+pub fn step_in_refusal(db: State, desk: Desk, user: User) -> Str? {
   if not is_supervisor(user) { return "Only a supervisor can step in." }
   if is_own(desk.shift, user) {
     return "This is your own shift, so mark the list and offer it."
   }
 
   if desk.stage is :stepped_in(_) { return "A supervisor has already stepped in." }
+  if desk.stage is :offered and is_all_marked(db, user, desk) {
+    return "The list has been offered, so there's no need to step in."
+  }
+
   none
 }
 
 pub fn desk_to_step_in_at(db: State, user: User, shift_number: Int) -> Desk {
   desk = desk_during(db, shift_number)
-  if step_in_refusal(desk, user) is some(reason) { fail calls.forbidden(reason) }
+  if step_in_refusal(db, desk, user) is some(reason) { fail calls.forbidden(reason) }
   desk
 }
 

@@ -53,7 +53,7 @@ export query current(user: User, db: State) -> Board? {
     cards: listed,
     unmarked: listed.count(card => card.marking.mark is none),
     may_accept: access.accept_refusal(db, desk, user) is none,
-    may_step_in: access.step_in_refusal(desk, user) is none,
+    may_step_in: access.step_in_refusal(db, desk, user) is none,
   }
 }
 

@@ -85,16 +85,15 @@ pub fn Model.allows(self, person: Person, deed: Deed, screen: Model) -> Bool {
 
   (has_desk, is_supervisor) = (person == @holder, person is :sue)
   is_all_marked = @items.all(item => item.turn.mark is not none)
+  is_ready = @stage is :stepped_in(_) or (@stage is :offered and is_all_marked)
   match deed {
     :write | :withdraw => has_desk
     :reword(number, _) | :delete(number) => has_desk and @item(number)?.hands == 1
     :mark(_, :worked_on, :nothing) => false
     :mark(number, _, _) => has_desk and @item(number)?.turn == screen.item(number)?.turn
     :offer(_) => has_desk and is_all_marked
-    :step_in => is_supervisor and not has_desk and @stage is not :stepped_in(_)
-    :accept => not has_desk
-      and screen.version == @version
-      and (@stage is :stepped_in(_) or (@stage is :offered and is_all_marked))
+    :step_in => is_supervisor and not has_desk and not is_ready
+    :accept => not has_desk and screen.version == @version and is_ready
     :decide(number, outcome, _) => is_supervisor
       and @item(number) is some(item)
       and item.status is :raised

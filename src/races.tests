@@ -21,7 +21,7 @@ fn race(first: Move, second: Move) -> List<Bool> {
   }))
 
   fitting = [[0, 1], [1, 0]].filter_map(order => in_turn(hotel.model, moves, order, answers))
-  expect fitting.size == 1
+  expect not fitting.is_empty() and fitting.all(desk => desk == fitting[0])
   expect_same_board(board_of(hotel.team[0]), fitting[0], :ann)
   expect_same_record(hotel.team[0], fitting[0])
   answers
