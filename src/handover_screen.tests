@@ -97,6 +97,22 @@ test "a reader has to catch up with each change, even one that was undone" {
   })
 }
 
+test "a reader who looks at a journey is told what changed meanwhile" {
+  play(() => {
+    ann = on_desk("Ann")
+    for title in ["Safe", "Taxi"] { write(ann, title) }
+    for number in 1..=2 { mark(ann, number, :finished) }
+    offer(ann)
+    tab = joined("Bo").open_tab("/handover")
+    tab.click("Taxi")
+    mark(ann, 1, :untouched)
+    wait(15s)
+    tab.back()
+    expect tab.is_disabled("Accept the list")
+    expect tab.texts(css(".changed li")) == ["“Safe” is now marked untouched."]
+  })
+}
+
 test "an acceptance that's overtaken by a change is refused, and says why" {
   play(() => {
     ann = on_desk("Ann")
