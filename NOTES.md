@@ -45,7 +45,7 @@ Each has the answer that the app gives today.
 - A shift is named by when it started on the reader's clock: morning from 04:00, evening from 12:00, and night from 20:00.
 - The list has full circles first, then what was passed along, then what's new. In each group the urgent come first, and then the oldest.
 - A worker can go on writing and marking after they've offered the list. A new loose end holds the handover up until it's marked.
-- If the list changes while someone is reading it, or the desk changes hands, they have to say that they've read the changes before they can accept.
+- If the list changes while someone is reading it, or the desk changes hands, they have to say that they've read the changes before they can accept. That goes for a change made while they were on another screen too. Reloading the page starts a new reading.
 - Only the worker on the desk can withdraw an offer, including one that a supervisor made for them.
 - A loose end is listed as drifting if the last three shifts left it untouched, the present one has done nothing yet, and it is neither raised nor under instructions.
 - A trail shows the last 7 shifts, and a journey the last 8 laps. The list under the laps has every shift.

@@ -47,7 +47,7 @@ Open http://127.0.0.1:8081, sign in as that admin, and invite your supervisors a
 On every change, that a visitor or a job doesn't take the desk. On every request, the lengths of what's typed, and that a title or a supervisor's note isn't blank.
 
 ### Only tested
-- That the page only counts a list as read when the screen opens, or when the person says that they've read the changes.
+- That the page only counts a list as read when it first shows the handover, after a load or an acceptance, or when the person says that they've read the changes.
 - All that the page draws, including the figures above: its sentences, groups, order, trails and laps, and what's listed as drifting.
 - That a fair request to offer, step in, reword or delete succeeds and does what was asked.
 - The marks, notes and totals shown for a past shift, and the search, with its own column of hands.

@@ -113,6 +113,22 @@ test "a reader who looks at a journey is told what changed meanwhile" {
   })
 }
 
+test "a worker who has accepted one list starts afresh with the next" {
+  play(() => {
+    (ann, bo) = (on_desk("Ann"), joined("Bo"))
+    offer(ann)
+    tab = bo.open_tab("/handover")
+    tab.set_network(each(:ok, :lost_reply(1)))
+    tab.click("Accept the list")
+    wait(45s)
+    hand_over(bo, ann)
+    offer(ann)
+    wait(15s)
+    tab.click("Read the handover")
+    expect tab.is_enabled("Accept the list") and tab.count(css(".changed")) == 0
+  })
+}
+
 test "an acceptance that's overtaken by a change is refused, and says why" {
   play(() => {
     ann = on_desk("Ann")

@@ -10,6 +10,10 @@ import ./layout { Shell }
 import ./list_changes
 import ./marks { Tally }
 
+// What the person has read and not yet accepted. It outlasts the screen, so that they hear of a
+// change that's made while they're looking at another, such as a loose end's journey.
+var read_earlier: Board? = none
+
 view HandoverScreen() at "/handover" in Shell {
   live board = await Server.board.current()
 
@@ -28,8 +32,14 @@ view HandoverScreen() at "/handover" in Shell {
 // The list on the screen follows the server, but `read` only moves when the person says that they
 // have caught up. It's what they accept, so a change can't slip in behind their back.
 view Reading(board: Board) {
-  var read = board
+  var read = @read_earlier else board
   live carried = @read.cards.count(card => card.marking.mark != :finished)
+
+  task remember {
+    restart on @read.revision
+
+    @read_earlier = @read
+  }
 
   // app.stet claims that no other revision is ever sent.
   fn revision_read() -> Int { @read.revision }
@@ -61,6 +71,7 @@ view Reading(board: Board) {
       on.click={
         // allow(unchecked-edit): `read` is a copy that no refresh changes.
         await Server.handover.accept(@read.shift.number, Seen.of(revision_read()))
+        @read_earlier = none
         toasts.show("The desk is yours.", kind: :success)
         router.push("/")
       }
