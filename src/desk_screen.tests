@@ -90,6 +90,17 @@ test "a shift is named by the reader's clock, and one after midnight by the nigh
   })
 }
 
+test "an early shift is named for its own day when the clocks have gone forward" {
+  play(() => {
+    wait(13 * 24h - 30m)
+    (_, tab) = (on_desk("Ann"), open_blank_tab())
+    tab.set_time_zone("America/New_York")
+    tab.visit("/")
+    sign_in_by_form(tab, "ann", "a-password")
+    expect tab.texts(css(".eyebrow")) == ["Sunday morning · since Mar 14, 4:30 AM"]
+  })
+}
+
 test "a loose end is written once, whatever the network does" {
   play(() => {
     ann = on_desk("Ann")
