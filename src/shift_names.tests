@@ -1,0 +1,46 @@
+// The page's names for shifts, beside those that the zone's own rules give.
+import test_tabs { css, open_blank_tab }
+import tzdata
+import zone { LocalTime }
+import server/scenarios { wait }
+import ./account { joined, sign_in_by_form }
+import ./main { play }
+import ./scenes { board_of, hand_over, on_desk }
+
+with scenarios, test_tabs
+
+fn name_at(wall: LocalTime) -> Text {
+  today = zone.format("%A", wall.date.start_of_day())
+  yesterday = zone.format("%A", wall.date.start_of_day() - 24h)
+  match wall.time.hour {
+    0..=3 => "{yesterday} night"
+    4..=11 => "{today} morning"
+    12..=19 => "{today} evening"
+    else => "{today} night"
+  }
+}
+
+test "a shift is named by the reader's clock at every hour around a change of the clocks" {
+  set_time_limit(2m)
+  play(() => {
+    // The first two go forward next. Santiago goes back at midnight, and Lord Howe by half an hour.
+    name = each("America/New_York", "Europe/Berlin", "America/Santiago", "Australia/Lord_Howe")
+    clock = tzdata.load(name) else panic("it's a zone")
+    change = clock.next_change(Clock.now()) else panic("it has summer time")
+    wait(change - Clock.now() - 12h + 15m)
+
+    team = [on_desk("Ann"), joined("Bo")]
+    var expected = List<Text>()
+    for hour in 0..24 {
+      expected.push(name_at(clock.to_local(board_of(team[0]).shift.started)))
+      wait(1h)
+      hand_over(team[hour % 2], team[(hour + 1) % 2])
+    }
+
+    tab = open_blank_tab()
+    tab.set_time_zone(name)
+    tab.visit("/shifts")
+    sign_in_by_form(tab, "ann", "a-password")
+    expect tab.texts(css("tbody .row-link")) == expected.reversed()
+  })
+}
