@@ -1,5 +1,6 @@
 // How things are named on the screens.
 import locale
+import time
 import ../../src/cards { ShownStop }
 import ../../src/loose_end { Mark, Status, Topic }
 
@@ -29,15 +30,15 @@ pub table status_name(status: Status) -> Str {
 // Names a shift by when it started on the reader's clock, as in "Monday evening". One that starts
 // just after midnight belongs to the night before.
 pub fn shift_name(started: Moment) -> Text {
-  from_dawn = started - 4h
-  local = from_dawn + (locale.utc_offset(started) else 0s)
-  part = match local.ms().floor_div(1h.ms()).floor_mod(24) {
+  // This counts back on the clock's face, since the clocks may have changed in those four hours.
+  from_dawn = started + (locale.utc_offset(started) else 0s) - 4h
+  part = match from_dawn.ms().floor_div(1h.ms()).floor_mod(24) {
     0..=7 => "morning"
     8..=15 => "evening"
     else => "night"
   }
 
-  "{locale.moment_date(from_dawn, :weekday)} {part}"
+  "{locale.date(time.date(from_dawn), :weekday)} {part}"
 }
 
 pub fn when(moment: Moment) -> Text { locale.date_time(moment, :month_and_day) }
