@@ -1,0 +1,66 @@
+"""What the scripts share: the built server, and the people who call it."""
+import contextlib
+import http.client
+import json
+import os
+import subprocess
+import time
+from concurrent.futures import ThreadPoolExecutor
+
+PASSWORD = "a-password-for-scripts"
+
+
+def request(method, path, body=None, headers=None):
+    connection = http.client.HTTPConnection("127.0.0.1", int(os.environ["PORT"]), timeout=120)
+    with contextlib.closing(connection):
+        connection.request(method, path, body, headers or {})
+        response = connection.getresponse()
+        return response, response.read()
+
+
+@contextlib.contextmanager
+def server(admin):
+    """Runs on the data in this folder. Naming a new admin adds an account without any mail."""
+    settings = {"DATA": "data", "ADMIN_EMAIL": f"{admin}@example.com", "ADMIN_PASSWORD": PASSWORD}
+    with open("server.log", "a") as log:
+        program = subprocess.Popen(
+            [os.environ["PROGRAM"]], env=os.environ | settings, stdout=log, stderr=log
+        )
+
+    try:
+        wait_for_start()
+        yield
+    finally:
+        program.terminate()
+        program.wait()
+
+
+def wait_for_start():
+    for _ in range(600):
+        with contextlib.suppress(ConnectionError):
+            if request("GET", "/healthz")[0].status == 200:
+                return
+        time.sleep(0.1)
+
+    raise TimeoutError("the server didn't start")
+
+
+class Person:
+    def __init__(self, name):
+        self.headers = {"content-type": "application/json", "origin": os.environ["URL"]}
+        self.send("account/sign_in", email=f"{name}@example.com", password=PASSWORD)
+
+    def send(self, export, **arguments):
+        body = json.dumps(arguments, ensure_ascii=False).encode()
+        response, answer = request("POST", f"/_calls/{export}", body, self.headers)
+        assert response.status == 200, f"{export} got {response.status}: {answer[:200].decode()}"
+        if cookies := response.headers.get_all("set-cookie"):
+            self.headers["cookie"] = "; ".join(cookie.split(";")[0] for cookie in cookies)
+
+        return json.loads(answer)
+
+
+def side_by_side(work, items):
+    """Calls that overlap share a write to the disk, which makes filling the store quicker."""
+    with ThreadPoolExecutor(8) as pool:
+        return list(pool.map(work, items))
