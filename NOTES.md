@@ -49,3 +49,4 @@ Each has the answer that the app gives today.
 - Only the worker on the desk can withdraw an offer, including one that a supervisor made for them.
 - A loose end is listed as drifting if the last three shifts left it untouched, the present one has done nothing yet, and it is neither raised nor under instructions.
 - A trail shows the last 7 shifts, and a journey the last 8 laps. The list under the laps has every shift.
+- A search is refused if it has over 2,000 characters, counting its filters and its order.

@@ -1,4 +1,5 @@
 // Finding any loose end, on the desk or off it.
+import calls
 import fields
 import text_search
 import extra/data_table { Query, ServerPage }
@@ -21,13 +22,22 @@ pub data Found {
 
 pub Found is fields.Fields
 
+// The time that a Query takes to split a field grows with the square of its length. This leaves
+// room for a whole note and every filter.
+const max_query_chars = 2_000
+
 export query search(user: User, db: State, query: Query) -> ServerPage<Found> {
+  if "{query.search}{query.filter}{query.sort}".char_count() > max_query_chars {
+    fail calls.invalid("That search is too long.")
+  }
+
   words = query.search_words()
+  (statuses, topics) = (query.filter_values("status"), query.filter_values("topic"))
   var found = List<Found>()
   for number in db.loose_ends.all().keys() {
     saved = access.loose_end(db, user, number)
-    if passes(query, "status", saved.status.name)
-        and passes(query, "topic", saved.details.topic.name)
+    if passes(statuses, saved.status.name)
+        and passes(topics, saved.details.topic.name)
         and has_words(db, number, saved, words) {
       found.push(summary(db, number, saved))
     }
@@ -45,10 +55,7 @@ export query search(user: User, db: State, query: Query) -> ServerPage<Found> {
   query.page_of(found)
 }
 
-fn passes(query: Query, field: Str, value: Str) -> Bool {
-  wanted = query.filter_values(field)
-  wanted.is_empty() or wanted.has(value)
-}
+fn passes(wanted: [Text], value: Str) -> Bool { wanted.is_empty() or wanted.has(value) }
 
 // This looks in the notes too, which is where a booking's reference would be.
 fn has_words(db: State, number: Int, saved: LooseEnd, words: [Text]) -> Bool {

@@ -2,6 +2,7 @@ import test_tabs { css }
 import server/scenarios { TestClient, wait }
 import ./busy_hotel { busy_hotel }
 import ./main { play }
+import ./scenes { mark, on_desk, write }
 
 with scenarios, test_tabs
 
@@ -34,5 +35,18 @@ test "a worker finds a finished loose end by a booking's reference" {
       == [taxi, "318", "Guest request", "Amara", "Mar 1, 2027, 9:00 AM", "2", "Finished"]
     tab.click(taxi)
     expect tab.address() == "/loose-ends/3"
+  })
+}
+
+test "a search can have a whole note and every filter, but can't be twice that long" {
+  play(() => {
+    (ann, note) = (on_desk("Ann"), "Ключ ".repeat(200))
+    for title in ["Safe", "Taxi"] { write(ann, title) }
+    mark(ann, 1, :worked_on, note)
+    choices = Status.all.map(it => "status:{it.name}") + Topic.all.map(it => "topic:{it.name}")
+    query = Query { search: note, filter: choices.join(","), sort: "-written" }
+    expect numbers(ann, query) == [1]
+    expect numbers(ann, Query { ..query, search: note + note }) fails e
+      and e.message == "That search is too long."
   })
 }

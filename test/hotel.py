@@ -45,6 +45,10 @@ def wait_for_start():
     raise TimeoutError("the server didn't start")
 
 
+class Refused(Exception):
+    pass
+
+
 class Person:
     def __init__(self, name):
         self.headers = {"content-type": "application/json", "origin": os.environ["URL"]}
@@ -53,7 +57,9 @@ class Person:
     def send(self, export, **arguments):
         body = json.dumps(arguments, ensure_ascii=False).encode()
         response, answer = request("POST", f"/_calls/{export}", body, self.headers)
-        assert response.status == 200, f"{export} got {response.status}: {answer[:200].decode()}"
+        if response.status != 200:
+            raise Refused(f"{export} got {response.status}: {answer[:200].decode()}")
+
         if cookies := response.headers.get_all("set-cookie"):
             self.headers["cookie"] = "; ".join(cookie.split(";")[0] for cookie in cookies)
 

@@ -1,21 +1,30 @@
 #!/usr/bin/env -S python3 -B
-"""A long query mustn't cost its length again for each row."""
-import itertools
+"""However long a query is, it's answered or refused quickly."""
 import time
-from hotel import Person, server, side_by_side
+from itertools import product
+from hotel import Person, Refused, server, side_by_side
 
-# A fair answer takes about a tenth of a second, and one that rereads the query takes over 30.
+# A fair answer takes about a tenth of a second, so this allows for a slow machine.
 MAX_SECONDS = 5
 
-# A request's body may have 2 MB.
-SIZE = 1_800_000
+# The longest that a search takes, and nearly the 2 MB that a request's body may have.
+LONGEST, TOO_LONG = 2_000, 1_800_000
+
+EXPORTS = ["archive/search", "shift_log/list"]
 
 # Each is repeated to fill a field. Those with {} are different every time.
 PIECES = ["a", "taxi ", "w{} ", "topic:guest,", "topic:{},", "status:{},", "f{}:x,", "-hands,"]
 
 
-def filled_with(piece):
-    return "".join(piece.format(count) for count in range(SIZE // len(piece)))[:SIZE]
+def filled_with(piece, size):
+    return "".join(piece.format(count) for count in range(size // len(piece)))[:size]
+
+
+def refusal(person, export, query):
+    try:
+        person.send(export, query=query)
+    except Refused as refused:
+        return str(refused)
 
 
 with server("ann"):
@@ -24,15 +33,17 @@ with server("ann"):
     details = {"title": "Book a taxi"}
     side_by_side(lambda _: ann.send("writing/add", shift_number=1, details=details), range(3_000))
 
-    for piece in PIECES:
-        text = filled_with(piece)
-        for export, field in itertools.product(
-            ["archive/search", "shift_log/list"], ["search", "filter", "sort"]
-        ):
-            print(f"{export}, with its {field} full of {piece!r}", flush=True)
+    for piece, size in product(PIECES, [LONGEST, TOO_LONG]):
+        text = filled_with(piece, size)
+        for export, field in product(EXPORTS, ["search", "filter", "sort"]):
+            print(f"{export}, with {size} characters of {piece!r} in its {field}", flush=True)
             began = time.monotonic()
-            ann.send(export, query={field: text, "page_size": 10**9})
+            reason = refusal(ann, export, {field: text, "page_size": 10**9})
             assert time.monotonic() - began < MAX_SECONDS
+            if export == "archive/search" and size == TOO_LONG:
+                assert reason and "That search is too long." in reason, reason
+            else:
+                assert reason is None, reason
 
-    found = ann.send("archive/search", query={"filter": filled_with("topic:guest,")})
+    found = ann.send("archive/search", query={"filter": filled_with("topic:guest,", LONGEST)})
     assert found["total"] == 3_000
