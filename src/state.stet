@@ -1,5 +1,6 @@
 // What the server saves, and the rules that it follows. Rows are held in memory, and each change is
 // synced to a log on disk before the reply is sent.
+import system
 import server/members
 import server/private_rows { Private }
 import server/saved_state
@@ -82,6 +83,8 @@ pub const store_options: saved_state.Options = saved_state.Options {
     // the rest, so say that in your README.
     top_role: Role.admin.rank(),
   },
+  // A handover rewrites every open loose end, so past any limit the desk could never change hands.
+  max_change_bytes: system.no_limit,
 }
 
 pub State is saved_state.Stored {
