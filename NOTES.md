@@ -33,6 +33,7 @@ Each has the answer that the app gives today.
 11. Only a supervisor takes a loose end off the desk or sends it around again, and only if it has come full circle. Their decision takes effect at once. It's never sent around without instructions, or while it's marked finished.
 12. "Worked on" needs a note that says what was done.
 13. A loose end's number is never used again, even if it's deleted.
+14. No loose end is added while there are 1,000 on the desk, so one worker can't make the list too large to hand over.
 
 ## Other rules that a user would notice
 - There's one desk. The first person to open it starts shift 1.

@@ -12,3 +12,7 @@ pub data Desk { shift: Shift, stage: Stage = :working, message: Note = "" }
 
 // A desk as it was handed over, the numbers of its loose ends, and the shift that accepted it.
 pub data Handover { from: Desk, loose_ends: List<Int>, to: Shift }
+
+// The most loose ends that the desk holds. It's far more than a shift could mark by hand, and keeps
+// one worker from writing a list that's too large for anyone to read or accept.
+pub const max_loose_ends = 1_000

@@ -4,7 +4,7 @@
 import server/private_rows { Private }
 import server/saved_state { Tx }
 import ./circle
-import ./desk { Handover }
+import ./desk { Handover, max_loose_ends }
 import ./loose_end { LooseEnd, Stop }
 import ./roles { Role }
 import ./state { State }
@@ -269,6 +269,11 @@ pub fn list_is_accepted_as_it_stood(before: State, after: State) -> Bool {
     (some(was), some(now)) = (old_row, new_row) else return false
     now.details == was.details and not was_decided(was, now)
   })
+}
+
+// A list that an earlier release let grow longer can still be marked and handed over.
+pub fn list_is_bounded(before: State, after: State) -> Bool {
+  after.list_size() <= max(before.list_size(), max_loose_ends)
 }
 
 pub fn nothing_is_left_behind(before: State, after: State) -> Bool {

@@ -61,6 +61,12 @@ pub fn State.log_handover(edit self, take entry: Handover) {
   @handovers.insert(entry.from.shift.number, entry)
 }
 
+// How many loose ends are on the desk.
+pub fn State.list_size(self) -> Int {
+  shift = @desk?.shift else return 0
+  @loose_ends.count_by(it => it.held_by, shift.number)
+}
+
 pub spec fn State.is_on_duty(self, user_id: Str, shift_number: Int) -> Bool {
   @desk is some(desk) and desk.shift.worker_id == user_id and desk.shift.number == shift_number
 }
@@ -227,6 +233,8 @@ pub State is saved_state.Stored {
       rules.list_is_accepted_as_it_stood(before, after),
     )
     proved require as_it_stood
+
+    tx.guard_rule("the list doesn't grow past its limit", rules.list_is_bounded(before, after))
 
     tx.guard_rule(
       "a handover leaves nothing with the outgoing shift",

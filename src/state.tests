@@ -332,3 +332,14 @@ test "the list is accepted as it stood" {
     move_desk(edit db, "sue")
   }) == "the list is accepted as it stood"
 }
+
+test "the list doesn't grow past 1,000 loose ends, though a longer one can be marked" {
+  size = each(999, 1_000, 1_001)
+  var before = sample()
+  for _ in 1..size { _ = before.add_loose_end(written_by("bo")) }
+
+  broken = broken_rule(before, "bo", db => { _ = db.add_loose_end(written_by("bo")) })
+  expect broken == if size < 1_000 { none } else { some("the list doesn't grow past its limit") }
+  expect broken_rule(before, "bo", db => change(edit db, it => { it.latest.mark = :finished }))
+    is none
+}

@@ -2,6 +2,7 @@
 import calls { Edit, Seen }
 import server/backend { Tx, User }
 import ./access
+import ./desk { max_loose_ends }
 import ./loose_end { Details, LooseEnd, Stop }
 import ./rules { inside }
 import ./state { State }
@@ -14,10 +15,15 @@ export mutation add(
   shift_number: Int,
   details: Details,
 ) -> Int {
-  claim succeeds == (old db).is_on_duty(user.id, shift_number)
+  claim succeeds
+    == ((old db).is_on_duty(user.id, shift_number) and (old db).list_size() < max_loose_ends)
   claim if succeeds { inside(db.loose_ends.row(result))?.details == details }
 
   desk = access.own_desk(db, user, shift_number)
+  if db.list_size() >= max_loose_ends {
+    fail calls.invalid("The desk is full. Loose ends that are finished leave it at the handover.")
+  }
+
   latest = Stop { shift: desk.shift }
   db.add_loose_end(LooseEnd { details, author_id: user.id, written: tx.now, latest })
 }

@@ -65,8 +65,30 @@ class Person:
 
         return json.loads(answer)
 
+    def refusal(self, export, **arguments):
+        """Returns why the call was refused, or None if it wasn't."""
+        try:
+            self.send(export, **arguments)
+        except Refused as refused:
+            return str(refused)
+
 
 def side_by_side(work, items):
     """Calls that overlap share a write to the disk, which makes filling the store quicker."""
     with ThreadPoolExecutor(8) as pool:
         return list(pool.map(work, items))
+
+
+def end_shift(shift, numbers, mark, note=""):
+    """Returns the cards that were accepted. Ann works the odd shifts, and Bo the even ones."""
+    worker, reader = map(Person, ["ann", "bo"] if shift % 2 else ["bo", "ann"])
+
+    def mark_one(number):
+        seen = {"number": number, "shift_number": shift, "note": ""}
+        worker.send("marking/mark", seen=seen, chosen=mark, note=note)
+
+    side_by_side(mark_one, numbers)
+    worker.send("handover/offer", shift_number=shift, message={"was": "", "now": ""})
+    board = reader.send("board/current")
+    reader.send("handover/accept", shift_number=shift, revision=board["revision"])
+    return board["cards"]

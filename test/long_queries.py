@@ -2,7 +2,7 @@
 """However long a query is, it's answered or refused quickly."""
 import time
 from itertools import product
-from hotel import Person, Refused, server, side_by_side
+from hotel import Person, end_shift, server, side_by_side
 
 # A fair answer takes about a tenth of a second, so this allows for a slow machine.
 MAX_SECONDS = 5
@@ -20,25 +20,22 @@ def filled_with(piece, size):
     return "".join(piece.format(count) for count in range(size // len(piece)))[:size]
 
 
-def refusal(person, export, query):
-    try:
-        person.send(export, query=query)
-    except Refused as refused:
-        return str(refused)
-
-
 with server("ann"):
     ann = Person("ann")
     ann.send("handover/open_desk")
-    details = {"title": "Book a taxi"}
-    side_by_side(lambda _: ann.send("writing/add", shift_number=1, details=details), range(3_000))
+
+with server("bo"):
+    for shift, worker in enumerate([ann, Person("bo"), ann], start=1):
+        arguments = {"shift_number": shift, "details": {"title": "Book a taxi"}}
+        numbers = side_by_side(lambda _: worker.send("writing/add", **arguments), range(1_000))
+        end_shift(shift, numbers, "finished")
 
     for piece, size in product(PIECES, [LONGEST, TOO_LONG]):
         text = filled_with(piece, size)
         for export, field in product(EXPORTS, ["search", "filter", "sort"]):
             print(f"{export}, with {size} characters of {piece!r} in its {field}", flush=True)
             began = time.monotonic()
-            reason = refusal(ann, export, {field: text, "page_size": 10**9})
+            reason = ann.refusal(export, query={field: text, "page_size": 10**9})
             assert time.monotonic() - began < MAX_SECONDS
             if export == "archive/search" and size == TOO_LONG:
                 assert reason and "That search is too long." in reason, reason
