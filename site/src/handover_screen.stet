@@ -42,7 +42,11 @@ view Reading(board: Board) {
   }
 
   // app.stet claims that no other revision is ever sent.
-  fn revision_read() -> Int { @read.revision }
+  fn revision_read() -> Int {
+    claim result == @read.revision
+
+    @read.revision
+  }
 
   <header>
     <hgroup><h1>"{board.shift.worker}'s handover"</h1><p>{duty.situation(board)}</p></hgroup>
