@@ -32,7 +32,7 @@ Open http://127.0.0.1:8081, sign in as that admin, and invite your supervisors a
 ### Proved of today's calls and page
 - A fair request to open the desk, write, mark, withdraw, accept or decide isn't refused. Writing, marking and deciding save what was typed.
 - The board that the server sends has the current worker, message and revision, and one card for each open loose end.
-- A card has its loose end's words, status, journey and latest instructions. Its count of hands is the number of shifts from the one that wrote it to the one that holds it. It warns a reader just when it would come full circle if they accepted.
+- A card has its loose end's words, author, status, journey and latest instructions, and says which stops were its author's. Its count of hands is the number of shifts from the one that wrote it to the one that holds it. It warns a reader just when it would come full circle if they accepted.
 - A past shift is sent with the workers, times, message and loose ends' numbers that were logged.
 - The page only ever accepts with the revision of the list that it holds as read.
 - The changes that it finds between that list and the present one are just these: a new shift, or else the offer, the message, and each loose end that was added, edited, marked, given instructions or removed.

@@ -14,6 +14,7 @@ pub spec fn is_true(card: Card, db: State, user: User) -> Bool {
   repeats_what_was_said(card, saved)
     and counts_hands(card, saved)
     and traces_journey(card, saved, db)
+    and shows_author(card, saved, db)
     and warns_author(card, saved, user)
     and has_latest_instructions(card)
 }
@@ -56,9 +57,21 @@ spec fn shows_stop(shown: ShownStop, stop: Stop, db: State) -> Bool {
   shows_ruling
     and shown.shift.number == stop.shift.number
     and shown.shift.worker == name_of(db, stop.shift.worker_id)
+    and shown.shift.started == stop.shift.started
     and shown.mark == stop.mark
     and shown.note == stop.note
     and shown.came_full_circle == stop.came_full_circle
+}
+
+// The page starts a new lap at each of the author's stops.
+spec fn shows_author(card: Card, saved: LooseEnd, db: State) -> Bool {
+  last = saved.earlier.size
+  card.author == name_of(db, saved.author_id)
+    and card.written == saved.written
+    and every at in 0..card.stops.size {
+      shift = if at < last { saved.earlier[at].shift } else { saved.latest.shift }
+      card.stops[at].is_author == (shift.worker_id == saved.author_id)
+    }
 }
 
 spec fn warns_author(card: Card, saved: LooseEnd, user: User) -> Bool {
