@@ -30,7 +30,7 @@ Open http://127.0.0.1:8081, sign in as that admin, and invite your supervisors a
 - Only a supervisor or an admin sets someone else's name.
 
 ### Proved of today's calls and page
-- A fair request to open the desk, write, mark, withdraw, accept or decide isn't refused. Writing, marking and deciding save what was typed.
+- A fair request to open the desk, write, reword, delete, mark, offer, withdraw, step in, accept or decide isn't refused, unless it would add to a full desk. Each saves what was typed, and a step-in leaves a list that can be accepted.
 - The board that the server sends has the current worker, message and revision, and one card for each open loose end.
 - A card has its loose end's words, author, status, journey and latest instructions, and says which stops were its author's. Its count of hands is the number of shifts from the one that wrote it to the one that holds it. It warns a reader just when it would come full circle if they accepted.
 - A past shift is sent with the workers, times, message and loose ends' numbers that were logged.
@@ -49,7 +49,6 @@ On every change, that a visitor or a job doesn't take the desk. On every request
 ### Only tested
 - That the page only counts a list as read when it first shows the handover, after a load or an acceptance, or when the person says that they've read the changes.
 - All that the page draws, including the figures above: its sentences, groups, order, trails and laps, and what's listed as drifting.
-- That a fair request to offer, step in, reword or delete succeeds and does what was asked.
 - The marks, notes and totals shown for a past shift, and the search, with its own column of hands.
 - That visitors and former workers learn nothing, that workers see no email addresses, and accounts and roles.
 - What happens in races, crashes and lost replies. src/races.tests sets an acceptance against each other thing that can be done to the list, though in only a few orders of tasks.

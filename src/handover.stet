@@ -5,6 +5,7 @@ import server/backend { Tx, User }
 import ./access
 import ./desk { Desk, Handover, Shift }
 import ./loose_end { Note }
+import ./roles { Role }
 import ./rules { inside }
 import ./state { State }
 
@@ -17,6 +18,15 @@ export mutation open_desk(user: User, edit db: State, edit tx: Tx) {
 }
 
 export mutation offer(user: User, edit db: State, shift_number: Int, message: Edit<Note>) -> Note {
+  claim every words: Note {
+    if (old db).desk is some(was)
+        and identical(message, Edit.of(was.message, words))
+        and (old db).is_on_duty(user.id, shift_number)
+        and is_all_marked(old db) {
+      succeeds and db.desk == Desk { ..was, stage: :offered, message: words }
+    }
+  }
+
   desk = access.own_desk(db, user, shift_number)
   if not access.is_all_marked(db, user, desk) {
     fail calls.invalid("Mark every loose end before you hand over.")
@@ -37,6 +47,13 @@ export mutation withdraw(user: User, edit db: State, shift_number: Int) {
 
 // Offers the list as it stands, for a worker who has left without handing over.
 export mutation step_in(user: User, edit db: State, shift_number: Int) {
+  // A worker who has left can't hold up the desk.
+  claim if fails {
+    user.role < Role.supervisor.rank() or not is_held_up(old db, user, shift_number)
+  }
+
+  claim if succeeds { is_ready_for(db, user, shift_number) }
+
   desk = access.desk_to_step_in_at(db, user, shift_number)
   db.desk = Desk { ..desk, stage: :stepped_in(user.id) }
 }
@@ -75,15 +92,28 @@ spec fn is_ready_for(db: State, user: User, shift_number: Int) -> Bool {
   desk = db.desk else return false
   is_on_offer = match desk.stage {
     :working => false
-    :offered => every number: Int {
-      if inside(db.loose_ends.row(number)) is some(saved) and saved.is_open() {
-        saved.latest.mark is not none
-      }
-    }
+    :offered => is_all_marked(db)
     :stepped_in(_) => true
   }
 
   is_on_offer and desk.shift.number == shift_number and desk.shift.worker_id != user.id
+}
+
+// Someone else has the desk, and their list can't be accepted.
+spec fn is_held_up(db: State, user: User, shift_number: Int) -> Bool {
+  desk = db.desk else return false
+  desk.shift.number == shift_number
+    and desk.shift.worker_id != user.id
+    and db.is_valid()
+    and not is_ready_for(db, user, shift_number)
+}
+
+spec fn is_all_marked(db: State) -> Bool {
+  every number: Int {
+    if inside(db.loose_ends.row(number)) is some(saved) and saved.is_open() {
+      saved.latest.mark is not none
+    }
+  }
 }
 
 // Hands each of these loose ends to the next shift, once, and leaves the rest alone. The proofs of

@@ -29,6 +29,14 @@ export mutation add(
 }
 
 export mutation reword(user: User, edit db: State, number: Int, details: Edit<Details>) -> Details {
+  claim every typed: Details {
+    if inside((old db).loose_ends.row(number)) is some(was)
+        and identical(details, Edit.of(was.details, typed))
+        and is_own_draft(old db, user, number, was.details) {
+      succeeds and inside(db.loose_ends.row(number))?.details == typed
+    }
+  }
+
   var saved = access.loose_end_to_reword(db, user, number)
   saved.details = details.over(saved.details)
   db.put_loose_end(number, saved)
@@ -36,6 +44,18 @@ export mutation reword(user: User, edit db: State, number: Int, details: Edit<De
 }
 
 export mutation delete(user: User, edit db: State, number: Int, seen: Seen<Details>) {
+  claim succeeds == is_own_draft(old db, user, number, seen.value)
+  claim if succeeds { db.loose_ends.row(number) is none }
+
   seen.check_unchanged(access.loose_end_to_reword(db, user, number).details)
   db.loose_ends.remove(number)
+}
+
+// The user has the desk, and the loose end has these words and hasn't been through a handover.
+spec fn is_own_draft(db: State, user: User, number: Int, words: Details) -> Bool {
+  saved = inside(db.loose_ends.row(number)) else return false
+  db.desk?.shift.worker_id == user.id
+    and saved.is_open()
+    and saved.earlier.is_empty()
+    and saved.details == words
 }
