@@ -72,5 +72,6 @@ spec fn shows_entry(past: PastShift, entry: Handover, db: State) -> Bool {
 fn line(db: State, user: User, number: Int, shift_number: Int) -> Line {
   saved = access.loose_end(db, user, number)
   stop = saved.earlier.first_where(it => it.shift.number == shift_number) else saved.latest
+  if stop.shift.number != shift_number { panic("a logged loose end has a stop for that shift") }
   Line { number, title: saved.details.title, mark: stop.mark, note: stop.note }
 }
