@@ -150,3 +150,14 @@ test "a worker whose list is accepted as they type keeps their words, and is tol
     expect tab.value("What's left to do?") == "Safe"
   })
 }
+
+test "on a phone, the note's dialog shows the whole of a title that has a long word" {
+  play(() => {
+    (ann, title) = (on_desk("Ann"), "Email reservations.department@grandhotelgroup.example.com")
+    write(ann, title)
+    tab = ann.open_tab("/")
+    tab.resize(390, 800)
+    tab.click("Worked on: {title}")
+    expect not tab.overflows_horizontally(css("dialog[open]"))
+  })
+}
