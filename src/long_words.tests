@@ -1,0 +1,53 @@
+// These run in Chromium, since the simulated browser has no layout.
+import test_tabs { BrowserTab, css }
+import server/scenarios
+import ./account { joined }
+import ./loose_end { Details }
+import ./main { play }
+import ./people { invited }
+import ./scenes { hand_over, mark, offer }
+import ./handover
+import ./writing
+
+with scenarios, test_tabs
+
+fn fits(tab: BrowserTab, selector: Str) -> Bool { not tab.overflows_horizontally(css(selector)) }
+
+test "the longest words that can be typed about a loose end fit each screen and dialog of a phone" {
+  set_time_limit(2m)
+  play(() => {
+    ((sue, _), bo) = (invited("Sue", :supervisor), joined("Bo"))
+    (raised, fresh, note) = ("W".repeat(120), "M".repeat(120), "W".repeat(1_000))
+    details = Details { title: raised, room: "W".repeat(20), background: note }
+    sue.send(Server.handover.open_desk())
+    _ = sue.send(Server.writing.add(1, details))
+    mark(sue, 1, :worked_on, note)
+    hand_over(sue, bo, note)
+    hand_over(bo, sue, note)
+    _ = sue.send(Server.writing.add(3, Details { ..details, title: fresh }))
+    for number in 1..=2 { mark(sue, number, :untouched, note) }
+    offer(sue, note)
+
+    var too_wide = List<Text>()
+    (desk, reader) = (sue.open_tab("/"), bo.open_tab("/"))
+    for tab in [desk, reader] { tab.resize(390, 800) }
+    for address in ["/", "/handover", "/full-circle", "/loose-ends", "/loose-ends/1", "/shifts/1"] {
+      reader.visit(address)
+      if not fits(reader, "html") { too_wide.push(address) }
+    }
+
+    buttons: List<Text> = [
+      "Worked on: {raised}",
+      "Take off the desk: {raised}",
+      "Edit {fresh}",
+      "Delete {fresh}",
+    ]
+    for button in buttons {
+      desk.click(button)
+      if not fits(desk, "dialog[open]") { too_wide.push(button.first_chars(12)) }
+      desk.click("Cancel")
+    }
+
+    expect too_wide == []
+  })
+}
