@@ -20,6 +20,7 @@ nav .badge { border-radius: 1rem; background: var(--destructive-fill); color: va
 
 /* Text that someone typed keeps its line breaks, and can't stretch the page. */
 .written { white-space: pre-line; overflow-wrap: anywhere }
+dialog { overflow-wrap: anywhere }
 .instructions { padding: .5rem .75rem; border-radius: var(--radius); background: var(--warning-soft) }
 .instructions b { color: var(--warning) }
 

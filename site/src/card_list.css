@@ -26,6 +26,7 @@ h4 { font: 600 1.05rem/1.3 var(--font-sans); overflow-wrap: anywhere }
 h4 a { color: inherit; text-decoration: none }
 h4 a:hover { text-decoration: underline }
 .facts { display: flex; flex-wrap: wrap; align-items: center; gap: .25rem .5rem; color: var(--muted-foreground); font-size: .8rem }
+.facts .badge { max-width: 100%; white-space: normal; overflow-wrap: anywhere }
 .last-word { padding-inline-start: .6rem; border-inline-start: 2px solid var(--border); color: var(--muted-foreground) }
 footer { grid-column: 2 / -1 }
 
