@@ -8,6 +8,11 @@ Each has the answer that the app gives today.
 - **What if a worker leaves without handing over?** A supervisor can step in and offer the list as it stands. The worker stays responsible until someone accepts. What they hadn't marked is recorded as "not marked", which isn't "untouched", so that lap can't come full circle.
 - **What if the author never works another shift?** Their loose ends can't come full circle, so a supervisor can't take them off the desk. They're listed as drifting, and leave when a shift finishes them.
 - **Are "hands" shifts or people?** Shifts, counting the one that wrote it and the one that holds it. Someone who holds it twice counts twice.
+- **Does sending a loose end around start a new lap?** No. It's raised again the next time that its author gets it back untouched. That can be minutes after the instructions, and before any shift could act on them.
+- **May a shift clear a raised loose end by itself?** Yes, by marking it finished, which needs no note. No supervisor has to see it first.
+- **May a supervisor decide on a loose end that they wrote or left untouched, or take the desk by stepping in and then accepting?** Yes. The record names them.
+- **Does a past shift count its work on a loose end that was then taken off?** No. Its page and totals have only the list that was accepted. The journey has the work, or says that the shift didn't mark it.
+- **May two people have the same name?** Yes, and the board and the log don't tell them apart. A name can't be changed once its invitation has been used.
 
 ## Rules that must always hold
 ### Who may see and do what
@@ -41,11 +46,11 @@ Each has the answer that the app gives today.
 - Marks can be changed until the handover is accepted. A finished loose end stays on the list until then, so the incoming worker sees it.
 - A raised loose end doesn't hold up a handover. It's marked and passed along like any other.
 - A supervisor leaves a note when they take a loose end off, too.
-- The latest instructions stay on a loose end until it leaves the desk. They don't start a new lap: it's raised again the next time that its author gets it back untouched.
+- The latest instructions stay on a loose end until it leaves the desk.
 - An author can reword or delete a loose end until their shift ends.
 - A shift is named by when it started on the reader's clock: morning from 04:00, evening from 12:00, and night from 20:00.
 - The list has full circles first, then what was passed along, then what's new. In each group the urgent come first, and then the oldest.
-- A worker can go on writing and marking after they've offered the list. A new loose end holds the handover up until it's marked.
+- A worker can go on writing and marking after they've offered the list. A new loose end holds the handover up until it's marked, unless a supervisor has stepped in.
 - If the list changes while someone is reading it, or the desk changes hands, they have to say that they've read the changes before they can accept. That goes for a change made while they were on another screen too. Reloading the page starts a new reading.
 - Only the worker on the desk can withdraw an offer, including one that a supervisor made for them.
 - A loose end is listed as drifting if the last three shifts left it untouched, the present one has done nothing yet, and it is neither raised nor under instructions.

@@ -14,7 +14,7 @@ NOTES.md has the rules, and the questions that the spec left open.
 
 Open http://127.0.0.1:8081, sign in as that admin, and invite your supervisors and workers from People. Nobody can join without an invitation. `stet run` prints the mail in place of sending it, and so does a built server with `SMTP=log`. Any admin can demote or disable another.
 
-`stet test` runs the tests, and `stet prove` the proofs. The tests and `stet run --watch` need Node 22.15 or later. After changing a saved type, run `stet accept`.
+`stet test` runs the tests, and `stet prove` the proofs. The tests and `stet run --watch` need Node 22.15 or later. Two tests of layout need Chromium, and `stet test --scripts` needs Python 3.9 or later. After changing a saved type, run `stet accept`.
 
 ## What's proved, and what's only tested
 
@@ -39,18 +39,21 @@ Open http://127.0.0.1:8081, sign in as that admin, and invite your supervisors a
 
 ### Where the proofs stop
 - They take Stet's store and page runtime on trust, and say nothing of a call that panics.
+- The server can still refuse a fair request if it's short of disk or memory. The board has every open loose end's whole journey: 4 MB for ten that have had a note in each shift for a year. Somewhere between 100 and 140 MB, it can no longer be read, and so can't be handed over.
+- Revisions and loose ends' numbers are counters, so they're used again after a backup is restored. Have everyone reload the page then.
 - What's said of every loose end holds for data that this code has saved from an empty store. Data that came any other way isn't checked at the start.
 - Every handover goes through `accept` as long as `State.log_handover` is the only code in src/state.stet that writes the log. No other file can.
-- The claims look a person's name up with the same function as the code.
+- The claims look a person's name up, and count the desk's loose ends, with the same functions as the code.
 
 ### Checked at run time
-On every change, that a visitor or a job doesn't take the desk. On every request, the lengths of what's typed, and that a title or a supervisor's note isn't blank.
+On every change, that a visitor or a job doesn't take the desk, and that the list doesn't grow past 1,000 loose ends. On every request, the lengths of what's typed, and that a title or a supervisor's note isn't blank.
 
 ### Only tested
 - That the page only counts a list as read when it first shows the handover, after a load or an acceptance, or when the person says that they've read the changes.
 - All that the page draws, including the figures above: its sentences, groups, order, trails and laps, and what's listed as drifting.
 - The marks, notes and totals shown for a past shift, and the search, with its own column of hands.
 - That visitors and former workers learn nothing, that workers see no email addresses, and accounts and roles.
+- That a full desk with 70 MB of notes can be handed over, and that a long search is answered or refused quickly. The scripts in test/ try those on the built server.
 - What happens in races, crashes and lost replies. src/races.tests sets an acceptance against each other thing that can be done to the list, though in only a few orders of tasks.
 
 src/model.tests also plays generated weeks through the server, with wrong callers, stale acceptances and restarts. It compares what's allowed and refused, the board, the log and the list of all loose ends with a plain model, src/desk_model.tests.

@@ -32,7 +32,8 @@ pub type Outcome = sent_around | taken_off
 // What a supervisor decided. If they sent it around, `note` is their instructions.
 pub data Ruling { supervisor_id: Text, made: Moment, outcome: Outcome, note: Reason }
 
-// One shift's time with a loose end. It only ends with no mark if a supervisor has stepped in.
+// One shift's time with a loose end. It only ends with no mark if a supervisor has stepped in, or
+// has taken the loose end off the desk.
 pub data Stop {
   shift: Shift,
   mark: Mark? = none,
