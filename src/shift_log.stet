@@ -44,7 +44,9 @@ fn past_shift(db: State, user: User, number: Int) -> PastShift {
 
   handover = access.handover(db, user, number)
     else fail calls.not_found("That shift hasn't been handed over.")
-  lines = handover.loose_ends.map(listed => line(db, user, listed, number))
+  var lines = List<Line>()
+  for listed in handover.loose_ends { lines.push(line(db, user, listed, number)) }
+
   summary = Summary {
     number,
     worker: name_of(db, handover.from.shift.worker_id),
