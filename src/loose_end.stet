@@ -79,6 +79,13 @@ pub spec fn LooseEnd.is_unbroken(self) -> Bool {
     and every at in 0..@earlier.size { @earlier[at].shift.number == first.number + at }
 }
 
+// Nothing that's said or decided during a shift can break a journey.
+pub proof fn journey_is_kept(was: LooseEnd, now: LooseEnd) {
+  require now.author_id == was.author_id and now.latest.shift == was.latest.shift
+  require identical(now.earlier, was.earlier)
+  claim now.is_unbroken() == was.is_unbroken()
+}
+
 pub spec fn LooseEnd.may_go_on_to(self, next: Shift) -> Bool {
   @is_unbroken() and next.number == @latest.shift.number + 1
 }

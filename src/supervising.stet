@@ -31,7 +31,9 @@ export mutation decide(
   var saved = access.loose_end_to_decide(db, user, number, outcome)
   seen.check_unchanged(Marking(number, saved.latest))
 
+  spec was = saved
   saved.latest.ruling = Ruling { supervisor_id: user.id, made: tx.now, outcome, note }
   saved.status = if outcome is :taken_off { :taken_off } else { :circulating }
+  proof loose_end.journey_is_kept(was, saved)
   db.put_loose_end(number, saved)
 }
