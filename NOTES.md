@@ -1,25 +1,14 @@
 # Notes
 
 ## Open questions about the spec
-Each has the answer that the app gives today.
-
-- **Does the author's own mark matter to a full circle?** No. The spec asks only about "every other shift", so a loose end that its author worked on, and that everyone since left untouched, is raised.
-- **Does "every other shift" need the whole team to have held it?** No. It means each shift between the author's last one and their next, and one is enough.
-- **What if a worker leaves without handing over?** A supervisor can step in and offer the list as it stands. The worker stays responsible until someone accepts. What they hadn't marked is recorded as "not marked", which isn't "untouched", so that lap can't come full circle.
-- **What if the author never works another shift?** Their loose ends can't come full circle, so a supervisor can't take them off the desk. They're listed as drifting, and leave when a shift finishes them.
-- **Are "hands" shifts or people?** Shifts, counting the one that wrote it and the one that holds it. Someone who holds it twice counts twice.
-- **Does sending a loose end around start a new lap?** No. It's raised again the next time that its author gets it back untouched. That can be minutes after the instructions, and before any shift could act on them.
-- **May a shift clear a raised loose end by itself?** Yes, by marking it finished, which needs no note. No supervisor has to see it first.
-- **May a supervisor decide on a loose end that they wrote or left untouched, or take the desk by stepping in and then accepting?** Yes. The record names them.
-- **Does a past shift count its work on a loose end that was then taken off?** No. Its page and totals have only the list that was accepted. The journey has the work, or says that the shift didn't mark it.
-- **May two people have the same name?** Yes, and the board and the log don't tell them apart. A name can't be changed once its invitation has been used.
+There are none.
 
 ## Rules that must always hold
 ### Who may see and do what
 - A **visitor** sees nothing of the desk. Nobody gets an account without an invitation.
 - A **worker** reads everything about the desk, and may accept a handover from someone else.
 - **The worker on the desk** is the only one who writes loose ends down and marks them.
-- A **supervisor** may do what a worker does. They also decide on what has come full circle, step in for a worker who has left, and invite and disable workers. Only supervisors and admins see email addresses.
+- A **supervisor** may do what a worker does. They also decide on what's raised or drifting, step in for a worker who has left, and invite and disable workers. Only supervisors and admins see email addresses.
 - An **admin** may do what a supervisor does, and gives out roles.
 
 ### The desk
@@ -33,18 +22,26 @@ Each has the answer that the app gives today.
 ### Loose ends
 7. Nothing is dropped. A handover gives the incoming worker every loose end that wasn't marked finished, and adds one to its count of hands.
 8. Once a shift has handed a loose end on, nobody can reword it, delete it or change what that shift said.
-9. A loose end comes full circle exactly when its author accepts it back, and every other shift since they last held it marked it untouched.
+9. A loose end comes full circle exactly when its author accepts it back, every other shift since they last held it marked it untouched, and it wasn't sent around in the shift that's ending.
 10. It then stays raised until a supervisor decides on it, or a shift finishes it.
-11. Only a supervisor takes a loose end off the desk or sends it around again, and only if it has come full circle. Their decision takes effect at once. It's never sent around without instructions, or while it's marked finished.
-12. "Worked on" needs a note that says what was done.
+11. Only a supervisor takes a loose end off the desk or sends it around again, and only while it's raised or drifting. Their decision takes effect at once. It's never sent around without instructions, or while it's marked finished.
+12. "Worked on" needs a note that says what was done. No shift can mark a loose end finished without a note while it's raised or has instructions. A blank note doesn't count.
 13. A loose end's number is never used again, even if it's deleted.
 14. No loose end is added while there are 1,000 on the desk, so one worker can't make the list too large to hand over.
 
 ## Other rules that a user would notice
 - There's one desk. The first person to open it starts shift 1.
-- A note is optional for "finished" and "untouched".
+- The author's own mark doesn't matter to a full circle, and one other shift is enough for one.
+- Hands are shifts, counting the one that wrote it and the one that holds it. Someone who holds it twice counts twice.
+- If a worker leaves without handing over, a supervisor can step in and offer the list as it stands. What they hadn't marked is recorded as "not marked", which isn't "untouched", so that lap can't come full circle.
+- A supervisor may decide on their own loose end, or step in and then accept. The record names them.
+- A past shift's page and totals have only the list that was accepted. Its work on a loose end that was then taken off is in that one's journey.
+- Two people may share a name, and the board and the log don't tell them apart. A name can't be changed once its invitation has been used.
+- A note is optional for "untouched", and for "finished" if the loose end isn't raised and has no instructions.
+- Marks, decisions and full circles stay as they were saved, even under an earlier release's rules. So a loose end that's already marked finished with no note still leaves at the handover.
 - Marks can be changed until the handover is accepted. A finished loose end stays on the list until then, so the incoming worker sees it.
 - A raised loose end doesn't hold up a handover. It's marked and passed along like any other.
+- While a raised loose end is marked finished, it's left out of the red count, and Full circle lists it under "Marked finished". A supervisor can still take it off.
 - A supervisor leaves a note when they take a loose end off, too.
 - The latest instructions stay on a loose end until it leaves the desk.
 - An author can reword or delete a loose end until their shift ends.
@@ -53,6 +50,8 @@ Each has the answer that the app gives today.
 - A worker can go on writing and marking after they've offered the list. A new loose end holds the handover up until it's marked, unless a supervisor has stepped in.
 - If the list changes while someone is reading it, or the desk changes hands, they have to say that they've read the changes before they can accept. That goes for a change made while they were on another screen too. Reloading the page starts a new reading.
 - Only the worker on the desk can withdraw an offer, including one that a supervisor made for them.
-- A loose end is listed as drifting if the last three shifts left it untouched, the present one has done nothing yet, and it is neither raised nor under instructions.
+- A loose end on the desk is drifting if it isn't raised, the present shift and the three before it have all held it, each has marked it untouched or not at all, and it wasn't sent around in any of the four.
+- Full circle lists a drifting loose end under "Drifting" alone, even if it has older instructions. Drifting isn't a full circle, and isn't in the red count.
 - A trail shows the last 7 shifts, and a journey the last 8 laps. The list under the laps has every shift.
+- The desk, handover and Full circle screens don't download more as journeys lengthen.
 - A search is refused if it has over 2,000 characters, counting its filters and its order.
