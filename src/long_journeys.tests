@@ -6,7 +6,8 @@ import ./account { joined }
 import ./board
 import ./main { play }
 import ./marking
-import ./scenes { acceptance, board_of, offer, on_desk, write }
+import ./people { invited }
+import ./scenes { acceptance, board_of, card_of, decision, hand_over, mark, offer, on_desk, write }
 
 with scenarios, test_tabs
 
@@ -42,5 +43,53 @@ test "the board in shift 264 is hardly larger than in shift 33, and shows as muc
     expect tab.texts(css(".shift-note")) == List.filled(20, note_in(264))
     tab.click("Loose end 20")
     expect tab.texts(css(".timeline .written")) == List.filled_by(264, back => note_in(264 - back))
+  })
+}
+
+// What one shift does with a loose end, and whether a supervisor then sends it around if they may.
+data Habit { has_worked: Bool, has_note: Bool, is_sent_around: Bool }
+
+// Each of these lengths divides `stretch`, so both measurements come at the same point in the rota.
+type Rota = List<Habit> where 1 <= it.size <= 4
+
+const stretch = 24
+
+// Counters gain a digit, and a flag may differ. One more shift in a trail takes more than this.
+const slack = 60
+
+// The bytes that each screen fetches as it opens, whichever queries it makes.
+fn downloads(reader: TestClient) -> List<Int> {
+  tab = reader.open_tab("/account")
+  sizes = ["/", "/handover", "/full-circle"].map(address => {
+    before = tab.received_text().size
+    tab.visit(address)
+    tab.received_text().size - before
+  })
+
+  tab.close()
+  sizes
+}
+
+test "the desk, handover and Full circle don't download more as a journey lengthens" (rota: Rota) {
+  set_time_limit(5m)
+  play(() => {
+    (team, reader) = ([on_desk("Ann"), joined("Bo")], joined("Cy"))
+    ruth = invited("Ruth", :supervisor).0
+    write(team[0], "Safe")
+
+    var measured = List<List<Int>>()
+    for shift in 1..=2 * stretch {
+      (worker, habit) = (team[(shift - 1) % 2], rota[shift % rota.size])
+      note = if habit.has_worked or habit.has_note { note_in(shift) } else { "" }
+      mark(worker, 1, if habit.has_worked { :worked_on } else { :untouched }, note)
+      if habit.is_sent_around and card_of(ruth, 1).may_decide.has(:sent_around) {
+        ruth.send(decision(ruth, 1, :sent_around, note_in(shift)))
+      }
+
+      if shift % stretch == 0 { measured.push(downloads(reader)) }
+      hand_over(worker, team[shift % 2])
+    }
+
+    for screen, early in measured[0] { expect early > 0 and measured[1][screen] <= early + slack }
   })
 }
