@@ -3,7 +3,7 @@ import server/backend { User }
 import ./access
 import ./account
 import ./card_rules
-import ./cards { Card, ShownShift }
+import ./cards { Card, Journey, ShownShift }
 import ./loose_end { Note }
 import ./rules
 import ./state { State }
@@ -77,7 +77,9 @@ spec fn shows_list(listed: [Card], db: State, user: User) -> Bool {
 }
 
 // This also finds one that has left the desk.
-export query loose_end(user: User, db: State, number: Int) -> Card { cards.card(db, user, number) }
+export query loose_end(user: User, db: State, number: Int) -> Journey {
+  cards.journey(db, user, number)
+}
 
 export query raised_count(user: User, db: State) -> Int {
   desk = access.current_desk(db, user) else return 0

@@ -1,11 +1,11 @@
-// What a card has to say about the loose end that it shows. These judge `cards.card`, so don't
-// merge them with it.
+// What a card and a journey have to say about the loose end that they show. These judge
+// `cards.card` and `cards.journey`, so don't merge them with those.
 import server/backend { User }
 import ./account { name_of }
-import ./cards { Card, ShownRuling, ShownStop }
+import ./cards { Card, Journey, JourneyEntry, LastWord, ShownRuling, ShownStop }
 import ./circle
 import ./desk { Shift }
-import ./loose_end { LooseEnd, Stop }
+import ./loose_end { LooseEnd, Ruling, Stop }
 import ./rules
 import ./state { State }
 
@@ -13,10 +13,19 @@ pub spec fn is_true(card: Card, db: State, user: User) -> Bool {
   saved = rules.inside(db.loose_ends.row(card.number)) else return false
   repeats_what_was_said(card, saved)
     and counts_hands(card, saved)
-    and traces_journey(card, saved, db)
+    and has_trail(card, saved, db)
+    and has_last_word(card, saved, db)
     and shows_author(card, saved, db)
     and warns_author(card, saved, user)
-    and has_latest_instructions(card)
+    and has_latest_instructions(card, saved, db)
+}
+
+pub spec fn is_whole(journey: Journey, db: State, user: User) -> Bool {
+  saved = rules.inside(db.loose_ends.row(journey.card.number)) else return false
+  stops = saved.stops()
+  is_true(journey.card, db, user)
+    and journey.entries.size == stops.size
+    and every at in 0..stops.size { shows_entry(journey.entries[at], stops[at], saved, db) }
 }
 
 spec fn repeats_what_was_said(card: Card, saved: LooseEnd) -> Bool {
@@ -34,44 +43,59 @@ spec fn counts_hands(card: Card, saved: LooseEnd) -> Bool {
     or card.hands == saved.latest.shift.number - saved.first_shift().number + 1
 }
 
-spec fn traces_journey(card: Card, saved: LooseEnd, db: State) -> Bool {
-  last = saved.earlier.size
-  card.stops.size == last + 1
-    and card.circles == card.stops.count(stop => stop.came_full_circle)
-    and shows_stop(card.stops[last], saved.latest, db)
-    and every at in 0..last { shows_stop(card.stops[at], saved.earlier[at], db) }
-}
-
-spec fn shows_stop(shown: ShownStop, stop: Stop, db: State) -> Bool {
-  shows_ruling = if stop.ruling is some(ruling) {
-    shown.ruling == ShownRuling {
-      supervisor: name_of(db, ruling.supervisor_id),
-      made: ruling.made,
-      outcome: ruling.outcome,
-      note: ruling.note,
+// A trail has the last seven shifts and no more, though every full circle is counted.
+spec fn has_trail(card: Card, saved: LooseEnd, db: State) -> Bool {
+  stops = saved.stops()
+  left_out = stops.size - card.trail.size
+  card.trail.size == min(stops.size, 7)
+    and card.circles == stops.count(stop => stop.came_full_circle)
+    and every at in 0..card.trail.size {
+      shows_stop(card.trail[at], stops[left_out + at], saved, db)
     }
-  } else {
-    shown.ruling is none
-  }
-
-  shows_ruling
-    and shown.shift.number == stop.shift.number
-    and shown.shift.worker == name_of(db, stop.shift.worker_id)
-    and shown.shift.started == stop.shift.started
-    and shown.mark == stop.mark
-    and shown.note == stop.note
-    and shown.came_full_circle == stop.came_full_circle
 }
 
 // The page starts a new lap at each of the author's stops.
+spec fn shows_stop(shown: ShownStop, stop: Stop, saved: LooseEnd, db: State) -> Bool {
+  shown.shift.number == stop.shift.number
+    and shown.shift.worker == name_of(db, stop.shift.worker_id)
+    and shown.shift.started == stop.shift.started
+    and shown.is_author == (stop.shift.worker_id == saved.author_id)
+    and shown.mark == stop.mark
+    and shown.came_full_circle == stop.came_full_circle
+}
+
+spec fn shows_entry(entry: JourneyEntry, stop: Stop, saved: LooseEnd, db: State) -> Bool {
+  shows_stop(entry.stop, stop, saved, db)
+    and entry.note == stop.note
+    and shows_ruling(entry.ruling, stop.ruling, db)
+}
+
+spec fn shows_ruling(shown: ShownRuling?, saved: Ruling?, db: State) -> Bool {
+  ruling = saved else return shown is none
+  shown == ShownRuling {
+    supervisor: name_of(db, ruling.supervisor_id),
+    made: ruling.made,
+    outcome: ruling.outcome,
+    note: ruling.note,
+  }
+}
+
+spec fn has_last_word(card: Card, saved: LooseEnd, db: State) -> Bool {
+  stops = saved.earlier
+  if card.last_word is none {
+    return every stop in stops { stop.note.is_blank() }
+  }
+
+  any at in 0..stops.size {
+    not stops[at].note.is_blank()
+      and card.last_word
+        == LastWord { worker: name_of(db, stops[at].shift.worker_id), note: stops[at].note }
+      and every later in at + 1..stops.size { stops[later].note.is_blank() }
+  }
+}
+
 spec fn shows_author(card: Card, saved: LooseEnd, db: State) -> Bool {
-  last = saved.earlier.size
-  card.author == name_of(db, saved.author_id)
-    and card.written == saved.written
-    and every at in 0..card.stops.size {
-      shift = if at < last { saved.earlier[at].shift } else { saved.latest.shift }
-      card.stops[at].is_author == (shift.worker_id == saved.author_id)
-    }
+  card.author == name_of(db, saved.author_id) and card.written == saved.written
 }
 
 spec fn warns_author(card: Card, saved: LooseEnd, user: User) -> Bool {
@@ -89,17 +113,17 @@ pub proof fn warning_comes_true(card: Card, saved: LooseEnd, user: User, next: S
   claim card.would_come_full_circle == (handed.is_open() and handed.latest.came_full_circle)
 }
 
-spec fn has_latest_instructions(card: Card) -> Bool {
-  stops = card.stops
+spec fn has_latest_instructions(card: Card, saved: LooseEnd, db: State) -> Bool {
+  stops = saved.stops()
   if card.instructions is none {
     return every stop in stops { not was_sent_around(stop) }
   }
 
   any at in 0..stops.size {
     was_sent_around(stops[at])
-      and card.instructions == stops[at].ruling
+      and shows_ruling(card.instructions, stops[at].ruling, db)
       and every later in at + 1..stops.size { not was_sent_around(stops[later]) }
   }
 }
 
-spec fn was_sent_around(stop: ShownStop) -> Bool { stop.ruling?.outcome == :sent_around }
+spec fn was_sent_around(stop: Stop) -> Bool { stop.ruling?.outcome == :sent_around }

@@ -1,11 +1,12 @@
 // Shifts and loose ends as the page gets them, with names in place of ids.
 import server/backend { User }
+import ../share/trails { trail_length }
 import ./access
 import ./account { name_of }
 import ./card_rules
 import ./circle
 import ./desk { Shift }
-import ./loose_end { Details, Mark, Outcome, Ruling, Status, Stop }
+import ./loose_end { Details, LooseEnd, Mark, Outcome, Ruling, Status, Stop }
 import ./marking { Marking }
 import ./state { State }
 
@@ -13,16 +14,12 @@ pub data ShownShift { number: Int, worker: Text, started: Moment, is_mine: Bool 
 
 pub data ShownRuling { supervisor: Text, made: Moment, outcome: Outcome, note: Text }
 
-pub data ShownStop {
-  shift: ShownShift,
-  is_author: Bool,
-  mark: Mark?,
-  note: Text,
-  came_full_circle: Bool,
-  ruling: ShownRuling?,
-}
+// What a drawing shows of one shift.
+pub data ShownStop { shift: ShownShift, is_author: Bool, mark: Mark?, came_full_circle: Bool }
 
-// `stops` is its whole journey, which ends with the shift that holds it.
+pub data LastWord { worker: Text, note: Text }
+
+// The board has a card for every open loose end, so nothing in one may grow with its journey.
 pub data Card {
   key number: Int,
   details: Details,
@@ -32,13 +29,19 @@ pub data Card {
   hands: Int,
   circles: Int,
   untouched_run: Int,
-  stops: List<ShownStop>,
+  trail: List<ShownStop>,  // the last few shifts, ending with the one that holds it
+  last_word: LastWord?,    // the newest note from an earlier shift
   marking: Marking,
   instructions: ShownRuling?,
   would_come_full_circle: Bool,  // if this user took it next
   may_reword: Bool,
   may_decide: List<Outcome>,
 }
+
+pub data JourneyEntry { stop: ShownStop, note: Text, ruling: ShownRuling? }
+
+// All that's known of one loose end, with an entry for every shift that has held it.
+pub data Journey { card: Card, entries: List<JourneyEntry> }
 
 pub fn shown_shift(db: State, user: User, shift: Shift) -> ShownShift {
   ShownShift {
@@ -56,7 +59,8 @@ pub fn card(db: State, user: User, number: Int) -> Card {
   }
 
   saved = access.loose_end(db, user, number)
-  stops = saved.stops().map(stop => shown_stop(db, user, stop, saved.author_id))
+  stops = saved.stops()
+  recent = stops[max(0, stops.size - trail_length)..]
   Card {
     number,
     details: saved.details,
@@ -66,13 +70,35 @@ pub fn card(db: State, user: User, number: Int) -> Card {
     hands: saved.hands(),
     circles: stops.count(stop => stop.came_full_circle),
     untouched_run: circle.untouched_run(saved.earlier),
-    stops,
+    trail: recent.map(stop => shown_stop(db, user, stop, saved.author_id)),
+    last_word: last_word(db, saved),
     marking: Marking(number, saved.latest),
-    instructions: stops.last_where(stop => stop.ruling?.outcome == :sent_around)?.ruling,
+    instructions: saved.instructions().map(ruling => shown_ruling(db, ruling)),
     would_come_full_circle: saved.is_open() and saved.comes_full_circle_to(user.id),
     may_reword: access.reword_refusal(db, saved, user) is none,
     may_decide: Outcome.all.filter(outcome => access.decide_refusal(saved, user, outcome) is none),
   }
+}
+
+pub fn journey(db: State, user: User, number: Int) -> Journey {
+  claim succeeds == (db.loose_ends.row(number) is not none)
+  claim if succeeds {
+    result.card.number == number and card_rules.is_whole(result, db, user)
+  }
+
+  saved = access.loose_end(db, user, number)
+  entries = saved.stops().map(stop => JourneyEntry {
+    stop: shown_stop(db, user, stop, saved.author_id),
+    note: stop.note,
+    ruling: stop.ruling.map(ruling => shown_ruling(db, ruling)),
+  })
+
+  Journey { card: card(db, user, number), entries }
+}
+
+fn last_word(db: State, saved: LooseEnd) -> LastWord? {
+  stop = try saved.earlier.last_where(it => not it.note.is_blank())
+  LastWord { worker: name_of(db, stop.shift.worker_id), note: stop.note }
 }
 
 fn shown_stop(db: State, user: User, stop: Stop, author_id: Str) -> ShownStop {
@@ -80,9 +106,7 @@ fn shown_stop(db: State, user: User, stop: Stop, author_id: Str) -> ShownStop {
     shift: shown_shift(db, user, stop.shift),
     is_author: stop.shift.worker_id == author_id,
     mark: stop.mark,
-    note: stop.note,
     came_full_circle: stop.came_full_circle,
-    ruling: stop.ruling.map(ruling => shown_ruling(db, ruling)),
   }
 }
 

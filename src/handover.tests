@@ -110,7 +110,7 @@ test "a handover carries everything that isn't finished, and counts one more pai
     mark(ann, 2, :finished)
     hand_over(ann, bo)
     expect board_of(bo).cards.map(card => (card.number, card.hands)) == [(1, 2), (3, 2)]
-    expect card_of(bo, 1).stops.map(stop => stop.mark) == [some(:worked_on), none]
+    expect card_of(bo, 1).trail.map(stop => stop.mark) == [some(:worked_on), none]
   })
 }
 
@@ -123,7 +123,7 @@ test "a list with an unmarked loose end only moves once a supervisor has stepped
     expect bo.send(acceptance(bo)) fails e and e.message.contains("has to be marked")
     sue.send(Server.handover.step_in(1))
     bo.send(acceptance(bo))
-    expect card_of(bo, 1).stops.all(stop => stop.mark is none) and card_of(bo, 1).hands == 2
+    expect card_of(bo, 1).trail.all(stop => stop.mark is none) and card_of(bo, 1).hands == 2
   })
 }
 

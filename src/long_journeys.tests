@@ -46,6 +46,28 @@ test "the board in shift 264 is hardly larger than in shift 33, and shows as muc
   })
 }
 
+test "a card keeps a note, instructions and a full circle's start that are older than its trail" {
+  play(() => {
+    (ann, team) = (on_desk("Ann"), [joined("Bo"), joined("Cy")])
+    ruth = invited("Ruth", :supervisor).0
+    write(ann, "Safe")
+    hand_over(ann, team[0])
+    hand_over(team[0], ann)
+    ruth.send(decision(ruth, 1, :sent_around, "Ring Keyline"))
+    mark(ann, 1, :worked_on, "Left them a message")
+    hand_over(ann, team[0])
+    for turn in 0..8 { hand_over(team[turn % 2], team[(turn + 1) % 2]) }
+    hand_over(team[0], ann)
+
+    tab = ruth.open_tab(each("/", "/handover", "/full-circle"))
+    expect tab.texts(css(".trail text")) == ["+6", "Cy", "Bo", "Cy", "Bo", "Cy", "Bo", "Ann"]
+    expect tab.texts(css(".last-word")) == ["Ann: Left them a message"]
+    expect tab.is_visible("Instructions from Ruth: Ring Keyline")
+    expect tab.attribute(css(".thread"), "x1") == "24"
+    expect tab.attribute(css(".arc"), "d")?.starts_with("M 24 28 C 24 0, 374 0") == true
+  })
+}
+
 // What one shift does with a loose end, and whether a supervisor then sends it around if they may.
 data Habit { has_worked: Bool, has_note: Bool, is_sent_around: Bool }
 

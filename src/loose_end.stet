@@ -42,6 +42,8 @@ pub data Stop {
   ruling: Ruling? = none,
 }
 
+pub fn Stop.was_sent_around(self) -> Bool { @ruling?.outcome == :sent_around }
+
 // A loose end is raised when it comes full circle. It's still on the desk, and is still passed on.
 pub type Status = circulating | raised | finished | taken_off
 
@@ -64,6 +66,13 @@ pub fn LooseEnd.is_open(self) -> Bool {
 pub fn LooseEnd.stops(self) -> List<Stop> { @earlier + [@latest] }
 
 pub fn LooseEnd.hands(self) -> Int { @earlier.size + 1 }
+
+// The latest decision to send it around, however long ago that was.
+pub fn LooseEnd.instructions(self) -> Ruling? {
+  if @latest.was_sent_around() { return @latest.ruling }
+
+  @earlier.last_where(stop => stop.was_sent_around())?.ruling
+}
 
 pub spec fn LooseEnd.first_shift(self) -> Shift {
   if @earlier.is_empty() { @latest.shift } else { @earlier[0].shift }

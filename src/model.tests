@@ -104,15 +104,16 @@ pub fn expect_same_board(shown: Board, model: Model, viewer: Person) {
     expect card.hands == item.hands and card.circles == item.circles and card.status == item.status
     expect card.instructions?.note == item.instructions
     expect card.would_come_full_circle == model.would_circle(item, viewer)
-    expect card.stops.map(stop => Turn {
-      worker: stop.shift.worker,
-      mark: stop.mark,
-      note: stop.note,
-    }) == item.past + [item.turn]
+    expect card.marking.note == item.turn.note
+    expect card.last_word.map(word => (word.worker, word.note))
+      == item.past.last_where(turn => turn.note != "").map(turn => (turn.worker, turn.note))
+
+    turns = (item.past + [item.turn]).map(turn => (turn.worker, turn.mark))
+    expect card.trail.map(stop => (stop.shift.worker, stop.mark)) == turns[max(0, item.hands - 7)..]
   }
 }
 
-// The log, and the list of every loose end.
+// The log, the list of every loose end, and their journeys.
 pub fn expect_same_record(reader: TestClient, model: Model) {
   expect reader.send(Server.shift_log.list(Query {})).total == model.log.size
   for at, entry in model.log {
@@ -130,6 +131,14 @@ pub fn expect_same_record(reader: TestClient, model: Model) {
   newest_first = (model.items + model.closed).sorted_by(item => -item.number)
   expect found.map(row => (row.number, row.hands, row.status))
     == newest_first.map(item => (item.number, item.hands, item.status))
+  for item in newest_first {
+    entries = reader.send(Server.board.loose_end(item.number)).entries
+    expect entries.map(it => Turn {
+      worker: it.stop.shift.worker,
+      mark: it.stop.mark,
+      note: it.note,
+    }) == item.past + [item.turn]
+  }
 }
 
 // ## Generated weeks

@@ -63,7 +63,7 @@ pub view CardRow(card: Card, children: view()) {
         </p>
       }
     </div>
-    <Trail stops={card.stops}/>
+    <Trail stops={card.trail} hands={card.hands}/>
     <footer class="row">children()</footer>
   </li>
 }
@@ -79,11 +79,10 @@ pub view Facts(card: Card) {
   </p>
 }
 
-// The newest note from an earlier shift.
 view LastWord(card: Card) {
-  stop = card.stops[..card.stops.size - 1].last_where(it => not it.note.is_blank()) else return
+  word = card.last_word else return
 
-  <p class="last-word written"><b>"{stop.shift.worker}: "</b>{stop.note}</p>
+  <p class="last-word written"><b>"{word.worker}: "</b>{word.note}</p>
 }
 
 view Instructions(card: Card) {

@@ -1,6 +1,6 @@
 // One loose end's whole story.
 import ../../src/board
-import ../../src/cards { Card, ShownRuling, ShownStop }
+import ../../src/cards { Journey, JourneyEntry, ShownRuling }
 import ../../src/loose_end { Mark, Status }
 import ./beads { Bead, Legend }
 import ./card_list { Facts }
@@ -10,7 +10,8 @@ import ./layout { Shell }
 import ./words
 
 view JourneyScreen(number: Int) at "/loose-ends/{number}" in Shell {
-  live card = await Server.board.loose_end(number)
+  live journey = await Server.board.loose_end(number)
+  live card = @journey.card
   live details = @card.details
 
   <title>"{@details.title}"</title>
@@ -19,14 +20,14 @@ view JourneyScreen(number: Int) at "/loose-ends/{number}" in Shell {
     <div class="row"><StatusBadge status={@card.status}/><DecisionButtons card={@card}/></div>
   </header>
   if not @details.background.is_blank() { <p class="written">{@details.background}</p> }
-  <Figures card={@card}/>
-  <div class="card stack"><Laps card={@card}/><Legend/></div>
+  <Figures journey={@journey}/>
+  <div class="card stack"><Laps journey={@journey}/><Legend/></div>
   <h2>"Shift by shift, newest first"</h2>
   <ol class="timeline" reversed>
-    for stop in @card.stops.reversed() key stop.shift.number {
-      is_held =
-        @card.status is :circulating | :raised and stop.shift.number == @card.marking.shift_number
-      <Entry stop={stop} is_held={is_held}/>
+    for entry in @journey.entries.reversed() key entry.stop.shift.number {
+      is_held = @card.status is :circulating | :raised
+        and entry.stop.shift.number == @card.marking.shift_number
+      <Entry entry={entry} is_held={is_held}/>
     }
   </ol>
 }
@@ -42,16 +43,20 @@ pub view StatusBadge(status: Status) {
   </span>
 }
 
-view Figures(card: Card) {
+view Figures(journey: Journey) {
+  live marks = journey.entries.map(entry => entry.stop.mark)
+
   <dl class="stats">
-    <div><dt>"Hands"</dt><dd>"{card.hands}"</dd></div>
-    <div><dt>"Worked on"</dt><dd>"{card.stops.count(stop => stop.mark == :worked_on)}"</dd></div>
-    <div><dt>"Untouched"</dt><dd>"{card.stops.count(stop => stop.mark == :untouched)}"</dd></div>
-    <div><dt>"Full circles"</dt><dd>"{card.circles}"</dd></div>
+    <div><dt>"Hands"</dt><dd>"{journey.card.hands}"</dd></div>
+    <div><dt>"Worked on"</dt><dd>"{@marks.count(mark => mark == :worked_on)}"</dd></div>
+    <div><dt>"Untouched"</dt><dd>"{@marks.count(mark => mark == :untouched)}"</dd></div>
+    <div><dt>"Full circles"</dt><dd>"{journey.card.circles}"</dd></div>
   </dl>
 }
 
-view Entry(stop: ShownStop, is_held: Bool) {
+view Entry(entry: JourneyEntry, is_held: Bool) {
+  JourneyEntry { stop, note, ruling } = entry
+
   <li>
     <svg viewBox="-16 -16 32 32" aria-hidden="true"><Bead stop={stop}/></svg>
     <div>
@@ -62,8 +67,8 @@ view Entry(stop: ShownStop, is_held: Bool) {
       if stop.came_full_circle {
         <p class="danger">"It came full circle as this shift began."</p>
       }
-      if not stop.note.is_blank() { <p class="written">{stop.note}</p> }
-      if stop.ruling is some(ruling) { <Decision ruling={ruling}/> }
+      if not note.is_blank() { <p class="written">{note}</p> }
+      if ruling is some(decided) { <Decision ruling={decided}/> }
     </div>
   </li>
 }

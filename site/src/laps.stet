@@ -1,5 +1,5 @@
 // A loose end's journey as rings. Each lap starts at the top, with its author, and runs clockwise.
-import ../../src/cards { Card, ShownStop }
+import ../../src/cards { Journey, ShownStop }
 import ./beads { Bead }
 import ./words
 
@@ -13,9 +13,10 @@ table Ending  | caption: Str {
 
 data Lap { key number: Int, stops: List<ShownStop>, ending: Ending }
 
-fn laps_of(card: Card) -> List<Lap> {
+fn laps_of(journey: Journey) -> List<Lap> {
   var laps = List<Lap>(), stops = List<ShownStop>()
-  for stop in card.stops {
+  for entry in journey.entries {
+    stop = entry.stop
     if stop.is_author and not stops.is_empty() {
       ending: Ending = if stop.came_full_circle { :full_circle } else { :came_back }
       laps.push(Lap { number: laps.size + 1, stops: replace(edit stops, []), ending })
@@ -24,7 +25,7 @@ fn laps_of(card: Card) -> List<Lap> {
     stops.push(stop)
   }
 
-  ending: Ending = match card.status {
+  ending: Ending = match journey.card.status {
     :circulating | :raised => :under_way
     :finished => :finished
     :taken_off => :taken_off
@@ -39,8 +40,8 @@ const max_named_stops = 10
 const radius = 58.0
 const full_turn = 6.283185307179586
 
-pub view Laps(card: Card) {
-  live laps = laps_of(card)
+pub view Laps(journey: Journey) {
+  live laps = laps_of(journey)
 
   <div class="laps">
     for lap in @laps if lap.number > @laps.size - max_laps { <Ring lap={lap}/> }
