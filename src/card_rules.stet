@@ -102,7 +102,8 @@ spec fn warns_author(card: Card, saved: LooseEnd, user: User) -> Bool {
   card.would_come_full_circle
     == (saved.is_open()
       and user.id == saved.author_id
-      and circle.nothing_done_since(saved.stops(), user.id))
+      and circle.nothing_done_since(saved.stops(), user.id)
+      and not was_sent_around(saved.latest))
 }
 
 // Nobody is surprised by a full circle when they accept, or warned of one that then doesn't come.

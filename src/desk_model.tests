@@ -46,6 +46,7 @@ pub data Item {
   is_idle: Bool = true,
   status: Status = :circulating,
   instructions: Text? = none,
+  sent_in: Int? = none,  // the last shift in which it was sent around
 }
 
 pub data Entry {
@@ -77,6 +78,8 @@ pub fn Model.attempt(edit self, person: Person, deed: Deed, screen: Model) -> Bo
   if self != before { @version += 1 }
   true
 }
+
+fn Model.shift(self) -> Int { @log.size + 1 }
 
 fn Model.item(self, number: Int) -> Item? { @items.first_where(item => item.number == number) }
 
@@ -122,10 +125,14 @@ fn Model.carry_out(edit self, person: Person, deed: Deed) {
     :step_in => @stage = :stepped_in(person.called)
     :accept => @pass_to(person)
     :decide(number, :taken_off, _) => @change(number, item => { item.status = :taken_off })
-    :decide(number, :sent_around, words) => @change(number, item => {
-      item.status = :circulating
-      item.instructions = about(words)
-    })
+    :decide(number, :sent_around, words) => {
+      shift = @shift()
+      @change(number, item => {
+        item.status = :circulating
+        item.instructions = about(words)
+        item.sent_in = shift
+      })
+    }
   }
 
   @closed.append(@items.filter(item => item.status is :finished | :taken_off))
@@ -139,7 +146,8 @@ fn Model.change(edit self, number: Int, make_edit: fn(edit Item)) {
 }
 
 pub fn Model.would_circle(self, item: Item, next: Person) -> Bool {
-  next == item.author and @holder != next and item.is_idle and item.turn.mark == :untouched
+  is_back = next == item.author and @holder != next
+  is_back and item.is_idle and item.turn.mark == :untouched and item.sent_in != @shift()
 }
 
 fn Model.pass_to(edit self, next: Person) {

@@ -3,7 +3,9 @@ import server/scenarios { becomes_true, wait }
 import ./account { joined, sign_in_by_form }
 import ./main { play }
 import ./people { invited }
-import ./scenes { acceptance, board_of, decision, hand_over, mark, offer, on_desk, write }
+import ./scenes {
+  acceptance, board_of, card_of, decision, hand_over, mark, offer, on_desk, pass_around, write,
+}
 
 with scenarios, test_tabs
 
@@ -45,6 +47,30 @@ test "an author is told which loose ends will come full circle if they accept" {
     expect tab.count(css(".returning")) == 1 and tab.count(css("#loose-end-2 .returning")) == 1
     expect tab.is_disabled("Accept the list") and tab.is_visible("Bo hasn't offered the list yet.")
     expect cy.open_tab("/handover").count(css(".returning")) == 0
+  })
+}
+
+test "what was sent around in the shift that's ending doesn't come full circle, and has no warning" {
+  play(() => {
+    (ann, bo, (ruth, _)) = (on_desk("Ann"), joined("Bo"), invited("Ruth", :supervisor))
+    write(ann, "Safe")
+    pass_around([ann, bo, ann, bo])
+    mark(bo, 1, :untouched)
+    offer(bo)
+    tab = ann.open_tab("/handover")
+    expect tab.count(css(".returning")) == 1
+
+    ruth.send(decision(ruth, 1, :sent_around, "Ring Keyline"))
+    expect becomes_true(15s, () => tab.is_visible("Instructions from Ruth: Ring Keyline"))
+    expect tab.count(css(".returning")) == 0
+    tab.click("I've read the changes")
+    tab.click("Accept the list")
+    expect tab.is_visible("You have the desk")
+    expect card_of(ann, 1).status is :circulating and card_of(ann, 1).circles == 1
+
+    pass_around([ann, bo, ann])
+    card = card_of(ann, 1)
+    expect card.status is :raised and card.hands == 7 and card.circles == 2
   })
 }
 

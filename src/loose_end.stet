@@ -100,6 +100,9 @@ pub spec fn LooseEnd.may_go_on_to(self, next: Shift) -> Bool {
 }
 
 pub fn LooseEnd.comes_full_circle_to(self, worker_id: Str) -> Bool {
+  // Nobody may have had the time to act on instructions from this very shift.
+  if @latest.was_sent_around() { return false }
+
   worker_id == @author_id and circle.is_idle_lap(@stops(), @author_id)
 }
 
@@ -115,12 +118,20 @@ pub fn LooseEnd.handed_to(self, next: Shift) -> LooseEnd {
   LooseEnd { ..self, earlier: @stops(), latest: Stop { shift: next, came_full_circle }, status }
 }
 
+// A supervisor who has just sent a loose end around doesn't find it raised again by the next
+// handover, whoever accepts it and whatever its journey has been.
+pub proof fn instructions_get_a_chance(sent: LooseEnd, next: Shift) {
+  require sent.status is :circulating and sent.latest.ruling?.outcome == :sent_around
+  claim sent.handed_to(next).status is not :raised
+}
+
 // Whether this is what a handover to `next` should make of `was`.
 pub spec fn LooseEnd.follows(self, was: LooseEnd, next: Shift) -> Bool {
   if was.latest.mark == :finished { return self == LooseEnd { ..was, status: :finished } }
 
-  came_full_circle =
-    next.worker_id == was.author_id and circle.nothing_done_since(@earlier, was.author_id)
+  came_full_circle = next.worker_id == was.author_id
+    and circle.nothing_done_since(@earlier, was.author_id)
+    and was.latest.ruling?.outcome != :sent_around
   status: Status = if came_full_circle { :raised } else { was.status }
   @earlier == was.earlier + [was.latest]
     and self == LooseEnd {

@@ -206,6 +206,7 @@ pub fn circles_are_true(before: State, after: State) -> Bool {
 
     is_circle = now.latest.shift.worker_id == now.author_id
       and circle.nothing_done_since(now.earlier, now.author_id)
+      and was.latest.ruling?.outcome != :sent_around
     now.latest.came_full_circle == is_circle and (now.status is :raised or not is_circle)
   })
 }

@@ -57,6 +57,11 @@ pub fn hand_over(from: TestClient, to: TestClient, message: Str = "") {
   to.send(acceptance(to))
 }
 
+// The first of these workers has the desk, and each hands it to the next.
+pub fn pass_around(workers: [TestClient]) {
+  for at in 1..workers.size { hand_over(workers[at - 1], workers[at]) }
+}
+
 // The call that decides on a loose end as it is now, which can be sent later.
 pub fn decision(reader: TestClient, number: Int, outcome: Outcome, note: Str) -> ExportCall<()> {
   Server.supervising.decide(Seen.of(card_of(reader, number).marking), outcome, note)

@@ -199,7 +199,7 @@ pub State is saved_state.Stored {
     proved require marked
 
     true_circles = tx.keeps_rule(
-      "a loose end comes full circle just when it's back with its author, untouched",
+      "a loose end comes full circle just when it's back untouched, and wasn't just sent around",
       rules.circles_are_true(before, after),
     )
     proved require true_circles

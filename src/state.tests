@@ -248,8 +248,9 @@ test "a handover leaves nothing with the outgoing shift" {
     == "a handover leaves nothing with the outgoing shift"
 }
 
-test "a loose end comes full circle just when it's back with its author, untouched" {
-  before = sample(stage: :offered, mark: each(Mark.untouched, Mark.worked_on))
+test "a loose end comes full circle just when it's back untouched, and wasn't just sent around" {
+  var before = sample(stage: :offered, mark: each(Mark.untouched, Mark.worked_on))
+  if each(false, true) { decide(edit before, "sue", :sent_around, :circulating) }
   incoming = each("ann", "cy")
   expect broken_rule(before, incoming, db => give_desk(edit db, incoming)) is none
 
@@ -258,7 +259,8 @@ test "a loose end comes full circle just when it's back with its author, untouch
     change(edit db, it => { it.latest.came_full_circle = not it.latest.came_full_circle })
   })
 
-  expect broken == "a loose end comes full circle just when it's back with its author, untouched"
+  expect broken
+    == "a loose end comes full circle just when it's back untouched, and wasn't just sent around"
 }
 
 fn decide(edit db: State, supervisor_id: Str, outcome: Outcome, status: Status) {

@@ -3,7 +3,10 @@ import server/scenarios { TestClient }
 import ./account { joined, signed_in }
 import ./main { play }
 import ./people { invited }
-import ./scenes { acceptance, board_of, card_of, decision, hand_over, mark, offer, on_desk, write }
+import ./scenes {
+  acceptance, board_of, card_of, decision, hand_over, mark, offer, on_desk, pass_around, shift_now,
+  write,
+}
 
 with scenarios
 
@@ -27,6 +30,19 @@ test "a loose end that's sent around carries its instructions, and can come full
     expect card_of(ann, 1).status is :raised and card_of(ann, 1).circles == 2
     sue.send(decision(sue, 1, :sent_around, "Today, please"))
     expect card_of(ann, 1).instructions?.note == "Today, please"
+  })
+}
+
+test "instructions only spare a loose end at the handover that ends their own shift" {
+  play(() => {
+    ((ann, bo, sue), cy) = (full_circle(), joined("Cy"))
+    hand_over(ann, bo)
+    sue.send(decision(sue, 1, :sent_around, "Call the locksmith"))
+    has_worked = each(false, true)
+    if has_worked { mark(bo, 1, :worked_on, "Left them a message") }
+    pass_around([bo, cy, ann])
+    expect shift_now(ann) == 6
+    expect card_of(ann, 1).status == if has_worked { :circulating } else { :raised }
   })
 }
 
