@@ -18,6 +18,7 @@ pub spec fn is_true(card: Card, db: State, user: User) -> Bool {
     and shows_author(card, saved, db)
     and warns_author(card, saved, user)
     and has_latest_instructions(card, saved, db)
+    and card.needs_note_to_finish == rules.is_raised_or_instructed(saved)
 }
 
 pub spec fn is_whole(journey: Journey, db: State, user: User) -> Bool {

@@ -34,6 +34,7 @@ pub data Card {
   marking: Marking,
   instructions: ShownRuling?,
   would_come_full_circle: Bool,  // if this user took it next
+  needs_note_to_finish: Bool,
   may_reword: Bool,
   may_decide: List<Outcome>,
 }
@@ -75,6 +76,7 @@ pub fn card(db: State, user: User, number: Int) -> Card {
     marking: Marking(number, saved.latest),
     instructions: saved.instructions().map(ruling => shown_ruling(db, ruling)),
     would_come_full_circle: saved.is_open() and saved.comes_full_circle_to(user.id),
+    needs_note_to_finish: saved.needs_note_to_finish(),
     may_reword: access.reword_refusal(db, saved, user) is none,
     may_decide: Outcome.all.filter(outcome => access.decide_refusal(saved, user, outcome) is none),
   }

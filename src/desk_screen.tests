@@ -3,7 +3,7 @@ import server/scenarios { becomes_true, wait }
 import ./account { joined, sign_in_by_form }
 import ./loose_end { Details }
 import ./main { play }
-import ./scenes { board_of, hand_over, mark, on_desk, write }
+import ./scenes { board_of, hand_over, mark, on_desk, pass_around, write }
 import ./writing
 
 with scenarios, test_tabs
@@ -51,6 +51,28 @@ test "a worker marks the list, and a colleague sees it without any buttons" {
     expect becomes_true(15s, () => onlooker.is_visible("Rang the locksmith"))
     expect onlooker.texts(css(".mark")) == ["Worked on", "Finished", "Not marked"]
     expect onlooker.is_visible("Ann has the desk") and onlooker.count(css("main button")) == 0
+  })
+}
+
+test "finishing a raised loose end asks for a note, even if the shift has left one" {
+  play(() => {
+    ann = on_desk("Ann")
+    write(ann, "Safe")
+    pass_around([ann, joined("Bo"), ann])
+    earlier_note = each("", "No time today")
+    mark(ann, 1, :untouched, earlier_note)
+    tab = ann.open_tab("/")
+    tab.click("Finished: Safe")
+    expect tab.value("What did you do?") == earlier_note
+    tab.type("What did you do?", " ")
+    tab.click("Save as finished")
+    expect tab.is_visible("Say how it was finished, so a supervisor can tell.")
+    expect board_of(ann).cards[0].marking.mark == :untouched
+
+    tab.type("What did you do?", "Engineering reset the safe")
+    tab.click("Save as finished")
+    expect tab.attribute("Finished: Safe", "aria-pressed") == "true"
+    expect tab.texts(css(".shift-note")) == ["Engineering reset the safe"]
   })
 }
 

@@ -74,6 +74,11 @@ pub fn LooseEnd.instructions(self) -> Ruling? {
   @earlier.last_where(stop => stop.was_sent_around())?.ruling
 }
 
+// Once it's a supervisor's business, they have to be able to see how it ended.
+pub fn LooseEnd.needs_note_to_finish(self) -> Bool {
+  @status is :raised or @instructions() is not none
+}
+
 pub spec fn LooseEnd.first_shift(self) -> Shift {
   if @earlier.is_empty() { @latest.shift } else { @earlier[0].shift }
 }

@@ -27,7 +27,7 @@ export mutation mark(user: User, edit db: State, seen: Seen<Marking>, chosen: Ma
   claim succeeds
     == ((old db).desk?.shift.worker_id == user.id
       and seen.value.is_current(old db)
-      and (chosen != :worked_on or not note.is_blank()))
+      and (not note.is_blank() or may_go_unexplained(old db, seen.value.number, chosen)))
   claim if succeeds { Marking { ..seen.value, mark: chosen, note }.is_current(db) }
 
   number = seen.value.number
@@ -39,7 +39,16 @@ export mutation mark(user: User, edit db: State, seen: Seen<Marking>, chosen: Ma
     fail calls.invalid("Say what you did, so the next shift can carry on.", field: "note")
   }
 
+  if chosen is :finished and note.is_blank() and saved.needs_note_to_finish() {
+    fail calls.invalid("Say how it was finished, so a supervisor can tell.", field: "note")
+  }
+
   saved.latest.mark = chosen
   saved.latest.note = note
   db.put_loose_end(number, saved)
+}
+
+spec fn may_go_unexplained(db: State, number: Int, chosen: Mark) -> Bool {
+  saved = inside(db.loose_ends.row(number)) else return false
+  chosen is :untouched or (chosen is :finished and not rules.is_raised_or_instructed(saved))
 }

@@ -1,7 +1,8 @@
 import server/scenarios
 import ./account { joined, signed_in }
 import ./main { play }
-import ./scenes { card_of, hand_over, on_desk, write }
+import ./people { invited }
+import ./scenes { card_of, decision, hand_over, on_desk, pass_around, write }
 
 with scenarios
 
@@ -26,6 +27,31 @@ test "a worker who has worked on something has to say what they did" {
     ann = on_desk("Ann")
     write(ann, "Safe")
     expect scenes.mark(ann, 1, :worked_on, " ") fails e and e.field == "note"
+  })
+}
+
+test "finishing needs a note while a loose end is raised or has instructions, however old" {
+  play(() => {
+    (ann, bo, (ruth, _)) = (on_desk("Ann"), joined("Bo"), invited("Ruth", :supervisor))
+    for title in ["Safe", "Taxi"] { write(ann, title) }
+    hand_over(ann, bo)
+    scenes.mark(bo, 2, :worked_on, "Asked for a price")
+    hand_over(bo, ann)
+
+    blank = each("", "   ", "\n\u{3000}")
+    expect scenes.mark(ann, 1, :finished, blank) fails e and e.field == "note"
+    scenes.mark(ann, 1, :finished, "Engineering reset the safe")
+    expect scenes.mark(ann, 1, :finished, blank) fails e and e.field == "note"
+    expect card_of(ann, 1).marking.note == "Engineering reset the safe"
+    scenes.mark(ann, 2, :finished, blank)
+
+    scenes.mark(ann, 1, :untouched, blank)
+    ruth.send(decision(ruth, 1, :sent_around, "Ring Keyline"))
+    expect scenes.mark(ann, 1, :finished, blank) fails e and e.field == "note"
+    pass_around([ann, bo, ruth, bo])
+    expect card_of(bo, 1).status is :circulating
+    expect scenes.mark(bo, 1, :finished, blank) fails e and e.field == "note"
+    scenes.mark(bo, 1, :finished, "Keyline came")
   })
 }
 

@@ -65,7 +65,7 @@ test "of an acceptance and anything that a supervisor does, just one goes throug
 
 test "a loose end that's being finished is either finished or taken off" {
   set_time_limit(5m)
-  finishing = Move { person: :ann, deed: :mark(1, :finished, :nothing) }
+  finishing = Move { person: :ann, deed: :mark(1, :finished, :safe) }
   expect_one_winner(finishing, Move { person: :sue, deed: :decide(1, :taken_off, :safe) })
 }
 

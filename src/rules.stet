@@ -168,6 +168,22 @@ pub fn work_is_explained(before: State, after: State) -> Bool {
   })
 }
 
+// A mark that an earlier release saved with no note can stay, and can be handed over.
+pub fn finishing_is_explained(before: State, after: State) -> Bool {
+  all_edits(before, after, (was, now) => {
+    if now.latest.mark != :finished or not now.latest.note.is_blank() { return true }
+
+    is_same = was.latest.mark == :finished and was.latest.note == now.latest.note
+    is_same or not (is_raised_or_instructed(was) or is_raised_or_instructed(now))
+  })
+}
+
+pub fn is_raised_or_instructed(saved: LooseEnd) -> Bool {
+  saved.status is :raised or is_sent_around(saved.latest) or saved.earlier.any(is_sent_around)
+}
+
+fn is_sent_around(stop: Stop) -> Bool { stop.ruling?.outcome == :sent_around }
+
 pub fn past_is_fixed(before: State, after: State) -> Bool {
   all_changes(before, after, (old_row, new_row) => {
     was = old_row else return true
@@ -206,7 +222,7 @@ pub fn circles_are_true(before: State, after: State) -> Bool {
 
     is_circle = now.latest.shift.worker_id == now.author_id
       and circle.nothing_done_since(now.earlier, now.author_id)
-      and was.latest.ruling?.outcome != :sent_around
+      and not is_sent_around(was.latest)
     now.latest.came_full_circle == is_circle and (now.status is :raised or not is_circle)
   })
 }
@@ -217,7 +233,7 @@ pub fn statuses_are_earned(before: State, after: State, tx: Tx) -> Bool {
 
     may_decide = was.status is :raised and is_supervisor(tx)
     match now.status {
-      :circulating => may_decide and now.latest.ruling?.outcome == :sent_around
+      :circulating => may_decide and is_sent_around(now.latest)
       :taken_off => may_decide and now.latest.ruling?.outcome == :taken_off
       :raised => was_passed(was, now) and now.latest.came_full_circle
       :finished => was.latest.mark == :finished and is_handover(before, after)
@@ -259,8 +275,8 @@ fn was_decided(was: LooseEnd, now: LooseEnd) -> Bool {
 pub fn finished_goes_no_further(before: State, after: State) -> Bool {
   all_edits(before, after, (was, now) => {
     is_finished = was.latest.mark == :finished or now.latest.mark == :finished
-    is_sent_around = was.status is :raised and now.status is :circulating
-    not is_finished or not (was_passed(was, now) or is_sent_around)
+    goes_around = was.status is :raised and now.status is :circulating
+    not is_finished or not (was_passed(was, now) or goes_around)
   })
 }
 

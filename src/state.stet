@@ -186,6 +186,12 @@ pub State is saved_state.Stored {
     )
     proved require explained
 
+    explained_finish = tx.keeps_rule(
+      "what's raised or has instructions isn't marked finished without a note",
+      rules.finishing_is_explained(before, after),
+    )
+    proved require explained_finish
+
     fixed_past = tx.keeps_rule(
       "what has been handed on is never rewritten",
       rules.past_is_fixed(before, after),

@@ -327,6 +327,32 @@ test "what's marked finished is neither handed on nor sent around" {
   }) == rule
 }
 
+fn finish(edit db: State, note: Note) {
+  change(edit db, it => { it.latest = Stop { ..it.latest, mark: :finished, note } })
+}
+
+test "what's raised or has instructions isn't marked finished without a note" {
+  rule = "what's raised or has instructions isn't marked finished without a note"
+  expect broken_rule(sample(), "bo", db => finish(edit db, "")) is none
+
+  var before = sample()
+  sent = Ruling { supervisor_id: "sue", made: Moment.epoch(), outcome: :sent_around, note: "Ring" }
+  change(edit before, it => match each(0..3) {
+    0 => it.status = :raised
+    1 => it.latest.ruling = sent
+    else => it.earlier[0].ruling = sent
+  })
+
+  expect broken_rule(before, "bo", db => finish(edit db, "Reset it")) is none
+  if each(false, true) { finish(edit before, "Reset it") }
+  expect broken_rule(before, "bo", db => finish(edit db, each("", " \n"))) == rule
+}
+
+test "a raised loose end that an earlier release let be finished with no note still leaves" {
+  before = raised_sample(mark: :finished)
+  expect broken_rule(before, "cy", db => give_desk(edit db, "cy")) is none
+}
+
 test "the list is accepted as it stood" {
   expect broken_rule(raised_sample(), "sue", db => give_desk(edit db, "sue")) is none
   expect broken_rule(raised_sample(), "sue", db => {

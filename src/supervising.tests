@@ -71,7 +71,7 @@ test "instructions can't be blank, even for someone who calls the server directl
 test "what the desk has marked finished isn't sent around, and leaves at the handover" {
   play(() => {
     (ann, bo, sue) = full_circle()
-    mark(ann, 1, :finished)
+    mark(ann, 1, :finished, "Reset it")
     expect sue.send(decision(sue, 1, :sent_around, "Again")) fails e
       and e.message.contains("marked it finished")
     hand_over(ann, bo)

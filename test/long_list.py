@@ -23,5 +23,5 @@ with server("bo"):
         assert [card["hands"] for card in cards] == [shift] * COUNT
 
 with server("bo"):
-    end_shift(SHIFTS + 1, NUMBERS, "finished")
+    end_shift(SHIFTS + 1, NUMBERS, "finished", NOTE)
     assert Person("ann").send("board/current")["cards"] == []

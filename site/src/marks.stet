@@ -18,7 +18,7 @@ pub view MarkButtons(card: Card) {
         aria-label="{mark_name(mark)}: {card.details.title}"
         aria-pressed={card.marking.mark == mark}
         on.click={
-          if mark is :worked_on {
+          if needs_note(card, mark) {
             @noting = mark
           } else {
             await Server.marking.mark(@decision.seen, mark, card.marking.note)
@@ -50,6 +50,10 @@ pub view MarkButtons(card: Card) {
   }
 }
 
+fn needs_note(card: Card, mark: Mark) -> Bool {
+  mark is :worked_on or (mark is :finished and card.needs_note_to_finish)
+}
+
 view NoteDialog(card: Card, mark: Mark, on.save: Note, on.close) {
   fn save(note: Note) {
     await on.save(note)
@@ -62,7 +66,7 @@ view NoteDialog(card: Card, mark: Mark, on.save: Note, on.close) {
       <h2>{card.details.title}</h2>
       <div>
         <label>
-          if mark is :worked_on { "What did you do?" } else { "What should the next shift know?" }
+          if needs_note(card, mark) { "What did you do?" } else { "What should the next shift know?" }
           <textarea name="note" rows="3" value={card.marking.note} autofocus></textarea>
         </label>
       </div>
