@@ -81,7 +81,11 @@ export query loose_end(user: User, db: State, number: Int) -> Journey {
   cards.journey(db, user, number)
 }
 
+// The red count: what's raised, unless the desk has marked it finished.
 export query raised_count(user: User, db: State) -> Int {
   desk = access.current_desk(db, user) else return 0
-  access.numbers_on(db, desk).count(number => access.loose_end(db, user, number).status is :raised)
+  access.numbers_on(db, desk).count(number => {
+    saved = access.loose_end(db, user, number)
+    saved.status is :raised and saved.latest.mark != :finished
+  })
 }

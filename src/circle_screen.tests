@@ -1,9 +1,10 @@
-import test_tabs { css }
+import test_tabs { BrowserTab, css }
 import server/scenarios { becomes_true }
 import ./account { joined }
 import ./busy_hotel { busy_hotel }
 import ./main { play }
-import ./scenes { hand_over, mark, on_desk, write }
+import ./people { invited }
+import ./scenes { hand_over, mark, on_desk, pass_around, write }
 
 with scenarios, test_tabs
 
@@ -37,6 +38,31 @@ test "a supervisor takes a loose end off the desk, and its journey says why" {
     expect office.texts(css(".ring .caption")) == ["Full circle", "Full circle", "Taken off"]
     office.click("Desk")
     expect office.is_visible("4 loose ends on the desk") and not office.is_visible(refund)
+  })
+}
+
+// The red count, and each group with its loose ends, as they are now.
+fn listing(office: BrowserTab) -> List<Text> {
+  office.reload()
+  office.texts(css("nav .badge, .group h2, .group h4"))
+}
+
+test "a raised loose end that's marked finished is listed as that, and isn't in the red count" {
+  play(() => {
+    ann = on_desk("Ann")
+    write(ann, "Safe")
+    pass_around([ann, joined("Bo"), ann])
+    office = invited("Ruth", :supervisor).0.open_tab("/full-circle")
+    expect listing(office) == ["1", "Waiting for a supervisor", "Safe"]
+
+    mark(ann, 1, :finished, "Engineering reset the safe")
+    expect listing(office) == ["Marked finished", "Safe"]
+    expect office.is_visible("Engineering reset the safe")
+    expect office.is_visible("Nothing is waiting for a supervisor.")
+    expect office.texts(css(".group button")) == ["Take off the desk"]
+
+    mark(ann, 1, :untouched)
+    expect listing(office) == ["1", "Waiting for a supervisor", "Safe"]
   })
 }
 

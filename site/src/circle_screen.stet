@@ -14,6 +14,7 @@ view CircleScreen() at "/full-circle" in Shell {
   live board = await Server.board.current()
   live cards = (@board?.cards else []).sorted_by(card => -card.hands)
   live raised = @cards.filter(card => card.status is :raised)
+  live waiting = @raised.filter(card => card.marking.mark != :finished)
   live others = @cards.filter(card => card.status is not :raised)
 
   <title>"Full circle"</title>
@@ -25,7 +26,7 @@ view CircleScreen() at "/full-circle" in Shell {
       </p>
     </hgroup>
   </header>
-  if @raised.is_empty() {
+  if @waiting.is_empty() {
     <div class="empty">
       <Icon name={icons.circle_check}/><p>"Nothing is waiting for a supervisor."</p>
     </div>
@@ -34,7 +35,13 @@ view CircleScreen() at "/full-circle" in Shell {
     name="raised"
     heading="Waiting for a supervisor"
     hint="To take off the desk, or send around again."
-    cards={@raised}
+    cards={@waiting}
+  />
+  <Group
+    name="finished"
+    heading="Marked finished"
+    hint="These leave the desk at the handover, unless the mark is changed."
+    cards={@raised.filter(card => card.marking.mark == :finished)}
   />
   <Group
     name="sent"
