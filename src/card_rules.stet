@@ -18,6 +18,7 @@ pub spec fn is_true(card: Card, db: State, user: User) -> Bool {
     and shows_author(card, saved, db)
     and warns_author(card, saved, user)
     and has_latest_instructions(card, saved, db)
+    and card.is_drifting == rules.is_drifting(saved)
     and card.needs_note_to_finish == rules.is_raised_or_instructed(saved)
 }
 

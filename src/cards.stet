@@ -4,7 +4,6 @@ import ../share/trails { trail_length }
 import ./access
 import ./account { name_of }
 import ./card_rules
-import ./circle
 import ./desk { Shift }
 import ./loose_end { Details, LooseEnd, Mark, Outcome, Ruling, Status, Stop }
 import ./marking { Marking }
@@ -28,7 +27,7 @@ pub data Card {
   status: Status,
   hands: Int,
   circles: Int,
-  untouched_run: Int,
+  is_drifting: Bool,
   trail: List<ShownStop>,  // the last few shifts, ending with the one that holds it
   last_word: LastWord?,    // the newest note from an earlier shift
   marking: Marking,
@@ -70,7 +69,7 @@ pub fn card(db: State, user: User, number: Int) -> Card {
     status: saved.status,
     hands: saved.hands(),
     circles: stops.count(stop => stop.came_full_circle),
-    untouched_run: circle.untouched_run(saved.earlier),
+    is_drifting: saved.is_drifting(),
     trail: recent.map(stop => shown_stop(db, user, stop, saved.author_id)),
     last_word: last_word(db, saved),
     marking: Marking(number, saved.latest),

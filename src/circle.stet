@@ -27,12 +27,3 @@ pub proof fn work_is_never_overlooked(stops: [Stop], author_id: Str, worked: Siz
   require every at in worked..stops.size { stops[at].shift.worker_id != author_id }
   claim not is_idle_lap(stops, author_id)
 }
-
-// How many of the last stops in a row were marked untouched, whoever's they were.
-pub fn untouched_run(stops: [Stop]) -> Int {
-  claim 0 <= result <= stops.size
-  claim every at in stops.size - result..stops.size { stops[at].mark == :untouched }
-  claim result == stops.size or stops[stops.size - result - 1].mark != :untouched
-
-  stops.size - 1 - (stops.find_last_where(stop => stop.mark != :untouched) else -1)
-}

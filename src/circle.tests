@@ -1,5 +1,5 @@
 import ./desk { Shift }
-import ./loose_end { Details, LooseEnd, Mark }
+import ./loose_end { Details, LooseEnd, Mark, Status }
 
 // Plays a journey such as "a- b+ c? a". Each word is a worker and their mark: - is untouched, + is
 // worked on, and anything else is none. The first worker is the author.
@@ -58,9 +58,16 @@ test "it stays raised as it's passed on, even if someone works on it" {
   expect item.stops().map(stop => stop.came_full_circle) == [false, false, true, false, false]
 }
 
-test "a run of untouched marks ends at any other mark" {
-  expect untouched_run(after("a").earlier) == 0
-  expect untouched_run(after("a- b- c- d").earlier) == 3
-  expect untouched_run(after("a- b+ c- d").earlier) == 1
-  expect untouched_run(after("a- b- c? d").earlier) == 0
+test "it's drifting once four shifts in a row have left it untouched or not marked" {
+  expect after(each("a- b- c- b", "a? b? c? b", "a- b? c- a", "a+ b- c- b- c")).is_drifting()
+  expect not after(each("a", "a- b- c", "a+ b- c- b", "a- b+ c- b", "a- b- c+ b")).is_drifting()
+}
+
+test "it isn't drifting while it's raised, once this shift has done something, or off the desk" {
+  expect not after("a- b- a- b- c- b").is_drifting()
+
+  var item = after("a- b- c- b")
+  item.latest.mark = each(Mark.untouched, Mark.worked_on, Mark.finished)
+  item.status = each(Status.circulating, Status.taken_off, Status.finished)
+  expect item.is_drifting() == (item.latest.mark == :untouched and item.status is :circulating)
 }

@@ -152,6 +152,13 @@ pub fn Model.would_circle(self, item: Item, next: Person) -> Bool {
   is_back and item.is_idle and item.turn.mark == :untouched and item.sent_in != @shift()
 }
 
+pub fn Model.is_drifting(self, item: Item) -> Bool {
+  last_four = [item.turn] + item.past.reversed()[..min(3, item.past.size)]
+  item.status is not :raised
+    and last_four.count(turn => turn.mark is none | some(:untouched)) == 4
+    and not (item.sent_in is some(shift) and shift >= @shift() - 3)
+}
+
 fn Model.pass_to(edit self, next: Person) {
   @log.push(Entry {
     from: @holder.called,

@@ -44,6 +44,8 @@ pub data Stop {
 
 pub fn Stop.was_sent_around(self) -> Bool { @ruling?.outcome == :sent_around }
 
+fn Stop.is_idle(self) -> Bool { @mark is none | some(:untouched) and not @was_sent_around() }
+
 // A loose end is raised when it comes full circle. It's still on the desk, and is still passed on.
 pub type Status = circulating | raised | finished | taken_off
 
@@ -77,6 +79,31 @@ pub fn LooseEnd.instructions(self) -> Ruling? {
 // Once it's a supervisor's business, they have to be able to see how it ended.
 pub fn LooseEnd.needs_note_to_finish(self) -> Bool {
   @status is :raised or @instructions() is not none
+}
+
+// A day's worth of shifts, before the present one.
+const drifting_after = 3
+
+// This doesn't wait for its author, who may have left.
+pub fn LooseEnd.is_drifting(self) -> Bool {
+  @status is :circulating
+    and @latest.is_idle()
+    and @earlier.size >= drifting_after
+    and @earlier[@earlier.size - drifting_after..].all(stop => stop.is_idle())
+}
+
+// Nothing that was written, worked on or given instructions within a day is called neglected. This
+// goes by the shifts' own numbers, and not by their places in the journey.
+pub proof fn recent_effort_is_respected(saved: LooseEnd) {
+  require saved.is_unbroken() and saved.is_drifting()
+
+  spec day_began = saved.latest.shift.number - 3
+  claim saved.first_shift().number <= day_began
+  claim every stop in saved.stops() {
+    if stop.mark == :worked_on or stop.ruling?.outcome == :sent_around {
+      stop.shift.number < day_began
+    }
+  }
 }
 
 pub spec fn LooseEnd.first_shift(self) -> Shift {

@@ -104,6 +104,7 @@ pub fn expect_same_board(shown: Board, model: Model, viewer: Person) {
     expect card.hands == item.hands and card.circles == item.circles and card.status == item.status
     expect card.instructions?.note == item.instructions
     expect card.would_come_full_circle == model.would_circle(item, viewer)
+    expect card.is_drifting == model.is_drifting(item)
     expect card.marking.note == item.turn.note
     expect card.last_word.map(word => (word.worker, word.note))
       == item.past.last_where(turn => turn.note != "").map(turn => (turn.worker, turn.note))

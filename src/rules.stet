@@ -182,6 +182,16 @@ pub fn is_raised_or_instructed(saved: LooseEnd) -> Bool {
   saved.status is :raised or is_sent_around(saved.latest) or saved.earlier.any(is_sent_around)
 }
 
+pub fn is_drifting(saved: LooseEnd) -> Bool {
+  stops = saved.stops()
+  saved.is_open()
+    and saved.status is not :raised
+    and stops.size >= 4
+    and every at in stops.size - 4..stops.size {
+      (stops[at].mark == :untouched or stops[at].mark is none) and not is_sent_around(stops[at])
+    }
+}
+
 fn is_sent_around(stop: Stop) -> Bool { stop.ruling?.outcome == :sent_around }
 
 pub fn past_is_fixed(before: State, after: State) -> Bool {

@@ -7,15 +7,12 @@ import ./decisions { DecisionButtons }
 import ./layout { Shell }
 import ./marks { MarkSummary }
 
-// A day's worth of shifts.
-const drifting_after = 3
-
 view CircleScreen() at "/full-circle" in Shell {
   live board = await Server.board.current()
   live cards = (@board?.cards else []).sorted_by(card => -card.hands)
   live raised = @cards.filter(card => card.status is :raised)
   live waiting = @raised.filter(card => card.marking.mark != :finished)
-  live others = @cards.filter(card => card.status is not :raised)
+  live others = @cards.filter(card => card.status is not :raised and not card.is_drifting)
 
   <title>"Full circle"</title>
   <header>
@@ -52,15 +49,9 @@ view CircleScreen() at "/full-circle" in Shell {
   <Group
     name="drifting"
     heading="Drifting"
-    hint="Not full circle, but untouched for the last {drifting_after} shifts or more."
-    cards={@others.filter(is_drifting)}
+    hint="Not full circle, but untouched or not marked in this shift and the three before it."
+    cards={@cards.filter(card => card.is_drifting)}
   />
-}
-
-fn is_drifting(card: Card) -> Bool {
-  card.instructions is none
-    and card.untouched_run >= drifting_after
-    and card.marking.mark is none | some(:untouched)
 }
 
 view Group(name: Literal, heading: Str, hint: Str, cards: [Card]) {
