@@ -143,7 +143,9 @@ pub fn loose_end_to_reword(db: State, user: User, number: Int) -> LooseEnd {
 
 pub fn decide_refusal(saved: LooseEnd, user: User, outcome: Outcome) -> Str? {
   if not is_supervisor(user) { return "Only a supervisor can decide that." }
-  if saved.status is not :raised { return "That loose end isn't waiting for a decision." }
+  if saved.status is not :raised and not saved.is_drifting() {
+    return "That loose end isn't waiting for a decision. It's neither raised nor drifting."
+  }
 
   // It's about to leave the desk, so no shift would get the instructions.
   if outcome is :sent_around and saved.latest.mark == :finished {

@@ -2,9 +2,13 @@ import test_tabs { BrowserTab, css }
 import server/scenarios { becomes_true }
 import ./account { joined }
 import ./busy_hotel { busy_hotel }
+import ./handover
+import ./loose_end { Outcome }
 import ./main { play }
 import ./people { invited }
-import ./scenes { hand_over, mark, on_desk, pass_around, write }
+import ./scenes {
+  acceptance, card_of, decision, hand_over, mark, offer, on_desk, pass_around, write,
+}
 
 with scenarios, test_tabs
 
@@ -76,6 +80,79 @@ test "a loose end whose author is away is drifting after three untouched shifts"
     hand_over(cy, bo)
     mark(bo, 2, :worked_on, "Rang the plumber")
     expect cy.open_tab("/full-circle").texts(css(".group h2, .group h4")) == ["Drifting", "Safe"]
+  })
+}
+
+test "a supervisor can take a loose end off just while it's drifting" {
+  play(() => {
+    (ann, bo, cy, (ruth, _)) =
+      (on_desk("Ann"), joined("Bo"), joined("Cy"), invited("Ruth", :supervisor))
+    write(ann, "Safe")
+    pass_around([ann, bo, cy])
+    office = ruth.open_tab("/full-circle")
+    expect listing(office) == []
+    expect ruth.send(decision(ruth, 1, :taken_off, "Mine")) fails e and e.kind is :forbidden
+
+    hand_over(cy, bo)
+    expect listing(office) == ["Drifting", "Safe"]
+    mark(bo, 1, :worked_on, "Rang the locksmith")
+    expect listing(office) == []
+    expect ruth.send(decision(ruth, 1, :taken_off, "Mine")) fails e and e.kind is :forbidden
+
+    mark(bo, 1, :untouched)
+    expect cy.send(decision(cy, 1, :taken_off, "Mine")) fails e
+      and e.message.contains("Only a supervisor")
+    offer(bo)
+    as_read = acceptance(cy)
+    expect listing(office) == ["Drifting", "Safe"]
+    office.click("Take off the desk: Safe")
+    office.type("What happens to it now?", "Engineering has it")
+    office.click("Take off the desk")
+    expect listing(office) == []
+    expect cy.send(as_read) fails e and e.message.contains("The list has changed")
+  })
+}
+
+test "a loose end that's sent around is drifting again four shifts later, with its instructions" {
+  play(() => {
+    (ann, bo, cy, (ruth, _)) =
+      (on_desk("Ann"), joined("Bo"), joined("Cy"), invited("Ruth", :supervisor))
+    write(ann, "Safe")
+    pass_around([ann, bo, cy, bo])
+    ruth.send(decision(ruth, 1, :sent_around, "Ring Keyline"))
+    office = ruth.open_tab("/full-circle")
+    for shift in 4..=7 {
+      expect listing(office) == ["Going around again", "Safe"]
+        and office.count(css(".group button")) == 0
+      for outcome in Outcome.all {
+        expect ruth.send(decision(ruth, 1, outcome, "Mine")) fails e and e.kind is :forbidden
+      }
+
+      pass_around(if shift % 2 == 0 { [bo, cy] } else { [cy, bo] })
+    }
+
+    expect listing(office) == ["Drifting", "Safe"]
+    expect office.is_visible("Instructions from Ruth: Ring Keyline")
+    office.click("Send around again: Safe")
+    office.type("What should the desk do about it?", "Today, please")
+    office.click("Send around again")
+    expect listing(office) == ["Going around again", "Safe"]
+    expect office.is_visible("Instructions from Ruth: Today, please")
+  })
+}
+
+test "a shift that didn't mark a loose end spoils its lap, but doesn't keep it from drifting" {
+  play(() => {
+    (ann, bo, cy, (ruth, _)) =
+      (on_desk("Ann"), joined("Bo"), joined("Cy"), invited("Ruth", :supervisor))
+    write(ann, "Safe")
+    hand_over(ann, bo)
+    ruth.send(Server.handover.step_in(2))
+    cy.send(acceptance(cy))
+    hand_over(cy, ann)
+    expect card_of(ann, 1).circles == 0
+    expect listing(ruth.open_tab("/full-circle")) == ["Drifting", "Safe"]
+    ruth.send(decision(ruth, 1, each(Outcome.taken_off, Outcome.sent_around), "Noted"))
   })
 }
 

@@ -101,7 +101,7 @@ pub fn Model.allows(self, person: Person, deed: Deed, screen: Model) -> Bool {
     :accept => not has_desk and screen.version == @version and is_ready
     :decide(number, outcome, _) => is_supervisor
       and @item(number) is some(item)
-      and item.status is :raised
+      and (item.status is :raised or @is_drifting(item))
       and screen.item(number)?.turn == item.turn
       and (outcome is :taken_off or item.turn.mark != :finished)
   }

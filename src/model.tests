@@ -105,6 +105,10 @@ pub fn expect_same_board(shown: Board, model: Model, viewer: Person) {
     expect card.instructions?.note == item.instructions
     expect card.would_come_full_circle == model.would_circle(item, viewer)
     expect card.is_drifting == model.is_drifting(item)
+    expect card.may_decide == Outcome.all.filter(outcome => {
+      model.allows(viewer, :decide(item.number, outcome, :safe), model)
+    })
+
     expect card.marking.note == item.turn.note
     expect card.last_word.map(word => (word.worker, word.note))
       == item.past.last_where(turn => turn.note != "").map(turn => (turn.worker, turn.note))
@@ -154,7 +158,7 @@ type Step =
   | rightly(Deed)
   | anyone(Person, Deed)
   | mark(Int, Mark, Words)
-  | decide(Outcome, Words)
+  | decide(Int, Outcome, Words)
   | mark_and_offer
   | hand_over(Offset)
   | step_in(Offset)
@@ -205,9 +209,10 @@ fn Hotel.follow(edit self, step: Step, edit as_read: Hotel) {
     :rightly(deed) => @try_deed(@model.holder, deed)
     :anyone(person, deed) => @try_deed(person, deed)
     :mark(drawn, chosen, words) => @try_deed(@model.holder, :mark(drawn, chosen, words))
-    :decide(outcome, words) => {
-      number = @model.items.first_where(item => item.status is :raised)?.number else return
-      @act(:sue, :decide(number, outcome, words))
+    :decide(drawn, outcome, words) => {
+      ready = @model.items.filter(item => item.status is :raised or @model.is_drifting(item))
+      if ready.is_empty() { return }
+      @act(:sue, :decide(ready[drawn.floor_mod(ready.size)].number, outcome, words))
     }
     :mark_and_offer => @mark_and_offer()
     :hand_over(offset) => {

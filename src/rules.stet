@@ -182,6 +182,8 @@ pub fn is_raised_or_instructed(saved: LooseEnd) -> Bool {
   saved.status is :raised or is_sent_around(saved.latest) or saved.earlier.any(is_sent_around)
 }
 
+pub fn is_raised_or_drifting(saved: LooseEnd) -> Bool { saved.status is :raised or is_drifting(saved) }
+
 pub fn is_drifting(saved: LooseEnd) -> Bool {
   stops = saved.stops()
   saved.is_open()
@@ -241,7 +243,7 @@ pub fn statuses_are_earned(before: State, after: State, tx: Tx) -> Bool {
   all_edits(before, after, (was, now) => {
     if now.status == was.status { return true }
 
-    may_decide = was.status is :raised and is_supervisor(tx)
+    may_decide = is_supervisor(tx) and is_raised_or_drifting(was)
     match now.status {
       :circulating => may_decide and is_sent_around(now.latest)
       :taken_off => may_decide and now.latest.ruling?.outcome == :taken_off
@@ -256,7 +258,7 @@ pub fn rulings_are_own(before: State, after: State, tx: Tx) -> Bool {
     if was_passed(was, now) { return now.latest.ruling is none }
 
     now.latest.ruling == was.latest.ruling
-      or (was.status is :raised
+      or (is_raised_or_drifting(was)
         and is_supervisor(tx)
         and now.latest.ruling?.supervisor_id == tx.user_id)
   })
@@ -278,14 +280,14 @@ pub fn rulings_are_carried_out(before: State, after: State, tx: Tx) -> Bool {
 }
 
 fn was_decided(was: LooseEnd, now: LooseEnd) -> Bool {
-  (was.status is :raised and now.status is :circulating | :taken_off)
+  (now.status != was.status and now.status is :circulating | :taken_off)
     or (not was_passed(was, now) and now.latest.ruling != was.latest.ruling)
 }
 
 pub fn finished_goes_no_further(before: State, after: State) -> Bool {
   all_edits(before, after, (was, now) => {
     is_finished = was.latest.mark == :finished or now.latest.mark == :finished
-    goes_around = was.status is :raised and now.status is :circulating
+    goes_around = was_decided(was, now) and now.status is :circulating
     not is_finished or not (was_passed(was, now) or goes_around)
   })
 }

@@ -217,7 +217,7 @@ pub State is saved_state.Stored {
     proved require earned
 
     own_rulings = tx.keeps_rule(
-      "only a supervisor decides on a full circle",
+      "only a supervisor decides, and only on what's raised or drifting",
       rules.rulings_are_own(before, after, tx),
     )
     proved require own_rulings

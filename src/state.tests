@@ -280,17 +280,54 @@ fn raised_sample(mark: Mark = :untouched) -> State {
   db
 }
 
-test "only a supervisor decides on a full circle" {
+const own_rulings_rule = "only a supervisor decides, and only on what's raised or drifting"
+
+test "only a supervisor decides, and only on what's raised or drifting" {
   raised = raised_sample()
   expect broken_rule(raised, "sue", db => take_off(edit db, "sue")) is none
-  expect broken_rule(raised, "sue", db => take_off(edit db, "sam"))
-    == "only a supervisor decides on a full circle"
+  expect broken_rule(raised, "sue", db => take_off(edit db, "sam")) == own_rulings_rule
 
   no_cause = "a loose end isn't raised, lowered or closed without cause"
   expect broken_rule(raised, "bo", db => take_off(edit db, "bo")) == no_cause
   expect broken_rule(sample(), "sue", db => take_off(edit db, "sue")) == no_cause
   expect broken_rule(raised, "sue", db => change(edit db, it => { it.status = :circulating }))
     == no_cause
+}
+
+// The sample's loose end, after three shifts that did nothing. Only the marks and rulings matter.
+fn drifting_sample() -> State {
+  var db = sample()
+  change(edit db, it => {
+    it.earlier = [stop(-1, "ann", :untouched), stop(0, "bo", none), stop(1, "cy", :untouched)]
+  })
+
+  db
+}
+
+test "a supervisor decides on what's drifting, unless one of its four shifts says that it isn't" {
+  (outcome, status) =
+    each((Outcome.taken_off, Status.taken_off), (Outcome.sent_around, Status.circulating))
+  var before = drifting_sample()
+  expect broken_rule(before, "sue", db => decide(edit db, "sue", outcome, status)) is none
+
+  rule = if outcome is :taken_off {
+    "a loose end isn't raised, lowered or closed without cause"
+  } else {
+    own_rulings_rule
+  }
+
+  expect broken_rule(before, "bo", db => decide(edit db, "bo", outcome, status)) == rule
+
+  sent = Ruling { supervisor_id: "sam", made: Moment.epoch(), outcome: :sent_around, note: "Ring" }
+  change(edit before, it => match each(0..5) {
+    0 => _ = it.earlier.remove(0)
+    1 => it.earlier[each(0..3)].mark = :worked_on
+    2 => it.earlier[each(0..3)].ruling = sent
+    3 => it.latest.mark = each(Mark.worked_on, Mark.finished)
+    else => it.latest.ruling = sent
+  })
+
+  expect broken_rule(before, "sue", db => decide(edit db, "sue", outcome, status)) == rule
 }
 
 test "a decision is carried out as it's made" {

@@ -1,4 +1,4 @@
-// What a supervisor does about a loose end that has come full circle.
+// What a supervisor does about a loose end that has come full circle, or is drifting.
 import calls { Seen }
 import server/backend { Tx, User }
 import ./access
@@ -20,7 +20,8 @@ export mutation decide(
   claim succeeds
     == (user.role >= Role.supervisor.rank()
       and seen.value.is_current(old db)
-      and inside((old db).loose_ends.row(seen.value.number))?.status == :raised
+      and inside((old db).loose_ends.row(seen.value.number)) is some(found)
+      and rules.is_raised_or_drifting(found)
       and (outcome == :taken_off or seen.value.mark != :finished))
   claim if succeeds {
     inside(db.loose_ends.row(seen.value.number))?.latest.ruling

@@ -1,5 +1,5 @@
 import tasks
-import server/scenarios { TestClient }
+import server/scenarios { TestClient, wait }
 import ./account { joined, signed_in }
 import ./main { play }
 import ./people { invited }
@@ -17,6 +17,14 @@ fn full_circle() -> (TestClient, TestClient, TestClient) {
   hand_over(ann, bo)
   hand_over(bo, ann)
   (ann, bo, sue)
+}
+
+// The same, but loose end 1 is drifting, since Cy wrote it and has left.
+fn drifting() -> (TestClient, TestClient, TestClient) {
+  (cy, ann, bo) = (on_desk("Cy"), joined("Ann"), joined("Bo"))
+  write(cy, "Safe")
+  pass_around([cy, ann, bo, ann])
+  (ann, bo, invited("Sue", :supervisor).0)
 }
 
 test "a loose end that's sent around carries its instructions, and can come full circle again" {
@@ -46,7 +54,7 @@ test "instructions only spare a loose end at the handover that ends their own sh
   })
 }
 
-test "only a supervisor decides, and only on what has come full circle" {
+test "only a supervisor decides, and not on what's neither raised nor drifting" {
   play(() => {
     (ann, _, sue) = full_circle()
     write(ann, "Taxi")
@@ -90,7 +98,7 @@ test "a decision is refused if the desk has said something new since the supervi
 
 test "a decision changes the list that an incoming worker has read" {
   play(() => {
-    (ann, bo, sue) = full_circle()
+    (ann, bo, sue) = if each(true, false) { full_circle() } else { drifting() }
     mark(ann, 1, :untouched)
     offer(ann)
     as_read = acceptance(bo)
@@ -101,7 +109,7 @@ test "a decision changes the list that an incoming worker has read" {
 
 test "of two supervisors who decide at once, only one does" {
   play(() => {
-    (ann, _, sue) = full_circle()
+    (ann, _, sue) = if each(true, false) { full_circle() } else { drifting() }
     supervisors = [sue, signed_in("admin")]
     choices = [decision(ann, 1, :taken_off, "Mine"), decision(ann, 1, :sent_around, "Again")]
     simulate(only: [], () => {
@@ -109,5 +117,24 @@ test "of two supervisors who decide at once, only one does" {
       expect replies.count(reply => reply.status() == 200) == 1
       expect board_of(ann).cards.is_empty() == (replies[0].status() == 200)
     })
+  })
+}
+
+test "a drifting loose end can't be both sent around and finished with no note" {
+  play(() => {
+    (ann, _, sue) = drifting()
+    finishing = Server.marking.mark(Seen.of(card_of(ann, 1).marking), :finished, "")
+    (people, moves) = ([ann, sue], [finishing, decision(sue, 1, :sent_around, "Again")])
+    late: Int? = each(none, 0, 1)
+    replies = simulate(only: [], () => tasks.map_index(2, at => {
+      if late == at { wait(1ms) }
+      people[at].post_call(moves[at])
+    }))
+
+    expect replies.all(reply => reply.status() < 500)
+    (is_finished, is_sent) = (replies[0].status() == 200, replies[1].status() == 200)
+    expect is_finished != is_sent
+    expect (card_of(ann, 1).marking.mark == :finished) == is_finished
+    expect (card_of(ann, 1).instructions is not none) == is_sent
   })
 }

@@ -1,4 +1,4 @@
-// What a supervisor has to decide, and what they may soon have to. Workers can read it too.
+// What a supervisor has to decide, what they may decide, and what they have. Workers can read it too.
 import icons { Icon }
 import ../../src/board
 import ../../src/cards { Card }

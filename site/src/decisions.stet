@@ -1,4 +1,4 @@
-// A supervisor's two answers to a full circle.
+// A supervisor's two answers to a loose end that's raised or drifting.
 import calls
 import icons { Icon }
 import widgets/dialog
