@@ -1,7 +1,7 @@
 import test_tabs { css, open_blank_tab }
 import server/scenarios { becomes_true, wait }
 import ./account { joined, sign_in_by_form }
-import ./loose_end { Details }
+import ./loose_end { Details, Mark }
 import ./main { play }
 import ./scenes { board_of, hand_over, mark, on_desk, pass_around, write }
 import ./writing
@@ -92,6 +92,26 @@ test "the list is in groups, with the urgent first, and counts each one's hands"
       == ["Full circle", "Taxi", "Passed along", "Leak", "Safe", "New this shift", "Refund"]
     expect tab.texts(css(".hands strong")) == ["3", "2", "3", "1"]
     expect tab.texts(css(".last-word")) == ["Bo: Rang the locksmith"]
+  })
+}
+
+test "the Full circle group only says what happened, since anything may have been done since" {
+  play(() => {
+    (ann, bo) = (on_desk("Ann"), joined("Bo"))
+    write(ann, "Safe")
+    mark(ann, 1, :worked_on, "Asked for a quote")
+    pass_around([ann, bo, ann])
+    is_with_author = each(false, true)
+    if not is_with_author { hand_over(ann, bo) }
+    mark(
+      if is_with_author { ann } else { bo },
+      1,
+      each(Mark.worked_on, Mark.finished, Mark.untouched),
+      "Rang them",
+    )
+
+    expect ann.open_tab("/").texts(css(".group-raised hgroup p"))
+      == ["Each came back to its author after a lap in which every other shift left it untouched."]
   })
 }
 
