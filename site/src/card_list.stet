@@ -10,7 +10,7 @@ import ./words
 import ./writing_dialogs { RewordButtons }
 
 table Group | heading: Str     | hint: Str {
-  raised    | "Full circle"    | "Back with their author with nothing done. Waiting for a supervisor."
+  raised    | "Full circle"    | "Each came back to its author after a lap in which every other shift left it untouched."
   passed    | "Passed along"   | "From earlier shifts."
   fresh     | "New this shift" | "Not handed on yet."
 }
