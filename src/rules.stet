@@ -185,13 +185,13 @@ pub fn is_raised_or_instructed(saved: LooseEnd) -> Bool {
 pub fn is_raised_or_drifting(saved: LooseEnd) -> Bool { saved.status is :raised or is_drifting(saved) }
 
 pub fn is_drifting(saved: LooseEnd) -> Bool {
-  stops = saved.stops()
-  saved.is_open()
-    and saved.status is not :raised
-    and stops.size >= 4
-    and every at in stops.size - 4..stops.size {
-      (stops[at].mark == :untouched or stops[at].mark is none) and not is_sent_around(stops[at])
-    }
+  present = saved.earlier.size
+  if not saved.is_open() or saved.status is :raised or present < 3 { return false }
+
+  every at in present - 3..=present {
+    stop = if at < present { saved.earlier[at] } else { saved.latest }
+    (stop.mark == :untouched or stop.mark is none) and not is_sent_around(stop)
+  }
 }
 
 fn is_sent_around(stop: Stop) -> Bool { stop.ruling?.outcome == :sent_around }
