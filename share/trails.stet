@@ -1,3 +1,2 @@
-// How many shifts a card's trail shows. The server sends no more, and the page leaves room for
-// them.
+// How many shifts a card's trail shows. The server sends no more, and the page has room for all.
 pub const trail_length = 7

@@ -94,7 +94,8 @@ pub fn Model.allows(self, person: Person, deed: Deed, screen: Model) -> Bool {
     :reword(number, _) | :delete(number) => has_desk and @item(number)?.hands == 1
     :mark(_, :worked_on, :nothing) => false
     :mark(number, :finished, :nothing)
-      if @item(number) is some(item) and (item.status is :raised or item.instructions is not none) => false
+      if @item(number) is some(item)
+        and (item.status is :raised or item.instructions is not none) => false
     :mark(number, _, _) => has_desk and @item(number)?.turn == screen.item(number)?.turn
     :offer(_) => has_desk and is_all_marked
     :step_in => is_supervisor and not has_desk and not is_ready

@@ -182,7 +182,9 @@ pub fn is_raised_or_instructed(saved: LooseEnd) -> Bool {
   saved.status is :raised or is_sent_around(saved.latest) or saved.earlier.any(is_sent_around)
 }
 
-pub fn is_raised_or_drifting(saved: LooseEnd) -> Bool { saved.status is :raised or is_drifting(saved) }
+pub fn is_raised_or_drifting(saved: LooseEnd) -> Bool {
+  saved.status is :raised or is_drifting(saved)
+}
 
 pub fn is_drifting(saved: LooseEnd) -> Bool {
   present = saved.earlier.size

@@ -1,4 +1,4 @@
-// What a supervisor has to decide, what they may decide, and what they have. Workers can read it too.
+// What's raised, going around again or drifting. Supervisors decide here, and workers can read it.
 import icons { Icon }
 import ../../src/board
 import ../../src/cards { Card }

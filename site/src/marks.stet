@@ -66,7 +66,11 @@ view NoteDialog(card: Card, mark: Mark, on.save: Note, on.close) {
       <h2>{card.details.title}</h2>
       <div>
         <label>
-          if needs_note(card, mark) { "What did you do?" } else { "What should the next shift know?" }
+          if needs_note(card, mark) {
+            "What did you do?"
+          } else {
+            "What should the next shift know?"
+          }
           <textarea name="note" rows="3" value={card.marking.note} autofocus></textarea>
         </label>
       </div>
