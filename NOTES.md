@@ -38,6 +38,7 @@ There are none.
 - A past shift's page and totals have only the list that was accepted. Its work on a loose end that was then taken off is in that one's journey.
 - Two people may share a name, and the board and the log don't tell them apart. A name can't be changed once its invitation has been used.
 - A note is optional for "untouched", and for "finished" if the loose end isn't raised and has no instructions.
+- Where "finished" needs a note, its button asks for one, starting from whatever this shift has already written.
 - Marks, decisions and full circles stay as they were saved, even under an earlier release's rules. So a loose end that's already marked finished with no note still leaves at the handover.
 - Marks can be changed until the handover is accepted. A finished loose end stays on the list until then, so the incoming worker sees it.
 - A raised loose end doesn't hold up a handover. It's marked and passed along like any other.

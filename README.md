@@ -3,10 +3,10 @@
 A shift handover board for a hotel's front desk, written in Stet. It counts how many hands each loose end has passed through, and notices when one comes back to its author with nothing done.
 
 - **Desk.** The worker on duty writes loose ends down, marks each one finished, worked on or untouched, and offers the list. The next worker reads it, is told of anything that changes meanwhile, and accepts it.
-- **Full circle.** A supervisor takes what has been raised off the desk, or sends it around again with instructions.
+- **Full circle.** A supervisor takes what's raised or drifting off the desk, or sends it around again with instructions.
 - **Loose ends** and **Shifts** keep the record: each journey, drawn lap by lap, and each list as it was accepted.
 
-NOTES.md has the rules, and the questions that the spec left open.
+NOTES.md has the rules.
 
 ## Starting it
 
@@ -14,7 +14,7 @@ NOTES.md has the rules, and the questions that the spec left open.
 
 Open http://127.0.0.1:8081, sign in as that admin, and invite your supervisors and workers from People. Nobody can join without an invitation. `stet run` prints the mail in place of sending it, and so does a built server with `SMTP=log`. Any admin can demote or disable another.
 
-`stet test` runs the tests, and `stet prove` the proofs. The tests and `stet run --watch` need Node 22.15 or later. Two tests of layout need Chromium, and `stet test --scripts` needs Python 3.9 or later. After changing a saved type, run `stet accept`.
+`stet test` runs the tests, and `stet prove` the proofs. The tests and `stet run --watch` need Node 22.15 or later. Two tests of layout need Chromium, and `stet test --scripts` needs Python 3.9 or later. slow/long_journeys.py takes about two minutes, so run it by hand, after `stet build`. After changing a saved type, run `stet accept`.
 
 ## What's proved, and what's only tested
 
@@ -23,23 +23,26 @@ Open http://127.0.0.1:8081, sign in as that admin, and invite your supervisors a
 - Any change to the desk or a loose end gives the list a new revision. Every handover goes through `accept`, which fails unless the caller sent the current one.
 - Each handover adds one entry to the log, with both shifts, the offer, the message and just the loose ends that were open. Nothing else adds one, and none is changed or removed.
 - Only the worker on the desk writes or marks, and "worked on" has a note. Nothing is handed on unmarked unless a supervisor has stepped in.
+- Nothing is marked finished with a blank note while it's raised or has instructions, and nor is that note then erased.
 - Every open loose end is with the shift that has the desk. One only leaves by being handed over as finished, by being taken off, or by being deleted before its first handover. Its number isn't used again.
 - A journey begins with its author, and has one stop for each shift until it leaves the desk. What has been handed on is never reworded or deleted, and nor are earlier shifts' marks and notes.
-- A loose end that's handed on comes full circle, and is raised, exactly when it's back with its author and every other shift since marked it untouched.
-- It stays raised until it's finished or a supervisor decides. A supervisor only decides on what's raised, and the decision takes effect at once. What's marked finished is neither handed on nor sent around.
+- A loose end that's handed on comes full circle, and is raised, exactly when it's back with its author, every other shift since marked it untouched, and it wasn't sent around in the shift that's ending.
+- It stays raised until it's finished or a supervisor decides. Only a supervisor takes a loose end off or sends it around, only while it's raised or drifting, and the decision takes effect at once. What's marked finished is neither handed on nor sent around.
 - Only a supervisor or an admin sets someone else's name.
 
 ### Proved of today's calls and page
 - A fair request to open the desk, write, reword, delete, mark, offer, withdraw, step in, accept or decide isn't refused, unless it would add to a full desk. Each saves what was typed, and a step-in leaves a list that can be accepted.
 - The board that the server sends has the current worker, message and revision, and one card for each open loose end.
-- A card has its loose end's words, author, status, journey and latest instructions, and says which stops were its author's. Its count of hands is the number of shifts from the one that wrote it to the one that holds it. It warns a reader just when it would come full circle if they accepted.
+- A card has its loose end's words, author, status, count of full circles and latest instructions, and the newest note from an earlier shift. Its trail is the last seven shifts and no more, and says which were its author's. It says whether the loose end is drifting, and whether finishing it needs a note. Its count of hands is the number of shifts from the one that wrote it to the one that holds it. It warns a reader just when it would come full circle if they accepted.
+- A loose end's own page is sent every shift of its journey, with each mark, note and decision.
+- Nothing is called drifting if it was written in the last three shifts, or was worked on or sent around in the last four. Those count the present shift.
 - A past shift is sent with the workers, times, message and loose ends' numbers that were logged.
 - The page only ever accepts with the revision of the list that it holds as read.
 - The changes that it finds between that list and the present one are just these: a new shift, or else the offer, the message, and each loose end that was added, edited, marked, given instructions or removed.
 
 ### Where the proofs stop
 - They take Stet's store and page runtime on trust, and say nothing of a call that panics.
-- The server can still refuse a fair request if it's short of disk or memory. The board has every open loose end's whole journey: 4 MB for ten that have had a note in each shift for a year. Somewhere between 100 and 140 MB, it can no longer be read, and so can't be handed over.
+- The server can still refuse a fair request if it's short of disk or memory. "How large the desk can grow", below, says when.
 - Revisions and loose ends' numbers are counters, so they're used again after a backup is restored. Have everyone reload the page then.
 - What's said of every loose end holds for data that this code has saved from an empty store. Data that came any other way isn't checked at the start.
 - Every handover goes through `accept` as long as `State.log_handover` is the only code in src/state.stet that writes the log. No other file can.
@@ -50,17 +53,32 @@ On every change, that a visitor or a job doesn't take the desk, and that the lis
 
 ### Only tested
 - That the page only counts a list as read when it first shows the handover, after a load or an acceptance, or when the person says that they've read the changes.
-- All that the page draws, including the figures above: its sentences, groups, order, trails and laps, and what's listed as drifting.
+- All that the page draws, including the figures above: its sentences, groups, order, trails and laps, and the red count.
+- That the desk, handover and Full circle screens don't download more as journeys lengthen. src/long_journeys.tests counts their bytes under generated rotas.
 - The marks, notes and totals shown for a past shift, and the search, with its own column of hands.
 - That visitors and former workers learn nothing, that workers see no email addresses, and accounts and roles.
-- That a full desk with 70 MB of notes can be handed over, and that a long search is answered or refused quickly. The scripts in test/ try those on the built server.
+- That a full desk with 70 MB of notes can be handed over, and that a long search is answered or refused quickly. The scripts in test/ try those on the built server, and the one in slow/ goes on to 160 MB.
 - What happens in races, crashes and lost replies. src/races.tests sets an acceptance against each other thing that can be done to the list, though in only a few orders of tasks.
 
-src/model.tests also plays generated weeks through the server, with wrong callers, stale acceptances and restarts. It compares what's allowed and refused, the board, the log and the list of all loose ends with a plain model, src/desk_model.tests.
+src/model.tests also plays generated weeks through the server, with wrong callers, stale acceptances and restarts. It compares what's allowed and refused, the board, the red count, the log, the list of all loose ends and their journeys with a plain model, src/desk_model.tests.
+
+## How large the desk can grow
+
+A handover rewrites every open loose end with its whole journey, in one request, which may use 256 MiB. So there's still a size at which the desk can't be handed over. Each shift of each open loose end takes about 320 bytes of that, plus its note and any instructions. What has left the desk doesn't count. These were measured on the built server:
+
+| The desk has | Accepting is first refused in |
+|-|-|
+| 1,000 loose ends, each with a note of 1,000 emoji in every shift | shift 62, at about 250 MB of notes (413) |
+| the same, on a server with only 1 GB of memory (`STET_MEMORY=1G`) | shift 53 (507) |
+| 1,000 loose ends with no notes | shift 836 (413) |
+
+At that rate, 20 loose ends with short notes could stay on the desk for decades. `slow/long_journeys.py 70` repeats the first measurement.
+
+The board still loads at that size, and the list can be accepted once a supervisor has taken enough off. Marking them finished doesn't help, since that handover rewrites them too. If none is raised or drifting, it takes a release that gives the handover's routes more `memory` in src/routes.stet. With no limit there, the first desk was still changing hands in shift 115, where the trial was stopped.
 
 ## Reading the code
 
-Start with src/loose_end.stet, src/circle.stet and src/desk.stet, which are plain values. src/rules.stet has the rules that src/state.stet holds every change to, src/card_rules.stet says what a card has to show, and src/access.stet says who may do what. The page starts in site/src/app.stet. src/busy_hotel.tests plays two days at a hotel, which is handy for screenshots.
+Start with src/loose_end.stet, src/circle.stet and src/desk.stet, which are plain values. src/rules.stet has the rules that src/state.stet holds every change to, src/card_rules.stet says what a card and a journey have to show, and src/access.stet says who may do what. The page starts in site/src/app.stet. src/busy_hotel.tests plays two days at a hotel, which is handy for screenshots.
 
 The page uses Stet's look, data table, dialogs, menus, toasts, tooltips, icons and relative times. The loose ends on the desk are cards and not a data table, since each has a drawing and its own buttons. It leaves out tabs, since each screen has an address, and shortcuts, since a stray key shouldn't mark a loose end. The drawings are SVG written by hand, as Stet has no part for charts.
 
