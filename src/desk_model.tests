@@ -161,6 +161,8 @@ pub fn Model.is_drifting(self, item: Item) -> Bool {
 }
 
 fn Model.pass_to(edit self, next: Person) {
+  // These are judged before the entry is logged, since that ends the shift.
+  passed = @items.map(item => @passed(item, next))
   @log.push(Entry {
     from: @holder.called,
     to: next.called,
@@ -169,7 +171,7 @@ fn Model.pass_to(edit self, next: Person) {
     lines: @items.map(item => (item.number, item.title, item.turn.mark, item.turn.note)),
   })
 
-  @items = @items.map(item => @passed(item, next))
+  @items = passed
   @holder = next
   @stage = :working
   @message = ""
