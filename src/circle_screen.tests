@@ -83,6 +83,19 @@ test "a loose end whose author is away is drifting after three untouched shifts"
   })
 }
 
+test "a drifting card says so wherever it has a supervisor's buttons" {
+  play(() => {
+    (ann, bo, cy) = (on_desk("Ann"), joined("Bo"), joined("Cy"))
+    for title in ["Safe", "Leak"] { write(ann, title) }
+    pass_around([ann, bo, cy, bo])
+    mark(bo, 2, :worked_on, "Rang the plumber")
+    office = invited("Ruth", :supervisor).0.open_tab(each("/", "/handover", "/loose-ends/1"))
+    expect office.is_visible("Take off the desk: Safe")
+    expect office.texts(css(".facts .badge")) == ["Drifting"]
+    expect office.count(css("#loose-end-2 .facts .badge")) == 0
+  })
+}
+
 test "a supervisor can take a loose end off just while it's drifting" {
   play(() => {
     (ann, bo, cy, (ruth, _)) =

@@ -71,6 +71,7 @@ pub view CardRow(card: Card, children: view()) {
 pub view Facts(card: Card) {
   <p class="facts">
     if card.details.is_urgent { <span class="badge warning">"Urgent"</span> }
+    if card.is_drifting { <span class="badge warning">"Drifting"</span> }
     if not card.details.room.is_blank() { <span class="badge">"Room {card.details.room}"</span> }
     <span>
       "{words.topic_name(card.details.topic)} · #{card.number} · {card.author}, "
