@@ -7,7 +7,7 @@ import ./handover
 import ./loose_end { Details }
 import ./main { play }
 import ./people { invited }
-import ./scenes { acceptance, decision, hand_over, on_desk, shift_now, write }
+import ./scenes { acceptance, decision, hand_over, on_desk, shift_now, titled, write }
 import ./writing
 
 with scenarios
@@ -102,8 +102,8 @@ fn set_up_users(name: Str) -> Customer {
 fn use_every_route(worker: TestClient, supervisor: TestClient, title: Str) {
   details = Details { title }
   slip = worker.send(Server.writing.add(shift_now(worker), details))
-  _ = worker.send(Server.writing.reword(slip, Edit.of(details, details)))
-  worker.send(Server.writing.delete(slip, Seen.of(details)))
+  _ = worker.send(Server.writing.reword(slip, Edit.of(titled(title), titled(title))))
+  worker.send(Server.writing.delete(slip, Seen.of(titled(title))))
 
   number = worker.send(Server.writing.add(shift_now(worker), details))
   supervisor.send(Server.handover.step_in(shift_now(worker)))

@@ -32,6 +32,7 @@ pub spec fn is_whole(journey: Journey, db: State, user: User) -> Bool {
 
 spec fn repeats_what_was_said(card: Card, saved: LooseEnd) -> Bool {
   card.details == saved.details
+    and card.times == saved.latest.times
     and card.status == saved.status
     and card.marking.number == card.number
     and card.marking.shift_number == saved.latest.shift.number

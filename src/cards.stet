@@ -8,6 +8,7 @@ import ./desk { Shift }
 import ./loose_end { Details, LooseEnd, Mark, Outcome, Ruling, Status, Stop }
 import ./marking { Marking }
 import ./state { State }
+import ./times { Times }
 
 pub data ShownShift { number: Int, worker: Text, started: Moment, is_mine: Bool }
 
@@ -22,6 +23,7 @@ pub data LastWord { worker: Text, note: Text }
 pub data Card {
   key number: Int,
   details: Details,
+  times: Times,
   author: Text,
   written: Moment,
   status: Status,
@@ -64,6 +66,7 @@ pub fn card(db: State, user: User, number: Int) -> Card {
   Card {
     number,
     details: saved.details,
+    times: saved.latest.times,
     author: name_of(db, saved.author_id),
     written: saved.written,
     status: saved.status,

@@ -2,6 +2,7 @@
 // that has held it.
 import ./circle
 import ./desk { Shift }
+import ./times { Times }
 
 // A form shows the message that follows each `where`.
 pub type Title = Text
@@ -33,13 +34,14 @@ pub type Outcome = sent_around | taken_off
 pub data Ruling { supervisor_id: Text, made: Moment, outcome: Outcome, note: Reason }
 
 // One shift's time with a loose end. It only ends with no mark if a supervisor has stepped in, or
-// has taken the loose end off the desk.
+// has taken the loose end off the desk. `times` are the loose end's, as this shift leaves them.
 pub data Stop {
   shift: Shift,
   mark: Mark? = none,
   note: Note = "",
   came_full_circle: Bool = false,
   ruling: Ruling? = none,
+  times: Times = Times {},
 }
 
 pub fn Stop.was_sent_around(self) -> Bool { @ruling?.outcome == :sent_around }
@@ -147,7 +149,8 @@ pub fn LooseEnd.handed_to(self, next: Shift) -> LooseEnd {
 
   came_full_circle = @comes_full_circle_to(next.worker_id)
   status: Status = if came_full_circle { :raised } else { @status }
-  LooseEnd { ..self, earlier: @stops(), latest: Stop { shift: next, came_full_circle }, status }
+  latest = Stop { shift: next, came_full_circle, times: @latest.times }
+  LooseEnd { ..self, earlier: @stops(), latest, status }
 }
 
 // A supervisor who has just sent a loose end around doesn't find it raised again by the next
@@ -169,7 +172,7 @@ pub spec fn LooseEnd.follows(self, was: LooseEnd, next: Shift) -> Bool {
     and self == LooseEnd {
       ..was,
       earlier: @earlier,
-      latest: Stop { shift: next, came_full_circle },
+      latest: Stop { shift: next, came_full_circle, times: was.latest.times },
       status,
     }
 }

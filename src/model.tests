@@ -12,7 +12,7 @@ import ./loose_end { Details, Mark, Outcome }
 import ./main { play }
 import ./marking
 import ./people { invited }
-import ./scenes { board_of, on_desk }
+import ./scenes { board_of, on_desk, titled, wording_on }
 import ./shift_log
 import ./supervising
 import ./writing
@@ -49,11 +49,11 @@ pub fn Hotel.send(self, person: Person, deed: Deed, screen: Board) -> Bool {
   reply = match deed {
     :write => client.post_call(Server.writing.add(shift, Details { title: about(:safe) }))
     :reword(number, words) => {
-      typed = Edit.of(card_on(screen, number).details, Details { title: about(words) })
+      typed = Edit.of(wording_on(card_on(screen, number)), titled(about(words)))
       client.post_call(Server.writing.reword(number, typed))
     }
     :delete(number) =>
-      client.post_call(Server.writing.delete(number, Seen.of(card_on(screen, number).details)))
+      client.post_call(Server.writing.delete(number, Seen.of(wording_on(card_on(screen, number)))))
     :mark(number, chosen, words) => {
       seen = Seen.of(card_on(screen, number).marking)
       client.post_call(Server.marking.mark(seen, chosen, words.typed))

@@ -8,6 +8,7 @@ import ./desk { Handover, max_loose_ends }
 import ./loose_end { LooseEnd, Stop }
 import ./roles { Role }
 import ./state { State }
+import ./times { Times }
 
 fn is_supervisor(tx: Tx) -> Bool { tx.role >= Role.supervisor.rank() }
 
@@ -150,7 +151,7 @@ fn is_fresh(written: LooseEnd, after: State) -> Bool {
   desk = after.desk else return false
   written.status is :circulating
     and written.earlier.is_empty()
-    and written.latest == Stop { shift: desk.shift }
+    and written.latest == Stop { shift: desk.shift, times: written.latest.times }
 }
 
 // `last_number` never falls, and a new loose end's number is one that it has only just reached.
@@ -298,7 +299,9 @@ pub fn finished_goes_no_further(before: State, after: State) -> Bool {
 pub fn list_is_accepted_as_it_stood(before: State, after: State) -> Bool {
   not is_handover(before, after) or all_changes(before, after, (old_row, new_row) => {
     (some(was), some(now)) = (old_row, new_row) else return false
-    now.details == was.details and not was_decided(was, now)
+    now.details == was.details
+      and now.latest.times == was.latest.times
+      and not was_decided(was, now)
   })
 }
 
@@ -327,4 +330,32 @@ pub spec fn journeys_are_unbroken(db: State) -> Bool {
   every number: Int {
     if inside(db.loose_ends.row(number)) is some(saved) { saved.is_unbroken() }
   }
+}
+
+// ## Times
+
+pub fn times_are_sensible(before: State, after: State, tx: Tx) -> Bool {
+  all_changes(before, after, (old_row, new_row) => {
+    now = new_row else return true
+    was = old_row?.latest.times else Times {}
+    now.latest.times == was or may_replace(was, now.latest.times, tx.now)
+  })
+}
+
+// This judges `Times.check_replacing`, so don't merge the two.
+pub fn may_replace(was: Times, typed: Times, now: Moment) -> Bool {
+  is_in_order = if typed.not_before is some(start) and typed.due_by is some(due) {
+    start < due
+  } else {
+    true
+  }
+
+  is_in_order
+    and (typed.not_before == was.not_before or may_be_set(typed.not_before, now))
+    and (typed.due_by == was.due_by or may_be_set(typed.due_by, now))
+}
+
+fn may_be_set(typed: Moment?, now: Moment) -> Bool {
+  time = typed else return true
+  0 < time.micros() - now.micros() <= 366 * 86_400_000_000 and time.micros() % 60_000_000 == 0
 }

@@ -8,7 +8,8 @@ import ./handover
 import ./loose_end { Details, Mark, Outcome }
 import ./marking
 import ./supervising
-import ./writing
+import ./times { Times }
+import ./writing { Wording }
 
 pub fn board_of(person: TestClient) -> Board {
   person.send(Server.board.current()) else panic("the desk hasn't been opened")
@@ -23,9 +24,13 @@ pub fn on_desk(name: Str) -> TestClient {
   worker
 }
 
-pub fn write(worker: TestClient, title: Str) {
-  _ = worker.send(Server.writing.add(shift_now(worker), Details { title }))
+pub fn write(worker: TestClient, title: Str, times: Times = Times {}) {
+  _ = worker.send(Server.writing.add(shift_now(worker), Details { title }, times))
 }
+
+pub fn titled(title: Str) -> Wording { Wording { details: Details { title } } }
+
+pub fn wording_on(card: Card) -> Wording { Wording { details: card.details, times: card.times } }
 
 pub fn card_of(person: TestClient, number: Int) -> Card {
   board_of(person).cards.first_where(card => card.number == number)

@@ -240,6 +240,12 @@ pub State is saved_state.Stored {
     )
     proved require as_it_stood
 
+    sensible_times = tx.keeps_rule(
+      "a new time is a minute in the next 366 days, and Not before is earlier than Due by",
+      rules.times_are_sensible(before, after, tx),
+    )
+    proved require sensible_times
+
     tx.guard_rule("the list doesn't grow past its limit", rules.list_is_bounded(before, after))
 
     tx.guard_rule(

@@ -2,6 +2,7 @@
 // would notice if a rule were weakened or removed.
 import ./desk { Shift, Stage }
 import ./loose_end { Details, Mark, Note, Outcome, Ruling, Status, Stop }
+import ./times { Times }
 
 fn shift(number: Int, worker_id: Str) -> Shift {
   Shift { number, worker_id, started: Moment.epoch() }
@@ -407,4 +408,30 @@ test "the list doesn't grow past 1,000 loose ends, though a longer one can be ma
   expect broken == if size < 1_000 { none } else { some("the list doesn't grow past its limit") }
   expect broken_rule(before, "bo", db => change(edit db, it => { it.latest.mark = :finished }))
     is none
+}
+
+// ## Times
+
+// Every change in these tests is made at hour 0.
+fn hour(count: Int) -> Moment { Moment.epoch() + count * 1h }
+
+fn write_with(edit db: State, times: Times) {
+  var written = written_by("bo")
+  written.latest.times = times
+  _ = db.add_loose_end(written)
+}
+
+test "a new time is a minute in the next 366 days, and Not before is earlier than Due by" {
+  widest = Times { not_before: hour(0) + 1m, due_by: hour(366 * 24) }
+  expect broken_rule(sample(), "bo", db => write_with(edit db, widest)) is none
+
+  wrong = each(hour(-1), hour(0), hour(1) + 1s, hour(366 * 24) + 1m)
+  times = each(
+    Times { not_before: wrong },
+    Times { due_by: wrong },
+    Times { not_before: hour(2), due_by: hour(each(1, 2)) },
+  )
+
+  expect broken_rule(sample(), "bo", db => write_with(edit db, times))
+    == "a new time is a minute in the next 366 days, and Not before is earlier than Due by"
 }

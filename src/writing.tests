@@ -2,7 +2,7 @@ import server/scenarios { anonymous, kill, start }
 import ./account { joined }
 import ./board
 import ./main { play }
-import ./scenes { board_of, card_of, hand_over, on_desk, write }
+import ./scenes { board_of, card_of, hand_over, on_desk, titled, write }
 
 with scenarios
 
@@ -21,7 +21,7 @@ test "a loose end is written once, even if it's sent again after the server is k
 
 test "only the worker on the desk can write, reword or delete" {
   play(() => {
-    (ann, bo, safe) = (on_desk("Ann"), joined("Bo"), Details { title: "Safe" })
+    (ann, bo, safe) = (on_desk("Ann"), joined("Bo"), titled("Safe"))
     write(ann, "Safe")
     expect not card_of(bo, 1).may_reword
     expect write(bo, "Taxi") fails e and e.kind is :forbidden
@@ -32,7 +32,7 @@ test "only the worker on the desk can write, reword or delete" {
 
 test "a deleted loose end's number isn't used again, and an old screen can't delete new words" {
   play(() => {
-    (ann, safe, taxi) = (on_desk("Ann"), Details { title: "Safe" }, Details { title: "Taxi" })
+    (ann, safe, taxi) = (on_desk("Ann"), titled("Safe"), titled("Taxi"))
     write(ann, "Safe")
     expect ann.send(Server.writing.reword(1, Edit.of(safe, taxi))) == taxi
     expect ann.send(Server.writing.delete(1, Seen.of(safe))) fails e
@@ -45,7 +45,7 @@ test "a deleted loose end's number isn't used again, and an old screen can't del
 
 test "an author can't reword or delete a loose end that has come back to them" {
   play(() => {
-    (ann, bo, safe) = (on_desk("Ann"), joined("Bo"), Details { title: "Safe" })
+    (ann, bo, safe) = (on_desk("Ann"), joined("Bo"), titled("Safe"))
     write(ann, "Safe")
     hand_over(ann, bo)
     hand_over(bo, ann)

@@ -5,6 +5,7 @@ import ../../src/cards { Card }
 import ./beads { Legend }
 import ./decisions { DecisionButtons }
 import ./marks { MarkButtons, MarkSummary }
+import ./time_parts { TimesLine }
 import ./trail { Trail }
 import ./words
 import ./writing_dialogs { RewordButtons }
@@ -54,6 +55,7 @@ pub view CardRow(card: Card, children: view()) {
     <div class="story">
       <h4><a href="/loose-ends/{card.number}">{card.details.title}</a></h4>
       <Facts card={card}/>
+      <TimesLine times={card.times}/>
       if not card.details.background.is_blank() { <p class="written">{card.details.background}</p> }
       <LastWord card={card}/>
       <Instructions card={card}/>

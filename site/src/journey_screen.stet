@@ -7,6 +7,7 @@ import ./card_list { Facts }
 import ./decisions { DecisionButtons }
 import ./laps { Laps }
 import ./layout { Shell }
+import ./time_parts { TimesLine }
 import ./words
 
 view JourneyScreen(number: Int) at "/loose-ends/{number}" in Shell {
@@ -19,6 +20,7 @@ view JourneyScreen(number: Int) at "/loose-ends/{number}" in Shell {
     <hgroup><h1 class="written">{@details.title}</h1><Facts card={@card}/></hgroup>
     <div class="row"><StatusBadge status={@card.status}/><DecisionButtons card={@card}/></div>
   </header>
+  <TimesLine times={@card.times}/>
   if not @details.background.is_blank() { <p class="written">{@details.background}</p> }
   <Figures journey={@journey}/>
   <div class="card stack"><Laps journey={@journey}/><Legend/></div>

@@ -25,7 +25,7 @@ pub fn between(was: Board, now: Board) -> List<Change> {
 fn card_changes(earlier: [Card], now: Card) -> List<Change> {
   was = earlier.first_where(it => it.number == now.number) else return [:of_card(now, :added)]
   var changes = List<Change>()
-  if now.details != was.details { changes.push(:of_card(now, :edited)) }
+  if now.details != was.details or now.times != was.times { changes.push(:of_card(now, :edited)) }
   if now.marking != was.marking { changes.push(:of_card(now, :marked)) }
   if now.instructions != was.instructions { changes.push(:of_card(now, :instructed)) }
   changes
@@ -51,7 +51,7 @@ spec fn namesake(card: Card, board: Board) -> Card? {
 spec fn differs(now: Card, earlier: Card?, how: CardChange) -> Bool {
   was = earlier else return how is :added
   match how {
-    :edited => now.details != was.details
+    :edited => now.details != was.details or now.times != was.times
     :marked => now.marking != was.marking
     :instructed => now.instructions != was.instructions
     :added | :gone => false

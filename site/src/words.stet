@@ -3,6 +3,7 @@ import locale
 import time
 import ../../src/cards { ShownStop }
 import ../../src/loose_end { Mark, Status, Topic }
+import ../../src/times { Times }
 
 pub table topic_name(topic: Topic) -> Str {
   :guest         => "Guest request"
@@ -42,6 +43,14 @@ pub fn shift_name(started: Moment) -> Text {
 }
 
 pub fn when(moment: Moment) -> Text { locale.date_time(moment, :month_and_day) }
+
+// These have their year, since they may be a whole one away.
+pub fn times(shown: Times) -> Text {
+  var parts = List<Text>()
+  if shown.not_before is some(start) { parts.push("Not before {locale.date_time(start)}") }
+  if shown.due_by is some(due) { parts.push("Due by {locale.date_time(due)}") }
+  if parts.is_empty() { "No times" } else { parts.join(" · ") }
+}
 
 // What fits under a bead.
 pub fn short_name(name: Str) -> Text {

@@ -4,26 +4,31 @@ import editing { Draft }
 import icons { Icon }
 import widgets/dialog
 import ../../src/cards { Card }
-import ../../src/loose_end { Details, Topic }
-import ../../src/writing
+import ../../src/loose_end { Topic }
+import ../../src/writing { Wording }
 import ./layout { Field }
+import ./time_parts { TimeFields }
 import ./words
 
 pub view WriteDialog(shift_number: Int, on.close) {
-  var draft = Draft<Details>.blank()
+  var draft = Draft<Wording>.blank()
+
+  fn add(typed: Wording) {
+    _ = await Server.writing.add(shift_number, typed.details, typed.times)
+  }
 
   <dialog.Dialog aria-label="Write a loose end" on.close={on.close()}>
     <form
       edits={edit @draft}
       key="new"
       on.submit={
-        _ = await Server.writing.add(shift_number, form)
+        await add(form)
         form.reset()
         on.close()
       }
     >
       <h2>"A new loose end"</h2>
-      <DetailFields details={edit @draft}/>
+      <WordingFields wording={edit @draft}/>
       <footer>
         <button type="button" on.click={on.close()}>"Cancel"</button>
         <button class="primary">"Put it on the desk"</button>
@@ -32,9 +37,11 @@ pub view WriteDialog(shift_number: Int, on.close) {
   </dialog.Dialog>
 }
 
+fn wording_of(card: Card) -> Wording { Wording { details: card.details, times: card.times } }
+
 pub view RewordButtons(card: Card) {
   live title = card.details.title
-  live decision = calls.deciding_on(card.details)
+  live decision = calls.deciding_on(wording_of(card))
   var is_rewording = false
 
   <button
@@ -69,7 +76,7 @@ pub view RewordButtons(card: Card) {
 }
 
 view RewordDialog(card: Card, on.close) {
-  var draft = Draft.of(card.details)
+  var draft = Draft.of(wording_of(card))
 
   <dialog.Dialog aria-label="Edit a loose end" on.close={on.close()}>
     <form
@@ -81,7 +88,7 @@ view RewordDialog(card: Card, on.close) {
       }
     >
       <h2>"Edit loose end #{card.number}"</h2>
-      <DetailFields details={edit @draft}/>
+      <WordingFields wording={edit @draft}/>
       <footer>
         <button type="button" on.click={on.close()}>"Cancel"</button>
         <button class="primary">"Save"</button>
@@ -90,19 +97,19 @@ view RewordDialog(card: Card, on.close) {
   </dialog.Dialog>
 }
 
-view DetailFields(edit details: Draft<Details>) {
+view WordingFields(edit wording: Draft<Wording>) {
   <Field
     label="What's left to do?"
-    value={edit @details.title}
+    value={edit @wording.details.title}
     required
     autofocus
     autocomplete="off"
   />
   <div class="side-by-side">
-    <Field label="Room, if any" value={edit @details.room} autocomplete="off"/>
+    <Field label="Room, if any" value={edit @wording.details.room} autocomplete="off"/>
     <label>
       "Topic"
-      <select value={edit @details.topic}>
+      <select value={edit @wording.details.topic}>
         for topic in Topic.all {
           <option value={topic.name}>{words.topic_name(topic)}</option>
         }
@@ -110,7 +117,10 @@ view DetailFields(edit details: Draft<Details>) {
     </label>
   </div>
   <div>
-    <label>"Background" <textarea rows="3" value={edit @details.background}></textarea></label>
+    <label>
+      "Background" <textarea rows="3" value={edit @wording.details.background}></textarea>
+    </label>
   </div>
-  <label><input type="checkbox" checked={edit @details.is_urgent}/> "It's urgent"</label>
+  <TimeFields times={edit @wording.times}/>
+  <label><input type="checkbox" checked={edit @wording.details.is_urgent}/> "It's urgent"</label>
 }

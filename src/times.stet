@@ -1,0 +1,31 @@
+// When a loose end can be started, and when it has to be done.
+import calls
+
+pub data Times { not_before: Moment? = none, due_by: Moment? = none }
+
+const max_days_ahead = 366
+
+// Refuses times that can't take the place of `was`. One that's kept may have passed. `part` is what
+// the form calls the two together, so that a message appears at its field.
+pub fn Times.check_replacing(self, was: Times, now: Moment, part: Str = "") {
+  if @not_before != was.not_before { check_new(@not_before, now, "{part}not_before") }
+  if @due_by != was.due_by { check_new(@due_by, now, "{part}due_by") }
+  if @not_before is some(start) and @due_by is some(due) and start >= due {
+    fail calls.invalid("Not before has to be earlier than Due by.", field: "{part}not_before")
+  }
+}
+
+fn check_new(typed: Moment?, now: Moment, field: Str) {
+  time = typed else return
+  if time <= now {
+    fail calls.invalid("Choose a time in the future.", field: field)
+  }
+
+  if time - now > max_days_ahead * 24h {
+    fail calls.invalid("Choose a time within {max_days_ahead} days.", field: field)
+  }
+
+  if time.round_down(1m) != time {
+    fail calls.invalid("Give the time to the minute.", field: field)
+  }
+}
