@@ -27,7 +27,7 @@ dialog { overflow-wrap: anywhere }
 .group, .cards { display: grid; gap: .65rem }
 .cards { margin: 0; padding: 0; list-style: none }
 .group > hgroup { display: flex; flex-flow: row wrap; align-items: baseline; gap: 0 .75rem }
-.group-raised > hgroup > :first-child { color: var(--destructive) }
+:is(.group-raised, .group-late) > hgroup > :first-child { color: var(--destructive) }
 
 .lobby { max-width: 28rem; padding-top: 10vh }
 .lobby > hgroup { display: grid; justify-items: center; gap: .5rem; text-align: center }

@@ -1,5 +1,5 @@
 // The desk as it is now, which is what most screens show.
-import server/backend { User }
+import server/backend { Now, User }
 import ./access
 import ./account
 import ./card_rules
@@ -24,16 +24,17 @@ pub data Board {
   may_step_in: Bool,
 }
 
-// There's no board until someone has opened the desk.
-export query current(user: User, db: State) -> Board? {
+// There's no board until someone has opened the desk. A query that takes `now` is run again every
+// two seconds for an open screen, which is how that learns that a loose end is late.
+export query current(user: User, db: State, now: Now) -> Board? {
   claim succeeds and (result is none) == (db.desk is none)
   claim if succeeds and result is some(board) { shows_desk(board, db) }
   claim if succeeds and result is some(board) and db.is_valid() {
-    shows_list(board.cards, db, user)
+    shows_list(board.cards, db, user, now)
   }
 
   desk = try access.current_desk(db, user)
-  listed = access.numbers_on(db, desk).map(number => cards.card(db, user, number))
+  listed = access.numbers_on(db, desk).map(number => cards.card(db, user, now, number))
 
   Board {
     revision: db.revision,
@@ -66,26 +67,26 @@ spec fn shows_desk(board: Board, db: State) -> Bool {
 }
 
 // Each open loose end has one card, and no other has any.
-spec fn shows_list(listed: [Card], db: State, user: User) -> Bool {
+spec fn shows_list(listed: [Card], db: State, user: User, now: Moment) -> Bool {
   (every number: Int {
     listed.any(card => card.number == number) == rules.is_open(db, number)
   })
     and (every i in 0..listed.size {
       every j in 0..i { listed[i].number != listed[j].number }
     })
-    and (every card in listed { card_rules.is_true(card, db, user) })
+    and (every card in listed { card_rules.is_true(card, db, user, now) })
 }
 
 // This also finds one that has left the desk.
-export query loose_end(user: User, db: State, number: Int) -> Journey {
-  cards.journey(db, user, number)
+export query loose_end(user: User, db: State, now: Now, number: Int) -> Journey {
+  cards.journey(db, user, now, number)
 }
 
-// The red count: what's raised, unless the desk has marked it finished.
-export query raised_count(user: User, db: State) -> Int {
+// The red count: what's raised or late, unless the desk has marked it finished.
+export query red_count(user: User, db: State, now: Now) -> Int {
   desk = access.current_desk(db, user) else return 0
   access.numbers_on(db, desk).count(number => {
     saved = access.loose_end(db, user, number)
-    saved.status is :raised and saved.latest.mark != :finished
+    saved.is_late(now) or (saved.status is :raised and saved.latest.mark != :finished)
   })
 }

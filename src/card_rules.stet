@@ -9,7 +9,7 @@ import ./loose_end { LooseEnd, Ruling, Stop }
 import ./rules
 import ./state { State }
 
-pub spec fn is_true(card: Card, db: State, user: User) -> Bool {
+pub spec fn is_true(card: Card, db: State, user: User, now: Moment) -> Bool {
   saved = rules.inside(db.loose_ends.row(card.number)) else return false
   repeats_what_was_said(card, saved)
     and counts_hands(card, saved)
@@ -19,13 +19,14 @@ pub spec fn is_true(card: Card, db: State, user: User) -> Bool {
     and warns_author(card, saved, user)
     and has_latest_instructions(card, saved, db)
     and card.is_drifting == rules.is_drifting(saved)
+    and card.is_late == rules.is_late(saved, now)
     and card.needs_note_to_finish == rules.is_raised_or_instructed(saved)
 }
 
-pub spec fn is_whole(journey: Journey, db: State, user: User) -> Bool {
+pub spec fn is_whole(journey: Journey, db: State, user: User, now: Moment) -> Bool {
   saved = rules.inside(db.loose_ends.row(journey.card.number)) else return false
   stops = saved.stops()
-  is_true(journey.card, db, user)
+  is_true(journey.card, db, user, now)
     and journey.entries.size == stops.size
     and every at in 0..stops.size { shows_entry(journey.entries[at], stops[at], saved, db) }
 }

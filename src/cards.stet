@@ -30,6 +30,7 @@ pub data Card {
   hands: Int,
   circles: Int,
   is_drifting: Bool,
+  is_late: Bool,
   trail: List<ShownStop>,  // the last few shifts, ending with the one that holds it
   last_word: LastWord?,    // the newest note from an earlier shift
   marking: Marking,
@@ -54,10 +55,10 @@ pub fn shown_shift(db: State, user: User, shift: Shift) -> ShownShift {
   }
 }
 
-pub fn card(db: State, user: User, number: Int) -> Card {
+pub fn card(db: State, user: User, now: Moment, number: Int) -> Card {
   claim succeeds == (db.loose_ends.row(number) is not none)
   claim if succeeds {
-    result.number == number and card_rules.is_true(result, db, user)
+    result.number == number and card_rules.is_true(result, db, user, now)
   }
 
   saved = access.loose_end(db, user, number)
@@ -73,6 +74,7 @@ pub fn card(db: State, user: User, number: Int) -> Card {
     hands: saved.hands(),
     circles: stops.count(stop => stop.came_full_circle),
     is_drifting: saved.is_drifting(),
+    is_late: saved.is_late(now),
     trail: recent.map(stop => shown_stop(db, user, stop, saved.author_id)),
     last_word: last_word(db, saved),
     marking: Marking(number, saved.latest),
@@ -84,10 +86,10 @@ pub fn card(db: State, user: User, number: Int) -> Card {
   }
 }
 
-pub fn journey(db: State, user: User, number: Int) -> Journey {
+pub fn journey(db: State, user: User, now: Moment, number: Int) -> Journey {
   claim succeeds == (db.loose_ends.row(number) is not none)
   claim if succeeds {
-    result.card.number == number and card_rules.is_whole(result, db, user)
+    result.card.number == number and card_rules.is_whole(result, db, user, now)
   }
 
   saved = access.loose_end(db, user, number)
@@ -97,7 +99,7 @@ pub fn journey(db: State, user: User, number: Int) -> Journey {
     ruling: stop.ruling.map(ruling => shown_ruling(db, ruling)),
   })
 
-  Journey { card: card(db, user, number), entries }
+  Journey { card: card(db, user, now, number), entries }
 }
 
 fn last_word(db: State, saved: LooseEnd) -> LastWord? {

@@ -46,6 +46,8 @@ pub data Stop {
 
 pub fn Stop.was_sent_around(self) -> Bool { @ruling?.outcome == :sent_around }
 
+pub fn Stop.is_late(self, now: Moment) -> Bool { @times.is_due(now) and @mark != :finished }
+
 fn Stop.is_idle(self) -> Bool { @mark is none | some(:untouched) and not @was_sent_around() }
 
 // A loose end is raised when it comes full circle. It's still on the desk, and is still passed on.
@@ -70,6 +72,8 @@ pub fn LooseEnd.is_open(self) -> Bool {
 pub fn LooseEnd.stops(self) -> List<Stop> { @earlier + [@latest] }
 
 pub fn LooseEnd.hands(self) -> Int { @earlier.size + 1 }
+
+pub fn LooseEnd.is_late(self, now: Moment) -> Bool { @is_open() and @latest.is_late(now) }
 
 // The latest decision to send it around, however long ago that was.
 pub fn LooseEnd.instructions(self) -> Ruling? {

@@ -120,7 +120,7 @@ pub fn expect_same_board(shown: Board, model: Model, viewer: Person) {
 
 // The red count, the log, the list of every loose end, and their journeys.
 pub fn expect_same_record(reader: TestClient, model: Model) {
-  expect reader.send(Server.board.raised_count())
+  expect reader.send(Server.board.red_count())
     == model.items.count(item => item.status is :raised and item.turn.mark != :finished)
   expect reader.send(Server.shift_log.list(Query {})).total == model.log.size
   for at, entry in model.log {

@@ -334,6 +334,14 @@ pub spec fn journeys_are_unbroken(db: State) -> Bool {
 
 // ## Times
 
+fn has_come(due_by: Moment?, time: Moment) -> Bool { due_by is some(due) and not time < due }
+
+pub fn is_late(saved: LooseEnd, time: Moment) -> Bool {
+  saved.is_open()
+    and has_come(saved.latest.times.due_by, time)
+    and saved.latest.mark is not some(:finished)
+}
+
 pub fn times_are_sensible(before: State, after: State, tx: Tx) -> Bool {
   all_changes(before, after, (old_row, new_row) => {
     now = new_row else return true

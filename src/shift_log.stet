@@ -8,9 +8,17 @@ import ./account { name_of }
 import ./desk { Handover }
 import ./loose_end { Mark }
 import ./state { State }
+import ./times { Times }
 
-// A loose end as one shift left it.
-pub data Line { key number: Int, title: Text, mark: Mark?, note: Text }
+// A loose end as one shift left it, at the moment that its list was accepted.
+pub data Line {
+  key number: Int,
+  title: Text,
+  mark: Mark?,
+  note: Text,
+  times: Times,
+  was_late: Bool,
+}
 
 pub data Summary {
   number: Int,
@@ -45,7 +53,9 @@ fn past_shift(db: State, user: User, number: Int) -> PastShift {
   handover = access.handover(db, user, number)
     else fail calls.not_found("That shift hasn't been handed over.")
   var lines = List<Line>()
-  for listed in handover.loose_ends { lines.push(line(db, user, listed, number)) }
+  for listed in handover.loose_ends {
+    lines.push(line(db, user, listed, number, handover.to.started))
+  }
 
   summary = Summary {
     number,
@@ -71,9 +81,16 @@ spec fn shows_entry(past: PastShift, entry: Handover, db: State) -> Bool {
     and past.lines.map(it => it.number) == entry.loose_ends
 }
 
-fn line(db: State, user: User, number: Int, shift_number: Int) -> Line {
+fn line(db: State, user: User, number: Int, shift_number: Int, ended: Moment) -> Line {
   saved = access.loose_end(db, user, number)
   stop = saved.earlier.first_where(it => it.shift.number == shift_number) else saved.latest
   if stop.shift.number != shift_number { panic("a logged loose end has a stop for that shift") }
-  Line { number, title: saved.details.title, mark: stop.mark, note: stop.note }
+  Line {
+    number,
+    title: saved.details.title,
+    mark: stop.mark,
+    note: stop.note,
+    times: stop.times,
+    was_late: stop.is_late(ended),
+  }
 }

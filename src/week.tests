@@ -1,6 +1,6 @@
 // A week at a hotel, for scenes in which the time matters. Ann opens the desk on Monday at 07:00.
 // Every day Bo takes it at 15:00, Cy at 23:00 and Ann at 07:00. Ruth is a supervisor.
-import test_tabs { BrowserTab, open_blank_tab }
+import test_tabs { BrowserTab, css, open_blank_tab }
 import time
 import server/scenarios { TestClient, wait }
 import ./account { joined, sign_in_by_form }
@@ -52,4 +52,16 @@ pub fn tab_in(zone: Str, name: Str, address: Str) -> BrowserTab {
   tab.visit(address)
   sign_in_by_form(tab, name, "a-password")
   tab
+}
+
+// The red count, and each group with its loose ends, on a screen that has just been opened.
+pub fn listing(reader: TestClient, address: Str) -> List<Text> {
+  texts_at(reader, address, "nav .badge, .group h2, .group h3, .group h4")
+}
+
+pub fn texts_at(reader: TestClient, address: Str, selector: Str) -> List<Text> {
+  tab = reader.open_tab(address)
+  texts = tab.texts(css(selector))
+  tab.close()
+  texts
 }

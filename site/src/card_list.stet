@@ -72,6 +72,7 @@ pub view CardRow(card: Card, children: view()) {
 
 pub view Facts(card: Card) {
   <p class="facts">
+    if card.is_late { <span class="badge danger">"Late"</span> }
     if card.details.is_urgent { <span class="badge warning">"Urgent"</span> }
     if card.is_drifting { <span class="badge warning">"Drifting"</span> }
     if not card.details.room.is_blank() { <span class="badge">"Room {card.details.room}"</span> }

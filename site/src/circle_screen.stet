@@ -1,4 +1,5 @@
-// What's raised, going around again or drifting. Supervisors decide here, and workers can read it.
+// What's late, raised, going around again or drifting. Supervisors decide here, and workers can
+// read it.
 import icons { Icon }
 import ../../src/board
 import ../../src/cards { Card }
@@ -12,7 +13,8 @@ view CircleScreen() at "/full-circle" in Shell {
   live cards = (@board?.cards else []).sorted_by(card => -card.hands)
   live raised = @cards.filter(card => card.status is :raised)
   live waiting = @raised.filter(card => card.marking.mark != :finished)
-  live others = @cards.filter(card => card.status is not :raised and not card.is_drifting)
+  live late = @cards.filter(card => card.status is not :raised and card.is_late)
+  live others = @cards.filter(card => card.status is not :raised and not card.is_late)
 
   <title>"Full circle"</title>
   <header>
@@ -23,11 +25,12 @@ view CircleScreen() at "/full-circle" in Shell {
       </p>
     </hgroup>
   </header>
-  if @waiting.is_empty() {
+  if @waiting.is_empty() and @late.is_empty() {
     <div class="empty">
       <Icon name={icons.circle_check}/><p>"Nothing is waiting for a supervisor."</p>
     </div>
   }
+  <Group name="late" heading="Late" hint="Due by now, and not marked finished." cards={@late}/>
   <Group
     name="raised"
     heading="Waiting for a supervisor"
@@ -44,13 +47,13 @@ view CircleScreen() at "/full-circle" in Shell {
     name="sent"
     heading="Going around again"
     hint="With instructions."
-    cards={@others.filter(card => card.instructions is not none)}
+    cards={@others.filter(card => card.instructions is not none and not card.is_drifting)}
   />
   <Group
     name="drifting"
     heading="Drifting"
     hint="Not full circle, but untouched or not marked in this shift and the three before it."
-    cards={@cards.filter(card => card.is_drifting)}
+    cards={@others.filter(card => card.is_drifting)}
   />
 }
 

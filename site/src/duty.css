@@ -9,6 +9,7 @@
 .holder { flex: 1 1 20rem; display: grid; gap: .35rem }
 .holder > * { margin: 0 }
 .eyebrow { color: var(--brass) }
+.late-count { padding: .3rem .85rem; border-radius: 1rem; background: var(--destructive-fill); color: var(--destructive-foreground); font-weight: 600 }
 .marked { flex: 0 1 10rem; color: inherit }
 progress { --primary: var(--brass); --ring: var(--brass); width: 100% }
 .duty > * { margin: 0 }

@@ -10,6 +10,7 @@ pub view Duty(board: Board) {
   live shift = board.shift
   live total = board.cards.size
   live marked = @total - board.unmarked
+  live late = board.cards.count(card => card.is_late)
   var is_offering = false
 
   <div class="duty dark">
@@ -22,6 +23,7 @@ pub view Duty(board: Board) {
       </h1>
       <p role="status">{situation(board)}</p>
     </div>
+    if @late > 0 { <p class="late-count">"{@late} late"</p> }
     if @total > 0 {
       <label class="marked">
         "{@marked} of {@total} marked"

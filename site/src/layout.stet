@@ -41,7 +41,7 @@ pub view Masthead(children: view()) {
 pub view Shell(children: view()) in Layout {
   live name = await Server.account.my_name()
   live is_supervisor = await Server.account.is_supervisor()
-  live raised = await Server.board.raised_count()
+  live red_count = await Server.board.red_count()
 
   task live { await Server.follow_changes() }
 
@@ -52,7 +52,7 @@ pub view Shell(children: view()) in Layout {
         <NavLink section=""><Icon name={icons.clipboard_list}/>"Desk"</NavLink>
         <NavLink section="full-circle">
           <Icon name={icons.rotate_cw}/>"Full circle"
-          if @raised > 0 { <span class="badge danger">"{@raised}"</span> }
+          if @red_count > 0 { <span class="badge danger">"{@red_count}"</span> }
         </NavLink>
         <NavLink section="loose-ends"><Icon name={icons.search}/>"Loose ends"</NavLink>
         <NavLink section="shifts"><Icon name={icons.calendar_clock}/>"Shifts"</NavLink>

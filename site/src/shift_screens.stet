@@ -4,6 +4,7 @@ import ../../src/shift_log { Line }
 import ./card_list { Message }
 import ./layout { Shell }
 import ./marks { MarkBadge }
+import ./time_parts { TimesLine }
 import ./words
 
 view ShiftLogScreen(edit page: Int = 1, edit page_size: Int = 25) at "/shifts" in Shell {
@@ -84,8 +85,10 @@ view PastLine(line: Line) {
   <li>
     <div class="written">
       <a href="/loose-ends/{line.number}">{line.title}</a>
+      <TimesLine times={line.times}/>
       if not line.note.is_blank() { <small>{line.note}</small> }
     </div>
+    if line.was_late { <span class="badge danger">"Late"</span> }
     <MarkBadge mark={line.mark}/>
   </li>
 }
