@@ -141,10 +141,18 @@ pub fn loose_end_to_reword(db: State, user: User, number: Int) -> LooseEnd {
   saved
 }
 
-pub fn decide_refusal(saved: LooseEnd, user: User, outcome: Outcome) -> Str? {
+pub fn decide_refusal(saved: LooseEnd, user: User, now: Moment, outcome: Outcome) -> Str? {
   if not is_supervisor(user) { return "Only a supervisor can decide that." }
   if saved.status is not :raised and not saved.is_drifting() {
-    return "That loose end isn't waiting for a decision. It's neither raised nor drifting."
+    if not saved.is_late(now) {
+      return "That loose end isn't waiting for a decision. It isn't raised, drifting or late."
+    }
+
+    if saved.earlier.is_empty() {
+      return "It's still its author's, until it has been handed on."
+    }
+
+    if saved.latest.was_sent_around() { return "It has already been sent around in this shift." }
   }
 
   // It's about to leave the desk, so no shift would get the instructions.
@@ -155,8 +163,14 @@ pub fn decide_refusal(saved: LooseEnd, user: User, outcome: Outcome) -> Str? {
   none
 }
 
-pub fn loose_end_to_decide(db: State, user: User, number: Int, outcome: Outcome) -> LooseEnd {
+pub fn loose_end_to_decide(
+  db: State,
+  user: User,
+  now: Moment,
+  number: Int,
+  outcome: Outcome,
+) -> LooseEnd {
   saved = loose_end(db, user, number)
-  if decide_refusal(saved, user, outcome) is some(reason) { fail calls.forbidden(reason) }
+  if decide_refusal(saved, user, now, outcome) is some(reason) { fail calls.forbidden(reason) }
   saved
 }

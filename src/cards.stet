@@ -80,9 +80,11 @@ pub fn card(db: State, user: User, now: Moment, number: Int) -> Card {
     marking: Marking(number, saved.latest),
     instructions: saved.instructions().map(ruling => shown_ruling(db, ruling)),
     would_come_full_circle: saved.is_open() and saved.comes_full_circle_to(user.id),
-    needs_note_to_finish: saved.needs_note_to_finish(),
+    needs_note_to_finish: saved.needs_note_to_finish(now),
     may_reword: access.reword_refusal(db, saved, user) is none,
-    may_decide: Outcome.all.filter(outcome => access.decide_refusal(saved, user, outcome) is none),
+    may_decide: Outcome.all.filter(
+      outcome => access.decide_refusal(saved, user, now, outcome) is none
+    ),
   }
 }
 

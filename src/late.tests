@@ -1,9 +1,9 @@
 import test_tabs { css }
 import server/scenarios { wait }
 import ./desk { Shift }
-import ./loose_end { Details, LooseEnd, Mark, Status, Stop }
+import ./loose_end { Details, LooseEnd, Mark, Outcome, Status, Stop }
 import ./main { play }
-import ./scenes { card_of, hand_over, mark, offer, pass_around, write }
+import ./scenes { card_of, decision, mark, offer, pass_around, write }
 import ./times { Times }
 import ./week { Week, at, listing, texts_at }
 
@@ -41,6 +41,10 @@ test "a missed taxi shows on open screens, and is counted once when it's raised 
     expect not office.is_visible("Nothing is waiting for a supervisor.")
 
     desk.click("Finished: Taxi for 318")
+    desk.click("Save as finished")
+    expect desk.is_visible("Say how it was finished, so a supervisor can tell.")
+    desk.type("What did you do?", "The taxi came at 5:40")
+    desk.click("Save as finished")
     expect desk.texts(signs) == []
     desk.click("Untouched: Taxi for 318")
     expect desk.texts(signs) == ["1", "1 late", "Late"]
@@ -98,5 +102,61 @@ test "a Due by that comes during a reading isn't a change, and the log says that
       "Due by Mar 8, 2027, 3:01 PM",
       "Untouched",
     ]
+  })
+}
+
+test "a note given after Due by can't be erased, but none is needed for what was finished in time" {
+  play(() => {
+    week = Week()
+    for title in ["Taxi", "Cot"] {
+      write(week.ann, title, times: Times { due_by: at(:monday, 9) })
+    }
+
+    mark(week.ann, 1, :finished)
+    week.go_to(at(:monday, 9))
+    mark(week.ann, 2, :finished, "It's in the room")
+    expect mark(week.ann, 2, :finished, " ") fails e and e.message.contains("Say how")
+    week.go_to(at(:monday, 15))
+    expect listing(week.bo, "/") == []
+  })
+}
+
+test "a supervisor decides on a late loose end once a shift, and sending it around leaves it late" {
+  play(() => {
+    week = Week()
+    (ruth, outcome) = (week.ruth, each(Outcome.taken_off, Outcome.sent_around))
+    write(week.ann, "Taxi", times: Times { due_by: at(:monday, 16) })
+    week.go_to(at(:monday, 15, minute: 30))
+    expect ruth.send(decision(ruth, 1, outcome, "Mine")) fails e and e.kind is :forbidden
+
+    week.go_to(at(:monday, 16))
+    expect week.bo.send(decision(week.bo, 1, outcome, "Mine")) fails e and e.kind is :forbidden
+    office = ruth.open_tab("/full-circle")
+    office.click("Send around again: Taxi")
+    office.type("What should the desk do about it?", "Ring City Cabs")
+    office.click("Send around again")
+    expect office.texts(css("nav .badge, .group h2, .group h4")) == ["1", "Late", "Taxi"]
+    expect not office.is_visible("Take off the desk: Taxi")
+    expect ruth.send(decision(ruth, 1, outcome, "Mine")) fails e
+      and e.message.contains("already been sent around")
+    office.close()
+
+    week.go_to(at(:monday, 23))
+    ruth.send(decision(ruth, 1, :taken_off, "The guest has left"))
+    expect listing(ruth, "/full-circle") == []
+    expect texts_at(ruth, "/loose-ends/1", ".facts .badge") == []
+  })
+}
+
+test "a supervisor can't decide on a late loose end that hasn't been handed on" {
+  play(() => {
+    week = Week()
+    write(week.ann, "Taxi", times: Times { due_by: at(:monday, 9) })
+    week.go_to(at(:monday, 10))
+    expect listing(week.ruth, "/full-circle") == ["1", "Late", "Taxi"]
+    for outcome in Outcome.all {
+      expect week.ruth.send(decision(week.ruth, 1, outcome, "Mine")) fails e
+        and e.message.contains("still its author's")
+    }
   })
 }

@@ -83,8 +83,8 @@ pub fn LooseEnd.instructions(self) -> Ruling? {
 }
 
 // Once it's a supervisor's business, they have to be able to see how it ended.
-pub fn LooseEnd.needs_note_to_finish(self) -> Bool {
-  @status is :raised or @instructions() is not none
+pub fn LooseEnd.needs_note_to_finish(self, now: Moment) -> Bool {
+  @status is :raised or @latest.times.is_due(now) or @instructions() is not none
 }
 
 // A day's worth of shifts, before the present one.

@@ -1,6 +1,6 @@
 // Saying what a shift did about a loose end.
 import calls { Seen }
-import server/backend { User }
+import server/backend { Tx, User }
 import ./access
 import ./loose_end { Mark, Note, Stop }
 import ./rules { inside }
@@ -23,11 +23,18 @@ pub spec fn Marking.is_current(self, db: State) -> Bool {
     and saved.latest.note == @note
 }
 
-export mutation mark(user: User, edit db: State, seen: Seen<Marking>, chosen: Mark, note: Note) {
+export mutation mark(
+  user: User,
+  edit db: State,
+  edit tx: Tx,
+  seen: Seen<Marking>,
+  chosen: Mark,
+  note: Note,
+) {
   claim succeeds
     == ((old db).desk?.shift.worker_id == user.id
       and seen.value.is_current(old db)
-      and (not note.is_blank() or may_go_unexplained(old db, seen.value.number, chosen)))
+      and (not note.is_blank() or may_go_unexplained(old db, seen.value.number, chosen, tx.now)))
   claim if succeeds { Marking { ..seen.value, mark: chosen, note }.is_current(db) }
 
   number = seen.value.number
@@ -39,7 +46,7 @@ export mutation mark(user: User, edit db: State, seen: Seen<Marking>, chosen: Ma
     fail calls.invalid("Say what you did, so the next shift can carry on.", field: "note")
   }
 
-  if chosen is :finished and note.is_blank() and saved.needs_note_to_finish() {
+  if chosen is :finished and note.is_blank() and saved.needs_note_to_finish(tx.now) {
     fail calls.invalid("Say how it was finished, so a supervisor can tell.", field: "note")
   }
 
@@ -48,7 +55,7 @@ export mutation mark(user: User, edit db: State, seen: Seen<Marking>, chosen: Ma
   db.put_loose_end(number, saved)
 }
 
-spec fn may_go_unexplained(db: State, number: Int, chosen: Mark) -> Bool {
+spec fn may_go_unexplained(db: State, number: Int, chosen: Mark, now: Moment) -> Bool {
   saved = inside(db.loose_ends.row(number)) else return false
-  chosen is :untouched or (chosen is :finished and not rules.is_raised_or_instructed(saved))
+  chosen is :untouched or (chosen is :finished and not rules.finishing_needs_note(saved, now))
 }

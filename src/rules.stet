@@ -169,22 +169,28 @@ pub fn work_is_explained(before: State, after: State) -> Bool {
   })
 }
 
-// A mark that an earlier release saved with no note can stay, and can be handed over.
-pub fn finishing_is_explained(before: State, after: State) -> Bool {
+// A mark that was saved with no note, before its Due by or by an earlier release, can stay, and can
+// be handed over.
+pub fn finishing_is_explained(before: State, after: State, tx: Tx) -> Bool {
   all_edits(before, after, (was, now) => {
     if now.latest.mark != :finished or not now.latest.note.is_blank() { return true }
 
     is_same = was.latest.mark == :finished and was.latest.note == now.latest.note
-    is_same or not (is_raised_or_instructed(was) or is_raised_or_instructed(now))
+    is_same or not (finishing_needs_note(was, tx.now) or finishing_needs_note(now, tx.now))
   })
 }
 
-pub fn is_raised_or_instructed(saved: LooseEnd) -> Bool {
-  saved.status is :raised or is_sent_around(saved.latest) or saved.earlier.any(is_sent_around)
+pub fn finishing_needs_note(saved: LooseEnd, time: Moment) -> Bool {
+  saved.status is :raised
+    or is_sent_around(saved.latest)
+    or saved.earlier.any(is_sent_around)
+    or has_come(saved.latest.times.due_by, time)
 }
 
-pub fn is_raised_or_drifting(saved: LooseEnd) -> Bool {
-  saved.status is :raised or is_drifting(saved)
+pub fn awaits_decision(saved: LooseEnd, time: Moment) -> Bool {
+  saved.status is :raised
+    or is_drifting(saved)
+    or (is_late(saved, time) and saved.earlier.size > 0 and not is_sent_around(saved.latest))
 }
 
 pub fn is_drifting(saved: LooseEnd) -> Bool {
@@ -246,7 +252,7 @@ pub fn statuses_are_earned(before: State, after: State, tx: Tx) -> Bool {
   all_edits(before, after, (was, now) => {
     if now.status == was.status { return true }
 
-    may_decide = is_supervisor(tx) and is_raised_or_drifting(was)
+    may_decide = is_supervisor(tx) and awaits_decision(was, tx.now)
     match now.status {
       :circulating => may_decide and is_sent_around(now.latest)
       :taken_off => may_decide and now.latest.ruling?.outcome == :taken_off
@@ -261,7 +267,7 @@ pub fn rulings_are_own(before: State, after: State, tx: Tx) -> Bool {
     if was_passed(was, now) { return now.latest.ruling is none }
 
     now.latest.ruling == was.latest.ruling
-      or (is_raised_or_drifting(was)
+      or (awaits_decision(was, tx.now)
         and is_supervisor(tx)
         and now.latest.ruling?.supervisor_id == tx.user_id)
   })

@@ -187,8 +187,8 @@ pub State is saved_state.Stored {
     proved require explained
 
     explained_finish = tx.keeps_rule(
-      "what's raised or has instructions isn't marked finished without a note",
-      rules.finishing_is_explained(before, after),
+      "what's raised, is due or has instructions isn't marked finished without a note",
+      rules.finishing_is_explained(before, after, tx),
     )
     proved require explained_finish
 
@@ -217,7 +217,7 @@ pub State is saved_state.Stored {
     proved require earned
 
     own_rulings = tx.keeps_rule(
-      "only a supervisor decides, and only on what's raised or drifting",
+      "only a supervisor decides, and only on what's raised, drifting or late",
       rules.rulings_are_own(before, after, tx),
     )
     proved require own_rulings

@@ -281,9 +281,9 @@ fn raised_sample(mark: Mark = :untouched) -> State {
   db
 }
 
-const own_rulings_rule = "only a supervisor decides, and only on what's raised or drifting"
+const own_rulings_rule = "only a supervisor decides, and only on what's raised, drifting or late"
 
-test "only a supervisor decides, and only on what's raised or drifting" {
+test "only a supervisor decides, and only on what's raised, drifting or late" {
   raised = raised_sample()
   expect broken_rule(raised, "sue", db => take_off(edit db, "sue")) is none
   expect broken_rule(raised, "sue", db => take_off(edit db, "sam")) == own_rulings_rule
@@ -369,15 +369,16 @@ fn finish(edit db: State, note: Note) {
   change(edit db, it => { it.latest = Stop { ..it.latest, mark: :finished, note } })
 }
 
-test "what's raised or has instructions isn't marked finished without a note" {
-  rule = "what's raised or has instructions isn't marked finished without a note"
+test "what's raised, is due or has instructions isn't marked finished without a note" {
+  rule = "what's raised, is due or has instructions isn't marked finished without a note"
   expect broken_rule(sample(), "bo", db => finish(edit db, "")) is none
 
   var before = sample()
   sent = Ruling { supervisor_id: "sue", made: Moment.epoch(), outcome: :sent_around, note: "Ring" }
-  change(edit before, it => match each(0..3) {
+  change(edit before, it => match each(0..4) {
     0 => it.status = :raised
     1 => it.latest.ruling = sent
+    2 => it.latest.times.due_by = hour(0)
     else => it.earlier[0].ruling = sent
   })
 
@@ -434,4 +435,22 @@ test "a new time is a minute in the next 366 days, and Not before is earlier tha
 
   expect broken_rule(sample(), "bo", db => write_with(edit db, times))
     == "a new time is a minute in the next 366 days, and Not before is earlier than Due by"
+}
+
+test "a supervisor decides on what's late, once it's handed on, unless it was just sent around" {
+  var before = sample()
+  change(edit before, it => { it.latest.times.due_by = hour(0) })
+  expect broken_rule(before, "sue", db => decide(edit db, "sue", :sent_around, :circulating))
+    is none
+
+  sent = Ruling { supervisor_id: "sam", made: hour(0), outcome: :sent_around, note: "Ring" }
+  change(edit before, it => match each(0..4) {
+    0 => it.latest.times.due_by = hour(0) + 1m
+    1 => it.latest.mark = :finished
+    2 => it.earlier.clear()
+    else => it.latest.ruling = sent
+  })
+
+  expect broken_rule(before, "sue", db => decide(edit db, "sue", :sent_around, :circulating))
+    == own_rulings_rule
 }

@@ -1,4 +1,4 @@
-// What a supervisor does about a loose end that has come full circle, or is drifting.
+// What a supervisor does about a loose end that has come full circle, is drifting or is late.
 import calls { Seen }
 import server/backend { Tx, User }
 import ./access
@@ -21,7 +21,7 @@ export mutation decide(
     == (user.role >= Role.supervisor.rank()
       and seen.value.is_current(old db)
       and inside((old db).loose_ends.row(seen.value.number)) is some(found)
-      and rules.is_raised_or_drifting(found)
+      and rules.awaits_decision(found, tx.now)
       and (outcome == :taken_off or seen.value.mark != :finished))
   claim if succeeds {
     inside(db.loose_ends.row(seen.value.number))?.latest.ruling
@@ -29,7 +29,7 @@ export mutation decide(
   }
 
   number = seen.value.number
-  var saved = access.loose_end_to_decide(db, user, number, outcome)
+  var saved = access.loose_end_to_decide(db, user, tx.now, number, outcome)
   seen.check_unchanged(Marking(number, saved.latest))
 
   spec was = saved

@@ -1,4 +1,4 @@
-// A supervisor's two answers to a loose end that's raised or drifting.
+// A supervisor's two answers to a loose end that's raised, drifting or late.
 import calls
 import icons { Icon }
 import widgets/dialog
