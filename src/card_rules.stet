@@ -20,6 +20,7 @@ pub spec fn is_true(card: Card, db: State, user: User, now: Moment) -> Bool {
     and has_latest_instructions(card, saved, db)
     and card.is_drifting == rules.is_drifting(saved)
     and card.is_late == rules.is_late(saved, now)
+    and card.is_for_later == (saved.latest.times.not_before is some(start) and now < start)
     and card.needs_note_to_finish == rules.finishing_needs_note(saved, now)
 }
 

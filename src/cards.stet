@@ -31,6 +31,7 @@ pub data Card {
   circles: Int,
   is_drifting: Bool,
   is_late: Bool,
+  is_for_later: Bool,  // its Not before hasn't come
   trail: List<ShownStop>,  // the last few shifts, ending with the one that holds it
   last_word: LastWord?,    // the newest note from an earlier shift
   marking: Marking,
@@ -75,6 +76,7 @@ pub fn card(db: State, user: User, now: Moment, number: Int) -> Card {
     circles: stops.count(stop => stop.came_full_circle),
     is_drifting: saved.is_drifting(),
     is_late: saved.is_late(now),
+    is_for_later: saved.latest.times.starts_after(now),
     trail: recent.map(stop => shown_stop(db, user, stop, saved.author_id)),
     last_word: last_word(db, saved),
     marking: Marking(number, saved.latest),
