@@ -66,6 +66,7 @@ spec fn shows_stop(shown: ShownStop, stop: Stop, saved: LooseEnd, db: State) -> 
     and shown.shift.started == stop.shift.started
     and shown.is_author == (stop.shift.worker_id == saved.author_id)
     and shown.mark == stop.mark
+    and shown.is_excused == stop.is_excused()
     and shown.came_full_circle == stop.came_full_circle
 }
 

@@ -15,7 +15,13 @@ pub data ShownShift { number: Int, worker: Text, started: Moment, is_mine: Bool 
 pub data ShownRuling { supervisor: Text, made: Moment, outcome: Outcome, note: Text }
 
 // What a drawing shows of one shift.
-pub data ShownStop { shift: ShownShift, is_author: Bool, mark: Mark?, came_full_circle: Bool }
+pub data ShownStop {
+  shift: ShownShift,
+  is_author: Bool,
+  mark: Mark?,
+  is_excused: Bool,
+  came_full_circle: Bool,
+}
 
 pub data LastWord { worker: Text, note: Text }
 
@@ -31,7 +37,7 @@ pub data Card {
   circles: Int,
   is_drifting: Bool,
   is_late: Bool,
-  is_for_later: Bool,  // its Not before hasn't come
+  is_for_later: Bool,      // its Not before hasn't come
   trail: List<ShownStop>,  // the last few shifts, ending with the one that holds it
   last_word: LastWord?,    // the newest note from an earlier shift
   marking: Marking,
@@ -116,6 +122,7 @@ fn shown_stop(db: State, user: User, stop: Stop, author_id: Str) -> ShownStop {
     shift: shown_shift(db, user, stop.shift),
     is_author: stop.shift.worker_id == author_id,
     mark: stop.mark,
+    is_excused: stop.is_excused(),
     came_full_circle: stop.came_full_circle,
   }
 }

@@ -2,7 +2,7 @@ import ./desk { Shift }
 import ./loose_end { Details, LooseEnd, Mark, Status }
 
 // Plays a journey such as "a- b+ c? a". Each word is a worker and their mark: - is untouched, + is
-// worked on, and anything else is none. The first worker is the author.
+// worked on, * is untouched but excused, and anything else is none. The first worker is the author.
 fn after(journey: Str) -> LooseEnd {
   words = journey.words().list()
   shifts = List.filled_by(words.size, i => Shift {
@@ -20,16 +20,21 @@ fn after(journey: Str) -> LooseEnd {
 
   for i in 1..words.size {
     item.latest.mark = mark_for(words[i - 1][1..])
+
+    // Each shift starts at the epoch, and a Not before at that very moment isn't an excuse.
+    item.latest.times.not_before = Moment.epoch()
+      + if words[i - 1].ends_with("*") { 1m } else { 0m }
     item = item.handed_to(shifts[i])
+    item.latest.times.not_before = none
   }
 
   item
 }
 
 table mark_for(sign: Str) -> Mark? {
-  "-"  => :untouched
-  "+"  => :worked_on
-  else => none
+  "-" or "*" => :untouched
+  "+"        => :worked_on
+  else       => none
 }
 
 test "a loose end comes full circle if every other shift left it untouched" {
@@ -70,4 +75,18 @@ test "it isn't drifting while it's raised, once this shift has done something, o
   item.latest.mark = each(Mark.untouched, Mark.worked_on, Mark.finished)
   item.status = each(Status.circulating, Status.taken_off, Status.finished)
   expect item.is_drifting() == (item.latest.mark == :untouched and item.status is :circulating)
+}
+
+test "an excused shift breaks the circle, unless it's the author's or is in an earlier lap" {
+  expect after(each("a- b* c- a", "a- b- c* a")).status is :circulating
+  expect after(each("a* b- c- a", "a* b* a* b- a")).status is :raised
+}
+
+test "it isn't drifting if any of the four shifts is excused, even its author's" {
+  expect not after(each("a* b- c- b", "a- b* c- b", "a- b- c* b")).is_drifting()
+
+  var item = after("a* b- c- b- c")
+  expect item.is_drifting()
+  item.latest.times.not_before = Moment.epoch() + 1m
+  expect not item.is_drifting()
 }

@@ -48,7 +48,17 @@ pub fn Stop.was_sent_around(self) -> Bool { @ruling?.outcome == :sent_around }
 
 pub fn Stop.is_late(self, now: Moment) -> Bool { @times.is_due(now) and @mark != :finished }
 
-fn Stop.is_idle(self) -> Bool { @mark is none | some(:untouched) and not @was_sent_around() }
+// A shift that began before it could be started isn't to blame for leaving it.
+pub fn Stop.is_excused(self) -> Bool {
+  // The rules and the code both call this, so only this claim would notice a mistake in it.
+  claim result == (@times.not_before is some(start) and @shift.started < start)
+
+  @times.starts_after(@shift.started)
+}
+
+fn Stop.is_idle(self) -> Bool {
+  @mark is none | some(:untouched) and not @was_sent_around() and not @is_excused()
+}
 
 // A loose end is raised when it comes full circle. It's still on the desk, and is still passed on.
 pub type Status = circulating | raised | finished | taken_off
@@ -98,15 +108,15 @@ pub fn LooseEnd.is_drifting(self) -> Bool {
     and @earlier[@earlier.size - drifting_after..].all(stop => stop.is_idle())
 }
 
-// Nothing that was written, worked on or given instructions within a day is called neglected. This
-// goes by the shifts' own numbers, and not by their places in the journey.
+// Nothing that was written, worked on, given instructions or excused within a day is called
+// neglected. This goes by the shifts' own numbers, and not by their places in the journey.
 pub proof fn recent_effort_is_respected(saved: LooseEnd) {
   require saved.is_unbroken() and saved.is_drifting()
 
   spec day_began = saved.latest.shift.number - 3
   claim saved.first_shift().number <= day_began
   claim every stop in saved.stops() {
-    if stop.mark == :worked_on or stop.ruling?.outcome == :sent_around {
+    if stop.mark == :worked_on or stop.ruling?.outcome == :sent_around or stop.is_excused() {
       stop.shift.number < day_began
     }
   }
@@ -162,6 +172,13 @@ pub fn LooseEnd.handed_to(self, next: Shift) -> LooseEnd {
 pub proof fn instructions_get_a_chance(sent: LooseEnd, next: Shift) {
   require sent.status is :circulating and sent.latest.ruling?.outcome == :sent_around
   claim sent.handed_to(next).status is not :raised
+}
+
+// Nobody is blamed for leaving what can't be started yet, whatever its journey has been.
+pub proof fn waiting_is_not_neglect(waiting: LooseEnd, next: Shift) {
+  require waiting.status is :circulating and waiting.latest.shift.started <= next.started
+  require waiting.latest.times.not_before is some(start) and next.started < start
+  claim not waiting.is_drifting() and waiting.handed_to(next).status is not :raised
 }
 
 // Whether this is what a handover to `next` should make of `was`.

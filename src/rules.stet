@@ -199,7 +199,9 @@ pub fn is_drifting(saved: LooseEnd) -> Bool {
 
   every at in present - 3..=present {
     stop = if at < present { saved.earlier[at] } else { saved.latest }
-    (stop.mark == :untouched or stop.mark is none) and not is_sent_around(stop)
+    (stop.mark == :untouched or stop.mark is none)
+      and not is_sent_around(stop)
+      and not stop.is_excused()
   }
 }
 

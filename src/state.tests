@@ -252,6 +252,10 @@ test "a handover leaves nothing with the outgoing shift" {
 test "a loose end comes full circle just when it's back untouched, and wasn't just sent around" {
   var before = sample(stage: :offered, mark: each(Mark.untouched, Mark.worked_on))
   if each(false, true) { decide(edit before, "sue", :sent_around, :circulating) }
+  if each(false, true) {
+    change(edit before, it => { it.latest.times.not_before = hour(1) })
+  }
+
   incoming = each("ann", "cy")
   expect broken_rule(before, incoming, db => give_desk(edit db, incoming)) is none
 
@@ -320,11 +324,13 @@ test "a supervisor decides on what's drifting, unless one of its four shifts say
   expect broken_rule(before, "bo", db => decide(edit db, "bo", outcome, status)) == rule
 
   sent = Ruling { supervisor_id: "sam", made: Moment.epoch(), outcome: :sent_around, note: "Ring" }
-  change(edit before, it => match each(0..5) {
+  change(edit before, it => match each(0..7) {
     0 => _ = it.earlier.remove(0)
     1 => it.earlier[each(0..3)].mark = :worked_on
     2 => it.earlier[each(0..3)].ruling = sent
     3 => it.latest.mark = each(Mark.worked_on, Mark.finished)
+    4 => it.earlier[each(0..3)].times.not_before = hour(1)
+    5 => it.latest.times.not_before = hour(1)
     else => it.latest.ruling = sent
   })
 

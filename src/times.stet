@@ -3,7 +3,9 @@ import calls
 
 pub data Times { not_before: Moment? = none, due_by: Moment? = none }
 
-pub fn Times.starts_after(self, time: Moment) -> Bool { @not_before is some(start) and start > time }
+pub fn Times.starts_after(self, time: Moment) -> Bool {
+  @not_before is some(start) and start > time
+}
 
 pub fn Times.is_due(self, now: Moment) -> Bool { @due_by is some(due) and due <= now }
 

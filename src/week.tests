@@ -4,6 +4,7 @@ import test_tabs { BrowserTab, css, open_blank_tab }
 import time
 import server/scenarios { TestClient, wait }
 import ./account { joined, sign_in_by_form }
+import ./board
 import ./handover
 import ./people { invited }
 import ./scenes { hand_over, shift_now }
@@ -64,4 +65,10 @@ pub fn texts_at(reader: TestClient, address: Str, selector: Str) -> List<Text> {
   texts = tab.texts(css(selector))
   tab.close()
   texts
+}
+
+// The numbers of the shifts that a loose end's journey shows as excused.
+pub fn excused_shifts(reader: TestClient, number: Int) -> List<Int> {
+  entries = reader.send(Server.board.loose_end(number)).entries
+  entries.filter(it => it.stop.is_excused).map(it => it.stop.shift.number)
 }

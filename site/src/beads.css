@@ -5,6 +5,8 @@ path { fill: none; stroke: var(--card); stroke-width: 2; stroke-linecap: round; 
 .untouched circle { fill: var(--accent); stroke: var(--input) }
 .untouched path { stroke: var(--muted-foreground) }
 .unmarked circle { fill: var(--card); stroke: var(--input); stroke-dasharray: 3.1 3.1 }
+.excused circle { fill: var(--card); stroke: var(--foreground) }
+.excused path { stroke: var(--foreground) }
 .author { fill: var(--card); stroke: var(--brass) }
 .author.returned { stroke: var(--destructive); stroke-width: 3 }
 

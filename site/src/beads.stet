@@ -10,7 +10,12 @@ pub view Bead(stop: ShownStop) {
       <circle class="author" class.returned={stop.came_full_circle} r="14"/>
     }
     <Face mark={stop.mark}/>
+    if stop.is_excused { <g transform="translate(10 -10) scale(.6)"><ClockFace/></g> }
   </g>
+}
+
+view ClockFace() {
+  <g class="excused"><circle r="10"/><path d="M 0 -5.5 v 5.5 h 4.5"/></g>
 }
 
 view Face(mark: Mark?) {
@@ -30,6 +35,7 @@ pub view Legend() {
       <Sample label={words.mark_name(mark)}><Face mark={mark}/></Sample>
     }
     <Sample label={words.mark_name(none)}><Face mark={none}/></Sample>
+    <Sample label="Excused"><ClockFace/></Sample>
     <Sample label="Its author"><circle class="author" r="11"/></Sample>
     <Sample label="Came full circle"><circle class="author returned" r="11"/></Sample>
   </ul>

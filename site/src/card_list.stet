@@ -25,7 +25,9 @@ fn group_of(card: Card) -> Group {
 // The board has the oldest first, and a sort keeps that order in a tie.
 fn members_of(group: Group, cards: [Card]) -> List<Card> {
   members = cards.filter(card => group_of(card) == group)
-  if group is :later { return members.sorted_by(card => soonest_first(card.times.not_before)) }
+  if group is :later {
+    return members.sorted_by(card => soonest_first(card.times.not_before))
+  }
 
   members.sorted_by(card => (not card.details.is_urgent, soonest_first(card.times.due_by)))
 }

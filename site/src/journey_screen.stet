@@ -69,6 +69,9 @@ view Entry(entry: JourneyEntry, is_held: Bool) {
       if stop.came_full_circle {
         <p class="danger">"It came full circle as this shift began."</p>
       }
+      if stop.is_excused {
+        <p class="excuse muted">"Excused: this shift began earlier than its Not before."</p>
+      }
       if not note.is_blank() { <p class="written">{note}</p> }
       if ruling is some(decided) { <Decision ruling={decided}/> }
     </div>

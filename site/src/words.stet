@@ -63,7 +63,8 @@ pub fn journey(stops: [ShownStop]) -> Text {
   stops
     .map(stop => {
       circle = if stop.came_full_circle { "full circle, " } else { "" }
-      "{stop.shift.worker}: {circle}{mark_name(stop.mark).lower_ascii()}."
+      excuse = if stop.is_excused { "excused, " } else { "" }
+      "{stop.shift.worker}: {circle}{excuse}{mark_name(stop.mark).lower_ascii()}."
     })
     .join(" ")
 }
