@@ -10,6 +10,7 @@ import ./loose_end { LooseEnd, Outcome }
 import ./roles { Role }
 import ./rules { inside }
 import ./state { State }
+import ./times { max_changes_per_shift }
 
 // ## The desk
 
@@ -119,12 +120,12 @@ pub fn is_all_marked(db: State, user: User, desk: Desk) -> Bool {
 pub fn loose_end_to_mark(db: State, user: User, number: Int) -> LooseEnd {
   saved = loose_end(db, user, number)
   if not has_desk(db, user) { fail calls.forbidden(not_on_desk) }
-  if not saved.is_open() {
-    fail calls.invalid("That loose end is no longer on the desk.")
-  }
-
+  if not saved.is_open() { fail calls.invalid(off_the_desk) }
   saved
 }
+
+const off_the_desk = "That loose end is no longer on the desk."
+const not_handed_on = "It's still its author's, until it has been handed on."
 
 pub fn reword_refusal(db: State, saved: LooseEnd, user: User) -> Str? {
   if not saved.is_open() or not saved.earlier.is_empty() {
@@ -148,9 +149,7 @@ pub fn decide_refusal(saved: LooseEnd, user: User, now: Moment, outcome: Outcome
       return "That loose end isn't waiting for a decision. It isn't raised, drifting or late."
     }
 
-    if saved.earlier.is_empty() {
-      return "It's still its author's, until it has been handed on."
-    }
+    if saved.earlier.is_empty() { return not_handed_on }
 
     if saved.latest.was_sent_around() { return "It has already been sent around in this shift." }
   }
@@ -172,5 +171,35 @@ pub fn loose_end_to_decide(
 ) -> LooseEnd {
   saved = loose_end(db, user, number)
   if decide_refusal(saved, user, now, outcome) is some(reason) { fail calls.forbidden(reason) }
+  saved
+}
+
+pub fn retime_refusal(db: State, saved: LooseEnd, user: User, now: Moment) -> Str? {
+  if not saved.is_open() { return off_the_desk }
+  if saved.earlier.is_empty() { return not_handed_on }
+  if not is_supervisor(user) {
+    if not has_desk(db, user) {
+      return "Only the worker who has the desk, or a supervisor, can change its times."
+    }
+
+    if saved.status is :raised {
+      return "It has come full circle, so only a supervisor can change its times."
+    }
+
+    if saved.latest.times.is_due(now) {
+      return "Its Due by has come, so only a supervisor can change its times."
+    }
+  }
+
+  if saved.changes_this_shift() >= max_changes_per_shift {
+    return "Its times have been changed as often as they can be in one shift."
+  }
+
+  none
+}
+
+pub fn loose_end_to_retime(db: State, user: User, now: Moment, number: Int) -> LooseEnd {
+  saved = loose_end(db, user, number)
+  if retime_refusal(db, saved, user, now) is some(reason) { fail calls.forbidden(reason) }
   saved
 }

@@ -7,7 +7,8 @@ import ./handover
 import ./loose_end { Details }
 import ./main { play }
 import ./people { invited }
-import ./scenes { acceptance, decision, hand_over, on_desk, shift_now, titled, write }
+import ./scenes { acceptance, decision, hand_over, on_desk, retime, shift_now, titled, write }
+import ./times { Times }
 import ./writing
 
 with scenarios
@@ -110,5 +111,6 @@ fn use_every_route(worker: TestClient, supervisor: TestClient, title: Str) {
   worker.send(Server.handover.withdraw(shift_now(worker)))
   hand_over(worker, supervisor)
   hand_over(supervisor, worker)
+  retime(supervisor, number, Times { due_by: Clock.now().round_down(24h) + 240h }, reason: title)
   supervisor.send(decision(supervisor, number, :taken_off, title))
 }

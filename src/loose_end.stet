@@ -2,7 +2,7 @@
 // that has held it.
 import ./circle
 import ./desk { Shift }
-import ./times { Times }
+import ./times { TimeChange, Times }
 
 // A form shows the message that follows each `where`.
 pub type Title = Text
@@ -70,6 +70,7 @@ pub data LooseEnd {
   earlier: List<Stop> = [],  // the shifts that have handed it on, in order
   latest: Stop,              // the shift that holds it, or in which it left the desk
   status: Status = :circulating,
+  time_changes: List<TimeChange> = [],  // oldest first
 }
 
 pub fn LooseEnd.is_open(self) -> Bool {
@@ -84,6 +85,10 @@ pub fn LooseEnd.stops(self) -> List<Stop> { @earlier + [@latest] }
 pub fn LooseEnd.hands(self) -> Int { @earlier.size + 1 }
 
 pub fn LooseEnd.is_late(self, now: Moment) -> Bool { @is_open() and @latest.is_late(now) }
+
+pub fn LooseEnd.changes_this_shift(self) -> Int {
+  @time_changes.count(change => change.shift_number == @latest.shift.number)
+}
 
 // The latest decision to send it around, however long ago that was.
 pub fn LooseEnd.instructions(self) -> Ruling? {

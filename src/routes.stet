@@ -9,6 +9,7 @@ import ./handover
 import ./marking
 import ./people
 import ./reset
+import ./retiming
 import ./shift_log
 import ./state { database }
 import ./supervising
@@ -30,6 +31,7 @@ pub fn add(edit router: backend.Router) {
   marking.add_routes(edit router)
   people.add_routes(edit router)
   reset.add_routes(edit router)
+  retiming.add_routes(edit router)
   shift_log.add_routes(edit router)
   supervising.add_routes(edit router)
   writing.add_routes(edit router)

@@ -375,3 +375,49 @@ fn may_be_set(typed: Moment?, now: Moment) -> Bool {
   time = typed else return true
   0 < time.micros() - now.micros() <= 366 * 86_400_000_000 and time.micros() % 60_000_000 == 0
 }
+
+// Times only change by their author's edit before the first handover, or with a true record. No
+// other record is ever added, and none is changed or removed.
+pub fn time_changes_are_recorded(before: State, after: State, tx: Tx) -> Bool {
+  all_changes(before, after, (old_row, new_row) => {
+    now = new_row else return true
+    was = old_row else return now.time_changes.is_empty()
+    if now.latest.times == was.latest.times or now.earlier.is_empty() {
+      return now.time_changes == was.time_changes
+    }
+
+    record = now.time_changes.last() else return false
+    now.time_changes == was.time_changes + [record]
+      and record.shift_number == now.latest.shift.number
+      and record.changer_id == tx.user_id
+      and record.made == tx.now
+      and record.from == was.latest.times
+      and record.to == now.latest.times
+  })
+}
+
+pub fn time_changes_are_allowed(before: State, after: State, tx: Tx) -> Bool {
+  has_desk = before.desk?.shift.worker_id == tx.user_id
+  all_edits(before, after, (was, now) => {
+    if now.latest.times == was.latest.times { return true }
+    if now.earlier.is_empty() { return has_desk }
+
+    (is_supervisor(tx) or (has_desk and not is_raised_or_due(was, tx.now)))
+      and changes_in_shift(was) < 10
+  })
+}
+
+pub fn is_raised_or_due(saved: LooseEnd, time: Moment) -> Bool {
+  saved.status is :raised or has_come(saved.latest.times.due_by, time)
+}
+
+pub fn changes_in_shift(saved: LooseEnd) -> Int {
+  saved.time_changes.count(record => record.shift_number == saved.latest.shift.number)
+}
+
+pub fn time_changes_stand_alone(before: State, after: State) -> Bool {
+  all_edits(before, after, (was, now) => {
+    now.latest.times == was.latest.times
+      or (now.status == was.status and now.latest == Stop { ..was.latest, times: now.latest.times })
+  })
+}

@@ -7,6 +7,7 @@ import ./cards { Card }
 import ./handover
 import ./loose_end { Details, Mark, Outcome }
 import ./marking
+import ./retiming
 import ./supervising
 import ./times { Times }
 import ./writing { Wording }
@@ -70,4 +71,10 @@ pub fn pass_around(workers: [TestClient]) {
 // The call that decides on a loose end as it is now, which can be sent later.
 pub fn decision(reader: TestClient, number: Int, outcome: Outcome, note: Str) -> ExportCall<()> {
   Server.supervising.decide(Seen.of(card_of(reader, number).marking), outcome, note)
+}
+
+pub fn retime(person: TestClient, number: Int, to: Times, reason: Str = "The guest rang") {
+  _ = person.send(
+    Server.retiming.change(number, Edit.of(card_of(person, number).times, to), reason)
+  )
 }

@@ -246,6 +246,24 @@ pub State is saved_state.Stored {
     )
     proved require sensible_times
 
+    recorded = tx.keeps_rule(
+      "each change to the times of what has been handed on has a true and lasting record",
+      rules.time_changes_are_recorded(before, after, tx),
+    )
+    proved require recorded
+
+    allowed = tx.keeps_rule(
+      "times are only changed by those who may, and at most ten times in a shift",
+      rules.time_changes_are_allowed(before, after, tx),
+    )
+    proved require allowed
+
+    alone = tx.keeps_rule(
+      "a change of times isn't a mark, a decision or a handover",
+      rules.time_changes_stand_alone(before, after),
+    )
+    proved require alone
+
     tx.guard_rule("the list doesn't grow past its limit", rules.list_is_bounded(before, after))
 
     tx.guard_rule(

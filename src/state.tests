@@ -2,7 +2,7 @@
 // would notice if a rule were weakened or removed.
 import ./desk { Shift, Stage }
 import ./loose_end { Details, Mark, Note, Outcome, Ruling, Status, Stop }
-import ./times { Times }
+import ./times { TimeChange, Times }
 
 fn shift(number: Int, worker_id: Str) -> Shift {
   Shift { number, worker_id, started: Moment.epoch() }
@@ -459,4 +459,94 @@ test "a supervisor decides on what's late, once it's handed on, unless it was ju
 
   expect broken_rule(before, "sue", db => decide(edit db, "sue", :sent_around, :circulating))
     == own_rulings_rule
+}
+
+fn retime(edit db: State, changer_id: Str, to: Times) {
+  change(edit db, it => {
+    from = it.latest.times
+    it.time_changes.push(TimeChange {
+      shift_number: 2,
+      changer_id,
+      made: hour(0),
+      from,
+      to,
+      reason: "They rang",
+    })
+
+    it.latest.times = to
+  })
+}
+
+fn due_at(count: Int) -> Times { Times { due_by: hour(count) } }
+
+const recorded_rule =
+  "each change to the times of what has been handed on has a true and lasting record"
+
+test "each change to the times of what has been handed on has a true record" {
+  expect broken_rule(sample(), "bo", db => retime(edit db, "bo", due_at(1))) is none
+  expect broken_rule(sample(), "bo", db => {
+    retime(edit db, "bo", due_at(1))
+    change(edit db, it => match each(0..7) {
+      0 => it.time_changes.clear()
+      1 => it.time_changes[0].changer_id = "sue"
+      2 => it.time_changes[0].made = hour(-1)
+      3 => it.time_changes[0].shift_number = 1
+      4 => it.time_changes[0].from = due_at(2)
+      5 => it.time_changes[0].to = due_at(2)
+      else => it.latest.times = Times {}
+    })
+  }) == recorded_rule
+}
+
+test "the record of a change of times lasts" {
+  var before = sample()
+  retime(edit before, "bo", due_at(1))
+  expect broken_rule(before, "sue", db => {
+    change(edit db, it => if each(true, false) {
+      it.time_changes.clear()
+    } else {
+      it.time_changes[0].reason = "No"
+    })
+
+    if each(false, true) { retime(edit db, "sue", due_at(2)) }
+  }) == recorded_rule
+}
+
+const allowed_rule = "times are only changed by those who may, and at most ten times in a shift"
+
+test "only a supervisor changes the times of what's raised or due, even if it's marked finished" {
+  expect broken_rule(sample(), "cy", db => retime(edit db, "cy", due_at(1))) == allowed_rule
+
+  var before = sample(mark: each(Mark.untouched, Mark.finished))
+  change(edit before, it => if each(true, false) {
+    it.status = :raised
+  } else {
+    it.latest.times = due_at(0)
+  })
+
+  expect broken_rule(before, "sue", db => retime(edit db, "sue", due_at(1))) is none
+  expect broken_rule(before, "bo", db => retime(edit db, "bo", due_at(1))) == allowed_rule
+}
+
+test "not even a supervisor edits the times of what hasn't been handed on" {
+  var before = sample()
+  before.put_loose_end(1, written_by("bo"))
+  editor = each("bo", "sue")
+  expect broken_rule(before, editor, db => change(edit db, it => { it.latest.times = due_at(1) }))
+    == if editor == "bo" { none } else { some(allowed_rule) }
+}
+
+test "a loose end's times are changed at most ten times in a shift" {
+  var before = sample()
+  for count in 1..=9 { retime(edit before, "bo", due_at(count)) }
+  expect broken_rule(before, "sue", db => retime(edit db, "sue", due_at(10))) is none
+  retime(edit before, "sue", due_at(10))
+  expect broken_rule(before, "sue", db => retime(edit db, "sue", due_at(11))) == allowed_rule
+}
+
+test "a change of times isn't a mark, a decision or a handover" {
+  expect broken_rule(sample(), "bo", db => {
+    retime(edit db, "bo", due_at(1))
+    work_on(edit db, "Moved it")
+  }) == "a change of times isn't a mark, a decision or a handover"
 }

@@ -9,6 +9,22 @@ pub fn Times.starts_after(self, time: Moment) -> Bool {
 
 pub fn Times.is_due(self, now: Moment) -> Bool { @due_by is some(due) and due <= now }
 
+// A form shows the message that follows the `where`.
+pub type ChangeReason = Text
+  where not it.is_blank() and it.char_count() <= 200, "Give a reason, in up to 200 characters."
+
+// The record of a change to the times of a loose end that had been handed on.
+pub data TimeChange {
+  shift_number: Int,
+  changer_id: Text,
+  made: Moment,
+  from: Times,
+  to: Times,
+  reason: ChangeReason,
+}
+
+pub const max_changes_per_shift = 10
+
 const max_days_ahead = 366
 
 // Refuses times that can't take the place of `was`. One that's kept may have passed. `part` is what
