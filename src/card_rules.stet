@@ -2,12 +2,13 @@
 // `cards.card` and `cards.journey`, so don't merge them with those.
 import server/backend { User }
 import ./account { name_of }
-import ./cards { Card, Journey, JourneyEntry, LastWord, ShownRuling, ShownStop }
+import ./cards { Card, Journey, JourneyEntry, LastWord, ShownRuling, ShownStop, ShownTimeChange }
 import ./circle
 import ./desk { Shift }
 import ./loose_end { LooseEnd, Ruling, Stop }
 import ./rules
 import ./state { State }
+import ./times { TimeChange }
 
 pub spec fn is_true(card: Card, db: State, user: User, now: Moment) -> Bool {
   saved = rules.inside(db.loose_ends.row(card.number)) else return false
@@ -18,6 +19,7 @@ pub spec fn is_true(card: Card, db: State, user: User, now: Moment) -> Bool {
     and shows_author(card, saved, db)
     and warns_author(card, saved, user)
     and has_latest_instructions(card, saved, db)
+    and shows_time_change(card.last_time_change, saved.time_changes.last(), db)
     and card.is_drifting == rules.is_drifting(saved)
     and card.is_late == rules.is_late(saved, now)
     and card.is_for_later == (saved.latest.times.not_before is some(start) and now < start)
@@ -29,7 +31,11 @@ pub spec fn is_whole(journey: Journey, db: State, user: User, now: Moment) -> Bo
   stops = saved.stops()
   is_true(journey.card, db, user, now)
     and journey.entries.size == stops.size
-    and every at in 0..stops.size { shows_entry(journey.entries[at], stops[at], saved, db) }
+    and (every at in 0..stops.size { shows_entry(journey.entries[at], stops[at], saved, db) })
+    and journey.time_changes.size == saved.time_changes.size
+    and every at, change in saved.time_changes {
+      shows_time_change(journey.time_changes[at], change, db)
+    }
 }
 
 spec fn repeats_what_was_said(card: Card, saved: LooseEnd) -> Bool {
@@ -83,6 +89,18 @@ spec fn shows_ruling(shown: ShownRuling?, saved: Ruling?, db: State) -> Bool {
     made: ruling.made,
     outcome: ruling.outcome,
     note: ruling.note,
+  }
+}
+
+spec fn shows_time_change(shown: ShownTimeChange?, saved: TimeChange?, db: State) -> Bool {
+  change = saved else return shown is none
+  shown == ShownTimeChange {
+    shift_number: change.shift_number,
+    changer: name_of(db, change.changer_id),
+    made: change.made,
+    from: change.from,
+    to: change.to,
+    reason: change.reason,
   }
 }
 

@@ -8,7 +8,7 @@ import ./desk { Shift }
 import ./loose_end { Details, LooseEnd, Mark, Outcome, Ruling, Status, Stop }
 import ./marking { Marking }
 import ./state { State }
-import ./times { Times }
+import ./times { TimeChange, Times }
 
 pub data ShownShift { number: Int, worker: Text, started: Moment, is_mine: Bool }
 
@@ -21,6 +21,15 @@ pub data ShownStop {
   mark: Mark?,
   is_excused: Bool,
   came_full_circle: Bool,
+}
+
+pub data ShownTimeChange {
+  shift_number: Int,
+  changer: Text,
+  made: Moment,
+  from: Times,
+  to: Times,
+  reason: Text,
 }
 
 pub data LastWord { worker: Text, note: Text }
@@ -42,16 +51,18 @@ pub data Card {
   last_word: LastWord?,    // the newest note from an earlier shift
   marking: Marking,
   instructions: ShownRuling?,
+  last_time_change: ShownTimeChange?,
   would_come_full_circle: Bool,  // if this user took it next
   needs_note_to_finish: Bool,
   may_reword: Bool,
+  may_retime: Bool,
   may_decide: List<Outcome>,
 }
 
 pub data JourneyEntry { stop: ShownStop, note: Text, ruling: ShownRuling? }
 
 // All that's known of one loose end, with an entry for every shift that has held it.
-pub data Journey { card: Card, entries: List<JourneyEntry> }
+pub data Journey { card: Card, entries: List<JourneyEntry>, time_changes: List<ShownTimeChange> }
 
 pub fn shown_shift(db: State, user: User, shift: Shift) -> ShownShift {
   ShownShift {
@@ -87,9 +98,11 @@ pub fn card(db: State, user: User, now: Moment, number: Int) -> Card {
     last_word: last_word(db, saved),
     marking: Marking(number, saved.latest),
     instructions: saved.instructions().map(ruling => shown_ruling(db, ruling)),
+    last_time_change: saved.time_changes.last().map(change => shown_time_change(db, change)),
     would_come_full_circle: saved.is_open() and saved.comes_full_circle_to(user.id),
     needs_note_to_finish: saved.needs_note_to_finish(now),
     may_reword: access.reword_refusal(db, saved, user) is none,
+    may_retime: access.retime_refusal(db, saved, user, now) is none,
     may_decide: Outcome.all.filter(
       outcome => access.decide_refusal(saved, user, now, outcome) is none
     ),
@@ -109,7 +122,8 @@ pub fn journey(db: State, user: User, now: Moment, number: Int) -> Journey {
     ruling: stop.ruling.map(ruling => shown_ruling(db, ruling)),
   })
 
-  Journey { card: card(db, user, now, number), entries }
+  time_changes = saved.time_changes.map(change => shown_time_change(db, change))
+  Journey { card: card(db, user, now, number), entries, time_changes }
 }
 
 fn last_word(db: State, saved: LooseEnd) -> LastWord? {
@@ -130,4 +144,9 @@ fn shown_stop(db: State, user: User, stop: Stop, author_id: Str) -> ShownStop {
 fn shown_ruling(db: State, ruling: Ruling) -> ShownRuling {
   Ruling { supervisor_id, made, outcome, note } = ruling
   ShownRuling { supervisor: name_of(db, supervisor_id), made, outcome, note }
+}
+
+fn shown_time_change(db: State, change: TimeChange) -> ShownTimeChange {
+  TimeChange { shift_number, changer_id, made, from, to, reason } = change
+  ShownTimeChange { shift_number, changer: name_of(db, changer_id), made, from, to, reason }
 }

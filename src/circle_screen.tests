@@ -63,7 +63,7 @@ test "a raised loose end that's marked finished is listed as that, and isn't in 
     expect listing(office) == ["Marked finished", "Safe"]
     expect office.is_visible("Engineering reset the safe")
     expect office.is_visible("Nothing is waiting for a supervisor.")
-    expect office.texts(css(".group button")) == ["Take off the desk"]
+    expect office.texts(css(".group button")) == ["Change times", "Take off the desk"]
 
     mark(ann, 1, :untouched)
     expect listing(office) == ["1", "Waiting for a supervisor", "Safe"]
@@ -136,7 +136,7 @@ test "a loose end that's sent around is drifting again four shifts later, with i
     office = ruth.open_tab("/full-circle")
     for shift in 4..=7 {
       expect listing(office) == ["Going around again", "Safe"]
-        and office.count(css(".group button")) == 0
+        and office.texts(css(".group button")) == ["Change times"]
       for outcome in Outcome.all {
         expect ruth.send(decision(ruth, 1, outcome, "Mine")) fails e and e.kind is :forbidden
       }

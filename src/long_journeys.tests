@@ -7,7 +7,11 @@ import ./board
 import ./main { play }
 import ./marking
 import ./people { invited }
-import ./scenes { acceptance, board_of, card_of, decision, hand_over, mark, offer, on_desk, write }
+import ./scenes {
+  acceptance, board_of, card_of, decision, hand_over, mark, offer, on_desk, retime, write,
+}
+import ./times { Times }
+import ./week { at }
 
 with scenarios, test_tabs
 
@@ -68,8 +72,9 @@ test "a card keeps a note, instructions and a full circle's start that are older
   })
 }
 
-// What one shift does with a loose end, and whether a supervisor then sends it around if they may.
-data Habit { has_worked: Bool, has_note: Bool, is_sent_around: Bool }
+// What one shift does with a loose end, and whether a supervisor then moves its Due by, and sends
+// it around if they may.
+data Habit { has_worked: Bool, has_note: Bool, is_retimed: Bool, is_sent_around: Bool }
 
 // Each of these lengths divides `stretch`, so both measurements come at the same point in the rota.
 type Rota = List<Habit> where 1 <= it.size <= 4
@@ -104,6 +109,10 @@ test "the desk, handover and Full circle don't download more as a journey length
       (worker, habit) = (team[(shift - 1) % 2], rota[shift % rota.size])
       note = if habit.has_worked or habit.has_note { note_in(shift) } else { "" }
       mark(worker, 1, if habit.has_worked { :worked_on } else { :untouched }, note)
+      if habit.is_retimed and shift > 1 {
+        retime(ruth, 1, Times { due_by: at(:monday, shift) }, reason: note_in(shift))
+      }
+
       if habit.is_sent_around and card_of(ruth, 1).may_decide.has(:sent_around) {
         ruth.send(decision(ruth, 1, :sent_around, note_in(shift)))
       }

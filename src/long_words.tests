@@ -5,8 +5,9 @@ import ./account { joined }
 import ./loose_end { Details }
 import ./main { play }
 import ./people { invited }
-import ./scenes { hand_over, mark, offer }
+import ./scenes { hand_over, mark, offer, retime }
 import ./handover
+import ./times { Times }
 import ./writing
 
 with scenarios, test_tabs
@@ -23,7 +24,9 @@ test "the longest words that can be typed about a loose end fit each screen and 
     _ = sue.send(Server.writing.add(1, details))
     mark(sue, 1, :worked_on, note)
     hand_over(sue, bo, note)
+    tomorrow = Clock.now().round_down(1h) + 24h
     hand_over(bo, sue, note)
+    retime(sue, 1, Times { not_before: tomorrow, due_by: tomorrow + 1h }, reason: "W".repeat(200))
     _ = sue.send(Server.writing.add(3, Details { ..details, title: fresh }))
     for number in 1..=2 { mark(sue, number, :untouched, note) }
     offer(sue, note)
@@ -39,6 +42,7 @@ test "the longest words that can be typed about a loose end fit each screen and 
     buttons: List<Text> = [
       "Worked on: {raised}",
       "Take off the desk: {raised}",
+      "Change times: {raised}",
       "Edit {fresh}",
       "Delete {fresh}",
     ]

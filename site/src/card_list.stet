@@ -5,7 +5,7 @@ import ../../src/cards { Card }
 import ./beads { Legend }
 import ./decisions { DecisionButtons }
 import ./marks { MarkButtons, MarkSummary }
-import ./time_parts { TimesLine }
+import ./time_parts { RetimeButton, TimeChangeNote, TimesLine }
 import ./trail { Trail }
 import ./words
 import ./writing_dialogs { RewordButtons }
@@ -49,6 +49,7 @@ pub view CardList(cards: [Card], may_mark: Bool) {
           <CardRow card={card}>
             if may_mark { <MarkButtons card={card}/> } else { <MarkSummary card={card}/> }
             if card.may_reword { <RewordButtons card={card}/> }
+            <RetimeButton card={card}/>
             <DecisionButtons card={card}/>
           </CardRow>
         }
@@ -70,6 +71,7 @@ pub view CardRow(card: Card, children: view()) {
       <TimesLine times={card.times}/>
       if not card.details.background.is_blank() { <p class="written">{card.details.background}</p> }
       <LastWord card={card}/>
+      if card.last_time_change is some(change) { <TimeChangeNote change={change}/> }
       <Instructions card={card}/>
       if card.would_come_full_circle {
         <p class="returning danger">

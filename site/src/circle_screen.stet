@@ -7,6 +7,7 @@ import ./card_list { CardRow }
 import ./decisions { DecisionButtons }
 import ./layout { Shell }
 import ./marks { MarkSummary }
+import ./time_parts { RetimeButton }
 
 view CircleScreen() at "/full-circle" in Shell {
   live board = await Server.board.current()
@@ -30,7 +31,7 @@ view CircleScreen() at "/full-circle" in Shell {
       <Icon name={icons.circle_check}/><p>"Nothing is waiting for a supervisor."</p>
     </div>
   }
-  <Group name="late" heading="Late" hint="Due by now, and not marked finished." cards={@late}/>
+  <Group name="late" heading="Late" hint="Due, and not marked finished." cards={@late}/>
   <Group
     name="raised"
     heading="Waiting for a supervisor"
@@ -63,7 +64,9 @@ view Group(name: Literal, heading: Str, hint: Str, cards: [Card]) {
     <hgroup><h2>{heading}</h2><p>{hint}</p></hgroup>
     <ul class="cards">
       for card in cards {
-        <CardRow card={card}><MarkSummary card={card}/><DecisionButtons card={card}/></CardRow>
+        <CardRow card={card}>
+          <MarkSummary card={card}/><RetimeButton card={card}/><DecisionButtons card={card}/>
+        </CardRow>
       }
     </ul>
   </div>

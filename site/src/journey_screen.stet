@@ -1,13 +1,13 @@
 // One loose end's whole story.
 import ../../src/board
-import ../../src/cards { Journey, JourneyEntry, ShownRuling }
+import ../../src/cards { Journey, JourneyEntry, ShownRuling, ShownTimeChange }
 import ../../src/loose_end { Mark, Status }
 import ./beads { Bead, Legend }
 import ./card_list { Facts }
 import ./decisions { DecisionButtons }
 import ./laps { Laps }
 import ./layout { Shell }
-import ./time_parts { TimesLine }
+import ./time_parts { RetimeButton, TimeChangeNote, TimesLine }
 import ./words
 
 view JourneyScreen(number: Int) at "/loose-ends/{number}" in Shell {
@@ -17,10 +17,17 @@ view JourneyScreen(number: Int) at "/loose-ends/{number}" in Shell {
 
   <title>"{@details.title}"</title>
   <header>
-    <hgroup><h1 class="written">{@details.title}</h1><Facts card={@card}/></hgroup>
-    <div class="row"><StatusBadge status={@card.status}/><DecisionButtons card={@card}/></div>
+    <hgroup>
+      <h1 class="written">{@details.title}</h1>
+      <Facts card={@card}/>
+      <TimesLine times={@card.times}/>
+    </hgroup>
+    <div class="row">
+      <StatusBadge status={@card.status}/>
+      <RetimeButton card={@card}/>
+      <DecisionButtons card={@card}/>
+    </div>
   </header>
-  <TimesLine times={@card.times}/>
   if not @details.background.is_blank() { <p class="written">{@details.background}</p> }
   <Figures journey={@journey}/>
   <div class="card stack"><Laps journey={@journey}/><Legend/></div>
@@ -29,7 +36,8 @@ view JourneyScreen(number: Int) at "/loose-ends/{number}" in Shell {
     for entry in @journey.entries.reversed() key entry.stop.shift.number {
       is_held = @card.status is :circulating | :raised
         and entry.stop.shift.number == @card.marking.shift_number
-      <Entry entry={entry} is_held={is_held}/>
+      changes = @journey.time_changes.filter(it => it.shift_number == entry.stop.shift.number)
+      <Entry entry={entry} is_held={is_held} changes={changes}/>
     }
   </ol>
 }
@@ -56,7 +64,7 @@ view Figures(journey: Journey) {
   </dl>
 }
 
-view Entry(entry: JourneyEntry, is_held: Bool) {
+view Entry(entry: JourneyEntry, is_held: Bool, changes: [ShownTimeChange]) {
   JourneyEntry { stop, note, ruling } = entry
 
   <li>
@@ -73,6 +81,7 @@ view Entry(entry: JourneyEntry, is_held: Bool) {
         <p class="excuse muted">"Excused: this shift began earlier than its Not before."</p>
       }
       if not note.is_blank() { <p class="written">{note}</p> }
+      for i, change in changes key i { <TimeChangeNote change={change}/> }
       if ruling is some(decided) { <Decision ruling={decided}/> }
     </div>
   </li>

@@ -3,7 +3,7 @@ import ../../src/board { Board }
 import ../../src/cards { Card }
 import ./words
 
-pub type CardChange = added | edited | marked | instructed | gone
+pub type CardChange = added | edited | retimed | marked | instructed | gone
 
 pub type Change = new_shift | stage | message | of_card(Card, CardChange)
 
@@ -25,7 +25,11 @@ pub fn between(was: Board, now: Board) -> List<Change> {
 fn card_changes(earlier: [Card], now: Card) -> List<Change> {
   was = earlier.first_where(it => it.number == now.number) else return [:of_card(now, :added)]
   var changes = List<Change>()
-  if now.details != was.details or now.times != was.times { changes.push(:of_card(now, :edited)) }
+  if now.details != was.details { changes.push(:of_card(now, :edited)) }
+  if now.times != was.times or now.last_time_change != was.last_time_change {
+    changes.push(:of_card(now, :retimed))
+  }
+
   if now.marking != was.marking { changes.push(:of_card(now, :marked)) }
   if now.instructions != was.instructions { changes.push(:of_card(now, :instructed)) }
   changes
@@ -51,7 +55,8 @@ spec fn namesake(card: Card, board: Board) -> Card? {
 spec fn differs(now: Card, earlier: Card?, how: CardChange) -> Bool {
   was = earlier else return how is :added
   match how {
-    :edited => now.details != was.details or now.times != was.times
+    :edited => now.details != was.details
+    :retimed => now.times != was.times or now.last_time_change != was.last_time_change
     :marked => now.marking != was.marking
     :instructed => now.instructions != was.instructions
     :added | :gone => false
@@ -73,6 +78,10 @@ fn what_happened(card: Card, how: CardChange) -> Text {
     :added => "was added."
     :edited => "was edited."
     :gone => "is no longer on the desk."
+    :retimed => {
+      change = card.last_time_change else return "had its times edited."
+      with_note("had its times changed by {change.changer}", change.reason)
+    }
     :marked => {
       mark = words.mark_name(card.marking.mark).lower_ascii()
       with_note("is now marked {mark}", card.marking.note)

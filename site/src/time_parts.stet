@@ -1,5 +1,10 @@
-// A loose end's Not before and Due by, as they're shown and typed.
+// A loose end's Not before and Due by, as they're shown, typed and changed.
 import editing { Draft }
+import icons { Icon }
+import widgets/dialog
+import widgets/toasts
+import ../../src/cards { Card, ShownTimeChange }
+import ../../src/retiming
 import ../../src/times { Times }
 import ./layout { Field }
 import ./words
@@ -9,9 +14,58 @@ pub view TimesLine(times: Times) {
   <p class="times">{words.times(times)}</p>
 }
 
+pub view TimeChangeNote(change: ShownTimeChange) {
+  <p class="time-change written">
+    <b>"{change.changer} changed the times: "</b>"{change.reason} "
+    <small>"{words.when(change.made)}. {words.time_change(change)}"</small>
+  </p>
+}
+
 pub view TimeFields(edit times: Draft<Times>) {
-  <div class="columns">
-    <Field label="Not before" type="datetime-local" value={edit @times.not_before}/>
-    <Field label="Due by" type="datetime-local" value={edit @times.due_by}/>
-  </div>
+  <Field label="Not before" type="datetime-local" value={edit @times.not_before}/>
+  <Field label="Due by" type="datetime-local" value={edit @times.due_by}/>
+}
+
+// This draws nothing for someone who may not change them.
+pub view RetimeButton(card: Card) {
+  var is_retiming = false
+
+  if card.may_retime {
+    <button
+      class="ghost small"
+      aria-label="Change times: {card.details.title}"
+      on.click={@is_retiming = true}
+    >
+      <Icon name={icons.clock}/>"Change times"
+    </button>
+  }
+  if @is_retiming {
+    <RetimeDialog card={card} on.close={@is_retiming = false}/>
+  }
+}
+
+view RetimeDialog(card: Card, on.close) {
+  var draft = Draft.of(card.times)
+
+  <dialog.Dialog aria-label="Change the times" on.close={on.close()}>
+    <form
+      edits={edit @draft}
+      key={card.number}
+      on.submit={
+        await Server.retiming.change(card.number, form)
+
+        // The card may have moved to another group, out of sight.
+        toasts.show("The times are changed.", kind: :success)
+        on.close()
+      }
+    >
+      <h2>{card.details.title}</h2>
+      <TimeFields times={edit @draft}/>
+      <Field label="Why?" name="reason" required autocomplete="off"/>
+      <footer>
+        <button type="button" on.click={on.close()}>"Cancel"</button>
+        <button class="primary">"Save the times"</button>
+      </footer>
+    </form>
+  </dialog.Dialog>
 }

@@ -1,7 +1,7 @@
 // How things are named on the screens.
 import locale
 import time
-import ../../src/cards { ShownStop }
+import ../../src/cards { ShownStop, ShownTimeChange }
 import ../../src/loose_end { Mark, Status, Topic }
 import ../../src/times { Times }
 
@@ -49,8 +49,23 @@ pub fn times(shown: Times) -> Text {
   var parts = List<Text>()
   if shown.not_before is some(start) { parts.push("Not before {locale.date_time(start)}") }
   if shown.due_by is some(due) { parts.push("Due by {locale.date_time(due)}") }
-  if parts.is_empty() { "No times" } else { parts.join(" · ") }
+  parts.join(" · ")
 }
+
+// As in "Due by went from Mar 8, 2027, 6:00 PM to none."
+pub fn time_change(change: ShownTimeChange) -> Text {
+  (from, to) = (change.from, change.to)
+  [moved("Not before", from.not_before, to.not_before), moved("Due by", from.due_by, to.due_by)]
+    .filter_map(sentence => sentence)
+    .join(" ")
+}
+
+fn moved(name: Str, from: Moment?, to: Moment?) -> Text? {
+  if from == to { return none }
+  "{name} went from {time_or_none(from)} to {time_or_none(to)}."
+}
+
+fn time_or_none(moment: Moment?) -> Text { moment.map(it => locale.date_time(it)) else "none" }
 
 // What fits under a bead.
 pub fn short_name(name: Str) -> Text {
