@@ -1,6 +1,7 @@
 // The desk as NOTES.md describes it, in plain values. It calls none of the server's code.
 import ./board { ShownStage }
 import ./loose_end { Mark, Outcome, Status }
+import ./times { Times }
 
 pub table Person | called: Str {
   ann            | "Ann"
@@ -16,10 +17,17 @@ pub table Words | typed: Str {
   taxi          | "A taxi"
 }
 
-// An Int is a loose end's number.
+// What's typed for one time. The present hour has already begun, so it's in the past.
+pub type When = kept | cleared | this_hour | next_hour | in_three_hours
+
+pub data Plan { not_before: When = :kept, due_by: When = :kept }
+
+// An Int is a loose end's number. `reschedule` is an author's edit, and `retime` has a reason.
 pub type Deed =
   | write
   | reword(Int, Words)
+  | reschedule(Int, Plan)
+  | retime(Int, Plan)
   | delete(Int)
   | mark(Int, Mark, Words)
   | offer(Words)
@@ -33,8 +41,10 @@ pub fn about(words: Words) -> Text { "About: {words.typed}" }
 
 pub data Turn { worker: Text, mark: Mark? = none, note: Text = "" }
 
-// `is_idle` says that everyone since its author has left it untouched. The server works that out
-// from the journey, so the model doesn't.
+pub data Retiming { shift: Int, changer: Text, from: Times, to: Times }
+
+// `is_idle` says that everyone since its author has left it untouched, with no excuse. The server
+// works that out from the journey, so the model doesn't.
 pub data Item {
   number: Int,
   title: Text,
@@ -47,6 +57,9 @@ pub data Item {
   status: Status = :circulating,
   instructions: Text? = none,
   sent_in: Int? = none,  // the last shift in which it was sent around
+  times: Times = Times {},
+  retimings: List<Retiming> = [],
+  excused: List<Int> = [],  // shifts' numbers
 }
 
 pub data Entry {
@@ -55,10 +68,13 @@ pub data Entry {
   stepped_in: Text?,
   message: Text,
   lines: List<(Int, Text, Mark?, Text)>,
+  timings: List<(Times, Bool)>,  // each line's times, and whether it was late
 }
 
-// `version` counts the deeds that have changed anything.
+// `version` counts the deeds that have changed anything. The clock only tells the hour.
 pub data Model {
+  hour: Moment,
+  shift_began: Moment,
   holder: Person = :ann,
   stage: ShownStage = :working,
   message: Text = "",
@@ -84,7 +100,7 @@ fn Model.shift(self) -> Int { @log.size + 1 }
 fn Model.item(self, number: Int) -> Item? { @items.first_where(item => item.number == number) }
 
 pub fn Model.allows(self, person: Person, deed: Deed, screen: Model) -> Bool {
-  if screen.log.size != @log.size { return false }
+  if screen.log.size != @log.size and deed is not :retime(_, _) { return false }
 
   (has_desk, is_supervisor) = (person == @holder, person is :sue)
   is_all_marked = @items.all(item => item.turn.mark is not none)
@@ -92,20 +108,76 @@ pub fn Model.allows(self, person: Person, deed: Deed, screen: Model) -> Bool {
   match deed {
     :write | :withdraw => has_desk
     :reword(number, _) | :delete(number) => has_desk and @item(number)?.hands == 1
+    :reschedule(number, plan) =>
+      has_desk and @item(number) is some(item) and item.hands == 1 and @is_sensible(item, plan)
+    :retime(number, plan) => @item(number) is some(item)
+      and @may_retime(person, item)
+      and screen.item(number)?.times == item.times
+      and @planned(item.times, plan) != item.times
+      and @is_sensible(item, plan)
     :mark(_, :worked_on, :nothing) => false
     :mark(number, :finished, :nothing)
       if @item(number) is some(item)
-        and (item.status is :raised or item.instructions is not none) => false
+        and (item.status is :raised or item.instructions is not none or @is_due(item)) => false
     :mark(number, _, _) => has_desk and @item(number)?.turn == screen.item(number)?.turn
     :offer(_) => has_desk and is_all_marked
     :step_in => is_supervisor and not has_desk and not is_ready
     :accept => not has_desk and screen.version == @version and is_ready
     :decide(number, outcome, _) => is_supervisor
       and @item(number) is some(item)
-      and (item.status is :raised or @is_drifting(item))
+      and @awaits_decision(item)
       and screen.item(number)?.turn == item.turn
       and (outcome is :taken_off or item.turn.mark != :finished)
   }
+}
+
+pub fn Model.awaits_decision(self, item: Item) -> Bool {
+  item.status is :raised
+    or @is_drifting(item)
+    or (@is_late(item) and item.hands > 1 and item.sent_in != @shift())
+}
+
+pub fn Model.may_retime(self, person: Person, item: Item) -> Bool {
+  is_locked = item.status is :raised or @is_due(item)
+  item.hands > 1
+    and (person is :sue or (person == @holder and not is_locked))
+    and item.retimings.count(it => it.shift == @shift()) < 10
+}
+
+pub fn Model.planned(self, was: Times, plan: Plan) -> Times {
+  Times {
+    not_before: @typed(was.not_before, plan.not_before),
+    due_by: @typed(was.due_by, plan.due_by),
+  }
+}
+
+fn Model.typed(self, was: Moment?, when: When) -> Moment? {
+  match when {
+    :kept => was
+    :cleared => none
+    :this_hour => @hour
+    :next_hour => @hour + 1h
+    :in_three_hours => @hour + 3h
+  }
+}
+
+fn Model.is_sensible(self, item: Item, plan: Plan) -> Bool {
+  (was, typed) = (item.times, @planned(item.times, plan))
+  if typed.not_before == @hour and was.not_before != @hour { return false }
+  if typed.due_by == @hour and was.due_by != @hour { return false }
+  (some(start), some(due)) = (typed.not_before, typed.due_by) else return true
+  start < due
+}
+
+fn Model.is_due(self, item: Item) -> Bool { item.times.due_by is some(due) and @hour >= due }
+
+pub fn Model.is_late(self, item: Item) -> Bool { @is_due(item) and item.turn.mark != :finished }
+
+// Gives it these times in the present shift, which they may excuse.
+fn Model.with_times(self, item: Item, times: Times) -> Item {
+  var excused = item.excused.filter(shift => shift != @shift())
+  if times.not_before is some(start) and start > @shift_began { excused.push(@shift()) }
+  Item { ..item, times, excused }
 }
 
 fn Model.carry_out(edit self, person: Person, deed: Deed) {
@@ -116,6 +188,16 @@ fn Model.carry_out(edit self, person: Person, deed: Deed) {
       @items.push(Item { number: @written, title: about(:safe), author: person, turn })
     }
     :reword(number, words) => @change(number, item => { item.title = about(words) })
+    :reschedule(number, plan) | :retime(number, plan) => {
+      was = @item(number) else panic("it was allowed")
+      (from, to) = (was.times, @planned(was.times, plan))
+      var timed = @with_times(was, to)
+      if deed is :retime(_, _) {
+        timed.retimings.push(Retiming { shift: @shift(), changer: person.called, from, to })
+      }
+
+      @change(number, item => { item = copy timed })
+    }
     :delete(number) => @items.retain(item => item.number != number)
     :mark(number, mark, words) => @change(number, item => {
       item.turn = Turn { worker: person.called, mark, note: words.typed }
@@ -150,7 +232,11 @@ fn Model.change(edit self, number: Int, make_edit: fn(edit Item)) {
 
 pub fn Model.would_circle(self, item: Item, next: Person) -> Bool {
   is_back = next == item.author and @holder != next
-  is_back and item.is_idle and item.turn.mark == :untouched and item.sent_in != @shift()
+  is_back and item.is_idle and @is_neglecting(item) and item.sent_in != @shift()
+}
+
+fn Model.is_neglecting(self, item: Item) -> Bool {
+  item.turn.mark == :untouched and not item.excused.has(@shift())
 }
 
 pub fn Model.is_drifting(self, item: Item) -> Bool {
@@ -158,6 +244,7 @@ pub fn Model.is_drifting(self, item: Item) -> Bool {
   item.status is not :raised
     and last_four.count(turn => turn.mark is none | some(:untouched)) == 4
     and not (item.sent_in is some(shift) and shift >= @shift() - 3)
+    and not item.excused.any(shift => shift >= @shift() - 3)
 }
 
 fn Model.pass_to(edit self, next: Person) {
@@ -169,9 +256,12 @@ fn Model.pass_to(edit self, next: Person) {
     stepped_in: if @stage is :stepped_in(supervisor) { supervisor } else { none },
     message: @message,
     lines: @items.map(item => (item.number, item.title, item.turn.mark, item.turn.note)),
+    timings: @items.map(item => (item.times, @is_late(item))),
   })
 
-  @items = passed
+  @shift_began = @hour
+  @items =
+    passed.map(item => if item.status is :finished { item } else { @with_times(item, item.times) })
   @holder = next
   @stage = :working
   @message = ""
@@ -187,7 +277,7 @@ fn Model.passed(self, item: Item, next: Person) -> Item {
     past: item.past + [item.turn],
     hands: item.hands + 1,
     circles: if is_circle { item.circles + 1 } else { item.circles },
-    is_idle: @holder == item.author or (item.is_idle and item.turn.mark == :untouched),
+    is_idle: @holder == item.author or (item.is_idle and @is_neglecting(item)),
     status: if is_circle { :raised } else { item.status },
   }
 }

@@ -1,26 +1,28 @@
 // Generated weeks at the desk, played through the server and compared with a plain model.
 import calls { Edit, Seen }
 import extra/data_table { Query }
-import server/scenarios { TestClient, kill, start }
+import server/scenarios { TestClient, kill, start, wait }
 import ./account { joined }
 import ./archive
 import ./board { Board }
-import ./cards { Card }
-import ./desk_model { Deed, Entry, Model, Person, Turn, Words, about }
+import ./cards { Card, ShownTimeChange }
+import ./desk_model { Deed, Entry, Model, Person, Plan, Retiming, Turn, Words, about }
 import ./handover
 import ./loose_end { Details, Mark, Outcome }
 import ./main { play }
 import ./marking
 import ./people { invited }
+import ./retiming
 import ./scenes { board_of, on_desk, titled, wording_on }
+import ./week { excused_shifts }
 import ./shift_log
 import ./supervising
-import ./writing
+import ./writing { Wording }
 
 // ## The server beside the model
 
 // `board` is what the server showed after the last deed.
-pub data Hotel { team: List<TestClient>, board: Board, model: Model = Model {} }
+pub data Hotel { team: List<TestClient>, board: Board, model: Model }
 
 // Ann has offered her list. Loose end 1 has come full circle, 2 is Bo's, and 3 is new.
 pub fn Hotel.new() -> Hotel {
@@ -30,7 +32,8 @@ pub fn Hotel.new() -> Hotel {
     joined("Cy"),
     invited("Sue", :supervisor).0,
   ]
-  var hotel = Hotel { board: board_of(team[0]), team }
+  hour = Clock.now().round_down(1h)
+  var hotel = Hotel { board: board_of(team[0]), team, model: Model { hour, shift_began: hour } }
   for next in [Person.bo, :ann] {
     hotel.act(hotel.model.holder, :write)
     hotel.mark_and_offer()
@@ -49,8 +52,19 @@ pub fn Hotel.send(self, person: Person, deed: Deed, screen: Board) -> Bool {
   reply = match deed {
     :write => client.post_call(Server.writing.add(shift, Details { title: about(:safe) }))
     :reword(number, words) => {
-      typed = Edit.of(wording_on(card_on(screen, number)), titled(about(words)))
-      client.post_call(Server.writing.reword(number, typed))
+      was = wording_on(card_on(screen, number))
+      typed = Wording { ..titled(about(words)), times: was.times }
+      client.post_call(Server.writing.reword(number, Edit.of(was, typed)))
+    }
+    :reschedule(number, plan) => {
+      was = wording_on(card_on(screen, number))
+      typed = Wording { ..was, times: @model.planned(was.times, plan) }
+      client.post_call(Server.writing.reword(number, Edit.of(was, typed)))
+    }
+    :retime(number, plan) => {
+      was = card_on(screen, number).times
+      typed = Edit.of(was, @model.planned(was, plan))
+      client.post_call(Server.retiming.change(number, typed, "They rang"))
     }
     :delete(number) =>
       client.post_call(Server.writing.delete(number, Seen.of(wording_on(card_on(screen, number)))))
@@ -105,6 +119,10 @@ pub fn expect_same_board(shown: Board, model: Model, viewer: Person) {
     expect card.instructions?.note == item.instructions
     expect card.would_come_full_circle == model.would_circle(item, viewer)
     expect card.is_drifting == model.is_drifting(item)
+    expect card.times == item.times and card.is_late == model.is_late(item)
+    expect card.is_for_later == (item.times.not_before is some(first) and first > model.hour)
+    expect card.may_retime == model.may_retime(viewer, item)
+    expect card.last_time_change.map(retiming_of) == item.retimings.last()
     expect card.may_decide == Outcome.all.filter(outcome => {
       model.allows(viewer, :decide(item.number, outcome, :safe), model)
     })
@@ -118,10 +136,15 @@ pub fn expect_same_board(shown: Board, model: Model, viewer: Person) {
   }
 }
 
+fn retiming_of(change: ShownTimeChange) -> Retiming {
+  Retiming { shift: change.shift_number, changer: change.changer, from: change.from, to: change.to }
+}
+
 // The red count, the log, the list of every loose end, and their journeys.
 pub fn expect_same_record(reader: TestClient, model: Model) {
-  expect reader.send(Server.board.red_count())
-    == model.items.count(item => item.status is :raised and item.turn.mark != :finished)
+  expect reader.send(Server.board.red_count()) == model.items.count(
+    item => model.is_late(item) or (item.status is :raised and item.turn.mark != :finished)
+  )
   expect reader.send(Server.shift_log.list(Query {})).total == model.log.size
   for at, entry in model.log {
     past = reader.send(Server.shift_log.one(at + 1))
@@ -131,6 +154,7 @@ pub fn expect_same_record(reader: TestClient, model: Model) {
       stepped_in: past.summary.stepped_in,
       message: past.message,
       lines: past.lines.map(line => (line.number, line.title, line.mark, line.note)),
+      timings: past.lines.map(line => (line.times, line.was_late)),
     }
   }
 
@@ -139,8 +163,10 @@ pub fn expect_same_record(reader: TestClient, model: Model) {
   expect found.map(row => (row.number, row.hands, row.status))
     == newest_first.map(item => (item.number, item.hands, item.status))
   for item in newest_first {
-    entries = reader.send(Server.board.loose_end(item.number)).entries
-    expect entries.map(it => Turn {
+    journey = reader.send(Server.board.loose_end(item.number))
+    expect journey.time_changes.map(retiming_of) == item.retimings
+    expect excused_shifts(reader, item.number) == item.excused
+    expect journey.entries.map(it => Turn {
       worker: it.stop.shift.worker,
       mark: it.stop.mark,
       note: it.note,
@@ -159,6 +185,8 @@ type Step =
   | anyone(Person, Deed)
   | mark(Int, Mark, Words)
   | decide(Int, Outcome, Words)
+  | set_times(Int, Plan)
+  | let_an_hour_pass
   | mark_and_offer
   | hand_over(Offset)
   | step_in(Offset)
@@ -187,6 +215,8 @@ fn Hotel.colleague(self, offset: Offset) -> Person {
 fn aimed(deed: Deed, model: Model) -> Deed? {
   match deed {
     :reword(drawn, words) => :reword(try pick(drawn, model), words)
+    :reschedule(drawn, plan) => :reschedule(try pick(drawn, model), plan)
+    :retime(drawn, plan) => :retime(try pick(drawn, model), plan)
     :delete(drawn) => :delete(try pick(drawn, model))
     :mark(drawn, chosen, words) => :mark(try pick(drawn, model), chosen, words)
     :decide(drawn, outcome, words) => :decide(try pick(drawn, model), outcome, words)
@@ -210,9 +240,19 @@ fn Hotel.follow(edit self, step: Step, edit as_read: Hotel) {
     :anyone(person, deed) => @try_deed(person, deed)
     :mark(drawn, chosen, words) => @try_deed(@model.holder, :mark(drawn, chosen, words))
     :decide(drawn, outcome, words) => {
-      ready = @model.items.filter(item => item.status is :raised or @model.is_drifting(item))
+      ready = @model.items.filter(item => @model.awaits_decision(item))
       if ready.is_empty() { return }
       @act(:sue, :decide(ready[drawn.floor_mod(ready.size)].number, outcome, words))
+    }
+    :set_times(drawn, plan) => {
+      // Just one of these is for a loose end at its stage, and the desk may not be allowed to.
+      @try_deed(@model.holder, :reschedule(drawn, plan))
+      @try_deed(@model.holder, :retime(drawn, plan))
+      @try_deed(:sue, :retime(drawn, plan))
+    }
+    :let_an_hour_pass => {
+      @model.hour += 1h
+      wait(@model.hour - Clock.now())
     }
     :mark_and_offer => @mark_and_offer()
     :hand_over(offset) => {
@@ -241,7 +281,8 @@ test "each answer, the board and the record match the model" (steps: Week) with 
       before = copy hotel
       hotel.follow(step, edit as_read)
 
-      // Whatever the change was, it has to stop someone who read the list just before.
+      // Whatever the change was, it has to stop someone who read the list just before, unless it
+      // was only the time.
       if hotel.model != before.model { hotel.act_on(hotel.colleague(1), :accept, before) }
     }
 

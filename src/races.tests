@@ -1,7 +1,7 @@
 // Two people act at once, each from a screen that shows the same list.
 import tasks
 import server/scenarios { wait }
-import ./desk_model { Deed, Model, Person }
+import ./desk_model { Deed, Model, Person, Plan }
 import ./main { play }
 import ./model { Hotel, expect_same_board, expect_same_record }
 import ./scenes { board_of }
@@ -74,5 +74,20 @@ test "instructions that cross with a mark don't wipe it out" {
   working = Move { person: :ann, deed: :mark(1, :worked_on, :safe) }
   play(() => {
     expect race(working, Move { person: :sue, deed: :decide(1, :sent_around, :safe) })[0]
+  })
+}
+
+const postponing: Deed = :retime(2, Plan { not_before: :in_three_hours })
+
+test "the desk's change of times goes through, or else an acceptance or a supervisor's change does" {
+  set_time_limit(5m)
+  hurrying = Move { person: :sue, deed: :retime(2, Plan { due_by: :next_hour }) }
+  expect_one_winner(each(bo_accepts, hurrying), Move { person: :ann, deed: postponing })
+}
+
+test "a supervisor's change of times stops an acceptance, or else falls in the new shift" {
+  set_time_limit(5m)
+  play(() => {
+    expect race(Move { person: :sue, deed: postponing }, bo_accepts)[0]
   })
 }
