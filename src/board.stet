@@ -84,9 +84,18 @@ export query loose_end(user: User, db: State, now: Now, number: Int) -> Journey 
 
 // The red count: what's raised or late, unless the desk has marked it finished.
 export query red_count(user: User, db: State, now: Now) -> Int {
+  claim if succeeds and db.desk is some(open) {
+    result == access.numbers_on(db, open).count(number => is_red(db, now, number))
+  }
+
   desk = access.current_desk(db, user) else return 0
   access.numbers_on(db, desk).count(number => {
     saved = access.loose_end(db, user, number)
     saved.is_late(now) or (saved.status is :raised and saved.latest.mark != :finished)
   })
+}
+
+spec fn is_red(db: State, now: Moment, number: Int) -> Bool {
+  saved = rules.inside(db.loose_ends.row(number)) else return false
+  saved.latest.mark != :finished and rules.is_raised_or_due(saved, now)
 }

@@ -6,7 +6,8 @@ import server/backend { User }
 import ./access
 import ./account { name_of }
 import ./desk { Handover }
-import ./loose_end { Mark }
+import ./loose_end { Mark, Stop }
+import ./rules
 import ./state { State }
 import ./times { Times }
 
@@ -47,13 +48,17 @@ export query one(user: User, db: State, number: Int) -> PastShift { past_shift(d
 
 fn past_shift(db: State, user: User, number: Int) -> PastShift {
   claim if succeeds {
-    db.handovers.row(number) is some(entry) and shows_entry(result, entry, db)
+    db.handovers.row(number) is some(entry) and shows_entry(result, number, entry, db)
   }
 
   handover = access.handover(db, user, number)
     else fail calls.not_found("That shift hasn't been handed over.")
   var lines = List<Line>()
-  for listed in handover.loose_ends {
+  for done, listed in handover.loose_ends {
+    invariant lines.size == done
+    invariant every at in 0..done { lines[at].number == handover.loose_ends[at] }
+    invariant every shown in lines { has_times_as_left(shown, db, number, handover.to.started) }
+
     lines.push(line(db, user, listed, number, handover.to.started))
   }
 
@@ -72,16 +77,34 @@ fn past_shift(db: State, user: User, number: Int) -> PastShift {
   PastShift { summary, message: handover.from.message, lines }
 }
 
-spec fn shows_entry(past: PastShift, entry: Handover, db: State) -> Bool {
+spec fn shows_entry(past: PastShift, number: Int, entry: Handover, db: State) -> Bool {
   past.summary.worker == name_of(db, entry.from.shift.worker_id)
     and past.summary.accepted_by == name_of(db, entry.to.worker_id)
     and past.summary.started == entry.from.shift.started
     and past.summary.ended == entry.to.started
     and past.message == entry.from.message
     and past.lines.map(it => it.number) == entry.loose_ends
+    and every shown in past.lines { has_times_as_left(shown, db, number, entry.to.started) }
+}
+
+spec fn has_times_as_left(shown: Line, db: State, shift_number: Int, ended: Moment) -> Bool {
+  saved = rules.inside(db.loose_ends.row(shown.number)) else return false
+  shows_times(shown, saved.latest, shift_number, ended)
+    or any stop in saved.earlier { shows_times(shown, stop, shift_number, ended) }
+}
+
+spec fn shows_times(shown: Line, stop: Stop, shift_number: Int, ended: Moment) -> Bool {
+  was_due = stop.times.due_by is some(due) and due <= ended
+  stop.shift.number == shift_number
+    and shown.times == stop.times
+    and shown.was_late == (was_due and stop.mark != :finished)
 }
 
 fn line(db: State, user: User, number: Int, shift_number: Int, ended: Moment) -> Line {
+  claim if succeeds {
+    result.number == number and has_times_as_left(result, db, shift_number, ended)
+  }
+
   saved = access.loose_end(db, user, number)
   stop = saved.earlier.first_where(it => it.shift.number == shift_number) else saved.latest
   if stop.shift.number != shift_number { panic("a logged loose end has a stop for that shift") }

@@ -61,8 +61,11 @@ export mutation reword(
   var saved = access.loose_end_to_reword(db, user, number)
   edited = wording.over(wording_of(saved))
   edited.times.check_replacing(saved.latest.times, tx.now, part: "times.")
+
+  spec before = saved
   saved.details = edited.details
   saved.latest.times = edited.times
+  proof loose_end.journey_is_kept(before, saved)
   db.put_loose_end(number, saved)
   edited
 }

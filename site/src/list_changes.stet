@@ -23,6 +23,12 @@ pub fn between(was: Board, now: Board) -> List<Change> {
 }
 
 fn card_changes(earlier: [Card], now: Card) -> List<Change> {
+  spec found = earlier.first_where(it => it.number == now.number)
+  claim every change: Change {
+    result.has(change)
+      == (change is :of_card(card, how) and card == now and differs(now, found, how))
+  }
+
   was = earlier.first_where(it => it.number == now.number) else return [:of_card(now, :added)]
   var changes = List<Change>()
   if now.details != was.details { changes.push(:of_card(now, :edited)) }
