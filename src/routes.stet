@@ -22,12 +22,16 @@ pub fn config() -> http.Config {
   }
 }
 
+// A handover rewrites every open journey. Each shift in one has its times, so under the usual
+// 256 MiB a desk would stop sooner than it did before there were any.
+const handover_memory = 288 << 20
+
 // A file's add_routes serves its queries and mutations.
 pub fn add(edit router: backend.Router) {
   account.add_routes(edit router)
   archive.add_routes(edit router)
   board.add_routes(edit router)
-  handover.add_routes(edit router)
+  router.with(http.Options { memory: handover_memory }, group => handover.add_routes(edit group))
   marking.add_routes(edit router)
   people.add_routes(edit router)
   reset.add_routes(edit router)

@@ -6,6 +6,7 @@ import os
 import subprocess
 import time
 from concurrent.futures import ThreadPoolExecutor
+from datetime import datetime, timedelta, timezone
 
 PASSWORD = "a-password-for-scripts"
 
@@ -77,6 +78,21 @@ def side_by_side(work, items):
     """Calls that overlap share a write to the disk, which makes filling the store quicker."""
     with ThreadPoolExecutor(8) as pool:
         return list(pool.map(work, items))
+
+
+def change_times_ten_times(supervisor, reason):
+    """Makes a shift's every allowed change to each loose end on the desk."""
+    today = datetime.now(timezone.utc).date()
+
+    def change(card):
+        was = card["times"]
+        for days in range(2, 12):
+            day = today + timedelta(days)
+            now = {"not_before": f"{day}T09:00:00.000Z", "due_by": f"{day}T12:00:00.000Z"}
+            times = {"was": was, "now": now}
+            was = supervisor.send("retiming/change", number=card["number"], times=times, reason=reason)
+
+    side_by_side(change, supervisor.send("board/current")["cards"])
 
 
 def end_shift(shift, numbers, mark, note=""):

@@ -1,6 +1,6 @@
 #!/usr/bin/env -S python3 -B
 """A full desk with long journeys is handed over, survives a restart and can be finished."""
-from hotel import Person, end_shift, server, side_by_side
+from hotel import Person, change_times_ten_times, end_shift, server, side_by_side
 
 # The most bytes that a note can have.
 NOTE = "\N{BELLHOP BELL}" * 1_000
@@ -19,9 +19,13 @@ with server("ann"):
 
 with server("bo"):
     for shift in range(1, SHIFTS + 1):
+        if shift == 2:
+            change_times_ten_times(Person("bo"), NOTE[:200])
+
         cards = end_shift(shift, NUMBERS, "untouched", NOTE)
         assert [card["hands"] for card in cards] == [shift] * COUNT
 
 with server("bo"):
     end_shift(SHIFTS + 1, NUMBERS, "finished", NOTE)
     assert Person("ann").send("board/current")["cards"] == []
+    assert len(Person("ann").send("board/loose_end", number=COUNT)["time_changes"]) == 10
