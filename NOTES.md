@@ -1,7 +1,7 @@
 # Notes
 
 ## Open questions about the spec
-There are none.
+- Should a worker be able to excuse their own shift? As the ticket has it, the worker on the desk can set a Not before a minute ahead. That excuses the shift, so the lap can't come full circle, and the loose end can't drift for four shifts. The journey has the change and its reason, but nobody is alerted.
 
 ## Rules that must always hold
 ### Who may see and do what

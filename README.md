@@ -3,7 +3,8 @@
 A shift handover board for a hotel's front desk, written in Stet. It counts how many hands each loose end has passed through, and notices when one comes back to its author with nothing done.
 
 - **Desk.** The worker on duty writes loose ends down, marks each one finished, worked on or untouched, and offers the list. The next worker reads it, is told of anything that changes meanwhile, and accepts it.
-- **Full circle.** A supervisor takes what's raised or drifting off the desk, or sends it around again with instructions.
+- **Times.** A loose end may have a Not before and a Due by. Shifts that began earlier than the first are excused from it, and it's late once the second has come.
+- **Full circle.** A supervisor takes what's raised, drifting or late off the desk, or sends it around again with instructions.
 - **Loose ends** and **Shifts** keep the record: each journey, drawn lap by lap, and each list as it was accepted.
 
 NOTES.md has the rules.
@@ -23,64 +24,73 @@ Open http://127.0.0.1:8081, sign in as that admin, and invite your supervisors a
 - Any change to the desk or a loose end gives the list a new revision. Every handover goes through `accept`, which fails unless the caller sent the current one.
 - Each handover adds one entry to the log, with both shifts, the offer, the message and just the loose ends that were open. Nothing else adds one, and none is changed or removed.
 - Only the worker on the desk writes or marks, and "worked on" has a note. Nothing is handed on unmarked unless a supervisor has stepped in.
-- Nothing is marked finished with a blank note while it's raised or has instructions, and nor is that note then erased.
+- Nothing is marked finished with a blank note while it's raised or has instructions, or once its Due by has come, and nor is that note then erased.
 - Every open loose end is with the shift that has the desk. One only leaves by being handed over as finished, by being taken off, or by being deleted before its first handover. Its number isn't used again.
-- A journey begins with its author, and has one stop for each shift until it leaves the desk. What has been handed on is never reworded or deleted, and nor are earlier shifts' marks and notes.
-- A loose end that's handed on comes full circle, and is raised, exactly when it's back with its author, every other shift since marked it untouched, and it wasn't sent around in the shift that's ending.
-- It stays raised until it's finished or a supervisor decides. Only a supervisor takes a loose end off or sends it around, only while it's raised or drifting, and the decision takes effect at once. What's marked finished is neither handed on nor sent around.
+- A journey begins with its author, and has one stop for each shift until it leaves the desk. What has been handed on is never reworded or deleted, and nor are earlier shifts' marks, notes and times, which say whether they were excused.
+- A loose end that's handed on comes full circle, and is raised, exactly when it's back with its author, every other shift since marked it untouched and wasn't excused, and it wasn't sent around in the shift that's ending.
+- It stays raised until it's finished or a supervisor decides. Only a supervisor takes a loose end off or sends it around, only while it's raised, drifting or late, and the decision takes effect at once. One that's only late has to have been handed on, and not sent around in this shift. What's marked finished is neither handed on nor sent around.
+- A time that's set or moved is a whole minute, in the future by at most 366 days, and leaves Not before earlier than Due by.
+- Until a loose end is handed on, only the worker on the desk, who wrote it, edits its times. After that each change adds one record, with who made it, when, the old and new times and a reason. Nothing else adds one, and none is changed or removed.
+- Only the worker on the desk or a supervisor makes such a change, and only a supervisor while it's raised or once its Due by has come. A loose end takes at most ten in a shift, and none once it has left the desk. A change leaves the mark and the status as they were.
 - Only a supervisor or an admin sets someone else's name.
 
 ### Proved of today's calls and page
-- A fair request to open the desk, write, reword, delete, mark, offer, withdraw, step in, accept or decide isn't refused, unless it would add to a full desk. Each saves what was typed, and a step-in leaves a list that can be accepted.
+- A fair request to open the desk, write, reword, delete, mark, offer, withdraw, step in, accept, decide or change the times isn't refused, unless it would add to a full desk. Each saves what was typed, and a step-in leaves a list that can be accepted.
 - The board that the server sends has the current worker, message and revision, and one card for each open loose end.
-- A card has its loose end's words, author, status, count of full circles and latest instructions, and the newest note from an earlier shift. Its trail is the last seven shifts and no more, and says which were its author's. It says whether the loose end is drifting, and whether finishing it needs a note. Its count of hands is the number of shifts from the one that wrote it to the one that holds it. It warns a reader just when it would come full circle if they accepted.
-- A loose end's own page is sent every shift of its journey, with each mark, note and decision.
-- Nothing is called drifting if it was written in the last three shifts, or was worked on or sent around in the last four. Those count the present shift.
-- A past shift is sent with the workers, times, message and loose ends' numbers that were logged.
+- A card has its loose end's words, times, author, status, count of full circles, latest instructions and latest change of times, and the newest note from an earlier shift. Its trail is the last seven shifts and no more, and says which were its author's and which were excused. It says whether the loose end is drifting, whether its Not before is still to come, and whether finishing it needs a note. Its count of hands is the number of shifts from the one that wrote it to the one that holds it. It warns a reader just when it would come full circle if they accepted.
+- A card says that it's late exactly when it's on the desk, its Due by has come and it isn't marked finished. The red count that the server sends has each loose end that's raised or late once, unless it's marked finished.
+- A loose end's own page is sent every shift of its journey, with each mark, note and decision and whether it was excused, and every change of times.
+- Nothing is called drifting if it was written in the last three shifts, or was worked on or sent around in the last four, or one of those was excused. Those count the present shift. Nothing is newly raised at a handover, or drifting just before one, while its Not before is still to come.
+- A past shift is sent with the workers, times, message and loose ends' numbers that were logged. Each line has the times that the shift left it with, and whether it was late when the list was accepted.
 - The page only ever accepts with the revision of the list that it holds as read.
-- The changes that it finds between that list and the present one are just these: a new shift, or else the offer, the message, and each loose end that was added, edited, marked, given instructions or removed.
+- The changes that it finds between that list and the present one are just these: a new shift, or else the offer, the message, and each loose end that was added, edited, marked, given other times or instructions, or removed.
 
 ### Where the proofs stop
 - They take Stet's store and page runtime on trust, and say nothing of a call that panics.
 - The server can still refuse a fair request if it's short of disk or memory. "How large the desk can grow", below, says when.
+- The time is whatever the server's clock says. If that's put back, a loose end can stop being late.
 - Revisions and loose ends' numbers are counters, so they're used again after a backup is restored. Have everyone reload the page then.
 - What's said of every loose end holds for data that this code has saved from an empty store. Data that came any other way isn't checked at the start.
 - Every handover goes through `accept` as long as `State.log_handover` is the only code in src/state.stet that writes the log. No other file can.
 - The claims look a person's name up, and count the desk's loose ends, with the same functions as the code.
 
 ### Checked at run time
-On every change, that a visitor or a job doesn't take the desk, and that the list doesn't grow past 1,000 loose ends. On every request, the lengths of what's typed, and that a title or a supervisor's note isn't blank.
+On every change, that a visitor or a job doesn't take the desk, and that the list doesn't grow past 1,000 loose ends. On every request, the lengths of what's typed, and that a title, a supervisor's note or the reason for a change of times isn't blank.
 
 ### Only tested
 - That the page only counts a list as read when it first shows the handover, after a load or an acceptance, or when the person says that they've read the changes.
-- All that the page draws, including the figures above: its sentences, groups, order, trails and laps, and the red count.
+- All that the page draws, including the figures above: its sentences, groups, order, trails and laps, and the banner's count of what's late.
+- That times are typed and shown on the person's own clock, that an open screen shows what's late within a minute, and that time passing doesn't make the page ask a reader to catch up.
 - That the desk, handover and Full circle screens don't download more as journeys lengthen. src/long_journeys.tests counts their bytes under generated rotas.
 - The marks, notes and totals shown for a past shift, and the search, with its own column of hands.
 - That visitors and former workers learn nothing, that workers see no email addresses, and accounts and roles.
-- That a full desk with 70 MB of notes can be handed over, and that a long search is answered or refused quickly. The scripts in test/ try those on the built server, and the one in slow/ goes on to 160 MB.
+- That a full desk with 70 MB of notes and 10,000 changes of times can be handed over, and that a long search is answered or refused quickly. The scripts in test/ try those on the built server, and the one in slow/ goes on to 160 MB.
 - What happens in races, crashes and lost replies. src/races.tests sets an acceptance against each other thing that can be done to the list, though in only a few orders of tasks.
 
-src/model.tests also plays generated weeks through the server, with wrong callers, stale acceptances and restarts. It compares what's allowed and refused, the board, the red count, the log, the list of all loose ends and their journeys with a plain model, src/desk_model.tests.
+src/model.tests also plays generated weeks through the server, with wrong callers, stale acceptances, passing hours and restarts. It compares what's allowed and refused, the board, the red count, the log, the list of all loose ends and their journeys with a plain model, src/desk_model.tests.
 
 ## How large the desk can grow
 
-A handover rewrites every open loose end with its whole journey, in one request, which may use 256 MiB. So there's still a size at which the desk can't be handed over. Each shift of each open loose end takes about 320 bytes of that, plus its note and any instructions. What has left the desk doesn't count. These were measured on the built server:
+A handover rewrites every open loose end with its whole journey, in one request, which may use 288 MiB. So there's still a size at which the desk can't be handed over. Each shift of each open loose end takes about 350 bytes of that, plus its note, any instructions and any changes of times. What has left the desk doesn't count. These were measured on the built server:
 
 | The desk has | Accepting is first refused in |
 |-|-|
-| 1,000 loose ends, each with a note of 1,000 emoji in every shift | shift 62, at about 250 MB of notes (413) |
-| the same, on a server with only 1 GB of memory (`STET_MEMORY=1G`) | shift 53 (507) |
-| 1,000 loose ends with no notes | shift 836 (413) |
+| 1,000 loose ends, each with a note of 1,000 emoji in every shift | shift 69, at about 280 MB of notes (413) |
+| the same, on a server with only 1 GB of memory (`STET_MEMORY=1G`) | shift 52 (507) |
+| those notes, and ten changes of times to each in every shift, with reasons of 200 emoji | shift 21 (413) |
+| 1,000 loose ends with no notes | shift 855 (413) |
 
-At that rate, 20 loose ends with short notes could stay on the desk for decades. `slow/long_journeys.py 70` repeats the first measurement.
+At that rate, 20 loose ends with short notes could stay on the desk for decades. `slow/long_journeys.py 70` repeats the first measurement, and `slow/long_journeys.py 30 retimed` the third.
 
-The board still loads at that size, and the list can be accepted once a supervisor has taken enough off. Marking them finished doesn't help, since that handover rewrites them too. If none is raised or drifting, it takes a release that gives the handover's routes more `memory` in src/routes.stet. With no limit there, the first desk was still changing hands in shift 115, where the trial was stopped.
+The board still loads at that size, and the list can be accepted once a supervisor has taken enough off. Marking them finished doesn't help, since that handover rewrites them too. If none is raised, drifting or late, it takes a release with a higher `handover_memory` in src/routes.stet. With no limit there, the first desk was still changing hands in shift 115, where the trial was stopped.
+
+So that an open screen notices the time, the server works out its board and red count again every two seconds, and sends them if they've changed. With 160 MB of notes on the desk, that takes about 0.1 s for each screen.
 
 ## Reading the code
 
-Start with src/loose_end.stet, src/circle.stet and src/desk.stet, which are plain values. src/rules.stet has the rules that src/state.stet holds every change to, src/card_rules.stet says what a card and a journey have to show, and src/access.stet says who may do what. The page starts in site/src/app.stet. src/busy_hotel.tests plays two days at a hotel, which is handy for screenshots.
+Start with src/loose_end.stet, src/times.stet, src/circle.stet and src/desk.stet, which are plain values. src/rules.stet has the rules that src/state.stet holds every change to, src/card_rules.stet says what a card and a journey have to show, and src/access.stet says who may do what. The page starts in site/src/app.stet. src/busy_hotel.tests plays two days at a hotel, which is handy for screenshots, and src/week.tests has a rota for scenes in which the time matters.
 
-The page uses Stet's look, data table, dialogs, menus, toasts, tooltips, icons and relative times. The loose ends on the desk are cards and not a data table, since each has a drawing and its own buttons. It leaves out tabs, since each screen has an address, and shortcuts, since a stray key shouldn't mark a loose end. The drawings are SVG written by hand, as Stet has no part for charts.
+The page uses Stet's look, data table, dialogs, menus, toasts, tooltips, icons and relative times. The loose ends on the desk are cards and not a data table, since each has a drawing and its own buttons. It leaves out tabs, since each screen has an address, and shortcuts, since a stray key shouldn't mark a loose end. The drawings are SVG written by hand, as Stet has no part for charts. Times are typed in the browser's own date and time field.
 
 ## Putting it online
 Stet's pages are experimental, and `stet doc KNOWN.pages` lists their known bugs.
@@ -91,3 +101,5 @@ For a hosting service, run `stet release --verify --target x86_64-linux-gnu` and
 - DATA is the folder that it saves in, which has to be on a disk that lasts. After the first start, set DATA_THERE=1, so that it won't start empty if that disk is missing. Back it up with `out/backup --from FOLDER --to NEW_FOLDER`, and never with cp.
 - ADMIN_EMAIL and ADMIN_PASSWORD add an admin. Use an address that's yours, since its mail can reset the password. If no admin can sign in, a new address adds another.
 - SMTP is the mail relay's HOST:PORT, and SMTP_LOGIN is user:password@HOST if it needs a login. MAIL_FROM is the sender's address, and SITE_URL is where a mail's links lead.
+
+Data from before loose ends had times opens as it is. An earlier release won't start on it afterwards, so take a backup before you upgrade.
