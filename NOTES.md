@@ -1,7 +1,7 @@
 # Notes
 
 ## Open questions about the spec
-- Should a worker be able to excuse their own shift? As the ticket has it, the worker on the desk can set a Not before a minute ahead. That excuses the shift, so the lap can't come full circle, and the loose end can't drift for four shifts. The journey has the change and its reason, but nobody is alerted.
+- Should a change of name leave a record? As the ticket has it, a worker can take a colleague's or a supervisor's name, and all that they've ever done is then shown under it. That gives them no rights, but only People, by its addresses, tells the two apart, and no former name is kept.
 
 ## Rules that must always hold
 ### Who may see and do what
@@ -36,6 +36,10 @@
 18. A loose end is late exactly when it's on the desk, its Due by has come and it isn't marked finished.
 19. A shift is excused from a loose end if its Not before, as that shift leaves it, is later than the shift's start. Later changes never alter that. An excused shift never counts as neglect, towards a full circle or towards drifting, but it still marks the loose end.
 
+### Names
+20. A name is only changed by that person, or by someone who may disable them. That's a supervisor for a worker, and an admin for anyone else.
+21. A change of name never alters who has the desk, who is a loose end's author, or what anyone may do. It isn't a change to the list.
+
 ## Other rules that a user would notice
 - There's one desk. The first person to open it starts shift 1.
 - The author's own mark doesn't matter to a full circle, and one other shift is enough for one.
@@ -43,7 +47,10 @@
 - If a worker leaves without handing over, a supervisor can step in and offer the list as it stands. What they hadn't marked is recorded as "not marked", which isn't "untouched", so that lap can't come full circle.
 - A supervisor may decide on their own loose end, or step in and then accept. The record names them.
 - A past shift's page and totals have only the list that was accepted. Its work on a loose end that was then taken off is in that one's journey.
-- Two people may share a name, and the board and the log don't tell them apart. A name can't be changed once its invitation has been used.
+- A name has up to 100 characters and isn't blank. Two people may share one, and the board and the log don't tell them apart.
+- People change their own name on "Your account", and someone else's on People, even if that person is invited or disabled. Saving the same name again is allowed. If someone else has changed it meanwhile, the form asks which to keep.
+- Every screen and the search go by a person's present name, even for past shifts, and an open screen follows it. A name that was typed in a note stays as it was typed.
+- A change of name signs nobody out, sends no mail, and leaves an invitation's link working.
 - A note is optional for "untouched", and for "finished" if the loose end isn't raised, has no instructions and hasn't reached its Due by. One that was marked finished with no note before its Due by stays so, and leaves at the handover.
 - Where "finished" needs a note, its button asks for one, starting from whatever this shift has already written.
 - Marks, decisions and full circles stay as they were saved, even under an earlier release's rules. So a loose end that's already marked finished with no note still leaves at the handover.
@@ -58,16 +65,18 @@
 - Whatever isn't raised and hasn't reached its Not before is in a last group, "Later", soonest first and then oldest, even if it's urgent or new.
 - When the clock moves a card to another group, a dialog that's open on it closes, and a notice quotes what had been typed.
 - A worker can go on writing and marking after they've offered the list. A new loose end holds the handover up until it's marked, unless a supervisor has stepped in.
-- If the list changes while someone is reading it, or the desk changes hands, they have to say that they've read the changes before they can accept. That goes for a change made while they were on another screen too. Reloading the page starts a new reading.
+- If the list changes while someone is reading it, or the desk changes hands, they have to say that they've read the changes before they can accept. That goes for a change made while they were on another screen too. Reloading the page starts a new reading. A change of name is never among those changes.
 - Only the worker on the desk can withdraw an offer, including one that a supervisor made for them.
 - A loose end on the desk is drifting if it isn't raised, the present shift and the three before it have all held it, each has marked it untouched or not at all, none of the four is excused, and it wasn't sent around in any of them. Its card and its own page say "Drifting".
 - Full circle lists a drifting loose end under "Drifting" alone, even if it has older instructions, unless it's late. Drifting isn't a full circle, and isn't in the red count.
 - A late loose end's card says "Late", and the desk's banner counts them. That goes by the server's clock, and an open screen shows it within a minute.
 - The red count has each late loose end, once even if it's raised too. Full circle lists it under "Late" alone, at the top, unless it's raised. Sending it around leaves it late.
 - Each group on Full circle, "Late" included, starts with what has been through the most hands.
+- A Not before or a Due by is shown with its weekday first, in a change of times too. The field that it's typed in is the browser's own, and has no weekday.
 - Times are typed and shown on the person's own clock. 366 days are 366 times 24 hours. A time that has passed can be kept while the words or the other time are changed.
 - A change of times needs a reason of up to 200 characters that isn't blank, and is refused if it leaves both times as they were. Supervisors' changes count towards a shift's ten.
 - A journey has every change of times, and a card has the latest. The author's edits before the first handover aren't listed.
+- The worker on the desk may excuse their own shift with a Not before. Nobody is alerted, as the recorded reason is enough.
 - A journey shows which shifts were excused. The shift that holds the loose end is shown as it would be if it handed over now.
 - A past shift's page has each loose end's times, and whether it was late, as of the moment that the list was accepted.
 - A trail shows the last 7 shifts, and a journey the last 8 laps. The list under the laps has every shift.
