@@ -94,12 +94,12 @@ test "a Due by that comes during a reading isn't a change, and the log says that
 
     wait(1h)
     expect texts_at(week.cy, "/shifts/1", ".list .times, .list .badge") == [
-      "Due by Mar 8, 2027, 2:55 PM",
+      "Due by Monday, Mar 8, 2027, 2:55 PM",
       "Late",
       "Untouched",
-      "Due by Mar 8, 2027, 2:55 PM",
+      "Due by Monday, Mar 8, 2027, 2:55 PM",
       "Finished",
-      "Due by Mar 8, 2027, 3:01 PM",
+      "Due by Monday, Mar 8, 2027, 3:01 PM",
       "Untouched",
     ]
   })

@@ -27,7 +27,7 @@ test "the card has the latest change, the journey has both, and the log has the 
     expect desk.is_visible("Choose a time in the future.") and desk.is_focused("Due by")
     desk.type("Due by", "2027-03-08T20:00")
     desk.click("Save the times")
-    expect desk.texts(css(".times")) == ["Due by Mar 8, 2027, 8:00 PM"]
+    expect desk.texts(css(".times")) == ["Due by Monday, Mar 8, 2027, 8:00 PM"]
     expect desk.count(css("dialog[open]")) == 0
     desk.close()
 
@@ -42,14 +42,15 @@ test "the card has the latest change, the journey has both, and the log has the 
     expect office.is_visible("The times are changed.") and not office.is_visible("Late")
 
     by_bo: Text = "Bo changed the times: The guest rang Mar 8, 4:00 PM. "
-      + "Due by went from Mar 8, 2027, 6:00 PM to Mar 8, 2027, 8:00 PM."
+      + "Due by went from Monday, Mar 8, 2027, 6:00 PM to Monday, Mar 8, 2027, 8:00 PM."
     by_ruth: Text = "Ruth changed the times: They come tomorrow Mar 8, 8:00 PM. "
-      + "Not before went from none to Mar 9, 2027, 9:00 AM. "
-      + "Due by went from Mar 8, 2027, 8:00 PM to Mar 9, 2027, 12:00 PM."
+      + "Not before went from none to Tuesday, Mar 9, 2027, 9:00 AM. "
+      + "Due by went from Monday, Mar 8, 2027, 8:00 PM to Tuesday, Mar 9, 2027, 12:00 PM."
     expect texts_at(week.cy, "/", ".time-change") == [by_ruth]
     expect texts_at(week.cy, "/loose-ends/1", ".deed, .time-change")
       == ["Bo has it now", by_bo, by_ruth, "Ann left it untouched"]
-    expect texts_at(week.cy, "/shifts/1", logged) == ["Due by Mar 8, 2027, 6:00 PM", "Untouched"]
+    expect texts_at(week.cy, "/shifts/1", logged)
+      == ["Due by Monday, Mar 8, 2027, 6:00 PM", "Untouched"]
   })
 }
 
@@ -60,7 +61,7 @@ test "a reader whose clock is an hour ahead sees a past shift's times on that cl
     week.go_to(at(:monday, 16))
     retime(week.bo, 1, Times { due_by: at(:monday, 20) })
     expect tab_in("Europe/Berlin", "cy", "/shifts/1").texts(css(".times"))
-      == ["Due by Mar 8, 2027, 7:00 PM"]
+      == ["Due by Monday, Mar 8, 2027, 7:00 PM"]
   })
 }
 
@@ -77,7 +78,7 @@ test "a reader is told of a change of times, which leaves an earlier shift's pag
     expect tab.texts(css(".changed li")) == ["“Taxi” had its times changed by Ruth: A later flight"]
     expect week.cy.send(as_read) fails e and e.message.contains("The list has changed")
     expect texts_at(week.cy, "/shifts/1", logged)
-      == ["Due by Mar 8, 2027, 2:55 PM", "Late", "Untouched"]
+      == ["Due by Monday, Mar 8, 2027, 2:55 PM", "Late", "Untouched"]
   })
 }
 
@@ -95,7 +96,7 @@ test "an author moves a Due by that has passed with no reason, and only a reader
     desk.click("Edit Cab")
     desk.type("Due by", "2027-03-08T12:00")
     desk.click("Save")
-    expect desk.texts(css(".facts .badge, .times")) == ["Due by Mar 8, 2027, 12:00 PM"]
+    expect desk.texts(css(".facts .badge, .times")) == ["Due by Monday, Mar 8, 2027, 12:00 PM"]
     expect week.bo.send(Server.board.loose_end(1)).time_changes == []
     wait(5s)
     expect reader.texts(css(".changed li")) == ["“Cab” was edited.", "“Cab” had its times edited."]

@@ -53,7 +53,7 @@ test "times are typed and shown on each person's own clock, and are handed on" {
     tab.type("Due by", "2027-03-09T06:30")
     tab.click("Put it on the desk")
     expect tab.texts(css(".times"))
-      == ["Not before Mar 9, 2027, 5:00 AM · Due by Mar 9, 2027, 6:30 AM"]
+      == ["Not before Tuesday, Mar 9, 2027, 5:00 AM · Due by Tuesday, Mar 9, 2027, 6:30 AM"]
 
     tab.click("Edit Taxi")
     expect tab.value("Due by") == "2027-03-09T06:30"
@@ -66,7 +66,17 @@ test "times are typed and shown on each person's own clock, and are handed on" {
     start([])
     expect card_of(week.bo, 1).times == Times { due_by: at(:tuesday, 5, minute: 30) }
     expect week.bo.open_tab(each("/", "/loose-ends/1")).texts(css(".times"))
-      == ["Due by Mar 9, 2027, 5:30 AM"]
+      == ["Due by Tuesday, Mar 9, 2027, 5:30 AM"]
+  })
+}
+
+test "a time's weekday is the one on the reader's clock" {
+  play(() => {
+    ann = Week().ann
+    write(ann, "Taxi", times: Times { due_by: at(:monday, 23, minute: 30) })
+    expect ann.open_tab("/").texts(css(".times")) == ["Due by Monday, Mar 8, 2027, 11:30 PM"]
+    expect tab_in("Europe/Berlin", "bo", "/").texts(css(".times"))
+      == ["Due by Tuesday, Mar 9, 2027, 12:30 AM"]
   })
 }
 

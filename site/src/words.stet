@@ -44,15 +44,19 @@ pub fn shift_name(started: Moment) -> Text {
 
 pub fn when(moment: Moment) -> Text { locale.date_time(moment, :month_and_day) }
 
-// These have their year, since they may be a whole one away.
+// A Not before or a Due by. It has its year, since it may be a whole one away.
+fn full_time(moment: Moment) -> Text {
+  "{locale.moment_date(moment, :weekday)}, {locale.date_time(moment)}"
+}
+
 pub fn times(shown: Times) -> Text {
   var parts = List<Text>()
-  if shown.not_before is some(start) { parts.push("Not before {locale.date_time(start)}") }
-  if shown.due_by is some(due) { parts.push("Due by {locale.date_time(due)}") }
+  if shown.not_before is some(start) { parts.push("Not before {full_time(start)}") }
+  if shown.due_by is some(due) { parts.push("Due by {full_time(due)}") }
   parts.join(" · ")
 }
 
-// As in "Due by went from Mar 8, 2027, 6:00 PM to none."
+// As in "Due by went from Monday, Mar 8, 2027, 6:00 PM to none."
 pub fn time_change(change: ShownTimeChange) -> Text {
   (from, to) = (change.from, change.to)
   [moved("Not before", from.not_before, to.not_before), moved("Due by", from.due_by, to.due_by)]
@@ -65,7 +69,7 @@ fn moved(name: Str, from: Moment?, to: Moment?) -> Text? {
   "{name} went from {time_or_none(from)} to {time_or_none(to)}."
 }
 
-fn time_or_none(moment: Moment?) -> Text { moment.map(it => locale.date_time(it)) else "none" }
+fn time_or_none(moment: Moment?) -> Text { moment.map(full_time) else "none" }
 
 // What fits under a bead.
 pub fn short_name(name: Str) -> Text {
