@@ -18,6 +18,9 @@ test "a supervisor sends a loose end around, and the desk gets the instructions"
   play(() => {
     team = busy_hotel()
     (desk, office) = (team.amara.open_tab("/"), team.ruth.open_tab("/full-circle"))
+    expect office.texts(css("h1 + p")) == [
+      "Loose ends that are late, have come full circle, are going around again or are drifting.",
+    ]
     expect office.texts(css("nav .badge")) == ["1"]
     expect office.texts(css(".group-raised h4")) == [refund]
     expect office.texts(css(".group-sent h4")) == ["The room safe won't lock"]
