@@ -7,7 +7,9 @@ import ./handover
 import ./loose_end { Details }
 import ./main { play }
 import ./people { invited }
-import ./scenes { acceptance, decision, hand_over, on_desk, retime, shift_now, titled, write }
+import ./scenes {
+  acceptance, decision, hand_over, on_desk, retime, shift_now, take_name, titled, write,
+}
 import ./times { Times }
 import ./writing
 
@@ -101,6 +103,8 @@ fn set_up_users(name: Str) -> Customer {
 // The tests above copy these calls, since they couldn't guess arguments that work. The worker has
 // the desk before and after.
 fn use_every_route(worker: TestClient, supervisor: TestClient, title: Str) {
+  take_name(worker, title)
+
   details = Details { title }
   slip = worker.send(Server.writing.add(shift_now(worker), details))
   _ = worker.send(Server.writing.reword(slip, Edit.of(titled(title), titled(title))))

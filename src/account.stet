@@ -1,5 +1,5 @@
 // Joining, signing in, and a user's own account.
-import calls
+import calls { Edit }
 import server/backend { Password, Session, User }
 import ../share/joining { anyone_may_join }
 import ./account_mail
@@ -11,6 +11,17 @@ pub type UserName = state.UserName
 pub fn name_of(db: State, user_id: Str) -> Text { db.names.get(user_id) else "" }
 
 export query my_name(user: User, db: State) -> Text { name_of(db, user.id) }
+
+export mutation change_name(user: User, edit db: State, name: Edit<UserName>) -> UserName {
+  rename(edit db, user.id, name)
+}
+
+// Everything else goes by ids, so a name is only saved here.
+pub fn rename(edit db: State, user_id: Str, name: Edit<UserName>) -> UserName {
+  typed = name.over(db.names.get(user_id) else fail calls.not_found())
+  db.names.put(user_id, typed)
+  typed
+}
 
 export query is_supervisor(user: User) -> Bool { user.role >= Role.supervisor.rank() }
 export query is_admin(user: User) -> Bool { user.role >= Role.admin.rank() }

@@ -78,3 +78,9 @@ pub fn retime(person: TestClient, number: Int, to: Times, reason: Str = "The gue
     Server.retiming.change(number, Edit.of(card_of(person, number).times, to), reason)
   )
 }
+
+pub fn name_of(person: TestClient) -> Text { person.send(Server.account.my_name()) }
+
+pub fn take_name(person: TestClient, name: Str) {
+  _ = person.send(Server.account.change_name(Edit.of(name_of(person), name)))
+}

@@ -1,12 +1,16 @@
 // A user's own account.
-import ../../src/account
+import editing { Draft }
+import widgets/toasts
+import ../../src/account { UserName }
 import ./layout { Field, Shell }
 
 view AccountScreen() at "/account" in Shell {
+  live name = await Server.account.my_name()
   var is_changed = false
 
   <title>"Your account"</title>
   <h1>"Your account"</h1>
+  <NameForm name={@name}/>
   <form
     class="card"
     style.max-width="28rem"
@@ -35,5 +39,23 @@ view AccountScreen() at "/account" in Shell {
     <p role="status">
       if @is_changed { "Your password has been changed." }
     </p>
+  </form>
+}
+
+view NameForm(name: Str) {
+  var draft = Draft<UserName>.of(name)
+
+  <form
+    class="card"
+    style.max-width="28rem"
+    edits={edit @draft}
+    key="own name"
+    on.submit={
+      await Server.account.change_name(form)
+      toasts.show("Your name has been saved.", kind: :success)
+    }
+  >
+    <Field label="Your name" value={edit @draft} required autocomplete="name"/>
+    <button class="primary">"Change name"</button>
   </form>
 }
