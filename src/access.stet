@@ -2,7 +2,8 @@
 // test the user themselves. Everyone with an account is on the team, so having a `User` is what it
 // takes to read.
 import calls
-import server/backend { User }
+import server/backend { Staff, Tx, User }
+import server/members { Member }
 import server/private_rows { Private }
 import ./account { name_of }
 import ./desk { Desk, Handover, Shift }
@@ -11,6 +12,19 @@ import ./roles { Role }
 import ./rules { inside }
 import ./state { State }
 import ./times { max_changes_per_shift }
+
+// ## People
+
+// Whether they may disable this member, and so change their name.
+pub fn may_change(staff: Staff, member: Member) -> Bool {
+  member.role < staff.role
+    or (member.role == staff.role and staff.role >= Role.admin.rank() and member.id != staff.id)
+}
+
+pub fn check_may_rename(tx: Tx, staff: Staff, id: Str) {
+  member = tx.members.get(id) else fail calls.not_found("There's no such person.")
+  if not may_change(staff, member) { fail calls.forbidden("You can't change that person's name.") }
+}
 
 // ## The desk
 

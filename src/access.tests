@@ -69,7 +69,7 @@ test "only a supervisor can tell what a worker's email address is" {
 // List what a lower role may use after `except`, so that a route that's added later is refused too.
 const only_for_admins = """
   /_calls/people/* except /_calls/people/list /_calls/people/invite /_calls/people/withdraw
-  /_calls/people/set_disabled
+  /_calls/people/set_disabled /_calls/people/change_name
   """
 
 const only_for_the_team = """
@@ -104,6 +104,9 @@ fn set_up_users(name: Str) -> Customer {
 // the desk before and after.
 fn use_every_route(worker: TestClient, supervisor: TestClient, title: Str) {
   take_name(worker, title)
+  junior = supervisor.send(Server.people.list()).first_where(it => it.may_change)
+    else panic("there's a worker")
+  _ = supervisor.send(Server.people.change_name(junior.id, Edit.of(junior.name, junior.name)))
 
   details = Details { title }
   slip = worker.send(Server.writing.add(shift_now(worker), details))

@@ -1,12 +1,13 @@
 // The supervisors' list of accounts. For anyone else the query is refused, and they get the error
 // page.
 import avatar { Avatar }
+import editing { Draft }
 import icons { Icon }
 import extra/data_table
 import widgets/dialog
 import widgets/menus
 import widgets/toasts
-import ../../src/account
+import ../../src/account { UserName }
 import ../../src/people { Person }
 import ../../src/roles { Role }
 import ./layout { Field, Shell }
@@ -23,6 +24,9 @@ view PeopleScreen() at "/people" in Shell {
   live table = data_table.table(@everyone, person => person.id, @columns, default_sort: "name")
   var is_inviting = false
 
+  // The dialog isn't in the person's row, which a new name can move to another page.
+  var renaming_id: Text? = none
+
   <title>"People"</title>
   <header>
     <hgroup><h1>"People"</h1><p>"Everyone here can read the board and take a shift."</p></hgroup>
@@ -34,7 +38,9 @@ view PeopleScreen() at "/people" in Shell {
     view cell(person, field) {
       match field {
         "name" => <PersonName person={person}/>
-        "actions" => if person.may_change { <PersonMenu person={person} is_admin={@is_admin}/> }
+        "actions" => if person.may_change {
+          <PersonMenu person={person} is_admin={@is_admin} on.rename={@renaming_id = person.id}/>
+        }
         else => "{@table.cell_text(person, field)}"
       }
     }
@@ -42,6 +48,9 @@ view PeopleScreen() at "/people" in Shell {
   <data_table.Footer table={@table}/>
   if @is_inviting {
     <InviteDialog is_admin={@is_admin} on.close={@is_inviting = false}/>
+  }
+  if @everyone.first_where(it => it.id == @renaming_id) is some(person) {
+    <NameDialog person={person} on.close={@renaming_id = none}/>
   }
 }
 
@@ -54,9 +63,10 @@ view PersonName(person: Person) {
   </span>
 }
 
-view PersonMenu(person: Person, is_admin: Bool) {
+view PersonMenu(person: Person, is_admin: Bool, on.rename) {
   <menus.Menu class="ghost icon" aria-label="Change {person.email}">
     view label() { <Icon name={icons.ellipsis}/> }
+    <menus.MenuItem on.click={on.rename()}>"Change name"</menus.MenuItem>
     for role in Role.all.filter(it => is_admin and it != person.role) key role {
       <menus.MenuItem on.click={Server.people.set_role(person.id, role)}>
         "Make {role.name}"
@@ -71,6 +81,29 @@ view PersonMenu(person: Person, is_admin: Bool) {
       </menus.MenuItem>
     }
   </menus.Menu>
+}
+
+view NameDialog(person: Person, on.close) {
+  var draft = Draft<UserName>.of(person.name)
+
+  <dialog.Dialog aria-label="Change a name" on.close={on.close()}>
+    <form
+      edits={edit @draft}
+      key={person.id}
+      on.submit={
+        await Server.people.change_name(person.id, form)
+        toasts.show("The name has been saved.", kind: :success)
+        on.close()
+      }
+    >
+      <h2>"Change the name of {person.email}"</h2>
+      <Field label="Their name" value={edit @draft} required autofocus autocomplete="off"/>
+      <footer>
+        <button type="button" on.click={on.close()}>"Cancel"</button>
+        <button class="primary">"Save the name"</button>
+      </footer>
+    </form>
+  </dialog.Dialog>
 }
 
 view InviteDialog(is_admin: Bool, on.close) {
