@@ -8,7 +8,8 @@ import ./loose_end { Note }
 import ./rules
 import ./state { State }
 
-pub type ShownStage = working | offered | stepped_in(supervisor: Text)
+// The id lets a page tell another supervisor's step-in from a change of name.
+pub type ShownStage = working | offered | stepped_in(supervisor_id: Text, supervisor: Text)
 
 pub data LastHandover { from: Text, message: Text }
 
@@ -42,7 +43,7 @@ export query current(user: User, db: State, now: Now) -> Board? {
     stage: match desk.stage {
       :working => :working
       :offered => :offered
-      :stepped_in(id) => :stepped_in(account.name_of(db, id))
+      :stepped_in(id) => :stepped_in(id, account.name_of(db, id))
     },
     message: desk.message,
     last_handover: access.handover(db, user, desk.shift.number - 1).map(last => {

@@ -1,5 +1,4 @@
 // The desk as NOTES.md describes it, in plain values. It calls none of the server's code.
-import ./board { ShownStage }
 import ./loose_end { Mark, Outcome, Status }
 import ./times { Times }
 
@@ -39,6 +38,8 @@ pub type Deed =
 // A title and a supervisor's note can't be blank.
 pub fn about(words: Words) -> Text { "About: {words.typed}" }
 
+pub type Stage = working | offered | stepped_in(Person)
+
 pub data Turn { worker: Text, mark: Mark? = none, note: Text = "" }
 
 pub data Retiming { shift: Int, changer: Text, from: Times, to: Times }
@@ -76,7 +77,7 @@ pub data Model {
   hour: Moment,
   shift_began: Moment,
   holder: Person = :ann,
-  stage: ShownStage = :working,
+  stage: Stage = :working,
   message: Text = "",
   written: Int = 0,
   items: List<Item> = [],
@@ -207,7 +208,7 @@ fn Model.carry_out(edit self, person: Person, deed: Deed) {
       @message = words.typed
     }
     :withdraw => @stage = :working
-    :step_in => @stage = :stepped_in(person.called)
+    :step_in => @stage = :stepped_in(person)
     :accept => @pass_to(person)
     :decide(number, :taken_off, _) => @change(number, item => { item.status = :taken_off })
     :decide(number, :sent_around, words) => {
@@ -253,7 +254,7 @@ fn Model.pass_to(edit self, next: Person) {
   @log.push(Entry {
     from: @holder.called,
     to: next.called,
-    stepped_in: if @stage is :stepped_in(supervisor) { supervisor } else { none },
+    stepped_in: if @stage is :stepped_in(supervisor) { supervisor.called } else { none },
     message: @message,
     lines: @items.map(item => (item.number, item.title, item.turn.mark, item.turn.note)),
     timings: @items.map(item => (item.times, @is_late(item))),

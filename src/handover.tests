@@ -92,11 +92,11 @@ test "a call that's left over from a worker's earlier shift is refused" {
 
 test "only a supervisor can step in, and not for themselves" {
   play(() => {
-    (ann, bo, (sue, _)) = (on_desk("Ann"), joined("Bo"), invited("Sue", :supervisor))
+    (ann, bo, (sue, sue_id)) = (on_desk("Ann"), joined("Bo"), invited("Sue", :supervisor))
     write(ann, "Fix the safe")
     expect bo.send(Server.handover.step_in(1)) fails e and e.kind is :forbidden
     sue.send(Server.handover.step_in(1))
-    expect board_of(bo).shift.worker == "Ann" and board_of(bo).stage == :stepped_in("Sue")
+    expect board_of(bo).shift.worker == "Ann" and board_of(bo).stage == :stepped_in(sue_id, "Sue")
     sue.send(acceptance(sue))
     expect sue.send(Server.handover.step_in(2)) fails e and e.kind is :forbidden
   })

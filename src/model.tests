@@ -107,7 +107,13 @@ fn Hotel.act_on(edit self, person: Person, deed: Deed, earlier: Hotel) {
 
 pub fn expect_same_board(shown: Board, model: Model, viewer: Person) {
   expect shown.shift.worker == model.holder.called and shown.shift.number == model.log.size + 1
-  expect shown.stage == model.stage and shown.message == model.message
+  expect shown.message == model.message
+  match model.stage {
+    :working => expect shown.stage is :working
+    :offered => expect shown.stage is :offered
+    :stepped_in(person) => expect shown.stage is :stepped_in(_, name) and name == person.called
+  }
+
   expect shown.last_handover?.message == model.log.last()?.message
   expect shown.may_accept == model.allows(viewer, :accept, model)
   expect shown.may_step_in == model.allows(viewer, :step_in, model)

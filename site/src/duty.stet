@@ -52,7 +52,7 @@ pub fn situation(board: Board) -> Text {
     :working => "{worker} hasn't offered the list yet."
     :offered if board.unmarked > 0 => "The handover is on hold until what's new has been marked."
     :offered => "The list is on offer. {until_then}"
-    :stepped_in(supervisor) => "{supervisor} has offered the list as it stands. {until_then}"
+    :stepped_in(_, supervisor) => "{supervisor} has offered the list as it stands. {until_then}"
   }
 }
 

@@ -1,6 +1,6 @@
-// What's different between two versions of the list.
-import ../../src/board { Board }
-import ../../src/cards { Card }
+// What's different between two versions of the list. People's names aren't part of it.
+import ../../src/board { Board, ShownStage }
+import ../../src/cards { Card, ShownRuling, ShownTimeChange }
 import ./words
 
 pub type CardChange = added | edited | retimed | marked | instructed | gone
@@ -14,7 +14,7 @@ pub fn between(was: Board, now: Board) -> List<Change> {
   if now.shift.number != was.shift.number { return [:new_shift] }
 
   var changes = List<Change>()
-  if now.stage != was.stage { changes.push(:stage) }
+  if nameless_stage(now) != nameless_stage(was) { changes.push(:stage) }
   if now.message != was.message { changes.push(:message) }
   changes.append(now.cards.flat_map(card => card_changes(was.cards, card)))
 
@@ -32,13 +32,25 @@ fn card_changes(earlier: [Card], now: Card) -> List<Change> {
   was = earlier.first_where(it => it.number == now.number) else return [:of_card(now, :added)]
   var changes = List<Change>()
   if now.details != was.details { changes.push(:of_card(now, :edited)) }
-  if now.times != was.times or now.last_time_change != was.last_time_change {
+  if now.times != was.times or nameless_time_change(now) != nameless_time_change(was) {
     changes.push(:of_card(now, :retimed))
   }
 
   if now.marking != was.marking { changes.push(:of_card(now, :marked)) }
-  if now.instructions != was.instructions { changes.push(:of_card(now, :instructed)) }
+  if nameless_instructions(now) != nameless_instructions(was) { changes.push(:of_card(now, :instructed)) }
   changes
+}
+
+fn nameless_stage(board: Board) -> ShownStage {
+  if board.stage is :stepped_in(id, _) { :stepped_in(id, "") } else { board.stage }
+}
+
+fn nameless_time_change(card: Card) -> ShownTimeChange? {
+  card.last_time_change.map(change => ShownTimeChange { ..change, changer: "" })
+}
+
+fn nameless_instructions(card: Card) -> ShownRuling? {
+  card.instructions.map(ruling => ShownRuling { ..ruling, supervisor: "" })
 }
 
 // Whether a reader has to be told of this. It judges `between`, so don't merge the two.
@@ -47,7 +59,7 @@ spec fn is_news(change: Change, was: Board, now: Board) -> Bool {
 
   match change {
     :new_shift => false
-    :stage => now.stage != was.stage
+    :stage => not is_same_stage(was.stage, now.stage)
     :message => now.message != was.message
     :of_card(card, :gone) => was.cards.has(card) and namesake(card, now) is none
     :of_card(card, how) => now.cards.has(card) and differs(card, namesake(card, was), how)
@@ -62,11 +74,26 @@ spec fn differs(now: Card, earlier: Card?, how: CardChange) -> Bool {
   was = earlier else return how is :added
   match how {
     :edited => now.details != was.details
-    :retimed => now.times != was.times or now.last_time_change != was.last_time_change
+    :retimed => now.times != was.times or not is_same_time_change(was.last_time_change, now.last_time_change)
     :marked => now.marking != was.marking
-    :instructed => now.instructions != was.instructions
+    :instructed => not is_same_ruling(was.instructions, now.instructions)
     :added | :gone => false
   }
+}
+
+spec fn is_same_stage(was: ShownStage, now: ShownStage) -> Bool {
+  (:stepped_in(first, _), :stepped_in(second, _)) = (was, now) else return was == now
+  first == second
+}
+
+spec fn is_same_time_change(earlier: ShownTimeChange?, later: ShownTimeChange?) -> Bool {
+  (some(was), some(now)) = (earlier, later) else return earlier == later
+  now == ShownTimeChange { ..was, changer: now.changer }
+}
+
+spec fn is_same_ruling(earlier: ShownRuling?, later: ShownRuling?) -> Bool {
+  (some(was), some(now)) = (earlier, later) else return earlier == later
+  now == ShownRuling { ..was, supervisor: now.supervisor }
 }
 
 pub fn sentence(change: Change, now: Board) -> Text {
