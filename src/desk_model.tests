@@ -2,6 +2,7 @@
 import ./loose_end { Mark, Outcome, Status }
 import ./times { Times }
 
+// `called` is the name that each starts with.
 pub table Person | called: Str {
   ann            | "Ann"
   bo             | "Bo"
@@ -22,6 +23,7 @@ pub type When = kept | cleared | this_hour | next_hour | in_three_hours
 pub data Plan { not_before: When = :kept, due_by: When = :kept }
 
 // An Int is a loose end's number. `reschedule` is an author's edit, and `retime` has a reason.
+// `rename` gives the first person the name that the second started with, so names are often shared.
 pub type Deed =
   | write
   | reword(Int, Words)
@@ -34,15 +36,16 @@ pub type Deed =
   | step_in
   | accept
   | decide(Int, Outcome, Words)
+  | rename(Person, Person)
 
 // A title and a supervisor's note can't be blank.
 pub fn about(words: Words) -> Text { "About: {words.typed}" }
 
 pub type Stage = working | offered | stepped_in(Person)
 
-pub data Turn { worker: Text, mark: Mark? = none, note: Text = "" }
+pub data Turn { worker: Person, mark: Mark? = none, note: Text = "" }
 
-pub data Retiming { shift: Int, changer: Text, from: Times, to: Times }
+pub data Retiming { shift: Int, changer: Person, from: Times, to: Times }
 
 // `is_idle` says that everyone since its author has left it untouched, with no excuse. The server
 // works that out from the journey, so the model doesn't.
@@ -64,15 +67,15 @@ pub data Item {
 }
 
 pub data Entry {
-  from: Text,
-  to: Text,
-  stepped_in: Text?,
+  from: Person,
+  to: Person,
+  stepped_in: Person?,
   message: Text,
   lines: List<(Int, Text, Mark?, Text)>,
   timings: List<(Times, Bool)>,  // each line's times, and whether it was late
 }
 
-// `version` counts the deeds that have changed anything. The clock only tells the hour.
+// `version` counts the deeds that have changed the list. The clock only tells the hour.
 pub data Model {
   hour: Moment,
   shift_began: Moment,
@@ -84,7 +87,10 @@ pub data Model {
   closed: List<Item> = [],
   log: List<Entry> = [],
   version: Int = 0,
+  names: List<Text> = Person.all.map(person => Text(person.called)),
 }
+
+pub fn Model.name_of(self, person: Person) -> Text { @names[Int(person)] }
 
 // Returns false if the deed is refused. `screen` is the desk as that person last saw it.
 pub fn Model.attempt(edit self, person: Person, deed: Deed, screen: Model) -> Bool {
@@ -92,7 +98,7 @@ pub fn Model.attempt(edit self, person: Person, deed: Deed, screen: Model) -> Bo
 
   before = copy self
   @carry_out(person, deed)
-  if self != before { @version += 1 }
+  if self != before and deed is not :rename(_, _) { @version += 1 }
   true
 }
 
@@ -101,7 +107,7 @@ fn Model.shift(self) -> Int { @log.size + 1 }
 fn Model.item(self, number: Int) -> Item? { @items.first_where(item => item.number == number) }
 
 pub fn Model.allows(self, person: Person, deed: Deed, screen: Model) -> Bool {
-  if screen.log.size != @log.size and deed is not :retime(_, _) { return false }
+  if screen.log.size != @log.size and deed is not :retime(_, _) | :rename(_, _) { return false }
 
   (has_desk, is_supervisor) = (person == @holder, person is :sue)
   is_all_marked = @items.all(item => item.turn.mark is not none)
@@ -129,6 +135,7 @@ pub fn Model.allows(self, person: Person, deed: Deed, screen: Model) -> Bool {
       and @awaits_decision(item)
       and screen.item(number)?.turn == item.turn
       and (outcome is :taken_off or item.turn.mark != :finished)
+    :rename(whose, _) => whose == person or is_supervisor
   }
 }
 
@@ -185,7 +192,7 @@ fn Model.carry_out(edit self, person: Person, deed: Deed) {
   match deed {
     :write => {
       @written += 1
-      turn = Turn { worker: person.called }
+      turn = Turn { worker: person }
       @items.push(Item { number: @written, title: about(:safe), author: person, turn })
     }
     :reword(number, words) => @change(number, item => { item.title = about(words) })
@@ -194,14 +201,14 @@ fn Model.carry_out(edit self, person: Person, deed: Deed) {
       (from, to) = (was.times, @planned(was.times, plan))
       var timed = @with_times(was, to)
       if deed is :retime(_, _) {
-        timed.retimings.push(Retiming { shift: @shift(), changer: person.called, from, to })
+        timed.retimings.push(Retiming { shift: @shift(), changer: person, from, to })
       }
 
       @change(number, item => { item = copy timed })
     }
     :delete(number) => @items.retain(item => item.number != number)
     :mark(number, mark, words) => @change(number, item => {
-      item.turn = Turn { worker: person.called, mark, note: words.typed }
+      item.turn = Turn { worker: person, mark, note: words.typed }
     })
     :offer(words) => {
       @stage = :offered
@@ -219,6 +226,7 @@ fn Model.carry_out(edit self, person: Person, deed: Deed) {
         item.sent_in = shift
       })
     }
+    :rename(whose, like) => @names[Int(whose)] = like.called
   }
 
   @closed.append(@items.filter(item => item.status is :finished | :taken_off))
@@ -252,9 +260,9 @@ fn Model.pass_to(edit self, next: Person) {
   // These are judged before the entry is logged, since that ends the shift.
   passed = @items.map(item => @passed(item, next))
   @log.push(Entry {
-    from: @holder.called,
-    to: next.called,
-    stepped_in: if @stage is :stepped_in(supervisor) { supervisor.called } else { none },
+    from: @holder,
+    to: next,
+    stepped_in: if @stage is :stepped_in(supervisor) { supervisor } else { none },
     message: @message,
     lines: @items.map(item => (item.number, item.title, item.turn.mark, item.turn.note)),
     timings: @items.map(item => (item.times, @is_late(item))),
@@ -274,7 +282,7 @@ fn Model.passed(self, item: Item, next: Person) -> Item {
   is_circle = @would_circle(item, next)
   Item {
     ..item,
-    turn: Turn { worker: next.called },
+    turn: Turn { worker: next },
     past: item.past + [item.turn],
     hands: item.hands + 1,
     circles: if is_circle { item.circles + 1 } else { item.circles },

@@ -6,17 +6,18 @@ import ./account { joined }
 import ./archive
 import ./board { Board }
 import ./cards { Card, ShownTimeChange }
-import ./desk_model { Deed, Entry, Model, Person, Plan, Retiming, Turn, Words, about }
+import ./desk_model { Deed, Model, Person, Plan, Retiming, Words, about }
 import ./handover
 import ./loose_end { Details, Mark, Outcome }
 import ./main { play }
 import ./marking
-import ./people { invited }
+import ./people { id_of, invited }
 import ./retiming
-import ./scenes { board_of, on_desk, titled, wording_on }
+import ./scenes { board_of, name_of, on_desk, titled, wording_on }
 import ./week { excused_shifts }
 import ./shift_log
 import ./supervising
+import ./times { Times }
 import ./writing { Wording }
 
 // ## The server beside the model
@@ -81,6 +82,15 @@ pub fn Hotel.send(self, person: Person, deed: Deed, screen: Board) -> Bool {
       seen = Seen.of(card_on(screen, number).marking)
       client.post_call(Server.supervising.decide(seen, outcome, about(words)))
     }
+    :rename(whose, like) => {
+      was = name_of(@team[Int(whose)])
+      if whose == person {
+        client.post_call(Server.account.change_name(Edit.of(was, like.called)))
+      } else {
+        id = id_of(@team[Int(Person.sue)], whose.called)
+        client.post_call(Server.people.change_name(id, Edit.of(was, like.called)))
+      }
+    }
   }
 
   expect reply.status() < 500  // A panic or a broken rule doesn't count as a refusal.
@@ -106,12 +116,14 @@ fn Hotel.act_on(edit self, person: Person, deed: Deed, earlier: Hotel) {
 }
 
 pub fn expect_same_board(shown: Board, model: Model, viewer: Person) {
-  expect shown.shift.worker == model.holder.called and shown.shift.number == model.log.size + 1
+  expect shown.shift.worker == model.name_of(model.holder)
+  expect shown.shift.number == model.log.size + 1
   expect shown.message == model.message
   match model.stage {
     :working => expect shown.stage is :working
     :offered => expect shown.stage is :offered
-    :stepped_in(person) => expect shown.stage is :stepped_in(_, name) and name == person.called
+    :stepped_in(person) =>
+      expect shown.stage is :stepped_in(_, name) and name == model.name_of(person)
   }
 
   expect shown.last_handover?.message == model.log.last()?.message
@@ -120,7 +132,7 @@ pub fn expect_same_board(shown: Board, model: Model, viewer: Person) {
   expect shown.cards.map(card => card.number) == model.items.map(item => item.number)
   for at, item in model.items {
     card = shown.cards[at]
-    expect card.details.title == item.title and card.author == item.author.called
+    expect card.details.title == item.title and card.author == model.name_of(item.author)
     expect card.hands == item.hands and card.circles == item.circles and card.status == item.status
     expect card.instructions?.note == item.instructions
     expect card.would_come_full_circle == model.would_circle(item, viewer)
@@ -128,22 +140,28 @@ pub fn expect_same_board(shown: Board, model: Model, viewer: Person) {
     expect card.times == item.times and card.is_late == model.is_late(item)
     expect card.is_for_later == (item.times.not_before is some(first) and first > model.hour)
     expect card.may_retime == model.may_retime(viewer, item)
-    expect card.last_time_change.map(retiming_of) == item.retimings.last()
+    expect card.last_time_change.map(as_shown)
+      == item.retimings.last().map(it => as_expected(it, model))
     expect card.may_decide == Outcome.all.filter(outcome => {
       model.allows(viewer, :decide(item.number, outcome, :safe), model)
     })
 
     expect card.marking.note == item.turn.note
+    noted = item.past.last_where(turn => turn.note != "")
     expect card.last_word.map(word => (word.worker, word.note))
-      == item.past.last_where(turn => turn.note != "").map(turn => (turn.worker, turn.note))
+      == noted.map(turn => (model.name_of(turn.worker), turn.note))
 
-    turns = (item.past + [item.turn]).map(turn => (turn.worker, turn.mark))
+    turns = (item.past + [item.turn]).map(turn => (model.name_of(turn.worker), turn.mark))
     expect card.trail.map(stop => (stop.shift.worker, stop.mark)) == turns[max(0, item.hands - 7)..]
   }
 }
 
-fn retiming_of(change: ShownTimeChange) -> Retiming {
-  Retiming { shift: change.shift_number, changer: change.changer, from: change.from, to: change.to }
+fn as_shown(change: ShownTimeChange) -> (Int, Text, Times, Times) {
+  (change.shift_number, change.changer, change.from, change.to)
+}
+
+fn as_expected(change: Retiming, model: Model) -> (Int, Text, Times, Times) {
+  (change.shift, model.name_of(change.changer), change.from, change.to)
 }
 
 // The red count, the log, the list of every loose end, and their journeys.
@@ -154,29 +172,24 @@ pub fn expect_same_record(reader: TestClient, model: Model) {
   expect reader.send(Server.shift_log.list(Query {})).total == model.log.size
   for at, entry in model.log {
     past = reader.send(Server.shift_log.one(at + 1))
-    expect entry == Entry {
-      from: past.summary.worker,
-      to: past.summary.accepted_by,
-      stepped_in: past.summary.stepped_in,
-      message: past.message,
-      lines: past.lines.map(line => (line.number, line.title, line.mark, line.note)),
-      timings: past.lines.map(line => (line.times, line.was_late)),
-    }
+    expect past.summary.worker == model.name_of(entry.from)
+    expect past.summary.accepted_by == model.name_of(entry.to)
+    expect past.summary.stepped_in == entry.stepped_in.map(person => model.name_of(person))
+    expect past.message == entry.message
+    expect past.lines.map(line => (line.number, line.title, line.mark, line.note)) == entry.lines
+    expect past.lines.map(line => (line.times, line.was_late)) == entry.timings
   }
 
   found = reader.send(Server.archive.search(Query { page_size: 100 })).rows
   newest_first = (model.items + model.closed).sorted_by(item => -item.number)
-  expect found.map(row => (row.number, row.hands, row.status))
-    == newest_first.map(item => (item.number, item.hands, item.status))
+  expect found.map(row => (row.number, row.author, row.hands, row.status))
+    == newest_first.map(item => (item.number, model.name_of(item.author), item.hands, item.status))
   for item in newest_first {
     journey = reader.send(Server.board.loose_end(item.number))
-    expect journey.time_changes.map(retiming_of) == item.retimings
+    expect journey.time_changes.map(as_shown) == item.retimings.map(it => as_expected(it, model))
     expect excused_shifts(reader, item.number) == item.excused
-    expect journey.entries.map(it => Turn {
-      worker: it.stop.shift.worker,
-      mark: it.stop.mark,
-      note: it.note,
-    }) == item.past + [item.turn]
+    expect journey.entries.map(it => (it.stop.shift.worker, it.stop.mark, it.note))
+      == (item.past + [item.turn]).map(turn => (model.name_of(turn.worker), turn.mark, turn.note))
   }
 }
 
@@ -192,6 +205,7 @@ type Step =
   | mark(Int, Mark, Words)
   | decide(Int, Outcome, Words)
   | set_times(Int, Plan)
+  | take_name(Person, Person)
   | let_an_hour_pass
   | mark_and_offer
   | hand_over(Offset)
@@ -241,7 +255,7 @@ fn Hotel.try_deed(edit self, person: Person, drawn: Deed) {
 fn Hotel.follow(edit self, step: Step, edit as_read: Hotel) {
   match step {
     :rightly(:accept) => @act(@colleague(1), :accept)
-    :rightly(deed) if deed is :step_in | :decide(_, _, _) => @try_deed(:sue, deed)
+    :rightly(deed) if deed is :step_in | :decide(_, _, _) | :rename(_, _) => @try_deed(:sue, deed)
     :rightly(deed) => @try_deed(@model.holder, deed)
     :anyone(person, deed) => @try_deed(person, deed)
     :mark(drawn, chosen, words) => @try_deed(@model.holder, :mark(drawn, chosen, words))
@@ -256,6 +270,7 @@ fn Hotel.follow(edit self, step: Step, edit as_read: Hotel) {
       @try_deed(@model.holder, :retime(drawn, plan))
       @try_deed(:sue, :retime(drawn, plan))
     }
+    :take_name(person, like) => @act(person, :rename(person, like))
     :let_an_hour_pass => {
       @model.hour += 1h
       wait(@model.hour - Clock.now())
@@ -288,7 +303,7 @@ test "each answer, the board and the record match the model" (steps: Week) with 
       hotel.follow(step, edit as_read)
 
       // Whatever the change was, it has to stop someone who read the list just before, unless it
-      // was only the time.
+      // was only the time or a name.
       if hotel.model != before.model { hotel.act_on(hotel.colleague(1), :accept, before) }
     }
 

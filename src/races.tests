@@ -91,3 +91,9 @@ test "a supervisor's change of times stops an acceptance, or else falls in the n
     expect race(Move { person: :sue, deed: postponing }, bo_accepts)[0]
   })
 }
+
+test "an acceptance and a change of name both go through" {
+  set_time_limit(5m)
+  renaming = Move { person: each(:ann, :sue), deed: :rename(:ann, :bo) }
+  play(() => { expect race(renaming, bo_accepts) == [true, true] })
+}
