@@ -207,9 +207,8 @@ fn Model.carry_out(edit self, person: Person, deed: Deed) {
       @change(number, item => { item = copy timed })
     }
     :delete(number) => @items.retain(item => item.number != number)
-    :mark(number, mark, words) => @change(number, item => {
-      item.turn = Turn { worker: person, mark, note: words.typed }
-    })
+    :mark(number, mark, words) =>
+      @change(number, item => { item.turn = Turn { worker: person, mark, note: words.typed } })
     :offer(words) => {
       @stage = :offered
       @message = words.typed

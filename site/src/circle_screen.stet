@@ -21,7 +21,9 @@ view CircleScreen() at "/full-circle" in Shell {
   <header>
     <hgroup>
       <h1>"Full circle"</h1>
-      <p>"Loose ends that are late, have come full circle, are going around again or are drifting."</p>
+      <p>
+        "Loose ends that are late, have come full circle, are going around again or are drifting."
+      </p>
     </hgroup>
   </header>
   if @waiting.is_empty() and @late.is_empty() {

@@ -37,7 +37,10 @@ fn card_changes(earlier: [Card], now: Card) -> List<Change> {
   }
 
   if now.marking != was.marking { changes.push(:of_card(now, :marked)) }
-  if nameless_instructions(now) != nameless_instructions(was) { changes.push(:of_card(now, :instructed)) }
+  if nameless_instructions(now) != nameless_instructions(was) {
+    changes.push(:of_card(now, :instructed))
+  }
+
   changes
 }
 
@@ -74,7 +77,8 @@ spec fn differs(now: Card, earlier: Card?, how: CardChange) -> Bool {
   was = earlier else return how is :added
   match how {
     :edited => now.details != was.details
-    :retimed => now.times != was.times or not is_same_time_change(was.last_time_change, now.last_time_change)
+    :retimed =>
+      now.times != was.times or not is_same_time_change(was.last_time_change, now.last_time_change)
     :marked => now.marking != was.marking
     :instructed => not is_same_ruling(was.instructions, now.instructions)
     :added | :gone => false
