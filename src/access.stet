@@ -217,3 +217,22 @@ pub fn loose_end_to_retime(db: State, user: User, now: Moment, number: Int) -> L
   if retime_refusal(db, saved, user, now) is some(reason) { fail calls.forbidden(reason) }
   saved
 }
+
+// ## Names give no rights
+
+// Whatever anyone is called, each person is refused just the same things.
+pub proof fn names_give_no_rights(
+  db: State,
+  renamed: State,
+  user: User,
+  desk: Desk,
+  saved: LooseEnd,
+  now: Moment,
+) {
+  require renamed.differs_only_in_names(db)
+  claim has_desk(renamed, user) == has_desk(db, user)
+  claim accept_refusal(renamed, desk, user) == accept_refusal(db, desk, user)
+  claim step_in_refusal(renamed, desk, user) == step_in_refusal(db, desk, user)
+  claim reword_refusal(renamed, saved, user) == reword_refusal(db, saved, user)
+  claim retime_refusal(renamed, saved, user, now) == retime_refusal(db, saved, user, now)
+}

@@ -13,6 +13,11 @@ pub fn name_of(db: State, user_id: Str) -> Text { db.names.get(user_id) else "" 
 export query my_name(user: User, db: State) -> Text { name_of(db, user.id) }
 
 export mutation change_name(user: User, edit db: State, name: Edit<UserName>) -> UserName {
+  claim is_all_else_kept(old db, db, user.id)
+  claim every typed: UserName {
+    if asks_for(name, typed, old db, user.id) { succeeds and db.names.row(user.id) == typed }
+  }
+
   rename(edit db, user.id, name)
 }
 
@@ -21,6 +26,15 @@ pub fn rename(edit db: State, user_id: Str, name: Edit<UserName>) -> UserName {
   typed = name.over(db.names.get(user_id) else fail calls.not_found())
   db.names.put(user_id, typed)
   typed
+}
+
+// The edit goes from the person's present name to `typed`.
+pub spec fn asks_for(name: Edit<UserName>, typed: UserName, db: State, user_id: Str) -> Bool {
+  db.names.row(user_id) is some(was) and identical(name, Edit.of(was, typed))
+}
+
+pub spec fn is_all_else_kept(before: State, after: State, user_id: Str) -> Bool {
+  after.differs_only_in_names(before) and after.names.differs_only_at(before.names, user_id)
 }
 
 export query is_supervisor(user: User) -> Bool { user.role >= Role.supervisor.rank() }

@@ -95,13 +95,15 @@ test "the name of someone who is invited or disabled can be changed, and they st
   })
 }
 
-test "a supervisor can't rename an invited supervisor by inviting them again" {
+test "inviting someone again only changes their name for whoever may disable them" {
   play(() => {
     ruth = Week().ruth
     signed_in("admin").send(Server.people.invite("Sam", "sam@example.com", :supervisor))
     inviting = Server.people.invite("Spam", "sam@example.com", :worker)
     expect ruth.send(inviting) fails e and e.kind is :forbidden
     expect all_names().has("Sam")
+    signed_in("admin").send(Server.people.invite("Samuel", "sam@example.com", :admin))
+    expect all_names().has("Samuel")
   })
 }
 

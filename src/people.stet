@@ -15,6 +15,7 @@ import ./account { UserName }
 import ./account_mail
 import ./roles
 import ./roles { Role }
+import ./rules
 import ./state { database, State }
 
 // If the role went to whoever joined first, a stranger could take over a new server. If no admin
@@ -68,6 +69,9 @@ Invitation is backend.Change {
     if @role is not :worker { roles.check_at_least(staff.role, :admin) }
     member = password_reset.invite(edit tx, @email, members.as_staff(staff), database)
     members.set_role(edit tx, member.id, @role.rank(), members.as_staff(staff), database)
+
+    // Inviting someone again can change their name.
+    access.check_may_rename(tx, staff, member.id)
     db.names.put(member.id, @name)
   }
 }
@@ -85,6 +89,14 @@ export mutation change_name(
   id: Text,
   name: Edit<UserName>,
 ) -> UserName {
+  claim account.is_all_else_kept(old db, db, id) and identical(tx.members, (old tx).members)
+  claim every typed: UserName {
+    if rules.may_disable(staff.id, staff.role, (old tx).members.get(id))
+        and account.asks_for(name, typed, old db, id) {
+      succeeds and db.names.row(id) == typed
+    }
+  }
+
   access.check_may_rename(tx, staff, id)
   account.rename(edit db, id, name)
 }

@@ -1,6 +1,7 @@
 // The rules in NOTES.md, as tests of a change from `before` to `after`. `State.rules` names them,
 // and has each one proved. They don't call the mutations' helpers, so that a slip in one of those
 // can't be in a rule too.
+import server/members { Member }
 import server/private_rows { Private }
 import server/saved_state { Tx }
 import ./circle
@@ -12,8 +13,43 @@ import ./times { Times }
 
 fn is_supervisor(tx: Tx) -> Bool { tx.role >= Role.supervisor.rank() }
 
+// ## Names
+
 pub fn names_are_own(before: State, after: State, tx: Tx) -> Bool {
   is_supervisor(tx) or after.names.all_changes(before.names, (id, _, _) => id == tx.user_id)
+}
+
+// Tests each person whose name was replaced with another.
+fn all_renamed(before: State, after: State, rule: fn(Text) -> Bool) -> Bool {
+  after.names.all_changes(before.names, (id, was, now) => {
+    was is none or now is none or was == now or rule(id)
+  })
+}
+
+pub fn renamings_are_allowed(before: State, after: State, tx: Tx) -> Bool {
+  all_renamed(before, after, id => id == tx.user_id or may_disable(tx.user_id, tx.role, tx.members.get(id)))
+}
+
+// This judges `access.may_change`, so don't merge the two.
+pub fn may_disable(user_id: Str, rank: Int, other: Member?) -> Bool {
+  member = other else return false
+  if member.role == rank { return rank >= Role.admin.rank() and member.id != user_id }
+  member.role < rank
+}
+
+// Otherwise a name could be changed in two steps, by removing it and adding another.
+pub fn names_last(before: State, after: State, tx: Tx) -> Bool {
+  after.names.all_changes(before.names, (id, _, now) => {
+    now is not none or tx.members.get(id) is none
+  })
+}
+
+pub fn renamings_stand_alone(before: State, after: State) -> Bool {
+  is_same_list = after.desk == before.desk
+    and after.revision == before.revision
+    and after.loose_ends.all_changes(before.loose_ends, (_, was, now) => was == now)
+
+  is_same_list or all_renamed(before, after, _ => false)
 }
 
 // ## The desk

@@ -75,6 +75,10 @@ pub spec fn State.differs_only_in_loose_ends(self, other: State) -> Bool {
   identical(self, State { ..other, loose_ends: @loose_ends })
 }
 
+pub spec fn State.differs_only_in_names(self, other: State) -> Bool {
+  identical(self, State { ..other, names: @names })
+}
+
 // The owner of every private row.
 const team = "front desk"
 
@@ -116,6 +120,21 @@ pub State is saved_state.Stored {
       rules.names_are_own(before, after, tx),
     )
     proved require own_names
+
+    by_right = tx.keeps_rule(
+      "a name is only changed by that person, or by someone who may disable them",
+      rules.renamings_are_allowed(before, after, tx),
+    )
+    proved require by_right
+
+    // This isn't proved, since a proof doesn't know that a withdrawal removes the member.
+    tx.guard_rule("a name is only removed with its account", rules.names_last(before, after, tx))
+
+    name_alone = tx.keeps_rule(
+      "a change of name isn't a change to the desk or the list",
+      rules.renamings_stand_alone(before, after),
+    )
+    proved require name_alone
 
     by_acceptance = tx.keeps_rule(
       "the desk only changes hands when someone else accepts an offer",

@@ -54,6 +54,44 @@ test "only a supervisor can set someone else's name" {
     == "only a supervisor can set someone else's name"
 }
 
+// Returns the name of the first rule that's broken if this caller edits someone else's name.
+fn broken_by_renaming(caller: Role, target: Role, make_edit: fn(edit State, Str)) -> Text? {
+  var tx = saved_state.fake_tx("sue", Moment.epoch(), caller.rank())
+  id = members.add_account(edit tx, "ann@example.com", members.no_password(), database).id
+  members.set_role(edit tx, id, target.rank(), members.allowed_by_app(), database)
+  var before = sample()
+  before.names.put(id, "Ann")
+  var after = copy before
+  make_edit(edit after, id)
+  saved_state.run_rules(before, after, edit tx)
+  tx.broken_rule.map(error => "{error.text()}")
+}
+
+test "a name is only changed by that person, or by someone who may disable them" {
+  rule = "a name is only changed by that person, or by someone who may disable them"
+  expect broken_by_renaming(:supervisor, :worker, (db, id) => db.names.put(id, "Anna")) is none
+  expect broken_by_renaming(:admin, each(Role.all), (db, id) => db.names.put(id, "Anna")) is none
+  higher: Role = each(:supervisor, :admin)
+  expect broken_by_renaming(:supervisor, higher, (db, id) => db.names.put(id, "Anna")) == rule
+}
+
+test "a name is only removed with its account" {
+  expect broken_by_renaming(:admin, :worker, (db, id) => { db.names.remove(id) })
+    == "a name is only removed with its account"
+}
+
+test "a change of name isn't a change to the desk or the list" {
+  part = each(0..3)
+  expect broken_by_renaming(:supervisor, :worker, (db, id) => {
+    db.names.put(id, "Anna")
+    match part {
+      0 => set_stage(edit db, :stepped_in("sue"))
+      1 => change(edit db, it => { it.author_id = id })
+      else => db.revision += 1
+    }
+  }) == "a change of name isn't a change to the desk or the list"
+}
+
 fn change(edit db: State, make_edit: fn(edit LooseEnd)) {
   var saved = rules.inside(db.loose_ends.get(1)) else panic("the sample has it")
   make_edit(edit saved)
