@@ -20,7 +20,8 @@ nav .badge { border-radius: 1rem; background: var(--destructive-fill); color: va
 
 /* Text that someone typed keeps its line breaks, and can't stretch the page. */
 .written { white-space: pre-line; overflow-wrap: anywhere }
-dialog { overflow-wrap: anywhere }
+dialog, h1, main p { overflow-wrap: anywhere }
+.own-name { max-width: 12rem; overflow: hidden; text-overflow: ellipsis }
 .instructions { padding: .5rem .75rem; border-radius: var(--radius); background: var(--warning-soft) }
 .instructions b { color: var(--warning) }
 

@@ -5,7 +5,7 @@ import ./account { joined }
 import ./loose_end { Details }
 import ./main { play }
 import ./people { invited }
-import ./scenes { hand_over, mark, offer, retime }
+import ./scenes { acceptance, decision, hand_over, mark, offer, retime, take_name, write }
 import ./handover
 import ./times { Times }
 import ./writing
@@ -50,6 +50,39 @@ test "the longest words that can be typed about a loose end fit each screen and 
       desk.click(button)
       if not fits(desk, "dialog[open]") { too_wide.push(button.first_chars(12)) }
       desk.click("Cancel")
+    }
+
+    expect too_wide == []
+  })
+}
+
+test "the longest names fit each screen, on a phone and on a desktop" {
+  set_time_limit(2m)
+  play(() => {
+    ((sue, _), bo) = (invited("Sue", :supervisor), joined("Bo"))
+    bo.send(Server.handover.open_desk())
+    write(bo, "Safe")
+    mark(bo, 1, :worked_on, "Rang Keyline")
+    sue.send(Server.handover.step_in(1))
+    sue.send(acceptance(sue))
+    hand_over(sue, bo, "Busy")
+    sue.send(decision(sue, 1, :sent_around, "Ring again"))
+    retime(sue, 1, Times { due_by: Clock.now().round_down(1h) + 24h })
+    sue.send(Server.handover.step_in(3))
+    for person in [sue, bo] { take_name(person, "W".repeat(100)) }
+
+    var too_wide = List<Text>()
+    tab = sue.open_tab("/")
+    addresses: List<Text> = [
+      "/", "/handover", "/full-circle", "/loose-ends", "/loose-ends/1", "/shifts", "/shifts/1",
+      "/account", "/people",
+    ]
+    for width in [390, 1280] {
+      tab.resize(width, 800)
+      for address in addresses {
+        tab.visit(address)
+        if not fits(tab, "html") { too_wide.push("{address} at {width}") }
+      }
     }
 
     expect too_wide == []

@@ -85,7 +85,7 @@ test "the name of someone who is invited or disabled can be changed, and they st
     rename_by_form(office, "elena", "Elena", "Helena")
     expect row_of(office, "elena") == "H Helena Invited elena@example.com Worker"
     anonymous().send(Server.reset.set_password(code, "a-password"))
-    expect texts_at(signed_in("elena"), "/", "[aria-label='Your menu'] .wide-only") == ["Helena"]
+    expect texts_at(signed_in("elena"), "/", ".own-name") == ["Helena"]
 
     ruth.send(Server.people.set_disabled(id_of(ruth, "cy"), true))
     rename_by_form(office, "cy", "Cy", "Cyrus")
@@ -114,6 +114,23 @@ test "a change that comes after an invitation was withdrawn is refused" {
     late = renaming("elena", "Helena")
     ruth.send(Server.people.withdraw(id_of(ruth, "elena")))
     expect ruth.send(late) fails e and e.kind is :not_found
+  })
+}
+
+test "a form that's being typed in doesn't silently undo someone else's change" {
+  play(() => {
+    week = Week()
+    office = week.ruth.open_tab("/people")
+    office.click("Change bo@example.com")
+    office.click("Change name")
+    office.type("Their name", "Boris")
+    take_name(week.bo, "Bob")
+    wait(15s)
+    office.click("Save the name")
+    expect name_of(week.bo) == "Bob" and office.value("Their name") == "Boris"
+    office.click("Keep mine")
+    office.click("Save the name")
+    expect name_of(week.bo) == "Boris"
   })
 }
 

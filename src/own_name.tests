@@ -10,8 +10,6 @@ import ./writing
 
 with scenarios, test_tabs
 
-const menu = "[aria-label='Your menu'] .wide-only"
-
 test "a new name shows on open screens and in the search, and outlasts a restart" {
   play(() => {
     Week { ann, bo, .. } = Week()
@@ -20,7 +18,7 @@ test "a new name shows on open screens and in the search, and outlasts a restart
     expect own.value("Your name") == "Ann"
     own.type("Your name", "Anna Berg")
     own.click("Change name")
-    expect own.texts(css(menu)) == ["Anna Berg"]
+    expect own.texts(css(".own-name")) == ["Anna Berg"]
     expect becomes_true(15s, () => other.is_visible("Anna Berg has the desk"))
     expect other.texts(css(".facts"))[0].contains("#1 · Anna Berg, ")
     expect texts_at(bo, "/loose-ends?search=Berg", ".row-link") == ["Cot for 412"]

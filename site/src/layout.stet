@@ -83,7 +83,7 @@ view NavLink(section: Str, children: view()) {
 view AccountMenu(name: Str) {
   <menus.Menu class="ghost" aria-label="Your menu">
     view label() {
-      <Avatar name={name}/><span class="wide-only">{name}</span>
+      <Avatar name={name}/><span class="own-name wide-only">{name}</span>
     }
     <menus.MenuLink href="/account">"Your account"</menus.MenuLink>
     <menus.MenuItem on.click={Server.sign_out("/")}>"Sign out"</menus.MenuItem>

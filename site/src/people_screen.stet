@@ -16,7 +16,7 @@ view PeopleScreen() at "/people" in Shell {
   live everyone = await Server.people.list()
   live is_admin = await Server.account.is_admin()
   live columns = [
-    data_table.column("name", "Name"),
+    data_table.column("name", "Name", cell_class: "wrap"),
     data_table.column("email", "Email"),
     data_table.column("role", "Role"),
     data_table.actions_column("Changes"),
@@ -57,7 +57,7 @@ view PeopleScreen() at "/people" in Shell {
 view PersonName(person: Person) {
   <span class="row">
     <Avatar name={person.name}/>
-    {person.name}
+    <span class="written">{person.name}</span>
     if person.is_invited { <span class="badge">"Invited"</span> }
     if person.is_disabled { <span class="badge warning">"Disabled"</span> }
   </span>
