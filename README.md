@@ -6,6 +6,7 @@ A shift handover board for a hotel's front desk, written in Stet. It counts how 
 - **Times.** A loose end may have a Not before and a Due by. Shifts that began earlier than the first are excused from it, and it's late once the second has come.
 - **Full circle.** A supervisor takes what's raised, drifting or late off the desk, or sends it around again with instructions.
 - **Loose ends** and **Shifts** keep the record: each journey, drawn lap by lap, and each list as it was accepted.
+- **Names.** Anyone can change their own on Your account. Whoever may disable a person can change that person's on People.
 
 NOTES.md has the rules.
 
@@ -15,7 +16,7 @@ NOTES.md has the rules.
 
 Open http://127.0.0.1:8081, sign in as that admin, and invite your supervisors and workers from People. Nobody can join without an invitation. `stet run` prints the mail in place of sending it, and so does a built server with `SMTP=log`. Any admin can demote or disable another.
 
-`stet test` runs the tests, and `stet prove` the proofs. The tests and `stet run --watch` need Node 22.15 or later. Two tests of layout need Chromium, and `stet test --scripts` needs Python 3.9 or later. slow/long_journeys.py takes about two minutes, so run it by hand, after `stet build`. After changing a saved type, run `stet accept`.
+`stet test` runs the tests, and `stet prove` the proofs. The tests and `stet run --watch` need Node 22.15 or later. The tests of layout and time zones need Chromium, and `stet test --scripts` needs Python 3.9 or later. slow/long_journeys.py takes about two minutes, so run it by hand, after `stet build`. After changing a saved type, run `stet accept`.
 
 ## What's proved, and what's only tested
 
@@ -32,10 +33,13 @@ Open http://127.0.0.1:8081, sign in as that admin, and invite your supervisors a
 - A time that's set or moved is a whole minute, in the future by at most 366 days, and leaves Not before earlier than Due by.
 - Until a loose end is handed on, only the worker on the desk, who wrote it, edits its times. After that each change adds one record, with who made it, when, the old and new times and a reason. Nothing else adds one, and none is changed or removed.
 - Only the worker on the desk or a supervisor makes such a change, and only a supervisor while it's raised or once its Due by has come. A loose end takes at most ten in a shift, and none once it has left the desk. A change leaves the mark and the status as they were.
-- Only a supervisor or an admin sets someone else's name.
+- Only a supervisor or an admin sets someone else's name. A name is only changed by that person, by someone of a higher role, or by another admin.
+- Nothing that changes a name also changes the desk, a loose end or the list's revision.
 
 ### Proved of today's calls and page
 - A fair request to open the desk, write, reword, delete, mark, offer, withdraw, step in, accept, decide or change the times isn't refused, unless it would add to a full desk. Each saves what was typed, and a step-in leaves a list that can be accepted.
+- A fair request to change a name isn't refused, and saves what was typed. It leaves every other name, and the rest of the desk's data, as they were. Changing someone else's leaves all accounts as they were too.
+- Names make no difference to who has the desk, or to who may accept, step in, reword, delete or change the times.
 - The board that the server sends has the current worker, message and revision, and one card for each open loose end.
 - A card has its loose end's words, times, author, status, count of full circles, latest instructions and latest change of times, and the newest note from an earlier shift. Its trail is the last seven shifts and no more, and says which were its author's and which were excused. It says whether the loose end is drifting, whether its Not before is still to come, and whether finishing it needs a note. Its count of hands is the number of shifts from the one that wrote it to the one that holds it. It warns a reader just when it would come full circle if they accepted.
 - A card says that it's late exactly when it's on the desk, its Due by has come and it isn't marked finished. The red count that the server sends has each loose end that's raised or late once, unless it's marked finished.
@@ -43,7 +47,7 @@ Open http://127.0.0.1:8081, sign in as that admin, and invite your supervisors a
 - Nothing is called drifting if it was written in the last three shifts, or was worked on or sent around in the last four, or one of those was excused. Those count the present shift. Nothing is newly raised at a handover, or drifting just before one, while its Not before is still to come.
 - A past shift is sent with the workers, times, message and loose ends' numbers that were logged. Each line has the times that the shift left it with, and whether it was late when the list was accepted.
 - The page only ever accepts with the revision of the list that it holds as read.
-- The changes that it finds between that list and the present one are just these: a new shift, or else the offer, the message, and each loose end that was added, edited, marked, given other times or instructions, or removed.
+- The changes that it finds between that list and the present one are just these: a new shift, or else the offer, the message, and each loose end that was added, edited, marked, given other times or instructions, or removed. A change of name isn't one.
 
 ### Where the proofs stop
 - They take Stet's store and page runtime on trust, and say nothing of a call that panics.
@@ -55,19 +59,21 @@ Open http://127.0.0.1:8081, sign in as that admin, and invite your supervisors a
 - The claims look a person's name up, and count the desk's loose ends, with the same functions as the code.
 
 ### Checked at run time
-On every change, that a visitor or a job doesn't take the desk, and that the list doesn't grow past 1,000 loose ends. On every request, the lengths of what's typed, and that a title, a supervisor's note or the reason for a change of times isn't blank.
+On every change, that a visitor or a job doesn't take the desk, that a name is only removed with its account, and that the list doesn't grow past 1,000 loose ends. On every request, the lengths of what's typed, and that a name, a title, a supervisor's note or the reason for a change of times isn't blank.
 
 ### Only tested
 - That the page only counts a list as read when it first shows the handover, after a load or an acceptance, or when the person says that they've read the changes.
 - All that the page draws, including the figures above: its sentences, groups, order, trails and laps, and the banner's count of what's late.
-- That times are typed and shown on the person's own clock, that an open screen shows what's late within a minute, and that time passing doesn't make the page ask a reader to catch up.
+- That those who may change a person's name are just those who may disable them, since Stet's library decides the second.
+- That open screens and the search follow a new name, and that its owner stays signed in, keeps their password, role and invitation link, and gets no mail.
+- That times are typed and shown on the person's own clock, with their weekdays, that an open screen shows what's late within a minute, and that time passing doesn't make the page ask a reader to catch up.
 - That the desk, handover and Full circle screens don't download more as journeys lengthen. src/long_journeys.tests counts their bytes under generated rotas.
 - The marks, notes and totals shown for a past shift, and the search, with its own column of hands.
 - That visitors and former workers learn nothing, that workers see no email addresses, and accounts and roles.
-- That a full desk with 70 MB of notes and 10,000 changes of times can be handed over, and that a long search is answered or refused quickly. The scripts in test/ try those on the built server, and the one in slow/ goes on to 160 MB.
+- That a full desk with 70 MB of notes, 10,000 changes of times and the longest names can be handed over, and that a long search is answered or refused quickly. The scripts in test/ try those on the built server, and the one in slow/ goes on to 160 MB.
 - What happens in races, crashes and lost replies. src/races.tests sets an acceptance against each other thing that can be done to the list, though in only a few orders of tasks.
 
-src/model.tests also plays generated weeks through the server, with wrong callers, stale acceptances, passing hours and restarts. It compares what's allowed and refused, the board, the red count, the log, the list of all loose ends and their journeys with a plain model, src/desk_model.tests.
+src/model.tests also plays generated weeks through the server, with wrong callers, stale acceptances, passing hours, changes of name and restarts. It compares what's allowed and refused, the board, the red count, the log, the list of all loose ends and their journeys with a plain model, src/desk_model.tests.
 
 ## How large the desk can grow
 
