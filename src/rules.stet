@@ -27,7 +27,11 @@ fn all_renamed(before: State, after: State, rule: fn(Text) -> Bool) -> Bool {
 }
 
 pub fn renamings_are_allowed(before: State, after: State, tx: Tx) -> Bool {
-  all_renamed(before, after, id => id == tx.user_id or may_disable(tx.user_id, tx.role, tx.members.get(id)))
+  all_renamed(
+    before,
+    after,
+    id => id == tx.user_id or may_disable(tx.user_id, tx.role, tx.members.get(id)),
+  )
 }
 
 // This judges `access.may_change`, so don't merge the two.
