@@ -49,11 +49,11 @@ pub fn names_last(before: State, after: State, tx: Tx) -> Bool {
 }
 
 pub fn renamings_stand_alone(before: State, after: State) -> Bool {
-  is_same_list = after.desk == before.desk
+  if all_renamed(before, after, _ => false) { return true }
+
+  after.desk == before.desk
     and after.revision == before.revision
     and after.loose_ends.all_changes(before.loose_ends, (_, was, now) => was == now)
-
-  is_same_list or all_renamed(before, after, _ => false)
 }
 
 // ## The desk

@@ -28,6 +28,8 @@ export mutation decide(
       == Ruling { supervisor_id: user.id, made: tx.now, outcome, note }
   }
 
+  claim if rules.nothing_is_dropped(old db) { rules.nothing_is_dropped(db) }
+
   number = seen.value.number
   var saved = access.loose_end_to_decide(db, user, tx.now, number, outcome)
   seen.check_unchanged(Marking(number, saved.latest))

@@ -58,6 +58,8 @@ export mutation reword(
     }
   }
 
+  claim if rules.nothing_is_dropped(old db) { rules.nothing_is_dropped(db) }
+
   var saved = access.loose_end_to_reword(db, user, number)
   edited = wording.over(wording_of(saved))
   edited.times.check_replacing(saved.latest.times, tx.now, part: "times.")
