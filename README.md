@@ -20,56 +20,61 @@ Open http://127.0.0.1:8081, sign in as that admin, and invite your supervisors a
 
 ## What's proved, and what's only tested
 
-### Proved for every mutation, including any that's added later
-- Once it's open, the desk only changes hands when the list is on offer, and then to the caller, who isn't the outgoing worker. Only that worker or a supervisor offers it, and only that worker writes its message. Nobody steps in for a worker who has marked the list and offered it. A shift starts with no offer and no message.
-- Any change to the desk or a loose end gives the list a new revision. Every handover goes through `accept`, which fails unless the caller sent the current one.
-- Each handover adds one entry to the log, with both shifts, the offer, the message and just the loose ends that were open. Nothing else adds one, and none is changed or removed.
+### Proved of every change to the data, even by code that's added later
+- Once it's open, the desk only changes hands when the list is on offer and someone else accepts it for themselves. Only the outgoing worker or a supervisor offers it, and only that worker writes its message. Nobody steps in for a worker who has marked the list and offered it. A shift starts with no offer and no message.
+- Any change to the desk or a loose end gives the list a new version number, its revision. Accepting fails unless it names the current revision, and there's no other way to hand over.
+- Each handover adds one entry to the log, with both shifts, the offer, the message and just the loose ends that were on the desk. Nothing else adds one, and none is changed or removed.
 - Only the worker on the desk writes or marks, and "worked on" has a note. Nothing is handed on unmarked unless a supervisor has stepped in.
 - Nothing is marked finished with a blank note while it's raised or has instructions, or once its Due by has come, and nor is that note then erased.
-- Every open loose end is with the shift that has the desk. One only leaves by being handed over as finished, by being taken off, or by being deleted before its first handover. Its number isn't used again.
-- A journey begins with its author, and has one stop for each shift until it leaves the desk. What has been handed on is never reworded or deleted, and nor are earlier shifts' marks, notes and times, which say whether they were excused.
-- A loose end that's handed on comes full circle, and is raised, exactly when it's back with its author, every other shift since marked it untouched and wasn't excused, and it wasn't sent around in the shift that's ending.
+- Every loose end is with the shift that has the desk, until it leaves. One only leaves by being handed over as finished, by being taken off, or by being deleted before its first handover. Its number isn't used again.
+- A journey begins with its author, and has one entry for each shift until it leaves the desk. What has been handed on is never reworded or deleted, and nor are earlier shifts' marks, notes and times, which say whether they were excused.
+- A loose end that's handed on comes full circle, and is raised, exactly when it's back with its author, every other shift since they last held it marked it untouched and wasn't excused, and it wasn't sent around in the shift that's ending.
 - It stays raised until it's finished or a supervisor decides. Only a supervisor takes a loose end off or sends it around, only while it's raised, drifting or late, and the decision takes effect at once. One that's only late has to have been handed on, and not sent around in this shift. What's marked finished is neither handed on nor sent around.
 - A time that's set or moved is a whole minute, in the future by at most 366 days, and leaves Not before earlier than Due by.
 - Until a loose end is handed on, only the worker on the desk, who wrote it, edits its times. After that each change adds one record, with who made it, when, the old and new times and a reason. Nothing else adds one, and none is changed or removed.
 - Only the worker on the desk or a supervisor makes such a change, and only a supervisor while it's raised or once its Due by has come. A loose end takes at most ten in a shift, and none once it has left the desk. A change leaves the mark and the status as they were.
-- Only a supervisor or an admin sets someone else's name. A name is only changed by that person, by someone of a higher role, or by another admin.
+- A name is only changed by that person, by a supervisor if it's a worker's, or by an admin. A worker can't choose a new person's name either.
 - Nothing that changes a name also changes the desk, a loose end or the list's revision.
 
 ### Proved of today's calls and page
+A request is fair if NOTES.md allows it, and it's made from a screen that's up to date.
 - A fair request to open the desk, write, reword, delete, mark, offer, withdraw, step in, accept, decide or change the times isn't refused, unless it would add to a full desk. Each saves what was typed, and a step-in leaves a list that can be accepted.
-- A fair request to change a name isn't refused, and saves what was typed. It leaves every other name, and the rest of the desk's data, as they were. Changing someone else's leaves all accounts as they were too.
+- A fair use of Change name isn't refused, and saves what was typed. It leaves every other name, and the rest of the desk's data, as they were. On People, it leaves all accounts as they were too.
 - Names make no difference to who has the desk, or to who may accept, step in, reword, delete or change the times.
-- The board that the server sends has the current worker, message and revision, and one card for each open loose end.
+- The board that the server sends has the revision, the worker on the desk, their message to the next shift, and one card for each loose end on the desk.
 - A card has its loose end's words, times, author, status, count of full circles, latest instructions and latest change of times, and the newest note from an earlier shift. Its trail is the last seven shifts and no more, and says which were its author's and which were excused. It says whether the loose end is drifting, whether its Not before is still to come, and whether finishing it needs a note. Its count of hands is the number of shifts from the one that wrote it to the one that holds it. It warns a reader just when it would come full circle if they accepted.
 - A card says that it's late exactly when it's on the desk, its Due by has come and it isn't marked finished. The red count that the server sends has each loose end that's raised or late once, unless it's marked finished.
 - A loose end's own page is sent every shift of its journey, with each mark, note and decision and whether it was excused, and every change of times.
 - Nothing is called drifting if it was written in the last three shifts, or was worked on or sent around in the last four, or one of those was excused. Those count the present shift. Nothing is newly raised at a handover, or drifting just before one, while its Not before is still to come.
-- A past shift is sent with the workers, times, message and loose ends' numbers that were logged. Each line has the times that the shift left it with, and whether it was late when the list was accepted.
-- The page only ever accepts with the revision of the list that it holds as read.
+- A past shift's page is sent the workers, times, message and loose ends' numbers that were logged. Each loose end has the times that the shift left it with, and whether it was late when the list was accepted.
+- The page only ever accepts the list that it counts as read. When it counts one as read is only tested.
 - The changes that it finds between that list and the present one are just these: a new shift, or else the offer, the message, and each loose end that was added, edited, marked, given other times or instructions, or removed. A change of name isn't one.
 
 ### Where the proofs stop
 - They take Stet's store and page runtime on trust, and say nothing of a call that panics.
+- They take each person's account and role as given. Signing in, and who may invite, disable or give a role, are only tested.
+- The record says which account did each thing, and not what it was called then. Screens show the present name, so a change of name alters how the past reads.
 - The server can still refuse a fair request if it's short of disk or memory. "How large the desk can grow", below, says when.
 - The time is whatever the server's clock says. If that's put back, a loose end can stop being late.
-- Revisions and loose ends' numbers are counters, so they're used again after a backup is restored. Have everyone reload the page then.
+- Revisions and loose ends' numbers are counters, so they're used again after a backup is restored. Someone could then accept a list that they haven't read, so have everyone reload the page.
 - What's said of every loose end holds for data that this code has saved from an empty store. Data that came any other way isn't checked at the start.
-- Every handover goes through `accept` as long as `State.log_handover` is the only code in src/state.stet that writes the log. No other file can.
+- Accepting is the only way to hand over as long as `State.log_handover` is the only code in src/state.stet that writes the log. No other file can.
 - The claims look a person's name up, and count the desk's loose ends, with the same functions as the code.
 
 ### Checked at run time
-On every change, that a visitor or a job doesn't take the desk, that a name is only removed with its account, and that the list doesn't grow past 1,000 loose ends. On every request, the lengths of what's typed, and that a name, a title, a supervisor's note or the reason for a change of times isn't blank.
+On every change, that a visitor or a job doesn't take the desk, that a name is only removed with its account, and that the list doesn't grow past 1,000 loose ends. On every request, the lengths of what's typed, and that a name, a title, a supervisor's note or the reason for a change of times isn't blank. Blank means empty or only whitespace, so some invisible characters pass.
 
 ### Only tested
 - That the page only counts a list as read when it first shows the handover, after a load or an acceptance, or when the person says that they've read the changes.
+- The rest of the board: the message from the last shift, whether the list is on offer, who stepped in, how many are unmarked, and which buttons each person gets.
 - All that the page draws, including the figures above: its sentences, groups, order, trails and laps, and the banner's count of what's late.
 - That those who may change a person's name are just those who may disable them, since Stet's library decides the second.
 - That open screens and the search follow a new name, and that its owner stays signed in, keeps their password, role and invitation link, and gets no mail.
 - That times are typed and shown on the person's own clock, with their weekdays, that an open screen shows what's late within a minute, and that time passing doesn't make the page ask a reader to catch up.
 - That the desk, handover and Full circle screens don't download more as journeys lengthen. src/long_journeys.tests counts their bytes under generated rotas.
-- The marks, notes and totals shown for a past shift, and the search, with its own column of hands.
-- That visitors and former workers learn nothing, that workers see no email addresses, and accounts and roles.
+- That Shifts lists every past shift and each one opens, and its titles, marks, notes, totals and who stepped in.
+- The search, with its own column of hands.
+- That visitors and former workers learn nothing, and that workers see no email addresses.
 - That a full desk with 70 MB of notes, 10,000 changes of times and the longest names can be handed over, and that a long search is answered or refused quickly. The scripts in test/ try those on the built server, and the one in slow/ goes on to 160 MB.
 - What happens in races, crashes and lost replies. src/races.tests sets an acceptance against each other thing that can be done to the list, though in only a few orders of tasks.
 
