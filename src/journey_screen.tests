@@ -1,9 +1,10 @@
-import test_tabs { css }
+import test_tabs { BrowserTab, css }
 import server/scenarios
 import ./account { joined }
 import ./busy_hotel { busy_hotel }
 import ./main { play }
-import ./scenes { hand_over, on_desk, write }
+import ./scenes { hand_over, mark, on_desk, write }
+import ./week { Week, at }
 
 with scenarios, test_tabs
 
@@ -60,5 +61,28 @@ test "a long journey draws its latest laps, and lists every shift" {
     tab.click("Safe")
     expect tab.texts(css(".ring .number")) == List.filled_by(8, i => "Lap {i + 3}")
     expect tab.count(css(".timeline li")) == 19
+  })
+}
+
+// Both are counted from 1.
+fn bead_in(lap: Int, place: Int) -> Text { ".ring:nth-child({lap}) .place:nth-of-type({place})" }
+
+fn tip_of(tab: BrowserTab, selector: Str) -> Text? {
+  tab.attribute(css("{selector} .stop"), "data-tip")
+}
+
+test "a full circle is drawn on the lap that it ends, and told of in the shift that it began" {
+  play(() => {
+    week = Week()
+    write(week.ann, "Safe")
+    mark(week.ann, 1, :worked_on, "Rang Keyline")
+    week.go_to(at(:tuesday, 8))
+
+    tab = week.ann.open_tab("/loose-ends/1")
+    expect tip_of(tab, bead_in(1, 1)) == "Monday morning. Ann: worked on."
+    expect tip_of(tab, bead_in(2, 1)) == "Tuesday morning. Ann: full circle, not marked."
+    expect tab.texts(css(".ring .caption")) == ["Full circle", "Under way"]
+    expect tab.count(css(".ring .returned")) == 1
+      and tab.count(css("{bead_in(1, 1)} .returned")) == 1
   })
 }
