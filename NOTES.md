@@ -80,5 +80,6 @@
 - A journey shows which shifts were excused. The shift that holds the loose end is shown as it would be if it handed over now.
 - A past shift's page has each loose end's times, and whether it was late, as of the moment that the list was accepted.
 - A trail shows the last 7 shifts, and a journey the last 8 laps. The list under the laps has every shift.
+- Pointing at a bead says what's true of the shift that it names. So a full circle is drawn at the top of the lap that it ends, but it's the next lap's top bead that tells of it.
 - The desk, handover and Full circle screens don't download more as journeys lengthen.
 - A search is refused if it has over 2,000 characters, counting its filters and its order.

@@ -3,11 +3,11 @@ import ../../src/cards { ShownStop }
 import ../../src/loose_end { Mark }
 import ./words
 
-// It's centered on the origin.
-pub view Bead(stop: ShownStop) {
+// It's centered on the origin. Its tip is about `stop`, wherever a drawing has a circle close.
+pub view Bead(stop: ShownStop, closes_circle: Bool) {
   <g class="stop" data-tip="{words.shift_name(stop.shift.started)}. {words.journey([stop])}">
     if stop.is_author {
-      <circle class="author" class.returned={stop.came_full_circle} r="14"/>
+      <circle class="author" class.returned={closes_circle} r="14"/>
     }
     <Face mark={stop.mark}/>
     if stop.is_excused { <g transform="translate(10 -10) scale(.6)"><ClockFace/></g> }

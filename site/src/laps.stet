@@ -80,8 +80,8 @@ view Ring(lap: Lap) {
         class="place"
         transform="translate({(x * radius).to_fixed(0)} {(y * radius).to_fixed(0)}) scale({@bead_scale})"
       >
-        // The top bead is also where the lap ends, so it shows how this one did.
-        <Bead stop={ShownStop { ..stop, came_full_circle: i == 0 and lap.ending is :full_circle }}/>
+        // The top bead is also where the lap ends, so its color shows how this one did.
+        <Bead stop={stop} closes_circle={i == 0 and lap.ending is :full_circle}/>
       </g>
       if i == 0 or @count <= max_named_stops {
         <text class="name" x={x * (radius + 38.0)} y={y * (radius + 25.0) + 4.0}>

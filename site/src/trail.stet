@@ -34,7 +34,7 @@ pub view Trail(stops: [ShownStop], hands: Int) {
         <Arc from={if began is some(at) { x_of(at) } else { @start }} to={x_of(index)}/>
       }
       <g transform="translate({x_of(index)} {line_y})">
-        <Bead stop={stop}/>
+        <Bead stop={stop} closes_circle={stop.came_full_circle}/>
         <text class="name" y="28">{words.short_name(stop.shift.worker)}</text>
       </g>
     }
