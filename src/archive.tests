@@ -1,8 +1,12 @@
 import test_tabs { css }
 import server/scenarios { TestClient, wait }
 import ./busy_hotel { busy_hotel }
+import ./loose_end { Details }
 import ./main { play }
-import ./scenes { mark, on_desk, write }
+import ./scenes { hand_over, mark, on_desk, retime, write }
+import ./times { Times }
+import ./week { Week, at }
+import ./writing
 
 with scenarios, test_tabs
 
@@ -48,5 +52,28 @@ test "a search can have a whole note and every filter, but can't be twice that l
     expect numbers(ann, query) == [1]
     expect numbers(ann, Query { ..query, search: note + note }) fails e
       and e.message == "That search is too long."
+  })
+}
+
+test "a loose end is found by its room as the card has it, and by why its times were changed" {
+  play(() => {
+    Week { ann, bo, .. } = Week()
+    write(ann, "Airport taxi")
+    _ = ann.send(Server.writing.add(1, Details { title: "Cot", room: "412" }))
+    hand_over(ann, bo, "The Lindqvist wedding is tonight")
+    retime(bo, 1, Times { due_by: at(:monday, 22) }, reason: "Mr Okafor's flight LH4711 is delayed")
+    retime(bo, 1, Times { due_by: at(:monday, 20) }, reason: "Landed early")
+
+    tab = bo.open_tab("/loose-ends")
+    searches: List<Text> = [
+      "okafor", "LH4711", "taxi landed", "Room 412", "412", "Room 413", "Lindqvist",
+    ]
+    found = searches.map(search => {
+      tab.type(css("input[type=search]"), search)
+      wait(2s)
+      tab.texts(css(".row-link")).join(", ")
+    })
+
+    expect found == ["Airport taxi", "Airport taxi", "Airport taxi", "Cot", "Cot", "", ""]
   })
 }
