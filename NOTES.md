@@ -82,4 +82,5 @@
 - A trail shows the last 7 shifts, and a journey the last 8 laps. The list under the laps has every shift.
 - Pointing at a bead says what's true of the shift that it names. So a full circle is drawn at the top of the lap that it ends, but it's the next lap's top bead that tells of it.
 - The desk, handover and Full circle screens don't download more as journeys lengthen.
+- A search finds a loose end that has each of its words somewhere: in its number, title, background or author's name, its room as the card words it ("Room 412"), any shift's or supervisor's note, or the reason for any change of times. A handover's message belongs to no loose end, and isn't searched.
 - A search is refused if it has over 2,000 characters, counting its filters and its order.

@@ -57,14 +57,16 @@ export query search(user: User, db: State, query: Query) -> ServerPage<Found> {
 
 fn passes(wanted: [Text], value: Str) -> Bool { wanted.is_empty() or wanted.has(value) }
 
-// This looks in the notes too, which is where a booking's reference would be.
+// This looks in the notes and reasons too, which is where a booking's reference would be. The room
+// is worded as it is on the card.
 fn has_words(db: State, number: Int, saved: LooseEnd, words: [Text]) -> Bool {
   if words.is_empty() { return true }
 
   details = saved.details
-  var text =
-    "#{number} {details.title} {details.room} {details.background} {name_of(db, saved.author_id)}"
+  var text = "#{number} {details.title} {details.background} {name_of(db, saved.author_id)}"
+  if not details.room.is_blank() { text.add(" Room {details.room}") }
   for stop in saved.stops() { text.add(" {stop.note} {stop.ruling?.note else ""}") }
+  for change in saved.time_changes { text.add(" {change.reason}") }
 
   folded = text_search.fold(text)
   words.all(word => folded.contains(word))
