@@ -12,6 +12,8 @@ limits src/main.stet
 // The sites that the page may load from or send to. It checks each address against this as it runs (stet doc NEEDS, Pages).
 limits site
   may connect to self
+  // A click beside either of these closes it, and throws away what was typed.
+  nobody may use dialog.Dialog, dialog.Sheet
 
 ui site/
 shared share/  // Both the server and the page may import these files, so anyone can read them.
