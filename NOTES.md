@@ -63,6 +63,7 @@
 - A shift is named by when it started on the reader's clock: morning from 04:00, evening from 12:00, and night from 20:00.
 - The list has full circles first, then what was passed along, then what's new. In each of those the urgent come first, then the soonest Due by, then those with none, with the oldest first in a tie.
 - Whatever isn't raised and hasn't reached its Not before is in a last group, "Later", soonest first and then oldest, even if it's urgent or new.
+- A click outside a dialog that has a field leaves it open, with all that was typed. Cancel and Escape close it, and save nothing.
 - When the clock moves a card to another group, a dialog that's open on it closes, and a notice quotes what had been typed.
 - A worker can go on writing and marking after they've offered the list. A new loose end holds the handover up until it's marked, unless a supervisor has stepped in.
 - If the list changes while someone is reading it, or the desk changes hands, they have to say that they've read the changes before they can accept. That goes for a change made while they were on another screen too. Reloading the page starts a new reading. A change of name is never among those changes.

@@ -16,7 +16,7 @@ NOTES.md has the rules.
 
 Open http://127.0.0.1:8081, sign in as that admin, and invite your supervisors and workers from People. Nobody can join without an invitation. `stet run` prints the mail in place of sending it, and so does a built server with `SMTP=log`. Any admin can demote or disable another.
 
-`stet test` runs the tests, and `stet prove` the proofs. The tests and `stet run --watch` need Node 22.15 or later. The tests of layout and time zones need Chromium, and `stet test --scripts` needs Python 3.9 or later. slow/long_journeys.py takes about two minutes, so run it by hand, after `stet build`. After changing a saved type, run `stet accept`.
+`stet test` runs the tests, and `stet prove` the proofs. The tests and `stet run --watch` need Node 22.15 or later. The tests of layout, dialogs and time zones need Chromium, and `stet test --scripts` needs Python 3.9 or later. slow/long_journeys.py takes about two minutes, so run it by hand, after `stet build`. After changing a saved type, run `stet accept`.
 
 ## What's proved, and what's only tested
 
@@ -74,6 +74,7 @@ On every change, that a visitor or a job doesn't take the desk, that a name is o
 - That the desk, handover and Full circle screens don't download more as journeys lengthen. src/long_journeys.tests counts their bytes under generated rotas.
 - That Shifts lists every past shift and each one opens, and its titles, marks, notes, totals and who stepped in.
 - The search, with its own column of hands. src/searching.tests compares what it finds with what each loose end's own page shows.
+- That a click beside a form's dialog leaves it open. package.stet forbids the library's dialogs that such a click closes.
 - That visitors and former workers learn nothing, and that workers see no email addresses.
 - That a full desk with 70 MB of notes, 10,000 changes of times and the longest names can be handed over, and that a long search is answered or refused quickly. The scripts in test/ try those on the built server, and the one in slow/ goes on to 160 MB.
 - What happens in races, crashes and lost replies. src/races.tests sets an acceptance against each other thing that can be done to the list, though in only a few orders of tasks.

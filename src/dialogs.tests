@@ -25,7 +25,7 @@ test "a click beside a new loose end leaves all that was typed, which can then b
     tab.type("What's left to do?", "Cot for 412")
     tab.type("Background", "They arrive at six")
     click_beside_dialog(tab)
-    expect has_dialog(tab)
+    expect has_dialog(tab) and tab.attribute(css("dialog[open]"), "role") == "dialog"
 
     tab.click("Put it on the desk")
     details = card_of(ann, 1).details

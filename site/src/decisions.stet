@@ -1,11 +1,11 @@
 // A supervisor's two answers to a loose end that's raised, drifting or late.
 import calls
 import icons { Icon }
-import widgets/dialog
 import widgets/toasts
 import ../../src/cards { Card }
 import ../../src/loose_end { Outcome, Reason }
 import ../../src/supervising
+import ./layout { FormDialog }
 
 table button_label(outcome: Outcome) -> Str {
   :sent_around => "Send around again"
@@ -47,7 +47,7 @@ pub view DecisionButtons(card: Card) {
     </div>
   }
   if @choosing is some(outcome) {
-    <dialog.Dialog aria-label="Your decision" on.close={@choosing = none}>
+    <FormDialog aria-label="Your decision" on.close={@choosing = none}>
       <form key={outcome.name} on.submit={await decide(outcome, form)}>
         <h2 class="written">{card.details.title}</h2>
         <div>
@@ -60,6 +60,6 @@ pub view DecisionButtons(card: Card) {
           <button class="primary">{button_label(outcome)}</button>
         </footer>
       </form>
-    </dialog.Dialog>
+    </FormDialog>
   }
 }

@@ -3,6 +3,7 @@ import editing { Draft }
 import widgets/dialog
 import ../../src/board { Board }
 import ../../src/handover
+import ./layout { FormDialog }
 import ./marks { Tally }
 import ./words
 
@@ -95,7 +96,7 @@ view IncomingButtons(board: Board) {
 view OfferDialog(board: Board, on.close) {
   var draft = Draft.of(board.message)
 
-  <dialog.Dialog aria-label="Your handover" on.close={on.close()}>
+  <FormDialog aria-label="Your handover" on.close={on.close()}>
     <form
       edits={edit @draft}
       key={board.shift.number}
@@ -118,5 +119,5 @@ view OfferDialog(board: Board, on.close) {
         <button class="primary">"Offer the list"</button>
       </footer>
     </form>
-  </dialog.Dialog>
+  </FormDialog>
 }

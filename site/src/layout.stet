@@ -93,3 +93,9 @@ view AccountMenu(name: Str) {
 // An input and its label. If what's typed is refused, Stet puts the reason after the label, inside
 // the div.
 pub view Field(label: Str, ...input) {<div><label>{label} <input .../></label></div>}
+
+// A click beside it does nothing, so that what was typed isn't lost. Escape sends `on.close`.
+pub view FormDialog(on.close, children: view(), ...dialog) {
+  // A screen reader would otherwise announce the form as an alert.
+  <dialog.AlertDialog role="dialog" on.close={on.close()} ...>children()</dialog.AlertDialog>
+}

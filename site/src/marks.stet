@@ -1,10 +1,10 @@
 // A loose end's mark for this shift: the buttons that set it, and the badge that shows it.
 import calls
 import icons { Icon }
-import widgets/dialog
 import ../../src/cards { Card }
 import ../../src/loose_end { Mark, Note }
 import ../../src/marking
+import ./layout { FormDialog }
 import ./words { mark_name }
 
 pub view MarkButtons(card: Card) {
@@ -60,7 +60,7 @@ view NoteDialog(card: Card, mark: Mark, on.save: Note, on.close) {
     await on.close()
   }
 
-  <dialog.Dialog aria-label="Your note" on.close={on.close()}>
+  <FormDialog aria-label="Your note" on.close={on.close()}>
     // allow(unchecked-edit): the save passes a Seen, which has the note that it replaces.
     <form key={card.marking.shift_number} on.submit={await save(form)}>
       <h2>{card.details.title}</h2>
@@ -79,7 +79,7 @@ view NoteDialog(card: Card, mark: Mark, on.save: Note, on.close) {
         <button class="primary">"Save as {mark_name(mark).lower_ascii()}"</button>
       </footer>
     </form>
-  </dialog.Dialog>
+  </FormDialog>
 }
 
 pub view MarkSummary(card: Card) {

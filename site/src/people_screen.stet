@@ -4,13 +4,12 @@ import avatar { Avatar }
 import editing { Draft }
 import icons { Icon }
 import extra/data_table
-import widgets/dialog
 import widgets/menus
 import widgets/toasts
 import ../../src/account { UserName }
 import ../../src/people { Person }
 import ../../src/roles { Role }
-import ./layout { Field, Shell }
+import ./layout { Field, FormDialog, Shell }
 
 view PeopleScreen() at "/people" in Shell {
   live everyone = await Server.people.list()
@@ -86,7 +85,7 @@ view PersonMenu(person: Person, is_admin: Bool, on.rename) {
 view NameDialog(person: Person, on.close) {
   var draft = Draft<UserName>.of(person.name)
 
-  <dialog.Dialog aria-label="Change a name" on.close={on.close()}>
+  <FormDialog aria-label="Change a name" on.close={on.close()}>
     <form
       edits={edit @draft}
       key={person.id}
@@ -103,11 +102,11 @@ view NameDialog(person: Person, on.close) {
         <button class="primary">"Save the name"</button>
       </footer>
     </form>
-  </dialog.Dialog>
+  </FormDialog>
 }
 
 view InviteDialog(is_admin: Bool, on.close) {
-  <dialog.Dialog aria-label="Invitation" on.close={on.close()}>
+  <FormDialog aria-label="Invitation" on.close={on.close()}>
     <form
       on.submit={
         await Server.people.invite(form)
@@ -134,5 +133,5 @@ view InviteDialog(is_admin: Bool, on.close) {
         <button class="primary">"Invite"</button>
       </footer>
     </form>
-  </dialog.Dialog>
+  </FormDialog>
 }

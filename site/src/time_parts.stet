@@ -1,12 +1,11 @@
 // A loose end's Not before and Due by, as they're shown, typed and changed.
 import editing { Draft }
 import icons { Icon }
-import widgets/dialog
 import widgets/toasts
 import ../../src/cards { Card, ShownTimeChange }
 import ../../src/retiming
 import ../../src/times { Times }
-import ./layout { Field }
+import ./layout { Field, FormDialog }
 import ./words
 
 pub view TimesLine(times: Times) {
@@ -47,7 +46,7 @@ pub view RetimeButton(card: Card) {
 view RetimeDialog(card: Card, on.close) {
   var draft = Draft.of(card.times)
 
-  <dialog.Dialog aria-label="Change the times" on.close={on.close()}>
+  <FormDialog aria-label="Change the times" on.close={on.close()}>
     <form
       edits={edit @draft}
       key={card.number}
@@ -67,5 +66,5 @@ view RetimeDialog(card: Card, on.close) {
         <button class="primary">"Save the times"</button>
       </footer>
     </form>
-  </dialog.Dialog>
+  </FormDialog>
 }

@@ -6,7 +6,7 @@ import widgets/dialog
 import ../../src/cards { Card }
 import ../../src/loose_end { Topic }
 import ../../src/writing { Wording }
-import ./layout { Field }
+import ./layout { Field, FormDialog }
 import ./time_parts { TimeFields }
 import ./words
 
@@ -17,7 +17,7 @@ pub view WriteDialog(shift_number: Int, on.close) {
     _ = await Server.writing.add(shift_number, typed.details, typed.times)
   }
 
-  <dialog.Dialog aria-label="Write a loose end" on.close={on.close()}>
+  <FormDialog aria-label="Write a loose end" on.close={on.close()}>
     <form
       edits={edit @draft}
       key="new"
@@ -34,7 +34,7 @@ pub view WriteDialog(shift_number: Int, on.close) {
         <button class="primary">"Put it on the desk"</button>
       </footer>
     </form>
-  </dialog.Dialog>
+  </FormDialog>
 }
 
 fn wording_of(card: Card) -> Wording { Wording { details: card.details, times: card.times } }
@@ -78,7 +78,7 @@ pub view RewordButtons(card: Card) {
 view RewordDialog(card: Card, on.close) {
   var draft = Draft.of(wording_of(card))
 
-  <dialog.Dialog aria-label="Edit a loose end" on.close={on.close()}>
+  <FormDialog aria-label="Edit a loose end" on.close={on.close()}>
     <form
       edits={edit @draft}
       key={card.number}
@@ -94,7 +94,7 @@ view RewordDialog(card: Card, on.close) {
         <button class="primary">"Save"</button>
       </footer>
     </form>
-  </dialog.Dialog>
+  </FormDialog>
 }
 
 view WordingFields(edit wording: Draft<Wording>) {
