@@ -1,8 +1,9 @@
 // Reading a handover while the server's data is put back to a backup.
+import calls { ExportCall }
 import test_tabs { css }
 import server/scenarios { TestClient, becomes_true, consistently, kill, main_host, start }
 import ./main { play }
-import ./scenes { acceptance, board_of, mark, offer, write }
+import ./scenes { acceptance, board_of, hand_over, mark, offer, take_name, write }
 import ./week { Week }
 
 with scenarios, test_tabs
@@ -64,5 +65,70 @@ test "an ordinary restart doesn't interrupt a reading" {
     expect consistently(1m, () => tab.count(css(".changed")) == 0)
     tab.click("Accept the list")
     expect tab.is_visible("You have the desk")
+  })
+}
+
+// ## Generated histories
+
+type Change = note | message | handover
+
+// Before each step Bo reads the list, and the server is restarted for a backup. `restore` picks any
+// of those, even one from a history that was given up.
+type Step = change(Change) | restore(u8, then: Change?) | rename
+
+// Each step tries every earlier reading, so an unbounded list is slow.
+type Steps = List<Step> where it.size <= 8
+
+// Leaves the list ready for Bo to accept. The first two type words that the list has never had.
+fn make(change: Change, week: Week, step: Int) {
+  (holder, other) = if board_of(week.ann).shift.is_mine {
+    (week.ann, week.cy)
+  } else {
+    (week.cy, week.ann)
+  }
+
+  match change {
+    :note => mark(holder, 1, :untouched, "Note {step}")
+    :message => offer(holder, "Message {step}")
+    :handover => {
+      hand_over(holder, other)
+      mark(other, 1, :untouched)
+      offer(other)
+    }
+  }
+}
+
+test "whatever is restored, Bo can accept the list that he was shown and no other" (steps: Steps) {
+  set_time_limit(5m)
+  play(() => {
+    week = Week()
+    _ = offer_safe(week.ann)
+
+    // A list is known by the step that made it.
+    var list = -1, backups = List<(Int, Backup)>(), readings = List<(Int, ExportCall<()>)>()
+    for at, step in steps {
+      backups.push((list, back_up()))
+      readings.push((list, acceptance(week.bo)))
+      if step is :restore(drawn, _) {
+        (saved, backup) = backups[drawn % backups.size]
+        restore(backup)
+        list = saved
+      }
+
+      match step {
+        :change(change) | :restore(_, some(change)) => {
+          make(change, week, at)
+          list = at
+        }
+        :rename => take_name(week.ann, "Ann {at}")
+        :restore(_, none) => {}
+      }
+
+      for (read, call) in readings {
+        if read != list { expect week.bo.post_call(call).status() is 400..=499 }
+      }
+    }
+
+    if readings.first_where(it => it.0 == list) is some((_, call)) { week.bo.send(call) }
   })
 }
