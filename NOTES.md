@@ -14,7 +14,7 @@
 ### The desk
 1. Once the desk has been opened, exactly one worker is responsible for it.
 2. They stay responsible until they, or a supervisor, have offered the list and one other person has accepted it. Nobody accepts for someone else.
-3. Accepting fails if the list has changed since it was shown, even if it was changed back. A change of times is a change to the list. Time passing isn't one.
+3. Accepting fails if the list has changed since it was shown, even if it was changed back, or a backup was restored meanwhile. A change of times is a change to the list. Time passing isn't one.
 4. The desk doesn't change hands until every loose end is marked finished, worked on or untouched, unless a supervisor has stepped in. Nobody steps in for a worker who has marked the list and offered it.
 5. A shift starts with no offer and no message. Only its worker writes the message, even if a supervisor steps in.
 6. The log has one entry for each handover, with its true workers, message and list, and nothing else. No entry ever changes.
@@ -66,7 +66,7 @@
 - A click outside a dialog that has a field leaves it open, with all that was typed. Cancel and Escape close it, and save nothing.
 - When the clock moves a card to another group, a dialog that's open on it closes, and a notice quotes what had been typed.
 - A worker can go on writing and marking after they've offered the list. A new loose end holds the handover up until it's marked, unless a supervisor has stepped in.
-- If the list changes while someone is reading it, or the desk changes hands, they have to say that they've read the changes before they can accept. That goes for a change made while they were on another screen too. Reloading the page starts a new reading. A change of name is never among those changes.
+- If the list changes while someone is reading it, or the desk changes hands, they have to say that they've read the changes before they can accept. That goes for a change made while they were on another screen too. Reloading the page starts a new reading, and restarting the server doesn't interrupt one. A change of name is never among those changes.
 - Only the worker on the desk can withdraw an offer, including one that a supervisor made for them.
 - A loose end on the desk is drifting if it isn't raised, the present shift and the three before it have all held it, each has marked it untouched or not at all, none of the four is excused, and it wasn't sent around in any of them. Its card and its own page say "Drifting".
 - Full circle lists a drifting loose end under "Drifting" alone, even if it has older instructions, unless it's late. Drifting isn't a full circle, and isn't in the red count.

@@ -22,7 +22,7 @@ Open http://127.0.0.1:8081, sign in as that admin, and invite your supervisors a
 
 ### Proved of every change to the data, even by code that's added later
 - Once it's open, the desk only changes hands when the list is on offer and someone else accepts it for themselves. Only the outgoing worker or a supervisor offers it, and only that worker writes its message. Nobody steps in for a worker who has marked the list and offered it. A shift starts with no offer and no message.
-- Any change to the desk or a loose end gives the list a new version number, its revision. Accepting fails unless it names the current revision, and there's no other way to hand over.
+- Any change to the desk or a loose end gives the list a new revision, whose count is higher than the last. Accepting fails unless it names the current revision, and there's no other way to hand over.
 - Each handover adds one entry to the log, with both shifts, the offer, the message and just the loose ends that were on the desk. Nothing else adds one, and none is changed or removed.
 - Only the worker on the desk writes or marks, and "worked on" has a note. Nothing is handed on unmarked unless a supervisor has stepped in.
 - Nothing is marked finished with a blank note while it's raised or has instructions, or once its Due by has come, and nor is that note then erased.
@@ -56,7 +56,7 @@ A request is fair if NOTES.md allows it, and it's made from a screen that's up t
 - The record says which account did each thing, and not what it was called then. Screens show the present name, so a change of name alters how the past reads.
 - The server can still refuse a fair request if it's short of disk or memory. "How large the desk can grow", below, says when.
 - The time is whatever the server's clock says. If that's put back, a loose end can stop being late.
-- Revisions and loose ends' numbers are counters, so they're used again after a backup is restored. Someone could then accept a list that they haven't read, so have everyone reload the page.
+- They don't see a restore from a backup, which takes every counter back. So a revision also has a random id, which is only tested. The numbers of the shifts and loose ends that a restore loses are used again.
 - What's said of every loose end holds for data that this code has saved from an empty store. Data that came any other way isn't checked at the start.
 - Accepting is the only way to hand over as long as `State.log_handover` is the only code in src/state.stet that writes the log. No other file can.
 - The claims look a person's name up, and count the desk's loose ends, with the same functions as the code.
@@ -77,6 +77,7 @@ On every change, that a visitor or a job doesn't take the desk, that a name is o
 - That a click beside a form's dialog leaves it open. package.stet forbids the library's dialogs that such a click closes.
 - That visitors and former workers learn nothing, and that workers see no email addresses.
 - That a full desk with 70 MB of notes, 10,000 changes of times and the longest names can be handed over, and that a long search is answered or refused quickly. The scripts in test/ try those on the built server, and the one in slow/ goes on to 160 MB.
+- That a list which was read before a restore can't be accepted in place of another. src/restoring.tests tries that under generated histories of backups and restores.
 - What happens in races, crashes and lost replies. src/races.tests sets an acceptance against each other thing that can be done to the list, though in only a few orders of tasks.
 
 src/model.tests also plays generated weeks through the server, with wrong callers, stale acceptances, passing hours, changes of name and restarts. It compares what's allowed and refused, the board, the red count, the log, the list of all loose ends and their journeys with a plain model, src/desk_model.tests.

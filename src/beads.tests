@@ -1,7 +1,6 @@
 // What pointing at a bead says, in every drawing, under generated rotas.
 import test_tabs { BrowserTab, css }
 import server/scenarios { wait }
-import ./loose_end { Mark }
 import ./main { play }
 import ./scenes { hand_over, mark, write }
 import ./week { Week, start_of }

@@ -4,6 +4,7 @@ import ./access
 import ./account
 import ./card_rules
 import ./cards { Card, Journey, ShownShift }
+import ./desk { Revision }
 import ./loose_end { Note }
 import ./rules
 import ./state { State }
@@ -14,7 +15,7 @@ pub type ShownStage = working | offered | stepped_in(supervisor_id: Text, superv
 pub data LastHandover { from: Text, message: Text }
 
 pub data Board {
-  revision: Int,
+  revision: Revision,
   shift: ShownShift,
   stage: ShownStage,
   message: Note,

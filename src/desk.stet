@@ -1,4 +1,6 @@
 // The front desk, and who is responsible for it.
+import json { Json }
+import server/store
 import ./loose_end { Note }
 
 // One worker's time on the desk. Shifts are numbered from 1.
@@ -12,6 +14,17 @@ pub data Desk { shift: Shift, stage: Stage = :working, message: Note = "" }
 
 // A desk as it was handed over, the numbers of its loose ends, and the shift that accepted it.
 pub data Handover { from: Desk, loose_ends: List<Int>, to: Shift }
+
+// Names one version of the list. `count` goes up with each change, but a restore from a backup
+// takes it back, so each change also draws a new `id`. That's none until one has been drawn.
+pub data Revision { count: Int = 0, id: Text? = none }
+
+pub Revision is Json
+
+pub Revision is store.Row {
+  version = 2
+  fn upgrade(take old: Int) -> Revision { Revision { count: old } }
+}
 
 // The most loose ends that the desk holds. It's far more than a shift could mark by hand, and keeps
 // one worker from writing a list that's too large for anyone to read or accept.

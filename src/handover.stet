@@ -3,7 +3,7 @@
 import calls { Edit, Seen }
 import server/backend { Tx, User }
 import ./access
-import ./desk { Desk, Handover, Shift }
+import ./desk { Desk, Handover, Revision, Shift }
 import ./loose_end { Note }
 import ./roles { Role }
 import ./rules { inside }
@@ -59,12 +59,13 @@ export mutation step_in(user: User, edit db: State, shift_number: Int) {
 }
 
 // `revision` is that of the list that the incoming worker read.
+// allow(mass-assignment): it's only compared.
 export mutation accept(
   user: User,
   edit db: State,
   edit tx: Tx,
   shift_number: Int,
-  revision: Seen<Int>,
+  revision: Seen<Revision>,
 ) {
   claim if succeeds { revision.value == (old db).revision }
   claim if revision.value != (old db).revision { identical(db, old db) }

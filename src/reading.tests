@@ -26,8 +26,8 @@ fn make(change: Change, ann: TestClient, cy: TestClient) {
   board = board_of(ann)
   (holder, other) = if board.shift.is_mine { (ann, cy) } else { (cy, ann) }
   match change {
-    :note => mark(holder, 1, :untouched, "Note {board.revision}")
-    :message => offer(holder, "Message {board.revision}")
+    :note => mark(holder, 1, :untouched, "Note {board.revision.count}")
+    :message => offer(holder, "Message {board.revision.count}")
     :handover => {
       other.send(acceptance(other))
       mark(other, 1, :untouched)

@@ -112,7 +112,8 @@ pub fn changes_are_counted(before: State, after: State) -> Bool {
   is_same_list = after.desk == before.desk
     and after.loose_ends.all_changes(before.loose_ends, (_, was, now) => was == now)
 
-  after.revision > before.revision or (after.revision == before.revision and is_same_list)
+  (after.revision.count > before.revision.count and after.revision.id is not none)
+    or (after.revision == before.revision and is_same_list)
 }
 
 // ## The log

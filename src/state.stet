@@ -3,9 +3,10 @@
 import system
 import server/members
 import server/private_rows { Private }
+import server/rules as server_rules { no_caller }
 import server/saved_state
 import server/store
-import ./desk { Desk, Handover }
+import ./desk { Desk, Handover, Revision }
 import ./loose_end { LooseEnd }
 import ./roles { Role }
 import ./rules
@@ -38,8 +39,8 @@ pub type State {
   // By the outgoing shift's number.
   pub readonly handovers: store.Table<Int, Handover> = store.Table(),
 
-  // This goes up whenever the desk or a loose end changes, so it names one version of the list.
-  pub revision: Int = 0,
+  // There's a new one whenever the desk or a loose end changes.
+  pub revision: Revision = Revision {},
 }
 
 pub State is store.Tables
@@ -79,6 +80,17 @@ pub spec fn State.differs_only_in_names(self, other: State) -> Bool {
   identical(self, State { ..other, names: @names })
 }
 
+fn next_revision(db: State, edit tx: saved_state.Tx) -> Revision {
+  Revision { count: db.revision.count + 1, id: tx.new_id() }
+}
+
+// An earlier release's revisions were only counts, so two of its backups can have the same one.
+pub fn renew_old_revision() {
+  saved = database.state()
+  if saved.desk is none or saved.revision.id is not none { return }
+  database.change(no_caller(), (db, tx) => { db.revision = next_revision(db, edit tx) })
+}
+
 // The owner of every private row.
 const team = "front desk"
 
@@ -104,9 +116,9 @@ pub State is saved_state.Stored {
 
   // No mutation has to remember to count its change. A test that every row fails is only passed if
   // no row has changed.
-  fn add_to_change(before: State, edit after: State, edit _tx: saved_state.Tx) {
+  fn add_to_change(before: State, edit after: State, edit tx: saved_state.Tx) {
     are_same = after.loose_ends.all_changes(before.loose_ends, (_, _, _) => false)
-    if after.desk != before.desk or not are_same { after.revision = before.revision + 1 }
+    if after.desk != before.desk or not are_same { after.revision = next_revision(before, edit tx) }
   }
 
   // This runs after every change, and nothing is saved if a rule is broken. Each `proved require`

@@ -87,7 +87,7 @@ test "a change of name isn't a change to the desk or the list" {
     match part {
       0 => set_stage(edit db, :stepped_in("sue"))
       1 => change(edit db, it => { it.author_id = id })
-      else => db.revision += 1
+      else => db.revision.count += 1
     }
   }) == "a change of name isn't a change to the desk or the list"
 }
@@ -175,7 +175,9 @@ test "a list that has changed has a new revision" {
   var marked = copy before
   change(edit marked, it => { it.latest.mark = :finished })
   expect not rules.changes_are_counted(before, marked)
-  expect broken_rule(sample(), "bo", db => { db.revision -= 1 })
+  marked.revision.count += 1
+  expect not rules.changes_are_counted(before, marked)
+  expect broken_rule(sample(), "bo", db => { db.revision.count -= 1 })
     == "a list that has changed has a new revision"
 }
 

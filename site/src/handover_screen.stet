@@ -3,6 +3,7 @@ import calls { Seen }
 import router
 import widgets/toasts
 import ../../src/board { Board }
+import ../../src/desk { Revision }
 import ../../src/handover
 import ./card_list { CardList, Message }
 import ./duty
@@ -42,7 +43,7 @@ view Reading(board: Board) {
   }
 
   // app.stet claims that no other revision is ever sent.
-  fn revision_read() -> Int {
+  fn revision_read() -> Revision {
     claim result == @read.revision
 
     @read.revision

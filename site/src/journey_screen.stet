@@ -68,7 +68,9 @@ view Entry(entry: JourneyEntry, is_held: Bool, changes: [ShownTimeChange]) {
   JourneyEntry { stop, note, ruling } = entry
 
   <li>
-    <svg viewBox="-16 -16 32 32" aria-hidden="true"><Bead stop={stop} closes_circle={stop.came_full_circle}/></svg>
+    <svg viewBox="-16 -16 32 32" aria-hidden="true">
+      <Bead stop={stop} closes_circle={stop.came_full_circle}/>
+    </svg>
     <div>
       <p class="deed"><b>{stop.shift.worker}</b>" {deed(stop.mark, is_held)}"</p>
       <small class="muted">
