@@ -1,7 +1,7 @@
 // Reading a handover while the server's data is put back to a backup.
 import calls { ExportCall }
 import test_tabs { css }
-import server/scenarios { TestClient, becomes_true, consistently, kill, main_host, start }
+import server/scenarios { TestClient, becomes_true, consistently, kill, main_host, start, wait }
 import ./main { play }
 import ./scenes { acceptance, board_of, hand_over, mark, offer, take_name, write }
 import ./week { Week }
@@ -52,6 +52,21 @@ test "a list that was read before a restore isn't accepted until its changes hav
     tab.click("I've read the changes")
     tab.click("Accept the list")
     expect tab.is_visible("You have the desk")
+  })
+}
+
+test "a reader is told if a restore has left someone else with a shift of the same number" {
+  play(() => {
+    Week { ann, bo, cy, ruth } = Week()
+    backup = back_up()
+    hand_over(ann, cy)
+    offer(cy)
+    tab = bo.open_tab("/handover")
+    restore(backup)
+    hand_over(ann, ruth)
+    offer(ruth)
+    wait(1m)
+    expect tab.texts(css(".changed li")) == ["Ruth has the desk now, so this is a new list."]
   })
 }
 
