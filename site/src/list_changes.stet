@@ -58,7 +58,8 @@ fn nameless_instructions(card: Card) -> ShownRuling? {
 
 // Whether a reader has to be told of this. It judges `between`, so don't merge the two.
 spec fn is_news(change: Change, was: Board, now: Board) -> Bool {
-  if now.shift.number != was.shift.number { return change is :new_shift }
+  is_same_shift = now.shift.number == was.shift.number and now.shift.started == was.shift.started
+  if not is_same_shift { return change is :new_shift }
 
   match change {
     :new_shift => false
