@@ -11,7 +11,10 @@ pub type Change = new_shift | stage | message | of_card(Card, CardChange)
 pub fn between(was: Board, now: Board) -> List<Change> {
   claim every change: Change { result.has(change) == is_news(change, was, now) }
 
-  if now.shift.number != was.shift.number { return [:new_shift] }
+  // After a restore from a backup, another shift can have the same number.
+  if now.shift.number != was.shift.number or now.shift.started != was.shift.started {
+    return [:new_shift]
+  }
 
   var changes = List<Change>()
   if nameless_stage(now) != nameless_stage(was) { changes.push(:stage) }
