@@ -45,7 +45,12 @@ pub type Stage = working | offered | stepped_in(Person)
 
 pub data Turn { worker: Person, mark: Mark? = none, note: Text = "" }
 
-pub data Retiming { shift: Int, changer: Person, from: Times, to: Times }
+// Who did something, and what they were called when it was recorded.
+pub data Signature { person: Person, name: Text }
+
+pub data Retiming { shift: Int, changer: Signature, from: Times, to: Times }
+
+pub data Decision { shift: Int, supervisor: Signature, outcome: Outcome }
 
 // `is_idle` says that everyone since its author has left it untouched, with no excuse. The server
 // works that out from the journey, so the model doesn't.
@@ -53,6 +58,7 @@ pub data Item {
   number: Int,
   title: Text,
   author: Person,
+  first_shift: Int,
   turn: Turn,
   past: List<Turn> = [],
   hands: Int = 1,
@@ -63,13 +69,14 @@ pub data Item {
   sent_in: Int? = none,  // the last shift in which it was sent around
   times: Times = Times {},
   retimings: List<Retiming> = [],
+  decisions: List<Decision> = [],  // the last of each shift
   excused: List<Int> = [],  // shifts' numbers
 }
 
 pub data Entry {
-  from: Person,
-  to: Person,
-  stepped_in: Person?,
+  from: Signature,
+  to: Signature,
+  stepped_in: Signature?,
   message: Text,
   lines: List<(Int, Text, Mark?, Text)>,
   timings: List<(Times, Bool)>,  // each line's times, and whether it was late
@@ -91,6 +98,13 @@ pub data Model {
 }
 
 pub fn Model.name_of(self, person: Person) -> Text { @names[Int(person)] }
+
+fn Model.signature(self, person: Person) -> Signature { Signature { person, name: @name_of(person) } }
+
+// Who worked this shift. The present one's name isn't recorded until it ends.
+pub fn Model.worker_of(self, shift: Int) -> Signature {
+  @log.get(shift - 1)?.from else @signature(@holder)
+}
 
 // Returns false if the deed is refused. `screen` is the desk as that person last saw it.
 pub fn Model.attempt(edit self, person: Person, deed: Deed, screen: Model) -> Bool {
@@ -193,7 +207,7 @@ fn Model.carry_out(edit self, person: Person, deed: Deed) {
     :write => {
       @written += 1
       turn = Turn { worker: person }
-      @items.push(Item { number: @written, title: about(:safe), author: person, turn })
+      @items.push(Item { number: @written, title: about(:safe), author: person, first_shift: @shift(), turn })
     }
     :reword(number, words) => @change(number, item => { item.title = about(words) })
     :reschedule(number, plan) | :retime(number, plan) => {
@@ -201,7 +215,7 @@ fn Model.carry_out(edit self, person: Person, deed: Deed) {
       (from, to) = (was.times, @planned(was.times, plan))
       var timed = @with_times(was, to)
       if deed is :retime(_, _) {
-        timed.retimings.push(Retiming { shift: @shift(), changer: person, from, to })
+        timed.retimings.push(Retiming { shift: @shift(), changer: @signature(person), from, to })
       }
 
       @change(number, item => { item = copy timed })
@@ -226,6 +240,14 @@ fn Model.carry_out(edit self, person: Person, deed: Deed) {
       })
     }
     :rename(whose, like) => @names[Int(whose)] = like.called
+  }
+
+  if deed is :decide(number, outcome, _) {
+    decision = Decision { shift: @shift(), supervisor: @signature(person), outcome }
+    @change(number, item => {
+      item.decisions.retain(it => it.shift != decision.shift)
+      item.decisions.push(decision)
+    })
   }
 
   @closed.append(@items.filter(item => item.status is :finished | :taken_off))
@@ -259,9 +281,9 @@ fn Model.pass_to(edit self, next: Person) {
   // These are judged before the entry is logged, since that ends the shift.
   passed = @items.map(item => @passed(item, next))
   @log.push(Entry {
-    from: @holder,
-    to: next,
-    stepped_in: if @stage is :stepped_in(supervisor) { supervisor } else { none },
+    from: @signature(@holder),
+    to: @signature(next),
+    stepped_in: if @stage is :stepped_in(supervisor) { @signature(supervisor) } else { none },
     message: @message,
     lines: @items.map(item => (item.number, item.title, item.turn.mark, item.turn.note)),
     timings: @items.map(item => (item.times, @is_late(item))),

@@ -6,7 +6,7 @@ import ./account { joined }
 import ./archive
 import ./board { Board }
 import ./cards { Card, ShownTimeChange }
-import ./desk_model { Deed, Model, Person, Plan, Retiming, Words, about }
+import ./desk_model { Deed, Item, Model, Person, Plan, Retiming, Words, about }
 import ./handover
 import ./loose_end { Details, Mark, Outcome }
 import ./main { play }
@@ -127,6 +127,7 @@ pub fn expect_same_board(shown: Board, model: Model, viewer: Person) {
   }
 
   expect shown.last_handover?.message == model.log.last()?.message
+  expect shown.last_handover?.from == model.log.last()?.from.name
   expect shown.may_accept == model.allows(viewer, :accept, model)
   expect shown.may_step_in == model.allows(viewer, :step_in, model)
   expect shown.cards.map(card => card.number) == model.items.map(item => item.number)
@@ -135,33 +136,41 @@ pub fn expect_same_board(shown: Board, model: Model, viewer: Person) {
     expect card.details.title == item.title and card.author == model.name_of(item.author)
     expect card.hands == item.hands and card.circles == item.circles and card.status == item.status
     expect card.instructions?.note == item.instructions
+    expect card.instructions?.supervisor == item.decisions.last()?.supervisor.name
     expect card.would_come_full_circle == model.would_circle(item, viewer)
     expect card.is_drifting == model.is_drifting(item)
     expect card.times == item.times and card.is_late == model.is_late(item)
     expect card.is_for_later == (item.times.not_before is some(first) and first > model.hour)
     expect card.may_retime == model.may_retime(viewer, item)
-    expect card.last_time_change.map(as_shown)
-      == item.retimings.last().map(it => as_expected(it, model))
+    expect card.last_time_change.map(as_shown) == item.retimings.last().map(as_expected)
     expect card.may_decide == Outcome.all.filter(outcome => {
       model.allows(viewer, :decide(item.number, outcome, :safe), model)
     })
 
     expect card.marking.note == item.turn.note
-    noted = item.past.last_where(turn => turn.note != "")
+    turns = named_turns(item, model)
+    noted = turns[..item.hands - 1].last_where(((_, _, note)) => note != "")
     expect card.last_word.map(word => (word.worker, word.note))
-      == noted.map(turn => (model.name_of(turn.worker), turn.note))
-
-    turns = (item.past + [item.turn]).map(turn => (model.name_of(turn.worker), turn.mark))
-    expect card.trail.map(stop => (stop.shift.worker, stop.mark)) == turns[max(0, item.hands - 7)..]
+      == noted.map(((worker, _, note)) => (worker, note))
+    expect card.trail.map(stop => (stop.shift.worker, stop.mark))
+      == turns[max(0, item.hands - 7)..].map(((worker, mark, _)) => (worker, mark))
   }
+}
+
+// Each shift's worker, mark and note.
+fn named_turns(item: Item, model: Model) -> List<(Text, Mark?, Text)> {
+  turns = item.past + [item.turn]
+  List.filled_by(turns.size, at => {
+    (model.worker_of(item.first_shift + at).name, turns[at].mark, turns[at].note)
+  })
 }
 
 fn as_shown(change: ShownTimeChange) -> (Int, Text, Times, Times) {
   (change.shift_number, change.changer, change.from, change.to)
 }
 
-fn as_expected(change: Retiming, model: Model) -> (Int, Text, Times, Times) {
-  (change.shift, model.name_of(change.changer), change.from, change.to)
+fn as_expected(change: Retiming) -> (Int, Text, Times, Times) {
+  (change.shift, change.changer.name, change.from, change.to)
 }
 
 // The red count, the log, the list of every loose end, and their journeys.
@@ -172,9 +181,9 @@ pub fn expect_same_record(reader: TestClient, model: Model) {
   expect reader.send(Server.shift_log.list(Query {})).total == model.log.size
   for at, entry in model.log {
     past = reader.send(Server.shift_log.one(at + 1))
-    expect past.summary.worker == model.name_of(entry.from)
-    expect past.summary.accepted_by == model.name_of(entry.to)
-    expect past.summary.stepped_in == entry.stepped_in.map(person => model.name_of(person))
+    expect past.summary.worker == entry.from.name
+    expect past.summary.accepted_by == entry.to.name
+    expect past.summary.stepped_in == entry.stepped_in?.name
     expect past.message == entry.message
     expect past.lines.map(line => (line.number, line.title, line.mark, line.note)) == entry.lines
     expect past.lines.map(line => (line.times, line.was_late)) == entry.timings
@@ -186,10 +195,12 @@ pub fn expect_same_record(reader: TestClient, model: Model) {
     == newest_first.map(item => (item.number, model.name_of(item.author), item.hands, item.status))
   for item in newest_first {
     journey = reader.send(Server.board.loose_end(item.number))
-    expect journey.time_changes.map(as_shown) == item.retimings.map(it => as_expected(it, model))
+    expect journey.time_changes.map(as_shown) == item.retimings.map(as_expected)
     expect excused_shifts(reader, item.number) == item.excused
     expect journey.entries.map(it => (it.stop.shift.worker, it.stop.mark, it.note))
-      == (item.past + [item.turn]).map(turn => (model.name_of(turn.worker), turn.mark, turn.note))
+      == named_turns(item, model)
+    expect journey.entries.filter_map(it => it.ruling).map(it => (it.supervisor, it.outcome))
+      == item.decisions.map(it => (it.supervisor.name, it.outcome))
   }
 }
 
