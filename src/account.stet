@@ -8,29 +8,29 @@ import ./state { database, State }
 
 pub type UserName = state.UserName
 
-pub fn name_of(db: State, user_id: Str) -> Text { db.names.get(user_id) else "" }
+pub fn name_of(db: State, user_id: Str) -> Text { db.names.get(user_id)?.present else "" }
 
 export query my_name(user: User, db: State) -> Text { name_of(db, user.id) }
 
 export mutation change_name(user: User, edit db: State, name: Edit<UserName>) -> UserName {
   claim is_all_else_kept(old db, db, user.id)
   claim every typed: UserName {
-    if asks_for(name, typed, old db, user.id) { succeeds and db.names.row(user.id) == typed }
+    if asks_for(name, typed, old db, user.id) { succeeds and db.names.row(user.id)?.present == typed }
   }
 
   rename(edit db, user.id, name)
 }
 
-// Everything else goes by ids, so a name is only saved here.
+// What's already recorded has its own copy of the old name, and everything else goes by ids.
 pub fn rename(edit db: State, user_id: Str, name: Edit<UserName>) -> UserName {
-  typed = name.over(db.names.get(user_id) else fail calls.not_found())
-  db.names.put(user_id, typed)
+  typed = name.over(db.names.get(user_id)?.present else fail calls.not_found())
+  db.set_name(user_id, typed)
   typed
 }
 
 // The edit goes from the person's present name to `typed`.
 pub spec fn asks_for(name: Edit<UserName>, typed: UserName, db: State, user_id: Str) -> Bool {
-  db.names.row(user_id) is some(was) and identical(name, Edit.of(was, typed))
+  db.names.row(user_id)?.present is some(was) and identical(name, Edit.of(was, typed))
 }
 
 pub spec fn is_all_else_kept(before: State, after: State, user_id: Str) -> Bool {
@@ -56,7 +56,7 @@ export mutation join(
   if not anyone_may_join { fail calls.forbidden("You need an invitation to join.") }
   account_mail.check_can_send()
   backend.sign_up_with_code(edit session, email, password, code, database, (draft, user) => {
-    draft.state.names.insert(user.id, name)
+    draft.state.set_name(user.id, name)
   })
 }
 

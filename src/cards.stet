@@ -142,11 +142,11 @@ fn shown_stop(db: State, user: User, stop: Stop, author_id: Str) -> ShownStop {
 }
 
 fn shown_ruling(db: State, ruling: Ruling) -> ShownRuling {
-  Ruling { supervisor_id, made, outcome, note } = ruling
+  Ruling { supervisor_id, made, outcome, note, .. } = ruling
   ShownRuling { supervisor: name_of(db, supervisor_id), made, outcome, note }
 }
 
 fn shown_time_change(db: State, change: TimeChange) -> ShownTimeChange {
-  TimeChange { shift_number, changer_id, made, from, to, reason } = change
+  TimeChange { shift_number, changer_id, made, from, to, reason, .. } = change
   ShownTimeChange { shift_number, changer: name_of(db, changer_id), made, from, to, reason }
 }

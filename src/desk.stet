@@ -12,8 +12,12 @@ pub type Stage = working | offered | stepped_in(supervisor_id: Text)
 // `message` is what the worker has to say to the next one, apart from the loose ends.
 pub data Desk { shift: Shift, stage: Stage = :working, message: Note = "" }
 
+// `stepped_in` is the supervisor who offered the list, if the worker didn't.
+pub data ShiftNames { worker: Text, accepted_by: Text, stepped_in: Text? }
+
 // A desk as it was handed over, the numbers of its loose ends, and the shift that accepted it.
-pub data Handover { from: Desk, loose_ends: List<Int>, to: Shift }
+// `names` are as they were at that moment, and are none if an earlier release logged it.
+pub data Handover { from: Desk, loose_ends: List<Int>, to: Shift, names: ShiftNames? = none }
 
 // Names one version of the list. `count` goes up with each change, but a restore from a backup
 // takes it back, so each change also draws a new `id`. That's none until one has been drawn.

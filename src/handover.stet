@@ -5,6 +5,7 @@ import server/backend { Tx, User }
 import ./access
 import ./desk { Desk, Handover, Revision, Shift }
 import ./loose_end { Note }
+import ./recorded_names
 import ./roles { Role }
 import ./rules { inside }
 import ./state { State }
@@ -82,7 +83,8 @@ export mutation accept(
   shift = Shift { number: shift_number + 1, worker_id: user.id, started: tx.now }
   numbers = access.numbers_on(db, desk)
   pass_along(edit db, user, numbers, shift)
-  db.log_handover(Handover { from: desk, loose_ends: numbers, to: shift })
+  names = recorded_names.present(db, desk, shift)
+  db.log_handover(Handover { from: desk, loose_ends: numbers, to: shift, names })
   db.desk = Desk { shift }
 }
 

@@ -31,7 +31,13 @@ pub type Mark = finished | worked_on | untouched
 pub type Outcome = sent_around | taken_off
 
 // What a supervisor decided. If they sent it around, `note` is their instructions.
-pub data Ruling { supervisor_id: Text, made: Moment, outcome: Outcome, note: Reason }
+pub data Ruling {
+  supervisor_id: Text,
+  supervisor_name: Text? = none,  // as it was then, unless an earlier release saved this
+  made: Moment,
+  outcome: Outcome,
+  note: Reason,
+}
 
 // One shift's time with a loose end. It only ends with no mark if a supervisor has stepped in, or
 // has taken the loose end off the desk. `times` are the loose end's, as this shift leaves them.

@@ -26,7 +26,7 @@ pub fn add_first_admin() {
     "ADMIN_PASSWORD",
     database,
     Role.admin.rank(),
-    (draft, admin) => { draft.state.names.insert(admin.id, "Admin") },
+    (draft, admin) => { draft.state.set_name(admin.id, "Admin") },
   )
 }
 
@@ -72,7 +72,7 @@ Invitation is backend.Change {
 
     // Inviting someone again can change their name.
     access.check_may_rename(tx, staff, member.id)
-    db.names.put(member.id, @name)
+    db.set_name(member.id, @name)
   }
 }
 
@@ -93,7 +93,7 @@ export mutation change_name(
   claim every typed: UserName {
     if rules.may_disable(staff.id, staff.role, (old tx).members.get(id))
         and account.asks_for(name, typed, old db, id) {
-      succeeds and db.names.row(id) == typed
+      succeeds and db.names.row(id)?.present == typed
     }
   }
 

@@ -2,6 +2,7 @@
 import calls { Edit }
 import server/backend { Tx, User }
 import ./access
+import ./account { name_of }
 import ./loose_end { LooseEnd }
 import ./roles { Role }
 import ./rules { inside }
@@ -42,6 +43,7 @@ export mutation change(
   saved.time_changes.push(TimeChange {
     shift_number,
     changer_id: user.id,
+    changer_name: name_of(db, user.id),
     made: tx.now,
     from,
     to,

@@ -5,7 +5,7 @@ import server/members { Member }
 import server/private_rows { Private }
 import server/saved_state { Tx }
 import ./circle
-import ./desk { Handover, max_loose_ends }
+import ./desk { Handover, ShiftNames, max_loose_ends }
 import ./loose_end { LooseEnd, Stop }
 import ./roles { Role }
 import ./state { State }
@@ -55,6 +55,14 @@ pub fn renamings_stand_alone(before: State, after: State) -> Bool {
     and after.revision == before.revision
     and after.loose_ends.all_changes(before.loose_ends, (_, was, now) => was == now)
 }
+
+pub fn upgraded_names_are_fixed(before: State, after: State) -> Bool {
+  after.names.all_changes(before.names, (_, was, now) => {
+    now is none or now?.at_upgrade == was?.at_upgrade
+  })
+}
+
+fn called(db: State, user_id: Str) -> Text { db.names.get(user_id)?.present else "" }
 
 // ## The desk
 
@@ -128,7 +136,13 @@ fn entry_owed(before: State, after: State) -> Handover? {
   if now.shift == was.shift { return none }
 
   held = before.loose_ends.all_with_key(it => it.held_by, was.shift.number).keys()
-  Handover { from: was, loose_ends: held, to: now.shift }
+  names = ShiftNames {
+    worker: called(before, was.shift.worker_id),
+    accepted_by: called(before, now.shift.worker_id),
+    stepped_in: if was.stage is :stepped_in(id) { called(before, id) } else { none },
+  }
+
+  Handover { from: was, loose_ends: held, to: now.shift, names }
 }
 
 pub fn log_is_true(before: State, after: State) -> Bool {
@@ -327,7 +341,10 @@ pub fn rulings_are_carried_out(before: State, after: State, tx: Tx) -> Bool {
       :sent_around => now.status is :circulating
     }
 
-    is_carried_out and ruling.supervisor_id == tx.user_id and ruling.made == tx.now
+    is_carried_out
+      and ruling.supervisor_id == tx.user_id
+      and ruling.supervisor_name == called(before, tx.user_id)
+      and ruling.made == tx.now
   })
 }
 
@@ -431,6 +448,7 @@ pub fn time_changes_are_recorded(before: State, after: State, tx: Tx) -> Bool {
     now.time_changes == was.time_changes + [record]
       and record.shift_number == now.latest.shift.number
       and record.changer_id == tx.user_id
+      and record.changer_name == called(before, tx.user_id)
       and record.made == tx.now
       and record.from == was.latest.times
       and record.to == now.latest.times

@@ -15,6 +15,15 @@ import ./rules
 pub type UserName = Text
   where not it.is_blank() and it.char_count() <= 100, "Enter a name of up to 100 characters."
 
+// An earlier release recorded no names. What it saved goes by `at_upgrade`, which is none for
+// someone who joined later.
+pub data Name { present: UserName, at_upgrade: UserName? = none }
+
+pub Name is store.Row {
+  version = 2
+  fn upgrade(take old: UserName) -> Name { Name { present: old, at_upgrade: old } }
+}
+
 // `held_by` finds the open loose ends by their shift's number, without a walk through the closed.
 pub data LooseEndIndexes { held_by: store.Index<Int> }
 
@@ -27,7 +36,7 @@ pub LooseEndIndexes is store.Indexes<Int, Private<LooseEnd>> {
 
 pub type State {
   // By user id. Show these to others, and not email addresses.
-  pub names: store.Table<Text, UserName> = store.Table(),
+  pub names: store.Table<Text, Name> = store.Table(),
 
   // By number. They name guests and their rooms, so they're private to the desk's team.
   pub loose_ends: store.Table<Int, Private<LooseEnd>, store.InMemory, LooseEndIndexes> =
@@ -44,6 +53,11 @@ pub type State {
 }
 
 pub State is store.Tables
+
+pub fn State.set_name(edit self, user_id: Str, present: UserName) {
+  at_upgrade = @names.get(user_id)?.at_upgrade
+  @names.put(user_id, Name { present, at_upgrade })
+}
 
 pub fn State.put_loose_end(edit self, number: Int, take saved: LooseEnd) {
   @loose_ends.put(number, Private(team, saved))
@@ -147,6 +161,12 @@ pub State is saved_state.Stored {
       rules.renamings_stand_alone(before, after),
     )
     proved require name_alone
+
+    upgraded_names = tx.keeps_rule(
+      "the name that someone had at the upgrade is never changed",
+      rules.upgraded_names_are_fixed(before, after),
+    )
+    proved require upgraded_names
 
     by_acceptance = tx.keeps_rule(
       "the desk only changes hands when someone else accepts an offer",

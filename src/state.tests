@@ -1,7 +1,9 @@
 // These tests break each rule in `State.rules` on purpose. The mutations never do, so nothing else
 // would notice if a rule were weakened or removed.
-import ./desk { Shift, Stage }
+import ./account { name_of }
+import ./desk { Shift, ShiftNames, Stage }
 import ./loose_end { Details, Mark, Note, Outcome, Ruling, Status, Stop }
+import ./recorded_names
 import ./times { TimeChange, Times }
 
 fn shift(number: Int, worker_id: Str) -> Shift {
@@ -24,6 +26,7 @@ fn written_by(author_id: Str) -> LooseEnd {
 // Ann has handed the desk to Bo, with her loose end 1. `mark` is what Bo has said of it.
 fn sample(stage: Stage = :working, mark: Mark? = :untouched) -> State {
   var db = State { desk: Desk { shift: shift(2, "bo"), stage }, last_number: 1 }
+  for (id, name) in [("bo", "Bo"), ("cy", "Cy"), ("sue", "Sue")] { db.set_name(id, name) }
   db.put_loose_end(1, LooseEnd {
     ..written_by("ann"),
     earlier: [stop(1, "ann", :untouched)],
@@ -49,8 +52,8 @@ fn broken_rule(before: State, user_id: Str, make_edit: fn(edit State)) -> Text? 
 }
 
 test "only a supervisor can set someone else's name" {
-  expect broken_rule(sample(), each("ann", "sue"), db => db.names.put("ann", "Ann")) is none
-  expect broken_rule(sample(), "bo", db => db.names.put("ann", "Ann"))
+  expect broken_rule(sample(), each("ann", "sue"), db => db.set_name("ann", "Ann")) is none
+  expect broken_rule(sample(), "bo", db => db.set_name("ann", "Ann"))
     == "only a supervisor can set someone else's name"
 }
 
@@ -60,7 +63,7 @@ fn broken_by_renaming(caller: Role, target: Role, make_edit: fn(edit State, Str)
   id = members.add_account(edit tx, "ann@example.com", members.no_password(), database).id
   members.set_role(edit tx, id, target.rank(), members.allowed_by_app(), database)
   var before = sample()
-  before.names.put(id, "Ann")
+  before.set_name(id, "Ann")
   var after = copy before
   make_edit(edit after, id)
   saved_state.run_rules(before, after, edit tx)
@@ -69,10 +72,10 @@ fn broken_by_renaming(caller: Role, target: Role, make_edit: fn(edit State, Str)
 
 test "a name is only changed by that person, or by someone who may disable them" {
   rule = "a name is only changed by that person, or by someone who may disable them"
-  expect broken_by_renaming(:supervisor, :worker, (db, id) => db.names.put(id, "Anna")) is none
-  expect broken_by_renaming(:admin, each(Role.all), (db, id) => db.names.put(id, "Anna")) is none
+  expect broken_by_renaming(:supervisor, :worker, (db, id) => db.set_name(id, "Anna")) is none
+  expect broken_by_renaming(:admin, each(Role.all), (db, id) => db.set_name(id, "Anna")) is none
   higher: Role = each(:supervisor, :admin)
-  expect broken_by_renaming(:supervisor, higher, (db, id) => db.names.put(id, "Anna")) == rule
+  expect broken_by_renaming(:supervisor, higher, (db, id) => db.set_name(id, "Anna")) == rule
 }
 
 test "a name is only removed with its account" {
@@ -83,13 +86,23 @@ test "a name is only removed with its account" {
 test "a change of name isn't a change to the desk or the list" {
   part = each(0..3)
   expect broken_by_renaming(:supervisor, :worker, (db, id) => {
-    db.names.put(id, "Anna")
+    db.set_name(id, "Anna")
     match part {
       0 => set_stage(edit db, :stepped_in("sue"))
       1 => change(edit db, it => { it.author_id = id })
       else => db.revision.count += 1
     }
   }) == "a change of name isn't a change to the desk or the list"
+}
+
+test "the name that someone had at the upgrade is never changed" {
+  var before = sample()
+  before.names.put("ann", Name { present: "Ann", at_upgrade: "Ann" })
+  expect broken_rule(before, "ann", db => db.set_name("ann", "Anna")) is none
+
+  (id, at_upgrade) = each(("ann", none), ("ann", some("Anna")), ("bo", some("Bo")))
+  expect broken_rule(before, id, db => db.names.put(id, Name { present: "Anna", at_upgrade }))
+    == "the name that someone had at the upgrade is never changed"
 }
 
 fn change(edit db: State, make_edit: fn(edit LooseEnd)) {
@@ -101,7 +114,8 @@ fn change(edit db: State, make_edit: fn(edit LooseEnd)) {
 // Starts shift 3 and logs that, but leaves the loose end where it was.
 fn move_desk(edit db: State, worker_id: Str) {
   from = db.desk else panic("the sample has one")
-  db.handovers.insert(2, Handover { from, loose_ends: [1], to: shift(3, worker_id) })
+  names = recorded_names.present(db, from, shift(3, worker_id))
+  db.handovers.insert(2, Handover { from, loose_ends: [1], to: shift(3, worker_id), names })
   db.desk = Desk { shift: shift(3, worker_id) }
 }
 
@@ -210,6 +224,25 @@ test "the log has a handover's true workers, offer, message and list" {
   }) == true_log_rule
 }
 
+test "the log has the names that people had when the list was accepted" {
+  before = sample(stage: :stepped_in("sue"))
+  names = ShiftNames { worker: "Bo", accepted_by: "Cy", stepped_in: "Sue" }
+  logged: ShiftNames? = each(
+    names,
+    none,
+    ShiftNames { ..names, worker: "Cy" },
+    ShiftNames { ..names, accepted_by: "Bo" },
+    ShiftNames { ..names, stepped_in: none },
+  )
+
+  broken = broken_rule(before, "cy", db => {
+    give_desk(edit db, "cy")
+    _ = db.handovers.update(2, entry => { entry.names = logged })
+  })
+
+  expect broken == if logged == names { none } else { some(true_log_rule) }
+}
+
 test "only the worker on the desk writes and marks loose ends" {
   rule = "only the worker on the desk writes and marks loose ends"
   expect broken_rule(sample(), "bo", db => { _ = db.add_loose_end(written_by("bo")) }) is none
@@ -309,8 +342,16 @@ test "a loose end comes full circle just when it's back untouched, and wasn't ju
 }
 
 fn decide(edit db: State, supervisor_id: Str, outcome: Outcome, status: Status) {
+  supervisor_name = name_of(db, supervisor_id)
   change(edit db, it => {
-    it.latest.ruling = Ruling { supervisor_id, made: Moment.epoch(), outcome, note: "Mine" }
+    it.latest.ruling = Ruling {
+      supervisor_id,
+      supervisor_name,
+      made: Moment.epoch(),
+      outcome,
+      note: "Mine",
+    }
+
     it.status = status
   })
 }
@@ -385,7 +426,13 @@ test "a decision is carried out as it's made" {
   expect broken_rule(raised, "sue", db => decide(edit db, "sue", outcome, :raised)) == rule
   expect broken_rule(raised, "sue", db => {
     take_off(edit db, "sue")
-    change(edit db, it => if edit it.latest.ruling is some(ruling) { ruling.made += 1h })
+    change(edit db, it => if edit it.latest.ruling is some(ruling) {
+      match each(0..3) {
+        0 => ruling.made += 1h
+        1 => ruling.supervisor_name = "Bo"
+        else => ruling.supervisor_name = none
+      }
+    })
   }) == rule
 }
 
@@ -502,11 +549,13 @@ test "a supervisor decides on what's late, once it's handed on, unless it was ju
 }
 
 fn retime(edit db: State, changer_id: Str, to: Times) {
+  changer_name = name_of(db, changer_id)
   change(edit db, it => {
     from = it.latest.times
     it.time_changes.push(TimeChange {
       shift_number: 2,
       changer_id,
+      changer_name,
       made: hour(0),
       from,
       to,
@@ -526,13 +575,15 @@ test "each change to the times of what has been handed on has a true record" {
   expect broken_rule(sample(), "bo", db => retime(edit db, "bo", due_at(1))) is none
   expect broken_rule(sample(), "bo", db => {
     retime(edit db, "bo", due_at(1))
-    change(edit db, it => match each(0..7) {
+    change(edit db, it => match each(0..9) {
       0 => it.time_changes.clear()
       1 => it.time_changes[0].changer_id = "sue"
       2 => it.time_changes[0].made = hour(-1)
       3 => it.time_changes[0].shift_number = 1
       4 => it.time_changes[0].from = due_at(2)
       5 => it.time_changes[0].to = due_at(2)
+      6 => it.time_changes[0].changer_name = "Sue"
+      7 => it.time_changes[0].changer_name = none
       else => it.latest.times = Times {}
     })
   }) == recorded_rule

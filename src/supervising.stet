@@ -2,6 +2,7 @@
 import calls { Seen }
 import server/backend { Tx, User }
 import ./access
+import ./account { name_of }
 import ./loose_end { Outcome, Reason, Ruling }
 import ./marking { Marking }
 import ./roles { Role }
@@ -25,7 +26,7 @@ export mutation decide(
       and (outcome == :taken_off or seen.value.mark != :finished))
   claim if succeeds {
     inside(db.loose_ends.row(seen.value.number))?.latest.ruling
-      == Ruling { supervisor_id: user.id, made: tx.now, outcome, note }
+      == Ruling { supervisor_id: user.id, supervisor_name: name_of(db, user.id), made: tx.now, outcome, note }
   }
 
   claim if rules.nothing_is_dropped(old db) { rules.nothing_is_dropped(db) }
@@ -35,7 +36,8 @@ export mutation decide(
   seen.check_unchanged(Marking(number, saved.latest))
 
   spec was = saved
-  saved.latest.ruling = Ruling { supervisor_id: user.id, made: tx.now, outcome, note }
+  supervisor_name = name_of(db, user.id)
+  saved.latest.ruling = Ruling { supervisor_id: user.id, supervisor_name, made: tx.now, outcome, note }
   saved.status = if outcome is :taken_off { :taken_off } else { :circulating }
   proof loose_end.journey_is_kept(was, saved)
   db.put_loose_end(number, saved)

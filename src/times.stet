@@ -17,6 +17,7 @@ pub type ChangeReason = Text
 pub data TimeChange {
   shift_number: Int,
   changer_id: Text,
+  changer_name: Text? = none,  // as it was then, unless an earlier release saved this
   made: Moment,
   from: Times,
   to: Times,
