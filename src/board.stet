@@ -6,6 +6,7 @@ import ./card_rules
 import ./cards { Card, Journey, ShownShift }
 import ./desk { Revision }
 import ./loose_end { Note }
+import ./recorded_names
 import ./rules
 import ./state { State }
 
@@ -49,7 +50,7 @@ export query current(user: User, db: State, now: Now) -> Board? {
     message: desk.message,
     last_handover: access.handover(db, user, desk.shift.number - 1).map(last => {
       LastHandover {
-        from: account.name_of(db, last.from.shift.worker_id),
+        from: recorded_names.in_log(db, last).worker,
         message: last.from.message,
       }
     }),

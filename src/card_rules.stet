@@ -6,6 +6,7 @@ import ./cards { Card, Journey, JourneyEntry, LastWord, ShownRuling, ShownStop, 
 import ./circle
 import ./desk { Shift }
 import ./loose_end { LooseEnd, Ruling, Stop }
+import ./recorded_names { in_record, worker_of }
 import ./rules
 import ./state { State }
 import ./times { TimeChange }
@@ -68,7 +69,7 @@ spec fn has_trail(card: Card, saved: LooseEnd, db: State) -> Bool {
 // The page starts a new lap at each of the author's stops.
 spec fn shows_stop(shown: ShownStop, stop: Stop, saved: LooseEnd, db: State) -> Bool {
   shown.shift.number == stop.shift.number
-    and shown.shift.worker == name_of(db, stop.shift.worker_id)
+    and shown.shift.worker == worker_of(db, stop.shift)
     and shown.shift.started == stop.shift.started
     and shown.is_author == (stop.shift.worker_id == saved.author_id)
     and shown.mark == stop.mark
@@ -85,7 +86,7 @@ spec fn shows_entry(entry: JourneyEntry, stop: Stop, saved: LooseEnd, db: State)
 spec fn shows_ruling(shown: ShownRuling?, saved: Ruling?, db: State) -> Bool {
   ruling = saved else return shown is none
   shown == ShownRuling {
-    supervisor: name_of(db, ruling.supervisor_id),
+    supervisor: in_record(db, ruling.supervisor_id, ruling.supervisor_name),
     made: ruling.made,
     outcome: ruling.outcome,
     note: ruling.note,
@@ -96,7 +97,7 @@ spec fn shows_time_change(shown: ShownTimeChange?, saved: TimeChange?, db: State
   change = saved else return shown is none
   shown == ShownTimeChange {
     shift_number: change.shift_number,
-    changer: name_of(db, change.changer_id),
+    changer: in_record(db, change.changer_id, change.changer_name),
     made: change.made,
     from: change.from,
     to: change.to,
@@ -113,7 +114,7 @@ spec fn has_last_word(card: Card, saved: LooseEnd, db: State) -> Bool {
   any at in 0..stops.size {
     not stops[at].note.is_blank()
       and card.last_word
-        == LastWord { worker: name_of(db, stops[at].shift.worker_id), note: stops[at].note }
+        == LastWord { worker: worker_of(db, stops[at].shift), note: stops[at].note }
       and every later in at + 1..stops.size { stops[later].note.is_blank() }
   }
 }

@@ -7,6 +7,7 @@ import ./card_rules
 import ./desk { Shift }
 import ./loose_end { Details, LooseEnd, Mark, Outcome, Ruling, Status, Stop }
 import ./marking { Marking }
+import ./recorded_names { in_record, worker_of }
 import ./state { State }
 import ./times { TimeChange, Times }
 
@@ -67,7 +68,7 @@ pub data Journey { card: Card, entries: List<JourneyEntry>, time_changes: List<S
 pub fn shown_shift(db: State, user: User, shift: Shift) -> ShownShift {
   ShownShift {
     number: shift.number,
-    worker: name_of(db, shift.worker_id),
+    worker: worker_of(db, shift),
     started: shift.started,
     is_mine: access.is_own(shift, user),
   }
@@ -128,7 +129,7 @@ pub fn journey(db: State, user: User, now: Moment, number: Int) -> Journey {
 
 fn last_word(db: State, saved: LooseEnd) -> LastWord? {
   stop = try saved.earlier.last_where(it => not it.note.is_blank())
-  LastWord { worker: name_of(db, stop.shift.worker_id), note: stop.note }
+  LastWord { worker: worker_of(db, stop.shift), note: stop.note }
 }
 
 fn shown_stop(db: State, user: User, stop: Stop, author_id: Str) -> ShownStop {
@@ -142,11 +143,12 @@ fn shown_stop(db: State, user: User, stop: Stop, author_id: Str) -> ShownStop {
 }
 
 fn shown_ruling(db: State, ruling: Ruling) -> ShownRuling {
-  Ruling { supervisor_id, made, outcome, note, .. } = ruling
-  ShownRuling { supervisor: name_of(db, supervisor_id), made, outcome, note }
+  Ruling { supervisor_id, supervisor_name, made, outcome, note } = ruling
+  ShownRuling { supervisor: in_record(db, supervisor_id, supervisor_name), made, outcome, note }
 }
 
 fn shown_time_change(db: State, change: TimeChange) -> ShownTimeChange {
-  TimeChange { shift_number, changer_id, made, from, to, reason, .. } = change
-  ShownTimeChange { shift_number, changer: name_of(db, changer_id), made, from, to, reason }
+  TimeChange { shift_number, changer_id, changer_name, made, from, to, reason } = change
+  changer = in_record(db, changer_id, changer_name)
+  ShownTimeChange { shift_number, changer, made, from, to, reason }
 }

@@ -36,7 +36,8 @@ test "a supervisor's new name isn't listed among real changes, as if they had ac
     tab = bo.open_tab("/handover")
 
     take_name(ruth, "Ruth Adler")
-    expect becomes_true(15s, () => tab.is_visible("Instructions from Ruth Adler: Ring Keyline"))
+    expect becomes_true(15s, () => tab.screen().contains("Ruth Adler has offered the list"))
+    expect tab.is_visible("Instructions from Ruth: Ring Keyline")
     expect tab.count(css(".changed")) == 0
     mark(ann, 1, :untouched)
     wait(15s)

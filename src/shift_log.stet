@@ -4,9 +4,9 @@ import fields
 import extra/data_table { Query, ServerPage }
 import server/backend { User }
 import ./access
-import ./account { name_of }
-import ./desk { Handover }
+import ./desk { Handover, ShiftNames }
 import ./loose_end { Mark, Stop }
+import ./recorded_names { in_record }
 import ./rules
 import ./state { State }
 import ./times { Times }
@@ -62,13 +62,14 @@ fn past_shift(db: State, user: User, number: Int) -> PastShift {
     lines.push(line(db, user, listed, number, handover.to.started))
   }
 
+  ShiftNames { worker, accepted_by, stepped_in } = recorded_names.in_log(db, handover)
   summary = Summary {
     number,
-    worker: name_of(db, handover.from.shift.worker_id),
+    worker,
     started: handover.from.shift.started,
     ended: handover.to.started,
-    accepted_by: name_of(db, handover.to.worker_id),
-    stepped_in: if handover.from.stage is :stepped_in(id) { name_of(db, id) } else { none },
+    accepted_by,
+    stepped_in,
     finished: lines.count(it => it.mark == :finished),
     worked_on: lines.count(it => it.mark == :worked_on),
     untouched: lines.count(it => it.mark == :untouched),
@@ -78,8 +79,10 @@ fn past_shift(db: State, user: User, number: Int) -> PastShift {
 }
 
 spec fn shows_entry(past: PastShift, number: Int, entry: Handover, db: State) -> Bool {
-  past.summary.worker == name_of(db, entry.from.shift.worker_id)
-    and past.summary.accepted_by == name_of(db, entry.to.worker_id)
+  stepped_in: Text? = if entry.from.stage is :stepped_in(id) { in_record(db, id, entry.names?.stepped_in) } else { none }
+  past.summary.worker == in_record(db, entry.from.shift.worker_id, entry.names?.worker)
+    and past.summary.accepted_by == in_record(db, entry.to.worker_id, entry.names?.accepted_by)
+    and past.summary.stepped_in == stepped_in
     and past.summary.started == entry.from.shift.started
     and past.summary.ended == entry.to.started
     and past.message == entry.from.message
