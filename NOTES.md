@@ -1,7 +1,7 @@
 # Notes
 
 ## Open questions about the spec
-- Should a change of name leave a record? As the ticket has it, a worker can take a colleague's or a supervisor's name, and all that they've ever done is then shown under it. That gives them no rights, but only People, by its addresses, tells the two apart, and no former name is kept.
+None.
 
 ## Rules that must always hold
 ### Who may see and do what
@@ -39,6 +39,7 @@
 ### Names
 20. A name is only changed by that person, or by someone who may disable them. That's a supervisor for a worker, and an admin for anyone else.
 21. A change of name never alters who has the desk, who is a loose end's author, or what anyone may do. It isn't a change to the list.
+22. No change of name alters the name under which a past shift, a change of times or a decision was recorded.
 
 ## Other rules that a user would notice
 - There's one desk. The first person to open it starts shift 1.
@@ -49,7 +50,9 @@
 - A past shift's page and totals have only the list that was accepted. Its work on a loose end that was then taken off is in that one's journey.
 - A name has up to 100 characters and isn't blank. Two people may share one, and the board and the log don't tell them apart.
 - People change their own name on "Your account", and someone else's on People, even if that person is invited or disabled. Saving the same name again is allowed. If someone else has changed it meanwhile, the form asks which to keep.
-- Every screen and the search go by a person's present name, even for past shifts, and an open screen follows it. A name that was typed in a note stays as it was typed.
+- A past shift keeps its worker, who accepted and who stepped in under the names that they had when the list was accepted. Trails, journeys, cards' notes and the last message call its worker by that name too. A change of times or a decision keeps the name that its maker had then. Changes of name have no other record.
+- If that person's name is different now, a past shift's page and the list under a journey's laps add it, as in "Bo (now Cy)". The page adds its worker's once, under the heading, and not again on their message.
+- Everything else goes by the present name, including the present shift, a loose end's author and the search, and an open screen follows it. A name that was typed in a note stays as it was typed.
 - A change of name signs nobody out, sends no mail, and leaves an invitation's link working.
 - A note is optional for "untouched", and for "finished" if the loose end isn't raised, has no instructions and hasn't reached its Due by. One that was marked finished with no note before its Due by stays so, and leaves at the handover.
 - Where "finished" needs a note, its button asks for one, starting from whatever this shift has already written.

@@ -79,6 +79,7 @@ spec fn shows_stop(shown: ShownStop, stop: Stop, saved: LooseEnd, db: State) -> 
 
 spec fn shows_entry(entry: JourneyEntry, stop: Stop, saved: LooseEnd, db: State) -> Bool {
   shows_stop(entry.stop, stop, saved, db)
+    and entry.worker_now == name_of(db, stop.shift.worker_id)
     and entry.note == stop.note
     and shows_ruling(entry.ruling, stop.ruling, db)
 }
@@ -87,6 +88,7 @@ spec fn shows_ruling(shown: ShownRuling?, saved: Ruling?, db: State) -> Bool {
   ruling = saved else return shown is none
   shown == ShownRuling {
     supervisor: in_record(db, ruling.supervisor_id, ruling.supervisor_name),
+    supervisor_now: name_of(db, ruling.supervisor_id),
     made: ruling.made,
     outcome: ruling.outcome,
     note: ruling.note,
@@ -98,6 +100,7 @@ spec fn shows_time_change(shown: ShownTimeChange?, saved: TimeChange?, db: State
   shown == ShownTimeChange {
     shift_number: change.shift_number,
     changer: in_record(db, change.changer_id, change.changer_name),
+    changer_now: name_of(db, change.changer_id),
     made: change.made,
     from: change.from,
     to: change.to,

@@ -1,4 +1,5 @@
-// Shifts and loose ends as the page gets them, with names in place of ids.
+// Shifts and loose ends as the page gets them, with names in place of ids. The past has the names
+// that it was recorded under, and a field that ends in `_now` has that person's present one.
 import server/backend { User }
 import ../share/trails { trail_length }
 import ./access
@@ -13,7 +14,7 @@ import ./times { TimeChange, Times }
 
 pub data ShownShift { number: Int, worker: Text, started: Moment, is_mine: Bool }
 
-pub data ShownRuling { supervisor: Text, made: Moment, outcome: Outcome, note: Text }
+pub data ShownRuling { supervisor: Text, supervisor_now: Text, made: Moment, outcome: Outcome, note: Text }
 
 // What a drawing shows of one shift.
 pub data ShownStop {
@@ -27,6 +28,7 @@ pub data ShownStop {
 pub data ShownTimeChange {
   shift_number: Int,
   changer: Text,
+  changer_now: Text,
   made: Moment,
   from: Times,
   to: Times,
@@ -60,7 +62,7 @@ pub data Card {
   may_decide: List<Outcome>,
 }
 
-pub data JourneyEntry { stop: ShownStop, note: Text, ruling: ShownRuling? }
+pub data JourneyEntry { stop: ShownStop, worker_now: Text, note: Text, ruling: ShownRuling? }
 
 // All that's known of one loose end, with an entry for every shift that has held it.
 pub data Journey { card: Card, entries: List<JourneyEntry>, time_changes: List<ShownTimeChange> }
@@ -119,6 +121,7 @@ pub fn journey(db: State, user: User, now: Moment, number: Int) -> Journey {
   saved = access.loose_end(db, user, number)
   entries = saved.stops().map(stop => JourneyEntry {
     stop: shown_stop(db, user, stop, saved.author_id),
+    worker_now: name_of(db, stop.shift.worker_id),
     note: stop.note,
     ruling: stop.ruling.map(ruling => shown_ruling(db, ruling)),
   })
@@ -144,11 +147,12 @@ fn shown_stop(db: State, user: User, stop: Stop, author_id: Str) -> ShownStop {
 
 fn shown_ruling(db: State, ruling: Ruling) -> ShownRuling {
   Ruling { supervisor_id, supervisor_name, made, outcome, note } = ruling
-  ShownRuling { supervisor: in_record(db, supervisor_id, supervisor_name), made, outcome, note }
+  supervisor = in_record(db, supervisor_id, supervisor_name)
+  ShownRuling { supervisor, supervisor_now: name_of(db, supervisor_id), made, outcome, note }
 }
 
 fn shown_time_change(db: State, change: TimeChange) -> ShownTimeChange {
   TimeChange { shift_number, changer_id, changer_name, made, from, to, reason } = change
-  changer = in_record(db, changer_id, changer_name)
-  ShownTimeChange { shift_number, changer, made, from, to, reason }
+  (changer, changer_now) = (in_record(db, changer_id, changer_name), name_of(db, changer_id))
+  ShownTimeChange { shift_number, changer, changer_now, made, from, to, reason }
 }

@@ -60,6 +60,7 @@ test "the longest names fit each screen, on a phone and on a desktop" {
   set_time_limit(2m)
   play(() => {
     ((sue, _), bo) = (invited("Sue", :supervisor), joined("Bo"))
+    for person in [sue, bo] { take_name(person, "M".repeat(100)) }
     bo.send(Server.handover.open_desk())
     write(bo, "Safe")
     mark(bo, 1, :worked_on, "Rang Keyline")

@@ -184,6 +184,9 @@ pub fn expect_same_record(reader: TestClient, model: Model) {
     expect past.summary.worker == entry.from.name
     expect past.summary.accepted_by == entry.to.name
     expect past.summary.stepped_in == entry.stepped_in?.name
+    expect past.names_now.worker == model.name_of(entry.from.person)
+    expect past.names_now.accepted_by == model.name_of(entry.to.person)
+    expect past.names_now.stepped_in == entry.stepped_in.map(it => model.name_of(it.person))
     expect past.message == entry.message
     expect past.lines.map(line => (line.number, line.title, line.mark, line.note)) == entry.lines
     expect past.lines.map(line => (line.times, line.was_late)) == entry.timings
@@ -201,6 +204,13 @@ pub fn expect_same_record(reader: TestClient, model: Model) {
       == named_turns(item, model)
     expect journey.entries.filter_map(it => it.ruling).map(it => (it.supervisor, it.outcome))
       == item.decisions.map(it => (it.supervisor.name, it.outcome))
+
+    expect journey.entries.map(it => it.worker_now)
+      == (item.past + [item.turn]).map(turn => model.name_of(turn.worker))
+    expect journey.time_changes.map(it => it.changer_now)
+      == item.retimings.map(it => model.name_of(it.changer.person))
+    expect journey.entries.filter_map(it => it.ruling?.supervisor_now)
+      == item.decisions.map(it => model.name_of(it.supervisor.person))
   }
 }
 

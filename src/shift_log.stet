@@ -35,7 +35,7 @@ pub data Summary {
 
 pub Summary is fields.Fields
 
-pub data PastShift { summary: Summary, message: Text, lines: List<Line> }
+pub data PastShift { summary: Summary, names_now: ShiftNames, message: Text, lines: List<Line> }
 
 // The shifts that have ended, newest first.
 export query list(user: User, db: State, query: Query) -> ServerPage<Summary> {
@@ -75,7 +75,8 @@ fn past_shift(db: State, user: User, number: Int) -> PastShift {
     untouched: lines.count(it => it.mark == :untouched),
   }
 
-  PastShift { summary, message: handover.from.message, lines }
+  names_now = recorded_names.present(db, handover.from, handover.to)
+  PastShift { summary, names_now, message: handover.from.message, lines }
 }
 
 spec fn shows_entry(past: PastShift, number: Int, entry: Handover, db: State) -> Bool {
@@ -83,6 +84,7 @@ spec fn shows_entry(past: PastShift, number: Int, entry: Handover, db: State) ->
   past.summary.worker == in_record(db, entry.from.shift.worker_id, entry.names?.worker)
     and past.summary.accepted_by == in_record(db, entry.to.worker_id, entry.names?.accepted_by)
     and past.summary.stepped_in == stepped_in
+    and past.names_now == recorded_names.present(db, entry.from, entry.to)
     and past.summary.started == entry.from.shift.started
     and past.summary.ended == entry.to.started
     and past.message == entry.from.message

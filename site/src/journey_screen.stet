@@ -8,7 +8,7 @@ import ./decisions { DecisionButtons }
 import ./laps { Laps }
 import ./layout { Shell }
 import ./time_parts { RetimeButton, TimeChangeNote, TimesLine }
-import ./words
+import ./words { then_and_now }
 
 view JourneyScreen(number: Int) at "/loose-ends/{number}" in Shell {
   live journey = await Server.board.loose_end(number)
@@ -65,14 +65,14 @@ view Figures(journey: Journey) {
 }
 
 view Entry(entry: JourneyEntry, is_held: Bool, changes: [ShownTimeChange]) {
-  JourneyEntry { stop, note, ruling } = entry
+  JourneyEntry { stop, worker_now, note, ruling } = entry
 
   <li>
     <svg viewBox="-16 -16 32 32" aria-hidden="true">
       <Bead stop={stop} closes_circle={stop.came_full_circle}/>
     </svg>
     <div>
-      <p class="deed"><b>{stop.shift.worker}</b>" {deed(stop.mark, is_held)}"</p>
+      <p class="deed"><b>{then_and_now(stop.shift.worker, worker_now)}</b>" {deed(stop.mark, is_held)}"</p>
       <small class="muted">
         "{words.shift_name(stop.shift.started)} · from {words.when(stop.shift.started)}"
       </small>
@@ -83,7 +83,7 @@ view Entry(entry: JourneyEntry, is_held: Bool, changes: [ShownTimeChange]) {
         <p class="excuse muted">"Excused: this shift began earlier than its Not before."</p>
       }
       if not note.is_blank() { <p class="written">{note}</p> }
-      for i, change in changes key i { <TimeChangeNote change={change}/> }
+      for i, change in changes key i { <TimeChangeNote change={change} changer={then_and_now(change.changer, change.changer_now)}/> }
       if ruling is some(decided) { <Decision ruling={decided}/> }
     </div>
   </li>
@@ -98,11 +98,12 @@ table deed(mark: Mark?, is_held: Bool) -> Str {
 }
 
 view Decision(ruling: ShownRuling) {
+  live supervisor = then_and_now(ruling.supervisor, ruling.supervisor_now)
   live act = if ruling.outcome is :sent_around {
     "sent it around again"
   } else {
     "took it off the desk"
   }
 
-  <p class="instructions written"><b>"{ruling.supervisor} {@act}: "</b>{ruling.note}</p>
+  <p class="instructions written"><b>"{@supervisor} {@act}: "</b>{ruling.note}</p>
 }

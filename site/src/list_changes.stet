@@ -1,4 +1,4 @@
-// What's different between two versions of the list. People's names aren't part of it.
+// What's different between two versions of the list. People's present names aren't part of it.
 import ../../src/board { Board, ShownStage }
 import ../../src/cards { Card, ShownRuling, ShownTimeChange }
 import ./words
@@ -52,11 +52,11 @@ fn nameless_stage(board: Board) -> ShownStage {
 }
 
 fn nameless_time_change(card: Card) -> ShownTimeChange? {
-  card.last_time_change.map(change => ShownTimeChange { ..change, changer: "" })
+  card.last_time_change.map(change => ShownTimeChange { ..change, changer_now: "" })
 }
 
 fn nameless_instructions(card: Card) -> ShownRuling? {
-  card.instructions.map(ruling => ShownRuling { ..ruling, supervisor: "" })
+  card.instructions.map(ruling => ShownRuling { ..ruling, supervisor_now: "" })
 }
 
 // Whether a reader has to be told of this. It judges `between`, so don't merge the two.
@@ -96,12 +96,12 @@ spec fn is_same_stage(was: ShownStage, now: ShownStage) -> Bool {
 
 spec fn is_same_time_change(earlier: ShownTimeChange?, later: ShownTimeChange?) -> Bool {
   (some(was), some(now)) = (earlier, later) else return earlier == later
-  now == ShownTimeChange { ..was, changer: now.changer }
+  now == ShownTimeChange { ..was, changer_now: now.changer_now }
 }
 
 spec fn is_same_ruling(earlier: ShownRuling?, later: ShownRuling?) -> Bool {
   (some(was), some(now)) = (earlier, later) else return earlier == later
-  now == ShownRuling { ..was, supervisor: now.supervisor }
+  now == ShownRuling { ..was, supervisor_now: now.supervisor_now }
 }
 
 pub fn sentence(change: Change, now: Board) -> Text {

@@ -13,9 +13,10 @@ pub view TimesLine(times: Times) {
   <p class="times">{words.times(times)}</p>
 }
 
-pub view TimeChangeNote(change: ShownTimeChange) {
+// `changer` is what the screen calls whoever made it.
+pub view TimeChangeNote(change: ShownTimeChange, changer: Str) {
   <p class="time-change written">
-    <b>"{change.changer} changed the times: "</b>"{change.reason} "
+    <b>"{changer} changed the times: "</b>"{change.reason} "
     <small>"{words.when(change.made)}. {words.time_change(change)}"</small>
   </p>
 }

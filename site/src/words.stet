@@ -71,6 +71,11 @@ fn moved(name: Str, from: Moment?, to: Moment?) -> Text? {
 
 fn time_or_none(moment: Moment?) -> Text { moment.map(full_time) else "none" }
 
+// Someone in the record, as in "Bo (now Cy)".
+pub fn then_and_now(recorded: Str, present: Str) -> Text {
+  if recorded == present { Text(recorded) } else { "{recorded} (now {present})" }
+}
+
 // What fits under a bead.
 pub fn short_name(name: Str) -> Text {
   first = name.trim().cut(' ').0
