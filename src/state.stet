@@ -102,7 +102,10 @@ fn next_revision(db: State, edit tx: saved_state.Tx) -> Revision {
 pub fn renew_old_revision() {
   saved = database.state()
   if saved.desk is none or saved.revision.id is not none { return }
-  database.change(no_caller(), (db, tx) => { db.revision = next_revision(db, edit tx) })
+  database.change(no_caller(), (db, tx) => {
+    tx.allow_when_full()
+    db.revision = next_revision(db, edit tx)
+  })
 }
 
 // The owner of every private row.
