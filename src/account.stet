@@ -15,7 +15,9 @@ export query my_name(user: User, db: State) -> Text { name_of(db, user.id) }
 export mutation change_name(user: User, edit db: State, name: Edit<UserName>) -> UserName {
   claim is_all_else_kept(old db, db, user.id)
   claim every typed: UserName {
-    if asks_for(name, typed, old db, user.id) { succeeds and db.names.row(user.id)?.present == typed }
+    if asks_for(name, typed, old db, user.id) {
+      succeeds and db.names.row(user.id)?.present == typed
+    }
   }
 
   rename(edit db, user.id, name)

@@ -49,10 +49,7 @@ export query current(user: User, db: State, now: Now) -> Board? {
     },
     message: desk.message,
     last_handover: access.handover(db, user, desk.shift.number - 1).map(last => {
-      LastHandover {
-        from: recorded_names.in_log(db, last).worker,
-        message: last.from.message,
-      }
+      LastHandover { from: recorded_names.in_log(db, last).worker, message: last.from.message }
     }),
     cards: listed,
     unmarked: listed.count(card => card.marking.mark is none),

@@ -14,7 +14,13 @@ import ./times { TimeChange, Times }
 
 pub data ShownShift { number: Int, worker: Text, started: Moment, is_mine: Bool }
 
-pub data ShownRuling { supervisor: Text, supervisor_now: Text, made: Moment, outcome: Outcome, note: Text }
+pub data ShownRuling {
+  supervisor: Text,
+  supervisor_now: Text,
+  made: Moment,
+  outcome: Outcome,
+  note: Text,
+}
 
 // What a drawing shows of one shift.
 pub data ShownStop {

@@ -70,7 +70,7 @@ pub data Item {
   times: Times = Times {},
   retimings: List<Retiming> = [],
   decisions: List<Decision> = [],  // the last of each shift
-  excused: List<Int> = [],  // shifts' numbers
+  excused: List<Int> = [],         // shifts' numbers
 }
 
 pub data Entry {
@@ -99,7 +99,9 @@ pub data Model {
 
 pub fn Model.name_of(self, person: Person) -> Text { @names[Int(person)] }
 
-fn Model.signature(self, person: Person) -> Signature { Signature { person, name: @name_of(person) } }
+fn Model.signature(self, person: Person) -> Signature {
+  Signature { person, name: @name_of(person) }
+}
 
 // Who worked this shift. The present one's name isn't recorded until it ends.
 pub fn Model.worker_of(self, shift: Int) -> Signature {
@@ -207,7 +209,13 @@ fn Model.carry_out(edit self, person: Person, deed: Deed) {
     :write => {
       @written += 1
       turn = Turn { worker: person }
-      @items.push(Item { number: @written, title: about(:safe), author: person, first_shift: @shift(), turn })
+      @items.push(Item {
+        number: @written,
+        title: about(:safe),
+        author: person,
+        first_shift: @shift(),
+        turn,
+      })
     }
     :reword(number, words) => @change(number, item => { item.title = about(words) })
     :reschedule(number, plan) | :retime(number, plan) => {

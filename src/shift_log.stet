@@ -80,7 +80,12 @@ fn past_shift(db: State, user: User, number: Int) -> PastShift {
 }
 
 spec fn shows_entry(past: PastShift, number: Int, entry: Handover, db: State) -> Bool {
-  stepped_in: Text? = if entry.from.stage is :stepped_in(id) { in_record(db, id, entry.names?.stepped_in) } else { none }
+  stepped_in: Text? = if entry.from.stage is :stepped_in(id) {
+    in_record(db, id, entry.names?.stepped_in)
+  } else {
+    none
+  }
+
   past.summary.worker == in_record(db, entry.from.shift.worker_id, entry.names?.worker)
     and past.summary.accepted_by == in_record(db, entry.to.worker_id, entry.names?.accepted_by)
     and past.summary.stepped_in == stepped_in

@@ -25,8 +25,13 @@ export mutation decide(
       and rules.awaits_decision(found, tx.now)
       and (outcome == :taken_off or seen.value.mark != :finished))
   claim if succeeds {
-    inside(db.loose_ends.row(seen.value.number))?.latest.ruling
-      == Ruling { supervisor_id: user.id, supervisor_name: name_of(db, user.id), made: tx.now, outcome, note }
+    inside(db.loose_ends.row(seen.value.number))?.latest.ruling == Ruling {
+      supervisor_id: user.id,
+      supervisor_name: name_of(db, user.id),
+      made: tx.now,
+      outcome,
+      note,
+    }
   }
 
   claim if rules.nothing_is_dropped(old db) { rules.nothing_is_dropped(db) }
@@ -37,7 +42,14 @@ export mutation decide(
 
   spec was = saved
   supervisor_name = name_of(db, user.id)
-  saved.latest.ruling = Ruling { supervisor_id: user.id, supervisor_name, made: tx.now, outcome, note }
+  saved.latest.ruling = Ruling {
+    supervisor_id: user.id,
+    supervisor_name,
+    made: tx.now,
+    outcome,
+    note,
+  }
+
   saved.status = if outcome is :taken_off { :taken_off } else { :circulating }
   proof loose_end.journey_is_kept(was, saved)
   db.put_loose_end(number, saved)

@@ -72,7 +72,9 @@ view Entry(entry: JourneyEntry, is_held: Bool, changes: [ShownTimeChange]) {
       <Bead stop={stop} closes_circle={stop.came_full_circle}/>
     </svg>
     <div>
-      <p class="deed"><b>{then_and_now(stop.shift.worker, worker_now)}</b>" {deed(stop.mark, is_held)}"</p>
+      <p class="deed">
+        <b>{then_and_now(stop.shift.worker, worker_now)}</b>" {deed(stop.mark, is_held)}"
+      </p>
       <small class="muted">
         "{words.shift_name(stop.shift.started)} · from {words.when(stop.shift.started)}"
       </small>
@@ -83,7 +85,9 @@ view Entry(entry: JourneyEntry, is_held: Bool, changes: [ShownTimeChange]) {
         <p class="excuse muted">"Excused: this shift began earlier than its Not before."</p>
       }
       if not note.is_blank() { <p class="written">{note}</p> }
-      for i, change in changes key i { <TimeChangeNote change={change} changer={then_and_now(change.changer, change.changer_now)}/> }
+      for i, change in changes key i {
+        <TimeChangeNote change={change} changer={then_and_now(change.changer, change.changer_now)}/>
+      }
       if ruling is some(decided) { <Decision ruling={decided}/> }
     </div>
   </li>

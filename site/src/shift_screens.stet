@@ -75,7 +75,9 @@ view PastShiftScreen(number: Int) at "/shifts/{number}" in Shell {
     </hgroup>
   </header>
   if @shift.stepped_in is some(supervisor) and @now.stepped_in is some(present) {
-    <p class="alert warning">"{then_and_now(supervisor, present)} stepped in, and offered the list as it stood."</p>
+    <p class="alert warning">
+      "{then_and_now(supervisor, present)} stepped in, and offered the list as it stood."
+    </p>
   }
   <Message from={@shift.worker} text={@past.message}/>
   if @past.lines.is_empty() { <p class="empty">"The desk was clear."</p> }
