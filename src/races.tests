@@ -20,9 +20,14 @@ fn race(first: Move, second: Move) -> List<Bool> {
     hotel.send(moves[at].person, moves[at].deed, hotel.board)
   }))
 
-  fitting = [[0, 1], [1, 0]].filter_map(order => in_turn(hotel.model, moves, order, answers))
+  // A change of name and an acceptance get the same answers in either order, so the log tells
+  // which.
+  board = board_of(hotel.team[0])
+  fitting = [[0, 1], [1, 0]]
+    .filter_map(order => in_turn(hotel.model, moves, order, answers))
+    .filter(desk => desk.log.last()?.from.name == board.last_handover?.from)
   expect not fitting.is_empty() and fitting.all(desk => desk == fitting[0])
-  expect_same_board(board_of(hotel.team[0]), fitting[0], :ann)
+  expect_same_board(board, fitting[0], :ann)
   expect_same_record(hotel.team[0], fitting[0])
   answers
 }
