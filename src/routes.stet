@@ -22,9 +22,9 @@ pub fn config() -> http.Config {
   }
 }
 
-// A handover rewrites every open journey. Each shift in one has its times, so under the usual
-// 256 MiB a desk would stop sooner than it did before there were any.
-const handover_memory = 288 << 20
+// A handover rewrites every open journey, with its times and its recorded names. Under the usual
+// 256 MiB, a desk would stop sooner than it did before there were those.
+const handover_memory = 384 << 20
 
 // A file's add_routes serves its queries and mutations.
 pub fn add(edit router: backend.Router) {
