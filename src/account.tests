@@ -1,10 +1,12 @@
 // Scenes get their users from `joined`, `signed_in` and `join_by_form`, and from people.tests.
-import test_tabs { BrowserTab, open_tab }
+import test_tabs { BrowserTab, css, open_tab }
 import server/scenarios {
   Checkpoint, Reply, TestClient, anonymous, as_user, becomes_true, checkpoint, last_as_reply,
 }
 import ./main { play }
-import ./people { invited }
+import ./people { id_of, invited }
+import ./scenes { board_of, write }
+import ./week { Week }
 
 // `Server.FILE.NAME(…)` makes the call that the page would. A client's `send` sends it and returns
 // the result, or fails as it would on the page. `post_call` returns the whole reply.
@@ -79,5 +81,38 @@ test "nobody joins without the code that was mailed to their address" with scena
     refusal = if anyone_may_join { "That code is wrong" } else { "You need an invitation" }
     expect post_join("bo", code).contains(refusal)
     expect anonymous().send(Server.account.sign_in("bo@example.com", "a-password")) fails _
+  })
+}
+
+test "a visitor is offered no way to create an account, and a call to join is refused"
+    with scenarios, test_tabs {
+  play(() => {
+    write(Week().ann, "Safe")
+    tab = open_tab("/")
+    expect tab.texts(css("main button, main a")) == ["Sign in", "Forgot your password?"]
+    expect tab.is_visible("New here? Ask your supervisor for an invitation.")
+
+    reply = post_join("elena", none)
+    expect reply.status() == 403 and reply.contains("You need an invitation to join.")
+  })
+}
+
+test "a worker who is disabled keeps the desk, and has what she had typed once she signs in again"
+    with scenarios, test_tabs {
+  play(() => {
+    Week { ann, ruth, .. } = Week()
+    write(ann, "Safe")
+    tab = ann.open_tab("/")
+    tab.click("New loose end")
+    tab.type("What's left to do?", "Cot for 412")
+    ruth.send(Server.people.set_disabled(id_of(ruth, "ann"), true))
+    expect becomes_true(20s, () => tab.is_visible("Your session has ended."))
+    expect board_of(ruth).shift.worker == "Ann"
+
+    ruth.send(Server.people.set_disabled(id_of(ruth, "ann"), false))
+    sign_in_by_form(tab, "ann", "a-password")
+    expect tab.value("What's left to do?") == "Cot for 412"
+    tab.click("Put it on the desk")
+    expect board_of(ruth).cards.map(card => card.details.title) == ["Safe", "Cot for 412"]
   })
 }

@@ -1,9 +1,9 @@
-import test_tabs { css }
+import test_tabs { css, role }
 import server/scenarios { TestClient, wait }
 import ./busy_hotel { busy_hotel }
 import ./loose_end { Details }
 import ./main { play }
-import ./scenes { hand_over, mark, on_desk, retime, write }
+import ./scenes { hand_over, mark, on_desk, retime, take_name, write }
 import ./times { Times }
 import ./week { Week, at }
 import ./writing
@@ -39,6 +39,30 @@ test "a worker finds a finished loose end by a booking's reference" {
       == [taxi, "318", "Guest request", "Amara", "Mar 1, 2027, 9:00 AM", "2", "Finished"]
     tab.click(taxi)
     expect tab.address() == "/loose-ends/3"
+  })
+}
+
+test "what's raised has a status of its own, and authors are sorted by their present names" {
+  play(() => {
+    Week { ann, bo, .. } = Week()
+    write(ann, "Safe")
+    hand_over(ann, bo)
+    write(bo, "Cot")
+    hand_over(bo, ann)
+    take_name(ann, "Zoe")
+
+    tab = bo.open_tab("/loose-ends")
+    tab.click("Filter by Status")
+    for (status, title) in [("On the desk", "Cot"), ("Full circle", "Safe")] {
+      tab.click(role(:checkbox, name: status))
+      expect tab.texts(css(".row-link")) == [title]
+      tab.click(role(:checkbox, name: status))
+    }
+
+    tab.press("escape")
+    tab.click("Author")
+    expect tab.attribute(css("th[aria-sort]"), "aria-sort") == "ascending"
+    expect tab.texts(css("th[aria-sort], .row-link")) == ["Author", "Cot", "Safe"]
   })
 }
 

@@ -9,6 +9,7 @@ import ./people { invited }
 import ./scenes {
   acceptance, card_of, decision, hand_over, mark, offer, on_desk, pass_around, write,
 }
+import ./week { Week }
 
 with scenarios, test_tabs
 
@@ -83,6 +84,19 @@ test "a loose end whose author is away is drifting after three untouched shifts"
     hand_over(cy, bo)
     mark(bo, 2, :worked_on, "Rang the plumber")
     expect cy.open_tab("/full-circle").texts(css(".group h2, .group h4")) == ["Drifting", "Safe"]
+  })
+}
+
+test "what's only drifting can be decided on, but isn't counted as waiting, however long it drifts" {
+  play(() => {
+    Week { ann, bo, cy, ruth } = Week()
+    write(ann, "Safe")
+    pass_around([ann, bo, cy, bo, cy, bo, cy, bo, cy, bo, cy])
+    office = ruth.open_tab("/full-circle")
+    expect listing(office) == ["Drifting", "Safe"]
+    expect office.is_visible("Nothing is waiting for a supervisor.")
+    expect office.is_visible("Send around again: Safe")
+    expect office.is_visible("Take off the desk: Safe")
   })
 }
 

@@ -3,7 +3,8 @@ import server/scenarios { becomes_true, wait }
 import ./account { joined, sign_in_by_form }
 import ./loose_end { Details, Mark }
 import ./main { play }
-import ./scenes { board_of, hand_over, mark, on_desk, pass_around, write }
+import ./scenes { board_of, hand_over, mark, on_desk, pass_around, take_name, write }
+import ./week { Week }
 import ./writing
 
 with scenarios, test_tabs
@@ -51,6 +52,23 @@ test "a worker marks the list, and a colleague sees it without any buttons" {
     expect becomes_true(15s, () => onlooker.is_visible("Rang the locksmith"))
     expect onlooker.texts(css(".mark")) == ["Worked on", "Finished", "Not marked"]
     expect onlooker.is_visible("Ann has the desk") and onlooker.count(css("main button")) == 0
+  })
+}
+
+test "a note that's added to a mark is kept when the mark is changed" {
+  play(() => {
+    ann = Week().ann
+    write(ann, "Safe")
+    tab = ann.open_tab("/")
+    tab.click("Untouched: Safe")
+    tab.click("Add a note: Safe")
+    tab.type("What should the next shift know?", "Ask Keyline")
+    tab.click("Save as untouched")
+
+    tab.click("Finished: Safe")
+    expect tab.count(css("dialog[open]")) == 0
+    expect tab.attribute("Finished: Safe", "aria-pressed") == "true"
+    expect tab.texts(css(".shift-note")) == ["Ask Keyline"] and tab.is_visible("Edit note: Safe")
   })
 }
 
@@ -176,6 +194,22 @@ test "a trail has a bead for each recent shift, and an arc back to where a full 
 
     // The beads are 50 apart and the last is at 374, so Ann's are at 124 and 274.
     expect tab.attribute(css(".arc"), "d")?.starts_with("M 124 28 C 124 0, 274 0") == true
+  })
+}
+
+test "a trail's labels are first names of up to eight letters, and a screen reader gets them whole" {
+  play(() => {
+    Week { ann, bo, cy, .. } = Week()
+    write(ann, "Safe")
+    take_name(ann, "Anna Berg")
+    take_name(bo, "Jennifer")
+    take_name(cy, "Christopher")
+    pass_around([ann, bo, cy])
+
+    tab = cy.open_tab("/")
+    expect tab.texts(css(".trail text")) == ["Anna", "Jennifer", "Christ…"]
+    expect tab.name_of(css(".trail"))
+      == "Its journey. Anna Berg: untouched. Jennifer: untouched. Christopher: not marked."
   })
 }
 

@@ -1,11 +1,13 @@
 import test_tabs { css, open_tab }
 import server/scenarios { becomes_true, wait }
 import ./account { joined, sign_in_by_form }
+import ./handover
 import ./main { play }
 import ./people { invited }
 import ./scenes {
   acceptance, board_of, card_of, decision, hand_over, mark, offer, on_desk, pass_around, write,
 }
+import ./week { Week }
 
 with scenarios, test_tabs
 
@@ -231,6 +233,22 @@ test "a supervisor steps in, and the worker can withdraw that if they're still t
 
     ann.open_tab("/").click("Withdraw")
     expect becomes_true(15s, () => office.is_visible("The offer was withdrawn."))
+  })
+}
+
+test "once one supervisor has stepped in, another can only read the handover" {
+  play(() => {
+    (Week { ann, ruth, .. }, (sam, _)) = (Week(), invited("Sam", :supervisor))
+    write(ann, "Safe")
+    ruth.send(Server.handover.step_in(1))
+    office = sam.open_tab("/")
+    expect office.is_visible("Read the handover") and not office.is_visible("Step in")
+
+    expect sam.send(Server.handover.step_in(1)) fails e
+      and e.message == "A supervisor has already stepped in."
+    office.reload()
+    expect office.texts(css(".duty [role=status]"))
+      == ["Ruth has offered the list as it stands. Ann is responsible until someone accepts it."]
   })
 }
 

@@ -3,7 +3,7 @@ import server/scenarios
 import ./account { joined }
 import ./busy_hotel { busy_hotel }
 import ./main { play }
-import ./scenes { hand_over, mark, on_desk, write }
+import ./scenes { hand_over, mark, on_desk, pass_around, write }
 import ./week { Week, at }
 
 with scenarios, test_tabs
@@ -61,6 +61,22 @@ test "a long journey draws its latest laps, and lists every shift" {
     tab.click("Safe")
     expect tab.texts(css(".ring .number")) == List.filled_by(8, i => "Lap {i + 3}")
     expect tab.count(css(".timeline li")) == 19
+  })
+}
+
+test "a lap of ten shifts names every bead, and a longer one only its author's" {
+  play(() => {
+    Week { ann, bo, cy, ruth } = Week()
+    write(ann, "Safe")
+    pass_around([ann, bo, cy, bo, cy, bo, cy, bo, cy, bo])
+    tab = ruth.open_tab("/loose-ends/1")
+    expect tab.count(css(".ring .stop")) == 10
+    expect tab.texts(css(".ring .name"))
+      == ["Ann", "Bo", "Cy", "Bo", "Cy", "Bo", "Cy", "Bo", "Cy", "Bo"]
+
+    hand_over(bo, cy)
+    tab.reload()
+    expect tab.count(css(".ring .stop")) == 11 and tab.texts(css(".ring .name")) == ["Ann"]
   })
 }
 

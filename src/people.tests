@@ -1,10 +1,12 @@
-import test_tabs { open_tab }
+import test_tabs { css, open_tab }
 import server/scenarios { TestClient, anonymous, checkpoint }
 import ./account { mailed_code, signed_in }
 import ./main { play }
 import ./people
 import ./reset
 import ./roles { Role }
+import ./scenes { write }
+import ./week { Week }
 
 // Returns someone whom the admin has invited, and their account's id.
 pub fn invited(name: Str, role: Role = :worker) -> (TestClient, Text) {
@@ -40,6 +42,31 @@ test "an admin invites someone as a supervisor, demotes them, and disables them"
     office.click("Change ann@example.com")
     office.click("Disable")
     expect ann.send(Server.people.list()) fails e and e.kind is :signed_out
+  })
+}
+
+test "a supervisor can only invite a worker, and withdrawing the invitation ends its link"
+    with scenarios, test_tabs {
+  play(() => {
+    Week { ann, ruth, .. } = Week()
+    write(ann, "Safe")
+    (office, since) = (ruth.open_tab("/people"), checkpoint())
+    office.click("Invite someone")
+    expect office.texts(css("dialog option")) == ["worker"]
+    office.type("Their name", "Elena")
+    office.type("Their email", "elena@example.com")
+    office.click("Invite")
+    code = mailed_code("elena", since)
+    expect office.is_visible("Elena")
+
+    office.click("Change elena@example.com")
+    office.click("Withdraw invitation")
+    expect office.texts(css("tbody .written")) == ["Admin", "Ann", "Bo", "Cy", "Ruth"]
+
+    elena = open_tab("/reset#{code}", browser: "elena")
+    elena.type("Password", "a-password")
+    elena.click("Set password")
+    expect elena.is_visible("This link has been used or has expired.")
   })
 }
 
