@@ -42,4 +42,3 @@ dialog, h1, main p { overflow-wrap: anywhere }
 .sign-in-again[open] { display: grid; gap: 1rem }
 .sign-in-again > .row { order: -1 }
 .sign-in-again::backdrop { background: var(--background) }
-fieldset[name=code] { display: contents }
