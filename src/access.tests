@@ -66,7 +66,7 @@ test "only a supervisor can tell what a worker's email address is" {
   })
 }
 
-// List what a lower role may use after `except`, so that a route that's added later is refused too.
+// What a lower role may use follows `except`, so a route that's added later has to refuse it too.
 const only_for_admins = """
   /_calls/people/* except /_calls/people/list /_calls/people/invite /_calls/people/withdraw
   /_calls/people/set_disabled /_calls/people/change_name

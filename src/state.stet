@@ -35,7 +35,7 @@ pub LooseEndIndexes is store.Indexes<Int, Private<LooseEnd>> {
 }
 
 pub type State {
-  // By user id. Show these to others, and not email addresses.
+  // By user id. Colleagues are shown these, and not email addresses.
   pub names: store.Table<Text, Name> = store.Table(),
 
   // By number. They name guests and their rooms, so they're private to the desk's team.
@@ -119,7 +119,7 @@ pub const store_options: saved_state.Options = saved_state.Options {
     token_transport: :cookie,
     names: :confirmed_emails,
     // So that an admin who leaves can be removed by another. Any admin can then demote or disable
-    // the rest, so say that in your README.
+    // the rest.
     top_role: Role.admin.rank(),
   },
   // A handover rewrites every open loose end, so past any limit the desk could never change hands.

@@ -1,5 +1,4 @@
-// The page. Each screen is a view with an address. To add one, write it in a file of its own and
-// import that file here.
+// The page. Each screen is a view with an address, in one of the files that are imported here.
 import calls { CallError }
 import site
 import ./layout { Layout, Masthead }
@@ -20,7 +19,7 @@ claim before Server.handover.accept(_, revision) {
   any handover_screen.Reading.revision_read() returned read { revision.value == read }
 }
 
-// The page's settings, which an ordinary app leaves as they are.
+// The page's settings, which are all Stet's defaults.
 const config = site.Config {}
 
 // This takes a screen's place if there's no such address, or if a query that the screen awaits is
