@@ -2,11 +2,11 @@ import calls { Edit, Seen }
 import server/access_test { Customer }
 import server/scenarios { TestClient, anonymous }
 import server/two_worlds
-import ./account { joined, signed_in }
+import ./cast { id_of, invited, signed_in }
 import ./handover
 import ./loose_end { Details }
 import ./main { play }
-import ./people { invited }
+import ./people
 import ./scenes {
   acceptance, decision, hand_over, on_desk, retime, shift_now, take_name, titled, write,
 }
@@ -34,8 +34,8 @@ fn play_with_open_desk(scene: fn()) {
 test "neither a visitor nor a former worker can tell what's on the desk" {
   set_time_limit(5m)
   two_worlds.run(play, worlds => {
-    (ann, bo, (leaver, leaver_id)) = (on_desk("ann"), joined("bo"), invited("cy"))
-    signed_in("admin").send(Server.people.set_disabled(leaver_id, true))
+    (ann, bo, leaver, admin) = (on_desk("ann"), invited("bo"), invited("cy"), signed_in("admin"))
+    admin.send(Server.people.set_disabled(id_of(admin, "cy"), true))
     _ = worlds.secretly_either(
       owner: ann,
       outsiders: [leaver, anonymous()],
@@ -79,11 +79,10 @@ const only_for_the_team = """
 
 // This is called for each of two users, on one server.
 fn set_up_users(name: Str) -> Customer {
-  (worker, signed_out, admin) = (joined(name), joined("old-{name}"), signed_in("admin"))
+  (worker, signed_out, admin) = (invited(name), invited("old-{name}"), signed_in("admin"))
   expect signed_out.post("/_calls/sign_out", "").status() == 204
-  ((supervisor, _), (leaver, leaver_id)) =
-    (invited("boss-{name}", :supervisor), invited("left-{name}", :supervisor))
-  admin.send(Server.people.set_disabled(leaver_id, true))
+  (supervisor, leaver) = (invited("boss-{name}", :supervisor), invited("left-{name}", :supervisor))
+  admin.send(Server.people.set_disabled(id_of(admin, "left-{name}"), true))
 
   supervisor.send(Server.handover.step_in(shift_now(admin)))
   worker.send(acceptance(worker))

@@ -1,7 +1,7 @@
 // Two days at a hotel, for screenshots and for tests that want a realistic board.
 import server/scenarios { TestClient, wait }
+import ./cast { invited }
 import ./loose_end { Details }
-import ./people { invited }
 import ./scenes { decision, hand_over, mark, on_desk, shift_now }
 import ./writing
 
@@ -10,8 +10,8 @@ pub data Team { amara: TestClient, tomas: TestClient, mei: TestClient, ruth: Tes
 // Amara, Tomas and Mei have taken turns twice, and Amara has just accepted shift 7. Ruth is their
 // supervisor.
 pub fn busy_hotel() -> Team {
-  (amara, tomas, mei) = (on_desk("Amara"), invited("Tomas").0, invited("Mei").0)
-  ruth = invited("Ruth", :supervisor).0
+  (amara, tomas, mei) = (on_desk("Amara"), invited("Tomas"), invited("Mei"))
+  ruth = invited("Ruth", :supervisor)
 
   add(amara, Details {
     title: "Refund the doubled minibar charge",

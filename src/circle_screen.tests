@@ -1,11 +1,10 @@
 import test_tabs { BrowserTab, css }
 import server/scenarios { becomes_true }
-import ./account { joined }
 import ./busy_hotel { busy_hotel }
+import ./cast { invited }
 import ./handover
 import ./loose_end { Outcome }
 import ./main { play }
-import ./people { invited }
 import ./scenes {
   acceptance, card_of, decision, hand_over, mark, offer, on_desk, pass_around, write,
 }
@@ -59,8 +58,8 @@ test "a raised loose end that's marked finished is listed as that, and isn't in 
   play(() => {
     ann = on_desk("Ann")
     write(ann, "Safe")
-    pass_around([ann, joined("Bo"), ann])
-    office = invited("Ruth", :supervisor).0.open_tab("/full-circle")
+    pass_around([ann, invited("Bo"), ann])
+    office = invited("Ruth", :supervisor).open_tab("/full-circle")
     expect listing(office) == ["1", "Waiting for a supervisor", "Safe"]
 
     mark(ann, 1, :finished, "Engineering reset the safe")
@@ -76,7 +75,7 @@ test "a raised loose end that's marked finished is listed as that, and isn't in 
 
 test "a loose end whose author is away is drifting after three untouched shifts" {
   play(() => {
-    (ann, bo, cy) = (on_desk("Ann"), joined("Bo"), joined("Cy"))
+    (ann, bo, cy) = (on_desk("Ann"), invited("Bo"), invited("Cy"))
     for title in ["Safe", "Leak", "Taxi"] { write(ann, title) }
     mark(ann, 3, :worked_on, "Asked for a price")
     hand_over(ann, bo)
@@ -102,11 +101,11 @@ test "what's only drifting can be decided on, but isn't counted as waiting, howe
 
 test "a drifting card says so wherever it has a supervisor's buttons" {
   play(() => {
-    (ann, bo, cy) = (on_desk("Ann"), joined("Bo"), joined("Cy"))
+    (ann, bo, cy) = (on_desk("Ann"), invited("Bo"), invited("Cy"))
     for title in ["Safe", "Leak"] { write(ann, title) }
     pass_around([ann, bo, cy, bo])
     mark(bo, 2, :worked_on, "Rang the plumber")
-    office = invited("Ruth", :supervisor).0.open_tab(each("/", "/handover", "/loose-ends/1"))
+    office = invited("Ruth", :supervisor).open_tab(each("/", "/handover", "/loose-ends/1"))
     expect office.is_visible("Take off the desk: Safe")
     expect office.texts(css(".facts .badge")) == ["Drifting"]
     expect office.count(css("#loose-end-2 .facts .badge")) == 0
@@ -115,8 +114,8 @@ test "a drifting card says so wherever it has a supervisor's buttons" {
 
 test "a supervisor can take a loose end off just while it's drifting" {
   play(() => {
-    (ann, bo, cy, (ruth, _)) =
-      (on_desk("Ann"), joined("Bo"), joined("Cy"), invited("Ruth", :supervisor))
+    (ann, bo, cy, ruth) =
+      (on_desk("Ann"), invited("Bo"), invited("Cy"), invited("Ruth", :supervisor))
     write(ann, "Safe")
     pass_around([ann, bo, cy])
     office = ruth.open_tab("/full-circle")
@@ -145,8 +144,8 @@ test "a supervisor can take a loose end off just while it's drifting" {
 
 test "a loose end that's sent around is drifting again four shifts later, with its instructions" {
   play(() => {
-    (ann, bo, cy, (ruth, _)) =
-      (on_desk("Ann"), joined("Bo"), joined("Cy"), invited("Ruth", :supervisor))
+    (ann, bo, cy, ruth) =
+      (on_desk("Ann"), invited("Bo"), invited("Cy"), invited("Ruth", :supervisor))
     write(ann, "Safe")
     pass_around([ann, bo, cy, bo])
     ruth.send(decision(ruth, 1, :sent_around, "Ring Keyline"))
@@ -173,8 +172,8 @@ test "a loose end that's sent around is drifting again four shifts later, with i
 
 test "a shift that didn't mark a loose end spoils its lap, but doesn't keep it from drifting" {
   play(() => {
-    (ann, bo, cy, (ruth, _)) =
-      (on_desk("Ann"), joined("Bo"), joined("Cy"), invited("Ruth", :supervisor))
+    (ann, bo, cy, ruth) =
+      (on_desk("Ann"), invited("Bo"), invited("Cy"), invited("Ruth", :supervisor))
     write(ann, "Safe")
     hand_over(ann, bo)
     ruth.send(Server.handover.step_in(2))

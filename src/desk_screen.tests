@@ -1,6 +1,6 @@
 import test_tabs { css, open_blank_tab }
 import server/scenarios { becomes_true, wait }
-import ./account { joined, sign_in_by_form }
+import ./cast { invited, sign_in_by_form }
 import ./loose_end { Details, Mark }
 import ./main { play }
 import ./scenes { board_of, hand_over, mark, on_desk, pass_around, take_name, write }
@@ -11,7 +11,7 @@ with scenarios, test_tabs
 
 test "a worker opens the desk, and writes, edits and deletes a loose end" {
   play(() => {
-    tab = joined("Ann").open_tab("/")
+    tab = invited("Ann").open_tab("/")
     tab.click("Open the desk")
     expect tab.is_visible("You have the desk") and tab.is_visible("The desk is clear.")
 
@@ -39,7 +39,7 @@ test "a worker marks the list, and a colleague sees it without any buttons" {
   play(() => {
     ann = on_desk("Ann")
     for title in ["Safe", "Taxi", "Refund"] { write(ann, title) }
-    (tab, onlooker) = (ann.open_tab("/"), joined("Bo").open_tab("/"))
+    (tab, onlooker) = (ann.open_tab("/"), invited("Bo").open_tab("/"))
     tab.click("Finished: Taxi")
     tab.click("Worked on: Safe")
     tab.click("Save as worked on")
@@ -76,7 +76,7 @@ test "finishing a raised loose end asks for a note, even if the shift has left o
   play(() => {
     ann = on_desk("Ann")
     write(ann, "Safe")
-    pass_around([ann, joined("Bo"), ann])
+    pass_around([ann, invited("Bo"), ann])
     earlier_note = each("", "No time today")
     mark(ann, 1, :untouched, earlier_note)
     tab = ann.open_tab("/")
@@ -96,7 +96,7 @@ test "finishing a raised loose end asks for a note, even if the shift has left o
 
 test "the list is in groups, with the urgent first, and counts each one's hands" {
   play(() => {
-    (ann, bo) = (on_desk("Ann"), joined("Bo"))
+    (ann, bo) = (on_desk("Ann"), invited("Bo"))
     for title in ["Safe", "Taxi"] { write(ann, title) }
     mark(ann, 1, :worked_on, "Asked for a quote")
     hand_over(ann, bo)
@@ -115,7 +115,7 @@ test "the list is in groups, with the urgent first, and counts each one's hands"
 
 test "the Full circle group only says what happened, since anything may have been done since" {
   play(() => {
-    (ann, bo) = (on_desk("Ann"), joined("Bo"))
+    (ann, bo) = (on_desk("Ann"), invited("Bo"))
     write(ann, "Safe")
     mark(ann, 1, :worked_on, "Asked for a quote")
     pass_around([ann, bo, ann])
@@ -176,7 +176,7 @@ test "a loose end is written once, whatever the network does" {
 
 test "a trail has a bead for each recent shift, and an arc back to where a full circle began" {
   play(() => {
-    (ann, bo, cy) = (on_desk("Ann"), joined("Bo"), joined("Cy"))
+    (ann, bo, cy) = (on_desk("Ann"), invited("Bo"), invited("Cy"))
     write(ann, "Safe")
     team = [ann, bo, cy]
     for turn in 0..8 {
@@ -215,7 +215,7 @@ test "a trail's labels are first names of up to eight letters, and a screen read
 
 test "a worker whose list is accepted as they type keeps their words, and is told why" {
   play(() => {
-    (ann, bo) = (on_desk("Ann"), joined("Bo"))
+    (ann, bo) = (on_desk("Ann"), invited("Bo"))
     tab = ann.open_tab("/")
     tab.click("New loose end")
     tab.type("What's left to do?", "Safe")

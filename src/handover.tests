@@ -1,15 +1,14 @@
 import tasks
 import server/scenarios { kill, start, wait }
-import ./account { joined }
+import ./cast { id_of, invited }
 import ./main { play }
-import ./people { invited }
 import ./scenes { acceptance, board_of, card_of, hand_over, mark, on_desk, write }
 
 with scenarios
 
 test "the desk is only opened once" {
   play(() => {
-    (ann, bo) = (on_desk("Ann"), joined("Bo"))
+    (ann, bo) = (on_desk("Ann"), invited("Bo"))
     expect bo.send(Server.handover.open_desk()) fails e and e.message.contains("already opened")
     expect board_of(ann).shift.worker == "Ann"
   })
@@ -17,7 +16,7 @@ test "the desk is only opened once" {
 
 test "the outgoing worker is responsible until someone accepts, however long that takes" {
   play(() => {
-    (ann, bo) = (on_desk("Ann"), joined("Bo"))
+    (ann, bo) = (on_desk("Ann"), invited("Bo"))
     scenes.offer(ann)
     wait(30h)
     kill()
@@ -30,7 +29,7 @@ test "the outgoing worker is responsible until someone accepts, however long tha
 
 test "a list can't be accepted before it's offered, once it's withdrawn, or by its own worker" {
   play(() => {
-    (ann, bo) = (on_desk("Ann"), joined("Bo"))
+    (ann, bo) = (on_desk("Ann"), invited("Bo"))
     expect bo.send(acceptance(bo)) fails e and e.message == "The list isn't on offer right now."
     expect bo.send(Server.handover.offer(1, Edit.of("", ""))) fails e and e.kind is :forbidden
     scenes.offer(ann)
@@ -43,7 +42,7 @@ test "a list can't be accepted before it's offered, once it's withdrawn, or by i
 
 test "accepting fails if the message has changed since it was read, even if it was changed back" {
   play(() => {
-    (ann, bo) = (on_desk("Ann"), joined("Bo"))
+    (ann, bo) = (on_desk("Ann"), invited("Bo"))
     scenes.offer(ann, "Quiet night")
     as_read = acceptance(bo)
     scenes.offer(ann, "The lift is out")
@@ -55,11 +54,11 @@ test "accepting fails if the message has changed since it was read, even if it w
 
 test "a change that isn't to the list doesn't stop an acceptance" {
   play(() => {
-    (ann, bo) = (on_desk("Ann"), joined("Bo"))
+    (ann, bo) = (on_desk("Ann"), invited("Bo"))
     scenes.offer(ann)
     as_read = acceptance(bo)
     scenes.offer(ann)
-    _ = joined("Cy")
+    _ = invited("Cy")
     bo.send(as_read)
   })
 }
@@ -68,7 +67,7 @@ test "of four workers who accept at once, exactly one gets the desk, and the res
   play(() => {
     ann = on_desk("Ann")
     names = ["Bo", "Cy", "Di", "Ed"]
-    workers = names.map(name => joined(name))
+    workers = names.map(name => invited(name))
     scenes.offer(ann)
     call = acceptance(ann)
     simulate(only: [], () => {
@@ -82,7 +81,7 @@ test "of four workers who accept at once, exactly one gets the desk, and the res
 
 test "a call that's left over from a worker's earlier shift is refused" {
   play(() => {
-    (ann, bo) = (on_desk("Ann"), joined("Bo"))
+    (ann, bo) = (on_desk("Ann"), invited("Bo"))
     hand_over(ann, bo)
     hand_over(bo, ann)
     expect ann.send(Server.handover.offer(1, Edit.of("", ""))) fails e
@@ -92,11 +91,12 @@ test "a call that's left over from a worker's earlier shift is refused" {
 
 test "only a supervisor can step in, and not for themselves" {
   play(() => {
-    (ann, bo, (sue, sue_id)) = (on_desk("Ann"), joined("Bo"), invited("Sue", :supervisor))
+    (ann, bo, sue) = (on_desk("Ann"), invited("Bo"), invited("Sue", :supervisor))
     write(ann, "Fix the safe")
     expect bo.send(Server.handover.step_in(1)) fails e and e.kind is :forbidden
     sue.send(Server.handover.step_in(1))
-    expect board_of(bo).shift.worker == "Ann" and board_of(bo).stage == :stepped_in(sue_id, "Sue")
+    expect board_of(bo).shift.worker == "Ann"
+    expect board_of(bo).stage == :stepped_in(id_of(sue, "sue"), "Sue")
     sue.send(acceptance(sue))
     expect sue.send(Server.handover.step_in(2)) fails e and e.kind is :forbidden
   })
@@ -104,7 +104,7 @@ test "only a supervisor can step in, and not for themselves" {
 
 test "a handover carries everything that isn't finished, and counts one more pair of hands" {
   play(() => {
-    (ann, bo) = (on_desk("Ann"), joined("Bo"))
+    (ann, bo) = (on_desk("Ann"), invited("Bo"))
     for title in ["Safe", "Taxi", "Refund"] { write(ann, title) }
     mark(ann, 1, :worked_on, "Called the locksmith")
     mark(ann, 2, :finished)
@@ -116,7 +116,7 @@ test "a handover carries everything that isn't finished, and counts one more pai
 
 test "a list with an unmarked loose end only moves once a supervisor has stepped in" {
   play(() => {
-    (ann, bo, (sue, _)) = (on_desk("Ann"), joined("Bo"), invited("Sue", :supervisor))
+    (ann, bo, sue) = (on_desk("Ann"), invited("Bo"), invited("Sue", :supervisor))
     scenes.offer(ann)
     write(ann, "Safe")
     expect scenes.offer(ann) fails e and e.message == "Mark every loose end before you hand over."
@@ -129,7 +129,7 @@ test "a list with an unmarked loose end only moves once a supervisor has stepped
 
 test "accepting fails if a loose end has changed since the list was read" {
   play(() => {
-    (ann, bo) = (on_desk("Ann"), joined("Bo"))
+    (ann, bo) = (on_desk("Ann"), invited("Bo"))
     write(ann, "Safe")
     mark(ann, 1, :untouched)
     scenes.offer(ann)
@@ -150,7 +150,7 @@ test "accepting fails if a loose end has changed since the list was read" {
 
 test "a handover happens whole and once, even if the server crashes or its disk fails" {
   play(() => {
-    (ann, bo) = (on_desk("Ann"), joined("Bo"))
+    (ann, bo) = (on_desk("Ann"), invited("Bo"))
     for number in 1..=2 {
       write(ann, "Loose end {number}")
       mark(ann, number, :untouched)

@@ -1,9 +1,8 @@
 import test_tabs { css, open_tab }
 import server/scenarios { becomes_true, wait }
-import ./account { joined, sign_in_by_form }
+import ./cast { invited, sign_in_by_form }
 import ./handover
 import ./main { play }
-import ./people { invited }
 import ./scenes {
   acceptance, board_of, card_of, decision, hand_over, mark, offer, on_desk, pass_around, write,
 }
@@ -13,7 +12,7 @@ with scenarios, test_tabs
 
 test "two workers hand over at one computer" {
   play(() => {
-    (ann, _, tab) = (on_desk("Ann"), joined("Bo"), open_tab("/"))
+    (ann, _, tab) = (on_desk("Ann"), invited("Bo"), open_tab("/"))
     for title in ["Safe", "Taxi", "Refund"] { write(ann, title) }
     sign_in_by_form(tab, "ann", "a-password")
     tab.click("Finished: Taxi")
@@ -39,7 +38,7 @@ test "two workers hand over at one computer" {
 
 test "an author is told which loose ends will come full circle if they accept" {
   play(() => {
-    (ann, bo, cy) = (on_desk("Ann"), joined("Bo"), joined("Cy"))
+    (ann, bo, cy) = (on_desk("Ann"), invited("Bo"), invited("Cy"))
     for title in ["Safe", "Taxi", "Refund"] { write(ann, title) }
     hand_over(ann, bo)
     mark(bo, 1, :worked_on, "Rang the locksmith")
@@ -54,7 +53,7 @@ test "an author is told which loose ends will come full circle if they accept" {
 
 test "what was sent around in the shift that's ending doesn't come full circle, and has no warning" {
   play(() => {
-    (ann, bo, (ruth, _)) = (on_desk("Ann"), joined("Bo"), invited("Ruth", :supervisor))
+    (ann, bo, ruth) = (on_desk("Ann"), invited("Bo"), invited("Ruth", :supervisor))
     write(ann, "Safe")
     pass_around([ann, bo, ann, bo])
     mark(bo, 1, :untouched)
@@ -78,7 +77,7 @@ test "what was sent around in the shift that's ending doesn't come full circle, 
 
 test "a reader is told what changed, and can't accept until they've caught up" {
   play(() => {
-    (ann, bo, (sue, _)) = (on_desk("Ann"), joined("Bo"), invited("Sue", :supervisor))
+    (ann, bo, sue) = (on_desk("Ann"), invited("Bo"), invited("Sue", :supervisor))
     for title in ["Safe", "Taxi", "Refund"] { write(ann, title) }
     hand_over(ann, bo)
     hand_over(bo, ann)
@@ -111,7 +110,7 @@ test "a reader is told what changed, and can't accept until they've caught up" {
 test "a reader has to catch up with each change, even one that was undone" {
   play(() => {
     ann = on_desk("Ann")
-    tab = joined("Bo").open_tab("/handover")
+    tab = invited("Bo").open_tab("/handover")
     offer(ann)
     expect becomes_true(15s, () => tab.texts(css(".changed li")) == ["The list was offered."])
     tab.click("I've read the changes")
@@ -131,7 +130,7 @@ test "a reader who looks at a journey is told what changed meanwhile" {
     for title in ["Safe", "Taxi"] { write(ann, title) }
     for number in 1..=2 { mark(ann, number, :finished) }
     offer(ann)
-    tab = joined("Bo").open_tab("/handover")
+    tab = invited("Bo").open_tab("/handover")
     tab.click("Taxi")
     mark(ann, 1, :untouched)
     wait(15s)
@@ -143,7 +142,7 @@ test "a reader who looks at a journey is told what changed meanwhile" {
 
 test "a worker who has accepted one list starts afresh with the next" {
   play(() => {
-    (ann, bo) = (on_desk("Ann"), joined("Bo"))
+    (ann, bo) = (on_desk("Ann"), invited("Bo"))
     offer(ann)
     tab = bo.open_tab("/handover")
     tab.set_network(each(:ok, :lost_reply(1)))
@@ -161,7 +160,7 @@ test "an acceptance that's overtaken by a change is refused, and says why" {
   play(() => {
     ann = on_desk("Ann")
     offer(ann)
-    tab = joined("Bo").open_tab("/handover")
+    tab = invited("Bo").open_tab("/handover")
     tab.set_network(:late_request(2s))
     tab.click("Accept the list")
     offer(ann, "One more thing")
@@ -175,9 +174,9 @@ test "an acceptance that's overtaken by a change is refused, and says why" {
 
 test "a worker who is beaten to the desk is told who has it" {
   play(() => {
-    (ann, cy) = (on_desk("Ann"), joined("Cy"))
+    (ann, cy) = (on_desk("Ann"), invited("Cy"))
     offer(ann)
-    tab = joined("Bo").open_tab("/handover")
+    tab = invited("Bo").open_tab("/handover")
     tab.set_network(:late_request(2s))
     tab.click("Accept the list")
     cy.send(acceptance(cy))
@@ -187,11 +186,11 @@ test "a worker who is beaten to the desk is told who has it" {
 
 test "a reader whose screen missed a whole handover isn't slipped the next list" {
   play(() => {
-    (ann, cy) = (on_desk("Ann"), joined("Cy"))
+    (ann, cy) = (on_desk("Ann"), invited("Cy"))
     write(ann, "Safe")
     mark(ann, 1, :untouched)
     offer(ann)
-    tab = joined("Bo").open_tab("/handover")
+    tab = invited("Bo").open_tab("/handover")
     tab.set_network(:offline)
     cy.send(acceptance(cy))
     write(cy, "Leak")
@@ -212,7 +211,7 @@ test "an acceptance whose reply is lost starts one shift" {
   play(() => {
     ann = on_desk("Ann")
     offer(ann)
-    tab = joined("Bo").open_tab("/handover")
+    tab = invited("Bo").open_tab("/handover")
     tab.set_network(:lost_reply(1))
     tab.click("Accept the list")
     wait(45s)
@@ -224,7 +223,7 @@ test "a supervisor steps in, and the worker can withdraw that if they're still t
   play(() => {
     ann = on_desk("Ann")
     write(ann, "Safe")
-    office = invited("Sue", :supervisor).0.open_tab("/")
+    office = invited("Sue", :supervisor).open_tab("/")
     office.click("Step in")
     office.click("Offer it")
     office.click("Read the handover")
@@ -238,7 +237,7 @@ test "a supervisor steps in, and the worker can withdraw that if they're still t
 
 test "once one supervisor has stepped in, another can only read the handover" {
   play(() => {
-    (Week { ann, ruth, .. }, (sam, _)) = (Week(), invited("Sam", :supervisor))
+    (Week { ann, ruth, .. }, sam) = (Week(), invited("Sam", :supervisor))
     write(ann, "Safe")
     ruth.send(Server.handover.step_in(1))
     office = sam.open_tab("/")
@@ -254,8 +253,8 @@ test "once one supervisor has stepped in, another can only read the handover" {
 
 test "a supervisor's step-in that crosses with the worker's own offer doesn't replace it" {
   play(() => {
-    (ann, bo) = (on_desk("Ann"), joined("Bo"))
-    office = invited("Sue", :supervisor).0.open_tab("/")
+    (ann, bo) = (on_desk("Ann"), invited("Bo"))
+    office = invited("Sue", :supervisor).open_tab("/")
     office.click("Step in")
     office.set_network(:late_request(2s))
     office.click("Offer it")
@@ -272,7 +271,7 @@ test "a late loose end puts the handover on hold, and a reader hears of an edit 
     ann = on_desk("Ann")
     offer(ann)
     write(ann, "Safe")
-    (desk, tab) = (ann.open_tab("/"), joined("Bo").open_tab("/handover"))
+    (desk, tab) = (ann.open_tab("/"), invited("Bo").open_tab("/handover"))
     expect tab.is_visible("The handover is on hold until what's new has been marked.")
     expect tab.is_disabled("Accept the list")
 

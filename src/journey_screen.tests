@@ -1,7 +1,7 @@
 import test_tabs { BrowserTab, css }
 import server/scenarios
-import ./account { joined }
 import ./busy_hotel { busy_hotel }
+import ./cast { invited }
 import ./main { play }
 import ./scenes { hand_over, mark, on_desk, pass_around, write }
 import ./week { Week, at }
@@ -48,7 +48,7 @@ test "a finished loose end's ring stops at the shift that finished it" {
 
 test "a long journey draws its latest laps, and lists every shift" {
   play(() => {
-    (ann, bo) = (on_desk("Ann"), joined("Bo"))
+    (ann, bo) = (on_desk("Ann"), invited("Bo"))
     write(ann, "Safe")
     for lap in 1..=9 {
       hand_over(ann, bo)

@@ -2,11 +2,10 @@
 import calls { Seen }
 import test_tabs { css }
 import server/scenarios { TestClient }
-import ./account { joined }
 import ./board
+import ./cast { invited }
 import ./main { play }
 import ./marking
-import ./people { invited }
 import ./scenes {
   acceptance, board_of, card_of, decision, hand_over, mark, offer, on_desk, retime, write,
 }
@@ -22,7 +21,7 @@ fn note_in(shift: Int) -> Text { "Rang them in shift {shift}".pad_end(80, '.') }
 test "the board in shift 264 is hardly larger than in shift 33, and shows as much" {
   set_time_limit(5m)
   play(() => {
-    team = [on_desk("Ann"), joined("Bo")]
+    team = [on_desk("Ann"), invited("Bo")]
     for number in 1..=20 { write(team[0], "Loose end {number}") }
 
     var sizes = List<Int>()
@@ -52,8 +51,8 @@ test "the board in shift 264 is hardly larger than in shift 33, and shows as muc
 
 test "a card keeps a note, instructions and a full circle's start that are older than its trail" {
   play(() => {
-    (ann, team) = (on_desk("Ann"), [joined("Bo"), joined("Cy")])
-    ruth = invited("Ruth", :supervisor).0
+    (ann, team) = (on_desk("Ann"), [invited("Bo"), invited("Cy")])
+    ruth = invited("Ruth", :supervisor)
     write(ann, "Safe")
     hand_over(ann, team[0])
     hand_over(team[0], ann)
@@ -100,8 +99,8 @@ fn downloads(reader: TestClient) -> List<Int> {
 test "the desk, handover and Full circle don't download more as a journey lengthens" (rota: Rota) {
   set_time_limit(5m)
   play(() => {
-    (team, reader) = ([on_desk("Ann"), joined("Bo")], joined("Cy"))
-    ruth = invited("Ruth", :supervisor).0
+    (team, reader) = ([on_desk("Ann"), invited("Bo")], invited("Cy"))
+    ruth = invited("Ruth", :supervisor)
     write(team[0], "Safe")
 
     var measured = List<List<Int>>()

@@ -1,10 +1,9 @@
 // These run in Chromium, since the simulated browser has no layout.
 import test_tabs { BrowserTab, css }
 import server/scenarios
-import ./account { joined }
+import ./cast { invited }
 import ./loose_end { Details }
 import ./main { play }
-import ./people { invited }
 import ./scenes { acceptance, decision, hand_over, mark, offer, retime, take_name, write }
 import ./handover
 import ./times { Times }
@@ -17,7 +16,7 @@ fn fits(tab: BrowserTab, selector: Str) -> Bool { not tab.overflows_horizontally
 test "the longest words that can be typed about a loose end fit each screen and dialog of a phone" {
   set_time_limit(2m)
   play(() => {
-    ((sue, _), bo) = (invited("Sue", :supervisor), joined("Bo"))
+    (sue, bo) = (invited("Sue", :supervisor), invited("Bo"))
     (raised, fresh, note) = ("W".repeat(120), "M".repeat(120), "W".repeat(1_000))
     details = Details { title: raised, room: "W".repeat(20), background: note }
     sue.send(Server.handover.open_desk())
@@ -59,7 +58,7 @@ test "the longest words that can be typed about a loose end fit each screen and 
 test "the longest names fit each screen, on a phone and on a desktop" {
   set_time_limit(2m)
   play(() => {
-    ((sue, _), bo) = (invited("Sue", :supervisor), joined("Bo"))
+    (sue, bo) = (invited("Sue", :supervisor), invited("Bo"))
     for person in [sue, bo] { take_name(person, "M".repeat(100)) }
     bo.send(Server.handover.open_desk())
     write(bo, "Safe")

@@ -1,14 +1,13 @@
 import server/scenarios
-import ./account { joined, signed_in }
+import ./cast { invited, signed_in }
 import ./main { play }
-import ./people { invited }
 import ./scenes { card_of, decision, hand_over, on_desk, pass_around, write }
 
 with scenarios
 
 test "only the worker on the desk can mark, and they can change their mind" {
   play(() => {
-    (ann, bo) = (on_desk("Ann"), joined("Bo"))
+    (ann, bo) = (on_desk("Ann"), invited("Bo"))
     write(ann, "Safe")
     hand_over(ann, bo)
     for other in [ann, signed_in("admin")] {
@@ -32,7 +31,7 @@ test "a worker who has worked on something has to say what they did" {
 
 test "finishing needs a note while a loose end is raised or has instructions, however old" {
   play(() => {
-    (ann, bo, (ruth, _)) = (on_desk("Ann"), joined("Bo"), invited("Ruth", :supervisor))
+    (ann, bo, ruth) = (on_desk("Ann"), invited("Bo"), invited("Ruth", :supervisor))
     for title in ["Safe", "Taxi"] { write(ann, title) }
     hand_over(ann, bo)
     scenes.mark(bo, 2, :worked_on, "Asked for a price")
@@ -57,7 +56,7 @@ test "finishing needs a note while a loose end is raised or has instructions, ho
 
 test "a mark that was meant for an earlier shift, or for a closed loose end, is refused" {
   play(() => {
-    (ann, bo) = (on_desk("Ann"), joined("Bo"))
+    (ann, bo) = (on_desk("Ann"), invited("Bo"))
     for title in ["Safe", "Taxi"] { write(ann, title) }
     (safe, taxi) = (Seen.of(card_of(ann, 1).marking), Seen.of(card_of(ann, 2).marking))
     scenes.mark(ann, 2, :finished)

@@ -2,16 +2,17 @@
 import calls { Edit, Seen }
 import extra/data_table { Query }
 import server/scenarios { TestClient, kill, start, wait }
-import ./account { joined }
+import ./account
 import ./archive
 import ./board { Board }
 import ./cards { Card, ShownTimeChange }
+import ./cast { id_of, invited }
 import ./desk_model { Deed, Item, Model, Person, Plan, Retiming, Words, about }
 import ./handover
 import ./loose_end { Details, Mark, Outcome }
 import ./main { play }
 import ./marking
-import ./people { id_of, invited }
+import ./people
 import ./retiming
 import ./scenes { board_of, name_of, on_desk, titled, wording_on }
 import ./week { excused_shifts }
@@ -29,9 +30,9 @@ pub data Hotel { team: List<TestClient>, board: Board, model: Model }
 pub fn Hotel.new() -> Hotel {
   team: List<TestClient> = [
     on_desk("Ann"),
-    joined("Bo"),
-    joined("Cy"),
-    invited("Sue", :supervisor).0,
+    invited("Bo"),
+    invited("Cy"),
+    invited("Sue", :supervisor),
   ]
   hour = Clock.now().round_down(1h)
   var hotel = Hotel { board: board_of(team[0]), team, model: Model { hour, shift_began: hour } }

@@ -3,9 +3,10 @@ import calls { Edit, ExportCall }
 import tasks
 import test_tabs { BrowserTab, css }
 import server/scenarios { TestClient, anonymous, becomes_true, checkpoint, kill, start, wait }
-import ./account { UserName, mailed_code, signed_in }
+import ./account { UserName }
+import ./cast { id_of, invited, mailed_code, signed_in }
 import ./main { play }
-import ./people { id_of, invited }
+import ./people
 import ./reset
 import ./roles { Role }
 import ./scenes { name_of, take_name }
@@ -64,7 +65,8 @@ test "the first admin changes their own name and a supervisor's, who changes a w
 test "a name can be changed by just those who may disable that person" {
   (caller, target) = (each(Role.all), each(Role.all))
   play(() => {
-    ((ann, _), (bo, bo_id)) = (invited("Ann", caller), invited("Bo", target))
+    (ann, bo) = (invited("Ann", caller), invited("Bo", target))
+    bo_id = id_of(signed_in("admin"), "bo")
     is_allowed = caller is :admin or (caller is :supervisor and target is :worker)
     expect anonymous().send(renaming("bo", "Bob")) fails e and e.kind is :signed_out
 

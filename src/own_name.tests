@@ -2,7 +2,8 @@
 import calls { Edit }
 import test_tabs { css }
 import server/scenarios { anonymous, becomes_true, kill, start }
-import ./account { signed_in }
+import ./account
+import ./cast { signed_in }
 import ./main { play }
 import ./scenes { card_of, hand_over, mark, name_of, take_name, titled, write }
 import ./week { Week, texts_at }

@@ -1,7 +1,7 @@
 // Generated readings of a handover, in which the reader wanders off and the list changes.
 import test_tabs { BrowserTab }
 import server/scenarios { TestClient, wait }
-import ./account { joined }
+import ./cast { invited }
 import ./main { play }
 import ./scenes { acceptance, board_of, mark, offer, on_desk, write }
 
@@ -45,11 +45,11 @@ fn come_back(tab: BrowserTab, from: Place) {
 test "a reader can accept just when they've caught up with every change" (steps: Steps) {
   set_time_limit(5m)
   play(() => {
-    (ann, cy) = (on_desk("Ann"), joined("Cy"))
+    (ann, cy) = (on_desk("Ann"), invited("Cy"))
     write(ann, "Safe")
     mark(ann, 1, :untouched)
     offer(ann)
-    tab = joined("Bo").open_tab("/handover")
+    tab = invited("Bo").open_tab("/handover")
     var is_behind = false
     for step in steps {
       match step {

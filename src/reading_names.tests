@@ -1,9 +1,9 @@
 // A change of name while someone is reading the handover.
 import test_tabs { css }
 import server/scenarios { becomes_true, wait }
+import ./cast { invited }
 import ./handover
 import ./main { play }
-import ./people { invited }
 import ./scenes { decision, mark, offer, pass_around, retime, take_name, write }
 import ./times { Times }
 import ./week { Week, at }
@@ -47,7 +47,7 @@ test "a supervisor's new name isn't listed among real changes, as if they had ac
 
 test "a step-in by another supervisor is a change, even if the two share a name" {
   play(() => {
-    (Week { ann, bo, ruth, .. }, (sam, _)) = (Week(), invited("Sam", :supervisor))
+    (Week { ann, bo, ruth, .. }, sam) = (Week(), invited("Sam", :supervisor))
     take_name(sam, each("Sam", "Ruth"))
     ruth.send(Server.handover.step_in(1))
     tab = bo.open_tab("/handover")

@@ -1,9 +1,13 @@
 // What people do in scenes, each from a screen that's up to date.
+//
+// `Server.FILE.NAME(…)` makes the call that the page would. A client's `send` sends it and returns
+// the result, or fails as it would on the page. `post_call` returns the whole reply.
 import calls { Edit, ExportCall, Seen }
 import server/scenarios { TestClient }
-import ./account { joined }
+import ./account
 import ./board { Board }
 import ./cards { Card }
+import ./cast { invited }
 import ./handover
 import ./loose_end { Details, Mark, Outcome }
 import ./marking
@@ -20,7 +24,7 @@ pub fn shift_now(person: TestClient) -> Int { board_of(person).shift.number }
 
 // Returns a worker who has opened the desk.
 pub fn on_desk(name: Str) -> TestClient {
-  worker = joined(name)
+  worker = invited(name)
   worker.send(Server.handover.open_desk())
   worker
 }

@@ -3,7 +3,7 @@ import test_tabs { css, open_blank_tab }
 import tzdata
 import zone { LocalTime }
 import server/scenarios { wait }
-import ./account { joined, sign_in_by_form }
+import ./cast { invited, sign_in_by_form }
 import ./main { play }
 import ./scenes { board_of, hand_over, on_desk }
 
@@ -29,7 +29,7 @@ test "a shift is named by the reader's clock at every hour around a change of th
     change = clock.next_change(Clock.now()) else panic("it has summer time")
     wait(change - Clock.now() - 12h + 15m)
 
-    team = [on_desk("Ann"), joined("Bo")]
+    team = [on_desk("Ann"), invited("Bo")]
     var expected = List<Text>()
     for hour in 0..24 {
       expected.push(name_at(clock.to_local(board_of(team[0]).shift.started)))

@@ -1,8 +1,7 @@
 import tasks
 import server/scenarios { TestClient, wait }
-import ./account { joined, signed_in }
+import ./cast { invited, signed_in }
 import ./main { play }
-import ./people { invited }
 import ./scenes {
   acceptance, board_of, card_of, decision, hand_over, mark, offer, on_desk, pass_around, shift_now,
   write,
@@ -12,7 +11,7 @@ with scenarios
 
 // Ann has the desk, and her loose end 1 has just come back from Bo. Sue is a supervisor.
 fn full_circle() -> (TestClient, TestClient, TestClient) {
-  (ann, bo, (sue, _)) = (on_desk("Ann"), joined("Bo"), invited("Sue", :supervisor))
+  (ann, bo, sue) = (on_desk("Ann"), invited("Bo"), invited("Sue", :supervisor))
   write(ann, "Safe")
   hand_over(ann, bo)
   hand_over(bo, ann)
@@ -21,10 +20,10 @@ fn full_circle() -> (TestClient, TestClient, TestClient) {
 
 // The same, but loose end 1 is drifting, since Cy wrote it and has left.
 fn drifting() -> (TestClient, TestClient, TestClient) {
-  (cy, ann, bo) = (on_desk("Cy"), joined("Ann"), joined("Bo"))
+  (cy, ann, bo) = (on_desk("Cy"), invited("Ann"), invited("Bo"))
   write(cy, "Safe")
   pass_around([cy, ann, bo, ann])
-  (ann, bo, invited("Sue", :supervisor).0)
+  (ann, bo, invited("Sue", :supervisor))
 }
 
 test "a loose end that's sent around carries its instructions, and can come full circle again" {
@@ -43,7 +42,7 @@ test "a loose end that's sent around carries its instructions, and can come full
 
 test "instructions only spare a loose end at the handover that ends their own shift" {
   play(() => {
-    ((ann, bo, sue), cy) = (full_circle(), joined("Cy"))
+    ((ann, bo, sue), cy) = (full_circle(), invited("Cy"))
     hand_over(ann, bo)
     sue.send(decision(sue, 1, :sent_around, "Call the locksmith"))
     has_worked = each(false, true)

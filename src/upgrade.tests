@@ -5,7 +5,7 @@
 // and offered the list. Ann then changed her name to Anna.
 import test_tabs
 import server/scenarios { kill, start, wait }
-import ./account { signed_in }
+import ./cast { signed_in }
 import ./main { play }
 import ./recorded_names { logged_shifts }
 import ./restoring { Backup, restore }

@@ -3,10 +3,9 @@
 import test_tabs { BrowserTab, css, open_blank_tab }
 import time
 import server/scenarios { TestClient, wait }
-import ./account { joined, sign_in_by_form }
 import ./board
+import ./cast { invited, sign_in_by_form }
 import ./handover
-import ./people { invited }
 import ./scenes { hand_over, shift_now }
 
 pub type Day = monday | tuesday | wednesday | thursday | friday | saturday | sunday
@@ -22,8 +21,7 @@ pub data Week { ann: TestClient, bo: TestClient, cy: TestClient, ruth: TestClien
 // It's Monday at 08:00, and the desk is empty.
 pub fn Week.new() -> Week {
   wait(at(:monday, 6) - Clock.now())
-  (ann, bo, cy, (ruth, _)) =
-    (joined("Ann"), joined("Bo"), joined("Cy"), invited("Ruth", :supervisor))
+  (ann, bo, cy, ruth) = (invited("Ann"), invited("Bo"), invited("Cy"), invited("Ruth", :supervisor))
   wait(at(:monday, 7) - Clock.now())
   ann.send(Server.handover.open_desk())
   wait(at(:monday, 8) - Clock.now())

@@ -1,6 +1,6 @@
 import server/scenarios { anonymous, kill, start }
-import ./account { joined }
 import ./board
+import ./cast { invited }
 import ./main { play }
 import ./scenes { board_of, card_of, hand_over, on_desk, titled, write }
 
@@ -21,7 +21,7 @@ test "a loose end is written once, even if it's sent again after the server is k
 
 test "only the worker on the desk can write, reword or delete" {
   play(() => {
-    (ann, bo, safe) = (on_desk("Ann"), joined("Bo"), titled("Safe"))
+    (ann, bo, safe) = (on_desk("Ann"), invited("Bo"), titled("Safe"))
     write(ann, "Safe")
     expect not card_of(bo, 1).may_reword
     expect write(bo, "Taxi") fails e and e.kind is :forbidden
@@ -45,7 +45,7 @@ test "a deleted loose end's number isn't used again, and an old screen can't del
 
 test "an author can't reword or delete a loose end that has come back to them" {
   play(() => {
-    (ann, bo, safe) = (on_desk("Ann"), joined("Bo"), titled("Safe"))
+    (ann, bo, safe) = (on_desk("Ann"), invited("Bo"), titled("Safe"))
     write(ann, "Safe")
     hand_over(ann, bo)
     hand_over(bo, ann)
