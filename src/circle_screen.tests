@@ -1,4 +1,4 @@
-import test_tabs { BrowserTab, css }
+import test_tabs { css }
 import server/scenarios { becomes_true }
 import ./busy_hotel { busy_hotel }
 import ./cast { invited }
@@ -8,6 +8,7 @@ import ./main { play }
 import ./scenes {
   acceptance, card_of, decision, hand_over, mark, offer, on_desk, pass_around, write,
 }
+import ./screens { listing, texts_at }
 import ./week { Week }
 
 with scenarios, test_tabs
@@ -48,28 +49,23 @@ test "a supervisor takes a loose end off the desk, and its journey says why" {
   })
 }
 
-// The red count, and each group with its loose ends, as they are now.
-fn listing(office: BrowserTab) -> List<Text> {
-  office.reload()
-  office.texts(css("nav .badge, .group h2, .group h4"))
-}
-
 test "a raised loose end that's marked finished is listed as that, and isn't in the red count" {
   play(() => {
     ann = on_desk("Ann")
     write(ann, "Safe")
     pass_around([ann, invited("Bo"), ann])
-    office = invited("Ruth", :supervisor).open_tab("/full-circle")
-    expect listing(office) == ["1", "Waiting for a supervisor", "Safe"]
+    ruth = invited("Ruth", :supervisor)
+    expect listing(ruth, "/full-circle") == ["1", "Waiting for a supervisor", "Safe"]
 
     mark(ann, 1, :finished, "Engineering reset the safe")
-    expect listing(office) == ["Marked finished", "Safe"]
+    expect listing(ruth, "/full-circle") == ["Marked finished", "Safe"]
+    office = ruth.open_tab("/full-circle")
     expect office.is_visible("Engineering reset the safe")
     expect office.is_visible("Nothing is waiting for a supervisor.")
     expect office.texts(css(".group button")) == ["Change times", "Take off the desk"]
 
     mark(ann, 1, :untouched)
-    expect listing(office) == ["1", "Waiting for a supervisor", "Safe"]
+    expect listing(ruth, "/full-circle") == ["1", "Waiting for a supervisor", "Safe"]
   })
 }
 
@@ -91,8 +87,8 @@ test "what's only drifting can be decided on, but isn't counted as waiting, howe
     Week { ann, bo, cy, ruth } = Week()
     write(ann, "Safe")
     pass_around([ann, bo, cy, bo, cy, bo, cy, bo, cy, bo, cy])
+    expect listing(ruth, "/full-circle") == ["Drifting", "Safe"]
     office = ruth.open_tab("/full-circle")
-    expect listing(office) == ["Drifting", "Safe"]
     expect office.is_visible("Nothing is waiting for a supervisor.")
     expect office.is_visible("Send around again: Safe")
     expect office.is_visible("Take off the desk: Safe")
@@ -118,14 +114,13 @@ test "a supervisor can take a loose end off just while it's drifting" {
       (on_desk("Ann"), invited("Bo"), invited("Cy"), invited("Ruth", :supervisor))
     write(ann, "Safe")
     pass_around([ann, bo, cy])
-    office = ruth.open_tab("/full-circle")
-    expect listing(office) == []
+    expect listing(ruth, "/full-circle") == []
     expect ruth.send(decision(ruth, 1, :taken_off, "Mine")) fails e and e.kind is :forbidden
 
     hand_over(cy, bo)
-    expect listing(office) == ["Drifting", "Safe"]
+    expect listing(ruth, "/full-circle") == ["Drifting", "Safe"]
     mark(bo, 1, :worked_on, "Rang the locksmith")
-    expect listing(office) == []
+    expect listing(ruth, "/full-circle") == []
     expect ruth.send(decision(ruth, 1, :taken_off, "Mine")) fails e and e.kind is :forbidden
 
     mark(bo, 1, :untouched)
@@ -133,11 +128,12 @@ test "a supervisor can take a loose end off just while it's drifting" {
       and e.message.contains("Only a supervisor")
     offer(bo)
     as_read = acceptance(cy)
-    expect listing(office) == ["Drifting", "Safe"]
+    expect listing(ruth, "/full-circle") == ["Drifting", "Safe"]
+    office = ruth.open_tab("/full-circle")
     office.click("Take off the desk: Safe")
     office.type("What happens to it now?", "Engineering has it")
     office.click("Take off the desk")
-    expect listing(office) == []
+    expect listing(ruth, "/full-circle") == []
     expect cy.send(as_read) fails e and e.message.contains("The list has changed")
   })
 }
@@ -149,10 +145,9 @@ test "a loose end that's sent around is drifting again four shifts later, with i
     write(ann, "Safe")
     pass_around([ann, bo, cy, bo])
     ruth.send(decision(ruth, 1, :sent_around, "Ring Keyline"))
-    office = ruth.open_tab("/full-circle")
     for shift in 4..=7 {
-      expect listing(office) == ["Going around again", "Safe"]
-        and office.texts(css(".group button")) == ["Change times"]
+      expect listing(ruth, "/full-circle") == ["Going around again", "Safe"]
+      expect texts_at(ruth, "/full-circle", ".group button") == ["Change times"]
       for outcome in Outcome.all {
         expect ruth.send(decision(ruth, 1, outcome, "Mine")) fails e and e.kind is :forbidden
       }
@@ -160,12 +155,13 @@ test "a loose end that's sent around is drifting again four shifts later, with i
       pass_around(if shift % 2 == 0 { [bo, cy] } else { [cy, bo] })
     }
 
-    expect listing(office) == ["Drifting", "Safe"]
+    expect listing(ruth, "/full-circle") == ["Drifting", "Safe"]
+    office = ruth.open_tab("/full-circle")
     expect office.is_visible("Instructions from Ruth: Ring Keyline")
     office.click("Send around again: Safe")
     office.type("What should the desk do about it?", "Today, please")
     office.click("Send around again")
-    expect listing(office) == ["Going around again", "Safe"]
+    expect listing(ruth, "/full-circle") == ["Going around again", "Safe"]
     expect office.is_visible("Instructions from Ruth: Today, please")
   })
 }
@@ -180,7 +176,7 @@ test "a shift that didn't mark a loose end spoils its lap, but doesn't keep it f
     cy.send(acceptance(cy))
     hand_over(cy, ann)
     expect card_of(ann, 1).circles == 0
-    expect listing(ruth.open_tab("/full-circle")) == ["Drifting", "Safe"]
+    expect listing(ruth, "/full-circle") == ["Drifting", "Safe"]
     ruth.send(decision(ruth, 1, each(Outcome.taken_off, Outcome.sent_around), "Noted"))
   })
 }

@@ -1,9 +1,10 @@
-import test_tabs { css, open_blank_tab }
+import test_tabs { css }
 import server/scenarios { becomes_true, wait }
-import ./cast { invited, sign_in_by_form }
+import ./cast { invited }
 import ./loose_end { Details, Mark }
 import ./main { play }
 import ./scenes { board_of, hand_over, mark, on_desk, pass_around, take_name, write }
+import ./screens { tab_in }
 import ./week { Week }
 import ./writing
 
@@ -142,22 +143,17 @@ test "a shift is named by the reader's clock, and one after midnight by the nigh
       ("Australia/Sydney", "Monday night"),
       ("America/Los_Angeles", "Sunday night"),
     )
-    (_, tab) = (on_desk("Ann"), open_blank_tab())
-    tab.set_time_zone(zone)
-    tab.visit("/")
-    sign_in_by_form(tab, "ann", "a-password")
-    expect tab.has_text(css(".eyebrow"), name)
+    _ = on_desk("Ann")
+    expect tab_in(zone, "ann", "/").has_text(css(".eyebrow"), name)
   })
 }
 
 test "an early shift is named for its own day when the clocks have gone forward" {
   play(() => {
     wait(13 * 24h - 30m)
-    (_, tab) = (on_desk("Ann"), open_blank_tab())
-    tab.set_time_zone("America/New_York")
-    tab.visit("/")
-    sign_in_by_form(tab, "ann", "a-password")
-    expect tab.texts(css(".eyebrow")) == ["Sunday morning · since Mar 14, 4:30 AM"]
+    _ = on_desk("Ann")
+    expect tab_in("America/New_York", "ann", "/").texts(css(".eyebrow"))
+      == ["Sunday morning · since Mar 14, 4:30 AM"]
   })
 }
 

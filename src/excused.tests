@@ -1,9 +1,9 @@
 import test_tabs { css }
 import server/scenarios
 import ./main { play }
-import ./scenes { card_of, mark, write }
+import ./scenes { card_of, excused_shifts, mark, write }
 import ./times { Times }
-import ./week { Week, at, excused_shifts, start_of }
+import ./week { Week, at, start_of }
 
 with scenarios, test_tabs
 

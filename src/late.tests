@@ -4,8 +4,9 @@ import ./desk { Shift }
 import ./loose_end { Details, LooseEnd, Mark, Outcome, Status, Stop }
 import ./main { play }
 import ./scenes { card_of, decision, mark, offer, pass_around, write }
+import ./screens { listing, texts_at }
 import ./times { Times }
-import ./week { Week, at, listing, texts_at }
+import ./week { Week, at }
 
 with scenarios, test_tabs
 

@@ -3,8 +3,9 @@ import server/scenarios { kill, start }
 import ./loose_end { Details }
 import ./main { play }
 import ./scenes { mark, offer, write }
+import ./screens { listing }
 import ./times { Times }
-import ./week { Week, at, listing }
+import ./week { Week, at }
 import ./writing
 
 with scenarios, test_tabs

@@ -4,8 +4,8 @@ import server/scenarios
 import ./cast { invited }
 import ./loose_end { Details }
 import ./main { play }
-import ./scenes { acceptance, decision, hand_over, mark, offer, retime, take_name, write }
 import ./handover
+import ./scenes { acceptance, decision, hand_over, mark, offer, retime, take_name, write }
 import ./times { Times }
 import ./writing
 

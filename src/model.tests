@@ -14,8 +14,7 @@ import ./main { play }
 import ./marking
 import ./people
 import ./retiming
-import ./scenes { board_of, name_of, on_desk, titled, wording_on }
-import ./week { excused_shifts }
+import ./scenes { board_of, excused_shifts, name_of, on_desk, titled, wording_on }
 import ./shift_log
 import ./supervising
 import ./times { Times }

@@ -10,7 +10,8 @@ import ./people
 import ./reset
 import ./roles { Role }
 import ./scenes { name_of, take_name }
-import ./week { Week, texts_at }
+import ./screens { texts_at }
+import ./week { Week }
 
 with scenarios, test_tabs
 

@@ -6,7 +6,8 @@ import ./account
 import ./cast { signed_in }
 import ./main { play }
 import ./scenes { card_of, hand_over, mark, name_of, take_name, titled, write }
-import ./week { Week, texts_at }
+import ./screens { texts_at }
+import ./week { Week }
 import ./writing
 
 with scenarios, test_tabs

@@ -1,19 +1,14 @@
 // The names under which the past is shown, once people have changed theirs.
 import test_tabs { css }
-import server/scenarios { TestClient, becomes_true, kill, start }
+import server/scenarios { becomes_true, kill, start }
 import ./handover
 import ./main { play }
 import ./scenes { acceptance, decision, hand_over, mark, offer, retime, take_name, write }
+import ./screens { logged_shifts, texts_at }
 import ./times { Times }
-import ./week { Week, at, texts_at }
+import ./week { Week, at }
 
 with scenarios, test_tabs
-
-// Each row's worker and who accepted, oldest first.
-pub fn logged_shifts(reader: TestClient) -> List<Text> {
-  cells = texts_at(reader, "/shifts", "tbody td")
-  cells.chunks(7).map(row => "{row[1]} to {row[2]}").reversed()
-}
 
 test "a worker who takes a colleague's name keeps his own in the log, the trail and the notes" {
   play(() => {

@@ -1,8 +1,8 @@
 import server/scenarios
 import ./loose_end { Mark }
 import ./main { play }
-import ./scenes { card_of, decision, mark, retime, write }
-import ./week { Week, at, excused_shifts }
+import ./scenes { card_of, decision, excused_shifts, mark, retime, write }
+import ./week { Week, at }
 
 with scenarios
 

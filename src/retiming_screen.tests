@@ -3,8 +3,9 @@ import server/scenarios { becomes_true, wait }
 import ./board
 import ./main { play }
 import ./scenes { acceptance, mark, offer, retime, write }
+import ./screens { tab_in, texts_at }
 import ./times { Times }
-import ./week { Week, at, tab_in, texts_at }
+import ./week { Week, at }
 
 with scenarios, test_tabs
 

@@ -42,6 +42,12 @@ pub fn card_of(person: TestClient, number: Int) -> Card {
     else panic("it's not on the desk")
 }
 
+// The numbers of the shifts that a loose end's journey shows as excused.
+pub fn excused_shifts(reader: TestClient, number: Int) -> List<Int> {
+  entries = reader.send(Server.board.loose_end(number)).entries
+  entries.filter(it => it.stop.is_excused).map(it => it.stop.shift.number)
+}
+
 pub fn mark(worker: TestClient, number: Int, chosen: Mark, note: Str = "") {
   worker.send(Server.marking.mark(Seen.of(card_of(worker, number).marking), chosen, note))
 }

@@ -1,11 +1,12 @@
 // The page's names for shifts, beside those that the zone's own rules give.
-import test_tabs { css, open_blank_tab }
+import test_tabs { css }
 import tzdata
 import zone { LocalTime }
 import server/scenarios { wait }
-import ./cast { invited, sign_in_by_form }
+import ./cast { invited }
 import ./main { play }
 import ./scenes { board_of, hand_over, on_desk }
+import ./screens { tab_in }
 
 with scenarios, test_tabs
 
@@ -37,10 +38,6 @@ test "a shift is named by the reader's clock at every hour around a change of th
       hand_over(team[hour % 2], team[(hour + 1) % 2])
     }
 
-    tab = open_blank_tab()
-    tab.set_time_zone(name)
-    tab.visit("/shifts")
-    sign_in_by_form(tab, "ann", "a-password")
-    expect tab.texts(css("tbody .row-link")) == expected.reversed()
+    expect tab_in(name, "ann", "/shifts").texts(css("tbody .row-link")) == expected.reversed()
   })
 }

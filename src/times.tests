@@ -3,7 +3,8 @@ import test_tabs { css }
 import server/scenarios { kill, start, wait }
 import ./main { play }
 import ./scenes { board_of, card_of, titled, wording_on, write }
-import ./week { Week, at, tab_in }
+import ./screens { tab_in }
+import ./week { Week, at }
 import ./writing { Wording }
 
 with scenarios, test_tabs

@@ -7,10 +7,10 @@ import test_tabs
 import server/scenarios { kill, start, wait }
 import ./cast { signed_in }
 import ./main { play }
-import ./recorded_names { logged_shifts }
 import ./restoring { Backup, restore }
 import ./scenes { acceptance, board_of, take_name }
-import ./week { at, texts_at }
+import ./screens { logged_shifts, texts_at }
+import ./week { at }
 
 with scenarios, test_tabs
 

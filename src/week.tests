@@ -1,10 +1,8 @@
 // A week at a hotel, for scenes in which the time matters. Ann opens the desk on Monday at 07:00.
 // Every day Bo takes it at 15:00, Cy at 23:00 and Ann at 07:00. Ruth is a supervisor.
-import test_tabs { BrowserTab, css, open_blank_tab }
 import time
 import server/scenarios { TestClient, wait }
-import ./board
-import ./cast { invited, sign_in_by_form }
+import ./cast { invited }
 import ./handover
 import ./scenes { hand_over, shift_now }
 
@@ -42,31 +40,4 @@ pub fn Week.go_to(self, moment: Moment) {
   }
 
   if moment > Clock.now() { wait(moment - Clock.now()) }
-}
-
-// A tab on a device whose clock shows this zone's time.
-pub fn tab_in(zone: Str, name: Str, address: Str) -> BrowserTab {
-  tab = open_blank_tab(browser: zone)
-  tab.set_time_zone(zone)
-  tab.visit(address)
-  sign_in_by_form(tab, name, "a-password")
-  tab
-}
-
-// The red count, and each group with its loose ends, on a screen that has just been opened.
-pub fn listing(reader: TestClient, address: Str) -> List<Text> {
-  texts_at(reader, address, "nav .badge, .group h2, .group h3, .group h4")
-}
-
-pub fn texts_at(reader: TestClient, address: Str, selector: Str) -> List<Text> {
-  tab = reader.open_tab(address)
-  texts = tab.texts(css(selector))
-  tab.close()
-  texts
-}
-
-// The numbers of the shifts that a loose end's journey shows as excused.
-pub fn excused_shifts(reader: TestClient, number: Int) -> List<Int> {
-  entries = reader.send(Server.board.loose_end(number)).entries
-  entries.filter(it => it.stop.is_excused).map(it => it.stop.shift.number)
 }
