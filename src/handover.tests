@@ -1,8 +1,9 @@
 import tasks
-import server/scenarios { kill, start, wait }
+import server/scenarios { wait }
 import ./cast { id_of, invited }
 import ./main { play }
 import ./scenes { acceptance, board_of, card_of, hand_over, mark, on_desk, write }
+import ./upsets { restart }
 
 with scenarios
 
@@ -19,8 +20,7 @@ test "the outgoing worker is responsible until someone accepts, however long tha
     (ann, bo) = (on_desk("Ann"), invited("Bo"))
     scenes.offer(ann)
     wait(30h)
-    kill()
-    start([])
+    restart()
     expect board_of(bo).shift.worker == "Ann"
     bo.send(acceptance(bo))
     expect board_of(ann).shift.worker == "Bo" and board_of(ann).stage is :working

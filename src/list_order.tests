@@ -1,10 +1,11 @@
 import test_tabs
-import server/scenarios { kill, start }
+import server/scenarios
 import ./loose_end { Details }
 import ./main { play }
 import ./scenes { mark, offer, write }
 import ./screens { listing }
 import ./times { Times }
+import ./upsets { restart }
 import ./week { Week, at }
 import ./writing
 
@@ -28,10 +29,7 @@ test "the urgent come first and then the soonest due, and what's for later is la
     }
 
     offer(week.bo)
-    if each(false, true) {
-      kill()
-      start([])
-    }
+    if each(false, true) { restart() }
 
     expect listing(week.cy, each("/", "/handover"))
       == ["Passed along", "#4", "#3", "#2", "#1", "Later", "#6", "#5"]

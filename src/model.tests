@@ -1,7 +1,7 @@
 // Generated weeks at the desk, played through the server and compared with a plain model.
 import calls { Edit, Seen }
 import extra/data_table { Query }
-import server/scenarios { TestClient, kill, start, wait }
+import server/scenarios { TestClient, wait }
 import ./account
 import ./archive
 import ./board { Board }
@@ -18,6 +18,7 @@ import ./scenes { board_of, excused_shifts, name_of, on_desk, titled, wording_on
 import ./shift_log
 import ./supervising
 import ./times { Times }
+import ./upsets { restart }
 import ./writing { Wording }
 
 // ## The server beside the model
@@ -307,10 +308,7 @@ fn Hotel.follow(edit self, step: Step, edit as_read: Hotel) {
     }
     :read_list => as_read = copy self
     :accept_as_read(offset) => @act_on(@colleague(offset), :accept, as_read)
-    :restart => {
-      kill()
-      start([])
-    }
+    :restart => restart()
   }
 }
 

@@ -1,8 +1,7 @@
 // Changing someone else's name, on People.
 import calls { Edit, ExportCall }
-import tasks
 import test_tabs { BrowserTab, css }
-import server/scenarios { TestClient, anonymous, becomes_true, checkpoint, kill, start, wait }
+import server/scenarios { TestClient, anonymous, becomes_true, checkpoint, wait }
 import ./account { UserName }
 import ./cast { id_of, invited, mailed_code, signed_in }
 import ./main { play }
@@ -11,6 +10,7 @@ import ./reset
 import ./roles { Role }
 import ./scenes { name_of, take_name }
 import ./screens { texts_at }
+import ./upsets { race, restart }
 import ./week { Week }
 
 with scenarios, test_tabs
@@ -57,8 +57,7 @@ test "the first admin changes their own name and a supervisor's, who changes a w
     expect since.outgoing_calls("MAIL").is_empty()
 
     // The settings still name the first admin at each start.
-    kill()
-    start([])
+    restart()
     expect all_names() == ["Ann", "Bob", "Cy", "Dana Cole", "Ruth Adler"]
   })
 }
@@ -145,11 +144,7 @@ test "of two changes to one name at once, just one goes through" {
       (week.ruth, renaming("bo", "Boris")),
     ]
 
-    late: Int? = each(none, 0, 1)
-    statuses = simulate(only: [], () => tasks.map_index(2, at => {
-      if late == at { wait(1ms) }
-      changes[at].0.post_call(changes[at].1).status()
-    }))
+    statuses = race(at => changes[at].0.post_call(changes[at].1).status())
 
     expect statuses.sorted() == [200, 400]
     expect name_of(week.bo) == if statuses[0] == 200 { "Bob" } else { "Boris" }

@@ -1,12 +1,13 @@
 // Changing one's own name, and what that does and doesn't do to the desk.
 import calls { Edit }
 import test_tabs { css }
-import server/scenarios { anonymous, becomes_true, kill, start }
+import server/scenarios { anonymous, becomes_true }
 import ./account
 import ./cast { signed_in }
 import ./main { play }
 import ./scenes { card_of, hand_over, mark, name_of, take_name, titled, write }
 import ./screens { texts_at }
+import ./upsets { restart }
 import ./week { Week }
 import ./writing
 
@@ -27,8 +28,7 @@ test "a new name shows on open screens and in the search, and outlasts a restart
 
     _ = ann.send(Server.writing.reword(1, Edit.of(titled("Cot for 412"), titled("Crib for 412"))))
     mark(ann, 1, :untouched)
-    kill()
-    start([])
+    restart()
     expect name_of(signed_in("ann")) == "Anna Berg"
   })
 }

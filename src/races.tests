@@ -1,24 +1,20 @@
 // Two people act at once, each from a screen that shows the same list.
-import tasks
-import server/scenarios { wait }
+import server/scenarios
 import ./desk_model { Deed, Model, Person, Plan }
 import ./main { play }
 import ./model { Hotel, expect_same_board, expect_same_record }
 import ./scenes { board_of }
+import ./upsets { race }
 
 with scenarios
 
 data Move { person: Person, deed: Deed }
 
 // Expects the answers, the board and the record to be as if one had gone after the other. Returns
-// whether each was allowed. A simulation tries few orders, so each also gets a head start.
-fn race(first: Move, second: Move) -> List<Bool> {
+// whether each was allowed.
+fn race_moves(first: Move, second: Move) -> List<Bool> {
   (hotel, moves) = (Hotel(), [first, second])
-  late: Int? = each(none, 0, 1)
-  answers = simulate(only: [], () => tasks.map_index(2, at => {
-    if late == at { wait(1ms) }
-    hotel.send(moves[at].person, moves[at].deed, hotel.board)
-  }))
+  answers = race(at => hotel.send(moves[at].person, moves[at].deed, hotel.board))
 
   // A change of name and an acceptance get the same answers in either order, so the log tells
   // which.
@@ -44,7 +40,7 @@ fn in_turn(start: Model, moves: [Move], order: [Int], answers: [Bool]) -> Model?
 
 fn expect_one_winner(first: Move, second: Move) {
   play(() => {
-    expect race(first, second).count(is_allowed => is_allowed) == 1
+    expect race_moves(first, second).count(is_allowed => is_allowed) == 1
   })
 }
 
@@ -78,7 +74,7 @@ test "instructions that cross with a mark don't wipe it out" {
   set_time_limit(5m)
   working = Move { person: :ann, deed: :mark(1, :worked_on, :safe) }
   play(() => {
-    expect race(working, Move { person: :sue, deed: :decide(1, :sent_around, :safe) })[0]
+    expect race_moves(working, Move { person: :sue, deed: :decide(1, :sent_around, :safe) })[0]
   })
 }
 
@@ -93,12 +89,12 @@ test "the desk's change of times goes through, or else an acceptance or a superv
 test "a supervisor's change of times stops an acceptance, or else falls in the new shift" {
   set_time_limit(5m)
   play(() => {
-    expect race(Move { person: :sue, deed: postponing }, bo_accepts)[0]
+    expect race_moves(Move { person: :sue, deed: postponing }, bo_accepts)[0]
   })
 }
 
 test "an acceptance and a change of name both go through" {
   set_time_limit(5m)
   renaming = Move { person: each(:ann, :sue), deed: :rename(:ann, :bo) }
-  play(() => { expect race(renaming, bo_accepts) == [true, true] })
+  play(() => { expect race_moves(renaming, bo_accepts) == [true, true] })
 }

@@ -1,9 +1,9 @@
 // Generated readings of a handover, in which the reader wanders off and the list changes.
 import test_tabs { BrowserTab }
-import server/scenarios { TestClient, wait }
+import server/scenarios { wait }
 import ./cast { invited }
 import ./main { play }
-import ./scenes { acceptance, board_of, mark, offer, on_desk, write }
+import ./scenes { ListChange, change_list, mark, offer, on_desk, write }
 
 with scenarios, test_tabs
 
@@ -14,29 +14,13 @@ table Place  | link: Str {
   shifts     | "Shifts"
 }
 
-type Change = note | message | handover
-
-type Step = stay(Change) | go_and_come_back(Place, Change?) | catch_up
+type Step = stay(ListChange) | go_and_come_back(Place, ListChange?) | catch_up
 
 // Each step waits for the page, so an unbounded list is slow.
 type Steps = List<Step> where it.size <= 8
 
-// Makes the change, leaves the list ready to accept, and waits for the reader's page to hear of it.
-fn make(change: Change, ann: TestClient, cy: TestClient) {
-  board = board_of(ann)
-  (holder, other) = if board.shift.is_mine { (ann, cy) } else { (cy, ann) }
-  match change {
-    :note => mark(holder, 1, :untouched, "Note {board.revision.count}")
-    :message => offer(holder, "Message {board.revision.count}")
-    :handover => {
-      other.send(acceptance(other))
-      mark(other, 1, :untouched)
-      offer(other)
-    }
-  }
-
-  wait(15s)
-}
+// How long an open page may take to hear of a change.
+const time_to_hear = 15s
 
 fn come_back(tab: BrowserTab, from: Place) {
   if from is :desk { tab.click("Read the handover") } else { tab.back() }
@@ -51,16 +35,18 @@ test "a reader can accept just when they've caught up with every change" (steps:
     offer(ann)
     tab = invited("Bo").open_tab("/handover")
     var is_behind = false
-    for step in steps {
+    for at, step in steps {
       match step {
         :stay(change) => {
-          make(change, ann, cy)
+          change_list(change, ann, cy, at)
+          wait(time_to_hear)
           is_behind = true
         }
         :go_and_come_back(place, meanwhile) => {
           tab.click(place.link)
           if meanwhile is some(change) {
-            make(change, ann, cy)
+            change_list(change, ann, cy, at)
+            wait(time_to_hear)
             is_behind = true
           }
 

@@ -1,11 +1,12 @@
 // The names under which the past is shown, once people have changed theirs.
 import test_tabs { css }
-import server/scenarios { becomes_true, kill, start }
+import server/scenarios { becomes_true }
 import ./handover
 import ./main { play }
 import ./scenes { acceptance, decision, hand_over, mark, offer, retime, take_name, write }
 import ./screens { logged_shifts, texts_at }
 import ./times { Times }
+import ./upsets { restart }
 import ./week { Week, at }
 
 with scenarios, test_tabs
@@ -18,10 +19,7 @@ test "a worker who takes a colleague's name keeps his own in the log, the trail 
     mark(bo, 1, :untouched, "No time")
     hand_over(bo, cy, "Busy night")
     take_name(bo, "Cy")
-    if each(false, true) {
-      kill()
-      start([])
-    }
+    if each(false, true) { restart() }
 
     expect logged_shifts(ann) == ["Ann to Bo", "Bo to Cy"]
     expect texts_at(ann, "/", ".trail text") == ["Ann", "Bo", "Cy"]

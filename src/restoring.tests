@@ -1,28 +1,15 @@
 // Reading a handover while the server's data is put back to a backup.
 import calls { ExportCall }
 import test_tabs { css }
-import server/scenarios { TestClient, becomes_true, consistently, kill, main_host, start, wait }
+import server/scenarios { TestClient, becomes_true, consistently, wait }
 import ./main { play }
-import ./scenes { acceptance, board_of, hand_over, mark, offer, take_name, write }
+import ./scenes {
+  ListChange, acceptance, board_of, change_list, hand_over, mark, offer, take_name, write,
+}
+import ./upsets { Backup, back_up, restart, restore }
 import ./week { Week }
 
 with scenarios, test_tabs
-
-// Each file on the server's disk, by its path.
-pub type Backup = Map<Text, List<u8>>
-
-pub fn back_up() -> Backup {
-  kill()
-  files = main_host().edit_disk(disk => copy disk.files)
-  start([])
-  files
-}
-
-pub fn restore(backup: Backup) {
-  kill()
-  main_host().edit_disk(disk => { disk.files = copy backup })
-  start([])
-}
 
 // Returns a backup from one change before the list that's then on offer.
 fn offer_safe(ann: TestClient) -> Backup {
@@ -75,8 +62,7 @@ test "an ordinary restart doesn't interrupt a reading" {
     Week { ann, bo, .. } = Week()
     _ = offer_safe(ann)
     tab = bo.open_tab("/handover")
-    kill()
-    start([])
+    restart()
     expect consistently(1m, () => tab.count(css(".changed")) == 0)
     tab.click("Accept the list")
     expect tab.is_visible("You have the desk")
@@ -85,33 +71,12 @@ test "an ordinary restart doesn't interrupt a reading" {
 
 // ## Generated histories
 
-type Change = note | message | handover
-
 // Before each step Bo reads the list, and the server is restarted for a backup. `restore` picks any
 // of those, even one from a history that was given up.
-type Step = change(Change) | restore(u8, then: Change?) | rename
+type Step = change(ListChange) | restore(u8, then: ListChange?) | rename
 
 // Each step tries every earlier reading, so an unbounded list is slow.
 type Steps = List<Step> where it.size <= 8
-
-// Leaves the list ready for Bo to accept. The first two type words that the list has never had.
-fn make(change: Change, week: Week, step: Int) {
-  (holder, other) = if board_of(week.ann).shift.is_mine {
-    (week.ann, week.cy)
-  } else {
-    (week.cy, week.ann)
-  }
-
-  match change {
-    :note => mark(holder, 1, :untouched, "Note {step}")
-    :message => offer(holder, "Message {step}")
-    :handover => {
-      hand_over(holder, other)
-      mark(other, 1, :untouched)
-      offer(other)
-    }
-  }
-}
 
 test "whatever is restored, Bo can accept the list that he was shown and no other" (steps: Steps) {
   set_time_limit(5m)
@@ -132,7 +97,7 @@ test "whatever is restored, Bo can accept the list that he was shown and no othe
 
       match step {
         :change(change) | :restore(_, some(change)) => {
-          make(change, week, at)
+          change_list(change, week.ann, week.cy, at)
           list = at
         }
         :rename => take_name(week.ann, "Ann {at}")

@@ -78,6 +78,24 @@ pub fn pass_around(workers: [TestClient]) {
   for at in 1..workers.size { hand_over(workers[at - 1], workers[at]) }
 }
 
+pub type ListChange = note | message | handover
+
+// Changes a list that's on offer and has just loose end 1, and leaves it ready to accept. One of
+// the two workers has the desk. A note or a message quotes `step`, so the list has never had its
+// words.
+pub fn change_list(change: ListChange, first: TestClient, second: TestClient, step: Int) {
+  (holder, other) = if board_of(first).shift.is_mine { (first, second) } else { (second, first) }
+  match change {
+    :note => mark(holder, 1, :untouched, "Note {step}")
+    :message => offer(holder, "Message {step}")
+    :handover => {
+      other.send(acceptance(other))
+      mark(other, 1, :untouched)
+      offer(other)
+    }
+  }
+}
+
 // The call that decides on a loose end as it is now, which can be sent later.
 pub fn decision(reader: TestClient, number: Int, outcome: Outcome, note: Str) -> ExportCall<()> {
   Server.supervising.decide(Seen.of(card_of(reader, number).marking), outcome, note)

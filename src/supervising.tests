@@ -1,11 +1,12 @@
 import tasks
-import server/scenarios { TestClient, wait }
+import server/scenarios { TestClient }
 import ./cast { invited, signed_in }
 import ./main { play }
 import ./scenes {
   acceptance, board_of, card_of, decision, hand_over, mark, offer, on_desk, pass_around, shift_now,
   write,
 }
+import ./upsets { race }
 
 with scenarios
 
@@ -124,11 +125,7 @@ test "a drifting loose end can't be both sent around and finished with no note" 
     (ann, _, sue) = drifting()
     finishing = Server.marking.mark(Seen.of(card_of(ann, 1).marking), :finished, "")
     (people, moves) = ([ann, sue], [finishing, decision(sue, 1, :sent_around, "Again")])
-    late: Int? = each(none, 0, 1)
-    replies = simulate(only: [], () => tasks.map_index(2, at => {
-      if late == at { wait(1ms) }
-      people[at].post_call(moves[at])
-    }))
+    replies = race(at => people[at].post_call(moves[at]))
 
     expect replies.all(reply => reply.status() < 500)
     (is_finished, is_sent) = (replies[0].status() == 200, replies[1].status() == 200)

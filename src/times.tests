@@ -1,9 +1,10 @@
 import calls { Edit }
 import test_tabs { css }
-import server/scenarios { kill, start, wait }
+import server/scenarios
 import ./main { play }
 import ./scenes { board_of, card_of, titled, wording_on, write }
 import ./screens { tab_in }
+import ./upsets { restart }
 import ./week { Week, at }
 import ./writing { Wording }
 
@@ -63,8 +64,7 @@ test "times are typed and shown on each person's own clock, and are handed on" {
     tab.close()
 
     week.go_to(at(:monday, 16))
-    kill()
-    start([])
+    restart()
     expect card_of(week.bo, 1).times == Times { due_by: at(:tuesday, 5, minute: 30) }
     expect week.bo.open_tab(each("/", "/loose-ends/1")).texts(css(".times"))
       == ["Due by Tuesday, Mar 9, 2027, 5:30 AM"]

@@ -4,12 +4,12 @@
 // Bo, who set a Due by and handed back. Ruth sent it around and stepped in. Cy accepted, marked it
 // and offered the list. Ann then changed her name to Anna.
 import test_tabs
-import server/scenarios { kill, start, wait }
+import server/scenarios { wait }
 import ./cast { signed_in }
 import ./main { play }
-import ./restoring { Backup, restore }
 import ./scenes { acceptance, board_of, take_name }
 import ./screens { logged_shifts, texts_at }
+import ./upsets { Backup, restart, restore }
 import ./week { at }
 
 with scenarios, test_tabs
@@ -38,8 +38,7 @@ test "an earlier release's list gets its own revision each time that its data is
     expect bo.send(as_first_read) fails e and e.message.starts_with("The list has changed")
 
     as_read = acceptance(bo)
-    kill()
-    start([])
+    restart()
     bo.send(as_read)
     expect board_of(bo).shift.number == 5
   })
@@ -56,8 +55,7 @@ test "what an earlier release saved keeps the names that people had at the upgra
     for name in ["Annie", "Annabel"] { take_name(ann, name) }
     take_name(bo, "Bob")
     take_name(ruth, "Ruth Adler")
-    kill()
-    start([])
+    restart()
     expect logged_shifts(bo) == shifts
     expect texts_at(bo, "/", ".trail text") == ["Anna", "Bo", "Anna", "Cy"]
     expect texts_at(bo, "/", ".time-change b, .instructions b")

@@ -1,8 +1,9 @@
-import server/scenarios { anonymous, kill, start }
+import server/scenarios { anonymous }
 import ./board
 import ./cast { invited }
 import ./main { play }
 import ./scenes { board_of, card_of, hand_over, on_desk, titled, write }
+import ./upsets { restart }
 
 with scenarios
 
@@ -11,8 +12,7 @@ test "a loose end is written once, even if it's sent again after the server is k
     ann = on_desk("Ann")
     same_call = ann.with_header("idempotency-key", "k1")
     expect same_call.send(Server.writing.add(1, Details { title: "Fix the safe" })) == 1
-    kill()
-    start([])
+    restart()
     expect same_call.send(Server.writing.add(1, Details { title: "Fix the safe" })) == 1
     expect board_of(ann).cards.size == 1
     expect anonymous().send(Server.board.current()) fails e and e.kind is :signed_out
