@@ -75,7 +75,7 @@ On every change, that a visitor or a job doesn't take the desk, that a name is o
 - That times are typed and shown on the person's own clock, with their weekdays, that an open screen shows what's late within a minute, and that time passing doesn't make the page ask a reader to catch up.
 - That the desk, handover and Full circle screens don't download more as journeys lengthen. src/long_journeys.tests counts their bytes under generated rotas.
 - That Shifts lists every past shift and each one opens, and its titles, marks, notes and totals.
-- The search, with its own column of hands. src/searching.tests compares what it finds with what each loose end's own page shows.
+- The search, with its own column of hands. src/archive.tests compares what it finds with what each loose end's own page shows.
 - That a click beside a form's dialog leaves it open. package.stet forbids the library's dialogs that such a click closes.
 - That visitors and former workers learn nothing, and that workers see no email addresses.
 - That a full desk with 70 MB of notes, 10,000 changes of times and the longest names can be handed over, and that a long search is answered or refused quickly. The scripts in test/ try those on the built server, and the one in slow/ goes on to 160 MB.

@@ -1,9 +1,10 @@
+// The search on Loose ends, with its filters and its order.
 import test_tabs { css, role }
 import server/scenarios { TestClient, wait }
 import ./busy_hotel { busy_hotel }
-import ./loose_end { Details }
+import ./loose_end { Details, Outcome }
 import ./main { play }
-import ./scenes { hand_over, mark, on_desk, retime, take_name, write }
+import ./scenes { card_of, decision, hand_over, mark, on_desk, retime, shift_now, take_name, write }
 import ./times { Times }
 import ./week { Week, at }
 import ./writing
@@ -99,5 +100,58 @@ test "a loose end is found by its room as the card has it, and by why its times 
     })
 
     expect found == ["Airport taxi", "Airport taxi", "Airport taxi", "Cot", "Cot", "", ""]
+  })
+}
+
+// ## The search beside each loose end's own page, after generated typing in every field
+
+// A field to type in. Each is about loose end 1, but for the message, which also ends the shift.
+type Field = note | reason | decision(Outcome) | message
+
+// Each step and each search is a call, so an unbounded list is slow.
+type Fields = List<Field> where it.size <= 12
+
+// No other word on a page has this one in it.
+fn word(count: Int) -> Text { "Zq{count}x" }
+
+// Loose end 1 has the first three words, and has come full circle. Loose end 2 has no room.
+fn begin() -> Week {
+  week = Week()
+  details = Details { title: word(0), room: word(1), background: word(2) }
+  _ = week.ann.send(Server.writing.add(1, details))
+  write(week.ann, "Taxi")
+  week.go_to(at(:tuesday, 8))
+  week
+}
+
+test "whatever was typed finds just the loose ends whose own pages show it" (fields: Fields) {
+  set_time_limit(5m)
+  play(() => {
+    week = begin()
+    ruth = week.ruth
+    for done, field in fields {
+      (typed, shift) = (word(3 + done), shift_now(ruth))
+      card = card_of(ruth, 1)
+      match field {
+        :note => mark(week.worker(shift), 1, :untouched, typed)
+        :reason if card.may_retime =>
+          retime(ruth, 1, Times { due_by: at(:friday, done) }, reason: typed)
+        :decision(outcome) if card.may_decide.has(outcome) => {
+          ruth.send(decision(ruth, 1, outcome, typed))
+          if outcome is :taken_off { break }
+        }
+        else => hand_over(week.worker(shift), week.worker(shift + 1), typed)
+      }
+    }
+
+    tab = ruth.open_tab("/loose-ends/2")
+    second = tab.screen()
+    tab.visit("/loose-ends/1")
+    pages = [tab.screen(), second]
+    room = tab.texts(css(".facts .badge")).last() else panic("it has a room")
+    for search in List.filled_by(3 + fields.size, word) + [room, "Room"] {
+      expect numbers(ruth, Query { search, sort: "written" })
+        == [1, 2].filter(number => pages[number - 1].contains(search))
+    }
   })
 }
