@@ -4,7 +4,6 @@ import ./cast { invited }
 import ./loose_end { Details, Mark }
 import ./main { play }
 import ./scenes { board_of, hand_over, mark, on_desk, pass_around, take_name, write }
-import ./screens { tab_in }
 import ./week { Week }
 import ./writing
 
@@ -131,29 +130,6 @@ test "the Full circle group only says what happened, since anything may have bee
 
     expect ann.open_tab("/").texts(css(".group-raised hgroup p"))
       == ["Each came back to its author after a lap in which every other shift left it untouched."]
-  })
-}
-
-test "a shift is named by the reader's clock, and one after midnight by the night before" {
-  play(() => {
-    // It's 09:00 UTC on a Monday.
-    (zone, name) = each(
-      ("UTC", "Monday morning"),
-      ("Asia/Tokyo", "Monday evening"),
-      ("Australia/Sydney", "Monday night"),
-      ("America/Los_Angeles", "Sunday night"),
-    )
-    _ = on_desk("Ann")
-    expect tab_in(zone, "ann", "/").has_text(css(".eyebrow"), name)
-  })
-}
-
-test "an early shift is named for its own day when the clocks have gone forward" {
-  play(() => {
-    wait(13 * 24h - 30m)
-    _ = on_desk("Ann")
-    expect tab_in("America/New_York", "ann", "/").texts(css(".eyebrow"))
-      == ["Sunday morning · since Mar 14, 4:30 AM"]
   })
 }
 

@@ -1,4 +1,4 @@
-// The page's names for shifts, beside those that the zone's own rules give.
+// What the page calls a shift, as in "Monday morning".
 import test_tabs { css }
 import tzdata
 import zone { LocalTime }
@@ -10,6 +10,30 @@ import ./screens { tab_in }
 
 with scenarios, test_tabs
 
+test "a shift is named by the reader's clock, and one after midnight by the night before" {
+  play(() => {
+    // It's 09:00 UTC on a Monday.
+    (zone, name) = each(
+      ("UTC", "Monday morning"),
+      ("Asia/Tokyo", "Monday evening"),
+      ("Australia/Sydney", "Monday night"),
+      ("America/Los_Angeles", "Sunday night"),
+    )
+    _ = on_desk("Ann")
+    expect tab_in(zone, "ann", "/").has_text(css(".eyebrow"), name)
+  })
+}
+
+test "an early shift is named for its own day when the clocks have gone forward" {
+  play(() => {
+    wait(13 * 24h - 30m)
+    _ = on_desk("Ann")
+    expect tab_in("America/New_York", "ann", "/").texts(css(".eyebrow"))
+      == ["Sunday morning · since Mar 14, 4:30 AM"]
+  })
+}
+
+// This goes by the zone's own rules, and not by the page's arithmetic.
 fn name_at(wall: LocalTime) -> Text {
   today = zone.format("%A", wall.date.start_of_day())
   yesterday = zone.format("%A", wall.date.start_of_day() - 24h)
