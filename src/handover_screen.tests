@@ -266,7 +266,7 @@ test "a supervisor's step-in that crosses with the worker's own offer doesn't re
   })
 }
 
-test "a late loose end puts the handover on hold, and a reader hears of an edit to it" {
+test "a loose end written after the offer puts the handover on hold, and a reader hears of an edit" {
   play(() => {
     ann = on_desk("Ann")
     offer(ann)

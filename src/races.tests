@@ -46,7 +46,7 @@ fn expect_one_winner(first: Move, second: Move) {
 
 const bo_accepts = Move { person: :bo, deed: :accept }
 
-test "of an acceptance and a late change to a loose end, just one goes through" {
+test "of an acceptance and a last-moment change to a loose end, just one goes through" {
   set_time_limit(5m)
   deed: Deed = each(:mark(2, :worked_on, :taxi), :write, :reword(3, :taxi), :delete(3))
   expect_one_winner(bo_accepts, Move { person: :ann, deed })

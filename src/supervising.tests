@@ -54,7 +54,7 @@ test "instructions only spare a loose end at the handover that ends their own sh
   })
 }
 
-test "only a supervisor decides, and not on what's neither raised nor drifting" {
+test "only a supervisor decides, and not on what isn't raised, drifting or late" {
   play(() => {
     (ann, _, sue) = full_circle()
     write(ann, "Taxi")
