@@ -9,6 +9,7 @@ import ./loose_end { Note }
 import ./recorded_names
 import ./rules
 import ./state { State }
+import ./terms
 
 // The id lets a page tell another supervisor's step-in from a change of name.
 pub type ShownStage = working | offered | stepped_in(supervisor_id: Text, supervisor: Text)
@@ -97,5 +98,5 @@ export query red_count(user: User, db: State, now: Now) -> Int {
 
 spec fn is_red(db: State, now: Moment, number: Int) -> Bool {
   saved = rules.inside(db.loose_ends.row(number)) else return false
-  saved.latest.mark != :finished and rules.is_raised_or_due(saved, now)
+  saved.latest.mark != :finished and terms.is_raised_or_due(saved, now)
 }

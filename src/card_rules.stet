@@ -9,6 +9,7 @@ import ./loose_end { LooseEnd, Ruling, Stop }
 import ./recorded_names { in_record, worker_of }
 import ./rules
 import ./state { State }
+import ./terms
 import ./times { TimeChange }
 
 pub spec fn is_true(card: Card, db: State, user: User, now: Moment) -> Bool {
@@ -21,10 +22,10 @@ pub spec fn is_true(card: Card, db: State, user: User, now: Moment) -> Bool {
     and warns_author(card, saved, user)
     and has_latest_instructions(card, saved, db)
     and shows_time_change(card.last_time_change, saved.time_changes.last(), db)
-    and card.is_drifting == rules.is_drifting(saved)
-    and card.is_late == rules.is_late(saved, now)
+    and card.is_drifting == terms.is_drifting(saved)
+    and card.is_late == terms.is_late(saved, now)
     and card.is_for_later == (saved.latest.times.not_before is some(start) and now < start)
-    and card.needs_note_to_finish == rules.finishing_needs_note(saved, now)
+    and card.needs_note_to_finish == terms.finishing_needs_note(saved, now)
 }
 
 pub spec fn is_whole(journey: Journey, db: State, user: User, now: Moment) -> Bool {

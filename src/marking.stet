@@ -5,6 +5,7 @@ import ./access
 import ./loose_end { Mark, Note, Stop }
 import ./rules { inside }
 import ./state { State }
+import ./terms
 
 // What a worker was looking at when they chose a mark. It has the shift, so that a screen that was
 // left open can't mark a loose end for a later one.
@@ -58,5 +59,5 @@ export mutation mark(
 
 spec fn may_go_unexplained(db: State, number: Int, chosen: Mark, now: Moment) -> Bool {
   saved = inside(db.loose_ends.row(number)) else return false
-  chosen is :untouched or (chosen is :finished and not rules.finishing_needs_note(saved, now))
+  chosen is :untouched or (chosen is :finished and not terms.finishing_needs_note(saved, now))
 }

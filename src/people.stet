@@ -15,8 +15,8 @@ import ./account { UserName }
 import ./account_mail
 import ./roles
 import ./roles { Role }
-import ./rules
 import ./state { database, State }
+import ./terms
 
 // If the role went to whoever joined first, a stranger could take over a new server. If no admin
 // can sign in, a new ADMIN_EMAIL adds another, who can then disable the old ones.
@@ -91,7 +91,7 @@ export mutation change_name(
 ) -> UserName {
   claim account.is_all_else_kept(old db, db, id) and identical(tx.members, (old tx).members)
   claim every typed: UserName {
-    if rules.may_disable(staff.id, staff.role, (old tx).members.get(id))
+    if terms.may_disable(staff.id, staff.role, (old tx).members.get(id))
         and account.asks_for(name, typed, old db, id) {
       succeeds and db.names.row(id)?.present == typed
     }

@@ -7,6 +7,7 @@ import ./loose_end { LooseEnd }
 import ./roles { Role }
 import ./rules { inside }
 import ./state { State }
+import ./terms
 import ./times { ChangeReason, TimeChange, Times }
 
 export mutation change(
@@ -57,11 +58,11 @@ export mutation change(
 }
 
 spec fn is_fair(db: State, user: User, now: Moment, saved: LooseEnd, typed: Times) -> Bool {
-  may_worker = db.desk?.shift.worker_id == user.id and not rules.is_raised_or_due(saved, now)
+  may_worker = db.desk?.shift.worker_id == user.id and not terms.is_raised_or_due(saved, now)
   (may_worker or user.role >= Role.supervisor.rank())
     and saved.is_open()
     and saved.earlier.size > 0
-    and rules.changes_in_shift(saved) < 10
+    and terms.changes_in_shift(saved) < 10
     and typed != saved.latest.times
-    and rules.may_replace(saved.latest.times, typed, now)
+    and terms.may_replace(saved.latest.times, typed, now)
 }

@@ -1,7 +1,6 @@
 // The rules in NOTES.md, as tests of a change from `before` to `after`. `State.rules` names them,
 // and has each one proved. They don't call the mutations' helpers, so that a slip in one of those
 // can't be in a rule too.
-import server/members { Member }
 import server/private_rows { Private }
 import server/saved_state { Tx }
 import ./circle
@@ -9,6 +8,9 @@ import ./desk { Handover, ShiftNames, max_loose_ends }
 import ./loose_end { LooseEnd, Stop }
 import ./roles { Role }
 import ./state { State }
+import ./terms {
+  awaits_decision, changes_in_shift, finishing_needs_note, is_raised_or_due, is_sent_around, may_disable, may_replace,
+}
 import ./times { Times }
 
 fn is_supervisor(tx: Tx) -> Bool { tx.role >= Role.supervisor.rank() }
@@ -32,13 +34,6 @@ pub fn renamings_are_allowed(before: State, after: State, tx: Tx) -> Bool {
     after,
     id => id == tx.user_id or may_disable(tx.user_id, tx.role, tx.members.get(id)),
   )
-}
-
-// This judges `access.may_change`, so don't merge the two.
-pub fn may_disable(user_id: Str, rank: Int, other: Member?) -> Bool {
-  member = other else return false
-  if member.role == rank { return rank >= Role.admin.rank() and member.id != user_id }
-  member.role < rank
 }
 
 // Otherwise a name could be changed in two steps, by removing it and adding another.
@@ -235,33 +230,6 @@ pub fn finishing_is_explained(before: State, after: State, tx: Tx) -> Bool {
   })
 }
 
-pub fn finishing_needs_note(saved: LooseEnd, time: Moment) -> Bool {
-  saved.status is :raised
-    or is_sent_around(saved.latest)
-    or saved.earlier.any(is_sent_around)
-    or has_come(saved.latest.times.due_by, time)
-}
-
-pub fn awaits_decision(saved: LooseEnd, time: Moment) -> Bool {
-  saved.status is :raised
-    or is_drifting(saved)
-    or (is_late(saved, time) and saved.earlier.size > 0 and not is_sent_around(saved.latest))
-}
-
-pub fn is_drifting(saved: LooseEnd) -> Bool {
-  present = saved.earlier.size
-  if not saved.is_open() or saved.status is :raised or present < 3 { return false }
-
-  every at in present - 3..=present {
-    stop = if at < present { saved.earlier[at] } else { saved.latest }
-    (stop.mark == :untouched or stop.mark is none)
-      and not is_sent_around(stop)
-      and not stop.is_excused()
-  }
-}
-
-fn is_sent_around(stop: Stop) -> Bool { stop.ruling?.outcome == :sent_around }
-
 pub fn past_is_fixed(before: State, after: State) -> Bool {
   all_changes(before, after, (old_row, new_row) => {
     was = old_row else return true
@@ -400,38 +368,12 @@ pub spec fn journeys_are_unbroken(db: State) -> Bool {
 
 // ## Times
 
-fn has_come(due_by: Moment?, time: Moment) -> Bool { due_by is some(due) and not time < due }
-
-pub fn is_late(saved: LooseEnd, time: Moment) -> Bool {
-  saved.is_open()
-    and has_come(saved.latest.times.due_by, time)
-    and saved.latest.mark is not some(:finished)
-}
-
 pub fn times_are_sensible(before: State, after: State, tx: Tx) -> Bool {
   all_changes(before, after, (old_row, new_row) => {
     now = new_row else return true
     was = old_row?.latest.times else Times {}
     now.latest.times == was or may_replace(was, now.latest.times, tx.now)
   })
-}
-
-// This judges `Times.check_replacing`, so don't merge the two.
-pub fn may_replace(was: Times, typed: Times, now: Moment) -> Bool {
-  is_in_order = if typed.not_before is some(start) and typed.due_by is some(due) {
-    start < due
-  } else {
-    true
-  }
-
-  is_in_order
-    and (typed.not_before == was.not_before or may_be_set(typed.not_before, now))
-    and (typed.due_by == was.due_by or may_be_set(typed.due_by, now))
-}
-
-fn may_be_set(typed: Moment?, now: Moment) -> Bool {
-  time = typed else return true
-  0 < time.micros() - now.micros() <= 366 * 86_400_000_000 and time.micros() % 60_000_000 == 0
 }
 
 // Times only change by their author's edit before the first handover, or with a true record. No
@@ -464,14 +406,6 @@ pub fn time_changes_are_allowed(before: State, after: State, tx: Tx) -> Bool {
     (is_supervisor(tx) or (has_desk and not is_raised_or_due(was, tx.now)))
       and changes_in_shift(was) < 10
   })
-}
-
-pub fn is_raised_or_due(saved: LooseEnd, time: Moment) -> Bool {
-  saved.status is :raised or has_come(saved.latest.times.due_by, time)
-}
-
-pub fn changes_in_shift(saved: LooseEnd) -> Int {
-  saved.time_changes.count(record => record.shift_number == saved.latest.shift.number)
 }
 
 pub fn time_changes_stand_alone(before: State, after: State) -> Bool {

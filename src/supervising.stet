@@ -8,6 +8,7 @@ import ./marking { Marking }
 import ./roles { Role }
 import ./rules { inside }
 import ./state { State }
+import ./terms
 
 // `seen` is what the desk had last said about it when the supervisor decided.
 export mutation decide(
@@ -22,7 +23,7 @@ export mutation decide(
     == (user.role >= Role.supervisor.rank()
       and seen.value.is_current(old db)
       and inside((old db).loose_ends.row(seen.value.number)) is some(found)
-      and rules.awaits_decision(found, tx.now)
+      and terms.awaits_decision(found, tx.now)
       and (outcome == :taken_off or seen.value.mark != :finished))
   claim if succeeds {
     inside(db.loose_ends.row(seen.value.number))?.latest.ruling == Ruling {

@@ -6,6 +6,7 @@ import ./desk { max_loose_ends }
 import ./loose_end { Details, LooseEnd, Stop }
 import ./rules { inside }
 import ./state { State }
+import ./terms
 import ./times { Times }
 
 // All that an author can edit until the loose end is handed on.
@@ -29,7 +30,7 @@ export mutation add(
   claim succeeds
     == ((old db).is_on_duty(user.id, shift_number)
       and (old db).list_size() < max_loose_ends
-      and rules.may_replace(Times {}, times, tx.now))
+      and terms.may_replace(Times {}, times, tx.now))
   claim if succeeds { says(db, result, Wording { details, times }) }
 
   desk = access.own_desk(db, user, shift_number)
@@ -53,7 +54,7 @@ export mutation reword(
     if inside((old db).loose_ends.row(number)) is some(was)
         and identical(wording, Edit.of(wording_of(was), typed))
         and is_own_draft(old db, user, number, wording_of(was))
-        and rules.may_replace(was.latest.times, typed.times, tx.now) {
+        and terms.may_replace(was.latest.times, typed.times, tx.now) {
       succeeds and says(db, number, typed)
     }
   }
