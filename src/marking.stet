@@ -37,6 +37,8 @@ export mutation mark(
       and seen.value.is_current(old db)
       and (not note.is_blank() or may_go_unexplained(old db, seen.value.number, chosen, tx.now)))
   claim if succeeds { Marking { ..seen.value, mark: chosen, note }.is_current(db) }
+
+  // The proof of `State.rules` uses this as a step.
   claim if rules.nothing_is_dropped(old db) { rules.nothing_is_dropped(db) }
 
   number = seen.value.number

@@ -31,6 +31,7 @@ export mutation change(
     inside(db.loose_ends.row(number)) is some(now) and now.time_changes.last()?.reason == reason
   }
 
+  // The proof of `State.rules` uses this as a step.
   claim if rules.nothing_is_dropped(old db) { rules.nothing_is_dropped(db) }
 
   var saved = access.loose_end_to_retime(db, user, tx.now, number)

@@ -1,6 +1,6 @@
 // The rules in NOTES.md, as tests of a change from `before` to `after`. `State.rules` names them,
-// and has each one proved. They don't call the mutations' helpers, so that a slip in one of those
-// can't be in a rule too.
+// in this order and under these headings. They don't call the mutations' helpers, so that a slip in
+// one of those can't be in a rule too. What they ask of a single loose end is in terms.stet.
 import server/private_rows { Private }
 import server/saved_state { Tx }
 import ./circle
@@ -9,14 +9,52 @@ import ./loose_end { LooseEnd, Stop }
 import ./roles { Role }
 import ./state { State }
 import ./terms {
-  awaits_decision, changes_in_shift, finishing_needs_note, is_raised_or_due, is_sent_around, may_disable, may_replace,
+  awaits_decision, changes_in_shift, finishing_needs_note, is_raised_or_due, is_sent_around,
+  may_disable, may_replace,
 }
 import ./times { Times }
 
+// ## What the rules share
+
 fn is_supervisor(tx: Tx) -> Bool { tx.role >= Role.supervisor.rank() }
+
+fn called(db: State, user_id: Str) -> Text { db.names.get(user_id)?.present else "" }
+
+fn is_handover(before: State, after: State) -> Bool { after.desk?.shift != before.desk?.shift }
+
+pub fn inside(stored: Private<LooseEnd>?) -> LooseEnd? {
+  row = try stored
+  row.read(private_rows.read_as(row.owner))
+}
+
+pub spec fn is_open(db: State, number: Int) -> Bool {
+  inside(db.loose_ends.row(number)) is some(saved) and saved.is_open()
+}
+
+// Tests each loose end that has changed. It's none before it's written, and after it's deleted.
+fn all_changes(before: State, after: State, rule: fn(LooseEnd?, LooseEnd?) -> Bool) -> Bool {
+  after.loose_ends.all_changes(before.loose_ends, (_, was, now) => rule(inside(was), inside(now)))
+}
+
+// The same, for those that are there both before and after.
+fn all_edits(before: State, after: State, rule: fn(LooseEnd, LooseEnd) -> Bool) -> Bool {
+  all_changes(before, after, (old_row, new_row) => {
+    (some(was), some(now)) = (old_row, new_row) else return true
+    rule(was, now)
+  })
+}
+
+fn was_passed(was: LooseEnd, now: LooseEnd) -> Bool { now.earlier.size != was.earlier.size }
+
+fn was_decided(was: LooseEnd, now: LooseEnd) -> Bool {
+  (now.status != was.status and now.status is :circulating | :taken_off)
+    or (not was_passed(was, now) and now.latest.ruling != was.latest.ruling)
+}
 
 // ## Names
 
+// `renamings_are_allowed` only looks at a name that replaces another. This also covers one that's
+// added or removed, so a worker can't choose a new person's name.
 pub fn names_are_own(before: State, after: State, tx: Tx) -> Bool {
   is_supervisor(tx) or after.names.all_changes(before.names, (id, _, _) => id == tx.user_id)
 }
@@ -57,11 +95,7 @@ pub fn upgraded_names_are_fixed(before: State, after: State) -> Bool {
   })
 }
 
-fn called(db: State, user_id: Str) -> Text { db.names.get(user_id)?.present else "" }
-
 // ## The desk
-
-fn is_handover(before: State, after: State) -> Bool { after.desk?.shift != before.desk?.shift }
 
 pub fn desk_moves_by_acceptance(before: State, after: State, tx: Tx) -> Bool {
   now = after.desk else return before.desk is none
@@ -148,40 +182,7 @@ pub fn log_is_true(before: State, after: State) -> Bool {
     and after.handovers.all_changes(before.handovers, (number, _, _) => number == ended)
 }
 
-// `log_is_true` finds the list by an index, as `accept` does. This goes by the rows themselves.
-pub spec fn log_misses_nothing(before: State, after: State) -> Bool {
-  was = before.desk else return true
-  if not is_handover(before, after) { return true }
-
-  entry = after.handovers.row(was.shift.number) else return false
-  every number: Int { entry.loose_ends.has(number) == is_open(before, number) }
-}
-
-// ## Loose ends
-
-pub fn inside(stored: Private<LooseEnd>?) -> LooseEnd? {
-  row = try stored
-  row.read(private_rows.read_as(row.owner))
-}
-
-pub spec fn is_open(db: State, number: Int) -> Bool {
-  inside(db.loose_ends.row(number)) is some(saved) and saved.is_open()
-}
-
-// Tests each loose end that has changed. It's none before it's written, and after it's deleted.
-fn all_changes(before: State, after: State, rule: fn(LooseEnd?, LooseEnd?) -> Bool) -> Bool {
-  after.loose_ends.all_changes(before.loose_ends, (_, was, now) => rule(inside(was), inside(now)))
-}
-
-// The same, for those that are there both before and after.
-fn all_edits(before: State, after: State, rule: fn(LooseEnd, LooseEnd) -> Bool) -> Bool {
-  all_changes(before, after, (old_row, new_row) => {
-    (some(was), some(now)) = (old_row, new_row) else return true
-    rule(was, now)
-  })
-}
-
-fn was_passed(was: LooseEnd, now: LooseEnd) -> Bool { now.earlier.size != was.earlier.size }
+// ## Writing and marking
 
 pub fn words_are_own(before: State, after: State, tx: Tx) -> Bool {
   has_desk = before.desk?.shift.worker_id == tx.user_id
@@ -230,6 +231,13 @@ pub fn finishing_is_explained(before: State, after: State, tx: Tx) -> Bool {
   })
 }
 
+// A list that an earlier release let grow longer can still be marked and handed over.
+pub fn list_is_bounded(before: State, after: State) -> Bool {
+  after.list_size() <= max(before.list_size(), max_loose_ends)
+}
+
+// ## Handing loose ends on
+
 pub fn past_is_fixed(before: State, after: State) -> Bool {
   all_changes(before, after, (old_row, new_row) => {
     was = old_row else return true
@@ -272,6 +280,24 @@ pub fn circles_are_true(before: State, after: State) -> Bool {
     now.latest.came_full_circle == is_circle and (now.status is :raised or not is_circle)
   })
 }
+
+// The revision only goes up when a change ends, so `accept` can't notice an edit in its own change.
+pub fn list_is_accepted_as_it_stood(before: State, after: State) -> Bool {
+  not is_handover(before, after) or all_changes(before, after, (old_row, new_row) => {
+    (some(was), some(now)) = (old_row, new_row) else return false
+    now.details == was.details
+      and now.latest.times == was.latest.times
+      and not was_decided(was, now)
+  })
+}
+
+pub fn nothing_is_left_behind(before: State, after: State) -> Bool {
+  was = before.desk else return true
+  not is_handover(before, after)
+    or after.loose_ends.count_by(it => it.held_by, was.shift.number) == 0
+}
+
+// ## Statuses and decisions
 
 pub fn statuses_are_earned(before: State, after: State, tx: Tx) -> Bool {
   all_edits(before, after, (was, now) => {
@@ -316,54 +342,12 @@ pub fn rulings_are_carried_out(before: State, after: State, tx: Tx) -> Bool {
   })
 }
 
-fn was_decided(was: LooseEnd, now: LooseEnd) -> Bool {
-  (now.status != was.status and now.status is :circulating | :taken_off)
-    or (not was_passed(was, now) and now.latest.ruling != was.latest.ruling)
-}
-
 pub fn finished_goes_no_further(before: State, after: State) -> Bool {
   all_edits(before, after, (was, now) => {
     is_finished = was.latest.mark == :finished or now.latest.mark == :finished
     goes_around = was_decided(was, now) and now.status is :circulating
     not is_finished or not (was_passed(was, now) or goes_around)
   })
-}
-
-// The revision only goes up when a change ends, so `accept` can't notice an edit in its own change.
-pub fn list_is_accepted_as_it_stood(before: State, after: State) -> Bool {
-  not is_handover(before, after) or all_changes(before, after, (old_row, new_row) => {
-    (some(was), some(now)) = (old_row, new_row) else return false
-    now.details == was.details
-      and now.latest.times == was.latest.times
-      and not was_decided(was, now)
-  })
-}
-
-// A list that an earlier release let grow longer can still be marked and handed over.
-pub fn list_is_bounded(before: State, after: State) -> Bool {
-  after.list_size() <= max(before.list_size(), max_loose_ends)
-}
-
-pub fn nothing_is_left_behind(before: State, after: State) -> Bool {
-  was = before.desk else return true
-  not is_handover(before, after)
-    or after.loose_ends.count_by(it => it.held_by, was.shift.number) == 0
-}
-
-// Every open loose end is with the shift that has the desk.
-pub spec fn nothing_is_dropped(db: State) -> Bool {
-  every number: Int {
-    if inside(db.loose_ends.row(number)) is some(saved) and saved.is_open() {
-      db.desk?.shift == saved.latest.shift
-    }
-  }
-}
-
-// No journey skips a shift or has one twice, which the count of hands rests on.
-pub spec fn journeys_are_unbroken(db: State) -> Bool {
-  every number: Int {
-    if inside(db.loose_ends.row(number)) is some(saved) { saved.is_unbroken() }
-  }
 }
 
 // ## Times
@@ -413,4 +397,35 @@ pub fn time_changes_stand_alone(before: State, after: State) -> Bool {
     now.latest.times == was.latest.times
       or (now.status == was.status and now.latest == Stop { ..was.latest, times: now.latest.times })
   })
+}
+
+// ## Every row
+
+// Every open loose end is with the shift that has the desk.
+//
+// `State.rules` has this proved of every change. The four mutations that edit a loose end in place
+// also claim it, which promises nothing more. It's a step in that proof, which the prover didn't
+// find by itself.
+pub spec fn nothing_is_dropped(db: State) -> Bool {
+  every number: Int {
+    if inside(db.loose_ends.row(number)) is some(saved) and saved.is_open() {
+      db.desk?.shift == saved.latest.shift
+    }
+  }
+}
+
+// No journey skips a shift or has one twice, which the count of hands rests on.
+pub spec fn journeys_are_unbroken(db: State) -> Bool {
+  every number: Int {
+    if inside(db.loose_ends.row(number)) is some(saved) { saved.is_unbroken() }
+  }
+}
+
+// `log_is_true` finds the list by an index, as `accept` does. This goes by the rows themselves.
+pub spec fn log_misses_nothing(before: State, after: State) -> Bool {
+  was = before.desk else return true
+  if not is_handover(before, after) { return true }
+
+  entry = after.handovers.row(was.shift.number) else return false
+  every number: Int { entry.loose_ends.has(number) == is_open(before, number) }
 }

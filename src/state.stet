@@ -139,10 +139,13 @@ pub State is saved_state.Stored {
   }
 
   // This runs after every change, and nothing is saved if a rule is broken. Each `proved require`
-  // has `stet prove` show that no mutation can break that rule.
+  // has `stet prove` show that no mutation can break that rule. rules.stet defines the rules and
+  // state.tests breaks them, both in this order.
   fn rules(before: State, after: State, edit tx: saved_state.Tx) {
     // A new field won't compile until it's listed here, as a reminder to give it a rule.
     State { names: _, loose_ends: _, last_number: _, desk: _, handovers: _, revision: _ } = after
+
+    // ## Names
 
     own_names = tx.keeps_rule(
       "only a supervisor can set someone else's name",
@@ -170,6 +173,8 @@ pub State is saved_state.Stored {
       rules.upgraded_names_are_fixed(before, after),
     )
     proved require upgraded_names
+
+    // ## The desk
 
     by_acceptance = tx.keeps_rule(
       "the desk only changes hands when someone else accepts an offer",
@@ -213,6 +218,8 @@ pub State is saved_state.Stored {
     )
     proved require counted
 
+    // ## The log
+
     fixed_log = tx.keeps_rule("the log is never rewritten", rules.log_is_fixed(before, after))
     proved require fixed_log
 
@@ -221,6 +228,8 @@ pub State is saved_state.Stored {
       rules.log_is_true(before, after),
     )
     proved require true_log
+
+    // ## Writing and marking
 
     own_words = tx.keeps_rule(
       "only the worker on the desk writes and marks loose ends",
@@ -246,6 +255,10 @@ pub State is saved_state.Stored {
     )
     proved require explained_finish
 
+    tx.guard_rule("the list doesn't grow past its limit", rules.list_is_bounded(before, after))
+
+    // ## Handing loose ends on
+
     fixed_past = tx.keeps_rule(
       "what has been handed on is never rewritten",
       rules.past_is_fixed(before, after),
@@ -263,6 +276,19 @@ pub State is saved_state.Stored {
       rules.circles_are_true(before, after),
     )
     proved require true_circles
+
+    as_it_stood = tx.keeps_rule(
+      "the list is accepted as it stood",
+      rules.list_is_accepted_as_it_stood(before, after),
+    )
+    proved require as_it_stood
+
+    tx.guard_rule(
+      "a handover leaves nothing with the outgoing shift",
+      rules.nothing_is_left_behind(before, after),
+    )
+
+    // ## Statuses and decisions
 
     earned = tx.keeps_rule(
       "a loose end isn't raised, lowered or closed without cause",
@@ -288,11 +314,7 @@ pub State is saved_state.Stored {
     )
     proved require no_further
 
-    as_it_stood = tx.keeps_rule(
-      "the list is accepted as it stood",
-      rules.list_is_accepted_as_it_stood(before, after),
-    )
-    proved require as_it_stood
+    // ## Times
 
     sensible_times = tx.keeps_rule(
       "a new time is a minute in the next 366 days, and Not before is earlier than Due by",
@@ -318,14 +340,10 @@ pub State is saved_state.Stored {
     )
     proved require alone
 
-    tx.guard_rule("the list doesn't grow past its limit", rules.list_is_bounded(before, after))
+    // ## Every row
 
-    tx.guard_rule(
-      "a handover leaves nothing with the outgoing shift",
-      rules.nothing_is_left_behind(before, after),
-    )
-
-    // That guard is all that a change can afford to test. What's proved is about every row.
+    // A change can't afford to test these, so they're only proved. The first also has a cheap
+    // guard above, `nothing_is_left_behind`.
     if not tx.skips_proof {
       proved require if rules.nothing_is_dropped(before) { rules.nothing_is_dropped(after) }
       proved require if before.is_valid() { rules.journeys_are_unbroken(after) }

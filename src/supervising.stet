@@ -35,6 +35,7 @@ export mutation decide(
     }
   }
 
+  // The proof of `State.rules` uses this as a step.
   claim if rules.nothing_is_dropped(old db) { rules.nothing_is_dropped(db) }
 
   number = seen.value.number

@@ -1,4 +1,4 @@
-// What the rules and the claims mean by "drifting", "late" and the like. Each is a test of one loose
+// What the rules and the claims mean by "drifting", "late" and the like. Each is about one loose
 // end, one time or one person. They judge the code that works out the same things, such as
 // `LooseEnd.is_drifting`, so don't merge the two.
 import server/members { Member }

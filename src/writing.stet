@@ -59,6 +59,7 @@ export mutation reword(
     }
   }
 
+  // The proof of `State.rules` uses this as a step.
   claim if rules.nothing_is_dropped(old db) { rules.nothing_is_dropped(db) }
 
   var saved = access.loose_end_to_reword(db, user, number)
