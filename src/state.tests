@@ -1,10 +1,18 @@
 // These tests break each rule in `State.rules` on purpose. The mutations never do, so nothing else
-// would notice if a rule were weakened or removed.
+// would notice if a rule were weakened or removed. The helpers come first, and then the tests, in
+// the rules' own order.
 import ./account { name_of }
 import ./desk { Shift, ShiftNames, Stage }
 import ./loose_end { Details, Mark, Note, Outcome, Ruling, Status, Stop }
 import ./recorded_names
 import ./times { TimeChange, Times }
+
+// ## Samples
+
+// Every change in these tests is made at hour 0.
+fn hour(count: Int) -> Moment { Moment.epoch() + count * 1h }
+
+fn due_at(count: Int) -> Times { Times { due_by: hour(count) } }
 
 fn shift(number: Int, worker_id: Str) -> Shift {
   Shift { number, worker_id, started: Moment.epoch() }
@@ -42,6 +50,98 @@ fn sample(stage: Stage = :working, mark: Mark? = :untouched) -> State {
   db
 }
 
+fn raised_sample(mark: Mark = :untouched) -> State {
+  var db = sample(stage: :offered, mark: mark)
+  change(edit db, it => { it.status = :raised })
+  db
+}
+
+// The sample's loose end, after three shifts that did nothing. Only the marks and rulings matter.
+fn drifting_sample() -> State {
+  var db = sample()
+  change(edit db, it => {
+    it.earlier = [stop(-1, "ann", :untouched), stop(0, "bo", none), stop(1, "cy", :untouched)]
+  })
+
+  db
+}
+
+// ## Edits, which skip the checks that a mutation would make
+
+fn set_stage(edit db: State, stage: Stage) { db.desk = sample(stage: stage).desk }
+
+// Starts shift 3 and logs that, but leaves the loose end where it was.
+fn move_desk(edit db: State, worker_id: Str) {
+  from = db.desk else panic("the sample has one")
+  names = recorded_names.present(db, from, shift(3, worker_id))
+  db.handovers.insert(2, Handover { from, loose_ends: [1], to: shift(3, worker_id), names })
+  db.desk = Desk { shift: shift(3, worker_id) }
+}
+
+fn give_desk(edit db: State, worker_id: Str) {
+  move_desk(edit db, worker_id)
+  change(edit db, it => { it = it.handed_to(shift(3, worker_id)) })
+}
+
+fn change(edit db: State, make_edit: fn(edit LooseEnd)) {
+  var saved = rules.inside(db.loose_ends.get(1)) else panic("the sample has it")
+  make_edit(edit saved)
+  db.put_loose_end(1, saved)
+}
+
+fn write_with(edit db: State, times: Times) {
+  var written = written_by("bo")
+  written.latest.times = times
+  _ = db.add_loose_end(written)
+}
+
+fn work_on(edit db: State, note: Note) {
+  change(edit db, it => { it.latest = Stop { ..it.latest, mark: :worked_on, note } })
+}
+
+fn finish(edit db: State, note: Note) {
+  change(edit db, it => { it.latest = Stop { ..it.latest, mark: :finished, note } })
+}
+
+fn decide(edit db: State, supervisor_id: Str, outcome: Outcome, status: Status) {
+  supervisor_name = name_of(db, supervisor_id)
+  change(edit db, it => {
+    it.latest.ruling = Ruling {
+      supervisor_id,
+      supervisor_name,
+      made: Moment.epoch(),
+      outcome,
+      note: "Mine",
+    }
+
+    it.status = status
+  })
+}
+
+fn take_off(edit db: State, supervisor_id: Str) {
+  decide(edit db, supervisor_id, :taken_off, :taken_off)
+}
+
+fn retime(edit db: State, changer_id: Str, to: Times) {
+  changer_name = name_of(db, changer_id)
+  change(edit db, it => {
+    from = it.latest.times
+    it.time_changes.push(TimeChange {
+      shift_number: 2,
+      changer_id,
+      changer_name,
+      made: hour(0),
+      from,
+      to,
+      reason: "They rang",
+    })
+
+    it.latest.times = to
+  })
+}
+
+// ## Running the rules
+
 // Returns the name of the first rule that this edit breaks. Sue is the only supervisor.
 fn broken_rule(before: State, user_id: Str, make_edit: fn(edit State)) -> Text? {
   role: Role = if user_id == "sue" { :supervisor } else { :worker }
@@ -49,12 +149,6 @@ fn broken_rule(before: State, user_id: Str, make_edit: fn(edit State)) -> Text? 
   make_edit(edit after)
   saved_state.run_rules(before, after, edit tx)
   tx.broken_rule.map(error => "{error.text()}")
-}
-
-test "only a supervisor can set someone else's name" {
-  expect broken_rule(sample(), each("ann", "sue"), db => db.set_name("ann", "Ann")) is none
-  expect broken_rule(sample(), "bo", db => db.set_name("ann", "Ann"))
-    == "only a supervisor can set someone else's name"
 }
 
 // Returns the name of the first rule that's broken if this caller edits someone else's name.
@@ -68,6 +162,14 @@ fn broken_by_renaming(caller: Role, target: Role, make_edit: fn(edit State, Str)
   make_edit(edit after, id)
   saved_state.run_rules(before, after, edit tx)
   tx.broken_rule.map(error => "{error.text()}")
+}
+
+// ## Names
+
+test "only a supervisor can set someone else's name" {
+  expect broken_rule(sample(), each("ann", "sue"), db => db.set_name("ann", "Ann")) is none
+  expect broken_rule(sample(), "bo", db => db.set_name("ann", "Ann"))
+    == "only a supervisor can set someone else's name"
 }
 
 test "a name is only changed by that person, or by someone who may disable them" {
@@ -105,24 +207,7 @@ test "the name that someone had at the upgrade is never changed" {
     == "the name that someone had at the upgrade is never changed"
 }
 
-fn change(edit db: State, make_edit: fn(edit LooseEnd)) {
-  var saved = rules.inside(db.loose_ends.get(1)) else panic("the sample has it")
-  make_edit(edit saved)
-  db.put_loose_end(1, saved)
-}
-
-// Starts shift 3 and logs that, but leaves the loose end where it was.
-fn move_desk(edit db: State, worker_id: Str) {
-  from = db.desk else panic("the sample has one")
-  names = recorded_names.present(db, from, shift(3, worker_id))
-  db.handovers.insert(2, Handover { from, loose_ends: [1], to: shift(3, worker_id), names })
-  db.desk = Desk { shift: shift(3, worker_id) }
-}
-
-fn give_desk(edit db: State, worker_id: Str) {
-  move_desk(edit db, worker_id)
-  change(edit db, it => { it = it.handed_to(shift(3, worker_id)) })
-}
+// ## The desk
 
 test "the desk only changes hands when someone else accepts an offer" {
   rule = "the desk only changes hands when someone else accepts an offer"
@@ -134,7 +219,30 @@ test "the desk only changes hands when someone else accepts an offer" {
   expect broken_rule(sample(stage: :offered), "bo", db => { db.desk = none }) == rule
 }
 
-fn set_stage(edit db: State, stage: Stage) { db.desk = sample(stage: stage).desk }
+test "whoever opens the desk starts shift 1" {
+  expect broken_rule(State {}, "cy", db => { db.desk = Desk { shift: shift(1, "cy") } }) is none
+  expect broken_rule(State {}, "cy", db => {
+    db.desk = Desk { shift: each(shift(2, "cy"), shift(1, "bo")) }
+  }) == "the desk only changes hands when someone else accepts an offer"
+}
+
+test "neither a visitor nor a job can take the desk" {
+  rule = "only someone who is signed in takes the desk"
+  expect broken_rule(State {}, "", db => { db.desk = Desk { shift: shift(1, "") } }) == rule
+  expect broken_rule(sample(stage: :offered), "", db => give_desk(edit db, "")) == rule
+}
+
+test "a shift starts when it's taken, with no offer and no message" {
+  rule = "a shift starts when it's taken, with no offer and no message"
+  (before, taken) = each((State {}, shift(1, "cy")), (sample(stage: :offered), shift(3, "cy")))
+  desk = each(
+    Desk { shift: taken, stage: :offered },
+    Desk { shift: taken, message: "Left over" },
+    Desk { shift: Shift { ..taken, started: Moment.epoch() + 1h } },
+  )
+
+  expect broken_rule(before, "cy", db => { db.desk = desk }) == rule
+}
 
 test "only the worker on the desk or a supervisor offers the list" {
   rule = "only the worker on the desk or a supervisor offers the list"
@@ -151,35 +259,10 @@ test "nobody steps in for a worker who has marked the list and offered it" {
   expect broken_rule(on_hold, "sue", db => set_stage(edit db, :stepped_in("sue"))) is none
 }
 
-test "neither a visitor nor a job can take the desk" {
-  rule = "only someone who is signed in takes the desk"
-  expect broken_rule(State {}, "", db => { db.desk = Desk { shift: shift(1, "") } }) == rule
-  expect broken_rule(sample(stage: :offered), "", db => give_desk(edit db, "")) == rule
-}
-
 test "a supervisor who steps in can't put words in the worker's mouth" {
   expect broken_rule(sample(), "sue", db => {
     db.desk = Desk { shift: shift(2, "bo"), stage: :stepped_in("sue"), message: "All my fault" }
   }) == "only the worker on the desk writes its message"
-}
-
-test "a shift starts when it's taken, with no offer and no message" {
-  rule = "a shift starts when it's taken, with no offer and no message"
-  (before, taken) = each((State {}, shift(1, "cy")), (sample(stage: :offered), shift(3, "cy")))
-  desk = each(
-    Desk { shift: taken, stage: :offered },
-    Desk { shift: taken, message: "Left over" },
-    Desk { shift: Shift { ..taken, started: Moment.epoch() + 1h } },
-  )
-
-  expect broken_rule(before, "cy", db => { db.desk = desk }) == rule
-}
-
-test "whoever opens the desk starts shift 1" {
-  expect broken_rule(State {}, "cy", db => { db.desk = Desk { shift: shift(1, "cy") } }) is none
-  expect broken_rule(State {}, "cy", db => {
-    db.desk = Desk { shift: each(shift(2, "cy"), shift(1, "bo")) }
-  }) == "the desk only changes hands when someone else accepts an offer"
 }
 
 // `add_to_change` keeps this rule for any edit, so this asks the rule itself.
@@ -194,6 +277,8 @@ test "a list that has changed has a new revision" {
   expect broken_rule(sample(), "bo", db => { db.revision.count -= 1 })
     == "a list that has changed has a new revision"
 }
+
+// ## The log
 
 test "the log is never rewritten" {
   expect broken_rule(sample(), "sue", db => db.handovers.remove(1)) == "the log is never rewritten"
@@ -243,6 +328,8 @@ test "the log has the names that people had when the list was accepted" {
   expect broken == if logged == names { none } else { some(true_log_rule) }
 }
 
+// ## Writing and marking
+
 test "only the worker on the desk writes and marks loose ends" {
   rule = "only the worker on the desk writes and marks loose ends"
   expect broken_rule(sample(), "bo", db => { _ = db.add_loose_end(written_by("bo")) }) is none
@@ -267,10 +354,6 @@ test "a loose end's number is never used again" {
   expect broken == "a loose end's number is never used again"
 }
 
-fn work_on(edit db: State, note: Note) {
-  change(edit db, it => { it.latest = Stop { ..it.latest, mark: :worked_on, note } })
-}
-
 test "whoever worked on a loose end says what they did, and can't then erase that" {
   expect broken_rule(sample(), "bo", db => work_on(edit db, "Rang them")) is none
   var worked = sample()
@@ -278,6 +361,42 @@ test "whoever worked on a loose end says what they did, and can't then erase tha
   expect broken_rule(each(sample(), worked), "bo", db => work_on(edit db, each("", " \n")))
     == "whoever worked on a loose end says what they did"
 }
+
+test "what's raised, is due or has instructions isn't marked finished without a note" {
+  rule = "what's raised, is due or has instructions isn't marked finished without a note"
+  expect broken_rule(sample(), "bo", db => finish(edit db, "")) is none
+
+  var before = sample()
+  sent = Ruling { supervisor_id: "sue", made: Moment.epoch(), outcome: :sent_around, note: "Ring" }
+  change(edit before, it => match each(0..4) {
+    0 => it.status = :raised
+    1 => it.latest.ruling = sent
+    2 => it.latest.times.due_by = hour(0)
+    else => it.earlier[0].ruling = sent
+  })
+
+  expect broken_rule(before, "bo", db => finish(edit db, "Reset it")) is none
+  if each(false, true) { finish(edit before, "Reset it") }
+  expect broken_rule(before, "bo", db => finish(edit db, each("", " \n"))) == rule
+}
+
+test "a raised loose end that an earlier release let be finished with no note still leaves" {
+  before = raised_sample(mark: :finished)
+  expect broken_rule(before, "cy", db => give_desk(edit db, "cy")) is none
+}
+
+test "the list doesn't grow past 1,000 loose ends, though a longer one can be marked" {
+  size = each(999, 1_000, 1_001)
+  var before = sample()
+  for _ in 1..size { _ = before.add_loose_end(written_by("bo")) }
+
+  broken = broken_rule(before, "bo", db => { _ = db.add_loose_end(written_by("bo")) })
+  expect broken == if size < 1_000 { none } else { some("the list doesn't grow past its limit") }
+  expect broken_rule(before, "bo", db => change(edit db, it => { it.latest.mark = :finished }))
+    is none
+}
+
+// ## Handing loose ends on
 
 test "what has been handed on is never rewritten" {
   broken = broken_rule(sample(), "bo", db => match each(0..4) {
@@ -310,18 +429,6 @@ test "nothing is handed on unmarked, unless a supervisor has stepped in" {
     == "nothing is handed on unmarked, unless a supervisor has stepped in"
 }
 
-test "a loose end isn't raised, lowered or closed without cause" {
-  before = sample(mark: each(Mark.untouched, Mark.finished))
-  expect broken_rule(before, each("bo", "sue"), db => change(edit db, it => {
-    it.status = each(Status.finished, Status.raised)
-  })) == "a loose end isn't raised, lowered or closed without cause"
-}
-
-test "a handover leaves nothing with the outgoing shift" {
-  expect broken_rule(sample(stage: :offered), "cy", db => move_desk(edit db, "cy"))
-    == "a handover leaves nothing with the outgoing shift"
-}
-
 test "a loose end comes full circle just when it's back untouched, and wasn't just sent around" {
   var before = sample(stage: :offered, mark: each(Mark.untouched, Mark.worked_on))
   if each(false, true) { decide(edit before, "sue", :sent_around, :circulating) }
@@ -341,29 +448,26 @@ test "a loose end comes full circle just when it's back untouched, and wasn't ju
     == "a loose end comes full circle just when it's back untouched, and wasn't just sent around"
 }
 
-fn decide(edit db: State, supervisor_id: Str, outcome: Outcome, status: Status) {
-  supervisor_name = name_of(db, supervisor_id)
-  change(edit db, it => {
-    it.latest.ruling = Ruling {
-      supervisor_id,
-      supervisor_name,
-      made: Moment.epoch(),
-      outcome,
-      note: "Mine",
-    }
-
-    it.status = status
-  })
+test "the list is accepted as it stood" {
+  expect broken_rule(raised_sample(), "sue", db => give_desk(edit db, "sue")) is none
+  expect broken_rule(raised_sample(), "sue", db => {
+    take_off(edit db, "sue")
+    move_desk(edit db, "sue")
+  }) == "the list is accepted as it stood"
 }
 
-fn take_off(edit db: State, supervisor_id: Str) {
-  decide(edit db, supervisor_id, :taken_off, :taken_off)
+test "a handover leaves nothing with the outgoing shift" {
+  expect broken_rule(sample(stage: :offered), "cy", db => move_desk(edit db, "cy"))
+    == "a handover leaves nothing with the outgoing shift"
 }
 
-fn raised_sample(mark: Mark = :untouched) -> State {
-  var db = sample(stage: :offered, mark: mark)
-  change(edit db, it => { it.status = :raised })
-  db
+// ## Statuses and decisions
+
+test "a loose end isn't raised, lowered or closed without cause" {
+  before = sample(mark: each(Mark.untouched, Mark.finished))
+  expect broken_rule(before, each("bo", "sue"), db => change(edit db, it => {
+    it.status = each(Status.finished, Status.raised)
+  })) == "a loose end isn't raised, lowered or closed without cause"
 }
 
 const own_rulings_rule = "only a supervisor decides, and only on what's raised, drifting or late"
@@ -378,16 +482,6 @@ test "only a supervisor decides, and only on what's raised, drifting or late" {
   expect broken_rule(sample(), "sue", db => take_off(edit db, "sue")) == no_cause
   expect broken_rule(raised, "sue", db => change(edit db, it => { it.status = :circulating }))
     == no_cause
-}
-
-// The sample's loose end, after three shifts that did nothing. Only the marks and rulings matter.
-fn drifting_sample() -> State {
-  var db = sample()
-  change(edit db, it => {
-    it.earlier = [stop(-1, "ann", :untouched), stop(0, "bo", none), stop(1, "cy", :untouched)]
-  })
-
-  db
 }
 
 test "a supervisor decides on what's drifting, unless one of its four shifts says that it isn't" {
@@ -416,6 +510,24 @@ test "a supervisor decides on what's drifting, unless one of its four shifts say
   })
 
   expect broken_rule(before, "sue", db => decide(edit db, "sue", outcome, status)) == rule
+}
+
+test "a supervisor decides on what's late, once it's handed on, unless it was just sent around" {
+  var before = sample()
+  change(edit before, it => { it.latest.times.due_by = hour(0) })
+  expect broken_rule(before, "sue", db => decide(edit db, "sue", :sent_around, :circulating))
+    is none
+
+  sent = Ruling { supervisor_id: "sam", made: hour(0), outcome: :sent_around, note: "Ring" }
+  change(edit before, it => match each(0..4) {
+    0 => it.latest.times.due_by = hour(0) + 1m
+    1 => it.latest.mark = :finished
+    2 => it.earlier.clear()
+    else => it.latest.ruling = sent
+  })
+
+  expect broken_rule(before, "sue", db => decide(edit db, "sue", :sent_around, :circulating))
+    == own_rulings_rule
 }
 
 test "a decision is carried out as it's made" {
@@ -458,62 +570,7 @@ test "what's marked finished is neither handed on nor sent around" {
   }) == rule
 }
 
-fn finish(edit db: State, note: Note) {
-  change(edit db, it => { it.latest = Stop { ..it.latest, mark: :finished, note } })
-}
-
-test "what's raised, is due or has instructions isn't marked finished without a note" {
-  rule = "what's raised, is due or has instructions isn't marked finished without a note"
-  expect broken_rule(sample(), "bo", db => finish(edit db, "")) is none
-
-  var before = sample()
-  sent = Ruling { supervisor_id: "sue", made: Moment.epoch(), outcome: :sent_around, note: "Ring" }
-  change(edit before, it => match each(0..4) {
-    0 => it.status = :raised
-    1 => it.latest.ruling = sent
-    2 => it.latest.times.due_by = hour(0)
-    else => it.earlier[0].ruling = sent
-  })
-
-  expect broken_rule(before, "bo", db => finish(edit db, "Reset it")) is none
-  if each(false, true) { finish(edit before, "Reset it") }
-  expect broken_rule(before, "bo", db => finish(edit db, each("", " \n"))) == rule
-}
-
-test "a raised loose end that an earlier release let be finished with no note still leaves" {
-  before = raised_sample(mark: :finished)
-  expect broken_rule(before, "cy", db => give_desk(edit db, "cy")) is none
-}
-
-test "the list is accepted as it stood" {
-  expect broken_rule(raised_sample(), "sue", db => give_desk(edit db, "sue")) is none
-  expect broken_rule(raised_sample(), "sue", db => {
-    take_off(edit db, "sue")
-    move_desk(edit db, "sue")
-  }) == "the list is accepted as it stood"
-}
-
-test "the list doesn't grow past 1,000 loose ends, though a longer one can be marked" {
-  size = each(999, 1_000, 1_001)
-  var before = sample()
-  for _ in 1..size { _ = before.add_loose_end(written_by("bo")) }
-
-  broken = broken_rule(before, "bo", db => { _ = db.add_loose_end(written_by("bo")) })
-  expect broken == if size < 1_000 { none } else { some("the list doesn't grow past its limit") }
-  expect broken_rule(before, "bo", db => change(edit db, it => { it.latest.mark = :finished }))
-    is none
-}
-
 // ## Times
-
-// Every change in these tests is made at hour 0.
-fn hour(count: Int) -> Moment { Moment.epoch() + count * 1h }
-
-fn write_with(edit db: State, times: Times) {
-  var written = written_by("bo")
-  written.latest.times = times
-  _ = db.add_loose_end(written)
-}
 
 test "a new time is a minute in the next 366 days, and Not before is earlier than Due by" {
   widest = Times { not_before: hour(0) + 1m, due_by: hour(366 * 24) }
@@ -529,44 +586,6 @@ test "a new time is a minute in the next 366 days, and Not before is earlier tha
   expect broken_rule(sample(), "bo", db => write_with(edit db, times))
     == "a new time is a minute in the next 366 days, and Not before is earlier than Due by"
 }
-
-test "a supervisor decides on what's late, once it's handed on, unless it was just sent around" {
-  var before = sample()
-  change(edit before, it => { it.latest.times.due_by = hour(0) })
-  expect broken_rule(before, "sue", db => decide(edit db, "sue", :sent_around, :circulating))
-    is none
-
-  sent = Ruling { supervisor_id: "sam", made: hour(0), outcome: :sent_around, note: "Ring" }
-  change(edit before, it => match each(0..4) {
-    0 => it.latest.times.due_by = hour(0) + 1m
-    1 => it.latest.mark = :finished
-    2 => it.earlier.clear()
-    else => it.latest.ruling = sent
-  })
-
-  expect broken_rule(before, "sue", db => decide(edit db, "sue", :sent_around, :circulating))
-    == own_rulings_rule
-}
-
-fn retime(edit db: State, changer_id: Str, to: Times) {
-  changer_name = name_of(db, changer_id)
-  change(edit db, it => {
-    from = it.latest.times
-    it.time_changes.push(TimeChange {
-      shift_number: 2,
-      changer_id,
-      changer_name,
-      made: hour(0),
-      from,
-      to,
-      reason: "They rang",
-    })
-
-    it.latest.times = to
-  })
-}
-
-fn due_at(count: Int) -> Times { Times { due_by: hour(count) } }
 
 const recorded_rule =
   "each change to the times of what has been handed on has a true and lasting record"
