@@ -71,9 +71,7 @@ pub view CardRow(card: Card, children: view()) {
       <TimesLine times={card.times}/>
       if not card.details.background.is_blank() { <p class="written">{card.details.background}</p> }
       <LastWord card={card}/>
-      if card.last_time_change is some(change) {
-        <TimeChangeNote change={change} changer={change.changer}/>
-      }
+      if card.last_time_change is some(change) { <TimeChangeNote change={change}/> }
       <Instructions card={card}/>
       if card.would_come_full_circle {
         <p class="returning danger">

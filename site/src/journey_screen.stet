@@ -86,7 +86,7 @@ view Entry(entry: JourneyEntry, is_held: Bool, changes: [ShownTimeChange]) {
       }
       if not note.is_blank() { <p class="written">{note}</p> }
       for i, change in changes key i {
-        <TimeChangeNote change={change} changer={then_and_now(change.changer, change.changer_now)}/>
+        <TimeChangeNote change={change} adds_present_name={true}/>
       }
       if ruling is some(decided) { <Decision ruling={decided}/> }
     </div>

@@ -35,12 +35,12 @@ fn card_changes(earlier: [Card], now: Card) -> List<Change> {
   was = earlier.first_where(it => it.number == now.number) else return [:of_card(now, :added)]
   var changes = List<Change>()
   if now.details != was.details { changes.push(:of_card(now, :edited)) }
-  if now.times != was.times or nameless_time_change(now) != nameless_time_change(was) {
+  if now.times != was.times or time_change_as_recorded(now) != time_change_as_recorded(was) {
     changes.push(:of_card(now, :retimed))
   }
 
   if now.marking != was.marking { changes.push(:of_card(now, :marked)) }
-  if nameless_instructions(now) != nameless_instructions(was) {
+  if instructions_as_recorded(now) != instructions_as_recorded(was) {
     changes.push(:of_card(now, :instructed))
   }
 
@@ -51,11 +51,12 @@ fn nameless_stage(board: Board) -> ShownStage {
   if board.stage is :stepped_in(id, _) { :stepped_in(id, "") } else { board.stage }
 }
 
-fn nameless_time_change(card: Card) -> ShownTimeChange? {
+// These two keep the name that was recorded, and leave out the present one.
+fn time_change_as_recorded(card: Card) -> ShownTimeChange? {
   card.last_time_change.map(change => ShownTimeChange { ..change, changer_now: "" })
 }
 
-fn nameless_instructions(card: Card) -> ShownRuling? {
+fn instructions_as_recorded(card: Card) -> ShownRuling? {
   card.instructions.map(ruling => ShownRuling { ..ruling, supervisor_now: "" })
 }
 

@@ -5,7 +5,7 @@ import ./card_list { Message }
 import ./layout { Shell }
 import ./marks { MarkBadge }
 import ./time_parts { TimesLine }
-import ./words { then_and_now }
+import ./words
 
 view ShiftLogScreen(edit page: Int = 1, edit page_size: Int = 25) at "/shifts" in Shell {
   live query = Query { page: @page, page_size: @page_size }
@@ -60,24 +60,21 @@ fn columns() -> List<data_table.Column> {
 view PastShiftScreen(number: Int) at "/shifts/{number}" in Shell {
   live past = await Server.shift_log.one(number)
   live shift = @past.summary
-  live now = @past.names_now
-  live accepter = then_and_now(@shift.accepted_by, @now.accepted_by)
+  live people = words.people_of(@past)
   live heading = "{@shift.worker}'s {words.shift_name(@shift.started)}"
 
   <title>"{@heading}"</title>
   <header>
     <hgroup>
       <h1>{@heading}</h1>
-      if @now.worker != @shift.worker { <p>{then_and_now(@shift.worker, @now.worker)}</p> }
+      if @people.worker != @shift.worker { <p>{@people.worker}</p> }
       <p>
-        "From {words.when(@shift.started)} until {@accepter} accepted the list on {words.when(@shift.ended)}."
+        "From {words.when(@shift.started)} until {@people.accepted_by} accepted the list on {words.when(@shift.ended)}."
       </p>
     </hgroup>
   </header>
-  if @shift.stepped_in is some(supervisor) and @now.stepped_in is some(present) {
-    <p class="alert warning">
-      "{then_and_now(supervisor, present)} stepped in, and offered the list as it stood."
-    </p>
+  if @people.stepped_in is some(supervisor) {
+    <p class="alert warning">"{supervisor} stepped in, and offered the list as it stood."</p>
   }
   <Message from={@shift.worker} text={@past.message}/>
   if @past.lines.is_empty() { <p class="empty">"The desk was clear."</p> }

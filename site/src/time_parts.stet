@@ -13,10 +13,15 @@ pub view TimesLine(times: Times) {
   <p class="times">{words.times(times)}</p>
 }
 
-// `changer` is what the screen calls whoever made it.
-pub view TimeChangeNote(change: ShownTimeChange, changer: Str) {
+pub view TimeChangeNote(change: ShownTimeChange, adds_present_name: Bool = false) {
+  live changer = if adds_present_name {
+    words.then_and_now(change.changer, change.changer_now)
+  } else {
+    change.changer
+  }
+
   <p class="time-change written">
-    <b>"{changer} changed the times: "</b>"{change.reason} "
+    <b>"{@changer} changed the times: "</b>"{change.reason} "
     <small>"{words.when(change.made)}. {words.time_change(change)}"</small>
   </p>
 }

@@ -2,7 +2,9 @@
 import locale
 import time
 import ../../src/cards { ShownStop, ShownTimeChange }
+import ../../src/desk { ShiftNames }
 import ../../src/loose_end { Mark, Status, Topic }
+import ../../src/shift_log { PastShift }
 import ../../src/times { Times }
 
 pub table topic_name(topic: Topic) -> Str {
@@ -74,6 +76,18 @@ fn time_or_none(moment: Moment?) -> Text { moment.map(full_time) else "none" }
 // Someone in the record, as in "Bo (now Cy)".
 pub fn then_and_now(recorded: Str, present: Str) -> Text {
   if recorded == present { Text(recorded) } else { "{recorded} (now {present})" }
+}
+
+// Everyone in a past shift, each named in that way.
+pub fn people_of(past: PastShift) -> ShiftNames {
+  (recorded, present) = (past.summary, past.names_now)
+  ShiftNames {
+    worker: then_and_now(recorded.worker, present.worker),
+    accepted_by: then_and_now(recorded.accepted_by, present.accepted_by),
+    stepped_in: recorded.stepped_in.map(name => {
+      then_and_now(name, present.stepped_in else panic("the server sends both names or neither"))
+    }),
+  }
 }
 
 // What fits under a bead.
