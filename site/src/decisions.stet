@@ -5,7 +5,7 @@ import widgets/toasts
 import ../../src/cards { Card }
 import ../../src/loose_end { Outcome, Reason }
 import ../../src/supervising
-import ./layout { FormDialog }
+import ./layout { FormDialog, FormFooter }
 
 table button_label(outcome: Outcome) -> Str {
   :sent_around => "Send around again"
@@ -55,10 +55,7 @@ pub view DecisionButtons(card: Card) {
             {question(outcome)} <textarea name="note" rows="3" required autofocus></textarea>
           </label>
         </div>
-        <footer>
-          <button type="button" on.click={@choosing = none}>"Cancel"</button>
-          <button class="primary">{button_label(outcome)}</button>
-        </footer>
+        <FormFooter submit_label={button_label(outcome)} on.cancel={@choosing = none}/>
       </form>
     </FormDialog>
   }

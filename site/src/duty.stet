@@ -3,7 +3,7 @@ import editing { Draft }
 import widgets/dialog
 import ../../src/board { Board }
 import ../../src/handover
-import ./layout { FormDialog }
+import ./layout { FormDialog, FormFooter }
 import ./marks { Tally }
 import ./words
 
@@ -114,10 +114,7 @@ view OfferDialog(board: Board, on.close) {
         </label>
       </div>
       <p class="muted">"You stay responsible until someone accepts the list."</p>
-      <footer>
-        <button type="button" on.click={on.close()}>"Cancel"</button>
-        <button class="primary">"Offer the list"</button>
-      </footer>
+      <FormFooter submit_label="Offer the list" on.cancel={on.close()}/>
     </form>
   </FormDialog>
 }

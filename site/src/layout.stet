@@ -99,3 +99,11 @@ pub view FormDialog(on.close, children: view(), ...dialog) {
   // A screen reader would otherwise announce the form as an alert.
   <dialog.AlertDialog role="dialog" on.close={on.close()} ...>children()</dialog.AlertDialog>
 }
+
+// The two buttons that end the form in a FormDialog.
+pub view FormFooter(submit_label: Str, on.cancel) {
+  <footer>
+    <button type="button" on.click={on.cancel()}>"Cancel"</button>
+    <button class="primary">{submit_label}</button>
+  </footer>
+}

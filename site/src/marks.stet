@@ -4,7 +4,7 @@ import icons { Icon }
 import ../../src/cards { Card }
 import ../../src/loose_end { Mark, Note }
 import ../../src/marking
-import ./layout { FormDialog }
+import ./layout { FormDialog, FormFooter }
 import ./words { mark_name }
 
 pub view MarkButtons(card: Card) {
@@ -74,10 +74,7 @@ view NoteDialog(card: Card, mark: Mark, on.save: Note, on.close) {
           <textarea name="note" rows="3" value={card.marking.note} autofocus></textarea>
         </label>
       </div>
-      <footer>
-        <button type="button" on.click={on.close()}>"Cancel"</button>
-        <button class="primary">"Save as {mark_name(mark).lower_ascii()}"</button>
-      </footer>
+      <FormFooter submit_label="Save as {mark_name(mark).lower_ascii()}" on.cancel={on.close()}/>
     </form>
   </FormDialog>
 }

@@ -9,7 +9,7 @@ import widgets/toasts
 import ../../src/account { UserName }
 import ../../src/people { Person }
 import ../../src/roles { Role }
-import ./layout { Field, FormDialog, Shell }
+import ./layout { Field, FormDialog, FormFooter, Shell }
 
 view PeopleScreen() at "/people" in Shell {
   live everyone = await Server.people.list()
@@ -97,10 +97,7 @@ view NameDialog(person: Person, on.close) {
     >
       <h2>"Change the name of {person.email}"</h2>
       <Field label="Their name" value={edit @draft} required autofocus autocomplete="off"/>
-      <footer>
-        <button type="button" on.click={on.close()}>"Cancel"</button>
-        <button class="primary">"Save the name"</button>
-      </footer>
+      <FormFooter submit_label="Save the name" on.cancel={on.close()}/>
     </form>
   </FormDialog>
 }
@@ -128,10 +125,7 @@ view InviteDialog(is_admin: Bool, on.close) {
       if is_admin {
         <p class="muted">"An admin can demote or disable any other admin, including you."</p>
       }
-      <footer>
-        <button type="button" on.click={on.close()}>"Cancel"</button>
-        <button class="primary">"Invite"</button>
-      </footer>
+      <FormFooter submit_label="Invite" on.cancel={on.close()}/>
     </form>
   </FormDialog>
 }

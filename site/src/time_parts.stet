@@ -5,7 +5,7 @@ import widgets/toasts
 import ../../src/cards { Card, ShownTimeChange }
 import ../../src/retiming
 import ../../src/times { Times }
-import ./layout { Field, FormDialog }
+import ./layout { Field, FormDialog, FormFooter }
 import ./words
 
 pub view TimesLine(times: Times) {
@@ -67,10 +67,7 @@ view RetimeDialog(card: Card, on.close) {
       <h2>{card.details.title}</h2>
       <TimeFields times={edit @draft}/>
       <Field label="Why?" name="reason" required autocomplete="off"/>
-      <footer>
-        <button type="button" on.click={on.close()}>"Cancel"</button>
-        <button class="primary">"Save the times"</button>
-      </footer>
+      <FormFooter submit_label="Save the times" on.cancel={on.close()}/>
     </form>
   </FormDialog>
 }

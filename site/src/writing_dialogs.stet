@@ -6,7 +6,7 @@ import widgets/dialog
 import ../../src/cards { Card }
 import ../../src/loose_end { Topic }
 import ../../src/writing { Wording }
-import ./layout { Field, FormDialog }
+import ./layout { Field, FormDialog, FormFooter }
 import ./time_parts { TimeFields }
 import ./words
 
@@ -29,10 +29,7 @@ pub view WriteDialog(shift_number: Int, on.close) {
     >
       <h2>"A new loose end"</h2>
       <WordingFields wording={edit @draft}/>
-      <footer>
-        <button type="button" on.click={on.close()}>"Cancel"</button>
-        <button class="primary">"Put it on the desk"</button>
-      </footer>
+      <FormFooter submit_label="Put it on the desk" on.cancel={on.close()}/>
     </form>
   </FormDialog>
 }
@@ -89,10 +86,7 @@ view RewordDialog(card: Card, on.close) {
     >
       <h2>"Edit loose end #{card.number}"</h2>
       <WordingFields wording={edit @draft}/>
-      <footer>
-        <button type="button" on.click={on.close()}>"Cancel"</button>
-        <button class="primary">"Save"</button>
-      </footer>
+      <FormFooter submit_label="Save" on.cancel={on.close()}/>
     </form>
   </FormDialog>
 }
