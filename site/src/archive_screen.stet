@@ -2,7 +2,7 @@
 import extra/data_table { DataTable, FilterOption, Query }
 import ../../src/archive
 import ../../src/loose_end { Status, Topic }
-import ./journey_screen { StatusBadge }
+import ./card_parts { StatusBadge }
 import ./layout { Shell }
 import ./words
 

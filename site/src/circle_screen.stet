@@ -3,7 +3,7 @@
 import icons { Icon }
 import ../../src/board
 import ../../src/cards { Card }
-import ./card_list { CardRow }
+import ./card_parts { CardRow }
 import ./decisions { DecisionButtons }
 import ./layout { Shell }
 import ./marks { MarkSummary }

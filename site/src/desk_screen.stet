@@ -2,9 +2,10 @@
 import icons { Icon }
 import ../../src/board { Board }
 import ../../src/handover
-import ./card_list { CardList, Message }
+import ./card_list { CardList }
 import ./duty { Duty }
 import ./layout { Shell }
+import ./shift_message { Message }
 import ./writing_dialogs { WriteDialog }
 
 view DeskScreen() at "/" in Shell {

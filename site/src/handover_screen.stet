@@ -5,11 +5,12 @@ import widgets/toasts
 import ../../src/board { Board }
 import ../../src/desk { Revision }
 import ../../src/handover
-import ./card_list { CardList, Message }
+import ./card_list { CardList }
 import ./duty
 import ./layout { Shell }
 import ./list_changes
 import ./marks { Tally }
+import ./shift_message { Message }
 
 // What the person has read and not yet accepted. It outlasts the screen, so that they hear of a
 // change that's made while they're looking at another, such as a loose end's journey.

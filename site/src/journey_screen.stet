@@ -1,9 +1,9 @@
 // One loose end's whole story.
 import ../../src/board
 import ../../src/cards { Journey, JourneyEntry, ShownRuling, ShownTimeChange }
-import ../../src/loose_end { Mark, Status }
+import ../../src/loose_end { Mark }
 import ./beads { Bead, Legend }
-import ./card_list { Facts }
+import ./card_parts { Facts, StatusBadge }
 import ./decisions { DecisionButtons }
 import ./laps { Laps }
 import ./layout { Shell }
@@ -40,17 +40,6 @@ view JourneyScreen(number: Int) at "/loose-ends/{number}" in Shell {
       <Entry entry={entry} is_held={is_held} changes={changes}/>
     }
   </ol>
-}
-
-pub view StatusBadge(status: Status) {
-  <span
-    class="badge"
-    class.primary={status is :circulating}
-    class.danger={status is :raised}
-    class.success={status is :finished}
-  >
-    {words.status_name(status)}
-  </span>
 }
 
 view Figures(journey: Journey) {

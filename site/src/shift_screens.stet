@@ -1,9 +1,9 @@
 // The log of past shifts, and one shift's list as it was accepted.
 import extra/data_table { Query }
 import ../../src/shift_log { Line }
-import ./card_list { Message }
 import ./layout { Shell }
 import ./marks { MarkBadge }
+import ./shift_message { Message }
 import ./time_parts { TimesLine }
 import ./words
 

@@ -30,10 +30,6 @@ h4 a:hover { text-decoration: underline }
 .last-word { padding-inline-start: .6rem; border-inline-start: 2px solid var(--border); color: var(--muted-foreground) }
 footer { grid-column: 2 / -1 }
 
-.message { padding: .25rem 1rem; border-inline-start: 3px solid var(--brass) }
-.message .eyebrow { color: var(--brass) }
-.message .written { margin-top: .25rem; font: italic 1.15rem/1.45 var(--font-heading) }
-
 @media (max-width: 48rem) {
   .loose-end { grid-template-columns: auto minmax(0, 1fr); padding: .9rem; column-gap: .8rem }
   .hands { grid-row: auto }
