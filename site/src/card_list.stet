@@ -2,7 +2,7 @@
 import icons { Icon }
 import ../../src/cards { Card }
 import ./beads { Legend }
-import ./card_parts { CardRow }
+import ./card_parts { CardGroup }
 import ./decisions { DecisionButtons }
 import ./marks { MarkButtons, MarkSummary }
 import ./time_parts { RetimeButton }
@@ -38,21 +38,15 @@ pub view CardList(cards: [Card], may_mark: Bool) {
     <div class="empty"><Icon name={icons.sparkles}/><p>"The desk is clear."</p></div>
   }
   for group in Group.all {
-    members = members_of(group, cards)
-    if members.is_empty() { continue }
-    <div class="group group-{group.name}">
-      <hgroup><h3>{group.heading}</h3><p>{group.hint}</p></hgroup>
-      <ul class="cards">
-        for card in members {
-          <CardRow card={card}>
-            if may_mark { <MarkButtons card={card}/> } else { <MarkSummary card={card}/> }
-            if card.may_reword { <RewordButtons card={card}/> }
-            <RetimeButton card={card}/>
-            <DecisionButtons card={card}/>
-          </CardRow>
-        }
-      </ul>
-    </div>
+    <CardGroup name={group.name} hint={group.hint} cards={members_of(group, cards)}>
+      view heading() { <h3>{group.heading}</h3> }
+      view buttons(card) {
+        if may_mark { <MarkButtons card={card}/> } else { <MarkSummary card={card}/> }
+        if card.may_reword { <RewordButtons card={card}/> }
+        <RetimeButton card={card}/>
+        <DecisionButtons card={card}/>
+      }
+    </CardGroup>
   }
   if not cards.is_empty() { <Legend/> }
 }

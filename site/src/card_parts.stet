@@ -6,8 +6,19 @@ import ./time_parts { TimeChangeNote, TimesLine }
 import ./trail { Trail }
 import ./words
 
-// `children` goes along the bottom.
-pub view CardRow(card: Card, children: view()) {
+// This draws nothing if there are no cards. Each screen has its own level of heading, and its own
+// buttons along the bottom of a card.
+pub view CardGroup(name: Literal, hint: Str, cards: [Card], heading: view(), buttons: view(Card)) {
+  if cards.is_empty() { return }
+  <div class="group group-{name}">
+    <hgroup>heading()<p>{hint}</p></hgroup>
+    <ul class="cards">
+      for card in cards { <CardRow card={card}>buttons(card)</CardRow> }
+    </ul>
+  </div>
+}
+
+view CardRow(card: Card, children: view()) {
   <li id="loose-end-{card.number}" class="loose-end" class.raised={card.status is :raised}>
     <p class="hands">
       <strong>"{card.hands}"</strong>if card.hands == 1 { " hand" } else { " hands" }

@@ -3,19 +3,34 @@
 import icons { Icon }
 import ../../src/board
 import ../../src/cards { Card }
-import ./card_parts { CardRow }
+import ./card_parts { CardGroup }
 import ./decisions { DecisionButtons }
 import ./layout { Shell }
 import ./marks { MarkSummary }
 import ./time_parts { RetimeButton }
 
+table Group | heading: Str               | hint: Str {
+  late      | "Late"                     | "Due, and not marked finished."
+  raised    | "Waiting for a supervisor" | "To take off the desk, or send around again."
+  finished  | "Marked finished"          | "These leave the desk at the handover, unless the mark is changed."
+  sent      | "Going around again"       | "With instructions."
+  drifting  | "Drifting"                 | "Not full circle, but untouched or not marked in this shift and the three before it."
+}
+
+// This is none for a card that the screen leaves out.
+fn group_of(card: Card) -> Group? {
+  if card.status is :raised {
+    return if card.marking.mark == :finished { :finished } else { :raised }
+  }
+
+  if card.is_late { return :late }
+  if card.is_drifting { return :drifting }
+  if card.instructions is none { none } else { :sent }
+}
+
 view CircleScreen() at "/full-circle" in Shell {
   live board = await Server.board.current()
   live cards = (@board?.cards else []).sorted_by(card => -card.hands)
-  live raised = @cards.filter(card => card.status is :raised)
-  live waiting = @raised.filter(card => card.marking.mark != :finished)
-  live late = @cards.filter(card => card.status is not :raised and card.is_late)
-  live others = @cards.filter(card => card.status is not :raised and not card.is_late)
 
   <title>"Full circle"</title>
   <header>
@@ -26,48 +41,18 @@ view CircleScreen() at "/full-circle" in Shell {
       </p>
     </hgroup>
   </header>
-  if @waiting.is_empty() and @late.is_empty() {
+  if not @cards.any(card => group_of(card) is some(:late | :raised)) {
     <div class="empty">
       <Icon name={icons.circle_check}/><p>"Nothing is waiting for a supervisor."</p>
     </div>
   }
-  <Group name="late" heading="Late" hint="Due, and not marked finished." cards={@late}/>
-  <Group
-    name="raised"
-    heading="Waiting for a supervisor"
-    hint="To take off the desk, or send around again."
-    cards={@waiting}
-  />
-  <Group
-    name="finished"
-    heading="Marked finished"
-    hint="These leave the desk at the handover, unless the mark is changed."
-    cards={@raised.filter(card => card.marking.mark == :finished)}
-  />
-  <Group
-    name="sent"
-    heading="Going around again"
-    hint="With instructions."
-    cards={@others.filter(card => card.instructions is not none and not card.is_drifting)}
-  />
-  <Group
-    name="drifting"
-    heading="Drifting"
-    hint="Not full circle, but untouched or not marked in this shift and the three before it."
-    cards={@others.filter(card => card.is_drifting)}
-  />
-}
-
-view Group(name: Literal, heading: Str, hint: Str, cards: [Card]) {
-  if cards.is_empty() { return }
-  <div class="group group-{name}">
-    <hgroup><h2>{heading}</h2><p>{hint}</p></hgroup>
-    <ul class="cards">
-      for card in cards {
-        <CardRow card={card}>
-          <MarkSummary card={card}/><RetimeButton card={card}/><DecisionButtons card={card}/>
-        </CardRow>
+  for group in Group.all {
+    members = @cards.filter(card => group_of(card) == group)
+    <CardGroup name={group.name} hint={group.hint} cards={members}>
+      view heading() { <h2>{group.heading}</h2> }
+      view buttons(card) {
+        <MarkSummary card={card}/><RetimeButton card={card}/><DecisionButtons card={card}/>
       }
-    </ul>
-  </div>
+    </CardGroup>
+  }
 }
