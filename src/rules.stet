@@ -231,11 +231,6 @@ pub fn finishing_is_explained(before: State, after: State, tx: Tx) -> Bool {
   })
 }
 
-// A list that an earlier release let grow longer can still be marked and handed over.
-pub fn list_is_bounded(before: State, after: State) -> Bool {
-  after.list_size() <= max(before.list_size(), max_loose_ends)
-}
-
 // ## Handing loose ends on
 
 pub fn past_is_fixed(before: State, after: State) -> Bool {
@@ -289,12 +284,6 @@ pub fn list_is_accepted_as_it_stood(before: State, after: State) -> Bool {
       and now.latest.times == was.latest.times
       and not was_decided(was, now)
   })
-}
-
-pub fn nothing_is_left_behind(before: State, after: State) -> Bool {
-  was = before.desk else return true
-  not is_handover(before, after)
-    or after.loose_ends.count_by(it => it.held_by, was.shift.number) == 0
 }
 
 // ## Statuses and decisions
@@ -399,7 +388,18 @@ pub fn time_changes_stand_alone(before: State, after: State) -> Bool {
   })
 }
 
-// ## Every row
+// ## The whole list
+
+// A list that an earlier release let grow longer can still be marked and handed over.
+pub fn list_is_bounded(before: State, after: State) -> Bool {
+  after.list_size() <= max(before.list_size(), max_loose_ends)
+}
+
+pub fn nothing_is_left_behind(before: State, after: State) -> Bool {
+  was = before.desk else return true
+  not is_handover(before, after)
+    or after.loose_ends.count_by(it => it.held_by, was.shift.number) == 0
+}
 
 // Every open loose end is with the shift that has the desk.
 //

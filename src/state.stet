@@ -255,8 +255,6 @@ pub State is saved_state.Stored {
     )
     proved require explained_finish
 
-    tx.guard_rule("the list doesn't grow past its limit", rules.list_is_bounded(before, after))
-
     // ## Handing loose ends on
 
     fixed_past = tx.keeps_rule(
@@ -282,11 +280,6 @@ pub State is saved_state.Stored {
       rules.list_is_accepted_as_it_stood(before, after),
     )
     proved require as_it_stood
-
-    tx.guard_rule(
-      "a handover leaves nothing with the outgoing shift",
-      rules.nothing_is_left_behind(before, after),
-    )
 
     // ## Statuses and decisions
 
@@ -340,10 +333,17 @@ pub State is saved_state.Stored {
     )
     proved require alone
 
-    // ## Every row
+    // ## The whole list
 
-    // A change can't afford to test these, so they're only proved. The first also has a cheap
-    // guard above, `nothing_is_left_behind`.
+    // These two count rows. Keep them last, or the rules that follow them may not be proved.
+    tx.guard_rule("the list doesn't grow past its limit", rules.list_is_bounded(before, after))
+
+    tx.guard_rule(
+      "a handover leaves nothing with the outgoing shift",
+      rules.nothing_is_left_behind(before, after),
+    )
+
+    // That guard is all that a change can afford to test. What's proved is about every row.
     if not tx.skips_proof {
       proved require if rules.nothing_is_dropped(before) { rules.nothing_is_dropped(after) }
       proved require if before.is_valid() { rules.journeys_are_unbroken(after) }

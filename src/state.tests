@@ -385,17 +385,6 @@ test "a raised loose end that an earlier release let be finished with no note st
   expect broken_rule(before, "cy", db => give_desk(edit db, "cy")) is none
 }
 
-test "the list doesn't grow past 1,000 loose ends, though a longer one can be marked" {
-  size = each(999, 1_000, 1_001)
-  var before = sample()
-  for _ in 1..size { _ = before.add_loose_end(written_by("bo")) }
-
-  broken = broken_rule(before, "bo", db => { _ = db.add_loose_end(written_by("bo")) })
-  expect broken == if size < 1_000 { none } else { some("the list doesn't grow past its limit") }
-  expect broken_rule(before, "bo", db => change(edit db, it => { it.latest.mark = :finished }))
-    is none
-}
-
 // ## Handing loose ends on
 
 test "what has been handed on is never rewritten" {
@@ -454,11 +443,6 @@ test "the list is accepted as it stood" {
     take_off(edit db, "sue")
     move_desk(edit db, "sue")
   }) == "the list is accepted as it stood"
-}
-
-test "a handover leaves nothing with the outgoing shift" {
-  expect broken_rule(sample(stage: :offered), "cy", db => move_desk(edit db, "cy"))
-    == "a handover leaves nothing with the outgoing shift"
 }
 
 // ## Statuses and decisions
@@ -659,4 +643,22 @@ test "a change of times isn't a mark, a decision or a handover" {
     retime(edit db, "bo", due_at(1))
     work_on(edit db, "Moved it")
   }) == "a change of times isn't a mark, a decision or a handover"
+}
+
+// ## The whole list
+
+test "the list doesn't grow past 1,000 loose ends, though a longer one can be marked" {
+  size = each(999, 1_000, 1_001)
+  var before = sample()
+  for _ in 1..size { _ = before.add_loose_end(written_by("bo")) }
+
+  broken = broken_rule(before, "bo", db => { _ = db.add_loose_end(written_by("bo")) })
+  expect broken == if size < 1_000 { none } else { some("the list doesn't grow past its limit") }
+  expect broken_rule(before, "bo", db => change(edit db, it => { it.latest.mark = :finished }))
+    is none
+}
+
+test "a handover leaves nothing with the outgoing shift" {
+  expect broken_rule(sample(stage: :offered), "cy", db => move_desk(edit db, "cy"))
+    == "a handover leaves nothing with the outgoing shift"
 }
