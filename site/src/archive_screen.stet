@@ -21,6 +21,7 @@ view ArchiveScreen(
     page_size: @page_size,
   }
 
+  // This can't use `query`. It's run before the view is drawn, when there are only the parameters.
   live found = await Server.archive.search(Query {
     search: @search,
     filter: @filter,

@@ -9,6 +9,8 @@ import ./words
 
 view ShiftLogScreen(edit page: Int = 1, edit page_size: Int = 25) at "/shifts" in Shell {
   live query = Query { page: @page, page_size: @page_size }
+
+  // This can't use `query`. It's run before the view is drawn, when there are only the parameters.
   live found = await Server.shift_log.list(Query { page: @page, page_size: @page_size })
   live table = data_table.table(
     @found.rows,
