@@ -59,7 +59,7 @@ None.
 - An open screen shows within a minute that a loose end is late, on its card, in the desk's banner and in the red count. Sending it around leaves it late.
 
 ### Names
-- A name has up to 100 characters and isn't blank. Two people may share one, and the screens don't tell them apart.
+- A name has up to 100 characters and isn't blank. Two people may share one, and the board and the log don't tell them apart.
 - People change their own name on "Your account", and someone else's on People, even if that person is invited or disabled. If someone else has changed it meanwhile, the form asks which to keep. It signs nobody out, sends no mail and ends no invitation.
 - Wherever a past shift is shown, its people have the names that they had when its list was accepted, and a change of times or a decision has its maker's name at that moment. If that name has changed, a past shift's page and the list under a journey's laps add the present one, as in "Bo (now Cy)". Everything else goes by the present name, including the present shift, a loose end's author and the search, and an open screen follows it.
 

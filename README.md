@@ -58,8 +58,8 @@ Every change is checked so that a visitor or a job can't take the desk, a name i
 
 ### Only tested
 - Signing in is only tested, as is who may invite, disable or give a role, and that those who may disable someone are just those who may change their name. It's also only tested that visitors and former workers learn nothing, and that workers see no email addresses.
-- All that the page draws is only tested, including its groups, drawings, buttons, dialogs and time zones, when it counts a list as read, and that open screens keep up without downloading more as journeys lengthen.
-- So are the search, the list of past shifts, a past shift's titles, marks, notes and totals, and the rest of the board, such as the last shift's message and whether the list is on offer.
+- All that the page draws is only tested, including its groups, drawings, buttons, dialogs and time zones, when it counts a list as read, and that open screens keep up. So is that the desk, handover and Full circle screens don't download more as journeys lengthen.
+- Only tests cover the search, the list of past shifts, a past shift's titles, marks, notes and totals, and the rest of the board, such as the last shift's message and whether the list is on offer.
 - Scenes try races, crashes, lost replies, restores and an earlier release's data, though races run in only a few orders. The scripts in test/ try a full desk and long searches on the built server.
 - src/model.tests plays generated weeks through the server, and compares its answers with a plain model.
 
